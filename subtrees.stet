@@ -1,0 +1,3 @@
+// Lists the ordered tree fragments that recur across a collection of trees.
+
+pub module
