@@ -1,6 +1,11 @@
 // An ordered tree with a label on each node. It's stored as a flat outline, so nothing that handles
 // one needs recursion, and a tree may be of any depth.
 
+import json
+import scan
+
+part notation
+
 // The root's depth is 0, and a child's is one more than its parent's.
 pub data Node { label: Text, depth: Int }
 

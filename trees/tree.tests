@@ -21,3 +21,44 @@ test "a refusal says what's wrong" {
   expect "{NotATree.bad_depth(0)}" == "the root's depth has to be 0"
   expect "{NotATree.bad_depth(2)}" == "node 2 has a depth that leaves it without a parent"
 }
+
+test "a tree is read and printed with parentheses and commas" {
+  tree = Tree("a", [Tree("b", [Tree("x \"y\"")]), Tree(""), Tree("+=")])
+  expect "{tree}" == `a(b("x \"y\""), "", +=)`
+  expect Tree.parse(`a(b("x \"y\""), "", +=)`) == tree
+  expect Tree.parse(" a (\n  b(),été\n) ") == Tree("a", [Tree("b"), Tree("été")])
+}
+
+fn complaint_about(text: Str) -> Text {
+  _ = Tree.parse(text) catch e { return "{e.column}: {e.message}" }
+  "accepted"
+}
+
+test complaint_about {
+  ""        => "1: expected a label"
+  "a(b,)"   => "5: expected a label"
+  "a(b c)"  => "5: expected a comma or a closing parenthesis"
+  "a(b(c)"  => "7: expected a comma or a closing parenthesis"
+  `a("b\")` => "3: this quote is never closed"
+  `a("\q")` => "3: this label isn't a valid JSON string"
+}
+
+test "nothing may follow the tree" {
+  expect Tree.parse(each("a b", "a, b", "a(b))", "a(b)(c)")) fails scan.ParseError { .. }
+}
+
+test "any tree reads back as it was printed" (root: Text, rest: List<(Text, u8)>) {
+  var nodes: List<Node> = [Node { label: root, depth: 0 }], depth = 0
+  for (label, choice) in rest {
+    depth = 1 + Int(choice) % (depth + 1)
+    nodes.push(Node { label, depth })
+  }
+
+  tree = Tree.from_nodes(nodes)
+  expect Tree.parse("{tree}") == tree
+}
+
+test "a very deep tree is read and printed" {
+  text = "a(".repeat(50_000) + "a" + ")".repeat(50_000)
+  expect "{Tree.parse(text)}" == text
+}

@@ -1,0 +1,83 @@
+// Reads and writes trees as text, as in `html(head(title), body(p, "a label with spaces"))`.
+
+part of tree
+
+// A label with any other character, or with none, is written as a JSON string.
+const unquoted = ascii_set_where(c => c is '!'..='~' and c is not '(' | ')' | ',' | '"')
+
+// Reads a tree in the notation that it's printed in. Whitespace between the parts is ignored.
+pub fn Tree.parse(text: Str) -> Tree fails scan.ParseError {
+  var input = scan.new(text)
+  var nodes: List<Node> = [Node { label: read_label(edit input), depth: 0 }]
+  var depth = depth_of_next(edit input, 0)
+  while depth > 0 {
+    invariant is_outline(nodes) and depth <= nodes[nodes.size - 1].depth + 1
+
+    nodes.push(Node { label: read_label(edit input), depth })
+    depth = depth_of_next(edit input, depth)
+  }
+
+  input.expect_end()
+  Tree { nodes }
+}
+
+// Reads the punctuation after a label that's at `depth`. Returns 0 if that completes the tree.
+fn depth_of_next(edit input: scan.Scanner, depth: Int) -> Int {
+  claim if succeeds { result <= depth + 1 }
+
+  if input.eat_token("(") and not input.eat_token(")") { return depth + 1 }
+
+  var open = depth
+  while open > 0 and not input.eat_token(",") {
+    if not input.eat_token(")") {
+      fail input.error("expected a comma or a closing parenthesis")
+    }
+
+    open -= 1
+  }
+
+  open
+}
+
+fn read_label(edit input: scan.Scanner) -> Text {
+  if input.skip_to_token() == '"' { return read_quoted_label(edit input) }
+
+  // Letters outside ASCII can't be mistaken for punctuation, so they needn't be quoted here.
+  label = input.eat_chars_while(c => Int(c) > 127 or unquoted.has(u8(Int(c))))
+  if label.is_empty() { fail input.error("expected a label") }
+  label
+}
+
+fn read_quoted_label(edit input: scan.Scanner) -> Text {
+  start = input.offset()
+  input.expect_token(`"`)
+  while not input.eat(`"`) {
+    _ = input.eat(`\`)
+    if input.next() is none { fail input.error_at(start, "this quote is never closed") }
+  }
+
+  json.try_decode<Text>(input.text_since(start))
+    else fail input.error_at(start, "this label isn't a valid JSON string")
+}
+
+pub Tree is Shown {
+  fn text(self) -> Text {
+    var out = "", open = 0
+    for node in @nodes {
+      if node.depth > open {
+        out.add("(")
+      } else if node.depth > 0 {
+        out.add("{")".repeat(open - node.depth)}, ")
+      }
+
+      if needs_quotes(node.label) { out.add(json.quote(node.label)) } else { out.add(node.label) }
+      open = node.depth
+    }
+
+    out + ")".repeat(open)
+  }
+}
+
+fn needs_quotes(label: Str) -> Bool {
+  label.is_empty() or not label.bytes.all(byte => unquoted.has(byte))
+}
