@@ -1,0 +1,38 @@
+// A slow, plain model of the package, and small trees to try it on. It lists every connected set
+// of nodes, and shares nothing with the real code but the data types.
+
+import subtrees { Node, Tree }
+
+// With so few labels, generated trees have a lot in common and often repeat themselves.
+pub type Letter = a | b | c
+
+// Each number picks one of the depths that its node could have.
+pub data Sketch { root: Letter, rest: List<(Letter, u8)> } where rest.size <= 7
+
+pub fn tree_from(sketch: Sketch) -> Tree {
+  var nodes: List<Node> = [Node { label: sketch.root.name, depth: 0 }], depth = 0
+  for (letter, choice) in sketch.rest {
+    depth = 1 + Int(choice) % (depth + 1)
+    nodes.push(Node { label: letter.name, depth })
+  }
+
+  Tree.from_nodes(nodes)
+}
+
+// Every connected set of nodes whose top is `root`, each in ascending order.
+pub fn pieces_at(nodes: [Node], root: Int) -> List<List<Int>> {
+  var pieces: List<List<Int>> = [[root]]
+  for at in root + 1..nodes.size {
+    parent = nodes[..at].find_last_where(node => node.depth < nodes[at].depth)
+      else panic("only the root has no parent")
+
+    pieces.append(pieces.filter(piece => piece.has(parent)).map(piece => piece + [at]))
+  }
+
+  pieces
+}
+
+// The fragment that a set of nodes forms.
+pub fn shape_of(nodes: [Node], piece: [Int]) -> List<Node> {
+  piece.map(at => Node { label: nodes[at].label, depth: nodes[at].depth - nodes[piece[0]].depth })
+}
