@@ -1,0 +1,91 @@
+// Grows fragments along their rightmost edge. A fragment is a list of steps, one for each node in
+// preorder, and grows by one more step at its end. So there's just one way to reach each fragment.
+
+import ./forest { Forest }
+
+// A node of a fragment. Its depth counts from the fragment's root.
+pub data Step { label: u32, depth: u32 }
+
+// The positions of a fragment's first and last nodes in the forest. They fix its rightmost edge,
+// and so all the ways that it can grow, however the other nodes are placed.
+//
+// A list of these is always sorted by `root` and then by `last`, and has no repeats.
+pub data Occurrence { root: u32, last: u32 }
+
+// A fragment that's in enough trees: its size, its last step, and how many trees it's in.
+pub data Candidate { size: Int, step: Step, count: Int, occurrences: List<Occurrence> }
+
+// The fragments of one node that are in at least `min_count` trees.
+pub fn seeds(trees: Forest, min_count: Int) -> List<Candidate> {
+  var found = Map<Step, List<Occurrence>>()
+  for at, node in trees.nodes {
+    step = Step { label: node.label, depth: 0 }
+    found.get_or_insert(step, []).push(Occurrence { root: u32(at), last: u32(at) })
+  }
+
+  frequent(trees, found, 1, min_count)
+}
+
+// The fragments that add one step to `parent`, and are still in at least `min_count` trees.
+pub fn grow(trees: Forest, parent: Candidate, min_count: Int) -> List<Candidate> {
+  var found = Map<Step, List<Occurrence>>()
+  each_extension(trees, parent.occurrences, (step, longer) => {
+    found.get_or_insert(step, []).push(longer)
+  })
+
+  frequent(trees, found, parent.size + 1, min_count)
+}
+
+// Visits each way to add a last node to these occurrences, once. Those that make the same step come
+// in sorted order.
+pub fn each_extension(trees: Forest, occurrences: [Occurrence], visit: fn(Step, Occurrence)) {
+  for index, occurrence in occurrences {
+    root = trees.nodes[occurrence.root]
+
+    // If the previous occurrence has the same root, it has already visited the children of the
+    // ancestors that the two share, which are those that come before its last node.
+    shares_root = index > 0 and occurrences[index - 1].root == occurrence.root
+    first_parent = if shares_root { occurrences[index - 1].last } else { occurrence.root }
+
+    // Hopping over subtrees reaches the last node's children, then its later siblings, then its
+    // parent's later siblings, and so on.
+    var at = occurrence.last + 1
+    while at < root.end {
+      node = trees.nodes[at]
+      if node.parent < first_parent { break }
+      step = Step { label: node.label, depth: node.depth - root.depth }
+      visit(step, Occurrence { root: occurrence.root, last: at })
+      at = node.end
+    }
+  }
+}
+
+fn frequent(
+  trees: Forest,
+  take found: Map<Step, List<Occurrence>>,
+  size: Int,
+  min_count: Int,
+) -> List<Candidate> {
+  var candidates = List<Candidate>()
+  for (step, occurrences) in take found.into_list() {
+    if occurrences.size < min_count { continue }
+    count = count_trees(trees, occurrences)
+    if count >= min_count {
+      candidates.push(Candidate { size, step, count, occurrences })
+    }
+  }
+
+  candidates
+}
+
+// Sorting keeps each tree's occurrences together, so a tree is counted where its run starts.
+fn count_trees(trees: Forest, occurrences: [Occurrence]) -> Int {
+  var count = 0, previous = -1
+  for occurrence in occurrences {
+    tree = Int(trees.nodes[occurrence.root].tree)
+    count += Int(tree != previous)
+    previous = tree
+  }
+
+  count
+}
