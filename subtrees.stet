@@ -1,9 +1,41 @@
 // Lists the ordered tree fragments that recur across a collection of trees.
+//
+// A tree contains a fragment if it has a connected set of nodes with the same labels, the same
+// parents and the same order among siblings. Siblings may be left out, so `a(b, c, d)` contains
+// `a(b, d)`.
 
 pub module
 
+import ./mining/forest
+import ./mining/search
 import ./trees/tree
 
 pub type Tree = tree.Tree
 pub type Node = tree.Node
 pub type NotATree = tree.NotATree
+pub type Search = search.Search
+pub type Fragment = search.Fragment
+pub type Location = search.Location
+pub type TooManyNodes = forest.TooManyNodes
+
+// With a count of 0, endlessly many fragments would qualify. A size of 0 would silently list
+// nothing, though the caller may have meant "no limit".
+pub type BadOption = min_count | max_size
+
+pub BadOption is Shown {
+  fn text(self) -> Text { "{@name} must be at least 1" }
+}
+
+// Starts a search for the fragments that are in at least `min_count` of the trees, and have at most
+// `max_size` nodes. This only indexes the trees. The rest of the work is done as you ask for
+// fragments, so you can stop at any point.
+pub fn mine(trees: [Tree], min_count: Int, max_size: Int? = none) -> Search
+    fails BadOption | TooManyNodes {
+  claim if succeeds {
+    result.min_count == min_count and result.max_size == max_size
+  }
+
+  if min_count < 1 { fail BadOption.min_count }
+  if max_size is some(limit) and limit < 1 { fail BadOption.max_size }
+  search.start(forest.Forest(trees), min_count, max_size)
+}

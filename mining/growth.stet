@@ -15,6 +15,12 @@ pub data Occurrence { root: u32, last: u32 }
 // A fragment that's in enough trees: its size, its last step, and how many trees it's in.
 pub data Candidate { size: Int, step: Step, count: Int, occurrences: List<Occurrence> }
 
+// Changes `steps` to the candidate's. They have to begin with those of the fragment it grew from.
+pub fn move_to(edit steps: List<Step>, candidate: Candidate) {
+  steps.truncate(candidate.size - 1)
+  steps.push(candidate.step)
+}
+
 // The fragments of one node that are in at least `min_count` trees.
 pub fn seeds(trees: Forest, min_count: Int) -> List<Candidate> {
   var found = Map<Step, List<Occurrence>>()

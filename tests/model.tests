@@ -1,7 +1,7 @@
 // A slow, plain model of the package, and small trees to try it on. It lists every connected set
 // of nodes, and shares nothing with the real code but the data types.
 
-import subtrees { Node, Tree }
+import subtrees { Fragment, Location, Node, Tree }
 
 // With so few labels, generated trees have a lot in common and often repeat themselves.
 pub type Letter = a | b | c
@@ -35,4 +35,27 @@ pub fn pieces_at(nodes: [Node], root: Int) -> List<List<Int>> {
 // The fragment that a set of nodes forms.
 pub fn shape_of(nodes: [Node], piece: [Int]) -> List<Node> {
   piece.map(at => Node { label: nodes[at].label, depth: nodes[at].depth - nodes[piece[0]].depth })
+}
+
+// Every fragment of at most `max_size` nodes that's in at least `min_count` trees.
+pub fn fragments(trees: [Tree], min_count: Int, max_size: Int?) -> List<Fragment> {
+  var found = Map<List<Node>, List<Location>>()
+  for index, tree in trees {
+    for node in 0..tree.nodes.size {
+      for piece in pieces_at(tree.nodes, node) {
+        found.get_or_insert(shape_of(tree.nodes, piece), [])
+          .push_unique(Location { tree: index, node })
+      }
+    }
+  }
+
+  var qualifying = List<Fragment>()
+  for nodes, locations in found {
+    count = Set.of(locations.map(location => location.tree)).size
+    if count >= min_count and nodes.size <= (max_size else nodes.size) {
+      qualifying.push(Fragment { shape: Tree.from_nodes(nodes), count, locations })
+    }
+  }
+
+  qualifying
 }

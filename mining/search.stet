@@ -1,0 +1,74 @@
+// A depth-first search for recurring fragments, which stops after each one that it finds.
+
+import ../trees/tree { Node, Tree }
+import ./forest { Forest }
+import ./growth { Candidate, Occurrence, Step }
+
+// A node that a fragment's root sits on: the tree's index in the collection, and the node's number
+// in that tree.
+pub data Location { tree: Int, node: Int }
+
+// `count` is how many trees contain the fragment. The locations are sorted by tree and then by
+// node, and a tree that repeats the fragment may have several.
+pub data Fragment { shape: Tree, count: Int, locations: List<Location> }
+
+// A run that's under way. Loop over it with `for`, or call `next`. It has its own copy of the
+// trees.
+pub type Search {
+  pub readonly min_count: Int,
+  pub readonly max_size: Int?,
+  trees: Forest,
+  // The fragment that was visited last. Each pending candidate adds a step to a prefix of it.
+  steps: List<Step> = [],
+  pending: List<Candidate>,
+}
+  claim every candidate in @pending {
+    qualifies(candidate.count, candidate.size, @min_count, @max_size)
+  }
+
+pub spec fn qualifies(count: Int, size: Int, min_count: Int, max_size: Int?) -> Bool {
+  count >= min_count and size <= (max_size else size)
+}
+
+pub fn start(take trees: Forest, min_count: Int, max_size: Int?) -> Search {
+  require (max_size else 1) >= 1
+
+  pending = growth.seeds(trees, min_count)
+  Search { min_count, max_size, trees, pending }
+}
+
+pub Search is Iterator {
+  // Finds the next fragment, or returns none if the run has finished.
+  fn next(edit self) -> Fragment? {
+    claim if result is some(found) {
+      qualifies(found.count, found.shape.nodes.size, @min_count, @max_size)
+    }
+
+    claim @min_count == old @min_count and @max_size == old @max_size
+
+    candidate = try @pending.pop()
+    growth.move_to(edit @steps, candidate)
+    if candidate.size != @max_size { @pending.append(growth.grow(@trees, candidate, @min_count)) }
+    Fragment {
+      shape: shape_of(@trees, @steps),
+      count: candidate.count,
+      locations: locations_of(@trees, candidate.occurrences),
+    }
+  }
+}
+
+fn shape_of(trees: Forest, steps: [Step]) -> Tree {
+  nodes = steps.map(step => Node { label: trees.labels[step.label], depth: step.depth })
+  Tree.from_nodes(nodes) catch _ { panic("each step adds a child on the rightmost edge") }
+}
+
+fn locations_of(trees: Forest, occurrences: [Occurrence]) -> List<Location> {
+  var locations = List<Location>()
+  for index, occurrence in occurrences {
+    if index > 0 and occurrences[index - 1].root == occurrence.root { continue }
+    number = trees.nodes[occurrence.root].tree
+    locations.push(Location { tree: number, node: occurrence.root - trees.roots[number] })
+  }
+
+  locations
+}
