@@ -29,13 +29,20 @@ pub BadOption is Shown {
 // Starts a search for the fragments that are in at least `min_count` of the trees, and have at most
 // `max_size` nodes. This only indexes the trees. The rest of the work is done as you ask for
 // fragments, so you can stop at any point.
-pub fn mine(trees: [Tree], min_count: Int, max_size: Int? = none) -> Search
-    fails BadOption | TooManyNodes {
+//
+// `skip_covered` leaves out a fragment if a larger one, within `max_size`, contains it and is in
+// all the same trees. Those that remain are known as closed subtrees.
+pub fn mine(
+  trees: [Tree],
+  min_count: Int,
+  max_size: Int? = none,
+  skip_covered: Bool = false,
+) -> Search fails BadOption | TooManyNodes {
   claim if succeeds {
     result.min_count == min_count and result.max_size == max_size
   }
 
   if min_count < 1 { fail BadOption.min_count }
   if max_size is some(limit) and limit < 1 { fail BadOption.max_size }
-  search.start(forest.Forest(trees), min_count, max_size)
+  search.start(forest.Forest(trees), min_count, max_size, skip_covered)
 }

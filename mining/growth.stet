@@ -12,6 +12,10 @@ pub data Step { label: u32, depth: u32 }
 // A list of these is always sorted by `root` and then by `last`, and has no repeats.
 pub data Occurrence { root: u32, last: u32 }
 
+pub fn repeats_root(occurrences: [Occurrence], index: Int) -> Bool {
+  index > 0 and occurrences[index - 1].root == occurrences[index].root
+}
+
 // A fragment that's in enough trees: its size, its last step, and how many trees it's in.
 pub data Candidate { size: Int, step: Step, count: Int, occurrences: List<Occurrence> }
 
@@ -50,7 +54,7 @@ pub fn each_extension(trees: Forest, occurrences: [Occurrence], visit: fn(Step, 
 
     // If the previous occurrence has the same root, it has already visited the children of the
     // ancestors that the two share, which are those that come before its last node.
-    shares_root = index > 0 and occurrences[index - 1].root == occurrence.root
+    shares_root = repeats_root(occurrences, index)
     first_parent = if shares_root { occurrences[index - 1].last } else { occurrence.root }
 
     // Hopping over subtrees reaches the last node's children, then its later siblings, then its

@@ -1,6 +1,7 @@
 // A depth-first search for recurring fragments, which stops after each one that it finds.
 
 import ../trees/tree { Node, Tree }
+import ./cover
 import ./forest { Forest }
 import ./growth { Candidate, Occurrence, Step }
 
@@ -17,6 +18,7 @@ pub data Fragment { shape: Tree, count: Int, locations: List<Location> }
 pub type Search {
   pub readonly min_count: Int,
   pub readonly max_size: Int?,
+  skip_covered: Bool,
   trees: Forest,
   // The fragment that was visited last. Each pending candidate adds a step to a prefix of it.
   steps: List<Step> = [],
@@ -30,11 +32,11 @@ pub spec fn qualifies(count: Int, size: Int, min_count: Int, max_size: Int?) -> 
   count >= min_count and size <= (max_size else size)
 }
 
-pub fn start(take trees: Forest, min_count: Int, max_size: Int?) -> Search {
+pub fn start(take trees: Forest, min_count: Int, max_size: Int?, skip_covered: Bool) -> Search {
   require (max_size else 1) >= 1
 
   pending = growth.seeds(trees, min_count)
-  Search { min_count, max_size, trees, pending }
+  Search { min_count, max_size, skip_covered, trees, pending }
 }
 
 pub Search is Iterator {
@@ -46,15 +48,27 @@ pub Search is Iterator {
 
     claim @min_count == old @min_count and @max_size == old @max_size
 
-    candidate = try @pending.pop()
-    growth.move_to(edit @steps, candidate)
-    if candidate.size != @max_size { @pending.append(growth.grow(@trees, candidate, @min_count)) }
-    Fragment {
-      shape: shape_of(@trees, @steps),
-      count: candidate.count,
-      locations: locations_of(@trees, candidate.occurrences),
+    loop {
+      candidate = try @pending.pop()
+      if @visit(candidate) {
+        locations = locations_of(@trees, candidate.occurrences)
+        return Fragment { shape: shape_of(@trees, @steps), count: candidate.count, locations }
+      }
     }
   }
+}
+
+// Moves to a fragment and queues those that it grows into. Returns whether it should be listed.
+fn Search.visit(edit self, candidate: Candidate) -> Bool {
+  proved require qualifies(candidate.count, candidate.size, @min_count, @max_size)
+
+  growth.move_to(edit @steps, candidate)
+  if candidate.size == @max_size { return true }
+
+  longer = growth.grow(@trees, candidate, @min_count)
+  is_skipped = @skip_covered and cover.is_covered(@trees, @steps, candidate, longer)
+  @pending.append(longer)
+  not is_skipped
 }
 
 fn shape_of(trees: Forest, steps: [Step]) -> Tree {
@@ -65,7 +79,7 @@ fn shape_of(trees: Forest, steps: [Step]) -> Tree {
 fn locations_of(trees: Forest, occurrences: [Occurrence]) -> List<Location> {
   var locations = List<Location>()
   for index, occurrence in occurrences {
-    if index > 0 and occurrences[index - 1].root == occurrence.root { continue }
+    if growth.repeats_root(occurrences, index) { continue }
     number = trees.nodes[occurrence.root].tree
     locations.push(Location { tree: number, node: occurrence.root - trees.roots[number] })
   }

@@ -12,6 +12,8 @@ fn in_order(take fragments: List<Fragment>) -> List<Text> {
 fn expect_agreement(trees: [Tree], min_count: Int, max_size: Int?) {
   expected = model.fragments(trees, min_count, max_size)
   expect in_order(mine(trees, min_count, max_size).list()) == in_order(expected)
+  expect in_order(mine(trees, min_count, max_size, skip_covered: true).list())
+    == in_order(model.without_covered(expected))
 }
 
 type Sketches = List<Sketch> where it.size <= 5

@@ -59,3 +59,18 @@ pub fn fragments(trees: [Tree], min_count: Int, max_size: Int?) -> List<Fragment
 
   qualifying
 }
+
+// Drops each fragment that's part of a larger one with the same count.
+pub fn without_covered(all: [Fragment]) -> List<Fragment> {
+  var covered = Set<(List<Node>, Int)>()
+  for larger in all {
+    nodes = larger.shape.nodes
+    for root in 0..nodes.size {
+      for piece in pieces_at(nodes, root) {
+        if piece.size < nodes.size { covered.add((shape_of(nodes, piece), larger.count)) }
+      }
+    }
+  }
+
+  all.filter(fragment => not covered.has((fragment.shape.nodes, fragment.count)))
+}

@@ -1,0 +1,37 @@
+import subtrees { Tree, mine }
+
+// What's left of the fragments that are in at least two of these trees.
+fn uncovered(texts: [Str], max_size: Int? = none) -> List<Text> {
+  trees = texts.map(text => Tree.parse(text))
+  mine(trees, 2, max_size, skip_covered: true).map(found => "{found.shape}").sorted()
+}
+
+test "a fragment is covered by one that adds a node above, before, between, below or after" {
+  expect uncovered(["r(a(b, c(d), e))", "s(a(b, c(d), e))"]) == ["a(b, c(d), e)"]
+}
+
+test "a smaller fragment stays if it's in more trees" {
+  expect uncovered(["a(b, c)", "a(b, c)", "a(c)"]) == ["a(b, c)", "a(c)"]
+}
+
+test "the larger fragment need only be at one of the smaller one's locations in each tree" {
+  expect uncovered(["r(a(c), a(b, c))", "s(a(b, c), a(c), c)"]) == ["a(b, c)"]
+}
+
+test "the added node may need the fragment to be placed further right" {
+  expect uncovered(["r(a, a(x), b)", "r(a(x), b)"]) == ["r(a(x), b)"]
+}
+
+test "a node that the rest of the fragment can't follow doesn't cover it" {
+  expect uncovered(["r(a, b, a(x))", "r(a(x), b)"]) == ["r(a(x))", "r(a, b)"]
+}
+
+test "a label that each tree has in a different place doesn't cover a fragment" {
+  expect uncovered(["r(x, a)", "r(a, x)"]) == ["r(a)", "r(x)"]
+}
+
+test "a fragment that's over the size limit covers nothing" {
+  expect uncovered(["a(b, c)", "a(b, c)"], max_size: 1) == ["a", "b", "c"]
+  expect uncovered(["a(b, c)", "a(b, c)"], max_size: 2) == ["a(b)", "a(c)"]
+  expect uncovered(["a(b, c)", "a(b, c)"], max_size: 3) == ["a(b, c)"]
+}
