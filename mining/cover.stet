@@ -14,20 +14,17 @@ pub fn is_covered(trees: Forest, steps: [Step], candidate: Candidate, longer: [C
   by_tree = candidate.occurrences.chunks_by(each => trees.nodes[each.root].tree)
   sample = by_tree.min_by(group => group.size) else panic("a candidate occurs somewhere")
 
-  parents = Set.of(sample.filter_map(each => parent_label(trees, each)))
+  parents = Set.of(sample.filter_map(each => trees.parent_label(each.root)))
   for label in parents {
-    if by_tree.all(group => group.any(each => parent_label(trees, each) == label)) { return true }
+    if by_tree.all(group => group.any(each => trees.parent_label(each.root) == label)) {
+      return true
+    }
   }
 
   insertions.possible(trees, steps, sample).any(insertion => {
     larger = insertion.applied_to(steps)
     by_tree.all(group => is_at_any_root(trees, larger, group))
   })
-}
-
-fn parent_label(trees: Forest, occurrence: Occurrence) -> u32? {
-  root = trees.nodes[occurrence.root]
-  if root.depth == 0 { none } else { trees.nodes[root.parent].label }
 }
 
 fn is_at_any_root(trees: Forest, steps: [Step], occurrences: [Occurrence]) -> Bool {

@@ -48,3 +48,8 @@ fn Forest.add(edit self, source: Tree, edit label_numbers: Map<Text, u32>) {
     ancestors.push(at)
   }
 }
+
+pub fn Forest.parent_label(self, at: u32) -> u32? {
+  node = @nodes[at]
+  if node.depth == 0 { none } else { @nodes[node.parent].label }
+}

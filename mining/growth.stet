@@ -46,6 +46,13 @@ pub fn grow(trees: Forest, parent: Candidate, min_count: Int) -> List<Candidate>
   frequent(trees, found, parent.size + 1, min_count)
 }
 
+// The occurrences of the fragment that adds just this step.
+pub fn follow(trees: Forest, occurrences: [Occurrence], wanted: Step) -> List<Occurrence> {
+  var found = List<Occurrence>()
+  each_extension(trees, occurrences, (step, longer) => if step == wanted { found.push(longer) })
+  found
+}
+
 // Visits each way to add a last node to these occurrences, once. Those that make the same step come
 // in sorted order.
 pub fn each_extension(trees: Forest, occurrences: [Occurrence], visit: fn(Step, Occurrence)) {

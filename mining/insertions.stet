@@ -44,8 +44,7 @@ fn prefix_occurrences(
 
   var stages = List<List<Occurrence>>()
   for wanted in steps[1..] {
-    var next = List<Occurrence>()
-    growth.each_extension(trees, stage, (step, longer) => if step == wanted { next.push(longer) })
+    next = growth.follow(trees, stage, wanted)
     stages.push(stage)
     stage = next
   }

@@ -4,6 +4,7 @@ import ../trees/tree { Node, Tree }
 import ./cover
 import ./forest { Forest }
 import ./growth { Candidate, Occurrence, Step }
+import ./pruning
 
 // A node that a fragment's root sits on: the tree's index in the collection, and the node's number
 // in that tree.
@@ -64,6 +65,14 @@ fn Search.visit(edit self, candidate: Candidate) -> Bool {
 
   growth.move_to(edit @steps, candidate)
   if candidate.size == @max_size { return true }
+
+  // Under a size limit, even a covered branch may grow into fragments that have to be listed.
+  if @skip_covered and @max_size is none {
+    if pruning.shortcut(@trees, @steps, candidate) is some(remaining) {
+      @pending.append(remaining)
+      return false
+    }
+  }
 
   longer = growth.grow(@trees, candidate, @min_count)
   is_skipped = @skip_covered and cover.is_covered(@trees, @steps, candidate, longer)

@@ -35,3 +35,20 @@ test "a fragment that's over the size limit covers nothing" {
   expect uncovered(["a(b, c)", "a(b, c)"], max_size: 2) == ["a(b)", "a(c)"]
   expect uncovered(["a(b, c)", "a(b, c)"], max_size: 3) == ["a(b, c)"]
 }
+
+// A tree of 3 * `sections` + 1 nodes, which has more than 4^`sections` fragments. `noise` is put
+// among them.
+fn template(sections: Int, noise: Str = "") -> Text {
+  "page({List.filled_by(sections, n => "{noise}s{n}({noise}h, p{n})").join(", ")})"
+}
+
+test "a large shared template is found without visiting all its parts" {
+  expect uncovered([template(40), template(40)]) == [template(40)]
+  expect uncovered([template(40, "x, "), template(40, "y, ")]) == [template(40)]
+}
+
+test "room for a node in each tree, but not at each occurrence, doesn't end a branch" {
+  expect uncovered(["r(a(x, b), a(b, c))", "s(a(x, b), a(b, c))"]) == ["a(b, c)", "a(x, b)"]
+  expect uncovered(["r(a(x, b), a(b(c)))", "r(a(b(c)), a(x, b))"])
+    == ["r(a(b(c)))", "r(a(b), a(b))", "r(a(x, b))"]
+}

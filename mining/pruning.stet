@@ -1,0 +1,48 @@
+// Finds branches of the search in which every fragment is covered. Without this, a template that
+// many trees share would be reached only by visiting its exponentially many parts.
+//
+// Suppose that each occurrence of a fragment has room for the same extra node, somewhere before its
+// last. Growing never takes that room, so the node can also be added to all that it grows into.
+
+import ./forest { Forest }
+import ./growth { Candidate, Occurrence, Step }
+import ./insertions
+
+// Returns none if the candidate has to be grown in full. Otherwise it's covered, and the result has
+// the only fragments that are worth growing from it, which is at most one.
+pub fn shortcut(trees: Forest, steps: [Step], candidate: Candidate) -> List<Candidate>? {
+  if has_common_parent(trees, candidate.occurrences) { return [] }
+  if forced_growth(trees, candidate) is some(only) { return [only] }
+  if has_common_insertion(trees, steps, candidate.occurrences) { return [] }
+  none
+}
+
+fn has_common_parent(trees: Forest, occurrences: [Occurrence]) -> Bool {
+  label = trees.parent_label(occurrences[0].root) else return false
+  occurrences.all(each => trees.parent_label(each.root) == label)
+}
+
+// If the very next node makes the same step at every occurrence, any other step would pass over it,
+// and so leave room for it.
+fn forced_growth(trees: Forest, candidate: Candidate) -> Candidate? {
+  step = try next_step(trees, candidate.occurrences[0])
+  if not candidate.occurrences.all(each => next_step(trees, each) == step) { return none }
+  occurrences = growth.follow(trees, candidate.occurrences, step)
+  Candidate { size: candidate.size + 1, step, count: candidate.count, occurrences }
+}
+
+fn next_step(trees: Forest, occurrence: Occurrence) -> Step? {
+  root = trees.nodes[occurrence.root]
+  if occurrence.last + 1 == root.end { return none }
+  node = trees.nodes[occurrence.last + 1]
+  Step { label: node.label, depth: node.depth - root.depth }
+}
+
+// Each occurrence of the larger fragment is one of the smaller too, so it's enough to count them.
+fn has_common_insertion(trees: Forest, steps: [Step], occurrences: [Occurrence]) -> Bool {
+  by_root = occurrences.chunks_by(each => each.root)
+  insertions.possible(trees, steps, occurrences[..1]).any(insertion => {
+    larger = insertion.applied_to(steps)
+    by_root.all(group => insertions.count_at(trees, larger, group[0].root) == group.size)
+  })
+}
