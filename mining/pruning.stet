@@ -9,12 +9,39 @@ import ./growth { Candidate, Occurrence, Step }
 import ./insertions
 
 // Returns none if the candidate has to be grown in full. Otherwise it's covered, and the result has
-// the only fragments that are worth growing from it, which is at most one.
-pub fn shortcut(trees: Forest, steps: [Step], candidate: Candidate) -> List<Candidate>? {
-  if has_common_parent(trees, candidate.occurrences) { return [] }
+// the only fragments that are worth growing from it, which is at most one. No cover is
+// counted that would add a node before any of the first `fixed` steps.
+pub fn shortcut(
+  trees: Forest,
+  steps: [Step],
+  candidate: Candidate,
+  fixed: Int = 0,
+) -> List<Candidate>? {
+  if fixed == 0 and has_common_parent(trees, candidate.occurrences) { return [] }
   if forced_growth(trees, candidate) is some(only) { return [only] }
-  if has_common_insertion(trees, steps, candidate.occurrences) { return [] }
+  if has_common_insertion(trees, steps, candidate.occurrences, fixed) { return [] }
   none
+}
+
+// Whether `start` grows into any fragment of `size` nodes. The largest that it grows into can't be
+// covered by another of them, so no shortcut loses it.
+pub fn can_reach(
+  trees: Forest,
+  steps: [Step],
+  start: Candidate,
+  min_count: Int,
+  size: Int,
+) -> Bool {
+  var path = copy steps, pending: List<Candidate> = [start]
+  while pending.pop() is some(candidate) {
+    if candidate.size == size { return true }
+    growth.move_to(edit path, candidate)
+    pending.append(
+      shortcut(trees, path, candidate, start.size) else growth.grow(trees, candidate, min_count)
+    )
+  }
+
+  false
 }
 
 fn has_common_parent(trees: Forest, occurrences: [Occurrence]) -> Bool {
@@ -39,9 +66,15 @@ fn next_step(trees: Forest, occurrence: Occurrence) -> Step? {
 }
 
 // Each occurrence of the larger fragment is one of the smaller too, so it's enough to count them.
-fn has_common_insertion(trees: Forest, steps: [Step], occurrences: [Occurrence]) -> Bool {
+fn has_common_insertion(
+  trees: Forest,
+  steps: [Step],
+  occurrences: [Occurrence],
+  fixed: Int,
+) -> Bool {
   by_root = occurrences.chunks_by(each => each.root)
   insertions.possible(trees, steps, occurrences[..1]).any(insertion => {
+    if insertion.at < fixed { return false }
     larger = insertion.applied_to(steps)
     by_root.all(group => insertions.count_at(trees, larger, group[0].root) == group.size)
   })

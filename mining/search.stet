@@ -14,17 +14,24 @@ pub data Location { tree: Int, node: Int }
 // node, and a tree that repeats the fragment may have several.
 pub data Fragment { shape: Tree, count: Int, locations: List<Location> }
 
+// What a pass over the trees lists. Nothing within the size limit covers a fragment that's at it,
+// so those have to be listed even from the branches that `uncovered` abandons. That pass leaves
+// them all out, and if it meets any, `only_size` follows it.
+type Pass = everything | uncovered | only_size(Int)
+
 // A run that's under way. Loop over it with `for`, or call `next`. It has its own copy of the
 // trees.
 pub type Search {
   pub readonly min_count: Int,
   pub readonly max_size: Int?,
-  skip_covered: Bool,
+  pass: Pass,
+  has_reached_limit: Bool = false,
   trees: Forest,
   // The fragment that was visited last. Each pending candidate adds a step to a prefix of it.
   steps: List<Step> = [],
   pending: List<Candidate>,
 }
+  claim (@max_size else 1) >= 1
   claim every candidate in @pending {
     qualifies(candidate.count, candidate.size, @min_count, @max_size)
   }
@@ -37,7 +44,8 @@ pub fn start(take trees: Forest, min_count: Int, max_size: Int?, skip_covered: B
   require (max_size else 1) >= 1
 
   pending = growth.seeds(trees, min_count)
-  Search { min_count, max_size, skip_covered, trees, pending }
+  pass: Pass = if skip_covered { :uncovered } else { :everything }
+  Search { min_count, max_size, pass, trees, pending }
 }
 
 pub Search is Iterator {
@@ -50,6 +58,7 @@ pub Search is Iterator {
     claim @min_count == old @min_count and @max_size == old @max_size
 
     loop {
+      if @pending.is_empty() { @finish_pass() }
       candidate = try @pending.pop()
       if @visit(candidate) {
         locations = locations_of(@trees, candidate.occurrences)
@@ -59,25 +68,47 @@ pub Search is Iterator {
   }
 }
 
+fn Search.finish_pass(edit self) {
+  if @pass is :uncovered and @has_reached_limit and @max_size is some(limit) {
+    @pass = :only_size(limit)
+    @pending = growth.seeds(@trees, @min_count)
+  }
+}
+
 // Moves to a fragment and queues those that it grows into. Returns whether it should be listed.
 fn Search.visit(edit self, candidate: Candidate) -> Bool {
   proved require qualifies(candidate.count, candidate.size, @min_count, @max_size)
 
   growth.move_to(edit @steps, candidate)
-  if candidate.size == @max_size { return true }
-
-  // Under a size limit, even a covered branch may grow into fragments that have to be listed.
-  if @skip_covered and @max_size is none {
-    if pruning.shortcut(@trees, @steps, candidate) is some(remaining) {
-      @pending.append(remaining)
-      return false
-    }
+  if candidate.size == @max_size {
+    @has_reached_limit = true
+    return @pass is not :uncovered
   }
 
-  longer = growth.grow(@trees, candidate, @min_count)
-  is_skipped = @skip_covered and cover.is_covered(@trees, @steps, candidate, longer)
-  @pending.append(longer)
-  not is_skipped
+  match @pass {
+    :everything => {
+      @pending.append(growth.grow(@trees, candidate, @min_count))
+      true
+    }
+    :uncovered => {
+      if pruning.shortcut(@trees, @steps, candidate) is some(remaining) {
+        @pending.append(remaining)
+        return false
+      }
+
+      longer = growth.grow(@trees, candidate, @min_count)
+      is_covered = cover.is_covered(@trees, @steps, candidate, longer)
+      @pending.append(longer)
+      not is_covered
+    }
+    :only_size(size) => {
+      if pruning.can_reach(@trees, @steps, candidate, @min_count, size) {
+        @pending.append(growth.grow(@trees, candidate, @min_count))
+      }
+
+      false
+    }
+  }
 }
 
 fn shape_of(trees: Forest, steps: [Step]) -> Tree {

@@ -52,3 +52,18 @@ test "room for a node in each tree, but not at each occurrence, doesn't end a br
   expect uncovered(["r(a(x, b), a(b(c)))", "r(a(b(c)), a(x, b))"])
     == ["r(a(b(c)))", "r(a(b), a(b))", "r(a(x, b))"]
 }
+
+test "a size limit near or above a template's size doesn't mean visiting all its parts" {
+  pages = [template(20, "x, "), template(20, "y, ")]
+  expect uncovered([pages[0], pages[1]], max_size: each(61, 62, 1000)) == [template(20)]
+}
+
+test "a template that's just over the size limit gives each way to drop one leaf" {
+  expect uncovered([template(12), template(12)], max_size: 36).size == 24
+}
+
+test "the fragments at the size limit come last" {
+  trees = ["a(b(c), d)", "a(b(c), d)", "b", "d"].map(text => Tree.parse(text))
+  expect mine(trees, 2, max_size: 3, skip_covered: true).map(found => found.shape.nodes.size)
+    == [1, 1, 3, 3]
+}
