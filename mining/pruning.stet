@@ -6,7 +6,7 @@
 
 import ./forest { Forest }
 import ./growth { Candidate, Occurrence, Step }
-import ./insertions
+import ./insertions { Insertion }
 
 // Returns none if the candidate has to be grown in full. Otherwise it's covered, and the result has
 // the only fragments that are worth growing from it, which is at most one. No cover is
@@ -65,17 +65,41 @@ fn next_step(trees: Forest, occurrence: Occurrence) -> Step? {
   Step { label: node.label, depth: node.depth - root.depth }
 }
 
-// Each occurrence of the larger fragment is one of the smaller too, so it's enough to count them.
 fn has_common_insertion(
   trees: Forest,
   steps: [Step],
   occurrences: [Occurrence],
   fixed: Int,
 ) -> Bool {
+  if fixed >= steps.size { return false }
+
   by_root = occurrences.chunks_by(each => each.root)
-  insertions.possible(trees, steps, occurrences[..1]).any(insertion => {
-    if insertion.at < fixed { return false }
-    larger = insertion.applied_to(steps)
-    by_root.all(group => insertions.count_at(trees, larger, group[0].root) == group.size)
-  })
+
+  // The usual answer is a sibling that the last step passed over, and those are quick to list.
+  siblings = earlier_siblings(trees, steps, occurrences[0])
+  if siblings.any(insertion => is_common(trees, steps, insertion, by_root)) { return true }
+
+  others = insertions.possible(trees, steps, occurrences[..1]).difference(siblings)
+  others.any(insertion => insertion.at >= fixed and is_common(trees, steps, insertion, by_root))
+}
+
+// Proposes each earlier sibling of an occurrence's last node, nearest first.
+fn earlier_siblings(trees: Forest, steps: [Step], occurrence: Occurrence) -> Set<Insertion> {
+  last = steps.size - 1
+  if last == 0 { return Set() }
+
+  var found = List<Insertion>(), at = trees.nodes[occurrence.last].parent + 1
+  while at < occurrence.last {
+    found.push(Insertion { at: last, step: Step { ..steps[last], label: trees.nodes[at].label } })
+    at = trees.nodes[at].end
+  }
+
+  found.reverse()
+  Set.of(found)
+}
+
+// Each occurrence of the larger fragment is one of the smaller too, so it's enough to count them.
+fn is_common(trees: Forest, steps: [Step], insertion: Insertion, by_root: [[Occurrence]]) -> Bool {
+  larger = insertion.applied_to(steps)
+  by_root.all(group => insertions.count_at(trees, larger, group[0].root) == group.size)
 }

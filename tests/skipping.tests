@@ -67,3 +67,8 @@ test "the fragments at the size limit come last" {
   expect mine(trees, 2, max_size: 3, skip_covered: true).map(found => found.shape.nodes.size)
     == [1, 1, 3, 3]
 }
+
+test "a long shared list is found among each tree's own items" {
+  lists = ["x, ", "y, ", ""].map(noise => "ul({List.filled_by(100, n => "{noise}{n}").join(", ")})")
+  expect uncovered([lists[0], lists[1]]) == [lists[2]]
+}
