@@ -1,0 +1,118 @@
+// Mines thousands of pages, and checks the whole answer with `match_at`, which shares no code with
+// the search. These trees are far too large for the model in tests/.
+
+import random
+import subtrees { Fragment, Location, Node, Tree }
+
+const page_count = 5000
+const min_count = 400
+
+const widgets = [
+  "nav(a, a(img), a)",
+  "div(img, h2(a), p, span)",
+  "form(label, input, input, button(span))",
+  "ul(li(a), li(a), li)",
+  "div(div(p(b), p), div(img))",
+  "table(tr(td, td(a)), tr(td))",
+]
+
+// Each page has a header and one exact widget, which give skipping something to do. Then it has 25
+// more, in containers of many kinds, with some of their labels changed.
+fn random_page(parts: [Tree], edit rng: random.Rng) -> Tree {
+  var nodes = Tree("body", [Tree("header"), parts[rng.below(parts.size)]]).nodes
+  for _ in 0..25 {
+    nodes.push(Node { label: "box{rng.below(1000)}", depth: 1 })
+    for node in parts[rng.below(parts.size)].nodes {
+      label = if rng.below(8) == 0 { "odd{rng.below(5000)}" } else { node.label }
+      nodes.push(Node { label, depth: node.depth + 2 })
+    }
+  }
+
+  Tree.from_nodes(nodes)
+}
+
+// Adds `nodes` to `found` if it recurs, and then tries it with every label at every depth.
+fn guess_and_match(
+  pages: [Tree],
+  labels: [Text],
+  nodes: [Node],
+  within: [Location],
+  edit found: Map<List<Node>, Fragment>,
+) {
+  shape = Tree.from_nodes(nodes)
+  locations = within.filter(place => pages[place.tree].match_at(place.node, shape) is not none)
+  count = trees_among(locations)
+  if count < min_count { return }
+
+  found[nodes] = Fragment { shape, count, locations }
+  for depth in 1..=nodes[nodes.size - 1].depth + 1 {
+    for label in labels {
+      // allow(may-not-terminate): a fragment stops matching once it's larger than the pages.
+      guess_and_match(pages, labels, nodes + [Node { label, depth }], locations, edit found)
+    }
+  }
+}
+
+fn trees_among(locations: [Location]) -> Int { Set.of(locations.map(place => place.tree)).size }
+
+fn expected_fragments(pages: [Tree]) -> Map<List<Node>, Fragment> {
+  var by_label = Map<Text, List<Location>>()
+  for tree, page in pages {
+    for node, each in page.nodes {
+      by_label.get_or_insert(each.label, []).push(Location { tree, node })
+    }
+  }
+
+  by_label.retain((_, locations) => trees_among(locations) >= min_count)
+  var found = Map<List<Node>, Fragment>()
+  for label, locations in by_label {
+    guess_and_match(pages, by_label.keys(), [Node { label, depth: 0 }], locations, edit found)
+  }
+
+  found
+}
+
+fn covers(larger: Fragment, smaller: Fragment) -> Bool {
+  size = larger.shape.nodes.size
+  if larger.count != smaller.count or size <= smaller.shape.nodes.size { return false }
+  for root in 0..size {
+    if larger.shape.match_at(root, smaller.shape) is not none { return true }
+  }
+
+  false
+}
+
+fn check_run(pages: [Tree], all: Map<List<Node>, Fragment>, max_size: Int?, skip_covered: Bool) {
+  small = all.filter((nodes, _) => nodes.size <= (max_size else nodes.size))
+  var expected =
+    small.filter((_, each) => not (skip_covered and small.any((_, other) => covers(other, each))))
+
+  start = Clock.monotonic()
+  listed = subtrees.mine(pages, min_count, max_size, skip_covered).list()
+  Console.print("{listed.size} of {small.size} fragments in {Clock.monotonic() - start}")
+
+  if listed.size < 100 {
+    panic("the pages have too little in common to test anything")
+  }
+
+  for fragment in listed {
+    if expected.swap_remove(fragment.shape.nodes) != fragment {
+      panic("a fragment is wrong or repeated")
+    }
+  }
+
+  if not expected.is_empty() { panic("a fragment was missed") }
+}
+
+fn main() {
+  var rng = random.new(1)
+  parts = widgets.map(text => Tree.parse(text))
+  pages = List.filled_by(page_count, _ => random_page(parts, edit rng))
+  Console.print("{pages.size} pages, with {pages.sum(page => page.nodes.size)} nodes")
+
+  all = expected_fragments(pages)
+  for skip_covered in [false, true] {
+    check_run(pages, all, none, skip_covered)
+    check_run(pages, all, 4, skip_covered)
+  }
+}
