@@ -72,3 +72,9 @@ test "a long shared list is found among each tree's own items" {
   lists = ["x, ", "y, ", ""].map(noise => "ul({List.filled_by(100, n => "{noise}{n}").join(", ")})")
   expect uncovered([lists[0], lists[1]]) == [lists[2]]
 }
+
+// All three trees contain `r(a(x), a(y))`, which is larger but doesn't contain `r(a(x, y))`.
+test "a node that would separate two siblings doesn't cover a fragment" {
+  trees = ["r(a(x, y), a(x, y))", "r(a(x, y, y), a(y))", "r(a(x), a(x, y, y))"]
+  expect uncovered(trees).has("r(a(x, y))")
+}
