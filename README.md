@@ -1,3 +1,85 @@
 # subtrees
 
-A Stet package that lists the ordered tree fragments that recur across a collection of trees.
+A Stet package that lists the ordered tree fragments that recur across a collection of trees, such
+as syntax trees or page structures. Each comes with the number of trees that contain it, and where.
+
+A tree contains a fragment if it has a connected set of nodes with the same labels, parents and
+sibling order. So `a(b, c(x), d)` contains `a(b, d)` and `c(x)`, but not `a(d, b)` or `a(x)`.
+
+## Using it
+Add this folder to your project with `stet add PATH local/subtrees`. Then:
+
+```stet
+import local/subtrees { Tree }
+
+fn main() {
+  trees = [
+    Tree.parse("if(cond, block(call, return))"),
+    Tree.parse("while(cond, block(call, assign, return))"),
+    Tree("block", [Tree("call"), Tree("call")]),
+  ]
+
+  for fragment in subtrees.mine(trees, min_count: 2, skip_covered: true) {
+    places = fragment.locations.map(location => (location.tree, location.node))
+    Console.print("{fragment.shape} is in {fragment.count} trees, at {places}")
+  }
+}
+```
+```text
+block(call) is in 3 trees, at [(0, 2), (1, 2), (2, 0)]
+block(call, return) is in 2 trees, at [(0, 2), (1, 2)]
+cond is in 2 trees, at [(0, 1), (1, 1)]
+```
+
+demo/main.stet is a longer example. Build it with `stet build demo/main.stet -o tmp/demo`.
+
+| Call | What it does |
+|-|-|
+| `Tree(label, children)` | Builds a tree from its subtrees. |
+| `Tree.from_nodes(nodes)` | Builds one from a `Node { label, depth }` for each node, in preorder. Use this as you walk trees of your own. |
+| `Tree.parse(text)` | Reads the notation above, which is also how a tree prints. Write a label as a JSON string if it's empty or has whitespace, commas, quotes or parentheses. |
+| `mine(trees, min_count)` | Returns a `Search`. Loop over it or call `next()`. It finds each `Fragment` as you ask, so you can stop early. |
+| `tree.match_at(node, shape)` | Returns all the nodes of one occurrence, the leftmost, given the node that its root is on. |
+
+A node's number is its position in `tree.nodes`, which is in preorder. A fragment's `locations` are
+all the nodes that its root can sit on. A tree that repeats it may have several, but counts once.
+Fragments aren't sorted by count or by size.
+
+A shared fragment of n nodes can have about 2^n parts, and each of those recurs too. `mine` has two
+options that shorten the list:
+- `max_size: n` lists only the fragments of at most n nodes.
+- `skip_covered: true` leaves out a fragment if a larger one contains it and is in all the same
+  trees. This finds a large shared template without visiting all its parts.
+
+With both, only a fragment within the limit can cover another. So a template that's over the limit
+is listed as all its parts of exactly n nodes, which come last. To see it whole, set no limit.
+
+`mine` fails if `min_count` or `max_size` is below 1, or if the trees have 2^32 nodes in all.
+
+## Speed
+The time depends mostly on how many fragments there are, so start with a high `min_count`. These
+runs used one core, on the syntax trees of 13,000 Python functions, with 890,000 nodes.
+
+| Options | Fragments | Time |
+|-|-:|-:|
+| `min_count: 500` | 6,850 | 0.7 s |
+| `min_count: 130` | 520,932 | 13 s |
+| `min_count: 130, skip_covered: true` | 254,873 | 22 s |
+| `min_count: 10, max_size: 8` | 3,770,304 | 5 s |
+
+## What's proved and what's tested
+Proved:
+- No listed fragment has a `count` below `min_count`, or more than `max_size` nodes.
+- Every `Tree` has one root, and a parent for each other node. `from_nodes` accepts exactly the
+  lists that form such a tree, and keeps them as they are.
+- If `match_at` returns nodes, they start at the given root, and have the fragment's labels, order
+  and parents.
+
+Only tested:
+- Each fragment is listed once, its count and locations are exact, a finished run has missed none,
+  and `skip_covered` skips exactly the covered ones. Whole runs are compared with a brute-force
+  model on small generated collections, and with a second, plain miner on 5,000 pages.
+- `match_at` finds a match whenever there is one, and it's the leftmost.
+- A printed tree reads back the same.
+
+The search's indexes and arithmetic are checked at run time, and it isn't proved to end.
