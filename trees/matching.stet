@@ -18,6 +18,7 @@ pub fn Tree.match_at(self, root: Int, fragment: Tree) -> List<Int>? {
 
   var places: List<Int> = [root], at = root + 1
   while places.size < wanted.size {
+    // What has been placed so far is always a real match of the start of the fragment.
     invariant is_placed(wanted, @nodes, root, places)
       and places[places.size - 1] < at <= @nodes.size
     invariant places.size == wanted.size
