@@ -55,3 +55,66 @@ test "similar trees give what the model does" (seed: u64) {
   expect_agreement(trees, min_count, none)
   expect_agreement(trees, min_count, 1 + rng.below(8))
 }
+
+// Puts one or two stray leaves into a tree, at any place and depth.
+fn with_strays(original: Tree, edit rng: random.Rng) -> Tree {
+  var nodes = copy original.nodes
+  for _ in 0..=rng.below(2) {
+    at = 1 + rng.below(nodes.size)
+    least = nodes.get(at)?.depth else 1
+    depth = least + rng.below(nodes[at - 1].depth + 2 - least)
+    nodes.insert(at, Node { label: model.Letter.all[rng.below(2)].name, depth })
+  }
+
+  Tree.from_nodes(nodes)
+}
+
+// In repetitive trees a fragment has many occurrences, and a stray leaf gives only some of them
+// room for another node. That's where skipping could abandon a branch wrongly.
+fn expect_agreement_near(originals: [Tree], edit rng: random.Rng) {
+  trees = originals.map(tree => if rng.below(4) == 0 { tree } else { with_strays(tree, edit rng) })
+  min_count = 1 + rng.below(trees.size)
+  expect_agreement(trees, min_count, none)
+  expect_agreement(trees, min_count, 1 + rng.below(trees[0].nodes.size))
+}
+
+test "long runs of like siblings give what the model does" (seed: u64) {
+  var rng = random.new(seed)
+  (item, longest) = each(("a", 24), ("b", 24), ("a(a)", 6), ("b(a)", 6), ("a(b, b)", 4))
+  lists = List.filled_by(2 + rng.below(2), _ => {
+    Tree("a", List.filled(longest - rng.below(longest / 2), Tree.parse(item)))
+  })
+
+  expect_agreement_near(lists, edit rng)
+}
+
+// A chain of `levels` nodes with one label, some of which have a leaf before or after the next.
+fn nest(levels: Int, edit rng: random.Rng) -> Tree {
+  var tree = Tree("a")
+  for _ in 1..levels {
+    tree = match rng.below(10) {
+      0 => Tree("a", [Tree("a"), tree])
+      1 => Tree("a", [tree, Tree("a")])
+      else => Tree("a", [tree])
+    }
+  }
+
+  tree
+}
+
+test "deep nests of one label give what the model does" (seed: u64) {
+  var rng = random.new(seed)
+  nests = List.filled_by(2 + rng.below(2), _ => nest(8 + rng.below(7), edit rng))
+  expect_agreement_near(nests, edit rng)
+}
+
+test "runs inside nests give what the model does" (seed: u64) {
+  var rng = random.new(seed), original = Tree("a")
+  while original.nodes.size < 12 {
+    var children = List.filled(rng.below(5), Tree("a"))
+    children.insert(rng.below(children.size + 1), original)
+    original = Tree("a", children)
+  }
+
+  expect_agreement_near(List.filled(2 + rng.below(2), original), edit rng)
+}

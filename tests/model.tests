@@ -1,5 +1,5 @@
-// A slow, plain model of the package, and small trees to try it on. It lists every connected set
-// of nodes, and shares nothing with the real code but the data types.
+// A slow, plain model of the package, and small trees to try it on. It lists every fragment at
+// every node, and shares nothing with the real code but the data types.
 
 import subtrees { Fragment, Location, Node, Tree }
 
@@ -37,14 +37,42 @@ pub fn shape_of(nodes: [Node], piece: [Int]) -> List<Node> {
   piece.map(at => Node { label: nodes[at].label, depth: nodes[at].depth - nodes[piece[0]].depth })
 }
 
+// The shapes of `pieces_at`, each once. A run of n like siblings has 2^n pieces but only n + 1
+// shapes, so this reaches much larger trees.
+pub fn shapes_at(nodes: [Node], root: Int) -> Set<List<Node>> {
+  decreases nodes.size - root
+
+  var shapes = Set<List<Node>>()
+  shapes.add([Node { label: nodes[root].label, depth: 0 }])
+  for child in root + 1..nodes.size {
+    if nodes[child].depth <= nodes[root].depth { break }
+    if nodes[child].depth > nodes[root].depth + 1 { continue }
+
+    without_child = shapes.keys()
+    for branch in shapes_at(nodes, child) {
+      lowered = branch.map(node => Node { ..node, depth: node.depth + 1 })
+      for shape in without_child { shapes.add(shape + lowered) }
+    }
+  }
+
+  shapes
+}
+
+test "the model's shapes are those of the connected sets of nodes" (sketch: Sketch) {
+  nodes = tree_from(sketch).nodes
+  for root in 0..nodes.size {
+    expect shapes_at(nodes, root)
+      == Set.of(pieces_at(nodes, root).map(piece => shape_of(nodes, piece)))
+  }
+}
+
 // Every fragment of at most `max_size` nodes that's in at least `min_count` trees.
 pub fn fragments(trees: [Tree], min_count: Int, max_size: Int?) -> List<Fragment> {
   var found = Map<List<Node>, List<Location>>()
   for index, tree in trees {
     for node in 0..tree.nodes.size {
-      for piece in pieces_at(tree.nodes, node) {
-        found.get_or_insert(shape_of(tree.nodes, piece), [])
-          .push_unique(Location { tree: index, node })
+      for shape in shapes_at(tree.nodes, node) {
+        found.get_or_insert(shape, []).push(Location { tree: index, node })
       }
     }
   }
@@ -63,11 +91,14 @@ pub fn fragments(trees: [Tree], min_count: Int, max_size: Int?) -> List<Fragment
 // Drops each fragment that's part of a larger one with the same count.
 pub fn without_covered(all: [Fragment]) -> List<Fragment> {
   var covered = Set<(List<Node>, Int)>()
-  for larger in all {
+  for larger in all.sorted_by(fragment => -fragment.shape.nodes.size) {
     nodes = larger.shape.nodes
+
+    // A covered fragment's parts have been added already, with those of the one that covers it.
+    if covered.has((nodes, larger.count)) { continue }
     for root in 0..nodes.size {
-      for piece in pieces_at(nodes, root) {
-        if piece.size < nodes.size { covered.add((shape_of(nodes, piece), larger.count)) }
+      for shape in shapes_at(nodes, root) {
+        if shape.size < nodes.size { covered.add((shape, larger.count)) }
       }
     }
   }
