@@ -38,6 +38,9 @@ pub fn mine(
   max_size: Int? = none,
   skip_covered: Bool = false,
 ) -> Search fails BadOption | TooManyNodes {
+  // It refuses only what it has to.
+  claim succeeds
+    == (min_count >= 1 and (max_size else 1) >= 1 and trees.sum(each => each.nodes.size) < 1 << 32)
   claim if succeeds {
     result.min_count == min_count and result.max_size == max_size
   }

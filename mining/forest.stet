@@ -3,16 +3,23 @@
 
 import ../trees/tree { Tree }
 
+part proofs/forest
+
 // `end` is the position just after the node's subtree. A root is its own parent.
 pub data Node { label: u32, depth: u32, parent: u32, end: u32, tree: u32 }
 
 pub type Forest {
-  pub readonly nodes: List<Node> = [],
+  pub readonly nodes: List<Node>,
   // The position of each tree's root.
-  pub readonly roots: List<u32> = [],
+  pub readonly roots: List<u32>,
   // The text of each label, by its number.
-  pub readonly labels: List<Text> = [],
+  pub readonly labels: List<Text>,
+  // The caller's trees.
+  pub readonly sources: ProofOnly<List<Tree>>,
 }
+  claim is_linked(@nodes)
+  claim lays_out(@nodes, @roots, @labels, @sources)
+  claim are_distinct(@labels)
 
 // Positions take 32 bits, which halves the memory that a search needs.
 pub data TooManyNodes {}
@@ -22,31 +29,79 @@ pub TooManyNodes is Shown {
 }
 
 pub fn Forest.new(trees: [Tree]) -> Forest fails TooManyNodes {
+  claim succeeds == (trees.sum(each => each.nodes.size) < 1 << 32)
+  claim if succeeds { identical(result.sources, trees) }
+
   total = u32.of(trees.sum(each => each.nodes.size)) else fail TooManyNodes {}
-  var forest = Forest {}, label_numbers = Map<Text, u32>()
-  forest.nodes.reserve_exact(total)
-  for source in trees { forest.add(source, edit label_numbers) }
-  forest.labels = label_numbers.keys()
-  forest
+  var nodes = List<Node>(), roots = List<u32>(), label_numbers = Map<Text, u32>()
+  nodes.reserve_exact(total)
+  for number, source in trees {
+    invariant is_linked(nodes) and is_numbering(label_numbers)
+    invariant lays_out(nodes, roots, label_numbers.keys(), trees[..number])
+
+    spec before = nodes
+    spec labels_before = label_numbers.keys()
+    root = u32(nodes.size)
+    add_tree(edit nodes, source, u32(number), edit label_numbers)
+    proof one_more_tree(before, nodes, roots, labels_before, label_numbers.keys(), trees, number)
+    roots.push(root)
+  }
+
+  Forest { nodes, roots, labels: label_numbers.keys(), sources: proof_only(trees) }
 }
 
-fn Forest.add(edit self, source: Tree, edit label_numbers: Map<Text, u32>) {
-  number = u32(@roots.size)
-  root = u32(@nodes.size)
-  end = u32(@nodes.size + source.nodes.size)
-  @roots.push(root)
+fn add_tree(edit nodes: List<Node>, source: Tree, number: u32, edit label_numbers: Map<Text, u32>) {
+  proved require is_linked(nodes) and is_numbering(label_numbers)
+  claim is_linked(nodes) and is_numbering(label_numbers)
+  claim (old nodes).is_prefix_of(nodes) and nodes.size == old nodes.size + source.nodes.size
+  claim (old label_numbers).keys().is_prefix_of(label_numbers.keys())
+  claim holds_tree(nodes, label_numbers.keys(), old nodes.size, nodes.size, number, source)
+
+  root = u32(nodes.size)
+  end = u32(nodes.size + source.nodes.size)
 
   var ancestors = List<u32>()
-  for node in source.nodes {
-    at = u32(@nodes.size)
-    for finished in ancestors[node.depth..] { @nodes[finished].end = at }
+  for done, node in source.nodes {
+    invariant nodes.size == root + done and (old nodes).is_prefix_of(nodes)
+    invariant ancestors.size == if done == 0 { 0 } else { source.nodes[done - 1].depth + 1 }
+    invariant is_linked_so_far(nodes, ancestors, root, end)
+    invariant is_numbering(label_numbers)
+    invariant (old label_numbers).keys().is_prefix_of(label_numbers.keys())
+    invariant holds_tree(nodes, label_numbers.keys(), root, nodes.size, number, source)
+
+    spec before = nodes
+    spec open = ancestors
+    at = u32(nodes.size)
+    end_subtrees(edit nodes, ancestors[node.depth..], at)
     ancestors.truncate(node.depth)
 
-    label = label_numbers.get_or_insert(node.label, u32(label_numbers.size))
+    label = number_of(node.label, edit label_numbers)
     parent = ancestors.last() else root
-    @nodes.push(Node { label, depth: u32(node.depth), parent, end, tree: number })
+    nodes.push(Node { label, depth: u32(node.depth), parent, end, tree: number })
     ancestors.push(at)
+    proof one_more_node(before, nodes, open, ancestors, root, end)
   }
+
+  proof tree_is_linked(old nodes, nodes, ancestors)
+}
+
+fn end_subtrees(edit nodes: List<Node>, finished: [u32], end: u32) {
+  claim nodes.size == old nodes.size and are_ended(old nodes, nodes, finished, end)
+
+  for done, at in finished {
+    invariant nodes.size == old nodes.size and are_ended(old nodes, nodes, finished[..done], end)
+
+    nodes[at].end = end
+  }
+}
+
+// A label that's new gets the next number.
+fn number_of(label: Text, edit numbers: Map<Text, u32>) -> u32 {
+  proved require is_numbering(numbers)
+  claim is_numbering(numbers) and (old numbers).keys().is_prefix_of(numbers.keys())
+  claim numbers.keys().get(result) == label
+
+  numbers.get_or_insert(label, u32(numbers.size))
 }
 
 pub fn Forest.parent_label(self, at: u32) -> u32? {

@@ -1,0 +1,204 @@
+// Why a Forest has the caller's trees in it, with the right `parent` and `end` on each node.
+
+part of forest
+
+spec fn is_linked(nodes: [Node]) -> Bool {
+  opaque
+  every at in 0..nodes.size {
+    has_parent(nodes, at) and has_end(nodes, at) and nodes[at].end <= nodes.size
+  }
+}
+
+// The parent is the nearest node before this one that's less deep.
+pub spec fn has_parent(nodes: [Node], at: Int) -> Bool {
+  require 0 <= at < nodes.size
+
+  node = nodes[at]
+  node.depth == 0
+    or (node.parent < at
+      and nodes[node.parent].depth + 1 == node.depth
+      and every between in node.parent + 1..at { nodes[between].depth >= node.depth })
+}
+
+// The end is the first node after this one that's no deeper, if there is one yet.
+pub spec fn has_end(nodes: [Node], at: Int) -> Bool {
+  require 0 <= at < nodes.size
+
+  node = nodes[at]
+  at < node.end
+    and (every below in at + 1..min(node.end, nodes.size) { nodes[below].depth > node.depth })
+    and (node.end >= nodes.size or nodes[node.end].depth <= node.depth)
+}
+
+pub proof fn links_of(trees: Forest, at: Int) {
+  require 0 <= at < trees.nodes.size
+  claim has_parent(trees.nodes, at) and has_end(trees.nodes, at)
+  claim trees.nodes[at].end <= trees.nodes.size
+
+  unfold is_linked(trees.nodes)
+}
+
+// While a tree is being added from `root` to `end`, `ancestors` has the nodes whose subtrees are
+// still open, by depth.
+spec fn is_linked_so_far(nodes: [Node], ancestors: [u32], root: u32, end: Int) -> Bool {
+  opaque
+  (every depth, at in ancestors {
+    root <= at < nodes.size and nodes[at].depth == depth and nodes[at].end == end
+  }) and every at in Int(root)..nodes.size { is_ended_or_open(nodes, ancestors, at) }
+}
+
+spec fn is_ended_or_open(nodes: [Node], ancestors: [u32], at: Int) -> Bool {
+  opaque
+
+  require 0 <= at < nodes.size
+
+  has_parent(nodes, at)
+    and has_end(nodes, at)
+    and (nodes[at].end < nodes.size
+      or (ancestors.get(nodes[at].depth) is some(open) and open == at))
+}
+
+spec fn are_ended(before: [Node], after: [Node], finished: [u32], end: u32) -> Bool {
+  before.size <= after.size and every at, node in before {
+    after[at] == Node { ..node, end: if finished.any(each => each == at) { end } else { node.end } }
+  }
+}
+
+proof fn one_more_node(
+  before: [Node],
+  after: [Node],
+  open: [u32],
+  ancestors: [u32],
+  root: u32,
+  end: u32,
+) {
+  require is_linked_so_far(before, open, root, end)
+  require root <= before.size < end, after.size == before.size + 1
+
+  spec added = after[before.size]
+
+  require added.end == end, added.depth <= open.size
+  require added.depth == 0 or added.parent == open[added.depth - 1]
+  require are_ended(before, after, open[added.depth..], u32(before.size))
+  require ancestors == open[..added.depth] + [u32(before.size)]
+
+  claim is_linked_so_far(after, ancestors, root, end) and after[..root] == before[..root]
+
+  unfold is_linked_so_far(before, open, root, end)
+  prove every at in Int(root)..after.size { is_ended_or_open(after, ancestors, at) } by {
+    unfold is_ended_or_open(after, ancestors, at)
+    if at < before.size {
+      prove is_ended_or_open(before, open, at)
+      unfold is_ended_or_open(before, open, at)
+      prove has_parent(after, at)
+      if before[at].end == end and before[at].depth >= added.depth {
+        prove open[added.depth..][before[at].depth - added.depth] == at
+      }
+
+      prove has_end(after, at)
+    } else {
+      if added.depth > 0 {
+        prove is_ended_or_open(before, open, added.parent)
+        unfold is_ended_or_open(before, open, added.parent)
+      }
+    }
+  }
+
+  unfold is_linked_so_far(after, ancestors, root, end)
+}
+
+proof fn tree_is_linked(before: [Node], after: [Node], ancestors: [u32]) {
+  require is_linked(before), before.is_prefix_of(after), before.size < after.size < 1 << 32
+  require after[before.size].depth == 0
+  require is_linked_so_far(after, ancestors, u32(before.size), after.size)
+  claim is_linked(after)
+
+  unfold is_linked(before)
+  unfold is_linked_so_far(after, ancestors, u32(before.size), after.size)
+  prove every at in 0..after.size {
+    has_parent(after, at) and has_end(after, at) and after[at].end <= after.size
+  } by {
+    if at < before.size {
+      prove has_parent(before, at) and has_end(before, at) and before[at].end <= before.size
+    } else {
+      prove is_ended_or_open(after, ancestors, at)
+      unfold is_ended_or_open(after, ancestors, at)
+    }
+  }
+
+  unfold is_linked(after)
+}
+
+spec fn is_numbering(numbers: Map<Text, u32>) -> Bool {
+  opaque
+  every number, entry in numbers.entry_list() { entry.value == number }
+}
+
+spec fn are_distinct(labels: [Text]) -> Bool {
+  opaque
+  labels.all_distinct(label => label)
+}
+
+// Each tree is there, from its root on. They're in order, and there are no other nodes.
+spec fn lays_out(nodes: [Node], roots: [u32], labels: [Text], sources: [Tree]) -> Bool {
+  opaque
+  roots.size == sources.size
+    and (every number, source in sources {
+      holds_tree(nodes, labels, roots[number], roots[number] + source.nodes.size, number, source)
+    })
+    and (every at, node in nodes {
+      node.tree < roots.size and 0 <= at - roots[node.tree] < sources[node.tree].nodes.size
+    })
+    and every later in 0..nodes.size {
+      every earlier in 0..later { nodes[earlier].tree <= nodes[later].tree }
+    }
+}
+
+// The nodes from `root` to `end` are the first ones of `source`.
+pub spec fn holds_tree(
+  nodes: [Node],
+  labels: [Text],
+  root: Int,
+  end: Int,
+  number: Int,
+  source: Tree,
+) -> Bool {
+  0 <= root <= end <= min(nodes.size, root + source.nodes.size) and every at in root..end {
+    nodes[at].tree == number
+      and nodes[at].depth == source.nodes[at - root].depth
+      and nodes[at].label < labels.size
+      and labels[nodes[at].label] == source.nodes[at - root].label
+  }
+}
+
+proof fn one_more_tree(
+  before: [Node],
+  after: [Node],
+  roots: [u32],
+  labels_before: [Text],
+  labels: [Text],
+  trees: [Tree],
+  number: Int,
+) {
+  require 0 <= number < trees.size, lays_out(before, roots, labels_before, trees[..number])
+  require before.is_prefix_of(after), labels_before.is_prefix_of(labels), before.size < 1 << 32
+  require after.size == before.size + trees[number].nodes.size
+  require holds_tree(after, labels, before.size, after.size, number, trees[number])
+  claim lays_out(after, roots + [u32(before.size)], labels, trees[..number + 1])
+
+  unfold lays_out(before, roots, labels_before, trees[..number])
+  prove every earlier, root in roots {
+    holds_tree(after, labels, root, root + trees[earlier].nodes.size, earlier, trees[earlier])
+  } by {
+    prove holds_tree(
+      before,
+      labels_before,
+      root,
+      root + trees[earlier].nodes.size,
+      earlier,
+      trees[earlier],
+    )
+  }
+
+  unfold lays_out(after, roots + [u32(before.size)], labels, trees[..number + 1])
+}
