@@ -3,6 +3,8 @@
 
 import ./forest { Forest }
 
+part proofs/extensions
+
 // A node of a fragment. Its depth counts from the fragment's root.
 pub data Step { label: u32, depth: u32 }
 
@@ -38,8 +40,8 @@ pub fn seeds(trees: Forest, min_count: Int) -> List<Candidate> {
 
 // The fragments that add one step to `parent`, and are still in at least `min_count` trees.
 pub fn grow(trees: Forest, parent: Candidate, min_count: Int) -> List<Candidate> {
-  var found = Map<Step, List<Occurrence>>()
-  each_extension(trees, parent.occurrences, (step, longer) => {
+  var found = Map<Step, List<Occurrence>>(), visited: Visited = proof_only([])
+  each_extension(trees, parent.occurrences, edit visited, (step, longer) => {
     found.get_or_insert(step, []).push(longer)
   })
 
@@ -48,15 +50,40 @@ pub fn grow(trees: Forest, parent: Candidate, min_count: Int) -> List<Candidate>
 
 // The occurrences of the fragment that adds just this step.
 pub fn follow(trees: Forest, occurrences: [Occurrence], wanted: Step) -> List<Occurrence> {
-  var found = List<Occurrence>()
-  each_extension(trees, occurrences, (step, longer) => if step == wanted { found.push(longer) })
+  claim if is_level(trees, occurrences) { are_followed(trees, occurrences, wanted, result) }
+
+  var found = List<Occurrence>(), visited: Visited = proof_only([])
+  each_extension(trees, occurrences, edit visited, (step, longer) => {
+    invariant if is_level(trees, occurrences) { found == with_step(trees, visited, wanted) }
+
+    if step == wanted { found.push(longer) }
+  })
+
+  proof if is_level(trees, occurrences) {
+    one_step_is_followed(trees, occurrences, visited, wanted)
+  }
+
   found
 }
 
+// What `each_extension` has passed to its closure so far, for that closure's invariant to use.
+pub type Visited = ProofOnly<List<Occurrence>>
+
 // Visits each way to add a last node to these occurrences, once. Those that make the same step come
 // in sorted order.
-pub fn each_extension(trees: Forest, occurrences: [Occurrence], visit: fn(Step, Occurrence)) {
+pub fn each_extension(
+  trees: Forest,
+  occurrences: [Occurrence],
+  edit visited: Visited,
+  visit: fn(Step, Occurrence),
+) {
+  spec is_valid = is_level(trees, occurrences)
+  proved require visited.size == 0
+  claim if is_valid { are_extensions(trees, occurrences, visited) }
+
   for index, occurrence in occurrences {
+    invariant if is_valid { are_extensions(trees, occurrences[..index], visited) }
+
     root = trees.nodes[occurrence.root]
 
     // If the previous occurrence has the same root, it has already visited the children of the
@@ -67,13 +94,20 @@ pub fn each_extension(trees: Forest, occurrences: [Occurrence], visit: fn(Step, 
     // Hopping over subtrees reaches the last node's children, then its later siblings, then its
     // parent's later siblings, and so on.
     var at = occurrence.last + 1
+    proof if is_valid { first_hop(trees, occurrences, index, at, visited) }
     while at < root.end {
+      invariant if is_valid { has_hopped_to(trees, occurrences, index, at, visited) }
+
       node = trees.nodes[at]
       if node.parent < first_parent { break }
-      step = Step { label: node.label, depth: node.depth - root.depth }
-      visit(step, Occurrence { root: occurrence.root, last: at })
+      longer = Occurrence { root: occurrence.root, last: at }
+      visit(Step { label: node.label, depth: node.depth - root.depth }, longer)
+      proof if is_valid { next_hop(trees, occurrences, index, longer, visited) }
+      visited = proof_only(visited + [longer])
       at = node.end
     }
+
+    proof if is_valid { last_hop(trees, occurrences, index, at, visited) }
   }
 }
 

@@ -21,7 +21,8 @@ pub fn possible(trees: Forest, steps: [Step], occurrences: [Occurrence]) -> Set<
   var viable = copy occurrences
   while prefixes.pop() is some(before) {
     at = prefixes.size + 1
-    growth.each_extension(trees, before, (step, longer) => {
+    var visited: growth.Visited = proof_only([])
+    growth.each_extension(trees, before, edit visited, (step, longer) => {
       if step.depth >= steps[at].depth and leads_to(trees, longer, viable) {
         found.add(Insertion { at, step })
       }

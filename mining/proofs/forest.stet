@@ -202,3 +202,28 @@ proof fn one_more_tree(
 
   unfold lays_out(after, roots + [u32(before.size)], labels, trees[..number + 1])
 }
+
+// A node below `top` has its parent and its own subtree inside that of `top`.
+pub proof fn subtrees_nest(trees: Forest, top: Int, at: Int) {
+  require 0 <= top < trees.nodes.size, top < at < trees.nodes[top].end
+  claim at < trees.nodes.size
+    and trees.nodes[at].depth > trees.nodes[top].depth
+    and top <= trees.nodes[at].parent < at
+    and at < trees.nodes[at].end <= trees.nodes[top].end <= trees.nodes.size
+
+  links_of(trees, top)
+  links_of(trees, at)
+}
+
+// A node between `later` and its parent is an earlier sibling of it, or is below one.
+pub proof fn parents_nest(trees: Forest, at: Int, later: Int) {
+  spec nodes = trees.nodes
+
+  require 0 <= at <= later < nodes.size, nodes[later].depth > 0, nodes[later].parent < at
+
+  claim nodes[later].parent <= nodes[at].parent and nodes[later].depth <= nodes[at].depth
+  claim (nodes[later].parent == nodes[at].parent) == (nodes[later].depth == nodes[at].depth)
+
+  links_of(trees, at)
+  links_of(trees, later)
+}
