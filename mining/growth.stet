@@ -3,7 +3,7 @@
 
 import ./forest { Forest }
 
-part proofs/extensions
+part proofs/extensions, proofs/occurrences
 
 // A node of a fragment. Its depth counts from the fragment's root.
 pub data Step { label: u32, depth: u32 }
@@ -19,7 +19,13 @@ pub fn repeats_root(occurrences: [Occurrence], index: Int) -> Bool {
 }
 
 // A fragment that's in enough trees: its size, its last step, and how many trees it's in.
-pub data Candidate { size: Int, step: Step, count: Int, occurrences: List<Occurrence> }
+pub data Candidate {
+  size: Int,
+  step: Step,
+  count: Int,
+  occurrences: List<Occurrence>,
+  steps: ProofOnly<List<Step>>,
+}
 
 // Changes `steps` to the candidate's. They have to begin with those of the fragment it grew from.
 pub fn move_to(edit steps: List<Step>, candidate: Candidate) {
@@ -29,23 +35,42 @@ pub fn move_to(edit steps: List<Step>, candidate: Candidate) {
 
 // The fragments of one node that are in at least `min_count` trees.
 pub fn seeds(trees: Forest, min_count: Int) -> List<Candidate> {
+  claim are_children(trees, [], result, min_count)
+
   var found = Map<Step, List<Occurrence>>()
+  spec var visited = List<Occurrence>()
   for at, node in trees.nodes {
+    invariant visited.size == at and every i, each in visited { each.root == i and each.last == i }
+    invariant is_grouped(trees, visited, found)
+
     step = Step { label: node.label, depth: 0 }
-    found.get_or_insert(step, []).push(Occurrence { root: u32(at), last: u32(at) })
+    occurrence = Occurrence { root: u32(at), last: u32(at) }
+    proof forest.links_of(trees, at)
+    found.get_or_insert(step, []).push(occurrence)
+    spec visited = visited + [occurrence]
   }
 
-  frequent(trees, found, 1, min_count)
+  proof seeds_are_listed(trees, visited, found)
+  frequent(trees, found, proof_only([]), 1, min_count)
 }
 
 // The fragments that add one step to `parent`, and are still in at least `min_count` trees.
 pub fn grow(trees: Forest, parent: Candidate, min_count: Int) -> List<Candidate> {
+  claim if is_exact(trees, parent) { are_children(trees, parent.steps, result, min_count) }
+
   var found = Map<Step, List<Occurrence>>(), visited: Visited = proof_only([])
+  proof if is_exact(trees, parent) {
+    occurrences_are_level(trees, parent.steps, parent.occurrences)
+  }
+
   each_extension(trees, parent.occurrences, edit visited, (step, longer) => {
+    invariant if is_level(trees, parent.occurrences) { is_grouped(trees, visited, found) }
+
     found.get_or_insert(step, []).push(longer)
   })
 
-  frequent(trees, found, parent.size + 1, min_count)
+  proof if is_exact(trees, parent) { children_are_listed(trees, parent, visited, found) }
+  frequent(trees, found, parent.steps, parent.size + 1, min_count)
 }
 
 // The occurrences of the fragment that adds just this step.
@@ -114,16 +139,58 @@ pub fn each_extension(
 fn frequent(
   trees: Forest,
   take found: Map<Step, List<Occurrence>>,
+  parent: ProofOnly<List<Step>>,
   size: Int,
   min_count: Int,
 ) -> List<Candidate> {
+  spec is_valid = size == parent.size + 1 and lists_children(trees, parent, old found)
+  claim if is_valid { are_children(trees, parent, result, min_count) }
+
+  spec entries = found.entry_list()
+  prove every entry in entries {
+    if is_valid { are_occurrences(trees, parent + [entry.key], entry.value) }
+  } by {
+    prove found.get(entry.key) == entry.value
+  }
+
   var candidates = List<Candidate>()
-  for (step, occurrences) in take found.into_list() {
+  for done, (step, occurrences) in take found.into_list() {
+    invariant candidates.all_distinct(each => each.step)
+    invariant every each in candidates {
+      any entry in entries[..done] { entry.key == each.step }
+    }
+
+    invariant every each in candidates {
+      if is_valid { is_child(trees, parent, each, min_count) }
+    }
+
+    invariant every entry in entries[..done] {
+      if is_valid and support(trees, parent + [entry.key]) >= min_count {
+        any each in candidates { each.step == entry.key }
+      }
+    }
+
+    prove step == entries[done].key and occurrences == entries[done].value
+    proof if is_valid { support_is_counted(trees, parent + [step], occurrences) }
     if occurrences.size < min_count { continue }
     count = count_trees(trees, occurrences)
     if count >= min_count {
-      candidates.push(Candidate { size, step, count, occurrences })
+      candidates.push(Candidate {
+        size,
+        step,
+        count,
+        occurrences,
+        steps: proof_only(parent + [step]),
+      })
     }
+  }
+
+  prove every step: Step {
+    if is_valid and support(trees, parent + [step]) > 0 {
+      any entry in entries { entry.key == step }
+    }
+  } by {
+    support_is_counted(trees, parent + [step], (old found).get(step) else [])
   }
 
   candidates
@@ -131,8 +198,13 @@ fn frequent(
 
 // Sorting keeps each tree's occurrences together, so a tree is counted where its run starts.
 fn count_trees(trees: Forest, occurrences: [Occurrence]) -> Int {
+  claim result == runs_of_trees(trees, occurrences)
+
   var count = 0, previous = -1
-  for occurrence in occurrences {
+  for done, occurrence in occurrences {
+    invariant count == runs_of_trees(trees, occurrences[..done])
+    invariant previous == last_tree(trees, occurrences[..done])
+
     tree = Int(trees.nodes[occurrence.root].tree)
     count += Int(tree != previous)
     previous = tree

@@ -55,7 +55,13 @@ fn forced_growth(trees: Forest, candidate: Candidate) -> Candidate? {
   step = try next_step(trees, candidate.occurrences[0])
   if not candidate.occurrences.all(each => next_step(trees, each) == step) { return none }
   occurrences = growth.follow(trees, candidate.occurrences, step)
-  Candidate { size: candidate.size + 1, step, count: candidate.count, occurrences }
+  Candidate {
+    size: candidate.size + 1,
+    step,
+    count: candidate.count,
+    occurrences,
+    steps: proof_only(candidate.steps + [step]),
+  }
 }
 
 fn next_step(trees: Forest, occurrence: Occurrence) -> Step? {

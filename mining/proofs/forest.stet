@@ -227,3 +227,22 @@ pub proof fn parents_nest(trees: Forest, at: Int, later: Int) {
   links_of(trees, at)
   links_of(trees, later)
 }
+
+// A node is in the copy of the tree that it names.
+pub proof fn source_of(trees: Forest, at: Int) {
+  require 0 <= at < trees.nodes.size
+
+  spec number = trees.nodes[at].tree
+  claim number < trees.sources.size
+    and trees.roots.size == trees.sources.size
+    and 0 <= at - trees.roots[number] < trees.sources[number].nodes.size
+
+  unfold lays_out(trees.nodes, trees.roots, trees.labels, trees.sources)
+}
+
+pub proof fn trees_are_in_order(trees: Forest, earlier: Int, later: Int) {
+  require 0 <= earlier <= later < trees.nodes.size
+  claim trees.nodes[earlier].tree <= trees.nodes[later].tree
+
+  unfold lays_out(trees.nodes, trees.roots, trees.labels, trees.sources)
+}

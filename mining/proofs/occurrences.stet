@@ -1,0 +1,237 @@
+// Why each Candidate has all its fragment's occurrences, and the right count.
+
+part of growth
+
+// The fragment with these steps can be placed with its first and last nodes here.
+pub spec fn occurs(trees: Forest, steps: [Step], occurrence: Occurrence) -> Bool {
+  opaque
+
+  decreases steps.size
+  claim if result {
+    steps.size > 0 and ends_with(trees, occurrence, steps[steps.size - 1])
+  }
+
+  step = steps.last() else return false
+  if not ends_with(trees, occurrence, step) { return false }
+  if steps.size == 1 { return occurrence.last == occurrence.root }
+  any shorter: Occurrence {
+    occurs(trees, steps[..steps.size - 1], shorter) and extends(trees, shorter, occurrence)
+  }
+}
+
+pub spec fn tree_of(trees: Forest, occurrence: Occurrence) -> Int {
+  if occurrence.root < trees.nodes.size { Int(trees.nodes[occurrence.root].tree) } else { -1 }
+}
+
+pub spec fn is_in_tree(trees: Forest, steps: [Step], number: Int) -> Bool {
+  opaque
+  any each: Occurrence {
+    occurs(trees, steps, each) and tree_of(trees, each) == number
+  }
+}
+
+// How many trees the fragment is in.
+pub spec fn support(trees: Forest, steps: [Step]) -> Int {
+  opaque
+  support_below(trees, steps, trees.sources.size)
+}
+
+pub spec fn support_below(trees: Forest, steps: [Step], end: Int) -> Int {
+  if end <= 0 {
+    0
+  } else {
+    support_below(trees, steps, end - 1) + Int(is_in_tree(trees, steps, end - 1))
+  }
+}
+
+pub spec fn are_occurrences(trees: Forest, steps: [Step], occurrences: [Occurrence]) -> Bool {
+  opaque
+  is_sorted(occurrences)
+    and (every each in occurrences { occurs(trees, steps, each) })
+    and every each: Occurrence {
+      if occurs(trees, steps, each) { occurrences.has(each) }
+    }
+}
+
+pub spec fn is_exact(trees: Forest, candidate: Candidate) -> Bool {
+  candidate.size == candidate.steps.size
+    and candidate.steps.last() == candidate.step
+    and are_occurrences(trees, candidate.steps, candidate.occurrences)
+    and candidate.count == support(trees, candidate.steps)
+}
+
+pub spec fn is_child(trees: Forest, parent: [Step], child: Candidate, min_count: Int) -> Bool {
+  is_exact(trees, child) and child.steps == parent + [child.step] and child.count >= min_count
+}
+
+// These are all the fragments that add one step to `parent` and are in enough trees, each once.
+pub spec fn are_children(
+  trees: Forest,
+  parent: [Step],
+  children: [Candidate],
+  min_count: Int,
+) -> Bool {
+  opaque
+  (every child in children { is_child(trees, parent, child, min_count) })
+    and children.all_distinct(child => child.step)
+    and every step: Step {
+      if support(trees, parent + [step]) >= max(min_count, 1) {
+        any child in children { child.step == step }
+      }
+    }
+}
+
+spec fn is_grouped(
+  trees: Forest,
+  visited: [Occurrence],
+  found: Map<Step, List<Occurrence>>,
+) -> Bool {
+  every step: Step { (found.get(step) else []) == with_step(trees, visited, step) }
+}
+
+spec fn lists_children(trees: Forest, parent: [Step], found: Map<Step, List<Occurrence>>) -> Bool {
+  opaque
+  every step: Step {
+    are_occurrences(trees, parent + [step], found.get(step) else [])
+  }
+}
+
+pub proof fn one_more_step(trees: Forest, steps: [Step], step: Step, longer: Occurrence) {
+  require steps.size > 0
+  claim occurs(trees, steps + [step], longer)
+    == (ends_with(trees, longer, step) and any shorter: Occurrence {
+      occurs(trees, steps, shorter) and extends(trees, shorter, longer)
+    })
+
+  prove (steps + [step])[..steps.size] == steps
+
+  unfold occurs(trees, steps + [step], longer)
+}
+
+pub proof fn occurrences_are_level(trees: Forest, steps: [Step], occurrences: [Occurrence]) {
+  require are_occurrences(trees, steps, occurrences)
+  claim is_level(trees, occurrences)
+
+  unfold are_occurrences(trees, steps, occurrences)
+  unfold is_level(trees, occurrences)
+}
+
+pub proof fn following_is_exact(trees: Forest, parent: Candidate, step: Step, found: [Occurrence]) {
+  require is_exact(trees, parent), are_followed(trees, parent.occurrences, step, found)
+  claim are_occurrences(trees, parent.steps + [step], found)
+
+  unfold are_occurrences(trees, parent.steps, parent.occurrences)
+  unfold are_followed(trees, parent.occurrences, step, found)
+  prove every longer: Occurrence {
+    found.has(longer) == occurs(trees, parent.steps + [step], longer)
+  } by {
+    one_more_step(trees, parent.steps, step, longer)
+  }
+
+  unfold are_occurrences(trees, parent.steps + [step], found)
+}
+
+proof fn children_are_listed(
+  trees: Forest,
+  parent: Candidate,
+  visited: [Occurrence],
+  found: Map<Step, List<Occurrence>>,
+) {
+  require is_exact(trees, parent), are_extensions(trees, parent.occurrences, visited)
+  require is_grouped(trees, visited, found)
+  claim lists_children(trees, parent.steps, found)
+
+  prove every step: Step {
+    are_occurrences(trees, parent.steps + [step], found.get(step) else [])
+  } by {
+    one_step_is_followed(trees, parent.occurrences, visited, step)
+    following_is_exact(trees, parent, step, with_step(trees, visited, step))
+  }
+}
+
+proof fn seeds_are_listed(
+  trees: Forest,
+  visited: [Occurrence],
+  found: Map<Step, List<Occurrence>>,
+) {
+  require visited.size == trees.nodes.size,
+    every i, each in visited { each.root == i and each.last == i }
+  require is_grouped(trees, visited, found)
+  claim lists_children(trees, [], found)
+
+  prove every step: Step { are_occurrences(trees, [step], found.get(step) else []) } by {
+    one_step_is_sorted(trees, visited, step)
+    prove every each: Occurrence {
+      with_step(trees, visited, step).has(each) == occurs(trees, [step], each)
+    } by {
+      unfold occurs(trees, [step], each)
+      if occurs(trees, [step], each) { prove visited[each.root] == each }
+    }
+
+    prove are_occurrences(trees, [step], with_step(trees, visited, step))
+  }
+}
+
+spec fn last_tree(trees: Forest, occurrences: [Occurrence]) -> Int {
+  if occurrences.last() is some(last) { tree_of(trees, last) } else { -1 }
+}
+
+spec fn runs_of_trees(trees: Forest, occurrences: [Occurrence]) -> Int {
+  claim result <= occurrences.size
+
+  if occurrences.size == 0 { return 0 }
+  before = occurrences[..occurrences.size - 1]
+  runs_of_trees(trees, before) + Int(last_tree(trees, occurrences) != last_tree(trees, before))
+}
+
+proof fn support_is_counted(trees: Forest, steps: [Step], occurrences: [Occurrence]) {
+  require are_occurrences(trees, steps, occurrences)
+  claim support(trees, steps) == runs_of_trees(trees, occurrences)
+
+  if occurrences.last() is some(last) {
+    prove occurs(trees, steps, last)
+    forest.source_of(trees, last.root)
+  }
+
+  runs_count_trees(trees, steps, occurrences, occurrences.size, trees.sources.size)
+  unfold support(trees, steps)
+}
+
+// The first `done` occurrences are in trees below `end`, and the rest add no other such tree.
+proof fn runs_count_trees(
+  trees: Forest,
+  steps: [Step],
+  occurrences: [Occurrence],
+  done: Int,
+  end: Int,
+) {
+  require are_occurrences(trees, steps, occurrences), 0 <= done <= occurrences.size
+  require last_tree(trees, occurrences[..done]) < end
+  require every later in done..occurrences.size {
+    tree_of(trees, occurrences[later]) >= end
+      or tree_of(trees, occurrences[later]) == last_tree(trees, occurrences[..done])
+  }
+
+  decreases done + end
+  claim support_below(trees, steps, end) == runs_of_trees(trees, occurrences[..done])
+
+  unfold are_occurrences(trees, steps, occurrences)
+  unfold is_in_tree(trees, steps, end - 1)
+  if last_tree(trees, occurrences[..done]) < end - 1 {
+    prove not is_in_tree(trees, steps, end - 1)
+    runs_count_trees(trees, steps, occurrences, done, end - 1)
+  } else if done > 0 {
+    last = occurrences[done - 1]
+    prove occurs(trees, steps, last) and is_in_tree(trees, steps, end - 1)
+    prove every later in done..occurrences.size {
+      tree_of(trees, occurrences[later]) >= end - 1
+    } by {
+      prove occurs(trees, steps, occurrences[later])
+      forest.trees_are_in_order(trees, last.root, occurrences[later].root)
+    }
+
+    prove occurrences[..done][..done - 1] == occurrences[..done - 1]
+    is_repeat = last_tree(trees, occurrences[..done - 1]) == end - 1
+    runs_count_trees(trees, steps, occurrences, done - 1, if is_repeat { end } else { end - 1 })
+  }
+}
