@@ -42,7 +42,9 @@ pub fn mine(
   claim succeeds
     == (min_count >= 1 and (max_size else 1) >= 1 and trees.sum(each => each.nodes.size) < 1 << 32)
   claim if succeeds {
-    result.min_count == min_count and result.max_size == max_size
+    result.min_count == min_count
+      and result.max_size == max_size
+      and identical(result.collection(), trees)
   }
 
   if min_count < 1 { fail BadOption.min_count }

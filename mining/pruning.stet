@@ -8,6 +8,8 @@ import ./forest { Forest }
 import ./growth { Candidate, Occurrence, Step }
 import ./insertions { Insertion }
 
+part proofs/pruning
+
 // Returns none if the candidate has to be grown in full. Otherwise it's covered, and the result has
 // the only fragments that are worth growing from it, which is at most one. No cover is
 // counted that would add a node before any of the first `fixed` steps.
@@ -52,9 +54,17 @@ fn has_common_parent(trees: Forest, occurrences: [Occurrence]) -> Bool {
 // If the very next node makes the same step at every occurrence, any other step would pass over it,
 // and so leave room for it.
 fn forced_growth(trees: Forest, candidate: Candidate) -> Candidate? {
+  claim if growth.is_exact(trees, candidate) and result is some(only) {
+    growth.is_child(trees, candidate.steps, only, candidate.count)
+  }
+
   step = try next_step(trees, candidate.occurrences[0])
   if not candidate.occurrences.all(each => next_step(trees, each) == step) { return none }
   occurrences = growth.follow(trees, candidate.occurrences, step)
+  proof if growth.is_exact(trees, candidate) {
+    forced_growth_is_exact(trees, candidate, step, occurrences)
+  }
+
   Candidate {
     size: candidate.size + 1,
     step,
@@ -65,6 +75,10 @@ fn forced_growth(trees: Forest, candidate: Candidate) -> Candidate? {
 }
 
 fn next_step(trees: Forest, occurrence: Occurrence) -> Step? {
+  claim if growth.is_inside(trees, occurrence) and result is some(step) {
+    is_next(trees, occurrence, step)
+  }
+
   root = trees.nodes[occurrence.root]
   if occurrence.last + 1 == root.end { return none }
   node = trees.nodes[occurrence.last + 1]

@@ -6,6 +6,8 @@ import ./forest { Forest }
 import ./growth { Candidate, Occurrence, Step }
 import ./pruning
 
+part promises, proofs/shapes
+
 // A node that a fragment's root sits on: the tree's index in the collection, and the node's number
 // in that tree.
 pub data Location { tree: Int, node: Int }
@@ -31,19 +33,17 @@ pub type Search {
   steps: List<Step> = [],
   pending: List<Candidate>,
 }
-  claim (@max_size else 1) >= 1
+  claim @min_count >= 1 and (@max_size else 1) >= 1
+  claim growth.is_stack(@trees, @steps, @pending)
   claim every candidate in @pending {
     qualifies(candidate.count, candidate.size, @min_count, @max_size)
   }
 
-pub spec fn qualifies(count: Int, size: Int, min_count: Int, max_size: Int?) -> Bool {
-  count >= min_count and size <= (max_size else size)
-}
-
 pub fn start(take trees: Forest, min_count: Int, max_size: Int?, skip_covered: Bool) -> Search {
-  require (max_size else 1) >= 1
+  require min_count >= 1, (max_size else 1) >= 1
 
   pending = growth.seeds(trees, min_count)
+  proof growth.seeds_are_a_stack(trees, [], pending, min_count)
   pass: Pass = if skip_covered { :uncovered } else { :everything }
   Search { min_count, max_size, pass, trees, pending }
 }
@@ -55,15 +55,27 @@ pub Search is Iterator {
       qualifies(found.count, found.shape.nodes.size, @min_count, @max_size)
     }
 
+    // Its count is the number of trees that contain it, and its locations are just where it is.
+    claim if result is some(found) {
+      found.count == count_in(@collection(), found.shape)
+        and are_locations(@collection(), found.shape, found.locations)
+    }
+
     claim @min_count == old @min_count and @max_size == old @max_size
+    claim identical(@collection(), (old self).collection())
 
     loop {
       if @pending.is_empty() { @finish_pass() }
+      spec before = self
       candidate = try @pending.pop()
-      if @visit(candidate) {
-        locations = locations_of(@trees, candidate.occurrences)
-        return Fragment { shape: shape_of(@trees, @steps), count: candidate.count, locations }
-      }
+      growth.move_to(edit @steps, candidate)
+      proof growth.top_is_reached(@trees, before.steps, before.pending)
+      if candidate.size == @max_size { @has_reached_limit = true }
+
+      Visit { is_listed, longer } = visit(@trees, @steps, candidate, @pass, @min_count, @max_size)
+      proof growth.stack_is_kept(@trees, before.steps, @pending, candidate, longer)
+      @pending.append(longer)
+      if is_listed { return fragment_of(@trees, @steps, candidate) }
     }
   }
 }
@@ -72,53 +84,79 @@ fn Search.finish_pass(edit self) {
   if @pass is :uncovered and @has_reached_limit and @max_size is some(limit) {
     @pass = :only_size(limit)
     @pending = growth.seeds(@trees, @min_count)
+    proof growth.seeds_are_a_stack(@trees, @steps, @pending, @min_count)
   }
 }
 
-// Moves to a fragment and queues those that it grows into. Returns whether it should be listed.
-fn Search.visit(edit self, candidate: Candidate) -> Bool {
-  proved require qualifies(candidate.count, candidate.size, @min_count, @max_size)
+// Whether a fragment should be listed, and which of those that it grows into should be queued.
+data Visit { is_listed: Bool, longer: List<Candidate> }
 
-  growth.move_to(edit @steps, candidate)
-  if candidate.size == @max_size {
-    @has_reached_limit = true
-    return @pass is not :uncovered
+fn visit(
+  trees: Forest,
+  steps: [Step],
+  candidate: Candidate,
+  pass: Pass,
+  min_count: Int,
+  max_size: Int?,
+) -> Visit {
+  proved require growth.is_exact(trees, candidate) and steps == candidate.steps
+  proved require qualifies(candidate.count, candidate.size, min_count, max_size)
+  claim growth.grow_from(trees, candidate, result.longer)
+  claim every each in result.longer { qualifies(each.count, each.size, min_count, max_size) }
+
+  if candidate.size == max_size {
+    return Visit { is_listed: pass is not :uncovered, longer: [] }
   }
 
-  match @pass {
-    :everything => {
-      @pending.append(growth.grow(@trees, candidate, @min_count))
-      true
-    }
+  match pass {
+    :everything => Visit { is_listed: true, longer: growth.grow(trees, candidate, min_count) }
     :uncovered => {
-      if pruning.shortcut(@trees, @steps, candidate) is some(remaining) {
-        @pending.append(remaining)
-        return false
+      if pruning.shortcut(trees, steps, candidate) is some(remaining) {
+        return Visit { is_listed: false, longer: remaining }
       }
 
-      longer = growth.grow(@trees, candidate, @min_count)
-      is_covered = cover.is_covered(@trees, @steps, candidate, longer)
-      @pending.append(longer)
-      not is_covered
+      longer = growth.grow(trees, candidate, min_count)
+      Visit { is_listed: not cover.is_covered(trees, steps, candidate, longer), longer }
     }
     :only_size(size) => {
-      if pruning.can_reach(@trees, @steps, candidate, @min_count, size) {
-        @pending.append(growth.grow(@trees, candidate, @min_count))
+      can_reach = pruning.can_reach(trees, steps, candidate, min_count, size)
+      Visit {
+        is_listed: false,
+        longer: if can_reach { growth.grow(trees, candidate, min_count) } else { [] },
       }
-
-      false
     }
   }
+}
+
+fn fragment_of(trees: Forest, steps: [Step], candidate: Candidate) -> Fragment {
+  proved require growth.is_exact(trees, candidate) and steps == candidate.steps
+  claim spells(trees, steps, result.shape) and result.shape.nodes.size == candidate.size
+  claim result.count == candidate.count and result.count == count_in(trees.sources, result.shape)
+  claim are_locations(trees.sources, result.shape, result.locations)
+
+  shape = shape_of(trees, steps)
+  locations = locations_of(trees, candidate.occurrences)
+  proof support_is_count(trees, steps, shape)
+  proof roots_are_locations(trees, steps, shape, candidate.occurrences, locations)
+  Fragment { shape, count: candidate.count, locations }
 }
 
 fn shape_of(trees: Forest, steps: [Step]) -> Tree {
+  claim spells(trees, steps, result)
+
   nodes = steps.map(step => Node { label: trees.labels[step.label], depth: step.depth })
   Tree.from_nodes(nodes) catch _ { panic("each step adds a child on the rightmost edge") }
 }
 
 fn locations_of(trees: Forest, occurrences: [Occurrence]) -> List<Location> {
+  proved require growth.is_sorted(occurrences)
+  claim are_roots(trees, occurrences, result)
+
   var locations = List<Location>()
   for index, occurrence in occurrences {
+    invariant are_roots(trees, occurrences[..index], locations)
+
+    proof one_more_root(trees, occurrences, index, locations)
     if growth.repeats_root(occurrences, index) { continue }
     number = trees.nodes[occurrence.root].tree
     locations.push(Location { tree: number, node: occurrence.root - trees.roots[number] })

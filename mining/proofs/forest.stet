@@ -246,3 +246,27 @@ pub proof fn trees_are_in_order(trees: Forest, earlier: Int, later: Int) {
 
   unfold lays_out(trees.nodes, trees.roots, trees.labels, trees.sources)
 }
+
+// A tree is copied whole, and no subtree runs on into the next tree.
+pub proof fn copy_of(trees: Forest, number: Int) {
+  require 0 <= number < trees.sources.size
+
+  spec root = trees.roots[number]
+  spec end = root + trees.sources[number].nodes.size
+  claim trees.roots.size == trees.sources.size
+    and holds_tree(trees.nodes, trees.labels, root, end, number, trees.sources[number])
+    and end < 1 << 32
+    and (end == trees.nodes.size or trees.nodes[end].depth == 0)
+
+  unfold lays_out(trees.nodes, trees.roots, trees.labels, trees.sources)
+  links_of(trees, end - 1)
+  prove trees.nodes[end - 1].tree == number
+  if end < trees.nodes.size { prove trees.roots[trees.nodes[end].tree] == end }
+}
+
+pub proof fn labels_differ(trees: Forest, one: Int, other: Int) {
+  require 0 <= one < trees.labels.size, 0 <= other < trees.labels.size
+  claim (trees.labels[one] == trees.labels[other]) == (one == other)
+
+  unfold are_distinct(trees.labels)
+}

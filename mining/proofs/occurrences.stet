@@ -64,6 +64,13 @@ pub spec fn is_child(trees: Forest, parent: [Step], child: Candidate, min_count:
   is_exact(trees, child) and child.steps == parent + [child.step] and child.count >= min_count
 }
 
+// Each of these adds a different step to `parent`.
+pub spec fn grow_from(trees: Forest, parent: Candidate, children: [Candidate]) -> Bool {
+  children.all_distinct(child => child.step) and every child in children {
+    is_exact(trees, child) and child.steps == parent.steps + [child.step]
+  }
+}
+
 // These are all the fragments that add one step to `parent` and are in enough trees, each once.
 pub spec fn are_children(
   trees: Forest,
@@ -234,4 +241,97 @@ proof fn runs_count_trees(
     is_repeat = last_tree(trees, occurrences[..done - 1]) == end - 1
     runs_count_trees(trees, steps, occurrences, done - 1, if is_repeat { end } else { end - 1 })
   }
+}
+
+// Each tree that has the fragment `one` has `other` too.
+pub spec fn comes_with(trees: Forest, one: [Step], other: [Step]) -> Bool {
+  opaque
+  every each: Occurrence {
+    if occurs(trees, one, each) { is_in_tree(trees, other, tree_of(trees, each)) }
+  }
+}
+
+pub proof fn compare_supports(trees: Forest, one: [Step], other: [Step]) {
+  require comes_with(trees, one, other)
+  claim support(trees, one) <= support(trees, other)
+  claim if support(trees, one) == support(trees, other) { comes_with(trees, other, one) }
+
+  compare_supports_below(trees, one, other, trees.sources.size)
+  unfold support(trees, one)
+  unfold support(trees, other)
+  prove every each: Occurrence {
+    if support(trees, one) == support(trees, other) and occurs(trees, other, each) {
+      is_in_tree(trees, one, tree_of(trees, each))
+    }
+  } by {
+    forest.source_of(trees, each.root)
+    prove is_in_tree(trees, other, tree_of(trees, each))
+  }
+}
+
+proof fn compare_supports_below(trees: Forest, one: [Step], other: [Step], end: Int) {
+  require comes_with(trees, one, other)
+  claim support_below(trees, one, end) <= support_below(trees, other, end)
+  claim if support_below(trees, one, end) == support_below(trees, other, end) {
+    every number in 0..end {
+      is_in_tree(trees, one, number) == is_in_tree(trees, other, number)
+    }
+  }
+
+  if end > 0 {
+    compare_supports_below(trees, one, other, end - 1)
+    prove if is_in_tree(trees, one, end - 1) { is_in_tree(trees, other, end - 1) }
+  }
+}
+
+pub proof fn prefix_occurs(trees: Forest, steps: [Step], size: Int, occurrence: Occurrence) {
+  require occurs(trees, steps, occurrence), 1 <= size <= steps.size
+  decreases steps.size
+  claim any shorter: Occurrence {
+    occurs(trees, steps[..size], shorter) and shorter.root == occurrence.root
+  }
+
+  if size < steps.size {
+    before = steps[..steps.size - 1]
+    prefix_occurs(trees, before, size, without_last(trees, steps, occurrence))
+    prove before[..size] == steps[..size]
+  }
+}
+
+// An occurrence of all the steps but the last, which this one extends.
+pub spec fn without_last(trees: Forest, steps: [Step], longer: Occurrence) -> Occurrence {
+  opaque
+
+  require occurs(trees, steps, longer), steps.size > 1
+  claim occurs(trees, steps[..steps.size - 1], result) and extends(trees, result, longer)
+
+  unfold occurs(trees, steps, longer)
+  for last in 0..longer.last {
+    invariant every each: Occurrence {
+      if occurs(trees, steps[..steps.size - 1], each) and extends(trees, each, longer) {
+        each.last >= last
+      }
+    }
+
+    shorter = Occurrence { ..longer, last: u32(last) }
+    if occurs(trees, steps[..steps.size - 1], shorter) and extends(trees, shorter, longer) {
+      return shorter
+    }
+  }
+
+  longer
+}
+
+// This is why a fragment that has become rare can be abandoned.
+pub proof fn prefix_is_no_rarer(trees: Forest, prefix: [Step], steps: [Step]) {
+  require prefix.size > 0, prefix.is_prefix_of(steps)
+  claim comes_with(trees, steps, prefix) and support(trees, steps) <= support(trees, prefix)
+
+  prove every each: Occurrence {
+    if occurs(trees, steps, each) { is_in_tree(trees, prefix, tree_of(trees, each)) }
+  } by {
+    prefix_occurs(trees, steps, prefix.size, each)
+  }
+
+  compare_supports(trees, steps, prefix)
 }

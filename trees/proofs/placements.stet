@@ -20,7 +20,16 @@ pub spec fn is_placed(fragment: [Node], tree: [Node], root: Int, places: [Int]) 
     }
 }
 
-proof fn match_is_placed(fragment: [Node], tree: [Node], root: Int, places: [Int]) {
+pub proof fn placement_is_a_match(fragment: Tree, tree: Tree, root: Int, places: [Int]) {
+  require is_placed(fragment.nodes, tree.nodes, root, places), places.size == fragment.nodes.size
+  claim tree.has_at(root, fragment) and tree.contains(fragment)
+
+  parents_are_kept(fragment.nodes, tree.nodes, root, places)
+  prove is_match(fragment.nodes, tree.nodes, root, places)
+  unfold tree.has_at(root, fragment)
+}
+
+pub proof fn match_is_placed(fragment: [Node], tree: [Node], root: Int, places: [Int]) {
   require is_outline(fragment), is_match(fragment, tree, root, places)
   claim is_placed(fragment, tree, root, places)
   claim every place in places { stays_as_deep(tree, root, place + 1, tree[root].depth + 1) }

@@ -1,0 +1,31 @@
+// The terms of the claims on `Search.next`. They're about the caller's own trees, and share nothing
+// with the code that searches them.
+
+part of search
+
+// The trees that `mine` was given.
+pub spec fn Search.collection(self) -> List<Tree> { @trees.sources }
+
+pub spec fn qualifies(count: Int, size: Int, min_count: Int, max_size: Int?) -> Bool {
+  count >= min_count and size <= (max_size else size)
+}
+
+pub spec fn count_in(trees: [Tree], shape: Tree) -> Int {
+  opaque
+  trees.count(each => each.contains(shape))
+}
+
+// These are all the places where `shape` is, in order and each once.
+pub spec fn are_locations(trees: [Tree], shape: Tree, locations: [Location]) -> Bool {
+  opaque
+  is_ascending(locations) and every location: Location {
+    locations.has(location)
+      == (trees.get(location.tree) is some(source) and source.has_at(location.node, shape))
+  }
+}
+
+pub spec fn is_ascending(locations: [Location]) -> Bool {
+  every i in 1..locations.size {
+    (locations[i - 1].tree, locations[i - 1].node) < (locations[i].tree, locations[i].node)
+  }
+}

@@ -1,0 +1,273 @@
+// Why a list of steps occurs in the forest just where its shape is in the caller's trees.
+
+part of search
+
+spec fn spells(trees: Forest, steps: [Step], shape: Tree) -> Bool {
+  opaque
+
+  claim if result { steps.size == shape.nodes.size }
+
+  steps.size == shape.nodes.size and every i, step in steps {
+    step.label < trees.labels.size
+      and trees.labels[step.label] == shape.nodes[i].label
+      and step.depth == shape.nodes[i].depth
+  }
+}
+
+spec fn location_of(trees: Forest, occurrence: Occurrence) -> Location {
+  number = growth.tree_of(trees, occurrence)
+  Location { tree: number, node: occurrence.root - (trees.roots.get(number) else 0) }
+}
+
+spec fn occurs_at(trees: Forest, steps: [Step], location: Location) -> Bool {
+  any each: Occurrence {
+    growth.occurs(trees, steps, each) and location_of(trees, each) == location
+  }
+}
+
+// The forest's parents and ends say what a tree's depths do.
+proof fn extending_keeps_depth(trees: Forest, number: Int, shorter: Occurrence, last: u32) {
+  require 0 <= number < min(trees.sources.size, trees.roots.size)
+
+  spec base = trees.roots[number]
+  spec source = trees.sources[number].nodes
+
+  require growth.is_inside(trees, shorter),
+    base <= shorter.root,
+    shorter.last < last < base + source.size
+
+  spec depth = source[last - base].depth
+  claim growth.extends(trees, shorter, Occurrence { ..shorter, last })
+    == (depth > source[shorter.root - base].depth
+      and tree.stays_as_deep(source, shorter.last - base, last - base, depth))
+
+  forest.copy_of(trees, number)
+  forest.links_of(trees, shorter.root)
+  forest.links_of(trees, last)
+  prove every at, node in source { node.depth == trees.nodes[base + at].depth }
+}
+
+proof fn placement_occurs(
+  trees: Forest,
+  steps: [Step],
+  shape: Tree,
+  number: Int,
+  places: [Int],
+  size: Int,
+  occurrence: Occurrence,
+) {
+  require spells(trees, steps, shape), 0 <= number < min(trees.sources.size, trees.roots.size)
+
+  spec base = trees.roots[number]
+
+  require tree.is_placed(shape.nodes, trees.sources[number].nodes, occurrence.root - base, places)
+  require 1 <= size <= places.size, occurrence.last == base + places[size - 1]
+  decreases size
+
+  claim growth.occurs(trees, steps[..size], occurrence)
+
+  forest.copy_of(trees, number)
+  forest.links_of(trees, occurrence.root)
+  unfold spells(trees, steps, shape)
+  forest.labels_differ(trees, steps[size - 1].label, trees.nodes[occurrence.last].label)
+  if size > 1 {
+    shorter = Occurrence { ..occurrence, last: u32(base + places[size - 2]) }
+    placement_occurs(trees, steps, shape, number, places, size - 1, shorter)
+    extending_keeps_depth(trees, number, shorter, occurrence.last)
+    prove growth.extends(trees, shorter, occurrence)
+    prove steps[..size][..size - 1] == steps[..size - 1]
+  }
+
+  unfold growth.occurs(trees, steps[..size], occurrence)
+}
+
+// The nodes of an occurrence, by their numbers in a tree whose root is at `base`.
+spec fn places_of(trees: Forest, steps: [Step], occurrence: Occurrence, base: u32) -> List<Int> {
+  require growth.occurs(trees, steps, occurrence)
+  decreases steps.size
+  claim result.size == steps.size and result[steps.size - 1] == occurrence.last - base
+
+  if steps.size == 1 { return [occurrence.last - base] }
+  shorter = growth.without_last(trees, steps, occurrence)
+  places_of(trees, steps[..steps.size - 1], shorter, base) + [occurrence.last - base]
+}
+
+proof fn occurrence_is_placed(
+  trees: Forest,
+  steps: [Step],
+  shape: Tree,
+  size: Int,
+  occurrence: Occurrence,
+) {
+  require spells(trees, steps, shape),
+    1 <= size <= steps.size,
+    growth.occurs(trees, steps[..size], occurrence)
+
+  spec number = growth.tree_of(trees, occurrence)
+
+  require number < min(trees.sources.size, trees.roots.size)
+
+  spec base = trees.roots[number]
+
+  decreases size
+
+  claim tree.is_placed(
+    shape.nodes,
+    trees.sources[number].nodes,
+    occurrence.root - base,
+    places_of(trees, steps[..size], occurrence, base),
+  )
+
+  forest.source_of(trees, occurrence.root)
+  forest.copy_of(trees, number)
+  forest.links_of(trees, occurrence.root)
+  prove occurrence.last < base + trees.sources[number].nodes.size
+  unfold spells(trees, steps, shape)
+  if size == 1 {
+    unfold growth.occurs(trees, steps[..size], occurrence)
+  } else {
+    shorter = growth.without_last(trees, steps[..size], occurrence)
+    prove steps[..size][..size - 1] == steps[..size - 1]
+    occurrence_is_placed(trees, steps, shape, size - 1, shorter)
+    extending_keeps_depth(trees, number, shorter, occurrence.last)
+  }
+}
+
+proof fn occurrence_is_a_match(trees: Forest, steps: [Step], shape: Tree, occurrence: Occurrence) {
+  require spells(trees, steps, shape), growth.occurs(trees, steps, occurrence)
+
+  spec location = location_of(trees, occurrence)
+  claim trees.sources.get(location.tree) is some(source)
+    and source.has_at(location.node, shape)
+    and source.contains(shape)
+
+  forest.source_of(trees, occurrence.root)
+  occurrence_is_placed(trees, steps, shape, steps.size, occurrence)
+  places = places_of(trees, steps, occurrence, trees.roots[location.tree])
+  tree.placement_is_a_match(shape, trees.sources[location.tree], location.node, places)
+}
+
+proof fn match_occurs(trees: Forest, steps: [Step], shape: Tree, location: Location) {
+  require spells(trees, steps, shape), 0 <= location.tree < trees.sources.size
+
+  spec source = trees.sources[location.tree]
+
+  require source.has_at(location.node, shape)
+
+  claim occurs_at(trees, steps, location)
+
+  forest.copy_of(trees, location.tree)
+  base = trees.roots[location.tree]
+  prove every places: List<Int> {
+    if tree.is_match(shape.nodes, source.nodes, location.node, places) {
+      occurs_at(trees, steps, location)
+    }
+  } by {
+    tree.match_is_placed(shape.nodes, source.nodes, location.node, places)
+    occurrence = Occurrence {
+      root: u32(base + location.node),
+      last: u32(base + places[steps.size - 1]),
+    }
+
+    placement_occurs(trees, steps, shape, location.tree, places, steps.size, occurrence)
+    prove growth.occurs(trees, steps, occurrence) and location_of(trees, occurrence) == location
+  }
+
+  unfold source.has_at(location.node, shape)
+}
+
+proof fn containing_agrees(trees: Forest, steps: [Step], shape: Tree, number: Int) {
+  require spells(trees, steps, shape), 0 <= number < trees.sources.size
+  claim growth.is_in_tree(trees, steps, number) == trees.sources[number].contains(shape)
+
+  prove every each: Occurrence {
+    if growth.occurs(trees, steps, each) and growth.tree_of(trees, each) == number {
+      trees.sources[number].contains(shape)
+    }
+  } by {
+    occurrence_is_a_match(trees, steps, shape, each)
+  }
+
+  prove every node in 0..trees.sources[number].nodes.size {
+    if trees.sources[number].has_at(node, shape) { growth.is_in_tree(trees, steps, number) }
+  } by {
+    forest.copy_of(trees, number)
+    match_occurs(trees, steps, shape, Location { tree: number, node })
+  }
+
+  unfold growth.is_in_tree(trees, steps, number)
+}
+
+proof fn support_is_count(trees: Forest, steps: [Step], shape: Tree) {
+  require spells(trees, steps, shape)
+  claim growth.support(trees, steps) == count_in(trees.sources, shape)
+
+  support_below_is_count(trees, steps, shape, trees.sources.size)
+}
+
+proof fn support_below_is_count(trees: Forest, steps: [Step], shape: Tree, end: Int) {
+  require spells(trees, steps, shape), 0 <= end <= trees.sources.size
+  claim growth.support_below(trees, steps, end) == count_in(trees.sources[..end], shape)
+
+  if end > 0 {
+    support_below_is_count(trees, steps, shape, end - 1)
+    containing_agrees(trees, steps, shape, end - 1)
+  }
+}
+
+// `locations` has the root of each occurrence, in order and once.
+spec fn are_roots(trees: Forest, occurrences: [Occurrence], locations: [Location]) -> Bool {
+  opaque
+  is_ascending(locations)
+    and locations.last() == occurrences.last().map(last => location_of(trees, last))
+    and every location: Location {
+      locations.has(location) == any each in occurrences { location_of(trees, each) == location }
+    }
+}
+
+proof fn one_more_root(
+  trees: Forest,
+  occurrences: [Occurrence],
+  index: Int,
+  locations: [Location],
+) {
+  require growth.is_sorted(occurrences), 0 <= index < occurrences.size
+  require are_roots(trees, occurrences[..index], locations)
+
+  spec next = occurrences[index]
+  claim if index > 0 and occurrences[index - 1].root == next.root {
+    are_roots(trees, occurrences[..index + 1], locations)
+  } else if next.root < trees.nodes.size {
+    are_roots(trees, occurrences[..index + 1], locations + [location_of(trees, next)])
+  }
+
+  unfold are_roots(trees, occurrences[..index], locations)
+  if index > 0 and next.root < trees.nodes.size {
+    forest.trees_are_in_order(trees, occurrences[index - 1].root, next.root)
+  }
+}
+
+proof fn roots_are_locations(
+  trees: Forest,
+  steps: [Step],
+  shape: Tree,
+  occurrences: [Occurrence],
+  locations: [Location],
+) {
+  require spells(trees, steps, shape), growth.are_occurrences(trees, steps, occurrences)
+  require are_roots(trees, occurrences, locations)
+  claim are_locations(trees.sources, shape, locations)
+
+  unfold are_roots(trees, occurrences, locations)
+  unfold growth.are_occurrences(trees, steps, occurrences)
+  prove every location: Location {
+    locations.has(location)
+      == (trees.sources.get(location.tree) is some(source) and source.has_at(location.node, shape))
+  } by {
+    if occurrences.first_where(each => location_of(trees, each) == location) is some(occurrence) {
+      occurrence_is_a_match(trees, steps, shape, occurrence)
+    } else {
+      match_occurs(trees, steps, shape, location)
+    }
+  }
+}

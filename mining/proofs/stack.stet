@@ -1,0 +1,61 @@
+// Why one list of steps can stand for all the pending candidates' fragments.
+
+part of growth
+
+// Each candidate adds a step to a prefix of `steps`, the longest are on top, and none grows into
+// another.
+pub spec fn is_stack(trees: Forest, steps: [Step], pending: [Candidate]) -> Bool {
+  opaque
+  (every each in pending {
+    is_exact(trees, each) and each.steps[..each.size - 1].is_prefix_of(steps)
+  })
+    and every upper in 0..pending.size {
+      every lower in 0..upper {
+        pending[lower].size <= pending[upper].size
+          and not pending[lower].steps.is_prefix_of(pending[upper].steps)
+      }
+    }
+}
+
+pub proof fn seeds_are_a_stack(trees: Forest, steps: [Step], seeds: [Candidate], min_count: Int) {
+  require are_children(trees, [], seeds, min_count)
+  claim is_stack(trees, steps, seeds)
+  claim every seed in seeds { seed.size == 1 and seed.count >= min_count }
+
+  unfold are_children(trees, [], seeds, min_count)
+}
+
+pub proof fn top_is_reached(trees: Forest, steps: [Step], pending: [Candidate]) {
+  require is_stack(trees, steps, pending), pending.size > 0
+
+  spec top = pending[pending.size - 1]
+  claim is_exact(trees, top)
+    and top.size - 1 <= steps.size
+    and top.steps == steps[..top.size - 1] + [top.step]
+
+  unfold is_stack(trees, steps, pending)
+}
+
+pub proof fn stack_is_kept(
+  trees: Forest,
+  steps: [Step],
+  rest: [Candidate],
+  top: Candidate,
+  longer: [Candidate],
+) {
+  require is_stack(trees, steps, rest + [top]), grow_from(trees, top, longer)
+  claim is_stack(trees, top.steps, rest + longer)
+
+  unfold is_stack(trees, steps, rest + [top])
+  prove identical((rest + [top])[rest.size], top)
+  prove every i, each in rest {
+    is_exact(trees, each)
+      and each.size <= top.size
+      and each.steps[..each.size - 1].is_prefix_of(top.steps)
+      and not each.steps.is_prefix_of(top.steps)
+  } by {
+    prove identical((rest + [top])[i], each)
+  }
+
+  unfold is_stack(trees, top.steps, rest + longer)
+}
