@@ -45,6 +45,7 @@ pub fn mine(
     result.min_count == min_count
       and result.max_size == max_size
       and identical(result.collection(), trees)
+      and result.listed.size == 0
   }
 
   if min_count < 1 { fail BadOption.min_count }

@@ -6,7 +6,7 @@ import ./forest { Forest }
 import ./growth { Candidate, Occurrence, Step }
 import ./pruning
 
-part promises, proofs/shapes
+part promises, proofs/listing, proofs/shapes
 
 // A node that a fragment's root sits on: the tree's index in the collection, and the node's number
 // in that tree.
@@ -32,9 +32,13 @@ pub type Search {
   // The fragment that was visited last. Each pending candidate adds a step to a prefix of it.
   steps: List<Step> = [],
   pending: List<Candidate>,
+  // The shape of each fragment that `next` has returned. Only proofs keep this.
+  pub readonly listed: ProofOnly<List<Tree>> = proof_only([]),
 }
   claim @min_count >= 1 and (@max_size else 1) >= 1
+  claim if @pass is :only_size(size) { size == @max_size }
   claim growth.is_stack(@trees, @steps, @pending)
+  claim repeats_nothing(@trees, @listed, @pending, @pass, @max_size)
   claim every candidate in @pending {
     qualifies(candidate.count, candidate.size, @min_count, @max_size)
   }
@@ -53,6 +57,13 @@ pub Search is Iterator {
   fn next(edit self) -> Fragment? {
     claim if result is some(found) {
       qualifies(found.count, found.shape.nodes.size, @min_count, @max_size)
+    }
+
+    // No fragment is listed twice.
+    claim if result is some(found) {
+      not (old @listed).has(found.shape) and @listed == old @listed + [found.shape]
+    } else {
+      @listed == old @listed
     }
 
     // Its count is the number of trees that contain it, and its locations are just where it is.
@@ -74,8 +85,14 @@ pub Search is Iterator {
 
       Visit { is_listed, longer } = visit(@trees, @steps, candidate, @pass, @min_count, @max_size)
       proof growth.stack_is_kept(@trees, before.steps, @pending, candidate, longer)
+      proof visit_repeats_nothing(before, @pending, candidate, longer)
       @pending.append(longer)
-      if is_listed { return fragment_of(@trees, @steps, candidate) }
+      if is_listed {
+        found = fragment_of(@trees, @steps, candidate)
+        proof one_more_listed(@trees, @listed, @steps, found.shape)
+        @listed = proof_only(@listed + [found.shape])
+        return found
+      }
     }
   }
 }
@@ -101,6 +118,7 @@ fn visit(
 ) -> Visit {
   proved require growth.is_exact(trees, candidate) and steps == candidate.steps
   proved require qualifies(candidate.count, candidate.size, min_count, max_size)
+  claim if result.is_listed { pass.lists(candidate.size, max_size) }
   claim growth.grow_from(trees, candidate, result.longer)
   claim every each in result.longer { qualifies(each.count, each.size, min_count, max_size) }
 

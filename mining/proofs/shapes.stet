@@ -14,6 +14,26 @@ spec fn spells(trees: Forest, steps: [Step], shape: Tree) -> Bool {
   }
 }
 
+// Different lists of steps are different shapes.
+proof fn spelling_is_unique(
+  trees: Forest,
+  steps: [Step],
+  shape: Tree,
+  other_steps: [Step],
+  other: Tree,
+) {
+  require spells(trees, steps, shape), spells(trees, other_steps, other)
+  claim (steps == other_steps) == (shape == other)
+
+  unfold spells(trees, steps, shape)
+  unfold spells(trees, other_steps, other)
+  prove every i in 0..min(steps.size, other_steps.size) {
+    (steps[i] == other_steps[i]) == (shape.nodes[i] == other.nodes[i])
+  } by {
+    forest.labels_differ(trees, steps[i].label, other_steps[i].label)
+  }
+}
+
 spec fn location_of(trees: Forest, occurrence: Occurrence) -> Location {
   number = growth.tree_of(trees, occurrence)
   Location { tree: number, node: occurrence.root - (trees.roots.get(number) else 0) }

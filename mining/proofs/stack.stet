@@ -59,3 +59,40 @@ pub proof fn stack_is_kept(
 
   unfold is_stack(trees, top.steps, rest + longer)
 }
+
+// One of these candidates is this fragment, or may grow into it.
+pub spec fn is_due(pending: [Candidate], steps: [Step]) -> Bool {
+  opaque
+  any each in pending { each.steps.is_prefix_of(steps) }
+}
+
+pub proof fn due_in_either(lower: [Candidate], upper: [Candidate], steps: [Step]) {
+  claim is_due(lower + upper, steps) == (is_due(lower, steps) or is_due(upper, steps))
+}
+
+// A visit makes nothing due that wasn't, and its own fragment is never due again.
+pub proof fn visit_moves_on(
+  trees: Forest,
+  path: [Step],
+  rest: [Candidate],
+  top: Candidate,
+  longer: [Candidate],
+  steps: [Step],
+) {
+  require is_stack(trees, path, rest + [top]), grow_from(trees, top, longer)
+  claim if is_due(rest + longer, steps) { is_due(rest + [top], steps) and steps != top.steps }
+  claim is_due(rest + [top], top.steps)
+
+  unfold is_stack(trees, path, rest + [top])
+  prove identical((rest + [top])[rest.size], top)
+  prove every i, each in rest { not each.steps.is_prefix_of(top.steps) } by {
+    prove identical((rest + [top])[i], each)
+  }
+
+  prove every each in longer {
+    if each.steps.is_prefix_of(steps) { top.steps.is_prefix_of(steps) and steps != top.steps }
+  }
+
+  due_in_either(rest, longer, steps)
+  due_in_either(rest, [top], steps)
+}

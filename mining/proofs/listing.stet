@@ -1,0 +1,77 @@
+// Why a run lists each fragment once.
+
+part of search
+
+spec fn is_among(trees: Forest, steps: [Step], listed: [Tree]) -> Bool {
+  opaque
+  any shape in listed { spells(trees, steps, shape) }
+}
+
+spec fn Pass.lists(self, size: Int, max_size: Int?) -> Bool {
+  match self {
+    :everything => true
+    :uncovered => size != max_size
+    :only_size(_) => size == max_size
+  }
+}
+
+// This pass or the next may yet list the fragment.
+spec fn is_ahead(steps: [Step], pending: [Candidate], pass: Pass, max_size: Int?) -> Bool {
+  if pass.lists(steps.size, max_size) { growth.is_due(pending, steps) } else { pass is :uncovered }
+}
+
+spec fn repeats_nothing(
+  trees: Forest,
+  listed: [Tree],
+  pending: [Candidate],
+  pass: Pass,
+  max_size: Int?,
+) -> Bool {
+  every steps: List<Step> {
+    if is_among(trees, steps, listed) { not is_ahead(steps, pending, pass, max_size) }
+  }
+}
+
+proof fn visit_repeats_nothing(
+  before: Search,
+  rest: [Candidate],
+  top: Candidate,
+  longer: [Candidate],
+) {
+  require identical(before.pending, rest + [top]), growth.grow_from(before.trees, top, longer)
+  claim repeats_nothing(before.trees, before.listed, rest + longer, before.pass, before.max_size)
+  claim growth.is_due(before.pending, top.steps) and not growth.is_due(rest + longer, top.steps)
+
+  growth.visit_moves_on(before.trees, before.steps, rest, top, longer, top.steps)
+  prove every steps: List<Step> {
+    if growth.is_due(rest + longer, steps) { growth.is_due(before.pending, steps) }
+  } by {
+    growth.visit_moves_on(before.trees, before.steps, rest, top, longer, steps)
+  }
+}
+
+proof fn listed_by_steps(trees: Forest, listed: [Tree], steps: [Step], shape: Tree) {
+  require spells(trees, steps, shape)
+  claim listed.has(shape) == is_among(trees, steps, listed)
+
+  prove every other in listed {
+    if spells(trees, steps, other) { other == shape }
+  } by {
+    spelling_is_unique(trees, steps, shape, steps, other)
+  }
+}
+
+proof fn one_more_listed(trees: Forest, listed: [Tree], steps: [Step], shape: Tree) {
+  require spells(trees, steps, shape)
+  claim listed.has(shape) == is_among(trees, steps, listed)
+  claim every other: List<Step> {
+    is_among(trees, other, listed + [shape]) == (is_among(trees, other, listed) or other == steps)
+  }
+
+  listed_by_steps(trees, listed, steps, shape)
+  prove every other: List<Step> {
+    if spells(trees, other, shape) { other == steps }
+  } by {
+    spelling_is_unique(trees, steps, shape, other, shape)
+  }
+}
