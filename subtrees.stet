@@ -44,6 +44,7 @@ pub fn mine(
   claim if succeeds {
     result.min_count == min_count
       and result.max_size == max_size
+      and result.skips_covered() == skip_covered
       and identical(result.collection(), trees)
       and result.listed.size == 0
   }

@@ -35,7 +35,7 @@ pub fn move_to(edit steps: List<Step>, candidate: Candidate) {
 
 // The fragments of one node that are in at least `min_count` trees.
 pub fn seeds(trees: Forest, min_count: Int) -> List<Candidate> {
-  claim are_children(trees, [], result, min_count)
+  claim are_children(trees, [], result, min_count) and lead_to_all(trees, [], result, min_count)
 
   var found = Map<Step, List<Occurrence>>()
   spec var visited = List<Occurrence>()
@@ -56,7 +56,10 @@ pub fn seeds(trees: Forest, min_count: Int) -> List<Candidate> {
 
 // The fragments that add one step to `parent`, and are still in at least `min_count` trees.
 pub fn grow(trees: Forest, parent: Candidate, min_count: Int) -> List<Candidate> {
-  claim if is_exact(trees, parent) { are_children(trees, parent.steps, result, min_count) }
+  claim if is_exact(trees, parent) {
+    are_children(trees, parent.steps, result, min_count)
+      and lead_to_all(trees, parent.steps, result, min_count)
+  }
 
   var found = Map<Step, List<Occurrence>>(), visited: Visited = proof_only([])
   proof if is_exact(trees, parent) {

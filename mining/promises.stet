@@ -6,6 +6,13 @@ part of search
 // The trees that `mine` was given.
 pub spec fn Search.collection(self) -> List<Tree> { @trees.sources }
 
+pub spec fn Search.skips_covered(self) -> Bool { @pass is not :everything }
+
+// The fragment is in enough trees, and is within the size limit.
+pub spec fn Search.asks_for(self, shape: Tree) -> Bool {
+  qualifies(count_in(@collection(), shape), shape.nodes.size, @min_count, @max_size)
+}
+
 pub spec fn qualifies(count: Int, size: Int, min_count: Int, max_size: Int?) -> Bool {
   count >= min_count and size <= (max_size else size)
 }

@@ -6,7 +6,7 @@ import ./forest { Forest }
 import ./growth { Candidate, Occurrence, Step }
 import ./pruning
 
-part promises, proofs/listing, proofs/shapes
+part promises, proofs/listing, proofs/missing, proofs/shapes
 
 // A node that a fragment's root sits on: the tree's index in the collection, and the node's number
 // in that tree.
@@ -39,6 +39,7 @@ pub type Search {
   claim if @pass is :only_size(size) { size == @max_size }
   claim growth.is_stack(@trees, @steps, @pending)
   claim repeats_nothing(@trees, @listed, @pending, @pass, @max_size)
+  claim misses_nothing(@trees, @listed, @pending, @pass, @min_count, @max_size)
   claim every candidate in @pending {
     qualifies(candidate.count, candidate.size, @min_count, @max_size)
   }
@@ -72,12 +73,21 @@ pub Search is Iterator {
         and are_locations(@collection(), found.shape, found.locations)
     }
 
+    // A run that finishes without skipping has missed nothing.
+    claim if result is none and not @skips_covered() {
+      every shape: Tree {
+        if @asks_for(shape) { @listed.has(shape) }
+      }
+    }
+
+    claim @skips_covered() == (old self).skips_covered()
     claim @min_count == old @min_count and @max_size == old @max_size
     claim identical(@collection(), (old self).collection())
 
     loop {
       if @pending.is_empty() { @finish_pass() }
       spec before = self
+      proof if @pending.is_empty() { finished_run_is_complete(self) }
       candidate = try @pending.pop()
       growth.move_to(edit @steps, candidate)
       proof growth.top_is_reached(@trees, before.steps, before.pending)
@@ -86,6 +96,7 @@ pub Search is Iterator {
       Visit { is_listed, longer } = visit(@trees, @steps, candidate, @pass, @min_count, @max_size)
       proof growth.stack_is_kept(@trees, before.steps, @pending, candidate, longer)
       proof visit_repeats_nothing(before, @pending, candidate, longer)
+      proof visit_misses_nothing(before, @pending, candidate, is_listed, longer)
       @pending.append(longer)
       if is_listed {
         found = fragment_of(@trees, @steps, candidate)
@@ -117,8 +128,9 @@ fn visit(
   max_size: Int?,
 ) -> Visit {
   proved require growth.is_exact(trees, candidate) and steps == candidate.steps
-  proved require qualifies(candidate.count, candidate.size, min_count, max_size)
+  proved require min_count >= 1 and qualifies(candidate.count, candidate.size, min_count, max_size)
   claim if result.is_listed { pass.lists(candidate.size, max_size) }
+  claim keeps_wanted(trees, candidate, pass, min_count, max_size, result.is_listed, result.longer)
   claim growth.grow_from(trees, candidate, result.longer)
   claim every each in result.longer { qualifies(each.count, each.size, min_count, max_size) }
 

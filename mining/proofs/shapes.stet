@@ -14,6 +14,47 @@ spec fn spells(trees: Forest, steps: [Step], shape: Tree) -> Bool {
   }
 }
 
+spec fn steps_of(trees: Forest, shape: Tree) -> List<Step> {
+  shape.nodes.map(node => Step {
+    label: u32.of(trees.labels.find(node.label) else 0) else 0,
+    depth: u32.of(node.depth) else 0,
+  })
+}
+
+// A shape that's in any of the trees has only labels and depths that steps can name.
+proof fn can_be_spelled(trees: Forest, shape: Tree) {
+  require count_in(trees.sources, shape) > 0
+  claim spells(trees, steps_of(trees, shape), shape)
+
+  prove every number, source in trees.sources {
+    every root in 0..source.nodes.size {
+      every places: List<Int> {
+        if tree.is_match(shape.nodes, source.nodes, root, places) {
+          spells(trees, steps_of(trees, shape), shape)
+        }
+      }
+    }
+  } by {
+    match_can_be_spelled(trees, shape, number, root, places)
+  }
+
+  prove any source in trees.sources { source.contains(shape) }
+}
+
+proof fn match_can_be_spelled(trees: Forest, shape: Tree, number: Int, root: Int, places: [Int]) {
+  require 0 <= number < trees.sources.size,
+    tree.is_match(shape.nodes, trees.sources[number].nodes, root, places)
+  claim spells(trees, steps_of(trees, shape), shape)
+
+  forest.copy_of(trees, number)
+  tree.match_is_placed(shape.nodes, trees.sources[number].nodes, root, places)
+  prove every i, node in shape.nodes {
+    0 <= node.depth < 1 << 32 and trees.labels.find(node.label) is some(label) and label < 1 << 32
+  } by {
+    prove trees.labels[trees.nodes[trees.roots[number] + places[i]].label] == node.label
+  }
+}
+
 // Different lists of steps are different shapes.
 proof fn spelling_is_unique(
   trees: Forest,

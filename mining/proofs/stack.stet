@@ -96,3 +96,42 @@ pub proof fn visit_moves_on(
   due_in_either(rest, longer, steps)
   due_in_either(rest, [top], steps)
 }
+
+// Every fragment that grows from `parent` and is in enough trees is due from these candidates.
+pub spec fn lead_to_all(
+  trees: Forest,
+  parent: [Step],
+  children: [Candidate],
+  min_count: Int,
+) -> Bool {
+  every steps: List<Step> {
+    if parent.is_prefix_of(steps)
+        and parent.size < steps.size
+        and support(trees, steps) >= max(min_count, 1) {
+      is_due(children, steps)
+    }
+  }
+}
+
+proof fn children_lead_to_all(
+  trees: Forest,
+  parent: [Step],
+  children: [Candidate],
+  min_count: Int,
+) {
+  require are_children(trees, parent, children, min_count)
+
+  about are_children(trees, parent, children, min_count)
+  claim lead_to_all(trees, parent, children, min_count)
+
+  unfold are_children(trees, parent, children, min_count)
+  prove every steps: List<Step> {
+    if parent.is_prefix_of(steps)
+        and parent.size < steps.size
+        and support(trees, steps) >= max(min_count, 1) {
+      is_due(children, steps)
+    }
+  } by {
+    prefix_is_no_rarer(trees, parent + [steps[parent.size]], steps)
+  }
+}
