@@ -3,6 +3,8 @@
 import ./forest { Forest }
 import ./growth { Occurrence, Step }
 
+part proofs/counting
+
 // A new leaf that goes just before the fragment's step number `at`. It's at least as deep as that
 // step, or it would become its parent.
 pub data Insertion { at: Int, step: Step }
@@ -65,14 +67,37 @@ fn leads_to(trees: Forest, start: Occurrence, targets: [Occurrence]) -> Bool {
 // rightmost edge are placed as far left as they'll go, since that leaves the most room for the
 // rest.
 pub fn count_at(trees: Forest, steps: [Step], root: u32) -> Int {
+  spec is_valid = starts_at(trees, steps, root)
   require steps.size >= 2
+  claim if is_valid {
+    result == count_before(trees, steps, root, trees.nodes[root].end)
+  }
 
   top = trees.nodes[root]
   var count = 0, placed = 1, at = root + 1
+  proof if is_valid { scan_starts(trees, steps, root) }
   while at < top.end {
+    invariant if is_valid {
+      is_scanned(trees, steps, root, placed, at)
+        and at <= top.end
+        and count == count_before(trees, steps, root, at)
+    }
+
     node = trees.nodes[at]
     step = Step { label: node.label, depth: node.depth - top.depth }
-    while steps[placed].depth > step.depth { placed -= 1 }
+    while steps[placed].depth > step.depth {
+      invariant if is_valid { is_scanned(trees, steps, root, placed, at) }
+
+      proof if is_valid {
+        scan_backs_up(trees, steps, placed, Occurrence { root, last: at })
+      }
+
+      placed -= 1
+    }
+
+    proof if is_valid {
+      scan_moves_on(trees, steps, placed, Occurrence { root, last: at })
+    }
 
     fits = steps[placed] == step
     if fits and placed < steps.size - 1 {

@@ -284,18 +284,18 @@ proof fn compare_supports_below(trees: Forest, one: [Step], other: [Step], end: 
   }
 }
 
-pub proof fn prefix_occurs(trees: Forest, steps: [Step], size: Int, occurrence: Occurrence) {
-  require occurs(trees, steps, occurrence), 1 <= size <= steps.size
-  decreases steps.size
-  claim any shorter: Occurrence {
-    occurs(trees, steps[..size], shorter) and shorter.root == occurrence.root
-  }
+// The part of an occurrence that ends with the step at `index`.
+pub spec fn up_to(trees: Forest, steps: [Step], whole: Occurrence, index: Int) -> Occurrence {
+  opaque
 
-  if size < steps.size {
-    before = steps[..steps.size - 1]
-    prefix_occurs(trees, before, size, without_last(trees, steps, occurrence))
-    prove before[..size] == steps[..size]
-  }
+  require occurs(trees, steps, whole), 0 <= index < steps.size
+  decreases steps.size - index
+  claim occurs(trees, steps[..index + 1], result) and result.root == whole.root
+  claim result.last + steps.size - 1 - index <= whole.last
+
+  if index == steps.size - 1 { return whole }
+  prove steps[..index + 2][..index + 1] == steps[..index + 1]
+  without_last(trees, steps[..index + 2], up_to(trees, steps, whole, index + 1))
 }
 
 // An occurrence of all the steps but the last, which this one extends.
@@ -330,7 +330,7 @@ pub proof fn prefix_is_no_rarer(trees: Forest, prefix: [Step], steps: [Step]) {
   prove every each: Occurrence {
     if occurs(trees, steps, each) { is_in_tree(trees, prefix, tree_of(trees, each)) }
   } by {
-    prefix_occurs(trees, steps, prefix.size, each)
+    prove occurs(trees, prefix, up_to(trees, steps, each, prefix.size - 1))
   }
 
   compare_supports(trees, steps, prefix)
