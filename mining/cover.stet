@@ -4,31 +4,64 @@
 
 import ./forest { Forest }
 import ./growth { Candidate, Occurrence, Step }
-import ./insertions
+import ./insertions { Insertion }
+
+part proofs/cover
 
 // `longer` has the fragments that this one grows into.
 pub fn is_covered(trees: Forest, steps: [Step], candidate: Candidate, longer: [Candidate]) -> Bool {
+  proved require growth.is_exact(trees, candidate) and steps == candidate.steps
+  proved require growth.grow_from(trees, candidate, longer)
+  claim if result { insertions.has_cover(trees, steps, 0) }
+
+  proof equal_child_covers(trees, candidate, longer)
   if longer.any(each => each.count == candidate.count) { return true }
 
   // Whatever can be added in every tree can be added in this one.
   by_tree = candidate.occurrences.chunks_by(each => trees.nodes[each.root].tree)
+  prove by_tree == candidate.occurrences.chunks_by(each => tree_number(trees, each))
+  proof runs_are_trees(trees, candidate, by_tree)
   sample = by_tree.min_by(group => group.size) else panic("a candidate occurs somewhere")
 
   parents = Set.of(sample.filter_map(each => trees.parent_label(each.root)))
   for label in parents {
     if by_tree.all(group => group.any(each => trees.parent_label(each.root) == label)) {
+      proof parent_covers(trees, steps, by_tree, label)
       return true
     }
   }
 
-  insertions.possible(trees, steps, sample).any(insertion => {
-    larger = insertion.applied_to(steps)
-    by_tree.all(group => is_at_any_root(trees, larger, group))
-  })
+  insertions.possible(trees, steps, sample)
+    .any(insertion => is_in_each_tree(trees, steps, insertion, by_tree))
+}
+
+fn is_in_each_tree(
+  trees: Forest,
+  steps: [Step],
+  insertion: Insertion,
+  by_tree: [[Occurrence]],
+) -> Bool {
+  spec is_valid =
+    are_trees(trees, steps, by_tree) and insertion.fits(steps) and insertion.at < steps.size
+  claim if is_valid { result == insertion.covers(trees, steps) }
+
+  larger = insertion.applied_to(steps)
+  proof if is_valid { insertion_covers(trees, steps, insertion, by_tree) }
+  by_tree.all(group => is_at_any_root(trees, larger, group))
 }
 
 fn is_at_any_root(trees: Forest, steps: [Step], occurrences: [Occurrence]) -> Bool {
+  spec is_valid = all_start(trees, steps, occurrences)
+  claim if is_valid {
+    result == any each in occurrences { is_at_root(trees, steps, each.root) }
+  }
+
   for index, occurrence in occurrences {
+    invariant if is_valid {
+      every each in occurrences[..index] { not is_at_root(trees, steps, each.root) }
+    }
+
+    proof if is_valid { counted_at_root(trees, steps, occurrence.root) }
     if growth.repeats_root(occurrences, index) { continue }
     if insertions.count_at(trees, steps, occurrence.root) > 0 { return true }
   }

@@ -3,7 +3,7 @@
 
 import ./forest { Forest }
 
-part proofs/extensions, proofs/occurrences, proofs/stack
+part proofs/extensions, proofs/groups, proofs/occurrences, proofs/stack
 
 // A node of a fragment. Its depth counts from the fragment's root.
 pub data Step { label: u32, depth: u32 }

@@ -3,13 +3,15 @@
 import ./forest { Forest }
 import ./growth { Occurrence, Step }
 
-part proofs/counting
+part proofs/additions, proofs/counting
 
 // A new leaf that goes just before the fragment's step number `at`. It's at least as deep as that
 // step, or it would become its parent.
 pub data Insertion { at: Int, step: Step }
 
 pub fn Insertion.applied_to(self, steps: [Step]) -> List<Step> {
+  claim result == @into(steps)
+
   var longer = copy steps
   longer.insert(@at, @step)
   longer
@@ -17,14 +19,20 @@ pub fn Insertion.applied_to(self, steps: [Step]) -> List<Step> {
 
 // Every insertion that at least one of these occurrences of the fragment has room for.
 pub fn possible(trees: Forest, steps: [Step], occurrences: [Occurrence]) -> Set<Insertion> {
+  claim all_fit(result, steps)
+
   var found = Set<Insertion>(), prefixes = prefix_occurrences(trees, steps, occurrences)
 
   // The places of step `at` from which the rest of the fragment can be completed.
   var viable = copy occurrences
   while prefixes.pop() is some(before) {
+    invariant all_fit(found, steps)
+
     at = prefixes.size + 1
     var visited: growth.Visited = proof_only([])
     growth.each_extension(trees, before, edit visited, (step, longer) => {
+      invariant all_fit(found, steps)
+
       if step.depth >= steps[at].depth and leads_to(trees, longer, viable) {
         found.add(Insertion { at, step })
       }

@@ -1,0 +1,105 @@
+// The ways to add one node to a fragment, and when one of them covers it.
+
+part of insertions
+
+// One more node can be added in every tree that has the fragment, and it comes after the first
+// `fixed` steps.
+pub spec fn has_cover(trees: Forest, steps: [Step], fixed: Int) -> Bool {
+  opaque
+  (fixed == 0 and any label: u32 { is_always_under(trees, steps, label) })
+    or any insertion: Insertion { insertion.at >= fixed and insertion.covers(trees, steps) }
+}
+
+pub spec fn Insertion.covers(self, trees: Forest, steps: [Step]) -> Bool {
+  @fits(steps) and growth.comes_with(trees, steps, @into(steps))
+}
+
+// In proofs, a new last node counts as an insertion too.
+pub spec fn Insertion.fits(self, steps: [Step]) -> Bool {
+  1 <= @at <= steps.size and (@at == steps.size or @step.depth >= steps[@at].depth)
+}
+
+pub spec fn all_fit(found: Set<Insertion>, steps: [Step]) -> Bool {
+  every each in found { each.fits(steps) and each.at < steps.size }
+}
+
+pub spec fn Insertion.into(self, steps: [Step]) -> List<Step> {
+  opaque
+
+  claim result.size == steps.size + 1
+
+  at = max(0, min(@at, steps.size))
+  steps[..at] + [@step] + steps[at..]
+}
+
+pub spec fn is_under(trees: Forest, occurrence: Occurrence, label: u32) -> Bool {
+  trees.nodes.get(occurrence.root) is some(root)
+    and root.depth > 0
+    and trees.nodes.get(root.parent)?.label == label
+}
+
+pub spec fn is_under_in_tree(trees: Forest, steps: [Step], label: u32, number: Int) -> Bool {
+  opaque
+  any each: Occurrence {
+    growth.occurs(trees, steps, each)
+      and growth.tree_of(trees, each) == number
+      and is_under(trees, each, label)
+  }
+}
+
+// Each tree that has the fragment has it just below a node with this label.
+pub spec fn is_always_under(trees: Forest, steps: [Step], label: u32) -> Bool {
+  opaque
+  every each: Occurrence {
+    if growth.occurs(trees, steps, each) {
+      is_under_in_tree(trees, steps, label, growth.tree_of(trees, each))
+    }
+  }
+}
+
+// Taking the leaf out again leaves an occurrence with the same first and last nodes.
+pub proof fn leaf_can_go(
+  trees: Forest,
+  steps: [Step],
+  insertion: Insertion,
+  occurrence: Occurrence,
+) {
+  require insertion.fits(steps), insertion.at < steps.size
+  require growth.occurs(trees, insertion.into(steps), occurrence)
+  decreases steps.size
+  claim growth.occurs(trees, steps, occurrence)
+
+  before = steps[..steps.size - 1]
+  ends_stay(steps, insertion)
+  shorter = growth.without_last(trees, insertion.into(steps), occurrence)
+  if insertion.at < before.size {
+    leaf_can_go(trees, before, insertion, shorter)
+  } else {
+    prove insertion.into(before) == before + [insertion.step]
+    earlier = growth.without_last(trees, before + [insertion.step], shorter)
+    forest.subtrees_nest(trees, occurrence.root, occurrence.last)
+    forest.links_of(trees, occurrence.last)
+    forest.parents_nest(trees, shorter.last, occurrence.last)
+    prove growth.occurs(trees, before, earlier) and growth.extends(trees, earlier, occurrence)
+  }
+
+  unfold growth.occurs(trees, steps, occurrence)
+}
+
+pub proof fn ends_stay(steps: [Step], insertion: Insertion) {
+  require 1 <= insertion.at < steps.size
+
+  spec larger = insertion.into(steps)
+  claim larger[..steps.size] == insertion.into(steps[..steps.size - 1])
+  claim larger[steps.size] == steps[steps.size - 1] and larger[0] == steps[0]
+
+  unfold insertion.into(steps)
+  unfold insertion.into(steps[..steps.size - 1])
+}
+
+pub proof fn occurrence_starts(trees: Forest, steps: [Step], occurrence: Occurrence) {
+  require growth.occurs(trees, steps, occurrence)
+  claim starts_at(trees, steps, occurrence.root)
+
+  unfold growth.occurs(trees, steps[..1], growth.up_to(trees, steps, occurrence, 0))
+}

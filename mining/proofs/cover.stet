@@ -1,0 +1,137 @@
+// Why looking at each tree's occurrences decides whether a node can be added in every tree.
+
+part of cover
+
+spec fn tree_number(trees: Forest, occurrence: Occurrence) -> u32 {
+  trees.nodes.get(occurrence.root)?.tree else 0
+}
+
+// There's a group for each tree that has the fragment, with all its occurrences there.
+spec fn are_trees(trees: Forest, steps: [Step], by_tree: [[Occurrence]]) -> Bool {
+  opaque
+  (every group in by_tree { is_one_tree(trees, steps, group) }) and every each: Occurrence {
+    if growth.occurs(trees, steps, each) {
+      any group in by_tree { group.has(each) }
+    }
+  }
+}
+
+spec fn is_one_tree(trees: Forest, steps: [Step], group: [Occurrence]) -> Bool {
+  opaque
+  first = group.first() else return false
+  number = growth.tree_of(trees, first)
+  (every each in group {
+    growth.occurs(trees, steps, each) and growth.tree_of(trees, each) == number
+  })
+    and every each: Occurrence {
+      if growth.occurs(trees, steps, each) and growth.tree_of(trees, each) == number {
+        group.has(each)
+      }
+    }
+}
+
+proof fn runs_are_trees(trees: Forest, candidate: Candidate, by_tree: [[Occurrence]]) {
+  spec all = candidate.occurrences
+
+  require growth.is_exact(trees, candidate),
+    by_tree == all.chunks_by(each => tree_number(trees, each))
+
+  claim are_trees(trees, candidate.steps, by_tree)
+
+  unfold growth.are_occurrences(trees, candidate.steps, all)
+  prove every later in 0..all.size {
+    every earlier in 0..later {
+      tree_number(trees, all[earlier]) <= tree_number(trees, all[later])
+    }
+  } by {
+    forest.trees_are_in_order(trees, all[earlier].root, all[later].root)
+  }
+
+  growth.runs_are_groups(all, each => tree_number(trees, each))
+  prove every group in by_tree { is_one_tree(trees, candidate.steps, group) }
+}
+
+proof fn equal_child_covers(trees: Forest, parent: Candidate, longer: [Candidate]) {
+  require growth.is_exact(trees, parent), growth.grow_from(trees, parent, longer)
+  claim every child in longer {
+    if child.count == parent.count { insertions.has_cover(trees, parent.steps, 0) }
+  } by {
+    growth.prefix_is_no_rarer(trees, parent.steps, child.steps)
+    growth.compare_supports(trees, child.steps, parent.steps)
+    insertion = Insertion { at: parent.size, step: child.step }
+    prove insertion.into(parent.steps) == child.steps
+    prove insertion.covers(trees, parent.steps)
+  }
+}
+
+proof fn parent_covers(trees: Forest, steps: [Step], by_tree: [[Occurrence]], label: u32) {
+  require are_trees(trees, steps, by_tree)
+  claim insertions.is_always_under(trees, steps, label) == every group in by_tree {
+    any each in group { insertions.is_under(trees, each, label) }
+  }
+
+  unfold are_trees(trees, steps, by_tree)
+  prove every group in by_tree {
+    group.size > 0
+      and growth.occurs(trees, steps, group[0])
+      and insertions.is_under_in_tree(trees, steps, label, growth.tree_of(trees, group[0]))
+        == any each in group { insertions.is_under(trees, each, label) }
+  } by {
+    unfold is_one_tree(trees, steps, group)
+  }
+}
+
+spec fn all_start(trees: Forest, steps: [Step], occurrences: [Occurrence]) -> Bool {
+  every each in occurrences { insertions.starts_at(trees, steps, each.root) }
+}
+
+spec fn is_at_root(trees: Forest, steps: [Step], root: u32) -> Bool {
+  opaque
+  any each: Occurrence { growth.occurs(trees, steps, each) and each.root == root }
+}
+
+proof fn counted_at_root(trees: Forest, steps: [Step], root: u32) {
+  require root < trees.nodes.size
+  claim is_at_root(trees, steps, root)
+    == (insertions.count_before(trees, steps, root, trees.nodes[root].end) > 0)
+
+  insertions.count_grows_at_occurrences(trees, steps, root, 0, trees.nodes[root].end)
+}
+
+proof fn insertion_covers(
+  trees: Forest,
+  steps: [Step],
+  insertion: Insertion,
+  by_tree: [[Occurrence]],
+) {
+  require are_trees(trees, steps, by_tree), insertion.fits(steps), insertion.at < steps.size
+
+  spec larger = insertion.into(steps)
+  claim every group in by_tree { all_start(trees, larger, group) }
+  claim insertion.covers(trees, steps) == every group in by_tree {
+    any each in group { is_at_root(trees, larger, each.root) }
+  }
+
+  unfold are_trees(trees, steps, by_tree)
+  insertions.ends_stay(steps, insertion)
+  prove every each: Occurrence {
+    if growth.occurs(trees, steps, each) { insertions.starts_at(trees, larger, each.root) }
+  } by {
+    insertions.occurrence_starts(trees, steps, each)
+  }
+
+  prove every each: Occurrence {
+    if growth.occurs(trees, larger, each) { growth.occurs(trees, steps, each) }
+  } by {
+    insertions.leaf_can_go(trees, steps, insertion, each)
+  }
+
+  prove every group in by_tree {
+    group.size > 0
+      and growth.occurs(trees, steps, group[0])
+      and growth.is_in_tree(trees, larger, growth.tree_of(trees, group[0]))
+        == any each in group { is_at_root(trees, larger, each.root) }
+  } by {
+    unfold is_one_tree(trees, steps, group)
+  }
+}

@@ -1,0 +1,49 @@
+// Why the runs in a sorted list of occurrences are whole groups.
+
+part of growth
+
+// Each group has all the occurrences with one key, and each occurrence is in a group.
+pub spec fn are_groups(
+  occurrences: [Occurrence],
+  groups: [[Occurrence]],
+  key: fn(Occurrence) -> u32,
+) -> Bool {
+  (every group in groups { is_group(occurrences, group, key) }) and every each in occurrences {
+    any group in groups { group.has(each) }
+  }
+}
+
+pub spec fn is_group(
+  occurrences: [Occurrence],
+  group: [Occurrence],
+  key: fn(Occurrence) -> u32,
+) -> Bool {
+  group.size > 0
+    and (every each in group { occurrences.has(each) and key(each) == key(group[0]) })
+    and every each in occurrences {
+      if key(each) == key(group[0]) { group.has(each) }
+    }
+}
+
+pub proof fn runs_are_groups(occurrences: [Occurrence], key: fn(Occurrence) -> u32) {
+  require every later in 0..occurrences.size {
+    every earlier in 0..later { key(occurrences[earlier]) <= key(occurrences[later]) }
+  }
+
+  decreases occurrences.size
+  claim are_groups(occurrences, occurrences.chunks_by(key), key)
+
+  if occurrences.size > 0 {
+    first = occurrences.chunks_by(key)[0]
+    rest = occurrences[first.size..]
+    unfold occurrences.chunks_by(key)
+    prove first == occurrences[..first.size]
+      and occurrences.chunks_by(key) == [first] + rest.chunks_by(key)
+    prove every each in first { key(each) == key(first[0]) }
+    prove rest.size == 0 or key(rest[0]) != key(first[0])
+    prove every each in rest { key(each) > key(first[0]) }
+    runs_are_groups(rest, key)
+    prove is_group(occurrences, first, key)
+    prove every group in rest.chunks_by(key) { is_group(occurrences, group, key) }
+  }
+}
