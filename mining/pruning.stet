@@ -19,9 +19,29 @@ pub fn shortcut(
   candidate: Candidate,
   fixed: Int = 0,
 ) -> List<Candidate>? {
-  if fixed == 0 and has_common_parent(trees, candidate.occurrences) { return [] }
-  if forced_growth(trees, candidate) is some(only) { return [only] }
-  if has_common_insertion(trees, steps, candidate.occurrences, fixed) { return [] }
+  spec is_valid =
+    growth.is_exact(trees, candidate) and steps == candidate.steps and fixed <= steps.size
+  claim if is_valid and result is some(remaining) {
+    growth.grow_from(trees, candidate, remaining)
+      and (every each in remaining { each.count >= candidate.count })
+      and drops_only_covered(trees, steps, remaining, fixed)
+  }
+
+  if fixed == 0 and has_common_parent(trees, candidate.occurrences) {
+    proof if is_valid { common_parent_covers(trees, candidate) }
+    return []
+  }
+
+  if forced_growth(trees, candidate) is some(only) {
+    proof if is_valid { next_node_covers(trees, candidate, only, fixed) }
+    return [only]
+  }
+
+  if has_common_insertion(trees, steps, candidate.occurrences, fixed) {
+    proof if is_valid { common_insertion_covers(trees, steps, fixed) }
+    return []
+  }
+
   none
 }
 
@@ -47,6 +67,10 @@ pub fn can_reach(
 }
 
 fn has_common_parent(trees: Forest, occurrences: [Occurrence]) -> Bool {
+  claim if result {
+    any label: u32 { are_under(trees, occurrences, label) }
+  }
+
   label = trees.parent_label(occurrences[0].root) else return false
   occurrences.all(each => trees.parent_label(each.root) == label)
 }
@@ -56,6 +80,7 @@ fn has_common_parent(trees: Forest, occurrences: [Occurrence]) -> Bool {
 fn forced_growth(trees: Forest, candidate: Candidate) -> Candidate? {
   claim if growth.is_exact(trees, candidate) and result is some(only) {
     growth.is_child(trees, candidate.steps, only, candidate.count)
+      and every each in candidate.occurrences { is_next(trees, each, only.step) }
   }
 
   step = try next_step(trees, candidate.occurrences[0])
@@ -91,9 +116,17 @@ fn has_common_insertion(
   occurrences: [Occurrence],
   fixed: Int,
 ) -> Bool {
+  spec is_valid = growth.are_occurrences(trees, steps, occurrences)
+  claim if is_valid and result {
+    any insertion: Insertion {
+      insertion.at >= fixed and always_has_room(trees, steps, insertion)
+    }
+  }
+
   if fixed >= steps.size { return false }
 
   by_root = occurrences.chunks_by(each => each.root)
+  proof if is_valid { runs_are_roots(trees, steps, occurrences, by_root) }
 
   // The usual answer is a sibling that the last step passed over, and those are quick to list.
   siblings = earlier_siblings(trees, steps, occurrences[0])
@@ -105,11 +138,15 @@ fn has_common_insertion(
 
 // Proposes each earlier sibling of an occurrence's last node, nearest first.
 fn earlier_siblings(trees: Forest, steps: [Step], occurrence: Occurrence) -> Set<Insertion> {
+  claim insertions.all_fit(result, steps) and every each in result { each.at == steps.size - 1 }
+
   last = steps.size - 1
   if last == 0 { return Set() }
 
   var found = List<Insertion>(), at = trees.nodes[occurrence.last].parent + 1
   while at < occurrence.last {
+    invariant every each in found { each.at == last and each.fits(steps) }
+
     found.push(Insertion { at: last, step: Step { ..steps[last], label: trees.nodes[at].label } })
     at = trees.nodes[at].end
   }
@@ -120,6 +157,11 @@ fn earlier_siblings(trees: Forest, steps: [Step], occurrence: Occurrence) -> Set
 
 // Each occurrence of the larger fragment is one of the smaller too, so it's enough to count them.
 fn is_common(trees: Forest, steps: [Step], insertion: Insertion, by_root: [[Occurrence]]) -> Bool {
+  spec is_valid =
+    are_by_root(trees, steps, by_root) and insertion.fits(steps) and insertion.at < steps.size
+  claim if is_valid and result { always_has_room(trees, steps, insertion) }
+
   larger = insertion.applied_to(steps)
+  proof if is_valid { equal_counts_mean_room(trees, steps, insertion, by_root) }
   by_root.all(group => insertions.count_at(trees, larger, group[0].root) == group.size)
 }

@@ -174,3 +174,30 @@ proof fn scan_moves_on(trees: Forest, steps: [Step], placed: Int, here: Occurren
     prove placed == 0 or has_room(trees, steps[..placed], here.root, end, steps[placed].depth)
   }
 }
+
+// A list that has all the counted occurrences is at least that long.
+pub proof fn count_is_at_most(
+  trees: Forest,
+  steps: [Step],
+  root: u32,
+  end: u32,
+  list: [Occurrence],
+) {
+  require every each: Occurrence {
+    if growth.occurs(trees, steps, each) and each.root == root and each.last < end {
+      list.has(each)
+    }
+  }
+
+  decreases end
+  claim count_before(trees, steps, root, end) <= list.size
+
+  if end > 0 {
+    last = u32(end - 1)
+    if list.find(Occurrence { root, last }) is some(index) {
+      count_is_at_most(trees, steps, root, last, list.without(index))
+    } else {
+      count_is_at_most(trees, steps, root, last, list)
+    }
+  }
+}

@@ -335,3 +335,17 @@ pub proof fn prefix_is_no_rarer(trees: Forest, prefix: [Step], steps: [Step]) {
 
   compare_supports(trees, steps, prefix)
 }
+
+pub proof fn occurs_somewhere(trees: Forest, steps: [Step]) {
+  require support(trees, steps) > 0
+  claim any each: Occurrence { occurs(trees, steps, each) }
+
+  occurs_below(trees, steps, trees.sources.size)
+}
+
+proof fn occurs_below(trees: Forest, steps: [Step], end: Int) {
+  require support_below(trees, steps, end) > 0
+  claim any each: Occurrence { occurs(trees, steps, each) }
+
+  if not is_in_tree(trees, steps, end - 1) { occurs_below(trees, steps, end - 1) }
+}

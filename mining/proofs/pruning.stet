@@ -21,6 +21,21 @@ proof fn next_occurs(trees: Forest, steps: [Step], occurrence: Occurrence, step:
   growth.one_more_step(trees, steps, step, longer)
 }
 
+proof fn next_comes_with(trees: Forest, parent: Candidate, step: Step) {
+  require growth.is_exact(trees, parent),
+    every each in parent.occurrences { is_next(trees, each, step) }
+  claim growth.comes_with(trees, parent.steps, parent.steps + [step])
+
+  prove every each: Occurrence {
+    if growth.occurs(trees, parent.steps, each) {
+      growth.is_in_tree(trees, parent.steps + [step], growth.tree_of(trees, each))
+    }
+  } by {
+    prove parent.occurrences.has(each)
+    next_occurs(trees, parent.steps, each, step)
+  }
+}
+
 proof fn forced_growth_is_exact(trees: Forest, parent: Candidate, step: Step, found: [Occurrence]) {
   require growth.is_exact(trees, parent),
     every each in parent.occurrences { is_next(trees, each, step) }
@@ -34,15 +49,244 @@ proof fn forced_growth_is_exact(trees: Forest, parent: Candidate, step: Step, fo
 
   growth.occurrences_are_level(trees, parent.steps, parent.occurrences)
   growth.following_is_exact(trees, parent, step, found)
-  prove every each: Occurrence {
-    if growth.occurs(trees, parent.steps, each) {
-      growth.is_in_tree(trees, longer, growth.tree_of(trees, each))
-    }
-  } by {
-    prove parent.occurrences.has(each)
-    next_occurs(trees, parent.steps, each, step)
-  }
-
+  next_comes_with(trees, parent, step)
   growth.compare_supports(trees, parent.steps, longer)
   growth.prefix_is_no_rarer(trees, parent.steps, longer)
+}
+
+// Every fragment that starts with `start` is covered, unless it's due from `remaining`.
+pub spec fn drops_only_covered(
+  trees: Forest,
+  start: [Step],
+  remaining: [Candidate],
+  fixed: Int,
+) -> Bool {
+  every steps: List<Step> {
+    if is_in_branch(trees, start, steps) {
+      growth.is_due(remaining, steps) or insertions.has_cover(trees, steps, fixed)
+    }
+  }
+}
+
+pub spec fn is_in_branch(trees: Forest, start: [Step], steps: [Step]) -> Bool {
+  start.is_prefix_of(steps) and growth.support(trees, steps) > 0
+}
+
+spec fn are_under(trees: Forest, occurrences: [Occurrence], label: u32) -> Bool {
+  every each in occurrences { insertions.is_under(trees, each, label) }
+}
+
+proof fn common_parent_covers(trees: Forest, start: Candidate) {
+  require growth.is_exact(trees, start),
+    any label: u32 { are_under(trees, start.occurrences, label) }
+  claim drops_only_covered(trees, start.steps, [], 0)
+
+  prove every label: u32 {
+    every steps: List<Step> {
+      if are_under(trees, start.occurrences, label) and start.steps.is_prefix_of(steps) {
+        insertions.is_always_under(trees, steps, label)
+      }
+    }
+  } by {
+    prove every each: Occurrence {
+      if growth.occurs(trees, steps, each) { insertions.is_under(trees, each, label) }
+    } by {
+      prove start.occurrences.has(growth.up_to(trees, steps, each, start.size - 1))
+    }
+  }
+}
+
+proof fn next_node_covers(trees: Forest, start: Candidate, only: Candidate, fixed: Int) {
+  require growth.is_exact(trees, start),
+    only.steps == start.steps + [only.step],
+    fixed <= start.size
+  require every each in start.occurrences { is_next(trees, each, only.step) }
+  claim drops_only_covered(trees, start.steps, [only], fixed)
+
+  insertion = Insertion { at: start.size, step: only.step }
+  prove every steps: List<Step> {
+    if is_in_branch(trees, start.steps, steps) and not only.steps.is_prefix_of(steps) {
+      insertion.covers(trees, steps)
+    }
+  } by {
+    if steps.size == start.size {
+      prove steps == start.steps and insertion.into(steps) == only.steps
+      next_comes_with(trees, start, only.step)
+    } else {
+      passing = steps[..start.size + 1]
+      prove every each: Occurrence {
+        if growth.occurs(trees, passing, each) {
+          insertion.fits(passing) and growth.occurs(trees, insertion.into(passing), each)
+        }
+      } by {
+        passing_leaves_room(trees, start, only.step, passing, each)
+      }
+
+      growth.prefix_is_no_rarer(trees, passing, steps)
+      growth.occurs_somewhere(trees, passing)
+      room_covers(trees, passing, steps, insertion)
+    }
+  }
+}
+
+// A last step that isn't the very next node leaves room for that node before it.
+proof fn passing_leaves_room(
+  trees: Forest,
+  start: Candidate,
+  next: Step,
+  steps: [Step],
+  occurrence: Occurrence,
+) {
+  require growth.is_exact(trees, start),
+    every each in start.occurrences { is_next(trees, each, next) }
+  require steps.size == start.size + 1, start.steps.is_prefix_of(steps), steps[start.size] != next
+  require growth.occurs(trees, steps, occurrence)
+
+  spec insertion = Insertion { at: start.size, step: next }
+  claim insertion.fits(steps) and growth.occurs(trees, insertion.into(steps), occurrence)
+
+  shorter = growth.without_last(trees, steps, occurrence)
+  prove start.occurrences.has(shorter)
+  next_occurs(trees, start.steps, shorter, next)
+  passed = Occurrence { ..shorter, last: u32(shorter.last + 1) }
+  forest.subtrees_nest(trees, occurrence.root, occurrence.last)
+  forest.parents_nest(trees, passed.last, occurrence.last)
+  prove growth.extends(trees, passed, occurrence)
+  growth.one_more_step(trees, start.steps + [next], steps[start.size], occurrence)
+  prove insertion.into(steps) == start.steps + [next] + [steps[start.size]]
+}
+
+spec fn always_has_room(trees: Forest, steps: [Step], insertion: Insertion) -> Bool {
+  opaque
+
+  claim if result { insertion.fits(steps) and insertion.at < steps.size }
+
+  insertion.fits(steps) and insertion.at < steps.size and every each: Occurrence {
+    if growth.occurs(trees, steps, each) { growth.occurs(trees, insertion.into(steps), each) }
+  }
+}
+
+proof fn growing_keeps_room(
+  trees: Forest,
+  start: [Step],
+  steps: [Step],
+  insertion: Insertion,
+  occurrence: Occurrence,
+) {
+  require always_has_room(trees, start, insertion),
+    start.is_prefix_of(steps),
+    growth.occurs(trees, steps, occurrence)
+  decreases steps.size
+  claim growth.occurs(trees, insertion.into(steps), occurrence)
+
+  if steps.size == start.size {
+    prove steps == start
+    unfold always_has_room(trees, start, insertion)
+  } else {
+    shorter = growth.without_last(trees, steps, occurrence)
+    growing_keeps_room(trees, start, steps[..steps.size - 1], insertion, shorter)
+    insertions.ends_stay(steps, insertion)
+    unfold growth.occurs(trees, insertion.into(steps), occurrence)
+  }
+}
+
+proof fn room_covers(trees: Forest, start: [Step], steps: [Step], insertion: Insertion) {
+  require always_has_room(trees, start, insertion), start.is_prefix_of(steps)
+  claim insertion.covers(trees, steps)
+
+  prove every each: Occurrence {
+    if growth.occurs(trees, steps, each) { growth.occurs(trees, insertion.into(steps), each) }
+  } by {
+    growing_keeps_room(trees, start, steps, insertion, each)
+  }
+}
+
+proof fn common_insertion_covers(trees: Forest, start: [Step], fixed: Int) {
+  require any insertion: Insertion {
+    insertion.at >= fixed and always_has_room(trees, start, insertion)
+  }
+
+  claim drops_only_covered(trees, start, [], fixed)
+
+  prove every insertion: Insertion {
+    every steps: List<Step> {
+      if insertion.at >= fixed
+          and always_has_room(trees, start, insertion)
+          and start.is_prefix_of(steps) {
+        insertions.has_cover(trees, steps, fixed)
+      }
+    }
+  } by {
+    room_covers(trees, start, steps, insertion)
+  }
+}
+
+// There's a group for each of the fragment's roots, with all its occurrences there.
+spec fn are_by_root(trees: Forest, steps: [Step], by_root: [[Occurrence]]) -> Bool {
+  (every group in by_root { group.size > 0 and growth.occurs(trees, steps, group[0]) })
+    and every each: Occurrence {
+      if growth.occurs(trees, steps, each) {
+        (any group in by_root { group[0].root == each.root }) and every group in by_root {
+          if group[0].root == each.root { group.has(each) }
+        }
+      }
+    }
+}
+
+proof fn runs_are_roots(
+  trees: Forest,
+  steps: [Step],
+  occurrences: [Occurrence],
+  by_root: [[Occurrence]],
+) {
+  require growth.are_occurrences(trees, steps, occurrences),
+    by_root == occurrences.chunks_by(each => each.root)
+  claim are_by_root(trees, steps, by_root)
+
+  unfold growth.are_occurrences(trees, steps, occurrences)
+  growth.runs_are_groups(occurrences, each => each.root)
+}
+
+proof fn equal_counts_mean_room(
+  trees: Forest,
+  steps: [Step],
+  insertion: Insertion,
+  by_root: [[Occurrence]],
+) {
+  require are_by_root(trees, steps, by_root), insertion.fits(steps), insertion.at < steps.size
+
+  spec larger = insertion.into(steps)
+  claim every group in by_root { insertions.starts_at(trees, larger, group[0].root) }
+  claim always_has_room(trees, steps, insertion) or any group in by_root {
+    insertions.count_before(trees, larger, group[0].root, trees.nodes[group[0].root].end)
+      < group.size
+  }
+
+  insertions.ends_stay(steps, insertion)
+  prove every group in by_root { insertions.starts_at(trees, larger, group[0].root) } by {
+    insertions.occurrence_starts(trees, steps, group[0])
+  }
+
+  prove every each: Occurrence {
+    if growth.occurs(trees, larger, each) { growth.occurs(trees, steps, each) }
+  } by {
+    insertions.leaf_can_go(trees, steps, insertion, each)
+  }
+
+  // An occurrence with no room would leave the larger fragment's count short.
+  prove every group in by_root {
+    every index, each in group {
+      if each.root == group[0].root and not growth.occurs(trees, larger, each) {
+        insertions.count_before(trees, larger, each.root, trees.nodes[each.root].end) < group.size
+      }
+    }
+  } by {
+    insertions.count_is_at_most(
+      trees,
+      larger,
+      each.root,
+      trees.nodes[each.root].end,
+      group.without(index),
+    )
+  }
 }
