@@ -8,7 +8,7 @@ import ./forest { Forest }
 import ./growth { Candidate, Occurrence, Step }
 import ./insertions { Insertion }
 
-part proofs/pruning
+part proofs/pruning, proofs/reaching
 
 // Returns none if the candidate has to be grown in full. Otherwise it's covered, and the result has
 // the only fragments that are worth growing from it, which is at most one. No cover is
@@ -54,15 +54,28 @@ pub fn can_reach(
   min_count: Int,
   size: Int,
 ) -> Bool {
+  proved require growth.is_exact(trees, start) and steps == start.steps
+  proved require min_count >= 1 and start.size <= size
+  claim result or never_reaches(trees, steps, min_count, size)
+
   var path = copy steps, pending: List<Candidate> = [start]
   while pending.pop() is some(candidate) {
+    invariant growth.is_stack(trees, path, pending)
+      and every each in pending { start.size <= each.size <= size }
+    invariant has_uncovered_ahead(trees, steps, min_count, size, pending)
+
+    proof growth.top_is_reached(trees, path, pending + [candidate])
+    spec before = path
     if candidate.size == size { return true }
     growth.move_to(edit path, candidate)
-    pending.append(
+    longer =
       shortcut(trees, path, candidate, start.size) else growth.grow(trees, candidate, min_count)
-    )
+    proof growth.stack_is_kept(trees, before, pending, candidate, longer)
+    proof uncovered_stay_ahead(trees, steps, min_count, size, pending, candidate, longer)
+    pending.append(longer)
   }
 
+  proof nothing_is_left(trees, steps, min_count, size)
   false
 }
 

@@ -129,6 +129,7 @@ fn visit(
 ) -> Visit {
   proved require growth.is_exact(trees, candidate) and steps == candidate.steps
   proved require min_count >= 1 and qualifies(candidate.count, candidate.size, min_count, max_size)
+  proved require if pass is :only_size(size) { size == max_size }
   claim if result.is_listed { pass.lists(candidate.size, max_size) }
   claim keeps_wanted(trees, candidate, pass, min_count, max_size, result.is_listed, result.longer)
   claim growth.grow_from(trees, candidate, result.longer)

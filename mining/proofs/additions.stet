@@ -103,3 +103,129 @@ pub proof fn occurrence_starts(trees: Forest, steps: [Step], occurrence: Occurre
 
   unfold growth.occurs(trees, steps[..1], growth.up_to(trees, steps, occurrence, 0))
 }
+
+// `larger` has one more step, at `at`. That's a leaf, or at 0 a parent above the old root.
+pub spec fn adds_step(steps: [Step], larger: [Step], at: Int) -> Bool {
+  opaque
+
+  claim if result { larger.size == steps.size + 1 }
+
+  larger.size == steps.size + 1
+    and 0 <= at <= steps.size
+    and (if at == 0 {
+      larger[0].depth == 0
+    } else {
+      at == steps.size or larger[at].depth >= steps[at].depth
+    })
+    and every i, step in steps {
+      moved = larger[i + Int(i >= at)]
+      moved.label == step.label and moved.depth == step.depth + Int(at == 0)
+    }
+}
+
+spec fn with_parent(label: u32, steps: [Step]) -> List<Step> {
+  opaque
+
+  claim result.size == steps.size + 1 and result[0].label == label
+
+  [Step { label, depth: 0 }]
+    + steps.map(step => Step { ..step, depth: u32.of(step.depth + 1) else 0 })
+}
+
+pub proof fn cover_exists(trees: Forest, steps: [Step], fixed: Int) {
+  require has_cover(trees, steps, fixed), growth.support(trees, steps) > 0
+  claim has_larger(trees, steps, fixed)
+
+  growth.occurs_somewhere(trees, steps)
+  unfold has_cover(trees, steps, fixed)
+  prove every insertion: Insertion {
+    if insertion.at >= fixed and insertion.covers(trees, steps) { has_larger(trees, steps, fixed) }
+  } by {
+    prove adds_step(steps, insertion.into(steps), insertion.at)
+  }
+
+  prove every label: u32 {
+    if fixed == 0 and is_always_under(trees, steps, label) { has_larger(trees, steps, fixed) }
+  } by {
+    parent_can_be_added(trees, steps, label)
+  }
+}
+
+pub spec fn has_larger(trees: Forest, steps: [Step], fixed: Int) -> Bool {
+  any larger: List<Step> {
+    growth.comes_with(trees, steps, larger)
+      and any at in fixed..steps.size + 1 { adds_step(steps, larger, at) }
+  }
+}
+
+proof fn parent_can_be_added(trees: Forest, steps: [Step], label: u32) {
+  require is_always_under(trees, steps, label),
+    any each: Occurrence { growth.occurs(trees, steps, each) }
+
+  spec larger = with_parent(label, steps)
+  claim adds_step(steps, larger, 0) and growth.comes_with(trees, steps, larger)
+
+  // The depths still fit in 32 bits, since real nodes are that deep.
+  prove every each: Occurrence {
+    every i, step in steps {
+      if growth.occurs(trees, steps, each) and is_under(trees, each, label) {
+        step.depth < u32.max_value()
+      }
+    }
+  } by {
+    prove growth.ends_with(trees, growth.up_to(trees, steps, each, i), step)
+  }
+
+  prove any each: Occurrence {
+    growth.occurs(trees, steps, each) and is_under(trees, each, label)
+  }
+
+  prove adds_step(steps, larger, 0)
+  prove every each: Occurrence {
+    if growth.occurs(trees, steps, each) and is_under(trees, each, label) {
+      growth.is_in_tree(trees, larger, growth.tree_of(trees, each))
+    }
+  } by {
+    forest.parent_is_above(trees, each.root)
+    parent_occurs(trees, steps, larger, steps.size, each)
+  }
+}
+
+proof fn parent_occurs(
+  trees: Forest,
+  steps: [Step],
+  larger: [Step],
+  size: Int,
+  occurrence: Occurrence,
+) {
+  require adds_step(steps, larger, 0), 1 <= size <= steps.size
+  require growth.occurs(trees, steps[..size], occurrence),
+    is_under(trees, occurrence, larger[0].label)
+
+  spec raised = Occurrence { ..occurrence, root: trees.nodes[occurrence.root].parent }
+
+  decreases size
+
+  claim growth.occurs(trees, larger[..size + 1], raised)
+
+  unfold adds_step(steps, larger, 0)
+  forest.parent_is_above(trees, occurrence.root)
+  prove growth.ends_with(trees, occurrence, steps[size - 1])
+    and growth.ends_with(trees, raised, larger[size])
+  if size == 1 {
+    unfold growth.occurs(trees, steps[..size], occurrence)
+    prove growth.occurs(trees, larger[..size], Occurrence { ..raised, last: raised.root })
+  } else {
+    prove steps[..size][..size - 1] == steps[..size - 1]
+    parent_occurs(
+      trees,
+      steps,
+      larger,
+      size - 1,
+      growth.without_last(trees, steps[..size], occurrence),
+    )
+  }
+
+  prove larger[..size + 1][..size] == larger[..size]
+  unfold growth.occurs(trees, larger[..size + 1], raised)
+}

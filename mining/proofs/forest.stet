@@ -270,3 +270,20 @@ pub proof fn labels_differ(trees: Forest, one: Int, other: Int) {
 
   unfold are_distinct(trees.labels)
 }
+
+pub proof fn parent_is_above(trees: Forest, at: Int) {
+  require 0 <= at < trees.nodes.size, trees.nodes[at].depth > 0
+
+  spec node = trees.nodes[at]
+  spec parent = trees.nodes[node.parent]
+  claim node.parent < at < node.end <= parent.end
+    and parent.depth + 1 == node.depth
+    and parent.tree == node.tree
+
+  links_of(trees, at)
+  links_of(trees, node.parent)
+  subtrees_nest(trees, node.parent, at)
+  source_of(trees, at)
+  copy_of(trees, node.tree)
+  prove trees.nodes[trees.roots[node.tree]].depth == 0
+}

@@ -339,8 +339,12 @@ pub proof fn prefix_is_no_rarer(trees: Forest, prefix: [Step], steps: [Step]) {
 pub proof fn occurs_somewhere(trees: Forest, steps: [Step]) {
   require support(trees, steps) > 0
   claim any each: Occurrence { occurs(trees, steps, each) }
+  claim steps.size <= 1 << 32
 
   occurs_below(trees, steps, trees.sources.size)
+  prove every each: Occurrence {
+    if occurs(trees, steps, each) { up_to(trees, steps, each, 0).last + steps.size <= 1 << 32 }
+  }
 }
 
 proof fn occurs_below(trees: Forest, steps: [Step], end: Int) {
