@@ -13,6 +13,10 @@ pub spec fn Search.asks_for(self, shape: Tree) -> Bool {
   qualifies(count_in(@collection(), shape), shape.nodes.size, @min_count, @max_size)
 }
 
+pub spec fn Search.has_listed_cover(self, shape: Tree) -> Bool {
+  any larger in @listed { covers(@collection(), larger, shape) }
+}
+
 pub spec fn qualifies(count: Int, size: Int, min_count: Int, max_size: Int?) -> Bool {
   count >= min_count and size <= (max_size else size)
 }
@@ -20,6 +24,14 @@ pub spec fn qualifies(count: Int, size: Int, min_count: Int, max_size: Int?) -> 
 pub spec fn count_in(trees: [Tree], shape: Tree) -> Int {
   opaque
   trees.count(each => each.contains(shape))
+}
+
+// `larger` fully accounts for `smaller`: it contains it, and is in all the same trees.
+pub spec fn covers(trees: [Tree], larger: Tree, smaller: Tree) -> Bool {
+  opaque
+  larger.nodes.size > smaller.nodes.size
+    and larger.contains(smaller)
+    and every each in trees { each.contains(larger) == each.contains(smaller) }
 }
 
 // These are all the places where `shape` is, in order and each once.

@@ -4,9 +4,10 @@ import ../trees/tree { Node, Tree }
 import ./cover
 import ./forest { Forest }
 import ./growth { Candidate, Occurrence, Step }
+import ./insertions
 import ./pruning
 
-part promises, proofs/listing, proofs/missing, proofs/shapes
+part promises, proofs/covering, proofs/listing, proofs/missing, proofs/shapes
 
 // A node that a fragment's root sits on: the tree's index in the collection, and the node's number
 // in that tree.
@@ -40,6 +41,9 @@ pub type Search {
   claim growth.is_stack(@trees, @steps, @pending)
   claim repeats_nothing(@trees, @listed, @pending, @pass, @max_size)
   claim misses_nothing(@trees, @listed, @pending, @pass, @min_count, @max_size)
+  claim if @pass is :uncovered and not @has_reached_limit and @max_size is some(limit) {
+    pruning.has_uncovered_ahead(@trees, [], @min_count, limit, @pending)
+  }
   claim every candidate in @pending {
     qualifies(candidate.count, candidate.size, @min_count, @max_size)
   }
@@ -73,10 +77,13 @@ pub Search is Iterator {
         and are_locations(@collection(), found.shape, found.locations)
     }
 
-    // A run that finishes without skipping has missed nothing.
-    claim if result is none and not @skips_covered() {
+    // A run that finishes has missed nothing. If it skipped a fragment, it listed one that covers
+    // it.
+    claim if result is none {
       every shape: Tree {
-        if @asks_for(shape) { @listed.has(shape) }
+        if @asks_for(shape) {
+          @listed.has(shape) or (@skips_covered() and @has_listed_cover(shape))
+        }
       }
     }
 
@@ -97,6 +104,10 @@ pub Search is Iterator {
       proof growth.stack_is_kept(@trees, before.steps, @pending, candidate, longer)
       proof visit_repeats_nothing(before, @pending, candidate, longer)
       proof visit_misses_nothing(before, @pending, candidate, is_listed, longer)
+      proof if @pass is :uncovered and not @has_reached_limit and @max_size is some(limit) {
+        pruning.uncovered_stay_ahead(@trees, [], @min_count, limit, @pending, candidate, longer)
+      }
+
       @pending.append(longer)
       if is_listed {
         found = fragment_of(@trees, @steps, candidate)
@@ -109,6 +120,8 @@ pub Search is Iterator {
 }
 
 fn Search.finish_pass(edit self) {
+  proved require @pending.is_empty()
+
   if @pass is :uncovered and @has_reached_limit and @max_size is some(limit) {
     @pass = :only_size(limit)
     @pending = growth.seeds(@trees, @min_count)
@@ -132,6 +145,10 @@ fn visit(
   proved require if pass is :only_size(size) { size == max_size }
   claim if result.is_listed { pass.lists(candidate.size, max_size) }
   claim keeps_wanted(trees, candidate, pass, min_count, max_size, result.is_listed, result.longer)
+  claim if pass is :uncovered and candidate.size != max_size {
+    pruning.keeps_uncovered(trees, steps, result.longer, min_count, 0)
+  }
+
   claim growth.grow_from(trees, candidate, result.longer)
   claim every each in result.longer { qualifies(each.count, each.size, min_count, max_size) }
 

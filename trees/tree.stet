@@ -4,7 +4,7 @@
 import json
 import scan
 
-part containment, matching, notation, proofs/placements
+part containment, matching, notation, proofs/nesting, proofs/placements
 
 // The root's depth is 0, and a child's is one more than its parent's.
 pub data Node { label: Text, depth: Int }

@@ -2,6 +2,7 @@
 
 part of search
 
+// The run should list this fragment, in one pass or another.
 spec fn is_wanted(
   trees: Forest,
   steps: [Step],
@@ -9,9 +10,9 @@ spec fn is_wanted(
   min_count: Int,
   max_size: Int?,
 ) -> Bool {
-  pass is :everything
-    and steps.size > 0
+  steps.size > 0
     and qualifies(growth.support(trees, steps), steps.size, min_count, max_size)
+    and (pass is :everything or steps.size == max_size or not insertions.has_cover(trees, steps, 0))
 }
 
 spec fn misses_nothing(
@@ -72,13 +73,59 @@ proof fn visit_misses_nothing(
   }
 }
 
+spec fn Search.is_finished(self) -> Bool {
+  @pending.size == 0 and not (@pass is :uncovered and @has_reached_limit and @max_size is not none)
+}
+
 proof fn finished_run_is_complete(run: Search) {
-  require run.pending.size == 0
+  require run.is_finished()
   claim every shape: Tree {
-    if run.asks_for(shape) and not run.skips_covered() { run.listed.has(shape) }
+    if run.asks_for(shape) {
+      run.listed.has(shape) or (run.skips_covered() and run.has_listed_cover(shape))
+    }
   } by {
-    can_be_spelled(run.trees, shape)
-    support_is_count(run.trees, steps_of(run.trees, shape), shape)
-    listed_by_steps(run.trees, run.listed, steps_of(run.trees, shape), shape)
+    is_listed_or_covered(run, shape)
+  }
+}
+
+proof fn wanted_is_listed(run: Search, steps: [Step]) {
+  require run.is_finished(), is_wanted(run.trees, steps, run.pass, run.min_count, run.max_size)
+  claim is_among(run.trees, steps, run.listed)
+
+  growth.occurs_somewhere(run.trees, steps)
+  if run.pass is :uncovered and run.max_size is some(limit) {
+    pruning.nothing_is_left(run.trees, [], run.min_count, limit)
+  }
+}
+
+// A fragment's cover may be skipped too, but a chain of them ends in one that's listed.
+proof fn is_listed_or_covered(run: Search, shape: Tree) {
+  require run.is_finished(), run.asks_for(shape)
+  decreases (1 << 32) - shape.nodes.size
+  claim run.listed.has(shape) or (run.skips_covered() and run.has_listed_cover(shape))
+
+  trees = run.trees
+  steps = steps_of(trees, shape)
+  can_be_spelled(trees, shape)
+  support_is_count(trees, steps, shape)
+  growth.occurs_somewhere(trees, steps)
+  if is_wanted(trees, steps, run.pass, run.min_count, run.max_size) {
+    wanted_is_listed(run, steps)
+    listed_by_steps(trees, run.listed, steps, shape)
+  } else {
+    added_node_covers(trees, steps, shape)
+    prove every larger: Tree {
+      if larger.nodes.size == steps.size + 1 and covers(trees.sources, larger, shape) {
+        run.has_listed_cover(shape)
+      }
+    } by {
+      cover_has_same_count(trees.sources, larger, shape)
+      is_listed_or_covered(run, larger)
+      prove every largest in run.listed {
+        if covers(trees.sources, largest, larger) { covers(trees.sources, largest, shape) }
+      } by {
+        tree.containing_is_transitive(largest, larger, shape)
+      }
+    }
   }
 }

@@ -1,0 +1,113 @@
+// Why asking whether one node can be added is the same as asking whether any fragment covers it.
+
+part of search
+
+proof fn cover_has_same_count(trees: [Tree], larger: Tree, smaller: Tree) {
+  require covers(trees, larger, smaller)
+  claim count_in(trees, larger) == count_in(trees, smaller)
+
+  count_same(trees, each => each.contains(larger), each => each.contains(smaller))
+}
+
+spec fn nodes_of(trees: Forest, steps: [Step]) -> List<Node> {
+  steps.map(step => Node { label: trees.labels.get(step.label) else "", depth: step.depth })
+}
+
+proof fn occurring_steps_are_a_tree(trees: Forest, steps: [Step], occurrence: Occurrence) {
+  require growth.occurs(trees, steps, occurrence), steps.size <= 1 << 32
+
+  spec nodes = nodes_of(trees, steps)
+  claim tree.is_outline(nodes) and spells(trees, steps, tree.with_nodes(nodes))
+
+  insertions.occurrence_starts(trees, steps, occurrence)
+  prove every i, step in steps {
+    step.label < trees.labels.size and (i == 0 or 1 <= step.depth <= steps[i - 1].depth + 1)
+  } by {
+    here = growth.up_to(trees, steps, occurrence, i)
+    forest.source_of(trees, here.last)
+    forest.copy_of(trees, trees.nodes[here.last].tree)
+    if i > 0 {
+      shorter = growth.without_last(trees, steps[..i + 1], here)
+      prove growth.ends_with(trees, shorter, steps[i - 1])
+      forest.subtrees_nest(trees, here.root, here.last)
+      forest.links_of(trees, here.last)
+    }
+  }
+}
+
+spec fn is_covered_by_one_more(trees: [Tree], shape: Tree) -> Bool {
+  any larger: Tree {
+    larger.nodes.size == shape.nodes.size + 1 and covers(trees, larger, shape)
+  }
+}
+
+proof fn added_node_covers(trees: Forest, steps: [Step], shape: Tree) {
+  require spells(trees, steps, shape),
+    growth.support(trees, steps) > 0,
+    insertions.has_cover(trees, steps, 0)
+  claim is_covered_by_one_more(trees.sources, shape)
+
+  insertions.cover_exists(trees, steps, 0)
+  prove every longer: List<Step> {
+    every at in 0..steps.size + 1 {
+      if insertions.adds_step(steps, longer, at) and growth.comes_with(trees, steps, longer) {
+        is_covered_by_one_more(trees.sources, shape)
+      }
+    }
+  } by {
+    added_step_covers(trees, steps, shape, longer, at)
+  }
+}
+
+proof fn added_step_covers(trees: Forest, steps: [Step], shape: Tree, longer: [Step], at: Int) {
+  require spells(trees, steps, shape), growth.support(trees, steps) > 0
+  require insertions.adds_step(steps, longer, at), growth.comes_with(trees, steps, longer)
+  claim is_covered_by_one_more(trees.sources, shape)
+
+  growth.compare_supports(trees, steps, longer)
+  growth.occurs_somewhere(trees, longer)
+  nodes = nodes_of(trees, longer)
+  prove every each: Occurrence {
+    if growth.occurs(trees, longer, each) {
+      tree.is_outline(nodes) and spells(trees, longer, tree.with_nodes(nodes))
+    }
+  } by {
+    occurring_steps_are_a_tree(trees, longer, each)
+  }
+
+  larger = tree.with_nodes(nodes)
+  adding_agrees(trees, steps, shape, longer, larger, at)
+  tree.one_more_node_contains(shape, larger, at)
+  prove every number, source in trees.sources {
+    source.contains(larger) == source.contains(shape)
+  } by {
+    containing_agrees(trees, steps, shape, number)
+    containing_agrees(trees, longer, larger, number)
+    if source.contains(larger) { tree.containing_is_transitive(source, larger, shape) }
+  }
+
+  prove covers(trees.sources, larger, shape)
+}
+
+proof fn adding_agrees(
+  trees: Forest,
+  steps: [Step],
+  shape: Tree,
+  longer: [Step],
+  larger: Tree,
+  at: Int,
+) {
+  require spells(trees, steps, shape), spells(trees, longer, larger)
+  require longer.size == steps.size + 1
+  claim insertions.adds_step(steps, longer, at) == tree.adds_node(shape.nodes, larger.nodes, at)
+
+  unfold spells(trees, steps, shape)
+  unfold spells(trees, longer, larger)
+  unfold insertions.adds_step(steps, longer, at)
+  prove every i, step in steps {
+    (longer[i + Int(i >= at)].label == step.label)
+      == (larger.nodes[i + Int(i >= at)].label == shape.nodes[i].label)
+  } by {
+    forest.labels_differ(trees, longer[i + Int(i >= at)].label, step.label)
+  }
+}

@@ -1,0 +1,88 @@
+// Facts about fragments that contain each other.
+
+part of tree
+
+pub proof fn containing_is_transitive(outer: Tree, middle: Tree, inner: Tree) {
+  require outer.contains(middle), middle.contains(inner)
+  claim outer.contains(inner)
+
+  has_placement(outer, middle)
+  has_placement(middle, inner)
+  prove every above: List<Int> {
+    every below: List<Int> {
+      if is_placement(middle, outer, above) and is_placement(inner, middle, below) {
+        outer.contains(inner)
+      }
+    }
+  } by {
+    placements_compose(outer, middle, inner, above, below)
+  }
+}
+
+spec fn is_placement(fragment: Tree, tree: Tree, places: [Int]) -> Bool {
+  opaque
+  places.size == fragment.nodes.size and is_placed(fragment.nodes, tree.nodes, places[0], places)
+}
+
+proof fn has_placement(tree: Tree, fragment: Tree) {
+  require tree.contains(fragment)
+  claim any places: List<Int> { is_placement(fragment, tree, places) }
+
+  prove every root in 0..tree.nodes.size {
+    every places: List<Int> {
+      if is_match(fragment.nodes, tree.nodes, root, places) { is_placement(fragment, tree, places) }
+    }
+  } by {
+    match_is_placed(fragment.nodes, tree.nodes, root, places)
+  }
+}
+
+proof fn placements_compose(outer: Tree, middle: Tree, inner: Tree, above: [Int], below: [Int]) {
+  require is_placement(middle, outer, above), is_placement(inner, middle, below)
+  claim outer.contains(inner)
+
+  unfold is_placement(middle, outer, above)
+  unfold is_placement(inner, middle, below)
+  places = below.map(place => above.get(place) else 0)
+  prove every i in 1..places.size {
+    places[i - 1] < places[i]
+      and stays_as_deep(outer.nodes, places[i - 1], places[i], outer.nodes[places[i]].depth)
+  } by {
+    depth_is_kept(
+      middle.nodes,
+      outer.nodes,
+      above[0],
+      above,
+      below[i - 1],
+      below[i],
+      middle.nodes[below[i]].depth,
+    )
+  }
+
+  placement_is_a_match(inner, outer, places[0], places)
+}
+
+// `larger` has one more node, numbered `at`. That's a leaf, or at 0 a parent above the old root.
+pub spec fn adds_node(smaller: [Node], larger: [Node], at: Int) -> Bool {
+  larger.size == smaller.size + 1
+    and 0 <= at <= smaller.size
+    and (at == 0 or at == smaller.size or larger[at].depth >= smaller[at].depth)
+    and every i, node in smaller {
+      moved = larger[i + Int(i >= at)]
+      moved.label == node.label and moved.depth == node.depth + Int(at == 0)
+    }
+}
+
+pub proof fn one_more_node_contains(smaller: Tree, larger: Tree, at: Int) {
+  require adds_node(smaller.nodes, larger.nodes, at)
+  claim larger.contains(smaller)
+
+  places = range_list(0, smaller.nodes.size).map(i => i + Int(i >= at))
+  placement_is_a_match(smaller, larger, places[0], places)
+}
+
+pub spec fn with_nodes(nodes: [Node]) -> Tree {
+  require is_outline(nodes), nodes.size <= 1 << 48
+
+  Tree { nodes }
+}
