@@ -12,7 +12,8 @@ part proofs/cover
 pub fn is_covered(trees: Forest, steps: [Step], candidate: Candidate, longer: [Candidate]) -> Bool {
   proved require growth.is_exact(trees, candidate) and steps == candidate.steps
   proved require growth.grow_from(trees, candidate, longer)
-  claim if result { insertions.has_cover(trees, steps, 0) }
+    and has_equal_children(trees, candidate, longer)
+  claim result == insertions.has_cover(trees, steps, 0)
 
   proof equal_child_covers(trees, candidate, longer)
   if longer.any(each => each.count == candidate.count) { return true }
@@ -22,11 +23,16 @@ pub fn is_covered(trees: Forest, steps: [Step], candidate: Candidate, longer: [C
   prove by_tree == candidate.occurrences.chunks_by(each => tree_number(trees, each))
   proof runs_are_trees(trees, candidate, by_tree)
   sample = by_tree.min_by(group => group.size) else panic("a candidate occurs somewhere")
+  proof sample_shows_covers(trees, steps, by_tree, sample)
 
   parents = Set.of(sample.filter_map(each => trees.parent_label(each.root)))
   for label in parents {
+    invariant every other: u32 {
+      if insertions.is_always_under(trees, steps, other) { _rest.has(other) }
+    }
+
+    proof parent_covers(trees, steps, by_tree, label)
     if by_tree.all(group => group.any(each => trees.parent_label(each.root) == label)) {
-      proof parent_covers(trees, steps, by_tree, label)
       return true
     }
   }

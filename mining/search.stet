@@ -87,6 +87,13 @@ pub Search is Iterator {
       }
     }
 
+    // With skipping, no fragment within the size limit covers one that's listed.
+    claim if result is some(found) and @skips_covered() {
+      every larger: Tree {
+        not (@asks_for(larger) and covers(@collection(), larger, found.shape))
+      }
+    }
+
     claim @skips_covered() == (old self).skips_covered()
     claim @min_count == old @min_count and @max_size == old @max_size
     claim identical(@collection(), (old self).collection())
@@ -111,6 +118,7 @@ pub Search is Iterator {
       @pending.append(longer)
       if is_listed {
         found = fragment_of(@trees, @steps, candidate)
+        proof any_cover_adds_a_node(@trees, @steps, found.shape)
         proof one_more_listed(@trees, @listed, @steps, found.shape)
         @listed = proof_only(@listed + [found.shape])
         return found
@@ -143,7 +151,10 @@ fn visit(
   proved require growth.is_exact(trees, candidate) and steps == candidate.steps
   proved require min_count >= 1 and qualifies(candidate.count, candidate.size, min_count, max_size)
   proved require if pass is :only_size(size) { size == max_size }
-  claim if result.is_listed { pass.lists(candidate.size, max_size) }
+  claim if result.is_listed {
+    pass.lists(candidate.size, max_size) and is_wanted(trees, steps, pass, min_count, max_size)
+  }
+
   claim keeps_wanted(trees, candidate, pass, min_count, max_size, result.is_listed, result.longer)
   claim if pass is :uncovered and candidate.size != max_size {
     pruning.keeps_uncovered(trees, steps, result.longer, min_count, 0)

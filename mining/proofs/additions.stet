@@ -229,3 +229,66 @@ proof fn parent_occurs(
   prove larger[..size + 1][..size] == larger[..size]
   unfold growth.occurs(trees, larger[..size + 1], raised)
 }
+
+pub proof fn added_step_is_a_cover(trees: Forest, steps: [Step], larger: [Step], at: Int) {
+  require has_one_root(steps), adds_step(steps, larger, at), growth.comes_with(trees, steps, larger)
+  claim has_cover(trees, steps, 0)
+
+  if at == 0 {
+    prove every each: Occurrence {
+      if growth.occurs(trees, larger, each) {
+        is_under_in_tree(trees, steps, larger[0].label, growth.tree_of(trees, each))
+      }
+    } by {
+      parent_can_go(trees, steps, larger, steps.size, each)
+      lowered = Occurrence { ..each, root: growth.up_to(trees, larger, each, 1).last }
+      unfold growth.up_to(trees, larger, each, steps.size)
+      forest.parent_is_above(trees, lowered.root)
+      occurrence_starts(trees, larger, each)
+      prove growth.occurs(trees, steps, lowered) and is_under(trees, lowered, larger[0].label)
+    }
+
+    prove is_always_under(trees, steps, larger[0].label)
+  } else {
+    unfold adds_step(steps, larger, at)
+    insertion = Insertion { at, step: larger[at] }
+    prove insertion.into(steps) == larger
+    prove insertion.covers(trees, steps)
+  }
+}
+
+pub spec fn has_one_root(steps: [Step]) -> Bool {
+  steps.size > 0 and every i, step in steps { (step.depth == 0) == (i == 0) }
+}
+
+// Without its new root, an occurrence of `larger` is one of the first `size` steps.
+proof fn parent_can_go(trees: Forest, steps: [Step], larger: [Step], size: Int, whole: Occurrence) {
+  require has_one_root(steps), adds_step(steps, larger, 0), 1 <= size <= steps.size
+  require growth.occurs(trees, larger, whole)
+
+  spec root = growth.up_to(trees, larger, whole, 1).last
+  spec last = growth.up_to(trees, larger, whole, size).last
+
+  decreases size
+
+  claim trees.nodes[root].depth > 0 and trees.nodes[root].parent == whole.root
+  claim growth.occurs(trees, steps[..size], Occurrence { root, last })
+
+  unfold adds_step(steps, larger, 0)
+  prove larger[size].label == steps[size - 1].label
+    and larger[size].depth == steps[size - 1].depth + 1
+  forest.subtrees_nest(trees, whole.root, last)
+  forest.links_of(trees, last)
+  if size == 1 {
+    forest.links_of(trees, whole.root)
+  } else {
+    parent_can_go(trees, steps, larger, size - 1, whole)
+    unfold growth.up_to(trees, larger, whole, size - 1)
+    shorter = Occurrence { root, last: growth.up_to(trees, larger, whole, size - 1).last }
+    forest.links_of(trees, root)
+    prove growth.extends(trees, shorter, Occurrence { root, last })
+    prove steps[..size][..size - 1] == steps[..size - 1]
+  }
+
+  unfold growth.occurs(trees, steps[..size], Occurrence { root, last })
+}

@@ -20,9 +20,10 @@ spec fn is_one_tree(trees: Forest, steps: [Step], group: [Occurrence]) -> Bool {
   opaque
   first = group.first() else return false
   number = growth.tree_of(trees, first)
-  (every each in group {
-    growth.occurs(trees, steps, each) and growth.tree_of(trees, each) == number
-  })
+  growth.is_sorted(group)
+    and (every each in group {
+      growth.occurs(trees, steps, each) and growth.tree_of(trees, each) == number
+    })
     and every each: Occurrence {
       if growth.occurs(trees, steps, each) and growth.tree_of(trees, each) == number {
         group.has(each)
@@ -51,6 +52,15 @@ proof fn runs_are_trees(trees: Forest, candidate: Candidate, by_tree: [[Occurren
   prove every group in by_tree { is_one_tree(trees, candidate.steps, group) }
 }
 
+// `longer` has each fragment that adds a last step to `parent` and is in just as many trees.
+pub spec fn has_equal_children(trees: Forest, parent: Candidate, longer: [Candidate]) -> Bool {
+  every step: Step {
+    if growth.support(trees, parent.steps + [step]) == parent.count {
+      any child in longer { child.step == step }
+    }
+  }
+}
+
 proof fn equal_child_covers(trees: Forest, parent: Candidate, longer: [Candidate]) {
   require growth.is_exact(trees, parent), growth.grow_from(trees, parent, longer)
   claim every child in longer {
@@ -61,6 +71,19 @@ proof fn equal_child_covers(trees: Forest, parent: Candidate, longer: [Candidate
     insertion = Insertion { at: parent.size, step: child.step }
     prove insertion.into(parent.steps) == child.steps
     prove insertion.covers(trees, parent.steps)
+  }
+
+  claim every insertion: Insertion {
+    if has_equal_children(trees, parent, longer)
+        and insertion.at == parent.size
+        and insertion.covers(trees, parent.steps) {
+      any child in longer { child.count == parent.count }
+    }
+  } by {
+    larger = parent.steps + [insertion.step]
+    prove insertion.into(parent.steps) == larger
+    growth.prefix_is_no_rarer(trees, parent.steps, larger)
+    growth.compare_supports(trees, parent.steps, larger)
   }
 }
 
@@ -133,5 +156,37 @@ proof fn insertion_covers(
         == any each in group { is_at_root(trees, larger, each.root) }
   } by {
     unfold is_one_tree(trees, steps, group)
+  }
+}
+
+proof fn sample_shows_covers(
+  trees: Forest,
+  steps: [Step],
+  by_tree: [[Occurrence]],
+  sample: [Occurrence],
+) {
+  require are_trees(trees, steps, by_tree), by_tree.has(sample)
+  claim insertions.are_some_occurrences(trees, steps, sample)
+  claim every label: u32 {
+    if insertions.is_always_under(trees, steps, label) {
+      any each in sample { insertions.is_under(trees, each, label) }
+    }
+  } by {
+    parent_covers(trees, steps, by_tree, label)
+  }
+
+  claim every insertion: Insertion {
+    if insertion.at < steps.size and insertion.covers(trees, steps) {
+      insertions.leave_room(trees, steps, sample, insertion)
+    }
+  } by {
+    prove is_one_tree(trees, steps, sample)
+    unfold is_one_tree(trees, steps, sample)
+    prove growth.is_in_tree(trees, insertion.into(steps), growth.tree_of(trees, sample[0]))
+    prove every each: Occurrence {
+      if growth.occurs(trees, insertion.into(steps), each) { growth.occurs(trees, steps, each) }
+    } by {
+      insertions.leaf_can_go(trees, steps, insertion, each)
+    }
   }
 }

@@ -111,3 +111,55 @@ proof fn adding_agrees(
     forest.labels_differ(trees, longer[i + Int(i >= at)].label, step.label)
   }
 }
+
+proof fn any_cover_adds_a_node(trees: Forest, steps: [Step], shape: Tree) {
+  require spells(trees, steps, shape), growth.support(trees, steps) > 0
+  claim every larger: Tree {
+    if covers(trees.sources, larger, shape) { insertions.has_cover(trees, steps, 0) }
+  } by {
+    unfold covers(trees.sources, larger, shape)
+    tree.one_more_node_is_between(larger, shape)
+    prove every middle: Tree {
+      every at in 0..middle.nodes.size {
+        if larger.contains(middle) and tree.adds_node(shape.nodes, middle.nodes, at) {
+          insertions.has_cover(trees, steps, 0)
+        }
+      }
+    } by {
+      prove every source in trees.sources {
+        if source.contains(shape) { source.contains(middle) }
+      } by {
+        tree.containing_is_transitive(source, larger, middle)
+      }
+
+      added_node_is_a_cover(trees, steps, shape, middle, at)
+    }
+  }
+}
+
+proof fn added_node_is_a_cover(trees: Forest, steps: [Step], shape: Tree, larger: Tree, at: Int) {
+  require spells(trees, steps, shape),
+    growth.support(trees, steps) > 0,
+    tree.adds_node(shape.nodes, larger.nodes, at)
+  require every source in trees.sources {
+    if source.contains(shape) { source.contains(larger) }
+  }
+
+  claim insertions.has_cover(trees, steps, 0)
+
+  support_is_count(trees, steps, shape)
+  prove any source in trees.sources { source.contains(shape) }
+  can_be_spelled(trees, larger)
+  longer = steps_of(trees, larger)
+  adding_agrees(trees, steps, shape, longer, larger, at)
+  prove every each: Occurrence {
+    if growth.occurs(trees, steps, each) {
+      growth.is_in_tree(trees, longer, growth.tree_of(trees, each))
+    }
+  } by {
+    occurrence_is_a_match(trees, steps, shape, each)
+    containing_agrees(trees, longer, larger, growth.tree_of(trees, each))
+  }
+
+  insertions.added_step_is_a_cover(trees, steps, longer, at)
+}

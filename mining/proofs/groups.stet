@@ -19,6 +19,7 @@ pub spec fn is_group(
   key: fn(Occurrence) -> u32,
 ) -> Bool {
   group.size > 0
+    and (is_sorted(group) or not is_sorted(occurrences))
     and (every each in group { occurrences.has(each) and key(each) == key(group[0]) })
     and every each in occurrences {
       if key(each) == key(group[0]) { group.has(each) }

@@ -86,3 +86,59 @@ pub spec fn with_nodes(nodes: [Node]) -> Tree {
 
   Tree { nodes }
 }
+
+// `larger` contains a fragment that adds just one node to `smaller`.
+pub spec fn has_one_more(larger: Tree, smaller: Tree) -> Bool {
+  any middle: Tree {
+    larger.contains(middle)
+      and any at in 0..middle.nodes.size { adds_node(smaller.nodes, middle.nodes, at) }
+  }
+}
+
+pub proof fn one_more_node_is_between(larger: Tree, smaller: Tree) {
+  require larger.contains(smaller), larger.nodes.size > smaller.nodes.size
+  claim has_one_more(larger, smaller)
+
+  has_placement(larger, smaller)
+  prove every places: List<Int> {
+    if is_placement(smaller, larger, places) { has_one_more(larger, smaller) }
+  } by {
+    if places.first() == 0 {
+      first_gap_is_between(larger, smaller, places)
+    } else {
+      parent_is_between(larger, smaller, places)
+    }
+  }
+}
+
+proof fn parent_is_between(larger: Tree, smaller: Tree, places: [Int]) {
+  require is_placement(smaller, larger, places),
+    places.first() != 0,
+    larger.nodes.size > smaller.nodes.size
+  claim has_one_more(larger, smaller)
+
+  unfold is_placement(smaller, larger, places)
+  parent = ancestor(larger.nodes, places[0], larger.nodes[places[0]].depth - 1)
+  prove every i, node in smaller.nodes { node.depth < larger.nodes[places[i]].depth }
+  nodes = [Node { ..larger.nodes[parent], depth: 0 }]
+    + smaller.nodes.map(node => Node { ..node, depth: node.depth + 1 })
+  middle = with_nodes(nodes)
+  placement_is_a_match(middle, larger, parent, [parent] + places)
+  prove adds_node(smaller.nodes, middle.nodes, 0)
+}
+
+// The first node that the placement leaves out can be added as a leaf.
+proof fn first_gap_is_between(larger: Tree, smaller: Tree, places: [Int]) {
+  require is_placement(smaller, larger, places),
+    places.first() == 0,
+    larger.nodes.size > smaller.nodes.size
+  claim has_one_more(larger, smaller)
+
+  unfold is_placement(smaller, larger, places)
+  at = range_list(0, places.size).find_where(i => places.get(i) != i) else places.size
+  prove at > 0 and places[at - 1] == at - 1
+  prove at == places.size or (at < places[at] and larger.nodes[at].depth >= smaller.nodes[at].depth)
+  middle = with_nodes(smaller.nodes[..at] + [larger.nodes[at]] + smaller.nodes[at..])
+  placement_is_a_match(middle, larger, 0, places[..at] + [at] + places[at..])
+  prove adds_node(smaller.nodes, middle.nodes, at)
+}
