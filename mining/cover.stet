@@ -47,27 +47,24 @@ fn is_in_each_tree(
   insertion: Insertion,
   by_tree: [[Occurrence]],
 ) -> Bool {
-  spec is_valid =
-    are_trees(trees, steps, by_tree) and insertion.fits(steps) and insertion.at < steps.size
-  claim if is_valid { result == insertion.covers(trees, steps) }
+  proved require are_trees(trees, steps, by_tree)
+    and insertion.fits(steps)
+    and insertion.at < steps.size
+  claim result == insertion.covers(trees, steps)
 
   larger = insertion.applied_to(steps)
-  proof if is_valid { insertion_covers(trees, steps, insertion, by_tree) }
+  proof insertion_covers(trees, steps, insertion, by_tree)
   by_tree.all(group => is_at_any_root(trees, larger, group))
 }
 
 fn is_at_any_root(trees: Forest, steps: [Step], occurrences: [Occurrence]) -> Bool {
-  spec is_valid = all_start(trees, steps, occurrences)
-  claim if is_valid {
-    result == any each in occurrences { is_at_root(trees, steps, each.root) }
-  }
+  proved require all_start(trees, steps, occurrences)
+  claim result == any each in occurrences { is_at_root(trees, steps, each.root) }
 
   for index, occurrence in occurrences {
-    invariant if is_valid {
-      every each in occurrences[..index] { not is_at_root(trees, steps, each.root) }
-    }
+    invariant every each in occurrences[..index] { not is_at_root(trees, steps, each.root) }
 
-    proof if is_valid { counted_at_root(trees, steps, occurrence.root) }
+    proof counted_at_root(trees, steps, occurrence.root)
     if growth.repeats_root(occurrences, index) { continue }
     if insertions.count_at(trees, steps, occurrence.root) > 0 { return true }
   }

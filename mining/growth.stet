@@ -56,40 +56,36 @@ pub fn seeds(trees: Forest, min_count: Int) -> List<Candidate> {
 
 // The fragments that add one step to `parent`, and are still in at least `min_count` trees.
 pub fn grow(trees: Forest, parent: Candidate, min_count: Int) -> List<Candidate> {
-  claim if is_exact(trees, parent) {
-    are_children(trees, parent.steps, result, min_count)
-      and lead_to_all(trees, parent.steps, result, min_count)
-  }
+  proved require is_exact(trees, parent)
+  claim are_children(trees, parent.steps, result, min_count)
+    and lead_to_all(trees, parent.steps, result, min_count)
 
   var found = Map<Step, List<Occurrence>>(), visited: Visited = proof_only([])
-  proof if is_exact(trees, parent) {
-    occurrences_are_level(trees, parent.steps, parent.occurrences)
-  }
+  proof occurrences_are_level(trees, parent.steps, parent.occurrences)
 
   each_extension(trees, parent.occurrences, edit visited, (step, longer) => {
-    invariant if is_level(trees, parent.occurrences) { is_grouped(trees, visited, found) }
+    invariant is_grouped(trees, visited, found)
 
     found.get_or_insert(step, []).push(longer)
   })
 
-  proof if is_exact(trees, parent) { children_are_listed(trees, parent, visited, found) }
+  proof children_are_listed(trees, parent, visited, found)
   frequent(trees, found, parent.steps, parent.size + 1, min_count)
 }
 
 // The occurrences of the fragment that adds just this step.
 pub fn follow(trees: Forest, occurrences: [Occurrence], wanted: Step) -> List<Occurrence> {
-  claim if is_level(trees, occurrences) { are_followed(trees, occurrences, wanted, result) }
+  proved require is_level(trees, occurrences)
+  claim are_followed(trees, occurrences, wanted, result)
 
   var found = List<Occurrence>(), visited: Visited = proof_only([])
   each_extension(trees, occurrences, edit visited, (step, longer) => {
-    invariant if is_level(trees, occurrences) { found == with_step(trees, visited, wanted) }
+    invariant found == with_step(trees, visited, wanted)
 
     if step == wanted { found.push(longer) }
   })
 
-  proof if is_level(trees, occurrences) {
-    one_step_is_followed(trees, occurrences, visited, wanted)
-  }
+  proof one_step_is_followed(trees, occurrences, visited, wanted)
 
   found
 }
@@ -105,12 +101,12 @@ pub fn each_extension(
   edit visited: Visited,
   visit: fn(Step, Occurrence),
 ) {
-  spec is_valid = is_level(trees, occurrences)
+  proved require is_level(trees, occurrences)
   proved require visited.size == 0
-  claim if is_valid { are_extensions(trees, occurrences, visited) }
+  claim are_extensions(trees, occurrences, visited)
 
   for index, occurrence in occurrences {
-    invariant if is_valid { are_extensions(trees, occurrences[..index], visited) }
+    invariant are_extensions(trees, occurrences[..index], visited)
 
     root = trees.nodes[occurrence.root]
 
@@ -122,20 +118,20 @@ pub fn each_extension(
     // Hopping over subtrees reaches the last node's children, then its later siblings, then its
     // parent's later siblings, and so on.
     var at = occurrence.last + 1
-    proof if is_valid { first_hop(trees, occurrences, index, at, visited) }
+    proof first_hop(trees, occurrences, index, at, visited)
     while at < root.end {
-      invariant if is_valid { has_hopped_to(trees, occurrences, index, at, visited) }
+      invariant has_hopped_to(trees, occurrences, index, at, visited)
 
       node = trees.nodes[at]
       if node.parent < first_parent { break }
       longer = Occurrence { root: occurrence.root, last: at }
       visit(Step { label: node.label, depth: node.depth - root.depth }, longer)
-      proof if is_valid { next_hop(trees, occurrences, index, longer, visited) }
+      proof next_hop(trees, occurrences, index, longer, visited)
       visited = proof_only(visited + [longer])
       at = node.end
     }
 
-    proof if is_valid { last_hop(trees, occurrences, index, at, visited) }
+    proof last_hop(trees, occurrences, index, at, visited)
   }
 }
 
@@ -146,13 +142,11 @@ fn frequent(
   size: Int,
   min_count: Int,
 ) -> List<Candidate> {
-  spec is_valid = size == parent.size + 1 and lists_children(trees, parent, old found)
-  claim if is_valid { are_children(trees, parent, result, min_count) }
+  proved require size == parent.size + 1 and lists_children(trees, parent, found)
+  claim are_children(trees, parent, result, min_count)
 
   spec entries = found.entry_list()
-  prove every entry in entries {
-    if is_valid { are_occurrences(trees, parent + [entry.key], entry.value) }
-  } by {
+  prove every entry in entries { are_occurrences(trees, parent + [entry.key], entry.value) } by {
     prove found.get(entry.key) == entry.value
   }
 
@@ -163,18 +157,16 @@ fn frequent(
       any entry in entries[..done] { entry.key == each.step }
     }
 
-    invariant every each in candidates {
-      if is_valid { is_child(trees, parent, each, min_count) }
-    }
+    invariant every each in candidates { is_child(trees, parent, each, min_count) }
 
     invariant every entry in entries[..done] {
-      if is_valid and support(trees, parent + [entry.key]) >= min_count {
+      if support(trees, parent + [entry.key]) >= min_count {
         any each in candidates { each.step == entry.key }
       }
     }
 
     prove step == entries[done].key and occurrences == entries[done].value
-    proof if is_valid { support_is_counted(trees, parent + [step], occurrences) }
+    proof support_is_counted(trees, parent + [step], occurrences)
     if occurrences.size < min_count { continue }
     count = count_trees(trees, occurrences)
     if count >= min_count {
@@ -189,7 +181,7 @@ fn frequent(
   }
 
   prove every step: Step {
-    if is_valid and support(trees, parent + [step]) > 0 {
+    if support(trees, parent + [step]) > 0 {
       any entry in entries { entry.key == step }
     }
   } by {

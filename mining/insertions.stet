@@ -19,10 +19,10 @@ pub fn Insertion.applied_to(self, steps: [Step]) -> List<Step> {
 
 // Every insertion that at least one of these occurrences of the fragment has room for.
 pub fn possible(trees: Forest, steps: [Step], occurrences: [Occurrence]) -> Set<Insertion> {
-  spec is_valid = are_some_occurrences(trees, steps, occurrences)
+  proved require are_some_occurrences(trees, steps, occurrences)
   claim all_fit(result, steps)
   claim every insertion: Insertion {
-    if is_valid and leave_room(trees, steps, occurrences, insertion) { result.has(insertion) }
+    if leave_room(trees, steps, occurrences, insertion) { result.has(insertion) }
   }
 
   var found = Set<Insertion>(), prefixes = prefix_occurrences(trees, steps, occurrences)
@@ -31,27 +31,25 @@ pub fn possible(trees: Forest, steps: [Step], occurrences: [Occurrence]) -> Set<
   var viable = copy occurrences
   while prefixes.pop() is some(before) {
     invariant all_fit(found, steps) and prefixes.size < steps.size
-    invariant if is_valid {
-      are_stages(trees, steps, occurrences, prefixes)
-        and are_some_occurrences(trees, steps[..prefixes.size + 1], viable)
-        and every each in viable { has_root(occurrences, each.root) }
-    }
+    invariant are_stages(trees, steps, occurrences, prefixes)
+      and are_some_occurrences(trees, steps[..prefixes.size + 1], viable)
+      and every each in viable { has_root(occurrences, each.root) }
 
     // An insertion that hasn't been found yet comes earlier, and a viable place has room for it.
     invariant every insertion: Insertion {
-      if is_valid and leave_room(trees, steps, occurrences, insertion) {
+      if leave_room(trees, steps, occurrences, insertion) {
         found.has(insertion) or leave_room(trees, steps[..prefixes.size + 1], viable, insertion)
       }
     }
 
     at = prefixes.size + 1
     spec found_before = found
-    proof if is_valid { stage_is_level(trees, steps[..at], occurrences, before) }
-    proof if is_valid { some_are_level(trees, steps[..at + 1], viable) }
+    proof stage_is_level(trees, steps[..at], occurrences, before)
+    proof some_are_level(trees, steps[..at + 1], viable)
     var visited: growth.Visited = proof_only([])
     growth.each_extension(trees, before, edit visited, (step, longer) => {
       invariant all_fit(found, steps) and every each in found_before { found.has(each) }
-      invariant if is_valid { are_proposed(trees, steps, at, visited, viable, found) }
+      invariant are_proposed(trees, steps, at, visited, viable, found)
 
       if step.depth >= steps[at].depth and leads_to(trees, longer, viable) {
         found.add(Insertion { at, step })
@@ -60,18 +58,15 @@ pub fn possible(trees: Forest, steps: [Step], occurrences: [Occurrence]) -> Set<
 
     spec later = viable
     viable = leading_to(trees, before, viable)
-    proof if is_valid {
-      one_step_back(trees, steps, at, occurrences, before, visited, later, viable, found)
-    }
+    proof one_step_back(trees, steps, at, occurrences, before, visited, later, viable, found)
   }
 
   found
 }
 
 fn leading_to(trees: Forest, starts: [Occurrence], targets: [Occurrence]) -> List<Occurrence> {
-  claim if growth.is_sorted(starts) and growth.is_level(trees, targets) {
-    are_viable(trees, starts, targets, result)
-  }
+  proved require growth.is_sorted(starts) and growth.is_level(trees, targets)
+  claim are_viable(trees, starts, targets, result)
 
   starts.filter(start => leads_to(trees, start, targets))
 }
@@ -82,24 +77,22 @@ fn prefix_occurrences(
   steps: [Step],
   occurrences: [Occurrence],
 ) -> List<List<Occurrence>> {
-  spec is_valid = are_some_occurrences(trees, steps, occurrences)
+  proved require are_some_occurrences(trees, steps, occurrences)
   claim result.size == steps.size - 1
-  claim if is_valid { are_stages(trees, steps, occurrences, result) }
+  claim are_stages(trees, steps, occurrences, result)
 
   var stage = occurrences.map(each => Occurrence { root: each.root, last: each.root })
-  proof if is_valid and steps.size > 0 { first_stage(trees, steps, occurrences, stage) }
+  proof if steps.size > 0 { first_stage(trees, steps, occurrences, stage) }
   stage.dedup()
 
   var stages = List<List<Occurrence>>()
   for done, wanted in steps[1..] {
     invariant stages.size == done
-    invariant if is_valid {
-      are_stages(trees, steps, occurrences, stages)
-        and is_stage(trees, steps[..done + 1], occurrences, stage)
-    }
+    invariant are_stages(trees, steps, occurrences, stages)
+      and is_stage(trees, steps[..done + 1], occurrences, stage)
 
     next = growth.follow(trees, stage, wanted)
-    proof if is_valid { next_stage(trees, steps, done + 1, occurrences, stage, next) }
+    proof next_stage(trees, steps, done + 1, occurrences, stage, next)
     stages.push(stage)
     stage = next
   }
@@ -110,9 +103,10 @@ fn prefix_occurrences(
 // Whether one step from `start` reaches one of the targets. Those under one root are all at the
 // same depth, so if any can be reached, the first one after `start` can.
 fn leads_to(trees: Forest, start: Occurrence, targets: [Occurrence]) -> Bool {
-  claim if growth.is_level(trees, targets) and reaches(trees, start, targets) { result }
+  proved require growth.is_level(trees, targets)
+  claim if reaches(trees, start, targets) { result }
 
-  proof if growth.is_level(trees, targets) { nearer_targets_are_reached(trees, start, targets) }
+  proof nearer_targets_are_reached(trees, start, targets)
   first_after = targets.partition_point(each => (each.root, each.last) <= (start.root, start.last))
   target = targets.get(first_after) else return false
   target.root == start.root and trees.nodes[target.last].parent <= start.last
@@ -122,37 +116,29 @@ fn leads_to(trees: Forest, start: Occurrence, targets: [Occurrence]) -> Bool {
 // rightmost edge are placed as far left as they'll go, since that leaves the most room for the
 // rest.
 pub fn count_at(trees: Forest, steps: [Step], root: u32) -> Int {
-  spec is_valid = starts_at(trees, steps, root)
+  proved require starts_at(trees, steps, root)
   require steps.size >= 2
-  claim if is_valid {
-    result == count_before(trees, steps, root, trees.nodes[root].end)
-  }
+  claim result == count_before(trees, steps, root, trees.nodes[root].end)
 
   top = trees.nodes[root]
   var count = 0, placed = 1, at = root + 1
-  proof if is_valid { scan_starts(trees, steps, root) }
+  proof scan_starts(trees, steps, root)
   while at < top.end {
-    invariant if is_valid {
-      is_scanned(trees, steps, root, placed, at)
-        and at <= top.end
-        and count == count_before(trees, steps, root, at)
-    }
+    invariant is_scanned(trees, steps, root, placed, at)
+      and at <= top.end
+      and count == count_before(trees, steps, root, at)
 
     node = trees.nodes[at]
     step = Step { label: node.label, depth: node.depth - top.depth }
     while steps[placed].depth > step.depth {
-      invariant if is_valid { is_scanned(trees, steps, root, placed, at) }
+      invariant is_scanned(trees, steps, root, placed, at)
 
-      proof if is_valid {
-        scan_backs_up(trees, steps, placed, Occurrence { root, last: at })
-      }
+      proof scan_backs_up(trees, steps, placed, Occurrence { root, last: at })
 
       placed -= 1
     }
 
-    proof if is_valid {
-      scan_moves_on(trees, steps, placed, Occurrence { root, last: at })
-    }
+    proof scan_moves_on(trees, steps, placed, Occurrence { root, last: at })
 
     fits = steps[placed] == step
     if fits and placed < steps.size - 1 {

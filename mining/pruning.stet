@@ -19,26 +19,27 @@ pub fn shortcut(
   candidate: Candidate,
   fixed: Int = 0,
 ) -> List<Candidate>? {
-  spec is_valid =
-    growth.is_exact(trees, candidate) and steps == candidate.steps and fixed <= steps.size
-  claim if is_valid and result is some(remaining) {
+  proved require growth.is_exact(trees, candidate)
+    and steps == candidate.steps
+    and fixed <= steps.size
+  claim if result is some(remaining) {
     growth.grow_from(trees, candidate, remaining)
       and (every each in remaining { each.count >= candidate.count })
       and drops_only_covered(trees, steps, remaining, fixed)
   }
 
   if fixed == 0 and has_common_parent(trees, candidate.occurrences) {
-    proof if is_valid { common_parent_covers(trees, candidate) }
+    proof common_parent_covers(trees, candidate)
     return []
   }
 
   if forced_growth(trees, candidate) is some(only) {
-    proof if is_valid { next_node_covers(trees, candidate, only, fixed) }
+    proof next_node_covers(trees, candidate, only, fixed)
     return [only]
   }
 
   if has_common_insertion(trees, steps, candidate.occurrences, fixed) {
-    proof if is_valid { common_insertion_covers(trees, steps, fixed) }
+    proof common_insertion_covers(trees, steps, fixed)
     return []
   }
 
@@ -91,7 +92,8 @@ fn has_common_parent(trees: Forest, occurrences: [Occurrence]) -> Bool {
 // If the very next node makes the same step at every occurrence, any other step would pass over it,
 // and so leave room for it.
 fn forced_growth(trees: Forest, candidate: Candidate) -> Candidate? {
-  claim if growth.is_exact(trees, candidate) and result is some(only) {
+  proved require growth.is_exact(trees, candidate)
+  claim if result is some(only) {
     growth.is_child(trees, candidate.steps, only, candidate.count)
       and every each in candidate.occurrences { is_next(trees, each, only.step) }
   }
@@ -99,9 +101,7 @@ fn forced_growth(trees: Forest, candidate: Candidate) -> Candidate? {
   step = try next_step(trees, candidate.occurrences[0])
   if not candidate.occurrences.all(each => next_step(trees, each) == step) { return none }
   occurrences = growth.follow(trees, candidate.occurrences, step)
-  proof if growth.is_exact(trees, candidate) {
-    forced_growth_is_exact(trees, candidate, step, occurrences)
-  }
+  proof forced_growth_is_exact(trees, candidate, step, occurrences)
 
   Candidate {
     size: candidate.size + 1,
@@ -113,9 +113,8 @@ fn forced_growth(trees: Forest, candidate: Candidate) -> Candidate? {
 }
 
 fn next_step(trees: Forest, occurrence: Occurrence) -> Step? {
-  claim if growth.is_inside(trees, occurrence) and result is some(step) {
-    is_next(trees, occurrence, step)
-  }
+  proved require growth.is_inside(trees, occurrence)
+  claim if result is some(step) { is_next(trees, occurrence, step) }
 
   root = trees.nodes[occurrence.root]
   if occurrence.last + 1 == root.end { return none }
@@ -129,8 +128,8 @@ fn has_common_insertion(
   occurrences: [Occurrence],
   fixed: Int,
 ) -> Bool {
-  spec is_valid = growth.are_occurrences(trees, steps, occurrences)
-  claim if is_valid and result {
+  proved require growth.are_occurrences(trees, steps, occurrences)
+  claim if result {
     any insertion: Insertion {
       insertion.at >= fixed and always_has_room(trees, steps, insertion)
     }
@@ -139,7 +138,7 @@ fn has_common_insertion(
   if fixed >= steps.size { return false }
 
   by_root = occurrences.chunks_by(each => each.root)
-  proof if is_valid { runs_are_roots(trees, steps, occurrences, by_root) }
+  proof runs_are_roots(trees, steps, occurrences, by_root)
 
   // The usual answer is a sibling that the last step passed over, and those are quick to list.
   siblings = earlier_siblings(trees, steps, occurrences[0])
@@ -170,11 +169,12 @@ fn earlier_siblings(trees: Forest, steps: [Step], occurrence: Occurrence) -> Set
 
 // Each occurrence of the larger fragment is one of the smaller too, so it's enough to count them.
 fn is_common(trees: Forest, steps: [Step], insertion: Insertion, by_root: [[Occurrence]]) -> Bool {
-  spec is_valid =
-    are_by_root(trees, steps, by_root) and insertion.fits(steps) and insertion.at < steps.size
-  claim if is_valid and result { always_has_room(trees, steps, insertion) }
+  proved require are_by_root(trees, steps, by_root)
+    and insertion.fits(steps)
+    and insertion.at < steps.size
+  claim if result { always_has_room(trees, steps, insertion) }
 
   larger = insertion.applied_to(steps)
-  proof if is_valid { equal_counts_mean_room(trees, steps, insertion, by_root) }
+  proof equal_counts_mean_room(trees, steps, insertion, by_root)
   by_root.all(group => insertions.count_at(trees, larger, group[0].root) == group.size)
 }
