@@ -49,6 +49,9 @@ pub fn mine(
       and result.listed.size == 0
   }
 
+  // Adding up the trees' sizes could overflow only with 2^63 nodes.
+  claim never panics except [prelude.Slice.sum]
+
   if min_count < 1 { fail BadOption.min_count }
   if max_size is some(limit) and limit < 1 { fail BadOption.max_size }
   search.start(forest.Forest(trees), min_count, max_size, skip_covered)

@@ -10,11 +10,14 @@ part proofs/cover
 
 // `longer` has the fragments that this one grows into.
 pub fn is_covered(trees: Forest, steps: [Step], candidate: Candidate, longer: [Candidate]) -> Bool {
-  proved require growth.is_exact(trees, candidate) and steps == candidate.steps
+  proved require growth.is_exact(trees, candidate)
+    and steps == candidate.steps
+    and candidate.count >= 1
   proved require growth.grow_from(trees, candidate, longer)
     and has_equal_children(trees, candidate, longer)
   claim result == insertions.has_cover(trees, steps, 0)
 
+  proof growth.has_occurrences(trees, candidate)
   proof equal_child_covers(trees, candidate, longer)
   if longer.any(each => each.count == candidate.count) { return true }
 

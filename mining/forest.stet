@@ -37,6 +37,7 @@ pub fn Forest.new(trees: [Tree]) -> Forest fails TooManyNodes {
   nodes.reserve_exact(total)
   for number, source in trees {
     invariant is_linked(nodes) and is_numbering(label_numbers)
+    invariant number <= nodes.size and nodes.size == trees[..number].sum(each => each.nodes.size)
     invariant lays_out(nodes, roots, label_numbers.keys(), trees[..number])
 
     spec before = nodes
@@ -51,6 +52,7 @@ pub fn Forest.new(trees: [Tree]) -> Forest fails TooManyNodes {
 }
 
 fn add_tree(edit nodes: List<Node>, source: Tree, number: u32, edit label_numbers: Map<Text, u32>) {
+  proved require nodes.size + source.nodes.size < 1 << 32
   proved require is_linked(nodes) and is_numbering(label_numbers)
   claim is_linked(nodes) and is_numbering(label_numbers)
   claim (old nodes).is_prefix_of(nodes) and nodes.size == old nodes.size + source.nodes.size
@@ -86,6 +88,7 @@ fn add_tree(edit nodes: List<Node>, source: Tree, number: u32, edit label_number
 }
 
 fn end_subtrees(edit nodes: List<Node>, finished: [u32], end: u32) {
+  proved require every at in finished { at < nodes.size }
   claim nodes.size == old nodes.size and are_ended(old nodes, nodes, finished, end)
 
   for done, at in finished {
@@ -104,7 +107,8 @@ fn number_of(label: Text, edit numbers: Map<Text, u32>) -> u32 {
   numbers.get_or_insert(label, u32(numbers.size))
 }
 
-pub fn Forest.parent_label(self, at: u32) -> u32? {
+pub inline fn Forest.parent_label(self, at: u32) -> u32? {
   node = @nodes[at]
+  proof links_of(self, at)
   if node.depth == 0 { none } else { @nodes[node.parent].label }
 }

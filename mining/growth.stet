@@ -122,6 +122,7 @@ pub fn each_extension(
     while at < root.end {
       invariant has_hopped_to(trees, occurrences, index, at, visited)
 
+      proof forest.subtrees_nest(trees, occurrence.root, at)
       node = trees.nodes[at]
       if node.parent < first_parent { break }
       longer = Occurrence { root: occurrence.root, last: at }
@@ -193,6 +194,7 @@ fn frequent(
 
 // Sorting keeps each tree's occurrences together, so a tree is counted where its run starts.
 fn count_trees(trees: Forest, occurrences: [Occurrence]) -> Int {
+  proved require every each in occurrences { is_inside(trees, each) }
   claim result == runs_of_trees(trees, occurrences)
 
   var count = 0, previous = -1

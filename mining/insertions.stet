@@ -10,6 +10,7 @@ part proofs/additions, proofs/counting, proofs/proposals
 pub data Insertion { at: Int, step: Step }
 
 pub fn Insertion.applied_to(self, steps: [Step]) -> List<Step> {
+  proved require @fits(steps)
   claim result == @into(steps)
 
   var longer = copy steps
@@ -19,7 +20,7 @@ pub fn Insertion.applied_to(self, steps: [Step]) -> List<Step> {
 
 // Every insertion that at least one of these occurrences of the fragment has room for.
 pub fn possible(trees: Forest, steps: [Step], occurrences: [Occurrence]) -> Set<Insertion> {
-  proved require are_some_occurrences(trees, steps, occurrences)
+  proved require steps.size > 0 and are_some_occurrences(trees, steps, occurrences)
   claim all_fit(result, steps)
   claim every insertion: Insertion {
     if leave_room(trees, steps, occurrences, insertion) { result.has(insertion) }
@@ -77,12 +78,12 @@ fn prefix_occurrences(
   steps: [Step],
   occurrences: [Occurrence],
 ) -> List<List<Occurrence>> {
-  proved require are_some_occurrences(trees, steps, occurrences)
+  proved require steps.size > 0 and are_some_occurrences(trees, steps, occurrences)
   claim result.size == steps.size - 1
   claim are_stages(trees, steps, occurrences, result)
 
   var stage = occurrences.map(each => Occurrence { root: each.root, last: each.root })
-  proof if steps.size > 0 { first_stage(trees, steps, occurrences, stage) }
+  proof first_stage(trees, steps, occurrences, stage)
   stage.dedup()
 
   var stages = List<List<Occurrence>>()
@@ -128,6 +129,7 @@ pub fn count_at(trees: Forest, steps: [Step], root: u32) -> Int {
       and at <= top.end
       and count == count_before(trees, steps, root, at)
 
+    proof forest.subtrees_nest(trees, root, at)
     node = trees.nodes[at]
     step = Step { label: node.label, depth: node.depth - top.depth }
     while steps[placed].depth > step.depth {

@@ -21,13 +21,15 @@ pub fn shortcut(
 ) -> List<Candidate>? {
   proved require growth.is_exact(trees, candidate)
     and steps == candidate.steps
-    and fixed <= steps.size
+    and 0 <= fixed <= steps.size
+    and candidate.count >= 1
   claim if result is some(remaining) {
     growth.grow_from(trees, candidate, remaining)
       and (every each in remaining { each.count >= candidate.count })
       and drops_only_covered(trees, steps, remaining, fixed)
   }
 
+  proof growth.has_occurrences(trees, candidate)
   if fixed == 0 and has_common_parent(trees, candidate.occurrences) {
     proof common_parent_covers(trees, candidate)
     return []
@@ -56,13 +58,13 @@ pub fn can_reach(
   size: Int,
 ) -> Bool {
   proved require growth.is_exact(trees, start) and steps == start.steps
-  proved require min_count >= 1 and start.size <= size
+  proved require 1 <= min_count <= start.count and start.size <= size
   claim result or never_reaches(trees, steps, min_count, size)
 
   var path = copy steps, pending: List<Candidate> = [start]
   while pending.pop() is some(candidate) {
     invariant growth.is_stack(trees, path, pending)
-      and every each in pending { start.size <= each.size <= size }
+      and every each in pending { start.size <= each.size <= size and each.count >= min_count }
     invariant has_uncovered_ahead(trees, steps, min_count, size, pending)
 
     proof growth.top_is_reached(trees, path, pending + [candidate])
@@ -81,6 +83,7 @@ pub fn can_reach(
 }
 
 fn has_common_parent(trees: Forest, occurrences: [Occurrence]) -> Bool {
+  proved require growth.are_inside(trees, occurrences)
   claim if result {
     any label: u32 { are_under(trees, occurrences, label) }
   }
@@ -93,6 +96,7 @@ fn has_common_parent(trees: Forest, occurrences: [Occurrence]) -> Bool {
 // and so leave room for it.
 fn forced_growth(trees: Forest, candidate: Candidate) -> Candidate? {
   proved require growth.is_exact(trees, candidate)
+    and growth.are_inside(trees, candidate.occurrences)
   claim if result is some(only) {
     growth.is_child(trees, candidate.steps, only, candidate.count)
       and every each in candidate.occurrences { is_next(trees, each, only.step) }
@@ -118,6 +122,7 @@ fn next_step(trees: Forest, occurrence: Occurrence) -> Step? {
 
   root = trees.nodes[occurrence.root]
   if occurrence.last + 1 == root.end { return none }
+  proof forest.subtrees_nest(trees, occurrence.root, occurrence.last + 1)
   node = trees.nodes[occurrence.last + 1]
   Step { label: node.label, depth: node.depth - root.depth }
 }
@@ -128,7 +133,7 @@ fn has_common_insertion(
   occurrences: [Occurrence],
   fixed: Int,
 ) -> Bool {
-  proved require growth.are_occurrences(trees, steps, occurrences)
+  proved require growth.are_occurrences(trees, steps, occurrences) and occurrences.size > 0
   claim if result {
     any insertion: Insertion {
       insertion.at >= fixed and always_has_room(trees, steps, insertion)
@@ -150,11 +155,14 @@ fn has_common_insertion(
 
 // Proposes each earlier sibling of an occurrence's last node, nearest first.
 fn earlier_siblings(trees: Forest, steps: [Step], occurrence: Occurrence) -> Set<Insertion> {
+  proved require growth.occurs(trees, steps, occurrence)
   claim insertions.all_fit(result, steps) and every each in result { each.at == steps.size - 1 }
 
   last = steps.size - 1
   if last == 0 { return Set() }
 
+  prove growth.extends(trees, growth.without_last(trees, steps, occurrence), occurrence)
+  proof forest.subtrees_nest(trees, occurrence.root, occurrence.last)
   var found = List<Insertion>(), at = trees.nodes[occurrence.last].parent + 1
   while at < occurrence.last {
     invariant every each in found { each.at == last and each.fits(steps) }

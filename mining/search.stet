@@ -94,6 +94,8 @@ pub Search is Iterator {
       }
     }
 
+    claim never panics
+
     claim @skips_covered() == (old self).skips_covered()
     claim @min_count == old @min_count and @max_size == old @max_size
     claim identical(@collection(), (old self).collection())
@@ -188,11 +190,15 @@ fn visit(
 }
 
 fn fragment_of(trees: Forest, steps: [Step], candidate: Candidate) -> Fragment {
-  proved require growth.is_exact(trees, candidate) and steps == candidate.steps
+  proved require growth.is_exact(trees, candidate)
+    and steps == candidate.steps
+    and candidate.count >= 1
   claim spells(trees, steps, result.shape) and result.shape.nodes.size == candidate.size
   claim result.count == candidate.count and result.count == count_in(trees.sources, result.shape)
   claim are_locations(trees.sources, result.shape, result.locations)
 
+  proof growth.has_occurrences(trees, candidate)
+  proof occurring_steps_are_a_tree(trees, steps, candidate.occurrences[0])
   shape = shape_of(trees, steps)
   locations = locations_of(trees, candidate.occurrences)
   proof support_is_count(trees, steps, shape)
@@ -201,6 +207,8 @@ fn fragment_of(trees: Forest, steps: [Step], candidate: Candidate) -> Fragment {
 }
 
 fn shape_of(trees: Forest, steps: [Step]) -> Tree {
+  proved require tree.is_outline(nodes_of(trees, steps))
+  proved require every step in steps { step.label < trees.labels.size }
   claim spells(trees, steps, result)
 
   nodes = steps.map(step => Node { label: trees.labels[step.label], depth: step.depth })

@@ -11,6 +11,9 @@ pub fn Tree.match_at(self, root: Int, fragment: Tree) -> List<Int>? {
       and is_placed(fragment.nodes, @nodes, root, places)
   }
 
+  claim never panics
+  claim terminates
+
   // It finds a match whenever there is one, and no other has any node further left.
   claim (result is not none) == @has_at(root, fragment)
   claim every other: List<Int> {

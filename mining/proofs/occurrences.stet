@@ -353,3 +353,17 @@ proof fn occurs_below(trees: Forest, steps: [Step], end: Int) {
 
   if not is_in_tree(trees, steps, end - 1) { occurs_below(trees, steps, end - 1) }
 }
+
+// There's at least one of these, and they're all in the forest.
+pub spec fn are_inside(trees: Forest, occurrences: [Occurrence]) -> Bool {
+  occurrences.size > 0 and every each in occurrences { is_inside(trees, each) }
+}
+
+pub proof fn has_occurrences(trees: Forest, candidate: Candidate) {
+  require is_exact(trees, candidate), candidate.count >= 1
+  claim are_inside(trees, candidate.occurrences)
+    and occurs(trees, candidate.steps, candidate.occurrences[0])
+  claim candidate.size <= 1 << 32
+
+  occurs_somewhere(trees, candidate.steps)
+}
