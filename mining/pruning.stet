@@ -66,6 +66,7 @@ pub fn can_reach(
     invariant growth.is_stack(trees, path, pending)
       and every each in pending { start.size <= each.size <= size and each.count >= min_count }
     invariant has_uncovered_ahead(trees, steps, min_count, size, pending)
+    decreases growth.visits_from(pending)
 
     proof growth.top_is_reached(trees, path, pending + [candidate])
     spec before = path
@@ -75,6 +76,7 @@ pub fn can_reach(
       shortcut(trees, path, candidate, start.size) else growth.grow(trees, candidate, min_count)
     proof growth.stack_is_kept(trees, before, pending, candidate, longer)
     proof uncovered_stay_ahead(trees, steps, min_count, size, pending, candidate, longer)
+    proof growth.fewer_visits_remain(trees, pending, candidate, longer)
     pending.append(longer)
   }
 

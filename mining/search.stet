@@ -94,13 +94,19 @@ pub Search is Iterator {
       }
     }
 
+    // Every call returns, and a run can't go on for ever.
     claim never panics
+    claim terminates
+    claim if result is not none { @work_left() < (old self).work_left() }
 
     claim @skips_covered() == (old self).skips_covered()
     claim @min_count == old @min_count and @max_size == old @max_size
     claim identical(@collection(), (old self).collection())
 
     loop {
+      invariant @work_left() <= (old self).work_left()
+      decreases (@work_left().0, @work_left().1)
+
       if @pending.is_empty() { @finish_pass() }
       spec before = self
       proof if @pending.is_empty() { finished_run_is_complete(self) }
@@ -111,6 +117,7 @@ pub Search is Iterator {
 
       Visit { is_listed, longer } = visit(@trees, @steps, candidate, @pass, @min_count, @max_size)
       proof growth.stack_is_kept(@trees, before.steps, @pending, candidate, longer)
+      proof growth.fewer_visits_remain(@trees, @pending, candidate, longer)
       proof visit_repeats_nothing(before, @pending, candidate, longer)
       proof visit_misses_nothing(before, @pending, candidate, is_listed, longer)
       proof if @pass is :uncovered and not @has_reached_limit and @max_size is some(limit) {

@@ -75,3 +75,8 @@ proof fn one_more_listed(trees: Forest, listed: [Tree], steps: [Step], shape: Tr
     spelling_is_unique(trees, steps, shape, other, shape)
   }
 }
+
+// The passes that may follow this one, and a bound on the visits that this one has left.
+pub spec fn Search.work_left(self) -> (Int, Int) {
+  (Int(@pass is :uncovered), growth.visits_from(@pending))
+}

@@ -1,4 +1,4 @@
-// Why one list of steps can stand for all the pending candidates' fragments.
+// Why a stack of pending candidates reaches each fragment once, and runs out in the end.
 
 part of growth
 
@@ -134,4 +134,48 @@ proof fn children_lead_to_all(
   } by {
     prefix_is_no_rarer(trees, parent + [steps[parent.size]], steps)
   }
+}
+
+// A bound on the visits that these candidates can lead to. It's only meant to be finite.
+pub spec fn visits_from(pending: [Candidate]) -> Int {
+  opaque
+
+  claim result >= 0
+
+  pending.sum(each => visits_from_size(each.size))
+}
+
+// No list of candidates is longer than 2^48, and no fragment has more than 2^32 nodes.
+spec fn visits_from_size(size: Int) -> Int {
+  opaque
+
+  decreases (1 << 32) + 1 - size
+  claim result >= 1
+
+  if size > 1 << 32 { 1 } else { 1 + (1 << 48) * visits_from_size(size + 1) }
+}
+
+pub proof fn fewer_visits_remain(
+  trees: Forest,
+  rest: [Candidate],
+  top: Candidate,
+  longer: [Candidate],
+) {
+  require is_exact(trees, top),
+    top.count >= 1,
+    grow_from(trees, top, longer),
+    longer.size <= 1 << 48
+  claim visits_from(rest + longer) < visits_from(rest + [top])
+
+  has_occurrences(trees, top)
+  siblings_lead_to(longer, top.size + 1)
+  prove visits_from(longer) <= (1 << 48) * visits_from_size(top.size + 1)
+  unfold visits_from_size(top.size)
+}
+
+proof fn siblings_lead_to(siblings: [Candidate], size: Int) {
+  require every each in siblings { each.size == size }
+  claim visits_from(siblings) == siblings.size * visits_from_size(size)
+
+  if siblings.size > 0 { siblings_lead_to(siblings[..siblings.size - 1], size) }
 }
