@@ -1,0 +1,66 @@
+// The package's promises, stated of the list that a caller gets from a whole run. They follow from
+// the claims on `mine` and `Search.next`, which are each about one call.
+
+import ./mining/search { are_locations, count_in, covers, qualifies }
+import ./subtrees { Fragment, Tree }
+
+pub fn whole_run(
+  trees: [Tree],
+  min_count: Int,
+  max_size: Int?,
+  skip_covered: Bool,
+) -> List<Fragment> {
+  claim terminates
+
+  // Each fragment is listed once.
+  claim if succeeds { result.all_distinct(found => found.shape) }
+
+  // Its count and locations are exact, and it's neither too rare nor too large.
+  claim if succeeds {
+    every found in result { is_right(trees, found, min_count, max_size) }
+  }
+
+  // None is missed, unless skipping was asked for and a listed fragment covers it.
+  claim if succeeds {
+    every shape: Tree {
+      if qualifies(count_in(trees, shape), shape.nodes.size, min_count, max_size) {
+        any found in result {
+          found.shape == shape or (skip_covered and covers(trees, found.shape, shape))
+        }
+      }
+    }
+  }
+
+  // With skipping, no listed fragment covers another.
+  claim if succeeds and skip_covered { has_no_covers(trees, result) }
+
+  var run = subtrees.mine(trees, min_count, max_size, skip_covered), fragments = List<Fragment>()
+  loop {
+    invariant identical(run.collection(), trees) and run.skips_covered() == skip_covered
+    invariant run.min_count == min_count and run.max_size == max_size
+    invariant run.listed == fragments.map(found => found.shape)
+    invariant fragments.all_distinct(found => found.shape)
+    invariant every found in fragments { is_right(trees, found, min_count, max_size) }
+    invariant every found in fragments {
+      every larger: Tree {
+        not (skip_covered and run.asks_for(larger) and covers(trees, larger, found.shape))
+      }
+    }
+
+    decreases (run.work_left().0, run.work_left().1)
+
+    fragments.push(run.next() else return fragments)
+  }
+}
+
+spec fn is_right(trees: [Tree], found: Fragment, min_count: Int, max_size: Int?) -> Bool {
+  found.count == count_in(trees, found.shape)
+    and are_locations(trees, found.shape, found.locations)
+    and qualifies(found.count, found.shape.nodes.size, min_count, max_size)
+}
+
+spec fn has_no_covers(trees: [Tree], fragments: [Fragment]) -> Bool {
+  every larger in fragments {
+    every smaller in fragments { not covers(trees, larger.shape, smaller.shape) }
+  }
+}
