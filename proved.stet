@@ -10,7 +10,10 @@ pub fn whole_run(
   max_size: Int?,
   skip_covered: Bool,
 ) -> List<Fragment> {
+  // It ends, and fails only for a bad option or too many nodes.
   claim terminates
+  claim fails
+    == (min_count < 1 or (max_size else 1) < 1 or trees.sum(each => each.nodes.size) >= 1 << 32)
 
   // Each fragment is listed once.
   claim if succeeds { result.all_distinct(found => found.shape) }

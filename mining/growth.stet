@@ -24,11 +24,14 @@ pub data Candidate {
   step: Step,
   count: Int,
   occurrences: List<Occurrence>,
+  // All its steps. Only proofs keep these.
   steps: ProofOnly<List<Step>>,
 }
 
 // Changes `steps` to the candidate's. They have to begin with those of the fragment it grew from.
 pub fn move_to(edit steps: List<Step>, candidate: Candidate) {
+  proved require 1 <= candidate.size <= steps.size + 1
+
   steps.truncate(candidate.size - 1)
   steps.push(candidate.step)
 }

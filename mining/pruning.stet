@@ -59,6 +59,8 @@ pub fn can_reach(
 ) -> Bool {
   proved require growth.is_exact(trees, start) and steps == start.steps
   proved require 1 <= min_count <= start.count and start.size <= size
+
+  // A wrong `true` would only cost time, and tests/skipping.tests has cases that would show it.
   claim result or never_reaches(trees, steps, min_count, size)
 
   var path = copy steps, pending: List<Candidate> = [start]

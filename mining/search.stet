@@ -38,9 +38,11 @@ pub type Search {
 }
   claim @min_count >= 1 and (@max_size else 1) >= 1
   claim if @pass is :only_size(size) { size == @max_size }
+  // The pending candidates are exact, and lead to all the fragments that are still to be listed.
   claim growth.is_stack(@trees, @steps, @pending)
   claim repeats_nothing(@trees, @listed, @pending, @pass, @max_size)
   claim misses_nothing(@trees, @listed, @pending, @pass, @min_count, @max_size)
+  // If any fragment at the size limit recurs, the first pass will meet one.
   claim if @pass is :uncovered and not @has_reached_limit and @max_size is some(limit) {
     pruning.has_uncovered_ahead(@trees, [], @min_count, limit, @pending)
   }
@@ -77,8 +79,7 @@ pub Search is Iterator {
         and are_locations(@collection(), found.shape, found.locations)
     }
 
-    // A run that finishes has missed nothing. If it skipped a fragment, it listed one that covers
-    // it.
+    // A finished run has missed nothing. If it skipped a fragment, it listed one that covers it.
     claim if result is none {
       every shape: Tree {
         if @asks_for(shape) {
