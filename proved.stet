@@ -42,8 +42,6 @@ pub fn whole_run(
     invariant identical(run.collection(), trees) and run.skips_covered() == skip_covered
     invariant run.min_count == min_count and run.max_size == max_size
     invariant run.listed == fragments.map(found => found.shape)
-    invariant fragments.all_distinct(found => found.shape)
-    invariant every found in fragments { is_right(trees, found, min_count, max_size) }
     invariant every found in fragments {
       every larger: Tree {
         not (skip_covered and run.asks_for(larger) and covers(trees, larger, found.shape))

@@ -36,15 +36,11 @@ pub fn Forest.new(trees: [Tree]) -> Forest fails TooManyNodes {
   var nodes = List<Node>(), roots = List<u32>(), label_numbers = Map<Text, u32>()
   nodes.reserve_exact(total)
   for number, source in trees {
-    invariant is_linked(nodes) and is_numbering(label_numbers)
     invariant number <= nodes.size and nodes.size == trees[..number].sum(each => each.nodes.size)
     invariant lays_out(nodes, roots, label_numbers.keys(), trees[..number])
 
-    spec before = nodes
-    spec labels_before = label_numbers.keys()
     root = u32(nodes.size)
     add_tree(edit nodes, source, u32(number), edit label_numbers)
-    proof one_more_tree(before, nodes, roots, labels_before, label_numbers.keys(), trees, number)
     roots.push(root)
   }
 
@@ -65,11 +61,10 @@ fn add_tree(edit nodes: List<Node>, source: Tree, number: u32, edit label_number
   var ancestors = List<u32>()
   for done, node in source.nodes {
     invariant nodes.size == root + done and (old nodes).is_prefix_of(nodes)
-    invariant ancestors.size == if done == 0 { 0 } else { source.nodes[done - 1].depth + 1 }
-    invariant is_linked_so_far(nodes, ancestors, root, end)
-    invariant is_numbering(label_numbers)
-    invariant (old label_numbers).keys().is_prefix_of(label_numbers.keys())
     invariant holds_tree(nodes, label_numbers.keys(), root, nodes.size, number, source)
+
+    // Each node has its final `end`, unless it's one of the ancestors.
+    invariant is_linked_so_far(nodes, ancestors, root, end)
 
     spec before = nodes
     spec open = ancestors
@@ -91,11 +86,7 @@ fn end_subtrees(edit nodes: List<Node>, finished: [u32], end: u32) {
   proved require every at in finished { at < nodes.size }
   claim nodes.size == old nodes.size and are_ended(old nodes, nodes, finished, end)
 
-  for done, at in finished {
-    invariant nodes.size == old nodes.size and are_ended(old nodes, nodes, finished[..done], end)
-
-    nodes[at].end = end
-  }
+  for at in finished { nodes[at].end = end }
 }
 
 // A label that's new gets the next number.

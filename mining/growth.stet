@@ -150,9 +150,6 @@ fn frequent(
   claim are_children(trees, parent, result, min_count)
 
   spec entries = found.entry_list()
-  prove every entry in entries { are_occurrences(trees, parent + [entry.key], entry.value) } by {
-    prove found.get(entry.key) == entry.value
-  }
 
   var candidates = List<Candidate>()
   for done, (step, occurrences) in take found.into_list() {
@@ -161,15 +158,12 @@ fn frequent(
       any entry in entries[..done] { entry.key == each.step }
     }
 
-    invariant every each in candidates { is_child(trees, parent, each, min_count) }
-
     invariant every entry in entries[..done] {
       if support(trees, parent + [entry.key]) >= min_count {
         any each in candidates { each.step == entry.key }
       }
     }
 
-    prove step == entries[done].key and occurrences == entries[done].value
     proof support_is_counted(trees, parent + [step], occurrences)
     if occurrences.size < min_count { continue }
     count = count_trees(trees, occurrences)
@@ -184,14 +178,6 @@ fn frequent(
     }
   }
 
-  prove every step: Step {
-    if support(trees, parent + [step]) > 0 {
-      any entry in entries { entry.key == step }
-    }
-  } by {
-    support_is_counted(trees, parent + [step], (old found).get(step) else [])
-  }
-
   candidates
 }
 
@@ -202,7 +188,6 @@ fn count_trees(trees: Forest, occurrences: [Occurrence]) -> Int {
 
   var count = 0, previous = -1
   for done, occurrence in occurrences {
-    invariant count == runs_of_trees(trees, occurrences[..done])
     invariant previous == last_tree(trees, occurrences[..done])
 
     tree = Int(trees.nodes[occurrence.root].tree)

@@ -32,6 +32,8 @@ pub fn possible(trees: Forest, steps: [Step], occurrences: [Occurrence]) -> Set<
   var viable = copy occurrences
   while prefixes.pop() is some(before) {
     invariant all_fit(found, steps) and prefixes.size < steps.size
+
+    // Going back a step at a time, `viable` is always part of the stage that was just left.
     invariant are_stages(trees, steps, occurrences, prefixes)
       and are_some_occurrences(trees, steps[..prefixes.size + 1], viable)
       and every each in viable { has_root(occurrences, each.root) }
@@ -46,7 +48,6 @@ pub fn possible(trees: Forest, steps: [Step], occurrences: [Occurrence]) -> Set<
     at = prefixes.size + 1
     spec found_before = found
     proof stage_is_level(trees, steps[..at], occurrences, before)
-    proof some_are_level(trees, steps[..at + 1], viable)
     var visited: growth.Visited = proof_only([])
     growth.each_extension(trees, before, edit visited, (step, longer) => {
       invariant all_fit(found, steps) and every each in found_before { found.has(each) }
@@ -88,10 +89,6 @@ fn prefix_occurrences(
 
   var stages = List<List<Occurrence>>()
   for done, wanted in steps[1..] {
-    invariant stages.size == done
-    invariant are_stages(trees, steps, occurrences, stages)
-      and is_stage(trees, steps[..done + 1], occurrences, stage)
-
     next = growth.follow(trees, stage, wanted)
     proof next_stage(trees, steps, done + 1, occurrences, stage, next)
     stages.push(stage)
@@ -125,6 +122,7 @@ pub fn count_at(trees: Forest, steps: [Step], root: u32) -> Int {
   var count = 0, placed = 1, at = root + 1
   proof scan_starts(trees, steps, root)
   while at < top.end {
+    // The first `placed` steps fit before `at`, and the scan has overlooked no occurrence.
     invariant is_scanned(trees, steps, root, placed, at)
       and at <= top.end
       and count == count_before(trees, steps, root, at)
@@ -133,8 +131,6 @@ pub fn count_at(trees: Forest, steps: [Step], root: u32) -> Int {
     node = trees.nodes[at]
     step = Step { label: node.label, depth: node.depth - top.depth }
     while steps[placed].depth > step.depth {
-      invariant is_scanned(trees, steps, root, placed, at)
-
       proof scan_backs_up(trees, steps, placed, Occurrence { root, last: at })
 
       placed -= 1

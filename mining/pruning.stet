@@ -40,10 +40,7 @@ pub fn shortcut(
     return [only]
   }
 
-  if has_common_insertion(trees, steps, candidate.occurrences, fixed) {
-    proof common_insertion_covers(trees, steps, fixed)
-    return []
-  }
+  if has_common_insertion(trees, steps, candidate.occurrences, fixed) { return [] }
 
   none
 }
@@ -126,7 +123,6 @@ fn next_step(trees: Forest, occurrence: Occurrence) -> Step? {
 
   root = trees.nodes[occurrence.root]
   if occurrence.last + 1 == root.end { return none }
-  proof forest.subtrees_nest(trees, occurrence.root, occurrence.last + 1)
   node = trees.nodes[occurrence.last + 1]
   Step { label: node.label, depth: node.depth - root.depth }
 }
@@ -165,8 +161,6 @@ fn earlier_siblings(trees: Forest, steps: [Step], occurrence: Occurrence) -> Set
   last = steps.size - 1
   if last == 0 { return Set() }
 
-  prove growth.extends(trees, growth.without_last(trees, steps, occurrence), occurrence)
-  proof forest.subtrees_nest(trees, occurrence.root, occurrence.last)
   var found = List<Insertion>(), at = trees.nodes[occurrence.last].parent + 1
   while at < occurrence.last {
     invariant every each in found { each.at == last and each.fits(steps) }

@@ -54,7 +54,6 @@ pub fn start(take trees: Forest, min_count: Int, max_size: Int?, skip_covered: B
   require min_count >= 1, (max_size else 1) >= 1
 
   pending = growth.seeds(trees, min_count)
-  proof growth.seeds_are_a_stack(trees, [], pending, min_count)
   pass: Pass = if skip_covered { :uncovered } else { :everything }
   Search { min_count, max_size, pass, trees, pending }
 }
@@ -229,9 +228,6 @@ fn locations_of(trees: Forest, occurrences: [Occurrence]) -> List<Location> {
 
   var locations = List<Location>()
   for index, occurrence in occurrences {
-    invariant are_roots(trees, occurrences[..index], locations)
-
-    proof one_more_root(trees, occurrences, index, locations)
     if growth.repeats_root(occurrences, index) { continue }
     number = trees.nodes[occurrence.root].tree
     locations.push(Location { tree: number, node: occurrence.root - trees.roots[number] })

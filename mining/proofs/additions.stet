@@ -70,20 +70,8 @@ pub proof fn leaf_can_go(
   claim growth.occurs(trees, steps, occurrence)
 
   before = steps[..steps.size - 1]
-  ends_stay(steps, insertion)
   shorter = growth.without_last(trees, insertion.into(steps), occurrence)
-  if insertion.at < before.size {
-    leaf_can_go(trees, before, insertion, shorter)
-  } else {
-    prove insertion.into(before) == before + [insertion.step]
-    earlier = growth.without_last(trees, before + [insertion.step], shorter)
-    forest.subtrees_nest(trees, occurrence.root, occurrence.last)
-    forest.links_of(trees, occurrence.last)
-    forest.parents_nest(trees, shorter.last, occurrence.last)
-    prove growth.occurs(trees, before, earlier) and growth.extends(trees, earlier, occurrence)
-  }
-
-  unfold growth.occurs(trees, steps, occurrence)
+  if insertion.at < before.size { leaf_can_go(trees, before, insertion, shorter) }
 }
 
 pub proof fn ends_stay(steps: [Step], insertion: Insertion) {
@@ -92,9 +80,6 @@ pub proof fn ends_stay(steps: [Step], insertion: Insertion) {
   spec larger = insertion.into(steps)
   claim larger[..steps.size] == insertion.into(steps[..steps.size - 1])
   claim larger[steps.size] == steps[steps.size - 1] and larger[0] == steps[0]
-
-  unfold insertion.into(steps)
-  unfold insertion.into(steps[..steps.size - 1])
 }
 
 pub proof fn occurrence_starts(trees: Forest, steps: [Step], occurrence: Occurrence) {
@@ -137,12 +122,6 @@ pub proof fn cover_exists(trees: Forest, steps: [Step], fixed: Int) {
   claim has_larger(trees, steps, fixed)
 
   growth.occurs_somewhere(trees, steps)
-  unfold has_cover(trees, steps, fixed)
-  prove every insertion: Insertion {
-    if insertion.at >= fixed and insertion.covers(trees, steps) { has_larger(trees, steps, fixed) }
-  } by {
-    prove adds_step(steps, insertion.into(steps), insertion.at)
-  }
 
   prove every label: u32 {
     if fixed == 0 and is_always_under(trees, steps, label) { has_larger(trees, steps, fixed) }
@@ -176,11 +155,6 @@ proof fn parent_can_be_added(trees: Forest, steps: [Step], label: u32) {
     prove growth.ends_with(trees, growth.up_to(trees, steps, each, i), step)
   }
 
-  prove any each: Occurrence {
-    growth.occurs(trees, steps, each) and is_under(trees, each, label)
-  }
-
-  prove adds_step(steps, larger, 0)
   prove every each: Occurrence {
     if growth.occurs(trees, steps, each) and is_under(trees, each, label) {
       growth.is_in_tree(trees, larger, growth.tree_of(trees, each))
@@ -208,15 +182,9 @@ proof fn parent_occurs(
 
   claim growth.occurs(trees, larger[..size + 1], raised)
 
-  unfold adds_step(steps, larger, 0)
-  forest.parent_is_above(trees, occurrence.root)
-  prove growth.ends_with(trees, occurrence, steps[size - 1])
-    and growth.ends_with(trees, raised, larger[size])
   if size == 1 {
-    unfold growth.occurs(trees, steps[..size], occurrence)
     prove growth.occurs(trees, larger[..size], Occurrence { ..raised, last: raised.root })
   } else {
-    prove steps[..size][..size - 1] == steps[..size - 1]
     parent_occurs(
       trees,
       steps,
@@ -225,9 +193,6 @@ proof fn parent_occurs(
       growth.without_last(trees, steps[..size], occurrence),
     )
   }
-
-  prove larger[..size + 1][..size] == larger[..size]
-  unfold growth.occurs(trees, larger[..size + 1], raised)
 }
 
 pub proof fn added_step_is_a_cover(trees: Forest, steps: [Step], larger: [Step], at: Int) {
@@ -274,21 +239,9 @@ proof fn parent_can_go(trees: Forest, steps: [Step], larger: [Step], size: Int, 
   claim trees.nodes[root].depth > 0 and trees.nodes[root].parent == whole.root
   claim growth.occurs(trees, steps[..size], Occurrence { root, last })
 
-  unfold adds_step(steps, larger, 0)
-  prove larger[size].label == steps[size - 1].label
-    and larger[size].depth == steps[size - 1].depth + 1
-  forest.subtrees_nest(trees, whole.root, last)
   forest.links_of(trees, last)
-  if size == 1 {
-    forest.links_of(trees, whole.root)
-  } else {
+  if size == 1 {} else {
     parent_can_go(trees, steps, larger, size - 1, whole)
-    unfold growth.up_to(trees, larger, whole, size - 1)
-    shorter = Occurrence { root, last: growth.up_to(trees, larger, whole, size - 1).last }
     forest.links_of(trees, root)
-    prove growth.extends(trees, shorter, Occurrence { root, last })
-    prove steps[..size][..size - 1] == steps[..size - 1]
   }
-
-  unfold growth.occurs(trees, steps[..size], Occurrence { root, last })
 }

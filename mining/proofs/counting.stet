@@ -76,17 +76,6 @@ proof fn scan_starts(trees: Forest, steps: [Step], root: u32) {
   require steps.size >= 2, starts_at(trees, steps, root)
   claim is_scanned(trees, steps, root, 1, root + 1)
   claim count_before(trees, steps, root, u32(root + 1)) == 0
-
-  prove growth.occurs(trees, steps[..1], Occurrence { root, last: root })
-  prove every each: Occurrence {
-    if growth.occurs(trees, steps, each) {
-      each.root < growth.up_to(trees, steps, each, 1).last <= each.last
-    }
-  } by {
-    unfold growth.occurs(trees, steps[..2], growth.up_to(trees, steps, each, 1))
-  }
-
-  count_grows_at_occurrences(trees, steps, root, 0, u32(root + 1))
 }
 
 proof fn scan_backs_up(trees: Forest, steps: [Step], placed: Int, here: Occurrence) {
@@ -142,36 +131,21 @@ proof fn scan_moves_on(trees: Forest, steps: [Step], placed: Int, here: Occurren
   }
 
   forest.subtrees_nest(trees, here.root, here.last)
-  forest.links_of(trees, here.last)
-  unfold has_passed_none(trees, steps, here.root, placed, here.last)
-  unfold has_room(trees, steps[..placed], here.root, here.last, steps[placed].depth)
-  if fits {
-    growth.one_more_step(trees, steps[..placed], steps[placed], here)
-    prove steps[..placed] + [steps[placed]] == steps[..placed + 1]
-    prove growth.occurs(trees, steps[..placed + 1], here)
-  }
 
   if fits and placed < steps.size - 1 {
     prove every each: Occurrence {
       if growth.occurs(trees, steps, each) and each.root == here.root and each.last >= here.last {
         here.last < growth.up_to(trees, steps, each, placed + 1).last <= each.last
       }
-    } by {
-      unfold growth.up_to(trees, steps, each, placed)
     }
-
-    prove has_room(trees, steps[..placed + 1], here.root, here.last + 1, steps[placed + 1].depth)
   } else {
     prove every each: Occurrence {
       if growth.occurs(trees, steps, each) and each.root == here.root and each.last >= here.last {
         (fits and each == here) or end <= growth.up_to(trees, steps, each, placed).last <= each.last
       }
-    } by {
-      unfold growth.up_to(trees, steps, each, placed)
     }
 
     count_grows_at_occurrences(trees, steps, here.root, u32(here.last + 1), end)
-    prove placed == 0 or has_room(trees, steps[..placed], here.root, end, steps[placed].depth)
   }
 }
 

@@ -40,13 +40,6 @@ proof fn runs_are_trees(trees: Forest, candidate: Candidate, by_tree: [[Occurren
   claim are_trees(trees, candidate.steps, by_tree)
 
   unfold growth.are_occurrences(trees, candidate.steps, all)
-  prove every later in 0..all.size {
-    every earlier in 0..later {
-      tree_number(trees, all[earlier]) <= tree_number(trees, all[later])
-    }
-  } by {
-    forest.trees_are_in_order(trees, all[earlier].root, all[later].root)
-  }
 
   growth.runs_are_groups(all, each => tree_number(trees, each))
   prove every group in by_tree { is_one_tree(trees, candidate.steps, group) }
@@ -94,14 +87,6 @@ proof fn parent_covers(trees: Forest, steps: [Step], by_tree: [[Occurrence]], la
   }
 
   unfold are_trees(trees, steps, by_tree)
-  prove every group in by_tree {
-    group.size > 0
-      and growth.occurs(trees, steps, group[0])
-      and insertions.is_under_in_tree(trees, steps, label, growth.tree_of(trees, group[0]))
-        == any each in group { insertions.is_under(trees, each, label) }
-  } by {
-    unfold is_one_tree(trees, steps, group)
-  }
 }
 
 spec fn all_start(trees: Forest, steps: [Step], occurrences: [Occurrence]) -> Bool {
@@ -135,7 +120,6 @@ proof fn insertion_covers(
     any each in group { is_at_root(trees, larger, each.root) }
   }
 
-  unfold are_trees(trees, steps, by_tree)
   insertions.ends_stay(steps, insertion)
   prove every each: Occurrence {
     if growth.occurs(trees, steps, each) { insertions.starts_at(trees, larger, each.root) }
@@ -171,8 +155,6 @@ proof fn sample_shows_covers(
     if insertions.is_always_under(trees, steps, label) {
       any each in sample { insertions.is_under(trees, each, label) }
     }
-  } by {
-    parent_covers(trees, steps, by_tree, label)
   }
 
   claim every insertion: Insertion {
@@ -181,7 +163,6 @@ proof fn sample_shows_covers(
     }
   } by {
     prove is_one_tree(trees, steps, sample)
-    unfold is_one_tree(trees, steps, sample)
     prove growth.is_in_tree(trees, insertion.into(steps), growth.tree_of(trees, sample[0]))
     prove every each: Occurrence {
       if growth.occurs(trees, insertion.into(steps), each) { growth.occurs(trees, steps, each) }

@@ -2,13 +2,6 @@
 
 part of search
 
-proof fn cover_has_same_count(trees: [Tree], larger: Tree, smaller: Tree) {
-  require covers(trees, larger, smaller)
-  claim count_in(trees, larger) == count_in(trees, smaller)
-
-  count_same(trees, each => each.contains(larger), each => each.contains(smaller))
-}
-
 spec fn nodes_of(trees: Forest, steps: [Step]) -> List<Node> {
   steps.map(step => Node { label: trees.labels.get(step.label) else "", depth: step.depth })
 }
@@ -24,14 +17,7 @@ proof fn occurring_steps_are_a_tree(trees: Forest, steps: [Step], occurrence: Oc
     step.label < trees.labels.size and (i == 0 or 1 <= step.depth <= steps[i - 1].depth + 1)
   } by {
     here = growth.up_to(trees, steps, occurrence, i)
-    forest.source_of(trees, here.last)
     forest.copy_of(trees, trees.nodes[here.last].tree)
-    if i > 0 {
-      shorter = growth.without_last(trees, steps[..i + 1], here)
-      prove growth.ends_with(trees, shorter, steps[i - 1])
-      forest.subtrees_nest(trees, here.root, here.last)
-      forest.links_of(trees, here.last)
-    }
   }
 }
 
@@ -64,7 +50,6 @@ proof fn added_step_covers(trees: Forest, steps: [Step], shape: Tree, longer: [S
   require insertions.adds_step(steps, longer, at), growth.comes_with(trees, steps, longer)
   claim is_covered_by_one_more(trees.sources, shape)
 
-  growth.compare_supports(trees, steps, longer)
   growth.occurs_somewhere(trees, longer)
   nodes = nodes_of(trees, longer)
   prove every each: Occurrence {
@@ -76,7 +61,6 @@ proof fn added_step_covers(trees: Forest, steps: [Step], shape: Tree, longer: [S
   }
 
   larger = tree.with_nodes(nodes)
-  adding_agrees(trees, steps, shape, longer, larger, at)
   tree.one_more_node_contains(shape, larger, at)
   prove every number, source in trees.sources {
     source.contains(larger) == source.contains(shape)
@@ -85,31 +69,6 @@ proof fn added_step_covers(trees: Forest, steps: [Step], shape: Tree, longer: [S
     containing_agrees(trees, longer, larger, number)
     if source.contains(larger) { tree.containing_is_transitive(source, larger, shape) }
   }
-
-  prove covers(trees.sources, larger, shape)
-}
-
-proof fn adding_agrees(
-  trees: Forest,
-  steps: [Step],
-  shape: Tree,
-  longer: [Step],
-  larger: Tree,
-  at: Int,
-) {
-  require spells(trees, steps, shape), spells(trees, longer, larger)
-  require longer.size == steps.size + 1
-  claim insertions.adds_step(steps, longer, at) == tree.adds_node(shape.nodes, larger.nodes, at)
-
-  unfold spells(trees, steps, shape)
-  unfold spells(trees, longer, larger)
-  unfold insertions.adds_step(steps, longer, at)
-  prove every i, step in steps {
-    (longer[i + Int(i >= at)].label == step.label)
-      == (larger.nodes[i + Int(i >= at)].label == shape.nodes[i].label)
-  } by {
-    forest.labels_differ(trees, longer[i + Int(i >= at)].label, step.label)
-  }
 }
 
 proof fn any_cover_adds_a_node(trees: Forest, steps: [Step], shape: Tree) {
@@ -117,7 +76,6 @@ proof fn any_cover_adds_a_node(trees: Forest, steps: [Step], shape: Tree) {
   claim every larger: Tree {
     if covers(trees.sources, larger, shape) { insertions.has_cover(trees, steps, 0) }
   } by {
-    unfold covers(trees.sources, larger, shape)
     tree.one_more_node_is_between(larger, shape)
     prove every middle: Tree {
       every at in 0..middle.nodes.size {
@@ -147,11 +105,8 @@ proof fn added_node_is_a_cover(trees: Forest, steps: [Step], shape: Tree, larger
 
   claim insertions.has_cover(trees, steps, 0)
 
-  support_is_count(trees, steps, shape)
-  prove any source in trees.sources { source.contains(shape) }
   can_be_spelled(trees, larger)
   longer = steps_of(trees, larger)
-  adding_agrees(trees, steps, shape, longer, larger, at)
   prove every each: Occurrence {
     if growth.occurs(trees, steps, each) {
       growth.is_in_tree(trees, longer, growth.tree_of(trees, each))

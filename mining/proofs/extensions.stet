@@ -107,10 +107,6 @@ proof fn first_hop(
   require is_level(trees, occurrences), 0 <= index < occurrences.size
   require are_extensions(trees, occurrences[..index], visited), at == occurrences[index].last + 1
   claim has_hopped_to(trees, occurrences, index, at, visited)
-
-  root = occurrences[index].root
-  prove is_inside(trees, occurrences[index])
-  if at < trees.nodes[root].end { forest.subtrees_nest(trees, root, at) }
 }
 
 proof fn next_hop(
@@ -132,57 +128,12 @@ proof fn next_hop(
   claim has_hopped_to(trees, occurrences, index, node.end, visited + [longer])
 
   current = occurrences[index]
-  unfold has_hopped_to(trees, occurrences, index, longer.last, visited)
-  prove extends(trees, current, longer)
   forest.subtrees_nest(trees, longer.root, longer.last)
   prove node.end == trees.nodes[longer.root].end
-      or extends(trees, current, Occurrence { ..current, last: node.end }) by {
-    if node.end < trees.nodes[longer.root].end {
-      forest.subtrees_nest(trees, longer.root, node.end)
-      forest.links_of(trees, longer.last)
-      forest.links_of(trees, node.end)
-    }
-  }
+    or extends(trees, current, Occurrence { ..current, last: node.end })
 
   // The nodes that are hopped over don't hang from the rightmost edge.
-  prove every below in longer.last + 1..node.end { trees.nodes[below].parent >= longer.last } by {
-    forest.subtrees_nest(trees, longer.last, below)
-  }
-
-  prove every earlier in visited {
-    if depth_of(trees, earlier) == depth_of(trees, longer) { precedes(earlier, longer) }
-  } by {
-    prove visited.has(earlier)
-    if occurrences[..index].find_where(each => extends(trees, each, earlier)) is some(from) {
-      earlier_extension_precedes(trees, occurrences, from, earlier, index, longer)
-    }
-  }
-
-  prove is_sorted_at_each_depth(trees, visited + [longer])
-  unfold has_hopped_to(trees, occurrences, index, node.end, visited + [longer])
-}
-
-proof fn earlier_extension_precedes(
-  trees: Forest,
-  occurrences: [Occurrence],
-  from: Int,
-  earlier: Occurrence,
-  index: Int,
-  longer: Occurrence,
-) {
-  require is_level(trees, occurrences), 0 <= from < index < occurrences.size
-  require extends(trees, occurrences[from], earlier), extends(trees, occurrences[index], longer)
-  require depth_of(trees, earlier) == depth_of(trees, longer)
-  require trees.nodes[longer.last].parent >= first_parent_of(occurrences, index)
-  claim precedes(earlier, longer)
-
-  unfold is_level(trees, occurrences)
-  prove precedes(occurrences[index - 1], occurrences[index])
-  if not precedes(earlier, longer) {
-    forest.subtrees_nest(trees, longer.root, longer.last)
-    forest.parents_nest(trees, longer.last, earlier.last)
-    forest.links_of(trees, longer.last)
-  }
+  prove every below in longer.last + 1..node.end { trees.nodes[below].parent >= longer.last }
 }
 
 // Once a node hangs from above the previous occurrence's last, so do all the rest.
@@ -203,20 +154,6 @@ proof fn last_hop(
     or (at < trees.nodes.size and trees.nodes[at].parent < first_parent_of(occurrences, index))
 
   claim are_extensions(trees, occurrences[..index + 1], visited)
-
-  unfold has_hopped_to(trees, occurrences, index, at, visited)
-  prove every longer: Occurrence {
-    if extends(trees, current, longer) and longer.last >= at {
-      extends_any(trees, occurrences[..index], longer)
-    }
-  } by {
-    forest.subtrees_nest(trees, current.root, at)
-    forest.subtrees_nest(trees, current.root, longer.last)
-    forest.parents_nest(trees, at, longer.last)
-    prove index > 0 and extends(trees, occurrences[..index][index - 1], longer)
-  }
-
-  unfold are_extensions(trees, occurrences[..index + 1], visited)
 }
 
 // `found` has each extension of these occurrences that makes this step, in order.
@@ -252,11 +189,6 @@ proof fn one_step_is_sorted(trees: Forest, visited: [Occurrence], step: Step) {
   if visited.last() is some(last) {
     before = visited[..visited.size - 1]
     one_step_is_sorted(trees, before, step)
-    prove every each in with_step(trees, before, step) {
-      if ends_with(trees, last, step) { precedes(each, last) }
-    } by {
-      prove with_step(trees, before, step).has(each)
-    }
   }
 }
 
@@ -269,6 +201,5 @@ proof fn one_step_is_followed(
   require are_extensions(trees, occurrences, visited)
   claim are_followed(trees, occurrences, step, with_step(trees, visited, step))
 
-  unfold are_extensions(trees, occurrences, visited)
   one_step_is_sorted(trees, visited, step)
 }

@@ -34,8 +34,6 @@ pub proof fn links_of(trees: Forest, at: Int) {
   require 0 <= at < trees.nodes.size
   claim has_parent(trees.nodes, at) and has_end(trees.nodes, at)
   claim trees.nodes[at].end <= trees.nodes.size
-
-  unfold is_linked(trees.nodes)
 }
 
 // While a tree is being added from `root` to `end`, `ancestors` has the nodes whose subtrees are
@@ -83,28 +81,6 @@ proof fn one_more_node(
   require ancestors == open[..added.depth] + [u32(before.size)]
 
   claim is_linked_so_far(after, ancestors, root, end) and after[..root] == before[..root]
-
-  unfold is_linked_so_far(before, open, root, end)
-  prove every at in Int(root)..after.size { is_ended_or_open(after, ancestors, at) } by {
-    unfold is_ended_or_open(after, ancestors, at)
-    if at < before.size {
-      prove is_ended_or_open(before, open, at)
-      unfold is_ended_or_open(before, open, at)
-      prove has_parent(after, at)
-      if before[at].end == end and before[at].depth >= added.depth {
-        prove open[added.depth..][before[at].depth - added.depth] == at
-      }
-
-      prove has_end(after, at)
-    } else {
-      if added.depth > 0 {
-        prove is_ended_or_open(before, open, added.parent)
-        unfold is_ended_or_open(before, open, added.parent)
-      }
-    }
-  }
-
-  unfold is_linked_so_far(after, ancestors, root, end)
 }
 
 proof fn tree_is_linked(before: [Node], after: [Node], ancestors: [u32]) {
@@ -112,21 +88,6 @@ proof fn tree_is_linked(before: [Node], after: [Node], ancestors: [u32]) {
   require after[before.size].depth == 0
   require is_linked_so_far(after, ancestors, u32(before.size), after.size)
   claim is_linked(after)
-
-  unfold is_linked(before)
-  unfold is_linked_so_far(after, ancestors, u32(before.size), after.size)
-  prove every at in 0..after.size {
-    has_parent(after, at) and has_end(after, at) and after[at].end <= after.size
-  } by {
-    if at < before.size {
-      prove has_parent(before, at) and has_end(before, at) and before[at].end <= before.size
-    } else {
-      prove is_ended_or_open(after, ancestors, at)
-      unfold is_ended_or_open(after, ancestors, at)
-    }
-  }
-
-  unfold is_linked(after)
 }
 
 spec fn is_numbering(numbers: Map<Text, u32>) -> Bool {
@@ -171,38 +132,6 @@ pub spec fn holds_tree(
   }
 }
 
-proof fn one_more_tree(
-  before: [Node],
-  after: [Node],
-  roots: [u32],
-  labels_before: [Text],
-  labels: [Text],
-  trees: [Tree],
-  number: Int,
-) {
-  require 0 <= number < trees.size, lays_out(before, roots, labels_before, trees[..number])
-  require before.is_prefix_of(after), labels_before.is_prefix_of(labels), before.size < 1 << 32
-  require after.size == before.size + trees[number].nodes.size
-  require holds_tree(after, labels, before.size, after.size, number, trees[number])
-  claim lays_out(after, roots + [u32(before.size)], labels, trees[..number + 1])
-
-  unfold lays_out(before, roots, labels_before, trees[..number])
-  prove every earlier, root in roots {
-    holds_tree(after, labels, root, root + trees[earlier].nodes.size, earlier, trees[earlier])
-  } by {
-    prove holds_tree(
-      before,
-      labels_before,
-      root,
-      root + trees[earlier].nodes.size,
-      earlier,
-      trees[earlier],
-    )
-  }
-
-  unfold lays_out(after, roots + [u32(before.size)], labels, trees[..number + 1])
-}
-
 // A node below `top` has its parent and its own subtree inside that of `top`.
 pub proof fn subtrees_nest(trees: Forest, top: Int, at: Int) {
   require 0 <= top < trees.nodes.size, top < at < trees.nodes[top].end
@@ -210,9 +139,6 @@ pub proof fn subtrees_nest(trees: Forest, top: Int, at: Int) {
     and trees.nodes[at].depth > trees.nodes[top].depth
     and top <= trees.nodes[at].parent < at
     and at < trees.nodes[at].end <= trees.nodes[top].end <= trees.nodes.size
-
-  links_of(trees, top)
-  links_of(trees, at)
 }
 
 // A node between `later` and its parent is an earlier sibling of it, or is below one.
@@ -223,9 +149,6 @@ pub proof fn parents_nest(trees: Forest, at: Int, later: Int) {
 
   claim nodes[later].parent <= nodes[at].parent and nodes[later].depth <= nodes[at].depth
   claim (nodes[later].parent == nodes[at].parent) == (nodes[later].depth == nodes[at].depth)
-
-  links_of(trees, at)
-  links_of(trees, later)
 }
 
 // A node is in the copy of the tree that it names.
@@ -236,15 +159,11 @@ pub proof fn source_of(trees: Forest, at: Int) {
   claim number < trees.sources.size
     and trees.roots.size == trees.sources.size
     and 0 <= at - trees.roots[number] < trees.sources[number].nodes.size
-
-  unfold lays_out(trees.nodes, trees.roots, trees.labels, trees.sources)
 }
 
 pub proof fn trees_are_in_order(trees: Forest, earlier: Int, later: Int) {
   require 0 <= earlier <= later < trees.nodes.size
   claim trees.nodes[earlier].tree <= trees.nodes[later].tree
-
-  unfold lays_out(trees.nodes, trees.roots, trees.labels, trees.sources)
 }
 
 // A tree is copied whole, and no subtree runs on into the next tree.
@@ -257,18 +176,11 @@ pub proof fn copy_of(trees: Forest, number: Int) {
     and holds_tree(trees.nodes, trees.labels, root, end, number, trees.sources[number])
     and end < 1 << 32
     and (end == trees.nodes.size or trees.nodes[end].depth == 0)
-
-  unfold lays_out(trees.nodes, trees.roots, trees.labels, trees.sources)
-  links_of(trees, end - 1)
-  prove trees.nodes[end - 1].tree == number
-  if end < trees.nodes.size { prove trees.roots[trees.nodes[end].tree] == end }
 }
 
 pub proof fn labels_differ(trees: Forest, one: Int, other: Int) {
   require 0 <= one < trees.labels.size, 0 <= other < trees.labels.size
   claim (trees.labels[one] == trees.labels[other]) == (one == other)
-
-  unfold are_distinct(trees.labels)
 }
 
 pub proof fn parent_is_above(trees: Forest, at: Int) {
@@ -279,11 +191,4 @@ pub proof fn parent_is_above(trees: Forest, at: Int) {
   claim node.parent < at < node.end <= parent.end
     and parent.depth + 1 == node.depth
     and parent.tree == node.tree
-
-  links_of(trees, at)
-  links_of(trees, node.parent)
-  subtrees_nest(trees, node.parent, at)
-  source_of(trees, at)
-  copy_of(trees, node.tree)
-  prove trees.nodes[trees.roots[node.tree]].depth == 0
 }

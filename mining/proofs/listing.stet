@@ -41,24 +41,6 @@ proof fn visit_repeats_nothing(
   require identical(before.pending, rest + [top]), growth.grow_from(before.trees, top, longer)
   claim repeats_nothing(before.trees, before.listed, rest + longer, before.pass, before.max_size)
   claim growth.is_due(before.pending, top.steps) and not growth.is_due(rest + longer, top.steps)
-
-  growth.visit_moves_on(before.trees, before.steps, rest, top, longer, top.steps)
-  prove every steps: List<Step> {
-    if growth.is_due(rest + longer, steps) { growth.is_due(before.pending, steps) }
-  } by {
-    growth.visit_moves_on(before.trees, before.steps, rest, top, longer, steps)
-  }
-}
-
-proof fn listed_by_steps(trees: Forest, listed: [Tree], steps: [Step], shape: Tree) {
-  require spells(trees, steps, shape)
-  claim listed.has(shape) == is_among(trees, steps, listed)
-
-  prove every other in listed {
-    if spells(trees, steps, other) { other == shape }
-  } by {
-    spelling_is_unique(trees, steps, shape, steps, other)
-  }
 }
 
 proof fn one_more_listed(trees: Forest, listed: [Tree], steps: [Step], shape: Tree) {
@@ -66,13 +48,6 @@ proof fn one_more_listed(trees: Forest, listed: [Tree], steps: [Step], shape: Tr
   claim listed.has(shape) == is_among(trees, steps, listed)
   claim every other: List<Step> {
     is_among(trees, other, listed + [shape]) == (is_among(trees, other, listed) or other == steps)
-  }
-
-  listed_by_steps(trees, listed, steps, shape)
-  prove every other: List<Step> {
-    if spells(trees, other, shape) { other == steps }
-  } by {
-    spelling_is_unique(trees, steps, shape, other, shape)
   }
 }
 

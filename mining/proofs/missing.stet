@@ -66,10 +66,6 @@ proof fn visit_misses_nothing(
         or (is_listed and steps == top.steps)
         or is_ahead(steps, rest + longer, before.pass, before.max_size)
     }
-  } by {
-    growth.due_in_either(rest, [top], steps)
-    growth.due_in_either(rest, longer, steps)
-    unfold growth.is_due([top], steps)
   }
 }
 
@@ -111,7 +107,6 @@ proof fn is_listed_or_covered(run: Search, shape: Tree) {
   growth.occurs_somewhere(trees, steps)
   if is_wanted(trees, steps, run.pass, run.min_count, run.max_size) {
     wanted_is_listed(run, steps)
-    listed_by_steps(trees, run.listed, steps, shape)
   } else {
     added_node_covers(trees, steps, shape)
     prove every larger: Tree {
@@ -119,7 +114,6 @@ proof fn is_listed_or_covered(run: Search, shape: Tree) {
         run.has_listed_cover(shape)
       }
     } by {
-      cover_has_same_count(trees.sources, larger, shape)
       is_listed_or_covered(run, larger)
       prove every largest in run.listed {
         if covers(trees.sources, largest, larger) { covers(trees.sources, largest, shape) }

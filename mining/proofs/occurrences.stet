@@ -109,33 +109,16 @@ pub proof fn one_more_step(trees: Forest, steps: [Step], step: Step, longer: Occ
     == (ends_with(trees, longer, step) and any shorter: Occurrence {
       occurs(trees, steps, shorter) and extends(trees, shorter, longer)
     })
-
-  prove (steps + [step])[..steps.size] == steps
-
-  unfold occurs(trees, steps + [step], longer)
 }
 
 pub proof fn occurrences_are_level(trees: Forest, steps: [Step], occurrences: [Occurrence]) {
   require are_occurrences(trees, steps, occurrences)
   claim is_level(trees, occurrences)
-
-  unfold are_occurrences(trees, steps, occurrences)
-  unfold is_level(trees, occurrences)
 }
 
 pub proof fn following_is_exact(trees: Forest, parent: Candidate, step: Step, found: [Occurrence]) {
   require is_exact(trees, parent), are_followed(trees, parent.occurrences, step, found)
   claim are_occurrences(trees, parent.steps + [step], found)
-
-  unfold are_occurrences(trees, parent.steps, parent.occurrences)
-  unfold are_followed(trees, parent.occurrences, step, found)
-  prove every longer: Occurrence {
-    found.has(longer) == occurs(trees, parent.steps + [step], longer)
-  } by {
-    one_more_step(trees, parent.steps, step, longer)
-  }
-
-  unfold are_occurrences(trees, parent.steps + [step], found)
 }
 
 proof fn children_are_listed(
@@ -171,11 +154,8 @@ proof fn seeds_are_listed(
     prove every each: Occurrence {
       with_step(trees, visited, step).has(each) == occurs(trees, [step], each)
     } by {
-      unfold occurs(trees, [step], each)
       if occurs(trees, [step], each) { prove visited[each.root] == each }
     }
-
-    prove are_occurrences(trees, [step], with_step(trees, visited, step))
   }
 }
 
@@ -195,13 +175,7 @@ proof fn support_is_counted(trees: Forest, steps: [Step], occurrences: [Occurren
   require are_occurrences(trees, steps, occurrences)
   claim support(trees, steps) == runs_of_trees(trees, occurrences)
 
-  if occurrences.last() is some(last) {
-    prove occurs(trees, steps, last)
-    forest.source_of(trees, last.root)
-  }
-
   runs_count_trees(trees, steps, occurrences, occurrences.size, trees.sources.size)
-  unfold support(trees, steps)
 }
 
 // The first `done` occurrences are in trees below `end`, and the rest add no other such tree.
@@ -222,22 +196,9 @@ proof fn runs_count_trees(
   decreases done + end
   claim support_below(trees, steps, end) == runs_of_trees(trees, occurrences[..done])
 
-  unfold are_occurrences(trees, steps, occurrences)
-  unfold is_in_tree(trees, steps, end - 1)
   if last_tree(trees, occurrences[..done]) < end - 1 {
-    prove not is_in_tree(trees, steps, end - 1)
     runs_count_trees(trees, steps, occurrences, done, end - 1)
   } else if done > 0 {
-    last = occurrences[done - 1]
-    prove occurs(trees, steps, last) and is_in_tree(trees, steps, end - 1)
-    prove every later in done..occurrences.size {
-      tree_of(trees, occurrences[later]) >= end - 1
-    } by {
-      prove occurs(trees, steps, occurrences[later])
-      forest.trees_are_in_order(trees, last.root, occurrences[later].root)
-    }
-
-    prove occurrences[..done][..done - 1] == occurrences[..done - 1]
     is_repeat = last_tree(trees, occurrences[..done - 1]) == end - 1
     runs_count_trees(trees, steps, occurrences, done - 1, if is_repeat { end } else { end - 1 })
   }
@@ -257,16 +218,6 @@ pub proof fn compare_supports(trees: Forest, one: [Step], other: [Step]) {
   claim if support(trees, one) == support(trees, other) { comes_with(trees, other, one) }
 
   compare_supports_below(trees, one, other, trees.sources.size)
-  unfold support(trees, one)
-  unfold support(trees, other)
-  prove every each: Occurrence {
-    if support(trees, one) == support(trees, other) and occurs(trees, other, each) {
-      is_in_tree(trees, one, tree_of(trees, each))
-    }
-  } by {
-    forest.source_of(trees, each.root)
-    prove is_in_tree(trees, other, tree_of(trees, each))
-  }
 }
 
 proof fn compare_supports_below(trees: Forest, one: [Step], other: [Step], end: Int) {
@@ -278,10 +229,7 @@ proof fn compare_supports_below(trees: Forest, one: [Step], other: [Step], end: 
     }
   }
 
-  if end > 0 {
-    compare_supports_below(trees, one, other, end - 1)
-    prove if is_in_tree(trees, one, end - 1) { is_in_tree(trees, other, end - 1) }
-  }
+  if end > 0 { compare_supports_below(trees, one, other, end - 1) }
 }
 
 // The part of an occurrence that ends with the step at `index`.
@@ -332,8 +280,6 @@ pub proof fn prefix_is_no_rarer(trees: Forest, prefix: [Step], steps: [Step]) {
   } by {
     prove occurs(trees, prefix, up_to(trees, steps, each, prefix.size - 1))
   }
-
-  compare_supports(trees, steps, prefix)
 }
 
 pub proof fn occurs_somewhere(trees: Forest, steps: [Step]) {
@@ -341,17 +287,9 @@ pub proof fn occurs_somewhere(trees: Forest, steps: [Step]) {
   claim any each: Occurrence { occurs(trees, steps, each) }
   claim steps.size <= 1 << 32
 
-  occurs_below(trees, steps, trees.sources.size)
   prove every each: Occurrence {
     if occurs(trees, steps, each) { up_to(trees, steps, each, 0).last + steps.size <= 1 << 32 }
   }
-}
-
-proof fn occurs_below(trees: Forest, steps: [Step], end: Int) {
-  require support_below(trees, steps, end) > 0
-  claim any each: Occurrence { occurs(trees, steps, each) }
-
-  if not is_in_tree(trees, steps, end - 1) { occurs_below(trees, steps, end - 1) }
 }
 
 // There's at least one of these, and they're all in the forest.

@@ -43,18 +43,9 @@ spec fn are_stages(
     and every i, stage in stages { is_stage(trees, steps[..i + 1], whole, stage) }
 }
 
-proof fn some_are_level(trees: Forest, steps: [Step], occurrences: [Occurrence]) {
-  require are_some_occurrences(trees, steps, occurrences)
-  claim growth.is_level(trees, occurrences)
-}
-
 proof fn stage_is_level(trees: Forest, prefix: [Step], whole: [Occurrence], stage: [Occurrence]) {
   require is_stage(trees, prefix, whole, stage)
   claim growth.is_level(trees, stage) and growth.is_sorted(stage)
-
-  prove every each in stage { growth.occurs(trees, prefix, each) } by { prove stage.has(each) }
-
-  some_are_level(trees, prefix, stage)
 }
 
 proof fn first_stage(trees: Forest, steps: [Step], whole: [Occurrence], roots: [Occurrence]) {
@@ -64,17 +55,9 @@ proof fn first_stage(trees: Forest, steps: [Step], whole: [Occurrence], roots: [
   spec stage = roots.deduped()
   claim is_stage(trees, steps[..1], whole, stage)
 
-  unfold are_some_occurrences(trees, steps, whole)
   deduped_roots_are_sorted(roots)
   prove every i, each in roots { growth.occurs(trees, steps[..1], each) } by {
     occurrence_starts(trees, steps, whole[i])
-  }
-
-  prove every each: Occurrence {
-    roots.has(each) == (growth.occurs(trees, steps[..1], each) and has_root(whole, each.root))
-  } by {
-    unfold growth.occurs(trees, steps[..1], each)
-    unfold has_root(whole, each.root)
   }
 }
 
@@ -103,14 +86,6 @@ proof fn next_stage(
   claim is_stage(trees, steps[..size + 1], whole, next)
 
   stage_is_level(trees, steps[..size], whole, stage)
-  unfold is_stage(trees, steps[..size], whole, stage)
-  unfold growth.are_followed(trees, stage, steps[size], next)
-  prove steps[..size] + [steps[size]] == steps[..size + 1]
-  prove every each: Occurrence {
-    next.has(each) == (growth.occurs(trees, steps[..size + 1], each) and has_root(whole, each.root))
-  } by {
-    growth.one_more_step(trees, steps[..size], steps[size], each)
-  }
 }
 
 spec fn reaches(trees: Forest, start: Occurrence, targets: [Occurrence]) -> Bool {
@@ -127,10 +102,6 @@ proof fn nearer_targets_are_reached(trees: Forest, start: Occurrence, targets: [
         growth.extends(trees, start, targets[near])
       }
     }
-  } by {
-    unfold growth.is_level(trees, targets)
-    forest.subtrees_nest(trees, start.root, targets[far].last)
-    forest.parents_nest(trees, targets[near].last, targets[far].last)
   }
 }
 
@@ -193,9 +164,7 @@ proof fn one_step_back(
     }
   }
 
-  unfold is_stage(trees, steps[..at], whole, stage)
   prefix = steps[..at + 1]
-  prove prefix[..at] == steps[..at]
   prove every insertion: Insertion {
     every each in later {
       if insertion.fits(prefix)
@@ -205,7 +174,6 @@ proof fn one_step_back(
       }
     }
   } by {
-    ends_stay(prefix, insertion)
     shorter = growth.without_last(trees, insertion.into(prefix), each)
     prove reaches(trees, shorter, later)
     if insertion.at < at {
@@ -215,8 +183,6 @@ proof fn one_step_back(
     } else {
       prove insertion.into(steps[..at]) == steps[..at] + [insertion.step]
       prove stage.has(growth.without_last(trees, steps[..at] + [insertion.step], shorter))
-      prove visited.has(shorter)
-      prove found.has(insertion)
     }
   }
 }

@@ -14,11 +14,6 @@ proof fn next_occurs(trees: Forest, steps: [Step], occurrence: Occurrence, step:
     ..occurrence,
     last: u32(occurrence.last + 1),
   })
-
-  longer = Occurrence { ..occurrence, last: u32(occurrence.last + 1) }
-  forest.subtrees_nest(trees, longer.root, longer.last)
-  prove growth.extends(trees, occurrence, longer)
-  growth.one_more_step(trees, steps, step, longer)
 }
 
 proof fn next_comes_with(trees: Forest, parent: Candidate, step: Step) {
@@ -32,7 +27,6 @@ proof fn next_comes_with(trees: Forest, parent: Candidate, step: Step) {
     }
   } by {
     prove parent.occurrences.has(each)
-    next_occurs(trees, parent.steps, each, step)
   }
 }
 
@@ -47,10 +41,7 @@ proof fn forced_growth_is_exact(trees: Forest, parent: Candidate, step: Step, fo
   claim growth.are_occurrences(trees, longer, found)
   claim growth.support(trees, longer) == parent.count
 
-  growth.occurrences_are_level(trees, parent.steps, parent.occurrences)
-  growth.following_is_exact(trees, parent, step, found)
   next_comes_with(trees, parent, step)
-  growth.compare_supports(trees, parent.steps, longer)
   growth.prefix_is_no_rarer(trees, parent.steps, longer)
 }
 
@@ -110,7 +101,6 @@ proof fn next_node_covers(trees: Forest, start: Candidate, only: Candidate, fixe
     }
   } by {
     if steps.size == start.size {
-      prove steps == start.steps and insertion.into(steps) == only.steps
       next_comes_with(trees, start, only.step)
     } else {
       passing = steps[..start.size + 1]
@@ -123,7 +113,6 @@ proof fn next_node_covers(trees: Forest, start: Candidate, only: Candidate, fixe
       }
 
       growth.prefix_is_no_rarer(trees, passing, steps)
-      growth.occurs_somewhere(trees, passing)
       room_covers(trees, passing, steps, insertion)
     }
   }
@@ -146,14 +135,7 @@ proof fn passing_leaves_room(
   claim insertion.fits(steps) and growth.occurs(trees, insertion.into(steps), occurrence)
 
   shorter = growth.without_last(trees, steps, occurrence)
-  prove start.occurrences.has(shorter)
   next_occurs(trees, start.steps, shorter, next)
-  passed = Occurrence { ..shorter, last: u32(shorter.last + 1) }
-  forest.subtrees_nest(trees, occurrence.root, occurrence.last)
-  forest.parents_nest(trees, passed.last, occurrence.last)
-  prove growth.extends(trees, passed, occurrence)
-  growth.one_more_step(trees, start.steps + [next], steps[start.size], occurrence)
-  prove insertion.into(steps) == start.steps + [next] + [steps[start.size]]
 }
 
 spec fn always_has_room(trees: Forest, steps: [Step], insertion: Insertion) -> Bool {
@@ -179,14 +161,9 @@ proof fn growing_keeps_room(
   decreases steps.size
   claim growth.occurs(trees, insertion.into(steps), occurrence)
 
-  if steps.size == start.size {
-    prove steps == start
-    unfold always_has_room(trees, start, insertion)
-  } else {
+  if steps.size == start.size {} else {
     shorter = growth.without_last(trees, steps, occurrence)
     growing_keeps_room(trees, start, steps[..steps.size - 1], insertion, shorter)
-    insertions.ends_stay(steps, insertion)
-    unfold growth.occurs(trees, insertion.into(steps), occurrence)
   }
 }
 
@@ -198,26 +175,6 @@ proof fn room_covers(trees: Forest, start: [Step], steps: [Step], insertion: Ins
     if growth.occurs(trees, steps, each) { growth.occurs(trees, insertion.into(steps), each) }
   } by {
     growing_keeps_room(trees, start, steps, insertion, each)
-  }
-}
-
-proof fn common_insertion_covers(trees: Forest, start: [Step], fixed: Int) {
-  require any insertion: Insertion {
-    insertion.at >= fixed and always_has_room(trees, start, insertion)
-  }
-
-  claim drops_only_covered(trees, start, [], fixed)
-
-  prove every insertion: Insertion {
-    every steps: List<Step> {
-      if insertion.at >= fixed
-          and always_has_room(trees, start, insertion)
-          and start.is_prefix_of(steps) {
-        insertions.has_cover(trees, steps, fixed)
-      }
-    }
-  } by {
-    room_covers(trees, start, steps, insertion)
   }
 }
 
@@ -262,7 +219,6 @@ proof fn equal_counts_mean_room(
       < group.size
   }
 
-  insertions.ends_stay(steps, insertion)
   prove every group in by_root { insertions.starts_at(trees, larger, group[0].root) } by {
     insertions.occurrence_starts(trees, steps, group[0])
   }

@@ -58,18 +58,6 @@ pub proof fn uncovered_stay_ahead(
   require has_uncovered_ahead(trees, start, min_count, size, rest + [top]), top.steps.size < size
   require keeps_uncovered(trees, top.steps, longer, min_count, start.size)
   claim has_uncovered_ahead(trees, start, min_count, size, rest + longer)
-
-  prove every steps: List<Step> {
-    if steps.size >= size
-        and is_uncovered(trees, steps, min_count, start.size)
-        and growth.is_due(rest + [top], steps) {
-      growth.is_due(rest + longer, steps)
-    }
-  } by {
-    growth.due_in_either(rest, [top], steps)
-    growth.due_in_either(rest, longer, steps)
-    unfold growth.is_due([top], steps)
-  }
 }
 
 pub proof fn nothing_is_left(trees: Forest, start: [Step], min_count: Int, size: Int) {
@@ -92,7 +80,6 @@ proof fn large_is_rare(trees: Forest, start: [Step], min_count: Int, size: Int, 
 
   if growth.support(trees, steps) >= min_count {
     growth.occurs_somewhere(trees, steps)
-    prove not growth.is_due([], steps)
     insertions.cover_exists(trees, steps, start.size)
     prove every larger: List<Step> {
       every at in start.size..steps.size + 1 {
@@ -100,7 +87,6 @@ proof fn large_is_rare(trees: Forest, start: [Step], min_count: Int, size: Int, 
       }
     } by {
       growth.compare_supports(trees, steps, larger)
-      unfold insertions.adds_step(steps, larger, at)
       large_is_rare(trees, start, min_count, size, larger)
     }
   }

@@ -37,8 +37,6 @@ proof fn can_be_spelled(trees: Forest, shape: Tree) {
   } by {
     match_can_be_spelled(trees, shape, number, root, places)
   }
-
-  prove any source in trees.sources { source.contains(shape) }
 }
 
 proof fn match_can_be_spelled(trees: Forest, shape: Tree, number: Int, root: Int, places: [Int]) {
@@ -48,31 +46,6 @@ proof fn match_can_be_spelled(trees: Forest, shape: Tree, number: Int, root: Int
 
   forest.copy_of(trees, number)
   tree.match_is_placed(shape.nodes, trees.sources[number].nodes, root, places)
-  prove every i, node in shape.nodes {
-    0 <= node.depth < 1 << 32 and trees.labels.find(node.label) is some(label) and label < 1 << 32
-  } by {
-    prove trees.labels[trees.nodes[trees.roots[number] + places[i]].label] == node.label
-  }
-}
-
-// Different lists of steps are different shapes.
-proof fn spelling_is_unique(
-  trees: Forest,
-  steps: [Step],
-  shape: Tree,
-  other_steps: [Step],
-  other: Tree,
-) {
-  require spells(trees, steps, shape), spells(trees, other_steps, other)
-  claim (steps == other_steps) == (shape == other)
-
-  unfold spells(trees, steps, shape)
-  unfold spells(trees, other_steps, other)
-  prove every i in 0..min(steps.size, other_steps.size) {
-    (steps[i] == other_steps[i]) == (shape.nodes[i] == other.nodes[i])
-  } by {
-    forest.labels_differ(trees, steps[i].label, other_steps[i].label)
-  }
 }
 
 spec fn location_of(trees: Forest, occurrence: Occurrence) -> Location {
@@ -101,11 +74,6 @@ proof fn extending_keeps_depth(trees: Forest, number: Int, shorter: Occurrence, 
   claim growth.extends(trees, shorter, Occurrence { ..shorter, last })
     == (depth > source[shorter.root - base].depth
       and tree.stays_as_deep(source, shorter.last - base, last - base, depth))
-
-  forest.copy_of(trees, number)
-  forest.links_of(trees, shorter.root)
-  forest.links_of(trees, last)
-  prove every at, node in source { node.depth == trees.nodes[base + at].depth }
 }
 
 proof fn placement_occurs(
@@ -127,19 +95,11 @@ proof fn placement_occurs(
 
   claim growth.occurs(trees, steps[..size], occurrence)
 
-  forest.copy_of(trees, number)
-  forest.links_of(trees, occurrence.root)
-  unfold spells(trees, steps, shape)
   forest.labels_differ(trees, steps[size - 1].label, trees.nodes[occurrence.last].label)
   if size > 1 {
     shorter = Occurrence { ..occurrence, last: u32(base + places[size - 2]) }
     placement_occurs(trees, steps, shape, number, places, size - 1, shorter)
-    extending_keeps_depth(trees, number, shorter, occurrence.last)
-    prove growth.extends(trees, shorter, occurrence)
-    prove steps[..size][..size - 1] == steps[..size - 1]
   }
-
-  unfold growth.occurs(trees, steps[..size], occurrence)
 }
 
 // The nodes of an occurrence, by their numbers in a tree whose root is at `base`.
@@ -179,16 +139,9 @@ proof fn occurrence_is_placed(
     places_of(trees, steps[..size], occurrence, base),
   )
 
-  forest.source_of(trees, occurrence.root)
   forest.copy_of(trees, number)
-  forest.links_of(trees, occurrence.root)
-  prove occurrence.last < base + trees.sources[number].nodes.size
-  unfold spells(trees, steps, shape)
-  if size == 1 {
-    unfold growth.occurs(trees, steps[..size], occurrence)
-  } else {
+  if size == 1 {} else {
     shorter = growth.without_last(trees, steps[..size], occurrence)
-    prove steps[..size][..size - 1] == steps[..size - 1]
     occurrence_is_placed(trees, steps, shape, size - 1, shorter)
     extending_keeps_depth(trees, number, shorter, occurrence.last)
   }
@@ -202,7 +155,6 @@ proof fn occurrence_is_a_match(trees: Forest, steps: [Step], shape: Tree, occurr
     and source.has_at(location.node, shape)
     and source.contains(shape)
 
-  forest.source_of(trees, occurrence.root)
   occurrence_is_placed(trees, steps, shape, steps.size, occurrence)
   places = places_of(trees, steps, occurrence, trees.roots[location.tree])
   tree.placement_is_a_match(shape, trees.sources[location.tree], location.node, places)
@@ -231,10 +183,7 @@ proof fn match_occurs(trees: Forest, steps: [Step], shape: Tree, location: Locat
     }
 
     placement_occurs(trees, steps, shape, location.tree, places, steps.size, occurrence)
-    prove growth.occurs(trees, steps, occurrence) and location_of(trees, occurrence) == location
   }
-
-  unfold source.has_at(location.node, shape)
 }
 
 proof fn containing_agrees(trees: Forest, steps: [Step], shape: Tree, number: Int) {
@@ -252,11 +201,8 @@ proof fn containing_agrees(trees: Forest, steps: [Step], shape: Tree, number: In
   prove every node in 0..trees.sources[number].nodes.size {
     if trees.sources[number].has_at(node, shape) { growth.is_in_tree(trees, steps, number) }
   } by {
-    forest.copy_of(trees, number)
     match_occurs(trees, steps, shape, Location { tree: number, node })
   }
-
-  unfold growth.is_in_tree(trees, steps, number)
 }
 
 proof fn support_is_count(trees: Forest, steps: [Step], shape: Tree) {
@@ -286,28 +232,6 @@ spec fn are_roots(trees: Forest, occurrences: [Occurrence], locations: [Location
     }
 }
 
-proof fn one_more_root(
-  trees: Forest,
-  occurrences: [Occurrence],
-  index: Int,
-  locations: [Location],
-) {
-  require growth.is_sorted(occurrences), 0 <= index < occurrences.size
-  require are_roots(trees, occurrences[..index], locations)
-
-  spec next = occurrences[index]
-  claim if index > 0 and occurrences[index - 1].root == next.root {
-    are_roots(trees, occurrences[..index + 1], locations)
-  } else if next.root < trees.nodes.size {
-    are_roots(trees, occurrences[..index + 1], locations + [location_of(trees, next)])
-  }
-
-  unfold are_roots(trees, occurrences[..index], locations)
-  if index > 0 and next.root < trees.nodes.size {
-    forest.trees_are_in_order(trees, occurrences[index - 1].root, next.root)
-  }
-}
-
 proof fn roots_are_locations(
   trees: Forest,
   steps: [Step],
@@ -319,8 +243,6 @@ proof fn roots_are_locations(
   require are_roots(trees, occurrences, locations)
   claim are_locations(trees.sources, shape, locations)
 
-  unfold are_roots(trees, occurrences, locations)
-  unfold growth.are_occurrences(trees, steps, occurrences)
   prove every location: Location {
     locations.has(location)
       == (trees.sources.get(location.tree) is some(source) and source.has_at(location.node, shape))

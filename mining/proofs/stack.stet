@@ -21,8 +21,6 @@ pub proof fn seeds_are_a_stack(trees: Forest, steps: [Step], seeds: [Candidate],
   require are_children(trees, [], seeds, min_count)
   claim is_stack(trees, steps, seeds)
   claim every seed in seeds { seed.size == 1 and seed.count >= min_count }
-
-  unfold are_children(trees, [], seeds, min_count)
 }
 
 pub proof fn top_is_reached(trees: Forest, steps: [Step], pending: [Candidate]) {
@@ -32,8 +30,6 @@ pub proof fn top_is_reached(trees: Forest, steps: [Step], pending: [Candidate]) 
   claim is_exact(trees, top)
     and top.size - 1 <= steps.size
     and top.steps == steps[..top.size - 1] + [top.step]
-
-  unfold is_stack(trees, steps, pending)
 }
 
 pub proof fn stack_is_kept(
@@ -45,19 +41,6 @@ pub proof fn stack_is_kept(
 ) {
   require is_stack(trees, steps, rest + [top]), grow_from(trees, top, longer)
   claim is_stack(trees, top.steps, rest + longer)
-
-  unfold is_stack(trees, steps, rest + [top])
-  prove identical((rest + [top])[rest.size], top)
-  prove every i, each in rest {
-    is_exact(trees, each)
-      and each.size <= top.size
-      and each.steps[..each.size - 1].is_prefix_of(top.steps)
-      and not each.steps.is_prefix_of(top.steps)
-  } by {
-    prove identical((rest + [top])[i], each)
-  }
-
-  unfold is_stack(trees, top.steps, rest + longer)
 }
 
 // One of these candidates is this fragment, or may grow into it.
@@ -82,19 +65,6 @@ pub proof fn visit_moves_on(
   require is_stack(trees, path, rest + [top]), grow_from(trees, top, longer)
   claim if is_due(rest + longer, steps) { is_due(rest + [top], steps) and steps != top.steps }
   claim is_due(rest + [top], top.steps)
-
-  unfold is_stack(trees, path, rest + [top])
-  prove identical((rest + [top])[rest.size], top)
-  prove every i, each in rest { not each.steps.is_prefix_of(top.steps) } by {
-    prove identical((rest + [top])[i], each)
-  }
-
-  prove every each in longer {
-    if each.steps.is_prefix_of(steps) { top.steps.is_prefix_of(steps) and steps != top.steps }
-  }
-
-  due_in_either(rest, longer, steps)
-  due_in_either(rest, [top], steps)
 }
 
 // Every fragment that grows from `parent` and is in enough trees is due from these candidates.
@@ -124,7 +94,6 @@ proof fn children_lead_to_all(
   about are_children(trees, parent, children, min_count)
   claim lead_to_all(trees, parent, children, min_count)
 
-  unfold are_children(trees, parent, children, min_count)
   prove every steps: List<Step> {
     if parent.is_prefix_of(steps)
         and parent.size < steps.size
@@ -169,8 +138,6 @@ pub proof fn fewer_visits_remain(
 
   has_occurrences(trees, top)
   siblings_lead_to(longer, top.size + 1)
-  prove visits_from(longer) <= (1 << 48) * visits_from_size(top.size + 1)
-  unfold visits_from_size(top.size)
 }
 
 proof fn siblings_lead_to(siblings: [Candidate], size: Int) {

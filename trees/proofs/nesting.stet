@@ -41,8 +41,6 @@ proof fn placements_compose(outer: Tree, middle: Tree, inner: Tree, above: [Int]
   require is_placement(middle, outer, above), is_placement(inner, middle, below)
   claim outer.contains(inner)
 
-  unfold is_placement(middle, outer, above)
-  unfold is_placement(inner, middle, below)
   places = below.map(place => above.get(place) else 0)
   prove every i in 1..places.size {
     places[i - 1] < places[i]
@@ -117,14 +115,11 @@ proof fn parent_is_between(larger: Tree, smaller: Tree, places: [Int]) {
     larger.nodes.size > smaller.nodes.size
   claim has_one_more(larger, smaller)
 
-  unfold is_placement(smaller, larger, places)
   parent = ancestor(larger.nodes, places[0], larger.nodes[places[0]].depth - 1)
-  prove every i, node in smaller.nodes { node.depth < larger.nodes[places[i]].depth }
   nodes = [Node { ..larger.nodes[parent], depth: 0 }]
     + smaller.nodes.map(node => Node { ..node, depth: node.depth + 1 })
   middle = with_nodes(nodes)
   placement_is_a_match(middle, larger, parent, [parent] + places)
-  prove adds_node(smaller.nodes, middle.nodes, 0)
 }
 
 // The first node that the placement leaves out can be added as a leaf.
@@ -134,11 +129,8 @@ proof fn first_gap_is_between(larger: Tree, smaller: Tree, places: [Int]) {
     larger.nodes.size > smaller.nodes.size
   claim has_one_more(larger, smaller)
 
-  unfold is_placement(smaller, larger, places)
   at = range_list(0, places.size).find_where(i => places.get(i) != i) else places.size
-  prove at > 0 and places[at - 1] == at - 1
   prove at == places.size or (at < places[at] and larger.nodes[at].depth >= smaller.nodes[at].depth)
   middle = with_nodes(smaller.nodes[..at] + [larger.nodes[at]] + smaller.nodes[at..])
   placement_is_a_match(middle, larger, 0, places[..at] + [at] + places[at..])
-  prove adds_node(smaller.nodes, middle.nodes, at)
 }

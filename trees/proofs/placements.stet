@@ -25,8 +25,6 @@ pub proof fn placement_is_a_match(fragment: Tree, tree: Tree, root: Int, places:
   claim tree.has_at(root, fragment) and tree.contains(fragment)
 
   parents_are_kept(fragment.nodes, tree.nodes, root, places)
-  prove is_match(fragment.nodes, tree.nodes, root, places)
-  unfold tree.has_at(root, fragment)
 }
 
 pub proof fn match_is_placed(fragment: [Node], tree: [Node], root: Int, places: [Int]) {
@@ -40,10 +38,6 @@ pub proof fn match_is_placed(fragment: [Node], tree: [Node], root: Int, places: 
   } by {
     node_is_placed(fragment, tree, root, places, i)
   }
-
-  prove every i, place in places { stays_as_deep(tree, root, place + 1, tree[root].depth + 1) } by {
-    depth_is_kept(fragment, tree, root, places, 0, i, 1)
-  }
 }
 
 proof fn node_is_placed(fragment: [Node], tree: [Node], root: Int, places: [Int], i: Int) {
@@ -53,7 +47,6 @@ proof fn node_is_placed(fragment: [Node], tree: [Node], root: Int, places: [Int]
   claim stays_as_deep(tree, places[i - 1], places[i], tree[places[i]].depth)
 
   parent = ancestor(fragment, i - 1, fragment[i].depth - 1)
-  prove is_parent(fragment, parent, i)
   prove is_parent(tree, places[parent], places[i])
   if parent > 0 { node_is_placed(fragment, tree, root, places, parent) }
 }
