@@ -141,31 +141,6 @@ pub proof fn subtrees_nest(trees: Forest, top: Int, at: Int) {
     and at < trees.nodes[at].end <= trees.nodes[top].end <= trees.nodes.size
 }
 
-// A node between `later` and its parent is an earlier sibling of it, or is below one.
-pub proof fn parents_nest(trees: Forest, at: Int, later: Int) {
-  spec nodes = trees.nodes
-
-  require 0 <= at <= later < nodes.size, nodes[later].depth > 0, nodes[later].parent < at
-
-  claim nodes[later].parent <= nodes[at].parent and nodes[later].depth <= nodes[at].depth
-  claim (nodes[later].parent == nodes[at].parent) == (nodes[later].depth == nodes[at].depth)
-}
-
-// A node is in the copy of the tree that it names.
-pub proof fn source_of(trees: Forest, at: Int) {
-  require 0 <= at < trees.nodes.size
-
-  spec number = trees.nodes[at].tree
-  claim number < trees.sources.size
-    and trees.roots.size == trees.sources.size
-    and 0 <= at - trees.roots[number] < trees.sources[number].nodes.size
-}
-
-pub proof fn trees_are_in_order(trees: Forest, earlier: Int, later: Int) {
-  require 0 <= earlier <= later < trees.nodes.size
-  claim trees.nodes[earlier].tree <= trees.nodes[later].tree
-}
-
 // A tree is copied whole, and no subtree runs on into the next tree.
 pub proof fn copy_of(trees: Forest, number: Int) {
   require 0 <= number < trees.sources.size

@@ -103,14 +103,6 @@ spec fn lists_children(trees: Forest, parent: [Step], found: Map<Step, List<Occu
   }
 }
 
-pub proof fn one_more_step(trees: Forest, steps: [Step], step: Step, longer: Occurrence) {
-  require steps.size > 0
-  claim occurs(trees, steps + [step], longer)
-    == (ends_with(trees, longer, step) and any shorter: Occurrence {
-      occurs(trees, steps, shorter) and extends(trees, shorter, longer)
-    })
-}
-
 pub proof fn occurrences_are_level(trees: Forest, steps: [Step], occurrences: [Occurrence]) {
   require are_occurrences(trees, steps, occurrences)
   claim is_level(trees, occurrences)

@@ -49,24 +49,6 @@ pub spec fn is_due(pending: [Candidate], steps: [Step]) -> Bool {
   any each in pending { each.steps.is_prefix_of(steps) }
 }
 
-pub proof fn due_in_either(lower: [Candidate], upper: [Candidate], steps: [Step]) {
-  claim is_due(lower + upper, steps) == (is_due(lower, steps) or is_due(upper, steps))
-}
-
-// A visit makes nothing due that wasn't, and its own fragment is never due again.
-pub proof fn visit_moves_on(
-  trees: Forest,
-  path: [Step],
-  rest: [Candidate],
-  top: Candidate,
-  longer: [Candidate],
-  steps: [Step],
-) {
-  require is_stack(trees, path, rest + [top]), grow_from(trees, top, longer)
-  claim if is_due(rest + longer, steps) { is_due(rest + [top], steps) and steps != top.steps }
-  claim is_due(rest + [top], top.steps)
-}
-
 // Every fragment that grows from `parent` and is in enough trees is due from these candidates.
 pub spec fn lead_to_all(
   trees: Forest,
