@@ -68,18 +68,38 @@ runs used one core, on the syntax trees of 13,000 Python functions, with 890,000
 | `min_count: 10, max_size: 8` | 3,770,304 | 5 s |
 
 ## What's proved and what's tested
-Proved:
-- No listed fragment has a `count` below `min_count`, or more than `max_size` nodes.
+Proved of a search, for any trees and options:
+- No fragment is listed twice.
+- A fragment's `count` is exactly the number of your trees that contain it. Its `locations` are
+  exactly the nodes that its root can sit on, each once, sorted by tree and then by node.
+- Nothing is listed that's in fewer than `min_count` trees, or has more than `max_size` nodes.
+- Without `skip_covered`, a finished run has listed every fragment that's within those limits.
+- With `skip_covered`, such a fragment is left out exactly if a larger one that's listed contains it
+  and is in all the same trees.
+- Every run ends, and `next` never panics, given enough time and memory.
+- `mine` fails only for an option below 1, or for 2^32 nodes or more.
+
+Proved of a tree:
 - Every `Tree` has one root, and a parent for each other node. `from_nodes` accepts exactly the
   lists that form such a tree, and keeps them as they are.
-- If `match_at` returns nodes, they start at the given root, and have the fragment's labels, order
-  and parents.
+- `match_at` returns nodes exactly if the fragment is at that root. They have the fragment's labels,
+  order and parents, and no other match there has any node further left. It ends, and never panics.
+
+proved.stet states the promises for a whole run. They rest on the definitions of "contains" in
+trees/containment.stet, and of counts, locations and covers in mining/promises.stet, so those are
+the three files to review. The lemmas are in trees/proofs/ and mining/proofs/.
 
 Only tested:
-- Each fragment is listed once, its count and locations are exact, a finished run has missed none,
-  and `skip_covered` skips exactly the covered ones. Whole runs are compared with a brute-force
-  model on small generated collections, and with a second, plain miner on 5,000 pages.
-- `match_at` finds a match whenever there is one, and it's the leftmost.
-- A printed tree reads back the same.
+- Fragments come on demand, and `skip_covered` finds a large template without visiting all its
+  parts. No proof says how much time or memory a run takes.
+- The same trees and options give the same order.
+- `Tree(label, children)` and `Tree.parse` build the tree that you meant, and a printed tree reads
+  back the same. The proofs start from the `Tree` values that you pass to `mine`.
+- Which failure you get, and its message.
 
-The search's indexes and arithmetic are checked at run time, and it isn't proved to end.
+Tests also compare whole runs with two plain miners, which checks the definitions too. They use
+small generated collections, generated runs of up to 24 like siblings and nests of up to 14 levels,
+and 5,000 pages. Others check that labels which differ only in case or Unicode form stay apart.
+
+Building, parsing and printing a tree aren't proved never to panic. Their indexes and arithmetic are
+checked at run time, as is the sum of the trees' sizes in `mine`.

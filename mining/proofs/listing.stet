@@ -1,4 +1,4 @@
-// Why a run lists each fragment once.
+// Why a run lists each fragment once, and how far it has to go.
 
 part of search
 
