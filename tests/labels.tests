@@ -1,5 +1,6 @@
 // Labels are compared byte for byte.
 
+import scan
 import subtrees { Fragment, Location, Tree, mine }
 
 const lookalikes: List<(Text, Text)> = [
@@ -39,4 +40,18 @@ test "matching and the notation keep such labels apart too" {
   expect tree.match_at(0, Tree(other)) is none
   expect tree.match_at(0, Tree(one, [Tree(other)])) == [0, 2]
   expect Tree.parse("{tree}") == tree
+}
+
+test "half a surrogate pair is refused, since no label could keep it apart from another half" {
+  half = each(`"\ud83d"`, `"\ud83e"`, `"x\udc80"`, `"\ude00\ud83d"`)
+  expect Tree.parse("a({half})") fails scan.ParseError {
+    column: 3,
+    message: "this label has half a surrogate pair",
+    ..,
+  }
+}
+
+test "a whole surrogate pair is read, and so is what only looks like half of one" {
+  expect Tree.parse(`"\ud83d\ude00"("\ufffd", "\\ud83d")`)
+    == Tree("\u{1f600}", [Tree("\u{fffd}"), Tree(`\ud83d`)])
 }
