@@ -23,3 +23,4 @@
 - Two equal trees in a collection count as two trees.
 - Labels are compared byte for byte, and may be empty.
 - The same trees and options always give the same fragments in the same order.
+- `Tree.parse` refuses a label with half a surrogate pair, such as `"\ud83d"`.

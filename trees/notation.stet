@@ -56,7 +56,13 @@ fn read_quoted_label(edit input: scan.Scanner) -> Text {
     if input.next() is none { fail input.error_at(start, "this quote is never closed") }
   }
 
-  json.try_decode<Text>(input.text_since(start))
+  // Every such half would be read as U+FFFD, and so different labels would count as one.
+  quoted = input.text_since(start)
+  if json.has_lone_surrogate(quoted) {
+    fail input.error_at(start, "this label has half a surrogate pair")
+  }
+
+  json.try_decode<Text>(quoted)
     else fail input.error_at(start, "this label isn't a valid JSON string")
 }
 
