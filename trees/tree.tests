@@ -62,3 +62,8 @@ test "a very deep tree is read and printed" {
   text = "a(".repeat(50_000) + "a" + ")".repeat(50_000)
   expect "{Tree.parse(text)}" == text
 }
+
+test "a no-break space or a byte-order mark doesn't become part of a label" {
+  text = each("a(b,\u{a0}c)", "\u{feff}a(b, c)", "a(b(\u{3000}), c)")
+  expect Tree.parse(text) == Tree.parse("a(b, c)")
+}
