@@ -67,3 +67,33 @@ test "a no-break space or a byte-order mark doesn't become part of a label" {
   text = each("a(b,\u{a0}c)", "\u{feff}a(b, c)", "a(b(\u{3000}), c)")
   expect Tree.parse(text) == Tree.parse("a(b, c)")
 }
+
+// All of Unicode's whitespace, and the byte-order mark.
+const spaces = List
+  .filled_by(0x10000, code => u32(code))
+  .filter_map(code => Char.of(code))
+  .filter(c => c.is_space() or c == '\u{feff}')
+
+test "any space is ignored between the parts, and is in a label only if that's quoted" {
+  space = "{each(spaces)}"
+  parts: List<Text> = [
+    "é",
+    "(",
+    "b",
+    "(",
+    ")",
+    ",",
+    json.quote(space),
+    "(",
+    "ü",
+    ")",
+    ",",
+    "c",
+    ")",
+  ]
+  gap = each(0..=parts.size)
+  expect Tree.parse(parts[..gap].join("") + "{space} {space}" + parts[gap..].join(""))
+    == Tree("é", [Tree("b"), Tree(space, [Tree("ü")]), Tree("c")])
+
+  expect Tree.parse("a{space}b") fails scan.ParseError { .. }
+}
