@@ -24,3 +24,4 @@
 - Labels are compared byte for byte, and may be empty.
 - The same trees and options always give the same fragments in the same order.
 - `Tree.parse` refuses a label with half a surrogate pair, such as `"\ud83d"`.
+- `Tree.parse` ignores any Unicode whitespace between the parts, and a byte-order mark.

@@ -17,6 +17,7 @@ pub fn Tree.parse(text: Str) -> Tree fails scan.ParseError {
     depth = depth_of_next(edit input, depth)
   }
 
+  skip_spaces(edit input)
   input.expect_end()
   Tree { nodes }
 }
@@ -25,11 +26,11 @@ pub fn Tree.parse(text: Str) -> Tree fails scan.ParseError {
 fn depth_of_next(edit input: scan.Scanner, depth: Int) -> Int {
   claim if succeeds { result <= depth + 1 }
 
-  if input.eat_token("(") and not input.eat_token(")") { return depth + 1 }
+  if eat_mark(edit input, "(") and not eat_mark(edit input, ")") { return depth + 1 }
 
   var open = depth
-  while open > 0 and not input.eat_token(",") {
-    if not input.eat_token(")") {
+  while open > 0 and not eat_mark(edit input, ",") {
+    if not eat_mark(edit input, ")") {
       fail input.error("expected a comma or a closing parenthesis")
     }
 
@@ -39,11 +40,28 @@ fn depth_of_next(edit input: scan.Scanner, depth: Int) -> Int {
   open
 }
 
+fn eat_mark(edit input: scan.Scanner, mark: Str) -> Bool {
+  skip_spaces(edit input)
+  input.eat(mark)
+}
+
+// The scanner itself only skips ASCII's.
+fn skip_spaces(edit input: scan.Scanner) { _ = input.eat_chars_while(is_spacing) }
+
+// U+FEFF is the byte-order mark that some editors put at the start of a file.
+fn is_spacing(c: Char) -> Bool { c.is_space() or c == '\u{feff}' }
+
 fn read_label(edit input: scan.Scanner) -> Text {
-  if input.skip_to_token() == '"' { return read_quoted_label(edit input) }
+  skip_spaces(edit input)
+  if input.peek_byte() == '"' { return read_quoted_label(edit input) }
 
   // Letters outside ASCII can't be mistaken for punctuation, so they needn't be quoted here.
-  label = input.eat_chars_while(c => Int(c) > 127 or unquoted.has(u8(Int(c))))
+  label = input.eat_chars_while(c => if Int(c) > 127 {
+    not is_spacing(c)
+  } else {
+    unquoted.has(u8(Int(c)))
+  })
+
   if label.is_empty() { fail input.error("expected a label") }
   label
 }
