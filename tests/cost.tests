@@ -11,3 +11,28 @@ test "a shared list of 2,000 like items is found" {
   list = Tree("ul", List.filled(2000, Tree("li")))
   expect uncovered([list, list]) == [list]
 }
+
+// Repeats `item` in place of the @ in `frame`. A # stands for the item's number, and a ? for a
+// place where each tree has a leaf of its own.
+fn page(frame: Str, item: Str, count: Int, own_leaf: Str = "") -> Tree {
+  items = List.filled_by(count, number => item.replace("#", "{number}")).join(", ")
+  Tree.parse(frame.replace("@", items).replace("?", own_leaf))
+}
+
+fn two_pages(frame: Str, item: Str, count: Int) -> List<Tree> {
+  ["x, ", "y, "].map(own_leaf => page(frame, item, count, own_leaf))
+}
+
+test "a long shared list is found, whatever is in it or around it" {
+  frame = each("ul(@)", "ul(h1, @, more)", "body(?ul(@), div(?p))")
+  (item, count) = each(
+    ("li", 2000),
+    ("?li", 1500),
+    ("li(?a)", 1000),
+    ("dt, dd", 1500),
+    ("tr(td, td, td)", 600),
+    ("div(p#)", 300),
+  )
+
+  expect uncovered(two_pages(frame, item, count)) == [page(frame, item, count)]
+}
