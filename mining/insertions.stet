@@ -18,7 +18,8 @@ pub fn Insertion.applied_to(self, steps: [Step]) -> List<Step> {
   longer
 }
 
-// Every insertion that at least one of these occurrences of the fragment has room for.
+// Every insertion that at least one of these occurrences of the fragment has room for. There may be
+// others too, so each has to be checked.
 pub fn possible(trees: Forest, steps: [Step], occurrences: [Occurrence]) -> Set<Insertion> {
   proved require steps.size > 0 and are_some_occurrences(trees, steps, occurrences)
   claim all_fit(result, steps)
@@ -26,76 +27,183 @@ pub fn possible(trees: Forest, steps: [Step], occurrences: [Occurrence]) -> Set<
     if leave_room(trees, steps, occurrences, insertion) { result.has(insertion) }
   }
 
-  var found = Set<Insertion>(), prefixes = prefix_occurrences(trees, steps, occurrences)
+  by_root = occurrences.chunks_by(each => each.root)
+  proof runs_share_roots(trees, steps, occurrences, by_root)
 
-  // The places of step `at` from which the rest of the fragment can be completed.
-  var viable = copy occurrences
-  while prefixes.pop() is some(before) {
-    invariant all_fit(found, steps) and prefixes.size < steps.size
-
-    // Going back a step at a time, `viable` is always part of the stage that was just left.
-    invariant are_stages(trees, steps, occurrences, prefixes)
-      and are_some_occurrences(trees, steps[..prefixes.size + 1], viable)
-      and every each in viable { has_root(occurrences, each.root) }
-
-    // An insertion that hasn't been found yet comes earlier, and a viable place has room for it.
-    invariant every insertion: Insertion {
-      if leave_room(trees, steps, occurrences, insertion) {
-        found.has(insertion) or leave_room(trees, steps[..prefixes.size + 1], viable, insertion)
+  var found = Set<Insertion>()
+  for done, group in by_root {
+    invariant all_fit(found, steps)
+    invariant every each in by_root[..done] {
+      every insertion: Insertion {
+        if leave_room(trees, steps, each, insertion) { found.has(insertion) }
       }
     }
 
-    at = prefixes.size + 1
-    spec found_before = found
-    proof stage_is_level(trees, steps[..at], occurrences, before)
-    var visited: growth.Visited = proof_only([])
-    growth.each_extension(trees, before, edit visited, (step, longer) => {
-      invariant all_fit(found, steps) and every each in found_before { found.has(each) }
-      invariant are_proposed(trees, steps, at, visited, viable, found)
-
-      if step.depth >= steps[at].depth and leads_to(trees, longer, viable) {
-        found.add(Insertion { at, step })
-      }
-    })
-
-    spec later = viable
-    viable = leading_to(trees, before, viable)
-    proof one_step_back(trees, steps, at, occurrences, before, visited, later, viable, found)
+    found.add_all(possible_at_root(trees, steps, group))
   }
 
   found
 }
 
-fn leading_to(trees: Forest, starts: [Occurrence], targets: [Occurrence]) -> List<Occurrence> {
-  proved require growth.is_sorted(starts) and growth.is_level(trees, targets)
-  claim are_viable(trees, starts, targets, result)
-
-  starts.filter(start => leads_to(trees, start, targets))
-}
-
-// Grows the fragment again from the same roots, and returns each shorter stage's occurrences.
-fn prefix_occurrences(
+// The same for occurrences with one root, but without those before any of the first `fixed` steps.
+pub fn possible_at_root(
   trees: Forest,
   steps: [Step],
   occurrences: [Occurrence],
-) -> List<List<Occurrence>> {
-  proved require steps.size > 0 and are_some_occurrences(trees, steps, occurrences)
-  claim result.size == steps.size - 1
-  claim are_stages(trees, steps, occurrences, result)
-
-  var stage = occurrences.map(each => Occurrence { root: each.root, last: each.root })
-  proof first_stage(trees, steps, occurrences, stage)
-  stage.dedup()
-
-  var stages = List<List<Occurrence>>()
-  for done, wanted in steps[1..] {
-    next = growth.follow(trees, stage, wanted)
-    proof next_stage(trees, steps, done + 1, occurrences, stage, next)
-    stages.push(stage)
-    stage = next
+  fixed: Int = 0,
+) -> Set<Insertion> {
+  proved require share_a_root(trees, steps, occurrences)
+  claim all_fit(result, steps) and every each in result { each.at >= fixed }
+  claim every insertion: Insertion {
+    if insertion.at >= fixed and leave_room(trees, steps, occurrences, insertion) {
+      result.has(insertion)
+    }
   }
 
-  stages
+  earliest = earliest_places(trees, steps, occurrences[0])
+
+  // Going back a step at a time, `viable` has the places from which the rest can be completed.
+  var found = Set<Insertion>(), viable = copy occurrences, at = steps.size - 1
+  while at >= max(fixed, 1) {
+    invariant 0 <= at < steps.size and are_places(trees, occurrences[0].root, steps[at], viable)
+    invariant all_fit(found, steps) and every each in found { each.at >= fixed }
+
+    // An insertion that hasn't been found yet comes earlier, and a viable place has room for it.
+    invariant every insertion: Insertion {
+      if leave_room(trees, steps, occurrences, insertion) {
+        found.has(insertion) or leave_room(trees, steps[..at + 1], viable, insertion)
+      }
+    }
+
+    gap = gap_before(trees, viable, steps[at], earliest[at - 1], steps[at - 1])
+    proof one_step_back(trees, steps, at, viable, earliest[at - 1], gap)
+    for step in gap.leaves { found.add(Insertion { at, step }) }
+    viable = gap.starts
+    at -= 1
+  }
+
+  found
+}
+
+// The places of one step that lead on to the next, and the leaves that fit between the two.
+data Gap { starts: List<Occurrence> = [], leaves: List<Step> = [] }
+
+// `targets` are places of the step `next`. The step before it is never further left than
+// `earliest`, so in a long list only a few nodes have to be looked at.
+fn gap_before(
+  trees: Forest,
+  targets: [Occurrence],
+  next: Step,
+  earliest: Occurrence,
+  previous: Step,
+) -> Gap {
+  proved require growth.is_inside(trees, earliest)
+    and are_places(trees, earliest.root, next, targets)
+  claim are_places(trees, earliest.root, previous, result.starts)
+  claim every leaf in result.leaves { leaf.depth >= next.depth }
+  claim fills_gap(trees, targets, next, earliest, previous, result, 1 << 32)
+
+  proof places_are_level(trees, earliest.root, next, targets)
+
+  var gap = Gap {}, here = earliest
+  while targets.last() is some(furthest) and here.last < furthest.last {
+    invariant here.root == earliest.root and here.last >= earliest.last
+    invariant are_places(trees, here.root, previous, gap.starts)
+      and every each in gap.starts { each.last < here.last }
+    invariant fills_gap(trees, targets, next, earliest, previous, gap, here.last)
+    decreases trees.nodes.size - here.last
+
+    spec before = gap
+    step = step_at(trees, here)
+    is_leaf = step.depth >= next.depth
+      and gap.starts.last() is some(start)
+      and trees.nodes[here.last].parent <= start.last
+    if (is_leaf or step == previous) and leads_to(trees, here, targets) {
+      if is_leaf { gap.leaves.push(step) }
+      if step == previous { gap.starts.push(here) }
+    }
+
+    after = hop(trees, here, previous)
+    proof gap_is_kept(trees, targets, next, earliest, previous, before, gap, here, step, after)
+    here.last = after
+  }
+
+  gap
+}
+
+// For each step, a node that it can't be placed to the left of, at this occurrence's root.
+fn earliest_places(trees: Forest, steps: [Step], occurrence: Occurrence) -> List<Occurrence> {
+  proved require growth.occurs(trees, steps, occurrence)
+  claim result.size == steps.size and are_earliest(trees, steps, occurrence.root, result)
+
+  var here = Occurrence { ..occurrence, last: occurrence.root }
+  var places: List<Occurrence> = [here]
+  for at in 1..steps.size {
+    invariant places.size == at and here == places[at - 1]
+    invariant are_earliest(trees, steps, occurrence.root, places)
+
+    proof later_step_is_later(trees, steps, at, here)
+    prove growth.up_to(trees, steps, occurrence, at).last > here.last
+    here = next_place(trees, here, steps[at])
+    places.push(here)
+  }
+
+  places
+}
+
+// The first node after `start` that makes this step. There has to be one.
+fn next_place(trees: Forest, start: Occurrence, wanted: Step) -> Occurrence {
+  proved require growth.is_inside(trees, start)
+  proved require any each: Occurrence {
+    is_place(trees, start.root, wanted, each) and each.last > start.last
+  }
+
+  claim is_place(trees, start.root, wanted, result)
+  claim every each: Occurrence {
+    if is_place(trees, start.root, wanted, each) and each.last > start.last {
+      each.last >= result.last
+    }
+  }
+
+  var here = Occurrence { ..start, last: start.last + 1 }
+  while step_at(trees, here) != wanted {
+    invariant here.root == start.root and growth.is_inside(trees, here)
+    invariant every each: Occurrence {
+      if is_place(trees, start.root, wanted, each) and each.last > start.last {
+        each.last >= here.last
+      }
+    }
+
+    decreases trees.nodes.size - here.last
+
+    here.last = hop(trees, here, wanted)
+  }
+
+  here
+}
+
+// The next node to look at, in a scan for those that make this step and for their children.
+fn hop(trees: Forest, here: Occurrence, wanted: Step) -> u32 {
+  proved require growth.is_inside(trees, here)
+  claim here.last < result <= trees.nodes.size and passes_nothing(trees, here, wanted, result)
+
+  proof forest.links_of(trees, here.last)
+  proof subtree_can_be_passed(trees, here, wanted)
+  step = step_at(trees, here)
+  if step == wanted or step.depth < wanted.depth {
+    here.last + 1
+  } else {
+    trees.nodes[here.last].end
+  }
+}
+
+fn step_at(trees: Forest, here: Occurrence) -> Step {
+  proved require growth.is_inside(trees, here)
+  claim growth.ends_with(trees, here, result)
+
+  proof forest.links_of(trees, here.root)
+  node = trees.nodes[here.last]
+  Step { label: node.label, depth: node.depth - trees.nodes[here.root].depth }
 }
 
 // Whether one step from `start` reaches one of the targets. Those under one root are all at the

@@ -145,42 +145,53 @@ fn has_common_insertion(
   by_root = occurrences.chunks_by(each => each.root)
   proof runs_are_roots(trees, steps, occurrences, by_root)
 
-  // The usual answer is a sibling that the last step passed over, and those are quick to list.
-  siblings = earlier_siblings(trees, steps, occurrences[0])
-  if siblings.any(insertion => is_common(trees, steps, insertion, by_root)) { return true }
-
-  others = insertions.possible(trees, steps, occurrences[..1]).difference(siblings)
-  others.any(insertion => insertion.at >= fixed and is_common(trees, steps, insertion, by_root))
+  // The usual answer is a node that the last step passed over, and those are quick to list.
+  all_have_room(trees, steps, by_root, steps.size - 1)
+    or all_have_room(trees, steps, by_root, fixed)
 }
 
-// Proposes each earlier sibling of an occurrence's last node, nearest first.
-fn earlier_siblings(trees: Forest, steps: [Step], occurrence: Occurrence) -> Set<Insertion> {
-  proved require growth.occurs(trees, steps, occurrence)
-  claim insertions.all_fit(result, steps) and every each in result { each.at == steps.size - 1 }
-
-  last = steps.size - 1
-  if last == 0 { return Set() }
-
-  var found = List<Insertion>(), at = trees.nodes[occurrence.last].parent + 1
-  while at < occurrence.last {
-    invariant every each in found { each.at == last and each.fits(steps) }
-
-    found.push(Insertion { at: last, step: Step { ..steps[last], label: trees.nodes[at].label } })
-    at = trees.nodes[at].end
+// Whether all these occurrences have room for the same leaf, after the first `fixed` steps.
+fn all_have_room(trees: Forest, steps: [Step], by_root: [[Occurrence]], fixed: Int) -> Bool {
+  proved require are_by_root(trees, steps, by_root) and by_root.size > 0
+  claim if result {
+    any insertion: Insertion {
+      insertion.at >= fixed and always_has_room(trees, steps, insertion)
+    }
   }
 
-  found.reverse()
-  Set.of(found)
+  var untried = insertions.possible_at_root(trees, steps, by_root[0][..1], fixed).keys()
+  while untried.pop() is some(insertion) {
+    invariant every each in untried { each.fits(steps) and fixed <= each.at < steps.size }
+    decreases untried.size
+
+    crowded = first_without_room(trees, steps, insertion, by_root) else return true
+    if untried.is_empty() { break }
+
+    // A long list may have thousands to try. A root that rules out one often rules out the rest.
+    there = insertions.possible_at_root(trees, steps, by_root[crowded][..1], fixed)
+    untried.retain(each => there.has(each))
+  }
+
+  false
 }
 
 // Each occurrence of the larger fragment is one of the smaller too, so it's enough to count them.
-fn is_common(trees: Forest, steps: [Step], insertion: Insertion, by_root: [[Occurrence]]) -> Bool {
+fn first_without_room(
+  trees: Forest,
+  steps: [Step],
+  insertion: Insertion,
+  by_root: [[Occurrence]],
+) -> Int? {
   proved require are_by_root(trees, steps, by_root)
     and insertion.fits(steps)
     and insertion.at < steps.size
-  claim if result { always_has_room(trees, steps, insertion) }
+  claim if result is some(index) {
+    0 <= index < by_root.size
+  } else {
+    always_has_room(trees, steps, insertion)
+  }
 
   larger = insertion.applied_to(steps)
   proof equal_counts_mean_room(trees, steps, insertion, by_root)
-  by_root.all(group => insertions.count_at(trees, larger, group[0].root) == group.size)
+  by_root.find_where(group => insertions.count_at(trees, larger, group[0].root) != group.size)
 }

@@ -15,77 +15,101 @@ pub spec fn leave_room(
   insertion: Insertion,
 ) -> Bool {
   opaque
+
+  claim if result { 1 <= insertion.at < steps.size }
+
   insertion.fits(steps)
     and insertion.at < steps.size
     and any each in occurrences { growth.occurs(trees, insertion.into(steps), each) }
 }
 
-spec fn has_root(occurrences: [Occurrence], root: u32) -> Bool {
-  opaque
-  any each in occurrences { each.root == root }
-}
-
-// `stage` has all the occurrences of `prefix` that share a root with one of `whole`.
-spec fn is_stage(trees: Forest, prefix: [Step], whole: [Occurrence], stage: [Occurrence]) -> Bool {
-  opaque
-  growth.is_sorted(stage) and every each: Occurrence {
-    stage.has(each) == (growth.occurs(trees, prefix, each) and has_root(whole, each.root))
+pub spec fn share_a_root(trees: Forest, steps: [Step], occurrences: [Occurrence]) -> Bool {
+  occurrences.size > 0 and growth.is_sorted(occurrences) and every each in occurrences {
+    growth.occurs(trees, steps, each) and each.root == occurrences[0].root
   }
 }
 
-spec fn are_stages(
+proof fn runs_share_roots(
   trees: Forest,
   steps: [Step],
-  whole: [Occurrence],
-  stages: [List<Occurrence>],
-) -> Bool {
-  stages.size <= steps.size
-    and every i, stage in stages { is_stage(trees, steps[..i + 1], whole, stage) }
-}
-
-proof fn stage_is_level(trees: Forest, prefix: [Step], whole: [Occurrence], stage: [Occurrence]) {
-  require is_stage(trees, prefix, whole, stage)
-  claim growth.is_level(trees, stage) and growth.is_sorted(stage)
-}
-
-proof fn first_stage(trees: Forest, steps: [Step], whole: [Occurrence], roots: [Occurrence]) {
-  require are_some_occurrences(trees, steps, whole), steps.size > 0
-  require roots == whole.map(each => Occurrence { root: each.root, last: each.root })
-
-  spec stage = roots.deduped()
-  claim is_stage(trees, steps[..1], whole, stage)
-
-  deduped_roots_are_sorted(roots)
-  prove every i, each in roots { growth.occurs(trees, steps[..1], each) } by {
-    occurrence_starts(trees, steps, whole[i])
-  }
-}
-
-proof fn deduped_roots_are_sorted(roots: [Occurrence]) {
-  require every each in roots { each.last == each.root }
-  require every later in 0..roots.size {
-    every earlier in 0..later { roots[earlier].root <= roots[later].root }
-  }
-
-  claim every each: Occurrence { roots.deduped().has(each) == roots.has(each) }
-  claim growth.is_sorted(roots.deduped())
-
-  if roots.size > 0 { deduped_roots_are_sorted(roots[..roots.size - 1]) }
-}
-
-proof fn next_stage(
-  trees: Forest,
-  steps: [Step],
-  size: Int,
-  whole: [Occurrence],
-  stage: [Occurrence],
-  next: [Occurrence],
+  occurrences: [Occurrence],
+  by_root: [[Occurrence]],
 ) {
-  require 1 <= size < steps.size, is_stage(trees, steps[..size], whole, stage)
-  require if growth.is_level(trees, stage) { growth.are_followed(trees, stage, steps[size], next) }
-  claim is_stage(trees, steps[..size + 1], whole, next)
+  require are_some_occurrences(trees, steps, occurrences),
+    by_root == occurrences.chunks_by(each => each.root)
+  claim every group in by_root { share_a_root(trees, steps, group) }
+  claim every insertion: Insertion {
+    if leave_room(trees, steps, occurrences, insertion) {
+      any group in by_root { leave_room(trees, steps, group, insertion) }
+    }
+  }
 
-  stage_is_level(trees, steps[..size], whole, stage)
+  unfold are_some_occurrences(trees, steps, occurrences)
+  growth.runs_are_groups(occurrences, each => each.root)
+}
+
+// This node makes this step from `root`, whether or not the steps before it can be placed.
+spec fn is_place(trees: Forest, root: u32, step: Step, place: Occurrence) -> Bool {
+  place.root == root and growth.ends_with(trees, place, step)
+}
+
+spec fn are_places(trees: Forest, root: u32, step: Step, places: [Occurrence]) -> Bool {
+  growth.is_sorted(places) and every each in places { is_place(trees, root, step, each) }
+}
+
+proof fn places_are_level(trees: Forest, root: u32, step: Step, places: [Occurrence]) {
+  require are_places(trees, root, step, places)
+  claim growth.is_level(trees, places)
+}
+
+// No occurrence at the same root ends before `place`.
+spec fn is_earliest(trees: Forest, steps: [Step], place: Occurrence) -> Bool {
+  growth.is_inside(trees, place) and every each: Occurrence {
+    if growth.occurs(trees, steps, each) and each.root == place.root { each.last >= place.last }
+  }
+}
+
+spec fn are_earliest(trees: Forest, steps: [Step], root: u32, places: [Occurrence]) -> Bool {
+  places.size <= steps.size and every at, place in places {
+    place.root == root and is_earliest(trees, steps[..at + 1], place)
+  }
+}
+
+proof fn later_step_is_later(trees: Forest, steps: [Step], at: Int, place: Occurrence) {
+  require 1 <= at < steps.size, is_earliest(trees, steps[..at], place)
+  claim every each: Occurrence {
+    if growth.occurs(trees, steps[..at + 1], each) and each.root == place.root {
+      each.last > place.last
+    }
+  } by {
+    prove growth.occurs(trees, steps[..at], growth.without_last(trees, steps[..at + 1], each))
+  }
+}
+
+// No node strictly between `here` and `end` makes this step, or could be added after one that does.
+spec fn passes_nothing(trees: Forest, here: Occurrence, step: Step, end: Int) -> Bool {
+  every place: Occurrence {
+    if is_place(trees, here.root, step, place) {
+      not (here.last < place.last < end) and every longer: Occurrence {
+        if growth.extends(trees, place, longer) { not (here.last < longer.last < end) }
+      }
+    }
+  }
+}
+
+proof fn subtree_can_be_passed(trees: Forest, here: Occurrence, step: Step) {
+  require growth.is_inside(trees, here)
+  claim if growth.depth_of(trees, here) >= step.depth and not growth.ends_with(trees, here, step) {
+    passes_nothing(trees, here, step, trees.nodes[here.last].end)
+  }
+
+  prove every at in here.last + 1..trees.nodes[here.last].end {
+    at < trees.nodes.size
+      and trees.nodes[at].depth > trees.nodes[here.last].depth
+      and trees.nodes[at].parent >= here.last
+  } by {
+    forest.subtrees_nest(trees, here.last, at)
+  }
 }
 
 spec fn reaches(trees: Forest, start: Occurrence, targets: [Occurrence]) -> Bool {
@@ -105,62 +129,79 @@ proof fn nearer_targets_are_reached(trees: Forest, start: Occurrence, targets: [
   }
 }
 
-// `viable` is part of `starts`, and has each one that reaches a target.
-spec fn are_viable(
+// `gap` has all its starts and leaves that are before the node `end`.
+spec fn fills_gap(
   trees: Forest,
-  starts: [Occurrence],
   targets: [Occurrence],
-  viable: [Occurrence],
+  next: Step,
+  earliest: Occurrence,
+  previous: Step,
+  gap: Gap,
+  end: Int,
 ) -> Bool {
-  growth.is_sorted(viable)
-    and (every each in viable { starts.has(each) })
-    and every each in starts {
-      if reaches(trees, each, targets) { viable.has(each) }
-    }
-}
-
-// `found` has an insertion for each visited node that can come just before step `at`.
-spec fn are_proposed(
-  trees: Forest,
-  steps: [Step],
-  at: Int,
-  visited: [Occurrence],
-  viable: [Occurrence],
-  found: Set<Insertion>,
-) -> Bool {
-  every each in visited {
-    every insertion: Insertion {
-      if insertion.at == at
-          and insertion.fits(steps)
-          and growth.ends_with(trees, each, insertion.step)
-          and reaches(trees, each, viable) {
-        found.has(insertion)
+  opaque
+  every start: Occurrence {
+    if is_place(trees, earliest.root, previous, start)
+        and start.last >= earliest.last
+        and reaches(trees, start, targets) {
+      (start.last >= end or gap.starts.has(start)) and every leaf: Occurrence {
+        every step: Step {
+          if leaf.last < end
+              and growth.extends(trees, start, leaf)
+              and growth.ends_with(trees, leaf, step)
+              and step.depth >= next.depth
+              and reaches(trees, leaf, targets) {
+            gap.leaves.has(step)
+          }
+        }
       }
     }
   }
+}
+
+proof fn gap_is_kept(
+  trees: Forest,
+  targets: [Occurrence],
+  next: Step,
+  earliest: Occurrence,
+  previous: Step,
+  before: Gap,
+  gap: Gap,
+  here: Occurrence,
+  step: Step,
+  end: Int,
+) {
+  require fills_gap(trees, targets, next, earliest, previous, before, here.last)
+  require is_place(trees, earliest.root, step, here), passes_nothing(trees, here, previous, end)
+  require before.starts.is_prefix_of(gap.starts), before.leaves.is_prefix_of(gap.leaves)
+  require if reaches(trees, here, targets) and step == previous { gap.starts.has(here) }
+  require if reaches(trees, here, targets)
+      and step.depth >= next.depth
+      and growth.extends_any(trees, before.starts, here) {
+    gap.leaves.has(step)
+  }
+
+  claim fills_gap(trees, targets, next, earliest, previous, gap, end)
 }
 
 proof fn one_step_back(
   trees: Forest,
   steps: [Step],
   at: Int,
-  whole: [Occurrence],
-  stage: [Occurrence],
-  visited: [Occurrence],
   later: [Occurrence],
-  viable: [Occurrence],
-  found: Set<Insertion>,
+  earliest: Occurrence,
+  gap: Gap,
 ) {
-  require 1 <= at < steps.size, is_stage(trees, steps[..at], whole, stage)
-  require growth.are_extensions(trees, stage, visited),
-    every each in later { has_root(whole, each.root) }
-  require are_proposed(trees, steps, at, visited, later, found),
-    are_viable(trees, stage, later, viable)
-  claim are_some_occurrences(trees, steps[..at], viable)
-  claim every each in viable { has_root(whole, each.root) }
+  require 1 <= at < steps.size, is_earliest(trees, steps[..at], earliest)
+  require every each in later { each.root == earliest.root }
+  require fills_gap(trees, later, steps[at], earliest, steps[at - 1], gap, 1 << 32)
   claim every insertion: Insertion {
     if leave_room(trees, steps[..at + 1], later, insertion) {
-      found.has(insertion) or leave_room(trees, steps[..at], viable, insertion)
+      if insertion.at == at {
+        gap.leaves.has(insertion.step)
+      } else {
+        leave_room(trees, steps[..at], gap.starts, insertion)
+      }
     }
   }
 
@@ -170,7 +211,11 @@ proof fn one_step_back(
       if insertion.fits(prefix)
           and insertion.at <= at
           and growth.occurs(trees, insertion.into(prefix), each) {
-        found.has(insertion) or leave_room(trees, steps[..at], viable, insertion)
+        if insertion.at == at {
+          gap.leaves.has(insertion.step)
+        } else {
+          leave_room(trees, steps[..at], gap.starts, insertion)
+        }
       }
     }
   } by {
@@ -178,11 +223,15 @@ proof fn one_step_back(
     prove reaches(trees, shorter, later)
     if insertion.at < at {
       leaf_can_go(trees, steps[..at], insertion, shorter)
-      prove stage.has(shorter) and viable.has(shorter)
-      prove leave_room(trees, steps[..at], viable, insertion)
+      prove gap.starts.has(shorter)
+      prove leave_room(trees, steps[..at], gap.starts, insertion)
     } else {
       prove insertion.into(steps[..at]) == steps[..at] + [insertion.step]
-      prove stage.has(growth.without_last(trees, steps[..at] + [insertion.step], shorter))
+      start = growth.without_last(trees, steps[..at] + [insertion.step], shorter)
+      forest.links_of(trees, each.last)
+      forest.links_of(trees, shorter.last)
+      prove growth.extends(trees, start, each)
+      prove reaches(trees, start, later)
     }
   }
 }
