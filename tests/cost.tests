@@ -36,3 +36,8 @@ test "a long shared list is found, whatever is in it or around it" {
 
   expect uncovered(two_pages(frame, item, count)) == [page(frame, item, count)]
 }
+
+test "a list of 2,000 like items gives one fragment at a limit of 1,001" {
+  list = page("ul(@)", "li", 2000)
+  expect uncovered([list, list], max_size: 1001) == [page("ul(@)", "li", 1000)]
+}
