@@ -41,3 +41,20 @@ test "a list of 2,000 like items gives one fragment at a limit of 1,001" {
   list = page("ul(@)", "li", 2000)
   expect uncovered([list, list], max_size: 1001) == [page("ul(@)", "li", 1000)]
 }
+
+test "a limit that cuts a long run or a deep nest short gives its one part" {
+  count = each(1000, 1999)
+  for item in ["li", "?li"] {
+    expect uncovered(two_pages("ul(@)", item, 2000), count + 1) == [page("ul(@)", item, count)]
+  }
+
+  expect uncovered([nest(4000), nest(4000)], count) == [nest(count)]
+}
+
+fn nest(levels: Int) -> Tree { Tree.parse("a(".repeat(levels) + ")".repeat(levels)) }
+
+test "a long list that's exactly at the limit is found" {
+  (item, count) = each(("p#", 600), ("dt, dd", 300), ("s#(h, p)", 200), ("tr(td, td, td)", 120))
+  list = page("ul(@)", item, count)
+  expect uncovered([list, list], list.nodes.size) == [list]
+}
