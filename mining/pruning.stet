@@ -45,15 +45,35 @@ pub fn shortcut(
   none
 }
 
-// Whether `start` grows into any fragment of `size` nodes. The largest that it grows into can't be
-// covered by another of them, so no shortcut loses it.
-pub fn can_reach(
+// Grows `start` by one step, unless it's found to lead to no fragment of `size` nodes.
+pub fn grow_toward(
   trees: Forest,
   steps: [Step],
   start: Candidate,
   min_count: Int,
   size: Int,
-) -> Bool {
+) -> List<Candidate> {
+  proved require growth.is_exact(trees, start) and steps == start.steps
+  proved require 1 <= min_count <= start.count and start.size <= size
+  claim growth.are_children(trees, steps, result, min_count)
+    or (result.size == 0 and never_reaches(trees, steps, min_count, size))
+
+  // Each node that's added comes after the last, and under the root.
+  missing = size - start.size
+  if start.occurrences.all(each => trees.nodes[each.root].end - each.last <= missing) {
+    proof too_few_nodes_are_left(trees, start, min_count, size)
+    return []
+  }
+
+  // Where there's only one way to go, looking ahead would save nothing.
+  longer = growth.grow(trees, start, min_count)
+  if longer.size > 1 and not can_reach(trees, steps, start, min_count, size) { return [] }
+  longer
+}
+
+// Whether `start` grows into any fragment of `size` nodes. The largest that it grows into can't be
+// covered by another of them, so no shortcut loses it.
+fn can_reach(trees: Forest, steps: [Step], start: Candidate, min_count: Int, size: Int) -> Bool {
   proved require growth.is_exact(trees, start) and steps == start.steps
   proved require 1 <= min_count <= start.count and start.size <= size
 

@@ -187,11 +187,8 @@ fn visit(
       Visit { is_listed: not cover.is_covered(trees, steps, candidate, longer), longer }
     }
     :only_size(size) => {
-      can_reach = pruning.can_reach(trees, steps, candidate, min_count, size)
-      Visit {
-        is_listed: false,
-        longer: if can_reach { growth.grow(trees, candidate, min_count) } else { [] },
-      }
+      longer = pruning.grow_toward(trees, steps, candidate, min_count, size)
+      Visit { is_listed: false, longer }
     }
   }
 }

@@ -8,6 +8,27 @@ pub spec fn never_reaches(trees: Forest, start: [Step], min_count: Int, size: In
   }
 }
 
+proof fn too_few_nodes_are_left(trees: Forest, start: Candidate, min_count: Int, size: Int) {
+  require growth.is_exact(trees, start), min_count >= 1
+  require every each in start.occurrences {
+    growth.is_inside(trees, each) and trees.nodes[each.root].end - each.last <= size - start.size
+  }
+
+  claim never_reaches(trees, start.steps, min_count, size)
+
+  prove every steps: List<Step> {
+    if start.steps.is_prefix_of(steps) and steps.size == size { growth.support(trees, steps) <= 0 }
+  } by {
+    prove every each: Occurrence { not growth.occurs(trees, steps, each) } by {
+      if growth.occurs(trees, steps, each) {
+        prove start.occurrences.has(growth.up_to(trees, steps, each, start.size - 1))
+      }
+    }
+
+    if growth.support(trees, steps) > 0 { growth.occurs_somewhere(trees, steps) }
+  }
+}
+
 pub spec fn is_uncovered(trees: Forest, steps: [Step], min_count: Int, fixed: Int) -> Bool {
   growth.support(trees, steps) >= min_count and not insertions.has_cover(trees, steps, fixed)
 }
