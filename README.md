@@ -77,11 +77,13 @@ Proved of a search, for any trees and options:
 - With `skip_covered`, such a fragment is left out exactly if a larger one that's listed contains it
   and is in all the same trees.
 - Every run ends, and `next` never panics, given enough time and memory.
-- `mine` fails only for an option below 1, or for 2^32 nodes or more.
+- `mine` fails only for an option below 1, or for 2^32 nodes or more, and the failure says which.
 
 Proved of a tree:
 - Every `Tree` has one root, and a parent for each other node. `from_nodes` accepts exactly the
-  lists that form such a tree, and keeps them as they are.
+  lists that form such a tree, and keeps them as they are. Otherwise it names the first bad node.
+- `Tree(label, children)` has that root, and below it just those children, in order.
+- Building, parsing and printing a tree never panic, and parsing always ends.
 - `match_at` returns nodes exactly if the fragment is at that root. They have the fragment's labels,
   order and parents, and no other match there has any node further left. It ends, and never panics.
 
@@ -93,13 +95,12 @@ Only tested:
 - Fragments come on demand, and `skip_covered` finds a large template without visiting all its
   parts. No proof says how much time or memory a run takes.
 - The same trees and options give the same order.
-- `Tree(label, children)` and `Tree.parse` build the tree that you meant, and a printed tree reads
-  back the same. The proofs start from the `Tree` values that you pass to `mine`.
-- Which failure you get, and its message.
+- `Tree.parse` builds the tree that you meant or refuses the text, and a printed tree reads back the
+  same. The proofs of a search start from the `Tree` values that you pass to `mine`.
+- The wording of each failure.
 
 Tests also compare whole runs with two plain miners, which checks the definitions too. They use
 small generated collections, generated runs of up to 24 like siblings and nests of up to 14 levels,
 and 5,000 pages. Others check that labels which differ only in case or Unicode form stay apart.
 
-Building, parsing and printing a tree aren't proved never to panic. Their indexes and arithmetic are
-checked at run time, as is the sum of the trees' sizes in `mine`.
+The sum of the trees' sizes in `mine` isn't proved never to overflow, and is checked at run time.

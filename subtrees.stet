@@ -41,6 +41,8 @@ pub fn mine(
   // It refuses only what it has to.
   claim succeeds
     == (min_count >= 1 and (max_size else 1) >= 1 and trees.sum(each => each.nodes.size) < 1 << 32)
+  claim (fails BadOption.min_count) == (min_count < 1)
+  claim (fails BadOption.max_size) == (min_count >= 1 and (max_size else 1) < 1)
   claim if succeeds {
     result.min_count == min_count
       and result.max_size == max_size

@@ -7,11 +7,16 @@ const unquoted = ascii_set_where(c => c is '!'..='~' and c is not '(' | ')' | ',
 
 // Reads a tree in the notation that it's printed in. Whitespace between the parts is ignored.
 pub fn Tree.parse(text: Str) -> Tree fails scan.ParseError {
+  claim never panics
+  claim terminates
+
   var input = scan.new(text)
   var nodes: List<Node> = [Node { label: read_label(edit input), depth: 0 }]
   var depth = depth_of_next(edit input, 0)
   while depth > 0 {
     invariant is_outline(nodes) and depth <= nodes[nodes.size - 1].depth + 1
+    invariant depth <= nodes.size
+    decreases input.remaining()
 
     nodes.push(Node { label: read_label(edit input), depth })
     depth = depth_of_next(edit input, depth)
@@ -86,6 +91,8 @@ fn read_quoted_label(edit input: scan.Scanner) -> Text {
 
 pub Tree is Shown {
   fn text(self) -> Text {
+    claim never panics
+
     var out = "", open = 0
     for node in @nodes {
       if node.depth > open {

@@ -30,6 +30,15 @@ pub NotATree is Shown {
 // Builds a tree from its root's label and its subtrees, as in `Tree("ul", [Tree("li")])`. This
 // copies the subtrees, so `from_nodes` is quicker for a very deep tree.
 pub fn Tree.new(label: Str, children: [Tree] = []) -> Tree {
+  // The root comes first, and then each child's nodes in their order, one level further down.
+  spec below = children.flat_map(child => child.nodes)
+  claim result.nodes.size == 1 + below.size and result.nodes[0].label == label
+  claim every at, node in below {
+    result.nodes[at + 1].label == node.label and result.nodes[at + 1].depth == node.depth + 1
+  }
+
+  claim never panics
+
   var nodes: List<Node> = [Node { label, depth: 0 }]
   for child in children {
     nodes.append(child.nodes.map(node => Node { label: node.label, depth: node.depth + 1 }))
@@ -42,6 +51,14 @@ pub fn Tree.new(label: Str, children: [Tree] = []) -> Tree {
 pub fn Tree.from_nodes(take nodes: List<Node>) -> Tree fails NotATree {
   claim succeeds == is_outline(old nodes)
   claim if succeeds { result.nodes == old nodes }
+  claim (fails :no_nodes) == (old nodes.size == 0)
+  claim if fails :bad_depth(at) {
+    0 <= at < old nodes.size
+      and (at == 0 or is_outline((old nodes)[..at]))
+      and not is_outline((old nodes)[..at + 1])
+  }
+
+  claim never panics
 
   root = nodes.first() else fail :no_nodes
   if root.depth != 0 { fail :bad_depth(0) }
