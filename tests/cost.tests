@@ -58,3 +58,10 @@ test "a long list that's exactly at the limit is found" {
   list = page("ul(@)", item, count)
   expect uncovered([list, list], list.nodes.size) == [list]
 }
+
+test "long lists that share only a few items are quickly told apart" {
+  (frame, common) =
+    each(("ul(@, z)", "ul(z)"), ("ul(a, @, z)", "ul(a, z)"), ("r(ul(@), z)", "r(ul, z)"))
+  trees = ["x#", "y#"].map(item => page(frame, item, 50_000))
+  expect uncovered(trees) == [Tree.parse(common)]
+}
