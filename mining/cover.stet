@@ -40,24 +40,42 @@ pub fn is_covered(trees: Forest, steps: [Step], candidate: Candidate, longer: [C
     }
   }
 
-  insertions.possible(trees, steps, sample)
-    .any(insertion => is_in_each_tree(trees, steps, insertion, by_tree))
+  var untried = insertions.possible(trees, steps, sample).keys()
+  while untried.pop() is some(insertion) {
+    invariant every each in untried { each.fits(steps) and each.at < steps.size }
+    invariant every each: Insertion {
+      if each.at < steps.size and each.covers(trees, steps) { untried.has(each) }
+    }
+
+    decreases untried.size
+
+    crowded = first_tree_without(trees, steps, insertion, by_tree) else return true
+    if untried.is_empty() { break }
+
+    // A long list may have thousands to try. A tree that rules out one often rules out the rest.
+    proof sample_shows_covers(trees, steps, by_tree, by_tree[crowded])
+    there = insertions.possible(trees, steps, by_tree[crowded])
+    untried.retain(each => there.has(each))
+  }
+
+  false
 }
 
-fn is_in_each_tree(
+fn first_tree_without(
   trees: Forest,
   steps: [Step],
   insertion: Insertion,
   by_tree: [[Occurrence]],
-) -> Bool {
+) -> Int? {
   proved require are_trees(trees, steps, by_tree)
     and insertion.fits(steps)
     and insertion.at < steps.size
-  claim result == insertion.covers(trees, steps)
+  claim (result is none) == insertion.covers(trees, steps)
+  claim if result is some(index) { 0 <= index < by_tree.size }
 
   larger = insertion.applied_to(steps)
   proof insertion_covers(trees, steps, insertion, by_tree)
-  by_tree.all(group => is_at_any_root(trees, larger, group))
+  by_tree.find_where(group => not is_at_any_root(trees, larger, group))
 }
 
 fn is_at_any_root(trees: Forest, steps: [Step], occurrences: [Occurrence]) -> Bool {
