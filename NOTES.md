@@ -9,6 +9,9 @@
   then see neither. So a fragment that's exactly at the limit is never skipped.
 - **What's a location?** We give each node that the fragment's root can sit on, once. The ways to
   place the rest of the fragment under one such node can be exponentially many.
+- **Should a caller be able to limit a run's work?** SPEC.md sets no speed, and we offer no limit.
+  With skipping, one call of `next` can take exponential time though little is listed (see Speed in
+  README.md). The alternative is a budget for each call, after which it says "not yet".
 
 ## Rules that must always hold
 1. No fragment is listed twice.

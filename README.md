@@ -49,7 +49,7 @@ A shared fragment of n nodes can have about 2^n parts, and each of those recurs 
 options that shorten the list:
 - `max_size: n` lists only the fragments of at most n nodes.
 - `skip_covered: true` leaves out a fragment if a larger one contains it and is in all the same
-  trees. This finds a large shared template without visiting all its parts.
+  trees. This usually finds a large shared template without visiting all its parts (see Speed).
 
 With both, only a fragment within the limit can cover another. So a template that's over the limit
 is listed as all its parts of exactly n nodes, which come last. To see it whole, set no limit.
@@ -66,6 +66,19 @@ runs used one core, on the syntax trees of 13,000 Python functions, with 890,000
 | `min_count: 130` | 520,932 | 13 s |
 | `min_count: 130, skip_covered: true` | 254,873 | 22 s |
 | `min_count: 10, max_size: 8` | 3,770,304 | 5 s |
+
+With `skip_covered`, a short list doesn't always mean a short run. Each of these has just two trees.
+
+| What the trees share | Fragments | Time | Growth with n |
+|-|-:|-:|-|
+| A list of 2,000 like items | 1 | 0.06 s | n^2 |
+| A list of 500 items that differ inside, as in `div(p1), div(p2)` | 1 | 1.3 s | n^3 |
+| A nest of 160 levels, as in `a(a(a, b), b)` | 1 | 4 s | n^5 |
+| A list of 48 items among each tree's own, with `max_size` one too small for it | 48 | 2 s | n^6 |
+| A card of 20 fields, where one tree also has 20 that each lack a different field | 1 | 7 s | 2^n |
+
+A template of some hundreds of nodes that all have one label can be as slow. `next()` doesn't return
+until it has found a fragment, so you can only stop a run between fragments.
 
 ## What's proved and what's tested
 Proved of a search, for any trees and options:
@@ -92,8 +105,8 @@ trees/containment.stet, and of counts, locations and covers in mining/promises.s
 the three files to review. The lemmas are in trees/proofs/ and mining/proofs/.
 
 Only tested:
-- Fragments come on demand, and `skip_covered` finds a large template without visiting all its
-  parts. No proof says how much time or memory a run takes.
+- Fragments come on demand, and `skip_covered` is quick on the templates in tests/skipping.tests and
+  the long lists in tests/cost.tests. No proof says how much time or memory a run takes.
 - The same trees and options give the same order.
 - `Tree.parse` builds the tree that you meant or refuses the text, and a printed tree reads back the
   same. The proofs of a search start from the `Tree` values that you pass to `mine`.
