@@ -83,8 +83,6 @@ fn is_at_any_root(trees: Forest, steps: [Step], occurrences: [Occurrence]) -> Bo
   claim result == any each in occurrences { is_at_root(trees, steps, each.root) }
 
   for index, occurrence in occurrences {
-    invariant every each in occurrences[..index] { not is_at_root(trees, steps, each.root) }
-
     proof counted_at_root(trees, steps, occurrence.root)
     if growth.repeats_root(occurrences, index) { continue }
     if insertions.count_at(trees, steps, occurrence.root) > 0 { return true }

@@ -32,7 +32,6 @@ pub fn possible(trees: Forest, steps: [Step], occurrences: [Occurrence]) -> Set<
 
   var found = Set<Insertion>()
   for done, group in by_root {
-    invariant all_fit(found, steps)
     invariant every each in by_root[..done] {
       every insertion: Insertion {
         if leave_room(trees, steps, each, insertion) { found.has(insertion) }
@@ -45,7 +44,7 @@ pub fn possible(trees: Forest, steps: [Step], occurrences: [Occurrence]) -> Set<
   found
 }
 
-// The same for occurrences with one root, but without those before any of the first `fixed` steps.
+// The same for occurrences with one root. It lists only insertions after the first `fixed` steps.
 pub fn possible_at_root(
   trees: Forest,
   steps: [Step],
@@ -65,9 +64,6 @@ pub fn possible_at_root(
   // Going back a step at a time, `viable` has the places from which the rest can be completed.
   var found = Set<Insertion>(), viable = copy occurrences, at = steps.size - 1
   while at >= max(fixed, 1) {
-    invariant 0 <= at < steps.size and are_places(trees, occurrences[0].root, steps[at], viable)
-    invariant all_fit(found, steps) and every each in found { each.at >= fixed }
-
     // An insertion that hasn't been found yet comes earlier, and a viable place has room for it.
     invariant every insertion: Insertion {
       if leave_room(trees, steps, occurrences, insertion) {
@@ -103,17 +99,13 @@ fn gap_before(
   claim every leaf in result.leaves { leaf.depth >= next.depth }
   claim fills_gap(trees, targets, next, earliest, previous, result, 1 << 32)
 
-  proof places_are_level(trees, earliest.root, next, targets)
-
   var gap = Gap {}, here = earliest
   while targets.last() is some(furthest) and here.last < furthest.last {
-    invariant here.root == earliest.root and here.last >= earliest.last
     invariant are_places(trees, here.root, previous, gap.starts)
       and every each in gap.starts { each.last < here.last }
     invariant fills_gap(trees, targets, next, earliest, previous, gap, here.last)
     decreases trees.nodes.size - here.last
 
-    spec before = gap
     step = step_at(trees, here)
     is_leaf = step.depth >= next.depth
       and gap.starts.last() is some(start)
@@ -123,9 +115,7 @@ fn gap_before(
       if step == previous { gap.starts.push(here) }
     }
 
-    after = hop(trees, here, previous)
-    proof gap_is_kept(trees, targets, next, earliest, previous, before, gap, here, step, after)
-    here.last = after
+    here.last = hop(trees, here, previous)
   }
 
   gap
@@ -167,7 +157,6 @@ fn next_place(trees: Forest, start: Occurrence, wanted: Step) -> Occurrence {
 
   var here = Occurrence { ..start, last: start.last + 1 }
   while step_at(trees, here) != wanted {
-    invariant here.root == start.root and growth.is_inside(trees, here)
     invariant every each: Occurrence {
       if is_place(trees, start.root, wanted, each) and each.last > start.last {
         each.last >= here.last
@@ -187,8 +176,6 @@ fn hop(trees: Forest, here: Occurrence, wanted: Step) -> u32 {
   proved require growth.is_inside(trees, here)
   claim here.last < result <= trees.nodes.size and passes_nothing(trees, here, wanted, result)
 
-  proof forest.links_of(trees, here.last)
-  proof subtree_can_be_passed(trees, here, wanted)
   step = step_at(trees, here)
   if step == wanted or step.depth < wanted.depth {
     here.last + 1
@@ -201,7 +188,6 @@ fn step_at(trees: Forest, here: Occurrence) -> Step {
   proved require growth.is_inside(trees, here)
   claim growth.ends_with(trees, here, result)
 
-  proof forest.links_of(trees, here.root)
   node = trees.nodes[here.last]
   Step { label: node.label, depth: node.depth - trees.nodes[here.root].depth }
 }
@@ -212,7 +198,6 @@ fn leads_to(trees: Forest, start: Occurrence, targets: [Occurrence]) -> Bool {
   proved require growth.is_level(trees, targets)
   claim if reaches(trees, start, targets) { result }
 
-  proof nearer_targets_are_reached(trees, start, targets)
   first_after = targets.partition_point(each => (each.root, each.last) <= (start.root, start.last))
   target = targets.get(first_after) else return false
   target.root == start.root and trees.nodes[target.last].parent <= start.last

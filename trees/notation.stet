@@ -15,7 +15,6 @@ pub fn Tree.parse(text: Str) -> Tree fails scan.ParseError {
   var depth = depth_of_next(edit input, 0)
   while depth > 0 {
     invariant is_outline(nodes) and depth <= nodes[nodes.size - 1].depth + 1
-    invariant depth <= nodes.size
     decreases input.remaining()
 
     nodes.push(Node { label: read_label(edit input), depth })

@@ -44,7 +44,6 @@ proof fn runs_share_roots(
     }
   }
 
-  unfold are_some_occurrences(trees, steps, occurrences)
   growth.runs_are_groups(occurrences, each => each.root)
 }
 
@@ -55,11 +54,6 @@ spec fn is_place(trees: Forest, root: u32, step: Step, place: Occurrence) -> Boo
 
 spec fn are_places(trees: Forest, root: u32, step: Step, places: [Occurrence]) -> Bool {
   growth.is_sorted(places) and every each in places { is_place(trees, root, step, each) }
-}
-
-proof fn places_are_level(trees: Forest, root: u32, step: Step, places: [Occurrence]) {
-  require are_places(trees, root, step, places)
-  claim growth.is_level(trees, places)
 }
 
 // No occurrence at the same root ends before `place`.
@@ -81,8 +75,6 @@ proof fn later_step_is_later(trees: Forest, steps: [Step], at: Int, place: Occur
     if growth.occurs(trees, steps[..at + 1], each) and each.root == place.root {
       each.last > place.last
     }
-  } by {
-    prove growth.occurs(trees, steps[..at], growth.without_last(trees, steps[..at + 1], each))
   }
 }
 
@@ -97,36 +89,9 @@ spec fn passes_nothing(trees: Forest, here: Occurrence, step: Step, end: Int) ->
   }
 }
 
-proof fn subtree_can_be_passed(trees: Forest, here: Occurrence, step: Step) {
-  require growth.is_inside(trees, here)
-  claim if growth.depth_of(trees, here) >= step.depth and not growth.ends_with(trees, here, step) {
-    passes_nothing(trees, here, step, trees.nodes[here.last].end)
-  }
-
-  prove every at in here.last + 1..trees.nodes[here.last].end {
-    at < trees.nodes.size
-      and trees.nodes[at].depth > trees.nodes[here.last].depth
-      and trees.nodes[at].parent >= here.last
-  } by {
-    forest.subtrees_nest(trees, here.last, at)
-  }
-}
-
 spec fn reaches(trees: Forest, start: Occurrence, targets: [Occurrence]) -> Bool {
   opaque
   any target in targets { growth.extends(trees, start, target) }
-}
-
-proof fn nearer_targets_are_reached(trees: Forest, start: Occurrence, targets: [Occurrence]) {
-  require growth.is_level(trees, targets)
-  claim growth.is_sorted(targets)
-  claim every far in 0..targets.size {
-    every near in 0..far {
-      if growth.extends(trees, start, targets[far]) and growth.precedes(start, targets[near]) {
-        growth.extends(trees, start, targets[near])
-      }
-    }
-  }
 }
 
 // `gap` has all its starts and leaves that are before the node `end`.
@@ -157,31 +122,6 @@ spec fn fills_gap(
       }
     }
   }
-}
-
-proof fn gap_is_kept(
-  trees: Forest,
-  targets: [Occurrence],
-  next: Step,
-  earliest: Occurrence,
-  previous: Step,
-  before: Gap,
-  gap: Gap,
-  here: Occurrence,
-  step: Step,
-  end: Int,
-) {
-  require fills_gap(trees, targets, next, earliest, previous, before, here.last)
-  require is_place(trees, earliest.root, step, here), passes_nothing(trees, here, previous, end)
-  require before.starts.is_prefix_of(gap.starts), before.leaves.is_prefix_of(gap.leaves)
-  require if reaches(trees, here, targets) and step == previous { gap.starts.has(here) }
-  require if reaches(trees, here, targets)
-      and step.depth >= next.depth
-      and growth.extends_any(trees, before.starts, here) {
-    gap.leaves.has(step)
-  }
-
-  claim fills_gap(trees, targets, next, earliest, previous, gap, end)
 }
 
 proof fn one_step_back(

@@ -24,8 +24,6 @@ proof fn too_few_nodes_are_left(trees: Forest, start: Candidate, min_count: Int,
         prove start.occurrences.has(growth.up_to(trees, steps, each, start.size - 1))
       }
     }
-
-    if growth.support(trees, steps) > 0 { growth.occurs_somewhere(trees, steps) }
   }
 }
 

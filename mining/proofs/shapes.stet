@@ -139,7 +139,6 @@ proof fn occurrence_is_placed(
     places_of(trees, steps[..size], occurrence, base),
   )
 
-  forest.copy_of(trees, number)
   if size == 1 {} else {
     shorter = growth.without_last(trees, steps[..size], occurrence)
     occurrence_is_placed(trees, steps, shape, size - 1, shorter)
