@@ -67,12 +67,13 @@ runs used one core, on the syntax trees of 13,000 Python functions, with 890,000
 | `min_count: 130, skip_covered: true` | 254,873 | 22 s |
 | `min_count: 10, max_size: 8` | 3,770,304 | 5 s |
 
-With `skip_covered`, a short list doesn't always mean a short run. Each of these has just two trees.
+With `skip_covered`, few fragments don't always mean a short run. Each of these has just two trees.
 
 | What the trees share | Fragments | Time | Growth with n |
 |-|-:|-:|-|
 | A list of 2,000 like items | 1 | 0.06 s | n^2 |
 | A list of 500 items that differ inside, as in `div(p1), div(p2)` | 1 | 1.3 s | n^3 |
+| A list of 800 like items beside one of 400 | 1 | 4 s | n^3 |
 | A nest of 160 levels, as in `a(a(a, b), b)` | 1 | 4 s | n^5 |
 | A list of 48 items among each tree's own, with `max_size` one too small for it | 48 | 2 s | n^6 |
 | A card of 20 fields, where one tree also has 20 that each lack a different field | 1 | 7 s | 2^n |
