@@ -1,17 +1,7 @@
 # Notes
 
 ## Open questions
-- **May a fragment leave out siblings?** SPEC.md says only "ordered" and "connected". We say yes:
-  `a(b, d)` is in `a(b, c, d)`. It may not reorder siblings or jump over a level.
-- **What does "fully accounts for" mean?** We take it to mean that the larger fragment contains the
-  smaller one and is in just as many trees. The smaller one may still have more locations in them.
-- **Can a fragment over the size limit account for a smaller one?** We say no, since the user would
-  then see neither. So a fragment that's exactly at the limit is never skipped.
-- **What's a location?** We give each node that the fragment's root can sit on, once. The ways to
-  place the rest of the fragment under one such node can be exponentially many.
-- **Should a caller be able to limit a run's work?** SPEC.md sets no speed, and we offer no limit.
-  With skipping, one call of `next` can take exponential time though little is listed (see Speed in
-  README.md). The alternative is a budget for each call, after which it says "not yet".
+None.
 
 ## Rules that must always hold
 1. No fragment is listed twice.
@@ -21,10 +11,24 @@
 5. A fragment really is at each of its locations, and nowhere else.
 6. When I ask for skipping, a fragment is skipped exactly if a larger one that's listed contains it
    and is in the same trees.
+7. Whatever budgets I use, I get the same fragments as from a plain run, in the same order, with the
+   same counts and locations.
+8. No call does more work than its budget allows. A unit of work never hides a search of its own,
+   even to look ahead to the size limit.
+9. I'm told "finished" only when nothing is left to list, and from then on I'm told nothing else.
 
 ## Other rules
+- A fragment may leave out siblings: `a(b, d)` is in `a(b, c, d)`. It may not reorder siblings or
+  jump over a level.
+- A cover contains the fragment and is in the same trees. The fragment may still have more locations
+  in them.
+- A fragment over the size limit covers nothing, so one that's exactly at the limit is never skipped.
+- A location is a node that the fragment's root can sit on. Each is given once, however many ways
+  there are to place the rest of the fragment under it.
 - Two equal trees in a collection count as two trees.
 - Labels are compared byte for byte, and may be empty.
-- The same trees and options always give the same fragments in the same order.
+- The same trees and options always give the same fragments in the same order. With the same budgets
+  too, they give the same answers, call for call.
+- A budget below 1 is refused, even by a search that has finished, and leaves the search as it was.
 - `Tree.parse` refuses a label with half a surrogate pair, such as `"\ud83d"`.
 - `Tree.parse` ignores any Unicode whitespace between the parts, and a byte-order mark.
