@@ -16,6 +16,8 @@ pub type NotATree = tree.NotATree
 pub type Search = search.Search
 pub type Fragment = search.Fragment
 pub type Location = search.Location
+pub type Progress = search.Progress
+pub type BadBudget = search.BadBudget
 pub type TooManyNodes = forest.TooManyNodes
 
 // With a count of 0, endlessly many fragments would qualify. A size of 0 would silently list

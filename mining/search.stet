@@ -17,6 +17,16 @@ pub data Location { tree: Int, node: Int }
 // node, and a tree that repeats the fragment may have several.
 pub data Fragment { shape: Tree, count: Int, locations: List<Location> }
 
+// What a call with a budget came to. After `not_yet`, the next call carries on from there.
+pub type Progress = found(Fragment) | not_yet | finished
+
+// A call with a budget below 1 could do no work, so a loop of them would never end.
+pub data BadBudget {}
+
+pub BadBudget is Shown {
+  fn text(self) -> Text { "budget must be at least 1" }
+}
+
 // What a pass over the trees lists. Nothing within the size limit covers a fragment that's at it,
 // so those have to be listed even from the branches that `uncovered` abandons. That pass leaves
 // them all out, and if it meets any, `only_size` follows it.
@@ -134,6 +144,12 @@ pub Search is Iterator {
       }
     }
   }
+}
+
+// Like `next`, but says `not_yet` once it has done `budget` units of work.
+pub fn Search.advance(edit self, budget: Int) -> Progress fails BadBudget {
+  if budget < 1 { fail BadBudget {} }
+  :found(@next() else return :finished)
 }
 
 fn Search.finish_pass(edit self) {

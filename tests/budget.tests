@@ -1,0 +1,132 @@
+// A call with a budget gives control back. One that keeps it fails here by reaching the limit on a
+// test's steps.
+
+import subtrees { BadBudget, Fragment, Location, Search, Tree, mine }
+
+// The fragments that are left, taken with the same budget on each call.
+fn finish(edit search: Search, budget: Int) -> List<Fragment> {
+  var fragments = List<Fragment>()
+  loop {
+    match search.advance(budget) {
+      :found(fragment) => fragments.push(fragment)
+      :not_yet => {}
+      :finished => return fragments
+    }
+  }
+}
+
+fn summary(fragments: [Fragment]) -> List<Text> {
+  fragments.map(found => "{found.shape} in {found.count}")
+}
+
+fn statements() -> List<Tree> {
+  [
+    "if(cond, block(call, return))",
+    "while(cond, block(call, assign, return))",
+    "block(call, call)",
+  ].map(text => Tree.parse(text))
+}
+
+const uncovered_statements: List<Text> = [
+  "block(call) in 3",
+  "block(call, return) in 2",
+  "cond in 2",
+]
+
+test "budgets of 1 finish a run, and it stays finished" {
+  var search = mine(statements(), 2, skip_covered: true)
+  expect summary(finish(edit search, 1)) == uncovered_statements
+  expect search.advance(1) == :finished
+  expect search.advance(1) == :finished
+  expect search.next() is none
+}
+
+test "a budget below 1 is refused, and loses nothing" {
+  var search = mine(statements(), 2, skip_covered: true)
+  bad_budgets = [0, -1, Int.min_value()]
+  for bad in bad_budgets { expect search.advance(bad) fails BadBudget {} }
+  first = try search.next()
+  for bad in bad_budgets { expect search.advance(bad) fails BadBudget {} }
+  expect summary([first] + finish(edit search, 1)) == uncovered_statements
+  for bad in bad_budgets { expect search.advance(bad) fails BadBudget {} }
+  expect "{BadBudget {}}" == "budget must be at least 1"
+}
+
+test "budgets, plain calls and a loop can share a search" {
+  var search = mine(statements(), 2), fragments = List<Fragment>()
+  for _ in 0..2 {
+    if search.advance(1) is :found(fragment) { fragments.push(fragment) }
+    fragments.push(try search.next())
+  }
+
+  for fragment in take search { fragments.push(fragment) }
+  expect fragments == mine(statements(), 2).list()
+  expect fragments.map(found => "{found.shape}")
+    == ["return", "call", "block", "block(return)", "block(call)", "block(call, return)", "cond"]
+}
+
+test "a search of no trees finishes at its first call" {
+  var search = mine([], 2, each(none, 3), skip_covered: each(true, false))
+  expect search.advance(1) == :finished
+}
+
+// A root over leaves that are numbered from 1 to `count`, apart from the one that's `missing`.
+fn numbered(root: Str, leaf: Str, count: Int, missing: Int? = none) -> Tree {
+  numbers = List.filled_by(count, index => index + 1).filter(number => number != missing)
+  Tree(root, numbers.map(number => Tree("{leaf}{number}")))
+}
+
+// Only the whole card is listed, but skipping visits all its 2^`fields` parts.
+fn card_and_grid(fields: Int) -> List<Tree> {
+  card = numbered("card", "f", fields)
+  copies = List.filled_by(fields, index => numbered("card", "f", fields, missing: index + 1))
+  [card, Tree("grid", [card] + copies)]
+}
+
+test "calls return while a card of 40 fields is searched" {
+  trees = card_and_grid(40)
+  var search = mine(trees, 2, skip_covered: true), has_card = false
+  for _ in 0..20 {
+    progress = search.advance(1000)
+    expect match progress {
+      :found(fragment) => fragment.shape == trees[0] and not has_card
+      :not_yet => true
+      :finished => has_card
+    }
+
+    if progress is :found(_) { has_card = true }
+  }
+}
+
+test "any budget finds just the card of 12 fields" {
+  trees = card_and_grid(12)
+  var search = mine(trees, 2, skip_covered: true)
+  locations = [Location { tree: 0, node: 0 }, Location { tree: 1, node: 1 }]
+  expect finish(edit search, each(1, 7, Int.max_value()))
+    == [Fragment { shape: trees[0], count: 2, locations }]
+}
+
+// Two lists with the same `count` items, and one of their own after each.
+fn noisy_lists(count: Int) -> List<Tree> {
+  ["x", "y"].map(own => {
+    items = List.filled_by(count, index => "i{index + 1}, {own}{index + 1}")
+    Tree.parse("ul({items.join(", ")})")
+  })
+}
+
+test "budgets of 1 find the parts of a list that's just over the size limit" {
+  var search = mine(noisy_lists(12), 2, max_size: 12, skip_covered: true)
+  fragments = finish(edit search, 1)
+  expect fragments == mine(noisy_lists(12), 2, max_size: 12, skip_covered: true).list()
+  expect fragments.size == 12
+
+  locations = [Location { tree: 0, node: 0 }, Location { tree: 1, node: 0 }]
+  for missing in 1..=12 {
+    expect fragments.has(Fragment { shape: numbered("ul", "i", 12, missing), count: 2, locations })
+  }
+}
+
+test "calls return while a list of 200 items is searched up to the size limit" {
+  var search = mine(noisy_lists(200), 2, max_size: 200, skip_covered: true)
+  for _ in 0..3000 { expect search.advance(10) == :not_yet }
+}
