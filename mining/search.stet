@@ -148,6 +148,12 @@ pub Search is Iterator {
 
 // Like `next`, but says `not_yet` once it has done `budget` units of work.
 pub fn Search.advance(edit self, budget: Int) -> Progress fails BadBudget {
+  // Each unit grows at most one fragment, and tests at most one for covers. Any search has to grow
+  // fragments, so none can hide inside a unit.
+  spec units = max(budget, 0)
+  claim growth.seeds.calls.size + growth.each_extension.calls.size <= units
+  claim pruning.shortcut.calls.size <= units and cover.is_covered.calls.size <= units
+
   if budget < 1 { fail BadBudget {} }
   :found(@next() else return :finished)
 }
