@@ -45,7 +45,7 @@ pub fn shortcut(
   none
 }
 
-// Grows `start` by one step, unless it's found to lead to no fragment of `size` nodes.
+// Grows `start` by one step, unless too few nodes are left for it to reach `size`.
 pub fn grow_toward(
   trees: Forest,
   steps: [Step],
@@ -65,42 +65,46 @@ pub fn grow_toward(
     return []
   }
 
-  // Where there's only one way to go, looking ahead would save nothing.
-  longer = growth.grow(trees, start, min_count)
-  if longer.size > 1 and not can_reach(trees, steps, start, min_count, size) { return [] }
-  longer
+  growth.grow(trees, start, min_count)
 }
 
-// Whether `start` grows into any fragment of `size` nodes. The largest that it grows into can't be
-// covered by another of them, so no shortcut loses it.
-fn can_reach(trees: Forest, steps: [Step], start: Candidate, min_count: Int, size: Int) -> Bool {
-  proved require growth.is_exact(trees, start) and steps == start.steps
-  proved require 1 <= min_count <= start.count and start.size <= size
+// A search for any fragment of a given size that one fragment grows into. The largest that it grows
+// into can't be covered by another of them, so no shortcut loses it.
+pub data LookAhead { path: List<Step>, pending: List<Candidate> }
 
-  // A wrong `true` would only cost time, and tests/skipping.tests has cases that would show it.
-  claim result or never_reaches(trees, steps, min_count, size)
+pub type Reach = unknown | reaches | falls_short
 
-  var path = copy steps, pending: List<Candidate> = [start]
-  while pending.pop() is some(candidate) {
-    invariant growth.is_stack(trees, path, pending)
-      and every each in pending { start.size <= each.size <= size and each.count >= min_count }
-    invariant has_uncovered_ahead(trees, steps, min_count, size, pending)
-    decreases growth.visits_from(pending)
-
-    proof growth.top_is_reached(trees, path, pending + [candidate])
-    spec before = path
-    if candidate.size == size { return true }
-    growth.move_to(edit path, candidate)
-    longer =
-      shortcut(trees, path, candidate, start.size) else growth.grow(trees, candidate, min_count)
-    proof growth.stack_is_kept(trees, before, pending, candidate, longer)
-    proof uncovered_stay_ahead(trees, steps, min_count, size, pending, candidate, longer)
-    proof growth.fewer_visits_remain(trees, pending, candidate, longer)
-    pending.append(longer)
+// Considers one more fragment, to learn whether `start` grows into any of `size` nodes.
+pub fn LookAhead.visit_next(
+  edit self,
+  trees: Forest,
+  start: [Step],
+  min_count: Int,
+  size: Int,
+) -> Reach {
+  proved require min_count >= 1 and @is_under_way(trees, start, min_count, size)
+  claim if result is :unknown {
+    @is_under_way(trees, start, min_count, size)
+      and growth.visits_from(@pending) < growth.visits_from(old @pending)
   }
 
-  proof nothing_is_left(trees, steps, min_count, size)
-  false
+  // A wrong `reaches` would only cost time, and tests/skipping.tests has cases that would show it.
+  claim if result is :falls_short { never_reaches(trees, start, min_count, size) }
+
+  spec before = self
+  proof if @pending.is_empty() { nothing_is_left(trees, start, min_count, size) }
+  candidate = @pending.pop() else return :falls_short
+  proof growth.top_is_reached(trees, before.path, before.pending)
+  if candidate.size == size { return :reaches }
+
+  growth.move_to(edit @path, candidate)
+  longer =
+    shortcut(trees, @path, candidate, start.size) else growth.grow(trees, candidate, min_count)
+  proof growth.stack_is_kept(trees, before.path, @pending, candidate, longer)
+  proof uncovered_stay_ahead(trees, start, min_count, size, @pending, candidate, longer)
+  proof growth.fewer_visits_remain(trees, @pending, candidate, longer)
+  @pending.append(longer)
+  :unknown
 }
 
 fn has_common_parent(trees: Forest, occurrences: [Occurrence]) -> Bool {

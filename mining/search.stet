@@ -1,11 +1,11 @@
-// A depth-first search for recurring fragments, which stops after each one that it finds.
+// A depth-first search for recurring fragments, which can stop after each one that it considers.
 
 import ../trees/tree { Node, Tree }
 import ./cover
 import ./forest { Forest }
 import ./growth { Candidate, Occurrence, Step }
 import ./insertions
-import ./pruning
+import ./pruning { LookAhead }
 
 part promises, proofs/covering, proofs/listing, proofs/missing, proofs/shapes
 
@@ -32,8 +32,8 @@ pub BadBudget is Shown {
 // them all out, and if it meets any, `only_size` follows it.
 type Pass = everything | uncovered | only_size(Int)
 
-// A run that's under way. Loop over it with `for`, or call `next`. It has its own copy of the
-// trees.
+// A run that's under way. Loop over it with `for`, or call `next` or `advance`. It has its own
+// copy of the trees.
 pub type Search {
   pub readonly min_count: Int,
   pub readonly max_size: Int?,
@@ -43,7 +43,10 @@ pub type Search {
   // The fragment that was visited last. Each pending candidate adds a step to a prefix of it.
   steps: List<Step> = [],
   pending: List<Candidate>,
-  // The shape of each fragment that `next` has returned. Only proofs keep this.
+  // While this is under way, it isn't known whether the candidates that grow from `steps` are worth
+  // visiting.
+  look_ahead: LookAhead? = none,
+  // The shape of each fragment that has been returned. Only proofs keep this.
   pub readonly listed: ProofOnly<List<Tree>> = proof_only([]),
 }
   claim @min_count >= 1 and (@max_size else 1) >= 1
@@ -58,6 +61,9 @@ pub type Search {
   }
   claim every candidate in @pending {
     qualifies(candidate.count, candidate.size, @min_count, @max_size)
+  }
+  claim if @look_ahead is some(ahead) {
+    @pass is :only_size(size) and ahead.is_under_way(@trees, @steps, @min_count, size)
   }
 
 pub fn start(take trees: Forest, min_count: Int, max_size: Int?, skip_covered: Bool) -> Search {
@@ -115,32 +121,12 @@ pub Search is Iterator {
 
     loop {
       invariant @work_left() <= (old self).work_left()
-      decreases (@work_left().0, @work_left().1)
+      decreases (@work_left().0, @work_left().1, @work_left().2)
 
-      if @pending.is_empty() { @finish_pass() }
-      spec before = self
-      proof if @pending.is_empty() { finished_run_is_complete(self) }
-      candidate = try @pending.pop()
-      growth.move_to(edit @steps, candidate)
-      proof growth.top_is_reached(@trees, before.steps, before.pending)
-      if candidate.size == @max_size { @has_reached_limit = true }
-
-      Visit { is_listed, longer } = visit(@trees, @steps, candidate, @pass, @min_count, @max_size)
-      proof growth.stack_is_kept(@trees, before.steps, @pending, candidate, longer)
-      proof growth.fewer_visits_remain(@trees, @pending, candidate, longer)
-      proof visit_repeats_nothing(before, @pending, candidate, longer)
-      proof visit_misses_nothing(before, @pending, candidate, is_listed, longer)
-      proof if @pass is :uncovered and not @has_reached_limit and @max_size is some(limit) {
-        pruning.uncovered_stay_ahead(@trees, [], @min_count, limit, @pending, candidate, longer)
-      }
-
-      @pending.append(longer)
-      if is_listed {
-        found = fragment_of(@trees, @steps, candidate)
-        proof any_cover_adds_a_node(@trees, @steps, found.shape)
-        proof one_more_listed(@trees, @listed, @steps, found.shape)
-        @listed = proof_only(@listed + [found.shape])
-        return found
+      match @do_unit() {
+        :found(fragment) => return fragment
+        :not_yet => {}
+        :finished => return none
       }
     }
   }
@@ -155,17 +141,84 @@ pub fn Search.advance(edit self, budget: Int) -> Progress fails BadBudget {
   claim pruning.shortcut.calls.size <= units and cover.is_covered.calls.size <= units
 
   if budget < 1 { fail BadBudget {} }
-  :found(@next() else return :finished)
+  for _ in 0..budget {
+    progress = @do_unit()
+    if progress is not :not_yet { return progress }
+  }
+
+  :not_yet
 }
 
-fn Search.finish_pass(edit self) {
-  proved require @pending.is_empty()
+// One unit of work, which considers at most one fragment.
+fn Search.do_unit(edit self) -> Progress {
+  if @look_ahead is not none {
+    @look_further()
+    return :not_yet
+  }
+
+  if @pending.is_empty() { @finish_pass() } else { @visit_next() }
+}
+
+fn Search.visit_next(edit self) -> Progress {
+  proved require @look_ahead is none and not @pending.is_empty()
+
+  spec before = self
+  candidate = @pending.pop() else panic("a candidate is pending")
+  growth.move_to(edit @steps, candidate)
+  proof growth.top_is_reached(@trees, before.steps, before.pending)
+  if candidate.size == @max_size { @has_reached_limit = true }
+
+  Visit { is_listed, longer } = visit(@trees, @steps, candidate, @pass, @min_count, @max_size)
+  proof growth.stack_is_kept(@trees, before.steps, @pending, candidate, longer)
+  proof growth.fewer_visits_remain(@trees, @pending, candidate, longer)
+  proof visit_repeats_nothing(before, @pending, candidate, longer)
+  proof visit_misses_nothing(before, @pending, candidate, is_listed, longer)
+  proof if @pass is :uncovered and not @has_reached_limit and @max_size is some(limit) {
+    pruning.uncovered_stay_ahead(@trees, [], @min_count, limit, @pending, candidate, longer)
+  }
+
+  // Where there's only one way to go, looking ahead would save nothing.
+  if @pass is :only_size(_) and longer.size > 1 {
+    @look_ahead = LookAhead { path: @steps, pending: [candidate] }
+  }
+
+  @pending.append(longer)
+  if not is_listed { return :not_yet }
+
+  found = fragment_of(@trees, @steps, candidate)
+  proof any_cover_adds_a_node(@trees, @steps, found.shape)
+  proof one_more_listed(@trees, @listed, @steps, found.shape)
+  @listed = proof_only(@listed + [found.shape])
+  :found(found)
+}
+
+fn Search.look_further(edit self) {
+  proved require @look_ahead is not none
+
+  edit ahead = @look_ahead else panic("a look-ahead is under way")
+  size = @max_size else panic("there's a size limit to look ahead to")
+  reach = ahead.visit_next(@trees, @steps, @min_count, size)
+  if reach is :unknown { return }
+
+  @look_ahead = none
+  if reach is :falls_short {
+    // The candidates that grow from `steps` are the longest, so they're on top.
+    @pending.truncate(@pending.partition_point(each => each.size <= @steps.size))
+  }
+}
+
+fn Search.finish_pass(edit self) -> Progress {
+  proved require @look_ahead is none and @pending.is_empty()
 
   if @pass is :uncovered and @has_reached_limit and @max_size is some(limit) {
     @pass = :only_size(limit)
     @pending = growth.seeds(@trees, @min_count)
     proof growth.seeds_are_a_stack(@trees, @steps, @pending, @min_count)
+    return :not_yet
   }
+
+  proof finished_run_is_complete(self)
+  :finished
 }
 
 // Whether a fragment should be listed, and which of those that it grows into should be queued.

@@ -51,7 +51,9 @@ proof fn one_more_listed(trees: Forest, listed: [Tree], steps: [Step], shape: Tr
   }
 }
 
-// The passes that may follow this one, and a bound on the visits that this one has left.
-pub spec fn Search.work_left(self) -> (Int, Int) {
-  (Int(@pass is :uncovered), growth.visits_from(@pending))
+// The passes that may follow this one, and bounds on the units that are left in this one and in any
+// look-ahead.
+pub spec fn Search.work_left(self) -> (Int, Int, Int) {
+  looking = if @look_ahead is some(ahead) { 1 + growth.visits_from(ahead.pending) } else { 0 }
+  (Int(@pass is :uncovered), growth.visits_from(@pending), looking)
 }

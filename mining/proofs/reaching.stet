@@ -48,6 +48,18 @@ pub spec fn has_uncovered_ahead(
   }
 }
 
+pub spec fn LookAhead.is_under_way(
+  self,
+  trees: Forest,
+  start: [Step],
+  min_count: Int,
+  size: Int,
+) -> Bool {
+  growth.is_stack(trees, @path, @pending)
+    and (every each in @pending { start.size <= each.size <= size and each.count >= min_count })
+    and has_uncovered_ahead(trees, start, min_count, size, @pending)
+}
+
 // Each uncovered fragment that grows from `parent` is due from `longer`.
 pub spec fn keeps_uncovered(
   trees: Forest,
