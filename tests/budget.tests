@@ -130,3 +130,28 @@ test "calls return while a list of 200 items is searched up to the size limit" {
   var search = mine(noisy_lists(200), 2, max_size: 200, skip_covered: true)
   for _ in 0..3000 { expect search.advance(10) == :not_yet }
 }
+
+// These trees all have one small fragment, with a possible cover for each item in place of the @.
+const with_many_covers: List<List<Text>> = [
+  // Each item fits in one place where `r(a(b))` is, but not in the other.
+  ["r(a(@, b), a(b))", "r(a(b))"],
+  // Each seems to fit between the first tree's c and d, until it's tried.
+  ["s(r(a(b, c, d)), r(a(b), a(c, @, b, c, d)))", "r(a(b, c, @, d))", "r(a(b, c, d, d))"],
+]
+
+fn with_items(frame: Str, count: Int, item: Str = "x#") -> Tree {
+  items = List.filled_by(count, number => item.replace("#", "{number}"))
+  Tree.parse(frame.replace("@", items.join(", ")))
+}
+
+test "calls return while a fragment's 50,000 possible covers are tried" {
+  trees = each(with_many_covers).map(frame => with_items(frame, 50_000))
+  var search = mine(trees, trees.size, skip_covered: true)
+  for _ in 0..20 { expect search.advance(1) == :not_yet }
+}
+
+test "calls return when a fragment has 100,000 different parents" {
+  trees = ["x#(a)", "y#(a)"].map(item => with_items("r(@)", 100_000, item))
+  var search = mine(trees, 2, skip_covered: true)
+  expect summary(finish(edit search, 1)) == ["a in 2", "r in 2"]
+}
