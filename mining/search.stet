@@ -140,6 +140,9 @@ pub fn Search.advance(edit self, budget: Int) -> Progress fails BadBudget {
   claim growth.seeds.calls.size + growth.each_extension.calls.size <= units
   claim pruning.shortcut.calls.size <= units and cover.is_covered.calls.size <= units
 
+  // A possible cover takes a pass over the trees, so a unit tries only a few.
+  claim insertions.Insertion.applied_to.calls.size <= 16 * units
+
   if budget < 1 { fail BadBudget {} }
   for _ in 0..budget {
     progress = @do_unit()
