@@ -8,18 +8,34 @@ import ./insertions { Insertion }
 
 part proofs/cover
 
-// `longer` has the fragments that this one grows into.
-pub fn is_covered(trees: Forest, steps: [Step], candidate: Candidate, longer: [Candidate]) -> Bool {
+// A test that has paused holds the insertions that it has yet to try.
+pub type Verdict = covered | uncovered | paused(List<Insertion>)
+
+// `longer` has the fragments that this one grows into. To resume, pass what the pause held.
+pub fn decide(
+  trees: Forest,
+  steps: [Step],
+  candidate: Candidate,
+  longer: [Candidate],
+  take paused: List<Insertion>?,
+) -> Verdict {
   proved require growth.is_exact(trees, candidate)
     and steps == candidate.steps
     and candidate.count >= 1
   proved require growth.grow_from(trees, candidate, longer)
     and has_equal_children(trees, candidate, longer)
-  claim result == insertions.has_cover(trees, steps, 0)
+  proved require if paused is some(untried) { has_all_covers(trees, steps, untried) }
+  claim match result {
+    :covered => insertions.has_cover(trees, steps, 0)
+    :uncovered => not insertions.has_cover(trees, steps, 0)
+    :paused(rest) => has_all_covers(trees, steps, rest)
+  }
+
+  claim if result is :paused(rest) and old paused is some(untried) { rest.size < untried.size }
 
   proof growth.has_occurrences(trees, candidate)
   proof equal_child_covers(trees, candidate, longer)
-  if longer.any(each => each.count == candidate.count) { return true }
+  if longer.any(each => each.count == candidate.count) { return :covered }
 
   // Whatever can be added in every tree can be added in this one.
   by_tree = candidate.occurrences.chunks_by(each => trees.nodes[each.root].tree)
@@ -27,30 +43,16 @@ pub fn is_covered(trees: Forest, steps: [Step], candidate: Candidate, longer: [C
   proof runs_are_trees(trees, candidate, by_tree)
   sample = by_tree.min_by(group => group.size) else panic("a candidate occurs somewhere")
   proof sample_shows_covers(trees, steps, by_tree, sample)
+  if has_parent_in_each_tree(trees, steps, by_tree, sample) { return :covered }
 
-  parents = Set.of(sample.filter_map(each => trees.parent_label(each.root)))
-  for label in parents {
-    invariant every other: u32 {
-      if insertions.is_always_under(trees, steps, other) { _rest.has(other) }
-    }
+  var untried = paused else insertions.possible(trees, steps, sample).keys()
+  spec at_first = untried.size
+  for tried in 0..insertions.tries_before_pause {
+    invariant has_all_covers(trees, steps, untried) and untried.size + tried <= at_first
 
-    proof parent_covers(trees, steps, by_tree, label)
-    if by_tree.all(group => group.any(each => trees.parent_label(each.root) == label)) {
-      return true
-    }
-  }
-
-  var untried = insertions.possible(trees, steps, sample).keys()
-  while untried.pop() is some(insertion) {
-    invariant every each in untried { each.fits(steps) and each.at < steps.size }
-    invariant every each: Insertion {
-      if each.at < steps.size and each.covers(trees, steps) { untried.has(each) }
-    }
-
-    decreases untried.size
-
-    crowded = first_tree_without(trees, steps, insertion, by_tree) else return true
-    if untried.is_empty() { break }
+    insertion = untried.pop() else return :uncovered
+    crowded = first_tree_without(trees, steps, insertion, by_tree) else return :covered
+    if untried.is_empty() { return :uncovered }
 
     // A long list may have thousands to try. A tree that rules out one often rules out the rest.
     proof sample_shows_covers(trees, steps, by_tree, by_tree[crowded])
@@ -58,7 +60,30 @@ pub fn is_covered(trees: Forest, steps: [Step], candidate: Candidate, longer: [C
     untried.retain(each => there.has(each))
   }
 
-  false
+  :paused(untried)
+}
+
+// Whether one label is above the fragment's root somewhere in each tree.
+fn has_parent_in_each_tree(
+  trees: Forest,
+  steps: [Step],
+  by_tree: [[Occurrence]],
+  sample: [Occurrence],
+) -> Bool {
+  proved require are_trees(trees, steps, by_tree) and by_tree.has(sample)
+  claim result == any label: u32 { insertions.is_always_under(trees, steps, label) }
+
+  var common = parent_labels(trees, sample)
+  for group in by_tree {
+    if common.is_empty() { break }
+    common = common.intersection(parent_labels(trees, group))
+  }
+
+  not common.is_empty()
+}
+
+fn parent_labels(trees: Forest, occurrences: [Occurrence]) -> Set<u32> {
+  Set.of(occurrences.filter_map(each => trees.parent_label(each.root)))
 }
 
 fn first_tree_without(

@@ -9,6 +9,10 @@ part proofs/additions, proofs/counting, proofs/proposals
 // step, or it would become its parent.
 pub data Insertion { at: Int, step: Step }
 
+// Trying an insertion takes a pass over the trees, and a long list may have thousands to try. So a
+// test pauses after this many. Most need fewer, and are spared the cost of resuming.
+pub const tries_before_pause = 8
+
 pub fn Insertion.applied_to(self, steps: [Step]) -> List<Step> {
   proved require @fits(steps)
   claim result == @into(steps)

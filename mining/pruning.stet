@@ -10,20 +10,29 @@ import ./insertions { Insertion }
 
 part proofs/pruning, proofs/reaching
 
-// Returns none if the candidate has to be grown in full. Otherwise it's covered, and the result has
-// the only fragments that are worth growing from it, which is at most one. No cover is
-// counted that would add a node before any of the first `fixed` steps.
+// With `covered` come the only fragments that are worth growing from this one, which is at most
+// one.
+pub type Shortcut = covered(List<Candidate>) | grow_in_full | paused(Trials)
+
+// The insertions after the first `from` steps that every occurrence may yet have room for.
+pub data Trials { from: Int, untried: List<Insertion> }
+
+// No cover is counted that would add a node before any of the first `fixed` steps. To resume, pass
+// what the pause held.
 pub fn shortcut(
   trees: Forest,
   steps: [Step],
   candidate: Candidate,
+  take paused: Trials?,
   fixed: Int = 0,
-) -> List<Candidate>? {
+) -> Shortcut {
   proved require growth.is_exact(trees, candidate)
     and steps == candidate.steps
     and 0 <= fixed <= steps.size
     and candidate.count >= 1
-  claim if result is some(remaining) {
+  proved require if paused is some(trials) { trials.fit(steps, fixed) }
+  claim if result is :paused(rest) { rest.fit(steps, fixed) and rest.follow(old paused) }
+  claim if result is :covered(remaining) {
     growth.grow_from(trees, candidate, remaining)
       and (every each in remaining { each.count >= candidate.count })
       and drops_only_covered(trees, steps, remaining, fixed)
@@ -32,17 +41,15 @@ pub fn shortcut(
   proof growth.has_occurrences(trees, candidate)
   if fixed == 0 and has_common_parent(trees, candidate.occurrences) {
     proof common_parent_covers(trees, candidate)
-    return []
+    return :covered([])
   }
 
   if forced_growth(trees, candidate) is some(only) {
     proof next_node_covers(trees, candidate, only, fixed)
-    return [only]
+    return :covered([only])
   }
 
-  if has_common_insertion(trees, steps, candidate.occurrences, fixed) { return [] }
-
-  none
+  find_common_insertion(trees, steps, candidate.occurrences, paused, fixed)
 }
 
 // Grows `start` by one step, unless too few nodes are left for it to reach `size`.
@@ -70,7 +77,12 @@ pub fn grow_toward(
 
 // A search for any fragment of a given size that one fragment grows into. The largest that it grows
 // into can't be covered by another of them, so no shortcut loses it.
-pub data LookAhead { path: List<Step>, pending: List<Candidate> }
+pub data LookAhead {
+  path: List<Step>,
+  pending: List<Candidate>,
+  // How far the visit of the top candidate has got, if it has begun.
+  paused: Trials? = none,
+}
 
 pub type Reach = unknown | reaches | falls_short
 
@@ -98,8 +110,16 @@ pub fn LookAhead.visit_next(
   if candidate.size == size { return :reaches }
 
   growth.move_to(edit @path, candidate)
-  longer =
-    shortcut(trees, @path, candidate, start.size) else growth.grow(trees, candidate, min_count)
+  longer = match shortcut(trees, @path, candidate, @paused.take(), start.size) {
+    :covered(remaining) => remaining
+    :grow_in_full => growth.grow(trees, candidate, min_count)
+    :paused(trials) => {
+      @pending.push(candidate)
+      @paused = trials
+      return :unknown
+    }
+  }
+
   proof growth.stack_is_kept(trees, before.path, @pending, candidate, longer)
   proof uncovered_stay_ahead(trees, start, min_count, size, @pending, candidate, longer)
   proof growth.fewer_visits_remain(trees, @pending, candidate, longer)
@@ -151,52 +171,51 @@ fn next_step(trees: Forest, occurrence: Occurrence) -> Step? {
   Step { label: node.label, depth: node.depth - root.depth }
 }
 
-fn has_common_insertion(
+// Looks for a leaf that all these occurrences have room for, after the first `fixed` steps.
+fn find_common_insertion(
   trees: Forest,
   steps: [Step],
   occurrences: [Occurrence],
+  take paused: Trials?,
   fixed: Int,
-) -> Bool {
+) -> Shortcut {
   proved require growth.are_occurrences(trees, steps, occurrences) and occurrences.size > 0
-  claim if result {
-    any insertion: Insertion {
+  proved require if paused is some(trials) { trials.fit(steps, fixed) }
+  claim if result is :paused(rest) { rest.fit(steps, fixed) and rest.follow(old paused) }
+  claim if result is :covered(remaining) {
+    remaining.size == 0 and any insertion: Insertion {
       insertion.at >= fixed and always_has_room(trees, steps, insertion)
     }
   }
 
-  if fixed >= steps.size { return false }
+  if fixed >= steps.size { return :grow_in_full }
 
   by_root = occurrences.chunks_by(each => each.root)
   proof runs_are_roots(trees, steps, occurrences, by_root)
 
   // The usual answer is a node that the last step passed over, and those are quick to list.
-  all_have_room(trees, steps, by_root, steps.size - 1)
-    or all_have_room(trees, steps, by_root, fixed)
-}
-
-// Whether all these occurrences have room for the same leaf, after the first `fixed` steps.
-fn all_have_room(trees: Forest, steps: [Step], by_root: [[Occurrence]], fixed: Int) -> Bool {
-  proved require are_by_root(trees, steps, by_root) and by_root.size > 0
-  claim if result {
-    any insertion: Insertion {
-      insertion.at >= fixed and always_has_room(trees, steps, insertion)
+  var trials = paused else trials_at(trees, steps, by_root[0][..1], steps.size - 1)
+  for _ in 0..insertions.tries_before_pause {
+    if trials.untried.is_empty() and trials.from > fixed {
+      trials = trials_at(trees, steps, by_root[0][..1], fixed)
     }
-  }
 
-  var untried = insertions.possible_at_root(trees, steps, by_root[0][..1], fixed).keys()
-  while untried.pop() is some(insertion) {
-    invariant every each in untried { each.fits(steps) and fixed <= each.at < steps.size }
-    decreases untried.size
-
-    crowded = first_without_room(trees, steps, insertion, by_root) else return true
-    if untried.is_empty() { break }
+    insertion = trials.untried.pop() else return :grow_in_full
+    crowded = first_without_room(trees, steps, insertion, by_root) else return :covered([])
+    if trials.untried.is_empty() { continue }
 
     // A long list may have thousands to try. A root that rules out one often rules out the rest.
-    there = insertions.possible_at_root(trees, steps, by_root[crowded][..1], fixed)
-    untried.retain(each => there.has(each))
+    there = insertions.possible_at_root(trees, steps, by_root[crowded][..1], trials.from)
+    trials.untried.retain(each => there.has(each))
   }
 
-  false
+  :paused(trials)
+}
+
+fn trials_at(trees: Forest, steps: [Step], occurrences: [Occurrence], from: Int) -> Trials {
+  proved require insertions.share_a_root(trees, steps, occurrences)
+
+  Trials { from, untried: insertions.possible_at_root(trees, steps, occurrences, from).keys() }
 }
 
 // Each occurrence of the larger fragment is one of the smaller too, so it's enough to count them.

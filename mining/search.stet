@@ -4,8 +4,8 @@ import ../trees/tree { Node, Tree }
 import ./cover
 import ./forest { Forest }
 import ./growth { Candidate, Occurrence, Step }
-import ./insertions
-import ./pruning { LookAhead }
+import ./insertions { Insertion }
+import ./pruning { LookAhead, Trials }
 
 part promises, proofs/covering, proofs/listing, proofs/missing, proofs/shapes
 
@@ -43,6 +43,8 @@ pub type Search {
   // The fragment that was visited last. Each pending candidate adds a step to a prefix of it.
   steps: List<Step> = [],
   pending: List<Candidate>,
+  // How far the visit of the top candidate has got, if it has begun.
+  paused: Pause? = none,
   // While this is under way, it isn't known whether the candidates that grow from `steps` are worth
   // visiting.
   look_ahead: LookAhead? = none,
@@ -138,7 +140,7 @@ pub fn Search.advance(edit self, budget: Int) -> Progress fails BadBudget {
   // fragments, so none can hide inside a unit.
   spec units = max(budget, 0)
   claim growth.seeds.calls.size + growth.each_extension.calls.size <= units
-  claim pruning.shortcut.calls.size <= units and cover.is_covered.calls.size <= units
+  claim pruning.shortcut.calls.size <= units and cover.decide.calls.size <= units
 
   // A possible cover takes a pass over the trees, so a unit tries only a few.
   claim insertions.Insertion.applied_to.calls.size <= 16 * units
@@ -171,7 +173,17 @@ fn Search.visit_next(edit self) -> Progress {
   proof growth.top_is_reached(@trees, before.steps, before.pending)
   if candidate.size == @max_size { @has_reached_limit = true }
 
-  Visit { is_listed, longer } = visit(@trees, @steps, candidate, @pass, @min_count, @max_size)
+  outcome = visit(@trees, @steps, candidate, @paused.take(), @pass, @min_count, @max_size)
+  (is_listed, longer) = match take outcome {
+    :listed(longer) => (true, longer)
+    :left_out(longer) => (false, longer)
+    :paused(pause) => {
+      @pending.push(candidate)
+      @paused = pause
+      return :not_yet
+    }
+  }
+
   proof growth.stack_is_kept(@trees, before.steps, @pending, candidate, longer)
   proof growth.fewer_visits_remain(@trees, @pending, candidate, longer)
   proof visit_repeats_nothing(before, @pending, candidate, longer)
@@ -225,12 +237,17 @@ fn Search.finish_pass(edit self) -> Progress {
 }
 
 // Whether a fragment should be listed, and which of those that it grows into should be queued.
-data Visit { is_listed: Bool, longer: List<Candidate> }
+type Visit = listed(List<Candidate>) | left_out(List<Candidate>) | paused(Pause)
+
+// The test in which a visit paused. By the second, the fragment has been grown into these
+// candidates.
+type Pause = in_shortcut(Trials) | in_cover(List<Insertion>, List<Candidate>)
 
 fn visit(
   trees: Forest,
   steps: [Step],
   candidate: Candidate,
+  take paused: Pause?,
   pass: Pass,
   min_count: Int,
   max_size: Int?,
@@ -238,36 +255,48 @@ fn visit(
   proved require growth.is_exact(trees, candidate) and steps == candidate.steps
   proved require min_count >= 1 and qualifies(candidate.count, candidate.size, min_count, max_size)
   proved require if pass is :only_size(size) { size == max_size }
-  claim if result.is_listed {
-    pass.lists(candidate.size, max_size) and is_wanted(trees, steps, pass, min_count, max_size)
-  }
-
-  claim keeps_wanted(trees, candidate, pass, min_count, max_size, result.is_listed, result.longer)
-  claim if pass is :uncovered and candidate.size != max_size {
-    pruning.keeps_uncovered(trees, steps, result.longer, min_count, 0)
-  }
-
-  claim growth.grow_from(trees, candidate, result.longer)
-  claim every each in result.longer { qualifies(each.count, each.size, min_count, max_size) }
 
   if candidate.size == max_size {
-    return Visit { is_listed: pass is not :uncovered, longer: [] }
+    return if pass is :uncovered { :left_out([]) } else { :listed([]) }
   }
 
   match pass {
-    :everything => Visit { is_listed: true, longer: growth.grow(trees, candidate, min_count) }
-    :uncovered => {
-      if pruning.shortcut(trees, steps, candidate) is some(remaining) {
-        return Visit { is_listed: false, longer: remaining }
-      }
+    :everything => :listed(growth.grow(trees, candidate, min_count))
+    :uncovered => match take paused {
+      none => try_shortcut(trees, steps, candidate, none, min_count)
+      some(:in_shortcut(trials)) => try_shortcut(trees, steps, candidate, trials, min_count)
+      some(:in_cover(untried, longer)) => try_covers(trees, steps, candidate, untried, longer)
+    }
+    :only_size(size) => :left_out(pruning.grow_toward(trees, steps, candidate, min_count, size))
+  }
+}
 
-      longer = growth.grow(trees, candidate, min_count)
-      Visit { is_listed: not cover.is_covered(trees, steps, candidate, longer), longer }
-    }
-    :only_size(size) => {
-      longer = pruning.grow_toward(trees, steps, candidate, min_count, size)
-      Visit { is_listed: false, longer }
-    }
+fn try_shortcut(
+  trees: Forest,
+  steps: [Step],
+  candidate: Candidate,
+  take paused: Trials?,
+  min_count: Int,
+) -> Visit {
+  match pruning.shortcut(trees, steps, candidate, paused) {
+    :covered(remaining) => :left_out(remaining)
+    :grow_in_full =>
+      try_covers(trees, steps, candidate, none, growth.grow(trees, candidate, min_count))
+    :paused(trials) => :paused(:in_shortcut(trials))
+  }
+}
+
+fn try_covers(
+  trees: Forest,
+  steps: [Step],
+  candidate: Candidate,
+  take paused: List<Insertion>?,
+  take longer: List<Candidate>,
+) -> Visit {
+  match cover.decide(trees, steps, candidate, longer, paused) {
+    :covered => :left_out(longer)
+    :uncovered => :listed(longer)
+    :paused(untried) => :paused(:in_cover(untried, longer))
   }
 }
 

@@ -2,6 +2,7 @@
 // test's steps.
 
 import subtrees { BadBudget, Fragment, Location, Search, Tree, mine }
+import ./model
 
 // The fragments that are left, taken with the same budget on each call.
 fn finish(edit search: Search, budget: Int) -> List<Fragment> {
@@ -154,4 +155,30 @@ test "calls return when a fragment has 100,000 different parents" {
   trees = ["x#(a)", "y#(a)"].map(item => with_items("r(@)", 100_000, item))
   var search = mine(trees, 2, skip_covered: true)
   expect summary(finish(edit search, 1)) == ["a in 2", "r in 2"]
+}
+
+// No item is in all the trees, so their number decides only where the tests for covers pause.
+test "a cover is found or ruled out wherever its test pauses" {
+  frames = each(
+    with_many_covers + [
+      // A real cover, which adds y, is tried after all the items.
+      ["r(a(w, y, @, b), a(y, b))", "r(a(y, b))"],
+      [
+        "s(r(a(b, c, d)), r(a(b), a(c, @, b, c, y, d)))",
+        "r(a(b, c, y, @, d))",
+        "r(a(b, c, y, d, d))",
+      ],
+      // Looking ahead to the size limit pauses too.
+      ["r(e(f, g), a(@, b), a(b))", "r(e(f, g), a(b))"],
+    ]
+  )
+
+  max_size: Int? = each(none, 4)
+  small = frames.map(frame => with_items(frame, 1))
+  expected = summary(model.without_covered(model.fragments(small, small.size, max_size))).sorted()
+  for count in 1..=30 {
+    trees = frames.map(frame => with_items(frame, count))
+    var search = mine(trees, trees.size, max_size, skip_covered: true)
+    expect summary(finish(edit search, 1)).sorted() == expected
+  }
 }

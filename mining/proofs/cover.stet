@@ -54,6 +54,13 @@ pub spec fn has_equal_children(trees: Forest, parent: Candidate, longer: [Candid
   }
 }
 
+// Each leaf that can be added before the last step, in every tree, is among these.
+pub spec fn has_all_covers(trees: Forest, steps: [Step], untried: [Insertion]) -> Bool {
+  (every each in untried { each.fits(steps) and each.at < steps.size }) and every each: Insertion {
+    if each.at < steps.size and each.covers(trees, steps) { untried.has(each) }
+  }
+}
+
 proof fn equal_child_covers(trees: Forest, parent: Candidate, longer: [Candidate]) {
   require growth.is_exact(trees, parent), growth.grow_from(trees, parent, longer)
   claim every child in longer {

@@ -138,6 +138,16 @@ proof fn passing_leaves_room(
   next_occurs(trees, start.steps, shorter, next)
 }
 
+pub spec fn Trials.fit(self, steps: [Step], fixed: Int) -> Bool {
+  fixed <= @from and every each in @untried { each.fits(steps) and fixed <= each.at < steps.size }
+}
+
+// These are further on than the trials that were resumed, so pauses can't go on for ever.
+pub spec fn Trials.follow(self, resumed: Trials?) -> Bool {
+  earlier = resumed else return true
+  (@from, @untried.size) < (earlier.from, earlier.untried.size)
+}
+
 spec fn always_has_room(trees: Forest, steps: [Step], insertion: Insertion) -> Bool {
   opaque
 
