@@ -48,7 +48,7 @@ pub fn whole_run(
       }
     }
 
-    decreases (run.work_left().0, run.work_left().1, run.work_left().2)
+    decreases (run.work_left().0, run.work_left().1, run.work_left().2, run.work_left().3)
 
     fragments.push(run.next() else return fragments)
   }

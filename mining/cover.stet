@@ -32,6 +32,7 @@ pub fn decide(
   }
 
   claim if result is :paused(rest) and old paused is some(untried) { rest.size < untried.size }
+  claim Insertion.applied_to.calls.size <= insertions.tries_before_pause
 
   proof growth.has_occurrences(trees, candidate)
   proof equal_child_covers(trees, candidate, longer)
@@ -49,6 +50,7 @@ pub fn decide(
   spec at_first = untried.size
   for tried in 0..insertions.tries_before_pause {
     invariant has_all_covers(trees, steps, untried) and untried.size + tried <= at_first
+    invariant Insertion.applied_to.calls.size <= tried
 
     insertion = untried.pop() else return :uncovered
     crowded = first_tree_without(trees, steps, insertion, by_tree) else return :covered
@@ -73,16 +75,31 @@ fn has_parent_in_each_tree(
   proved require are_trees(trees, steps, by_tree) and by_tree.has(sample)
   claim result == any label: u32 { insertions.is_always_under(trees, steps, label) }
 
+  proof parents_cover(trees, steps, by_tree)
   var common = parent_labels(trees, sample)
-  for group in by_tree {
-    if common.is_empty() { break }
+  for done, group in by_tree {
+    invariant every label: u32 {
+      common.has(label)
+        == (has_parent(trees, sample, label)
+          and every each in by_tree[..done] { has_parent(trees, each, label) })
+    }
+
+    if common.is_empty() { return false }
     common = common.intersection(parent_labels(trees, group))
   }
 
+  prove every label: u32 {
+    common.has(label) == insertions.is_always_under(trees, steps, label)
+  }
+
+  prove common.is_empty() or common.has(common.keys()[0])
   not common.is_empty()
 }
 
 fn parent_labels(trees: Forest, occurrences: [Occurrence]) -> Set<u32> {
+  proved require growth.are_inside(trees, occurrences)
+  claim every label: u32 { result.has(label) == has_parent(trees, occurrences, label) }
+
   Set.of(occurrences.filter_map(each => trees.parent_label(each.root)))
 }
 

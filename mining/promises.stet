@@ -1,5 +1,5 @@
-// The terms of the claims on `Search.next`. They're about the caller's own trees, and share nothing
-// with the code that searches them.
+// The terms of the claims on a Search. They're about the caller's own trees, and share nothing with
+// the code that searches them.
 
 part of search
 
@@ -15,6 +15,47 @@ pub spec fn Search.asks_for(self, shape: Tree) -> Bool {
 
 pub spec fn Search.has_listed_cover(self, shape: Tree) -> Bool {
   any larger in @listed { covers(@collection(), larger, shape) }
+}
+
+// What a call promises, by its answer. `before` is the search as the call found it.
+pub spec fn Search.keeps_promises(self, before: Search, answer: Progress) -> Bool {
+  @has_same_task(before) and match answer {
+    :found(fragment) => @has_just_listed(fragment, before)
+    :not_yet => @listed == before.listed
+    :finished => @listed == before.listed and @has_listed_all()
+  }
+}
+
+pub spec fn Search.has_same_task(self, other: Search) -> Bool {
+  identical(@collection(), other.collection())
+    and @min_count == other.min_count
+    and @max_size == other.max_size
+    and @skips_covered() == other.skips_covered()
+}
+
+pub spec fn Search.has_just_listed(self, found: Fragment, before: Search) -> Bool {
+  qualifies(found.count, found.shape.nodes.size, @min_count, @max_size)
+    // No fragment is listed twice.
+    and not before.listed.has(found.shape)
+    and @listed == before.listed + [found.shape]
+    // Its count is the number of trees that contain it, and its locations are just where it is.
+    and found.count == count_in(@collection(), found.shape)
+    and are_locations(@collection(), found.shape, found.locations)
+    // With skipping, no fragment within the size limit covers it.
+    and if @skips_covered() {
+      every larger: Tree {
+        not (@asks_for(larger) and covers(@collection(), larger, found.shape))
+      }
+    }
+}
+
+// The run has missed nothing. If it skipped a fragment, it listed one that covers it.
+pub spec fn Search.has_listed_all(self) -> Bool {
+  every shape: Tree {
+    if @asks_for(shape) {
+      @listed.has(shape) or (@skips_covered() and @has_listed_cover(shape))
+    }
+  }
 }
 
 pub spec fn qualifies(count: Int, size: Int, min_count: Int, max_size: Int?) -> Bool {
@@ -47,4 +88,15 @@ pub spec fn is_ascending(locations: [Location]) -> Bool {
   every i in 1..locations.size {
     (locations[i - 1].tree, locations[i - 1].node) < (locations[i].tree, locations[i].node)
   }
+}
+
+// The call has done no more than this many units of work.
+spec fn is_within_budget(units: Int) -> Bool {
+  // Each unit grows at most one fragment, and tests at most one for covers. Any search has to grow
+  // fragments, so none can hide inside a unit.
+  growth.seeds.calls.size + growth.each_extension.calls.size <= units
+    and pruning.shortcut.calls.size <= units
+    and cover.decide.calls.size <= units
+    // A possible cover takes a pass over the trees, so a unit tries only a few.
+    and Insertion.applied_to.calls.size <= 16 * units
 }

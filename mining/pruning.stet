@@ -31,12 +31,18 @@ pub fn shortcut(
     and 0 <= fixed <= steps.size
     and candidate.count >= 1
   proved require if paused is some(trials) { trials.fit(steps, fixed) }
-  claim if result is :paused(rest) { rest.fit(steps, fixed) and rest.follow(old paused) }
+  claim if result is :paused(rest) {
+    rest.fit(steps, fixed) and tries_left(rest, fixed) < tries_left(old paused, fixed)
+  }
+
   claim if result is :covered(remaining) {
     growth.grow_from(trees, candidate, remaining)
       and (every each in remaining { each.count >= candidate.count })
       and drops_only_covered(trees, steps, remaining, fixed)
   }
+
+  claim growth.each_extension.calls.size <= Int(result is :covered(_))
+  claim Insertion.applied_to.calls.size <= insertions.tries_before_pause
 
   proof growth.has_occurrences(trees, candidate)
   if fixed == 0 and has_common_parent(trees, candidate.occurrences) {
@@ -96,12 +102,14 @@ pub fn LookAhead.visit_next(
 ) -> Reach {
   proved require min_count >= 1 and @is_under_way(trees, start, min_count, size)
   claim if result is :unknown {
-    @is_under_way(trees, start, min_count, size)
-      and growth.visits_from(@pending) < growth.visits_from(old @pending)
+    @is_under_way(trees, start, min_count, size) and @work_left(start) < (old self).work_left(start)
   }
 
   // A wrong `reaches` would only cost time, and tests/skipping.tests has cases that would show it.
   claim if result is :falls_short { never_reaches(trees, start, min_count, size) }
+
+  claim growth.each_extension.calls.size <= 1 and shortcut.calls.size <= 1
+  claim Insertion.applied_to.calls.size <= insertions.tries_before_pause
 
   spec before = self
   proof if @pending.is_empty() { nothing_is_left(trees, start, min_count, size) }
@@ -114,7 +122,9 @@ pub fn LookAhead.visit_next(
     :covered(remaining) => remaining
     :grow_in_full => growth.grow(trees, candidate, min_count)
     :paused(trials) => {
+      proof growth.top_can_stay(trees, before.path, before.pending)
       @pending.push(candidate)
+      prove identical(@pending, before.pending)
       @paused = trials
       return :unknown
     }
@@ -181,12 +191,17 @@ fn find_common_insertion(
 ) -> Shortcut {
   proved require growth.are_occurrences(trees, steps, occurrences) and occurrences.size > 0
   proved require if paused is some(trials) { trials.fit(steps, fixed) }
-  claim if result is :paused(rest) { rest.fit(steps, fixed) and rest.follow(old paused) }
+  claim if result is :paused(rest) {
+    rest.fit(steps, fixed) and tries_left(rest, fixed) < tries_left(old paused, fixed)
+  }
+
   claim if result is :covered(remaining) {
     remaining.size == 0 and any insertion: Insertion {
       insertion.at >= fixed and always_has_room(trees, steps, insertion)
     }
   }
+
+  claim Insertion.applied_to.calls.size <= insertions.tries_before_pause
 
   if fixed >= steps.size { return :grow_in_full }
 
@@ -195,7 +210,10 @@ fn find_common_insertion(
 
   // The usual answer is a node that the last step passed over, and those are quick to list.
   var trials = paused else trials_at(trees, steps, by_root[0][..1], steps.size - 1)
-  for _ in 0..insertions.tries_before_pause {
+  for tried in 0..insertions.tries_before_pause {
+    invariant trials.fit(steps, fixed) and Insertion.applied_to.calls.size <= tried
+    invariant tries_left(trials, fixed) + tried <= tries_left(old paused, fixed)
+
     if trials.untried.is_empty() and trials.from > fixed {
       trials = trials_at(trees, steps, by_root[0][..1], fixed)
     }
@@ -214,6 +232,7 @@ fn find_common_insertion(
 
 fn trials_at(trees: Forest, steps: [Step], occurrences: [Occurrence], from: Int) -> Trials {
   proved require insertions.share_a_root(trees, steps, occurrences)
+  claim result.from == from and result.fit(steps, from)
 
   Trials { from, untried: insertions.possible_at_root(trees, steps, occurrences, from).keys() }
 }

@@ -64,6 +64,9 @@ pub type Search {
   claim every candidate in @pending {
     qualifies(candidate.count, candidate.size, @min_count, @max_size)
   }
+  claim if @paused is some(pause) {
+    @pass is :uncovered and @pending.last() is some(top) and pause.fits(@trees, top, @min_count)
+  }
   claim if @look_ahead is some(ahead) {
     @pass is :only_size(size) and ahead.is_under_way(@trees, @steps, @min_count, size)
   }
@@ -79,51 +82,16 @@ pub fn start(take trees: Forest, min_count: Int, max_size: Int?, skip_covered: B
 pub Search is Iterator {
   // Finds the next fragment, or returns none if the run has finished.
   fn next(edit self) -> Fragment? {
-    claim if result is some(found) {
-      qualifies(found.count, found.shape.nodes.size, @min_count, @max_size)
-    }
-
-    // No fragment is listed twice.
-    claim if result is some(found) {
-      not (old @listed).has(found.shape) and @listed == old @listed + [found.shape]
-    } else {
-      @listed == old @listed
-    }
-
-    // Its count is the number of trees that contain it, and its locations are just where it is.
-    claim if result is some(found) {
-      found.count == count_in(@collection(), found.shape)
-        and are_locations(@collection(), found.shape, found.locations)
-    }
-
-    // A finished run has missed nothing. If it skipped a fragment, it listed one that covers it.
-    claim if result is none {
-      every shape: Tree {
-        if @asks_for(shape) {
-          @listed.has(shape) or (@skips_covered() and @has_listed_cover(shape))
-        }
-      }
-    }
-
-    // With skipping, no fragment within the size limit covers one that's listed.
-    claim if result is some(found) and @skips_covered() {
-      every larger: Tree {
-        not (@asks_for(larger) and covers(@collection(), larger, found.shape))
-      }
-    }
+    claim @keeps_promises(old self, if result is some(found) { :found(found) } else { :finished })
 
     // Every call returns, and a run can't go on for ever.
     claim never panics
     claim terminates
     claim if result is not none { @work_left() < (old self).work_left() }
 
-    claim @skips_covered() == (old self).skips_covered()
-    claim @min_count == old @min_count and @max_size == old @max_size
-    claim identical(@collection(), (old self).collection())
-
     loop {
-      invariant @work_left() <= (old self).work_left()
-      decreases (@work_left().0, @work_left().1, @work_left().2)
+      invariant @keeps_promises(old self, :not_yet) and @work_left() <= (old self).work_left()
+      decreases (@work_left().0, @work_left().1, @work_left().2, @work_left().3)
 
       match @do_unit() {
         :found(fragment) => return fragment
@@ -136,17 +104,27 @@ pub Search is Iterator {
 
 // Like `next`, but says `not_yet` once it has done `budget` units of work.
 pub fn Search.advance(edit self, budget: Int) -> Progress fails BadBudget {
-  // Each unit grows at most one fragment, and tests at most one for covers. Any search has to grow
-  // fragments, so none can hide inside a unit.
-  spec units = max(budget, 0)
-  claim growth.seeds.calls.size + growth.each_extension.calls.size <= units
-  claim pruning.shortcut.calls.size <= units and cover.decide.calls.size <= units
+  claim fails == (budget < 1)
+  claim if fails { identical(self, old self) } else { @keeps_promises(old self, result) }
 
-  // A possible cover takes a pass over the trees, so a unit tries only a few.
-  claim insertions.Insertion.applied_to.calls.size <= 16 * units
+  // Every call returns, and any budgets finish a run in the end.
+  claim never panics
+  claim terminates
+  claim if succeeds and result is not :finished { @work_left() < (old self).work_left() }
+
+  claim is_within_budget(max(budget, 0))
 
   if budget < 1 { fail BadBudget {} }
-  for _ in 0..budget {
+  for spent in 0..budget {
+    invariant @keeps_promises(old self, :not_yet)
+    invariant if spent == 0 {
+      identical(self, old self)
+    } else {
+      @work_left() < (old self).work_left()
+    }
+
+    invariant is_within_budget(spent)
+
     progress = @do_unit()
     if progress is not :not_yet { return progress }
   }
@@ -156,6 +134,12 @@ pub fn Search.advance(edit self, budget: Int) -> Progress fails BadBudget {
 
 // One unit of work, which considers at most one fragment.
 fn Search.do_unit(edit self) -> Progress {
+  claim @keeps_promises(old self, result)
+  claim is_within_budget(1)
+  claim result is :finished or @work_left() < (old self).work_left()
+  claim never panics
+  claim terminates
+
   if @look_ahead is not none {
     @look_further()
     return :not_yet
@@ -166,6 +150,9 @@ fn Search.do_unit(edit self) -> Progress {
 
 fn Search.visit_next(edit self) -> Progress {
   proved require @look_ahead is none and not @pending.is_empty()
+  claim @keeps_promises(old self, result)
+  claim is_within_budget(1)
+  claim result is :finished or @work_left() < (old self).work_left()
 
   spec before = self
   candidate = @pending.pop() else panic("a candidate is pending")
@@ -178,7 +165,9 @@ fn Search.visit_next(edit self) -> Progress {
     :listed(longer) => (true, longer)
     :left_out(longer) => (false, longer)
     :paused(pause) => {
+      proof growth.top_can_stay(@trees, before.steps, before.pending)
       @pending.push(candidate)
+      prove identical(@pending, before.pending)
       @paused = pause
       return :not_yet
     }
@@ -209,6 +198,8 @@ fn Search.visit_next(edit self) -> Progress {
 
 fn Search.look_further(edit self) {
   proved require @look_ahead is not none
+  claim @keeps_promises(old self, :not_yet) and @work_left() < (old self).work_left()
+  claim is_within_budget(1)
 
   edit ahead = @look_ahead else panic("a look-ahead is under way")
   size = @max_size else panic("there's a size limit to look ahead to")
@@ -218,12 +209,17 @@ fn Search.look_further(edit self) {
   @look_ahead = none
   if reach is :falls_short {
     // The candidates that grow from `steps` are the longest, so they're on top.
-    @pending.truncate(@pending.partition_point(each => each.size <= @steps.size))
+    kept = @pending.partition_point(each => each.size <= @steps.size)
+    proof growth.branch_is_on_top(@trees, @steps, @pending, kept)
+    @pending.truncate(kept)
   }
 }
 
 fn Search.finish_pass(edit self) -> Progress {
   proved require @look_ahead is none and @pending.is_empty()
+  claim @keeps_promises(old self, result)
+  claim is_within_budget(1)
+  claim result is :finished or @work_left() < (old self).work_left()
 
   if @pass is :uncovered and @has_reached_limit and @max_size is some(limit) {
     @pass = :only_size(limit)
@@ -255,6 +251,16 @@ fn visit(
   proved require growth.is_exact(trees, candidate) and steps == candidate.steps
   proved require min_count >= 1 and qualifies(candidate.count, candidate.size, min_count, max_size)
   proved require if pass is :only_size(size) { size == max_size }
+  proved require if paused is some(pause) { pause.fits(trees, candidate, min_count) }
+  claim match result {
+    :listed(longer) => is_sound_visit(trees, candidate, pass, min_count, max_size, true, longer)
+    :left_out(longer) => is_sound_visit(trees, candidate, pass, min_count, max_size, false, longer)
+    :paused(pause) =>
+      pass is :uncovered and pause.fits(trees, candidate, min_count) and candidate.size != max_size
+  }
+
+  claim if result is :paused(pause) { tries_left(pause) < tries_left(old paused) }
+  claim is_within_budget(1)
 
   if candidate.size == max_size {
     return if pass is :uncovered { :left_out([]) } else { :listed([]) }
@@ -278,6 +284,16 @@ fn try_shortcut(
   take paused: Trials?,
   min_count: Int,
 ) -> Visit {
+  proved require growth.is_exact(trees, candidate) and steps == candidate.steps
+  proved require 1 <= min_count <= candidate.count
+  proved require if paused is some(trials) { trials.fit(steps, 0) }
+  claim result.skips_only_covered(trees, candidate, min_count)
+  claim if result is :paused(:in_shortcut(rest)) {
+    pruning.tries_left(rest, 0) < pruning.tries_left(old paused, 0)
+  }
+
+  claim is_within_budget(1)
+
   match pruning.shortcut(trees, steps, candidate, paused) {
     :covered(remaining) => :left_out(remaining)
     :grow_in_full =>
@@ -293,6 +309,13 @@ fn try_covers(
   take paused: List<Insertion>?,
   take longer: List<Candidate>,
 ) -> Visit {
+  proved require growth.is_exact(trees, candidate)
+    and steps == candidate.steps
+    and candidate.count >= 1
+  proved require growth.grow_from(trees, candidate, longer)
+    and cover.has_equal_children(trees, candidate, longer)
+  proved require if paused is some(untried) { cover.has_all_covers(trees, steps, untried) }
+
   match cover.decide(trees, steps, candidate, longer, paused) {
     :covered => :left_out(longer)
     :uncovered => :listed(longer)

@@ -87,6 +87,22 @@ proof fn equal_child_covers(trees: Forest, parent: Candidate, longer: [Candidate
   }
 }
 
+spec fn has_parent(trees: Forest, occurrences: [Occurrence], label: u32) -> Bool {
+  opaque
+  any each in occurrences { insertions.is_under(trees, each, label) }
+}
+
+proof fn parents_cover(trees: Forest, steps: [Step], by_tree: [[Occurrence]]) {
+  require are_trees(trees, steps, by_tree)
+  claim every group in by_tree { growth.are_inside(trees, group) }
+  claim every label: u32 {
+    insertions.is_always_under(trees, steps, label)
+      == every group in by_tree { has_parent(trees, group, label) }
+  } by {
+    parent_covers(trees, steps, by_tree, label)
+  }
+}
+
 proof fn parent_covers(trees: Forest, steps: [Step], by_tree: [[Occurrence]], label: u32) {
   require are_trees(trees, steps, by_tree)
   claim insertions.is_always_under(trees, steps, label) == every group in by_tree {

@@ -51,9 +51,22 @@ proof fn one_more_listed(trees: Forest, listed: [Tree], steps: [Step], shape: Tr
   }
 }
 
-// The passes that may follow this one, and bounds on the units that are left in this one and in any
-// look-ahead.
-pub spec fn Search.work_left(self) -> (Int, Int, Int) {
-  looking = if @look_ahead is some(ahead) { 1 + growth.visits_from(ahead.pending) } else { 0 }
-  (Int(@pass is :uncovered), growth.visits_from(@pending), looking)
+// The passes that may follow this one. Then bounds on the visits that are left in this one and in
+// any look-ahead, and on the tries that are left in the next visit.
+pub spec fn Search.work_left(self) -> (Int, Int, Int, Int) {
+  (looks, tries) = match @look_ahead {
+    some(ahead) => (1 + ahead.work_left(@steps).0, ahead.work_left(@steps).1)
+    none => (0, tries_left(@paused))
+  }
+
+  (Int(@pass is :uncovered), growth.visits_from(@pending), looks, tries)
+}
+
+// The shortcut's tries come before those for a cover, of which there are at most 2^48.
+spec fn tries_left(paused: Pause?) -> Int {
+  match paused {
+    none => (2 << 48) + pruning.tries_left(none, 0)
+    some(:in_shortcut(trials)) => (2 << 48) + pruning.tries_left(trials, 0)
+    some(:in_cover(untried, _)) => untried.size
+  }
 }

@@ -49,6 +49,47 @@ spec fn keeps_wanted(
   }
 }
 
+// What the search needs of a visit that has ended.
+spec fn is_sound_visit(
+  trees: Forest,
+  top: Candidate,
+  pass: Pass,
+  min_count: Int,
+  max_size: Int?,
+  is_listed: Bool,
+  longer: [Candidate],
+) -> Bool {
+  (if is_listed {
+    pass.lists(top.size, max_size) and is_wanted(trees, top.steps, pass, min_count, max_size)
+  })
+    and keeps_wanted(trees, top, pass, min_count, max_size, is_listed, longer)
+    and (if pass is :uncovered and top.size != max_size {
+      pruning.keeps_uncovered(trees, top.steps, longer, min_count, 0)
+    })
+    and growth.grow_from(trees, top, longer)
+    and every each in longer { qualifies(each.count, each.size, min_count, max_size) }
+}
+
+// With skipping, a visit lists just what's uncovered, and its branches lead to all else that is.
+spec fn Visit.skips_only_covered(self, trees: Forest, top: Candidate, min_count: Int) -> Bool {
+  match self {
+    :listed(longer) | :left_out(longer) => (self is :left_out(_))
+        == insertions.has_cover(trees, top.steps, 0)
+      and pruning.keeps_uncovered(trees, top.steps, longer, min_count, 0)
+      and growth.grow_from(trees, top, longer)
+      and every each in longer { each.count >= min_count }
+    :paused(pause) => pause.fits(trees, top, min_count)
+  }
+}
+
+spec fn Pause.fits(self, trees: Forest, top: Candidate, min_count: Int) -> Bool {
+  match self {
+    :in_shortcut(trials) => trials.fit(top.steps, 0)
+    :in_cover(untried, longer) => cover.has_all_covers(trees, top.steps, untried)
+      and growth.are_children(trees, top.steps, longer, min_count)
+  }
+}
+
 proof fn visit_misses_nothing(
   before: Search,
   rest: [Candidate],

@@ -142,10 +142,11 @@ pub spec fn Trials.fit(self, steps: [Step], fixed: Int) -> Bool {
   fixed <= @from and every each in @untried { each.fits(steps) and fixed <= each.at < steps.size }
 }
 
-// These are further on than the trials that were resumed, so pauses can't go on for ever.
-pub spec fn Trials.follow(self, resumed: Trials?) -> Bool {
-  earlier = resumed else return true
-  (@from, @untried.size) < (earlier.from, earlier.untried.size)
+// A bound on the insertions that a shortcut has yet to try. It makes two lists of them, and no list
+// is longer than 2^48.
+pub spec fn tries_left(paused: Trials?, fixed: Int) -> Int {
+  trials = paused else return 2 << 48
+  trials.untried.size + if trials.from > fixed { 1 << 48 } else { 0 }
 }
 
 spec fn always_has_room(trees: Forest, steps: [Step], insertion: Insertion) -> Bool {

@@ -58,6 +58,13 @@ pub spec fn LookAhead.is_under_way(
   growth.is_stack(trees, @path, @pending)
     and (every each in @pending { start.size <= each.size <= size and each.count >= min_count })
     and has_uncovered_ahead(trees, start, min_count, size, @pending)
+    and if @paused is some(trials) {
+      @pending.last() is some(top) and trials.fit(top.steps, start.size)
+    }
+}
+
+pub spec fn LookAhead.work_left(self, start: [Step]) -> (Int, Int) {
+  (growth.visits_from(@pending), tries_left(@paused, start.size))
 }
 
 // Each uncovered fragment that grows from `parent` is due from `longer`.
