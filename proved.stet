@@ -1,5 +1,5 @@
 // The package's promises, stated of the list that a caller gets from a whole run. They follow from
-// the claims on `mine` and `Search.next`, which are each about one call.
+// the claims on `mine`, `Search.next` and `Search.advance`, which are each about one call.
 
 import ./mining/search { are_locations, count_in, covers, qualifies }
 import ./subtrees { Fragment, Tree }
@@ -37,8 +37,15 @@ pub fn whole_run(
   // With skipping, no listed fragment covers another.
   claim if succeeds and skip_covered { has_no_covers(trees, result) }
 
+  // The list depends on nothing but the trees and the options.
+  claim if succeeds {
+    result == subtrees.mine(trees, min_count, max_size, skip_covered).remaining()
+  }
+
   var run = subtrees.mine(trees, min_count, max_size, skip_covered), fragments = List<Fragment>()
+  spec all = run.remaining()
   loop {
+    invariant fragments + run.remaining() == all
     invariant identical(run.collection(), trees) and run.skips_covered() == skip_covered
     invariant run.min_count == min_count and run.max_size == max_size
     invariant run.listed == fragments.map(found => found.shape)
@@ -51,6 +58,49 @@ pub fn whole_run(
     decreases (run.work_left().0, run.work_left().1, run.work_left().2, run.work_left().3)
 
     fragments.push(run.next() else return fragments)
+  }
+}
+
+pub type Call = plain | with_budget(Int)
+
+// Makes these calls, from the last to the first, and then calls with a budget of 1 until the run
+// finishes. It carries on after a budget that's refused.
+pub fn budgeted_run(
+  trees: [Tree],
+  min_count: Int,
+  max_size: Int?,
+  skip_covered: Bool,
+  take calls: List<Call>,
+) -> List<Fragment> {
+  // It ends with the same fragments as a plain run, in the same order.
+  claim terminates
+  claim if succeeds {
+    result == whole_run(trees, min_count, max_size, skip_covered)
+  }
+
+  var run = subtrees.mine(trees, min_count, max_size, skip_covered), fragments = List<Fragment>()
+  spec all = run.remaining()
+  loop {
+    invariant fragments + run.remaining() == all
+    decreases (
+      calls.size,
+      run.work_left().0,
+      run.work_left().1,
+      run.work_left().2,
+      run.work_left().3,
+    )
+
+    match calls.pop() else Call.with_budget(1) {
+      :plain => fragments.push(run.next() else return fragments)
+      :with_budget(budget) => {
+        progress = run.advance(budget) catch _ { continue }
+        match take progress {
+          :found(fragment) => fragments.push(fragment)
+          :not_yet => {}
+          :finished => return fragments
+        }
+      }
+    }
   }
 }
 

@@ -22,7 +22,16 @@ pub spec fn Search.keeps_promises(self, before: Search, answer: Progress) -> Boo
   @has_same_task(before) and match answer {
     :found(fragment) => @has_just_listed(fragment, before)
     :not_yet => @listed == before.listed
-    :finished => @listed == before.listed and @has_listed_all()
+    :finished => @listed == before.listed and @has_listed_all() and @is_finished()
+  }
+}
+
+// The answer is the next of the fragments that remained, and the rest still remain.
+pub spec fn Search.keeps_order(self, before: Search, answer: Progress) -> Bool {
+  match answer {
+    :found(fragment) => before.remaining() == [fragment] + @remaining()
+    :not_yet => before.remaining() == @remaining()
+    :finished => before.remaining().size == 0 and @remaining().size == 0
   }
 }
 

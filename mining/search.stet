@@ -7,7 +7,7 @@ import ./growth { Candidate, Occurrence, Step }
 import ./insertions { Insertion }
 import ./pruning { LookAhead, Trials }
 
-part promises, proofs/covering, proofs/listing, proofs/missing, proofs/shapes
+part promises, proofs/covering, proofs/listing, proofs/missing, proofs/order, proofs/shapes
 
 // A node that a fragment's root sits on: the tree's index in the collection, and the node's number
 // in that tree.
@@ -82,7 +82,9 @@ pub fn start(take trees: Forest, min_count: Int, max_size: Int?, skip_covered: B
 pub Search is Iterator {
   // Finds the next fragment, or returns none if the run has finished.
   fn next(edit self) -> Fragment? {
-    claim @keeps_promises(old self, if result is some(found) { :found(found) } else { :finished })
+    spec answer = if result is some(found) { Progress.found(found) } else { :finished }
+    claim @keeps_promises(old self, answer) and @keeps_order(old self, answer)
+    claim if (old self).is_finished() { result is none }
 
     // Every call returns, and a run can't go on for ever.
     claim never panics
@@ -90,10 +92,15 @@ pub Search is Iterator {
     claim if result is not none { @work_left() < (old self).work_left() }
 
     loop {
-      invariant @keeps_promises(old self, :not_yet) and @work_left() <= (old self).work_left()
+      invariant @keeps_promises(old self, :not_yet) and @keeps_order(old self, :not_yet)
+      invariant @work_left() <= (old self).work_left()
+      invariant if (old self).is_finished() { @is_finished() }
       decreases (@work_left().0, @work_left().1, @work_left().2, @work_left().3)
 
-      match @do_unit() {
+      spec before = self
+      progress = @do_unit()
+      proof unit_keeps_order(before)
+      match take progress {
         :found(fragment) => return fragment
         :not_yet => {}
         :finished => return none
@@ -105,7 +112,12 @@ pub Search is Iterator {
 // Like `next`, but says `not_yet` once it has done `budget` units of work.
 pub fn Search.advance(edit self, budget: Int) -> Progress fails BadBudget {
   claim fails == (budget < 1)
-  claim if fails { identical(self, old self) } else { @keeps_promises(old self, result) }
+  claim if fails { identical(self, old self) }
+  claim if succeeds {
+    @keeps_promises(old self, result) and @keeps_order(old self, result)
+  }
+
+  claim if succeeds and (old self).is_finished() { result is :finished }
 
   // Every call returns, and any budgets finish a run in the end.
   claim never panics
@@ -116,7 +128,8 @@ pub fn Search.advance(edit self, budget: Int) -> Progress fails BadBudget {
 
   if budget < 1 { fail BadBudget {} }
   for spent in 0..budget {
-    invariant @keeps_promises(old self, :not_yet)
+    invariant @keeps_promises(old self, :not_yet) and @keeps_order(old self, :not_yet)
+    invariant spent == 0 or not (old self).is_finished()
     invariant if spent == 0 {
       identical(self, old self)
     } else {
@@ -125,7 +138,9 @@ pub fn Search.advance(edit self, budget: Int) -> Progress fails BadBudget {
 
     invariant is_within_budget(spent)
 
+    spec before = self
     progress = @do_unit()
+    proof unit_keeps_order(before)
     if progress is not :not_yet { return progress }
   }
 
@@ -134,6 +149,8 @@ pub fn Search.advance(edit self, budget: Int) -> Progress fails BadBudget {
 
 // One unit of work, which considers at most one fragment.
 fn Search.do_unit(edit self) -> Progress {
+  claim (result is :finished) == (old self).is_finished()
+  claim if result is :finished { identical(self, old self) }
   claim @keeps_promises(old self, result)
   claim is_within_budget(1)
   claim result is :finished or @work_left() < (old self).work_left()

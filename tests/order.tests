@@ -1,6 +1,6 @@
 // The same trees and options always give the same fragments in the same order.
 
-import subtrees { Tree, mine }
+import subtrees { BadBudget, Fragment, Progress, Tree, mine }
 import ./model { Sketch }
 
 fn listing(max_size: Int?, skip_covered: Bool) -> Text {
@@ -36,4 +36,48 @@ test "a search keeps its order when it's repeated, copied or run beside another"
   }
 
   expect search.next() is none
+}
+
+type Budget = Int where 1 <= it <= 9
+type Call = plain | with_budget(Budget) | refused
+
+test "any mix of budgets, plain calls and a loop gives what a plain run does" (
+  sketches: Sketches,
+  max_size: MaxSize?,
+  skip_covered: Bool,
+  calls: List<Call>,
+) {
+  trees = sketches.map(sketch => model.tree_from(sketch))
+  min_count = each(1, 2)
+  var search = mine(trees, min_count, max_size, skip_covered), fragments = List<Fragment>()
+  for call in calls {
+    match call {
+      :plain => if search.next() is some(found) { fragments.push(found) }
+      :with_budget(budget) => if search.advance(budget) is :found(found) { fragments.push(found) }
+      :refused => { expect search.advance(0) fails BadBudget {} }
+    }
+  }
+
+  for found in take search { fragments.push(found) }
+  expect fragments == mine(trees, min_count, max_size, skip_covered).list()
+}
+
+test "a call does just what that many calls with a budget of 1 do, up to their first answer" (
+  sketches: Sketches,
+  max_size: MaxSize?,
+  budget: Budget,
+) {
+  trees = sketches.map(sketch => model.tree_from(sketch))
+  min_count = each(1, 2)
+  var search = mine(trees, min_count, max_size, skip_covered: true)
+  var twin = mine(trees, min_count, max_size, skip_covered: true)
+  loop {
+    var expected = Progress.not_yet
+    for _ in 0..budget {
+      if expected is :not_yet { expected = twin.advance(1) }
+    }
+
+    expect search.advance(budget) == expected
+    if expected is :finished { break }
+  }
 }

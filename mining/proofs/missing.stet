@@ -110,8 +110,10 @@ proof fn visit_misses_nothing(
   }
 }
 
-spec fn Search.is_finished(self) -> Bool {
-  @pending.size == 0 and not (@pass is :uncovered and @has_reached_limit and @max_size is not none)
+pub spec fn Search.is_finished(self) -> Bool {
+  @pending.size == 0
+    and @look_ahead is none
+    and not (@pass is :uncovered and @has_reached_limit and @max_size is not none)
 }
 
 proof fn finished_run_is_complete(run: Search) {
