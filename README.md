@@ -39,6 +39,7 @@ demo/main.stet is a longer example. Build it with `stet build demo/main.stet -o 
 | `Tree.from_nodes(nodes)` | Builds one from a `Node { label, depth }` for each node, in preorder. Use this as you walk trees of your own. |
 | `Tree.parse(text)` | Reads the notation above, which is also how a tree prints. Write a label as a JSON string if it's empty or has whitespace, commas, quotes or parentheses. |
 | `mine(trees, min_count)` | Returns a `Search`. Loop over it or call `next()`. It finds each `Fragment` as you ask, so you can stop early. |
+| `search.advance(budget)` | Like `next()`, but gives control back after at most `budget` units of work (see Stopping at a deadline). |
 | `tree.match_at(node, shape)` | Returns all the nodes of one occurrence, the leftmost, given the node that its root is on. |
 
 A node's number is its position in `tree.nodes`, which is in preorder. A fragment's `locations` are
@@ -55,6 +56,67 @@ With both, only a fragment within the limit can cover another. So a template tha
 is listed as all its parts of exactly n nodes, which come last. To see it whole, set no limit.
 
 `mine` fails if `min_count` or `max_size` is below 1, or if the trees have 2^32 nodes in all.
+
+## Stopping at a deadline
+`next()` doesn't return until it has a fragment, and with `skip_covered` that can take very long.
+`advance(budget)` does at most `budget` units of work, and returns `:found(fragment)`, `:not_yet` or
+`:finished`. After `:not_yet`, the next call carries on from there. So between calls you can look at
+the clock, show progress or cancel:
+
+```stet
+import local/subtrees { Tree }
+
+fn main() {
+  // A whole search of these two lists would take hours.
+  trees = ["x", "y"].map(own => {
+    items = List.filled_by(200, n => "i{n}, {own}{n}")
+    Tree.parse("ul({items.join(", ")})")
+  })
+
+  deadline = Clock.monotonic() + 1s
+  var search = subtrees.mine(trees, min_count: 2, max_size: 200, skip_covered: true)
+  while Clock.monotonic() < deadline {
+    match search.advance(10) {
+      :found(fragment) => Console.print("{fragment.shape} is in {fragment.count} trees")
+      :not_yet => {}
+      :finished => return
+    }
+  }
+
+  Console.print("Out of time, so there may be more fragments.")
+}
+```
+```text
+Out of time, so there may be more fragments.
+```
+
+You get the same fragments in the same order whatever budgets you use, and can mix `advance` with
+`next()` and with `for fragment in take search`. A budget below 1 fails with `BadBudget`, and changes
+nothing. Once a search has said `:finished`, it always does.
+
+**A unit** is the work of considering one fragment: finding what it grows into, and testing whether
+it's covered. That counts whether the fragment is listed, skipped, or only met while looking ahead
+to the size limit. A unit tries at most 16 places and labels for a leaf that might make a cover, so
+a fragment with many of those takes several units. Starting on the fragments at the size limit takes
+a unit, and so does finding that the run has finished. Units don't depend on the clock, so the same
+trees, options and budgets give the same answers, call for call.
+
+A run with budgets of 1,000 takes about as long as a plain one. A unit takes longer on larger trees
+and larger fragments. These are the longest calls that we measured with a budget of 1 and skipping,
+on one core, over a whole run or its first 15 to 150 seconds. `min_count` is 2 unless it's given.
+
+| Trees and options | Longest call |
+|-|-:|
+| The two lists above | 0.2 ms |
+| A card of 40 fields, where one tree also has 40 that each lack a different field | 3 ms |
+| 13,000 Python functions, with names in their labels | 2 ms |
+| The same without names, with `min_count: 50, max_size: 10` | 14 ms |
+| Lists of 50,000 different items that each might make a cover, with `min_count: 3` | 95 ms |
+| A list of 10,000 like items beside one of 5,000, each between two other items | 1.1 s |
+| A list of 50,000 like items beside one of 25,000, each before one other item | 34 s |
+
+In the last two, a single fragment has thousands of nodes, and each has thousands of places to sit.
+`mine` itself takes no budget. Its time grows in step with the number of nodes.
 
 ## Speed
 The time depends mostly on how many fragments there are, so start with a high `min_count`. These
@@ -78,8 +140,8 @@ With `skip_covered`, few fragments don't always mean a short run. Each of these 
 | A list of 48 items among each tree's own, with `max_size` one too small for it | 48 | 2 s | n^6 |
 | A card of 20 fields, where one tree also has 20 that each lack a different field | 1 | 7 s | 2^n |
 
-A template of some hundreds of nodes that all have one label can be as slow. `next()` doesn't return
-until it has found a fragment, so you can only stop a run between fragments.
+A template of some hundreds of nodes that all have one label can be as slow. Use `advance` if you may
+need to stop such a run.
 
 ## What's proved and what's tested
 Proved of a search, for any trees and options:
@@ -90,7 +152,14 @@ Proved of a search, for any trees and options:
 - Without `skip_covered`, a finished run has listed every fragment that's within those limits.
 - With `skip_covered`, such a fragment is left out exactly if a larger one that's listed contains it
   and is in all the same trees.
-- Every run ends, and `next` never panics, given enough time and memory.
+- Any mix of budgets and calls of `next` gives the same fragments as a plain run, in the same order,
+  with the same counts and locations.
+- `advance` says `:finished` only when nothing is left to list, and says so from then on.
+- `advance` fails exactly if its budget is below 1, and then leaves the search as it was.
+- With a budget of n, a call grows at most n fragments, runs each of the two tests for covers at
+  most n times, and tries at most 16n added leaves. That includes looking ahead to the size limit.
+- Every run ends, even with budgets of 1, and `next` and `advance` never panic, given enough time
+  and memory.
 - `mine` fails only for an option below 1, or for 2^32 nodes or more, and the failure says which.
 
 Proved of a tree:
@@ -102,13 +171,15 @@ Proved of a tree:
   order and parents, and no other match there has any node further left. It ends, and never panics.
 
 proved.stet states the promises for a whole run. They rest on the definitions of "contains" in
-trees/containment.stet, and of counts, locations and covers in mining/promises.stet, so those are
-the three files to review. The lemmas are in trees/proofs/ and mining/proofs/.
+trees/containment.stet, and of counts, locations, covers and budgets in mining/promises.stet, so
+those are the three files to review. The lemmas are in trees/proofs/ and mining/proofs/.
 
 Only tested:
 - Fragments come on demand, and `skip_covered` is quick on the templates in tests/skipping.tests and
   the long lists in tests/cost.tests. No proof says how much time or memory a run takes.
-- The same trees and options give the same order.
+- Calls with small budgets return quickly on the slow runs in tests/budget.tests and
+  test/deadlines.stet. No proof says how long one unit takes.
+- The order is the same in every process, and the same budgets give the same answers, call for call.
 - `Tree.parse` builds the tree that you meant or refuses the text, and a printed tree reads back the
   same. The proofs of a search start from the `Tree` values that you pass to `mine`.
 - The wording of each failure.

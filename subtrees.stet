@@ -30,7 +30,7 @@ pub BadOption is Shown {
 
 // Starts a search for the fragments that are in at least `min_count` of the trees, and have at most
 // `max_size` nodes. This only indexes the trees. The rest of the work is done as you ask for
-// fragments, so you can stop at any point.
+// fragments, so you can stop at any point. To stop between two fragments, use `Search.advance`.
 //
 // `skip_covered` leaves out a fragment if a larger one, within `max_size`, contains it and is in
 // all the same trees. Those that remain are known as closed subtrees.
