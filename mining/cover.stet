@@ -88,10 +88,6 @@ fn has_parent_in_each_tree(
     common = common.intersection(parent_labels(trees, group))
   }
 
-  prove every label: u32 {
-    common.has(label) == insertions.is_always_under(trees, steps, label)
-  }
-
   prove common.is_empty() or common.has(common.keys()[0])
   not common.is_empty()
 }

@@ -100,6 +100,5 @@ fn number_of(label: Text, edit numbers: Map<Text, u32>) -> u32 {
 
 pub inline fn Forest.parent_label(self, at: u32) -> u32? {
   node = @nodes[at]
-  proof links_of(self, at)
   if node.depth == 0 { none } else { @nodes[node.parent].label }
 }

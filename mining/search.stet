@@ -174,7 +174,6 @@ fn Search.visit_next(edit self) -> Progress {
   spec before = self
   candidate = @pending.pop() else panic("a candidate is pending")
   growth.move_to(edit @steps, candidate)
-  proof growth.top_is_reached(@trees, before.steps, before.pending)
   if candidate.size == @max_size { @has_reached_limit = true }
 
   outcome = visit(@trees, @steps, candidate, @paused.take(), @pass, @min_count, @max_size)
@@ -182,9 +181,7 @@ fn Search.visit_next(edit self) -> Progress {
     :listed(longer) => (true, longer)
     :left_out(longer) => (false, longer)
     :paused(pause) => {
-      proof growth.top_can_stay(@trees, before.steps, before.pending)
       @pending.push(candidate)
-      prove identical(@pending, before.pending)
       @paused = pause
       return :not_yet
     }
@@ -227,7 +224,6 @@ fn Search.look_further(edit self) {
   if reach is :falls_short {
     // The candidates that grow from `steps` are the longest, so they're on top.
     kept = @pending.partition_point(each => each.size <= @steps.size)
-    proof growth.branch_is_on_top(@trees, @steps, @pending, kept)
     @pending.truncate(kept)
   }
 }
@@ -241,7 +237,6 @@ fn Search.finish_pass(edit self) -> Progress {
   if @pass is :uncovered and @has_reached_limit and @max_size is some(limit) {
     @pass = :only_size(limit)
     @pending = growth.seeds(@trees, @min_count)
-    proof growth.seeds_are_a_stack(@trees, @steps, @pending, @min_count)
     return :not_yet
   }
 

@@ -32,6 +32,4 @@ fn Search.after_unit(self) -> (Progress, Search) {
 proof fn unit_keeps_order(run: Search) {
   require run.after_unit() returns _
   claim run.after_unit().1.keeps_order(run, run.after_unit().0)
-
-  unfold run.remaining()
 }

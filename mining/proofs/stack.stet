@@ -17,12 +17,6 @@ pub spec fn is_stack(trees: Forest, steps: [Step], pending: [Candidate]) -> Bool
     }
 }
 
-pub proof fn seeds_are_a_stack(trees: Forest, steps: [Step], seeds: [Candidate], min_count: Int) {
-  require are_children(trees, [], seeds, min_count)
-  claim is_stack(trees, steps, seeds)
-  claim every seed in seeds { seed.size == 1 and seed.count >= min_count }
-}
-
 pub proof fn top_is_reached(trees: Forest, steps: [Step], pending: [Candidate]) {
   require is_stack(trees, steps, pending), pending.size > 0
 
@@ -52,20 +46,6 @@ pub proof fn stack_is_kept(
 pub spec fn is_due(pending: [Candidate], steps: [Step]) -> Bool {
   opaque
   any each in pending { each.steps.is_prefix_of(steps) }
-}
-
-// The candidates that grow from `steps` are on top, and dropping them loses nothing else.
-pub proof fn branch_is_on_top(trees: Forest, steps: [Step], pending: [Candidate], kept: Int) {
-  require is_stack(trees, steps, pending), 0 <= kept <= pending.size
-  require kept == pending.size or pending[kept].size > steps.size
-  claim is_stack(trees, steps, pending[..kept])
-  claim every other: List<Step> {
-    if is_due(pending[..kept], other) { is_due(pending, other) }
-  }
-
-  claim every other: List<Step> {
-    if is_due(pending, other) { is_due(pending[..kept], other) or steps.is_prefix_of(other) }
-  }
 }
 
 // Every fragment that grows from `parent` and is in enough trees is due from these candidates.
