@@ -13,6 +13,7 @@ import ./trees/tree
 pub type Tree = tree.Tree
 pub type Node = tree.Node
 pub type NotATree = tree.NotATree
+pub type Options = search.Options
 pub type Search = search.Search
 pub type Fragment = search.Fragment
 pub type Location = search.Location
@@ -26,6 +27,19 @@ pub type BadOption = min_count | max_size
 
 pub BadOption is Shown {
   fn text(self) -> Text { "{@name} must be at least 1" }
+}
+
+// What only `mine_with` refuses. These aren't cases of BadOption, so that a caller of `mine` who
+// matches on its failures needn't handle them.
+pub type BadFilter = min_size_below_one | min_size_above_max_size
+
+pub BadFilter is Shown {
+  fn text(self) -> Text {
+    match self {
+      :min_size_below_one => "min_size must be at least 1"
+      :min_size_above_max_size => "min_size must be at most max_size"
+    }
+  }
 }
 
 // Starts a search for the fragments that are in at least `min_count` of the trees, and have at most
@@ -49,6 +63,7 @@ pub fn mine(
     result.min_count == min_count
       and result.max_size == max_size
       and result.skips_covered() == skip_covered
+      and identical(result.options, Options { min_count, max_size, skip_covered })
       and identical(result.collection(), trees)
       and result.listed.size == 0
   }
@@ -56,7 +71,42 @@ pub fn mine(
   // Adding up the trees' sizes could overflow only with 2^63 nodes.
   claim never panics except [prelude.Slice.sum]
 
-  if min_count < 1 { fail BadOption.min_count }
-  if max_size is some(limit) and limit < 1 { fail BadOption.max_size }
-  search.start(forest.Forest(trees), min_count, max_size, skip_covered)
+  options = Options { min_count, max_size, skip_covered }
+  check_limits(options)
+  search.start(trees, options)
+}
+
+// Like `mine`, with more options.
+pub fn mine_with(trees: [Tree], options: Options) -> Search
+    fails BadOption | BadFilter | TooManyNodes {
+  spec has_good_limits = options.min_count >= 1 and (options.max_size else 1) >= 1
+
+  // It refuses only what it has to, and names the first fault.
+  claim succeeds == (options.are_valid() and trees.sum(each => each.nodes.size) < 1 << 32)
+  claim (fails BadOption.min_count) == (options.min_count < 1)
+  claim (fails BadOption.max_size) == (options.min_count >= 1 and not has_good_limits)
+  claim (fails BadFilter.min_size_below_one) == (has_good_limits and options.min_size < 1)
+  claim (fails BadFilter.min_size_above_max_size)
+    == (has_good_limits and options.max_size is some(limit) and options.min_size > limit)
+  claim if succeeds {
+    identical(result.options, options)
+      and identical(result.collection(), trees)
+      and result.listed.size == 0
+  }
+
+  claim never panics except [prelude.Slice.sum]
+
+  check_limits(options)
+  check_filters(options)
+  search.start(trees, options)
+}
+
+fn check_limits(options: Options) fails BadOption {
+  if options.min_count < 1 { fail :min_count }
+  if options.max_size is some(limit) and limit < 1 { fail :max_size }
+}
+
+fn check_filters(options: Options) fails BadFilter {
+  if options.min_size < 1 { fail :min_size_below_one }
+  if options.max_size is some(limit) and options.min_size > limit { fail :min_size_above_max_size }
 }

@@ -8,9 +8,16 @@ pub spec fn Search.collection(self) -> List<Tree> { @trees.sources }
 
 pub spec fn Search.skips_covered(self) -> Bool { @pass is not :everything }
 
-// The fragment is in enough trees, and is within the size limit.
-pub spec fn Search.asks_for(self, shape: Tree) -> Bool {
-  qualifies(count_in(@collection(), shape), shape.nodes.size, @min_count, @max_size)
+pub spec fn Search.asks_for(self, shape: Tree) -> Bool { @options.ask_for(@collection(), shape) }
+
+// The fragment is in enough trees, and is of the right size.
+pub spec fn Options.ask_for(self, trees: [Tree], shape: Tree) -> Bool {
+  qualifies(count_in(trees, shape), shape.nodes.size, @min_count, @max_size)
+    and shape.nodes.size >= @min_size
+}
+
+pub spec fn Options.are_valid(self) -> Bool {
+  @min_count >= 1 and 1 <= @min_size <= (@max_size else @min_size)
 }
 
 pub spec fn Search.has_listed_cover(self, shape: Tree) -> Bool {
@@ -37,6 +44,7 @@ pub spec fn Search.keeps_order(self, before: Search, answer: Progress) -> Bool {
 
 pub spec fn Search.has_same_task(self, other: Search) -> Bool {
   identical(@collection(), other.collection())
+    and identical(@options, other.options)
     and @min_count == other.min_count
     and @max_size == other.max_size
     and @skips_covered() == other.skips_covered()
@@ -44,6 +52,7 @@ pub spec fn Search.has_same_task(self, other: Search) -> Bool {
 
 pub spec fn Search.has_just_listed(self, found: Fragment, before: Search) -> Bool {
   qualifies(found.count, found.shape.nodes.size, @min_count, @max_size)
+    and @asks_for(found.shape)
     // No fragment is listed twice.
     and not before.listed.has(found.shape)
     and @listed == before.listed + [found.shape]

@@ -2,12 +2,23 @@
 
 import ../trees/tree { Node, Tree }
 import ./cover
-import ./forest { Forest }
+import ./forest { Forest, TooManyNodes }
 import ./growth { Candidate, Occurrence, Step }
 import ./insertions { Insertion }
 import ./pruning { LookAhead, Trials }
 
 part promises, proofs/covering, proofs/listing, proofs/missing, proofs/order, proofs/shapes
+
+// Which fragments a search lists.
+pub data Options {
+  // A fragment has to be in at least this many trees.
+  min_count: Int,
+  // The most and the fewest nodes that it may have.
+  max_size: Int? = none,
+  min_size: Int = 1,
+  // Leaves out a fragment if a larger one that's listed contains it and is in all the same trees.
+  skip_covered: Bool = false,
+}
 
 // A node that a fragment's root sits on: the tree's index in the collection, and the node's number
 // in that tree.
@@ -37,6 +48,8 @@ type Pass = everything | uncovered | only_size(Int)
 pub type Search {
   pub readonly min_count: Int,
   pub readonly max_size: Int?,
+  min_size: Int,
+  pub readonly options: ProofOnly<Options>,
   pass: Pass,
   has_reached_limit: Bool = false,
   trees: Forest,
@@ -71,12 +84,14 @@ pub type Search {
     @pass is :only_size(size) and ahead.is_under_way(@trees, @steps, @min_count, size)
   }
 
-pub fn start(take trees: Forest, min_count: Int, max_size: Int?, skip_covered: Bool) -> Search {
-  require min_count >= 1, (max_size else 1) >= 1
+pub fn start(collection: [Tree], options: Options) -> Search fails TooManyNodes {
+  proved require options.are_valid()
 
+  Options { min_count, max_size, min_size, .. } = options
+  trees = Forest(collection)
   pending = growth.seeds(trees, min_count)
-  pass: Pass = if skip_covered { :uncovered } else { :everything }
-  Search { min_count, max_size, pass, trees, pending }
+  pass: Pass = if options.skip_covered { :uncovered } else { :everything }
+  Search { min_count, max_size, min_size, options: proof_only(options), pass, trees, pending }
 }
 
 pub Search is Iterator {
@@ -201,7 +216,7 @@ fn Search.visit_next(edit self) -> Progress {
   }
 
   @pending.append(longer)
-  if not is_listed { return :not_yet }
+  if not is_listed or candidate.size < @min_size { return :not_yet }
 
   found = fragment_of(@trees, @steps, candidate)
   proof any_cover_adds_a_node(@trees, @steps, found.shape)

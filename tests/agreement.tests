@@ -1,7 +1,7 @@
 // Compares whole runs with the model: every fragment, count and location.
 
 import random
-import subtrees { Fragment, Node, Tree, mine }
+import subtrees { Fragment, Node, Options, Tree, mine, mine_with }
 import ./model { Sketch }
 
 // Nothing is merged here, so a fragment that's listed twice is a difference.
@@ -16,6 +16,16 @@ fn expect_agreement(trees: [Tree], min_count: Int, max_size: Int?) {
     == in_order(model.without_covered(expected))
 }
 
+// Draws the options that only `mine_with` has, and tries them with and without skipping.
+fn expect_agreement_with_filters(trees: [Tree], min_count: Int, edit rng: random.Rng) {
+  max_size: Int? = if rng.below(2) == 0 { none } else { 1 + rng.below(8) }
+  min_size = 1 + rng.below(max_size else 5)
+  for skip_covered in [false, true] {
+    options = Options { min_count, max_size, min_size, skip_covered }
+    expect in_order(mine_with(trees, options).list()) == in_order(model.listed(trees, options))
+  }
+}
+
 type Sketches = List<Sketch> where it.size <= 5
 type MinCount = Int where 1 <= it <= 3
 type MaxSize = Int where 1 <= it <= 8
@@ -26,6 +36,16 @@ test "any small collection gives what the model does" (
   max_size: MaxSize?,
 ) {
   expect_agreement(sketches.map(sketch => model.tree_from(sketch)), min_count, max_size)
+}
+
+test "any small collection gives what the model does under any filters" (
+  sketches: Sketches,
+  min_count: MinCount,
+  seed: u64,
+) {
+  var rng = random.new(seed)
+  trees = sketches.map(sketch => model.tree_from(sketch))
+  expect_agreement_with_filters(trees, min_count, edit rng)
 }
 
 // Drops some of a tree's subtrees, and changes some of its labels.
@@ -54,6 +74,7 @@ test "similar trees give what the model does" (seed: u64) {
   min_count = 1 + rng.below(trees.size)
   expect_agreement(trees, min_count, none)
   expect_agreement(trees, min_count, 1 + rng.below(8))
+  for _ in 0..4 { expect_agreement_with_filters(trees, min_count, edit rng) }
 }
 
 // Puts one or two stray leaves into a tree, at any place and depth.
@@ -76,6 +97,7 @@ fn expect_agreement_near(originals: [Tree], edit rng: random.Rng) {
   min_count = 1 + rng.below(trees.size)
   expect_agreement(trees, min_count, none)
   expect_agreement(trees, min_count, 1 + rng.below(trees[0].nodes.size))
+  expect_agreement_with_filters(trees, min_count, edit rng)
 }
 
 test "long runs of like siblings give what the model does" (seed: u64) {

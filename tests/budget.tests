@@ -1,32 +1,9 @@
 // A call with a budget gives control back. One that keeps it fails here by reaching the limit on a
 // test's steps.
 
-import subtrees { BadBudget, Fragment, Location, Search, Tree, mine }
+import subtrees { BadBudget, Fragment, Location, Tree, mine }
 import ./model
-
-// The fragments that are left, taken with the same budget on each call.
-fn finish(edit search: Search, budget: Int) -> List<Fragment> {
-  var fragments = List<Fragment>()
-  loop {
-    match search.advance(budget) {
-      :found(fragment) => fragments.push(fragment)
-      :not_yet => {}
-      :finished => return fragments
-    }
-  }
-}
-
-fn summary(fragments: [Fragment]) -> List<Text> {
-  fragments.map(found => "{found.shape} in {found.count}")
-}
-
-fn statements() -> List<Tree> {
-  [
-    "if(cond, block(call, return))",
-    "while(cond, block(call, assign, return))",
-    "block(call, call)",
-  ].map(text => Tree.parse(text))
-}
+import ./samples { card_and_grid, finish, noisy_lists, numbered, statements, summary }
 
 const uncovered_statements: List<Text> = [
   "block(call) in 3",
@@ -71,19 +48,6 @@ test "a search of no trees finishes at its first call" {
   expect search.advance(1) == :finished
 }
 
-// A root over leaves that are numbered from 1 to `count`, apart from the one that's `missing`.
-fn numbered(root: Str, leaf: Str, count: Int, missing: Int? = none) -> Tree {
-  numbers = List.filled_by(count, index => index + 1).filter(number => number != missing)
-  Tree(root, numbers.map(number => Tree("{leaf}{number}")))
-}
-
-// Only the whole card is listed, but skipping visits all its 2^`fields` parts.
-fn card_and_grid(fields: Int) -> List<Tree> {
-  card = numbered("card", "f", fields)
-  copies = List.filled_by(fields, index => numbered("card", "f", fields, missing: index + 1))
-  [card, Tree("grid", [card] + copies)]
-}
-
 test "calls return while a card of 40 fields is searched" {
   trees = card_and_grid(40)
   var search = mine(trees, 2, skip_covered: true), has_card = false
@@ -105,14 +69,6 @@ test "any budget finds just the card of 12 fields" {
   locations = [Location { tree: 0, node: 0 }, Location { tree: 1, node: 1 }]
   expect finish(edit search, each(1, 7, Int.max_value()))
     == [Fragment { shape: trees[0], count: 2, locations }]
-}
-
-// Two lists with the same `count` items, and one of their own after each.
-fn noisy_lists(count: Int) -> List<Tree> {
-  ["x", "y"].map(own => {
-    items = List.filled_by(count, index => "i{index + 1}, {own}{index + 1}")
-    Tree.parse("ul({items.join(", ")})")
-  })
 }
 
 test "budgets of 1 find the parts of a list that's just over the size limit" {

@@ -1,7 +1,7 @@
 // A slow, plain model of the package, and small trees to try it on. It lists every fragment at
 // every node, and shares nothing with the real code but the data types.
 
-import subtrees { Fragment, Location, Node, Tree }
+import subtrees { Fragment, Location, Node, Options, Tree }
 
 // With so few labels, generated trees have a lot in common and often repeat themselves.
 pub type Letter = a | b | c
@@ -104,4 +104,11 @@ pub fn without_covered(all: [Fragment]) -> List<Fragment> {
   }
 
   all.filter(fragment => not covered.has((fragment.shape.nodes, fragment.count)))
+}
+
+// The fragments that meet all the options, less, with skipping, those that another of them covers.
+pub fn listed(trees: [Tree], options: Options) -> List<Fragment> {
+  wanted = fragments(trees, options.min_count, options.max_size)
+    .filter(fragment => fragment.shape.nodes.size >= options.min_size)
+  if options.skip_covered { without_covered(wanted) } else { wanted }
 }

@@ -1,0 +1,51 @@
+// The options that choose which fragments are listed.
+
+import subtrees { BadFilter, BadOption, Options, mine_with }
+import ./samples { statements }
+
+fn listing(options: Options) -> List<Text> {
+  mine_with(statements(), options)
+    .map(found => {
+      "{found.shape} in {found.count} at {found.locations.map(place => (place.tree, place.node))}"
+    })
+    .sorted()
+}
+
+test "a minimum size may equal the size limit" {
+  options = Options { min_count: 2, min_size: 3, max_size: 3, skip_covered: each(false, true) }
+  expect listing(options) == ["block(call, return) in 2 at [(0, 2), (1, 2)]"]
+}
+
+test "a minimum size that no fragment has gives an empty run" {
+  expect listing(Options { min_count: 2, min_size: each(4, Int.max_value()) }).is_empty()
+}
+
+test "a minimum size below 1 or above the size limit is refused" {
+  expect listing(Options {
+    min_count: 2,
+    min_size: each(0, -1, Int.min_value()),
+  }) fails BadFilter.min_size_below_one
+
+  expect listing(Options {
+    min_count: 2,
+    min_size: 3,
+    max_size: 2,
+  }) fails BadFilter.min_size_above_max_size
+
+  expect "{BadFilter.min_size_below_one}" == "min_size must be at least 1"
+  expect "{BadFilter.min_size_above_max_size}" == "min_size must be at most max_size"
+}
+
+test "a bad count or size limit is refused first" {
+  expect listing(Options {
+    min_count: 0,
+    min_size: 0,
+    max_size: each(none, 0),
+  }) fails BadOption.min_count
+
+  expect listing(Options {
+    min_count: 2,
+    min_size: each(0, 1),
+    max_size: 0,
+  }) fails BadOption.max_size
+}
