@@ -14,6 +14,8 @@ pub type Forest {
   pub readonly roots: List<u32>,
   // The text of each label, by its number.
   pub readonly labels: List<Text>,
+  // Whether each label is banned, by its number.
+  pub readonly is_banned: List<Bool>,
   // The caller's trees.
   pub readonly sources: ProofOnly<List<Tree>>,
 }
@@ -28,7 +30,7 @@ pub TooManyNodes is Shown {
   fn text(self) -> Text { "the trees must have fewer than 2^32 nodes in all" }
 }
 
-pub fn Forest.new(trees: [Tree]) -> Forest fails TooManyNodes {
+pub fn Forest.new(trees: [Tree], banned_labels: [Text] = []) -> Forest fails TooManyNodes {
   claim succeeds == (trees.sum(each => each.nodes.size) < 1 << 32)
   claim if succeeds { identical(result.sources, trees) }
 
@@ -44,7 +46,10 @@ pub fn Forest.new(trees: [Tree]) -> Forest fails TooManyNodes {
     roots.push(root)
   }
 
-  Forest { nodes, roots, labels: label_numbers.keys(), sources: proof_only(trees) }
+  labels = label_numbers.keys()
+  banned = Set.of(banned_labels)
+  is_banned = labels.map(label => banned.has(label))
+  Forest { nodes, roots, labels, is_banned, sources: proof_only(trees) }
 }
 
 fn add_tree(edit nodes: List<Node>, source: Tree, number: u32, edit label_numbers: Map<Text, u32>) {
@@ -98,7 +103,13 @@ fn number_of(label: Text, edit numbers: Map<Text, u32>) -> u32 {
   numbers.get_or_insert(label, u32(numbers.size))
 }
 
+// Whether a fragment may have this label.
+pub inline fn Forest.allows(self, label: u32) -> Bool { @is_banned.get(label) != true }
+
+// The label of a node's parent, if it has one that a fragment may include.
 pub inline fn Forest.parent_label(self, at: u32) -> u32? {
   node = @nodes[at]
-  if node.depth == 0 { none } else { @nodes[node.parent].label }
+  if node.depth == 0 { return none }
+  label = @nodes[node.parent].label
+  if @allows(label) { label } else { none }
 }

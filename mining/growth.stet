@@ -1,5 +1,6 @@
 // Grows fragments along their rightmost edge. A fragment is a list of steps, one for each node in
 // preorder, and grows by one more step at its end. So there's just one way to reach each fragment.
+// No step has a banned label.
 
 import ./forest { Forest }
 
@@ -164,6 +165,7 @@ fn frequent(
       }
     }
 
+    if not trees.allows(step.label) { continue }
     proof support_is_counted(trees, parent + [step], occurrences)
     if occurrences.size < min_count { continue }
     count = count_trees(trees, occurrences)

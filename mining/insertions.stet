@@ -22,8 +22,8 @@ pub fn Insertion.applied_to(self, steps: [Step]) -> List<Step> {
   longer
 }
 
-// Every insertion that at least one of these occurrences of the fragment has room for. There may be
-// others too, so each has to be checked.
+// Every insertion that at least one of these occurrences of the fragment has room for, unless its
+// label is banned. There may be others too, so each has to be checked.
 pub fn possible(trees: Forest, steps: [Step], occurrences: [Occurrence]) -> Set<Insertion> {
   proved require steps.size > 0 and are_some_occurrences(trees, steps, occurrences)
   claim all_fit(result, steps)
@@ -77,7 +77,10 @@ pub fn possible_at_root(
 
     gap = gap_before(trees, viable, steps[at], earliest[at - 1], steps[at - 1])
     proof one_step_back(trees, steps, at, viable, earliest[at - 1], gap)
-    for step in gap.leaves { found.add(Insertion { at, step }) }
+    for step in gap.leaves {
+      if trees.allows(step.label) { found.add(Insertion { at, step }) }
+    }
+
     viable = gap.starts
     at -= 1
   }

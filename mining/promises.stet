@@ -10,10 +10,15 @@ pub spec fn Search.skips_covered(self) -> Bool { @pass is not :everything }
 
 pub spec fn Search.asks_for(self, shape: Tree) -> Bool { @options.ask_for(@collection(), shape) }
 
-// The fragment is in enough trees, and is of the right size.
+// The fragment is in enough trees, is of the right size, and has the right labels.
 pub spec fn Options.ask_for(self, trees: [Tree], shape: Tree) -> Bool {
   qualifies(count_in(trees, shape), shape.nodes.size, @min_count, @max_size)
     and shape.nodes.size >= @min_size
+    and every label in @banned_labels { not has_label(shape, label) }
+}
+
+pub spec fn has_label(shape: Tree, label: Text) -> Bool {
+  any node in shape.nodes { node.label == label }
 }
 
 pub spec fn Options.are_valid(self) -> Bool {

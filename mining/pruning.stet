@@ -158,6 +158,7 @@ fn forced_growth(trees: Forest, candidate: Candidate) -> Candidate? {
   }
 
   step = try next_step(trees, candidate.occurrences[0])
+  if not trees.allows(step.label) { return none }
   if not candidate.occurrences.all(each => next_step(trees, each) == step) { return none }
   occurrences = growth.follow(trees, candidate.occurrences, step)
   proof forced_growth_is_exact(trees, candidate, step, occurrences)

@@ -16,6 +16,8 @@ pub data Options {
   // The most and the fewest nodes that it may have.
   max_size: Int? = none,
   min_size: Int = 1,
+  // It may have none of these labels. What lies under a node that has one is still searched.
+  banned_labels: List<Text> = [],
   // Leaves out a fragment if a larger one that's listed contains it and is in all the same trees.
   skip_covered: Bool = false,
 }
@@ -88,7 +90,7 @@ pub fn start(collection: [Tree], options: Options) -> Search fails TooManyNodes 
   proved require options.are_valid()
 
   Options { min_count, max_size, min_size, .. } = options
-  trees = Forest(collection)
+  trees = Forest(collection, options.banned_labels)
   pending = growth.seeds(trees, min_count)
   pass: Pass = if options.skip_covered { :uncovered } else { :everything }
   Search { min_count, max_size, min_size, options: proof_only(options), pass, trees, pending }

@@ -20,8 +20,12 @@ fn expect_agreement(trees: [Tree], min_count: Int, max_size: Int?) {
 fn expect_agreement_with_filters(trees: [Tree], min_count: Int, edit rng: random.Rng) {
   max_size: Int? = if rng.below(2) == 0 { none } else { 1 + rng.below(8) }
   min_size = 1 + rng.below(max_size else 5)
+
+  // No tree has a d.
+  labels: List<Text> = ["a", "b", "c", "d"]
+  banned_labels = labels.filter(_ => rng.below(4) == 0)
   for skip_covered in [false, true] {
-    options = Options { min_count, max_size, min_size, skip_covered }
+    options = Options { min_count, max_size, min_size, banned_labels, skip_covered }
     expect in_order(mine_with(trees, options).list()) == in_order(model.listed(trees, options))
   }
 }

@@ -1,7 +1,7 @@
 // The options that choose which fragments are listed.
 
-import subtrees { BadFilter, BadOption, Options, mine_with }
-import ./samples { statements }
+import subtrees { BadFilter, BadOption, Options, Tree, mine_with }
+import ./samples { numbered, statements }
 
 fn listing(options: Options) -> List<Text> {
   mine_with(statements(), options)
@@ -48,4 +48,33 @@ test "a bad count or size limit is refused first" {
     min_size: each(0, 1),
     max_size: 0,
   }) fails BadOption.max_size
+}
+
+test "banning a label brings out what a fragment with that label covered" {
+  expect listing(Options { min_count: 2, skip_covered: true, banned_labels: ["call"] }) == [
+    "block in 3 at [(0, 2), (1, 2), (2, 0)]",
+    "block(return) in 2 at [(0, 2), (1, 2)]",
+    "cond in 2 at [(0, 1), (1, 1)]",
+  ]
+}
+
+test "what lies under a banned node is still searched" {
+  banned_labels = List<Text>.filled(each(1, 2), "block")
+  expect listing(Options { min_count: 2, skip_covered: true, banned_labels }) == [
+    "call in 3 at [(0, 3), (1, 3), (2, 1), (2, 2)]",
+    "cond in 2 at [(0, 1), (1, 1)]",
+    "return in 2 at [(0, 4), (1, 5)]",
+  ]
+}
+
+test "banning a label that no tree has changes nothing" {
+  plain = Options { min_count: 2, skip_covered: each(false, true) }
+  expect mine_with(statements(), Options { ..plain, banned_labels: ["Call", ""] }).list()
+    == mine_with(statements(), plain).list()
+}
+
+test "a template with a banned label all through it is found without visiting all its parts" {
+  list = Tree.parse("x(ul({List.filled_by(100, n => "x, i{n + 1}(x)").join(", ")}))")
+  options = Options { min_count: 2, skip_covered: true, banned_labels: ["x"] }
+  expect mine_with([list, list], options).map(found => found.shape) == [numbered("ul", "i", 100)]
 }

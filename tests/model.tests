@@ -110,5 +110,10 @@ pub fn without_covered(all: [Fragment]) -> List<Fragment> {
 pub fn listed(trees: [Tree], options: Options) -> List<Fragment> {
   wanted = fragments(trees, options.min_count, options.max_size)
     .filter(fragment => fragment.shape.nodes.size >= options.min_size)
+    .filter(fragment => not options.banned_labels.any(label => has_label(fragment, label)))
   if options.skip_covered { without_covered(wanted) } else { wanted }
+}
+
+fn has_label(fragment: Fragment, label: Str) -> Bool {
+  fragment.shape.nodes.any(node => node.label == label)
 }
