@@ -31,13 +31,14 @@ pub BadOption is Shown {
 
 // What only `mine_with` refuses. These aren't cases of BadOption, so that a caller of `mine` who
 // matches on its failures needn't handle them.
-pub type BadFilter = min_size_below_one | min_size_above_max_size
+pub type BadFilter = min_size_below_one | min_size_above_max_size | required_and_banned(Text)
 
 pub BadFilter is Shown {
   fn text(self) -> Text {
     match self {
       :min_size_below_one => "min_size must be at least 1"
       :min_size_above_max_size => "min_size must be at most max_size"
+      :required_and_banned(label) => "the label {Tree(label)} is both required and banned"
     }
   }
 }
@@ -88,6 +89,11 @@ pub fn mine_with(trees: [Tree], options: Options) -> Search
   claim (fails BadFilter.min_size_below_one) == (has_good_limits and options.min_size < 1)
   claim (fails BadFilter.min_size_above_max_size)
     == (has_good_limits and options.max_size is some(limit) and options.min_size > limit)
+  claim if fails BadFilter.required_and_banned(label) {
+    options.required_labels.first_where(each => options.banned_labels.has(each)) == label
+  }
+
+  claim if fails TooManyNodes(_) { options.are_valid() }
   claim if succeeds {
     identical(result.options, options)
       and identical(result.collection(), trees)
@@ -109,4 +115,9 @@ fn check_limits(options: Options) fails BadOption {
 fn check_filters(options: Options) fails BadFilter {
   if options.min_size < 1 { fail :min_size_below_one }
   if options.max_size is some(limit) and options.min_size > limit { fail :min_size_above_max_size }
+
+  banned = Set.of(options.banned_labels)
+  if options.required_labels.first_where(label => banned.has(label)) is some(label) {
+    fail :required_and_banned(label)
+  }
 }

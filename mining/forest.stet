@@ -1,5 +1,7 @@
 // A collection of trees, laid out for searching. All the nodes are in one list, tree after tree and
 // each tree in preorder, so a subtree is a run of positions. Labels are replaced by numbers.
+//
+// A tree that lacks a required label can't contain any fragment that's listed, so it's left out.
 
 import ../trees/tree { Tree }
 
@@ -12,11 +14,14 @@ pub type Forest {
   pub readonly nodes: List<Node>,
   // The position of each tree's root.
   pub readonly roots: List<u32>,
+  // Each tree's index in the caller's collection.
+  pub readonly indexes: List<Int>,
   // The text of each label, by its number.
   pub readonly labels: List<Text>,
   // Whether each label is banned, by its number.
   pub readonly is_banned: List<Bool>,
-  // The caller's trees.
+  // The caller's trees, and those of them that are laid out here.
+  pub readonly collection: ProofOnly<List<Tree>>,
   pub readonly sources: ProofOnly<List<Tree>>,
 }
   claim is_linked(@nodes)
@@ -30,26 +35,52 @@ pub TooManyNodes is Shown {
   fn text(self) -> Text { "the trees must have fewer than 2^32 nodes in all" }
 }
 
-pub fn Forest.new(trees: [Tree], banned_labels: [Text] = []) -> Forest fails TooManyNodes {
+pub fn Forest.new(trees: [Tree], required_labels: [Text] = [], banned_labels: [Text] = []) -> Forest
+    fails TooManyNodes {
   claim succeeds == (trees.sum(each => each.nodes.size) < 1 << 32)
-  claim if succeeds { identical(result.sources, trees) }
+  claim if succeeds { identical(result.collection, trees) }
 
   total = u32.of(trees.sum(each => each.nodes.size)) else fail TooManyNodes {}
-  var nodes = List<Node>(), roots = List<u32>(), label_numbers = Map<Text, u32>()
+  required = Set.of(required_labels)
+  var nodes = List<Node>(), roots = List<u32>(), indexes = List<Int>()
+  var label_numbers = Map<Text, u32>()
+  spec var sources = List<Tree>()
   nodes.reserve_exact(total)
-  for number, source in trees {
-    invariant number <= nodes.size and nodes.size == trees[..number].sum(each => each.nodes.size)
-    invariant lays_out(nodes, roots, label_numbers.keys(), trees[..number])
+  for index, source in trees {
+    invariant roots.size <= nodes.size <= trees[..index].sum(each => each.nodes.size)
+    invariant lays_out(nodes, roots, label_numbers.keys(), sources)
 
+    if not has_all(source, required) { continue }
     root = u32(nodes.size)
-    add_tree(edit nodes, source, u32(number), edit label_numbers)
+    add_tree(edit nodes, source, u32(roots.size), edit label_numbers)
     roots.push(root)
+    indexes.push(index)
+    spec sources = sources + [source]
   }
 
   labels = label_numbers.keys()
   banned = Set.of(banned_labels)
   is_banned = labels.map(label => banned.has(label))
-  Forest { nodes, roots, labels, is_banned, sources: proof_only(trees) }
+  Forest {
+    nodes,
+    roots,
+    indexes,
+    labels,
+    is_banned,
+    collection: proof_only(trees),
+    sources: proof_only(sources),
+  }
+}
+
+fn has_all(source: Tree, labels: Set<Text>) -> Bool {
+  if labels.is_empty() { return true }
+
+  var found = Set<Text>()
+  for node in source.nodes {
+    if labels.has(node.label) { found.add(node.label) }
+  }
+
+  labels.all(label => found.has(label))
 }
 
 fn add_tree(edit nodes: List<Node>, source: Tree, number: u32, edit label_numbers: Map<Text, u32>) {

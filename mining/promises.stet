@@ -14,6 +14,7 @@ pub spec fn Search.asks_for(self, shape: Tree) -> Bool { @options.ask_for(@colle
 pub spec fn Options.ask_for(self, trees: [Tree], shape: Tree) -> Bool {
   qualifies(count_in(trees, shape), shape.nodes.size, @min_count, @max_size)
     and shape.nodes.size >= @min_size
+    and (every label in @required_labels { has_label(shape, label) })
     and every label in @banned_labels { not has_label(shape, label) }
 }
 
@@ -22,7 +23,9 @@ pub spec fn has_label(shape: Tree, label: Text) -> Bool {
 }
 
 pub spec fn Options.are_valid(self) -> Bool {
-  @min_count >= 1 and 1 <= @min_size <= (@max_size else @min_size)
+  @min_count >= 1
+    and 1 <= @min_size <= (@max_size else @min_size)
+    and every label in @required_labels { not @banned_labels.has(label) }
 }
 
 pub spec fn Search.has_listed_cover(self, shape: Tree) -> Bool {

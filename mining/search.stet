@@ -3,6 +3,7 @@
 import ../trees/tree { Node, Tree }
 import ./cover
 import ./forest { Forest, TooManyNodes }
+import ./goal { Goal }
 import ./growth { Candidate, Occurrence, Step }
 import ./insertions { Insertion }
 import ./pruning { LookAhead, Trials }
@@ -16,6 +17,8 @@ pub data Options {
   // The most and the fewest nodes that it may have.
   max_size: Int? = none,
   min_size: Int = 1,
+  // It has to have every one of these labels, on any of its nodes.
+  required_labels: List<Text> = [],
   // It may have none of these labels. What lies under a node that has one is still searched.
   banned_labels: List<Text> = [],
   // Leaves out a fragment if a larger one that's listed contains it and is in all the same trees.
@@ -50,8 +53,8 @@ type Pass = everything | uncovered | only_size(Int)
 pub type Search {
   pub readonly min_count: Int,
   pub readonly max_size: Int?,
-  min_size: Int,
   pub readonly options: ProofOnly<Options>,
+  goal: Goal,
   pass: Pass,
   has_reached_limit: Bool = false,
   trees: Forest,
@@ -89,11 +92,12 @@ pub type Search {
 pub fn start(collection: [Tree], options: Options) -> Search fails TooManyNodes {
   proved require options.are_valid()
 
-  Options { min_count, max_size, min_size, .. } = options
-  trees = Forest(collection, options.banned_labels)
+  Options { min_count, max_size, .. } = options
+  trees = Forest(collection, options.required_labels, options.banned_labels)
+  goal = Goal(trees, options.min_size, options.required_labels)
   pending = growth.seeds(trees, min_count)
   pass: Pass = if options.skip_covered { :uncovered } else { :everything }
-  Search { min_count, max_size, min_size, options: proof_only(options), pass, trees, pending }
+  Search { min_count, max_size, options: proof_only(options), goal, pass, trees, pending }
 }
 
 pub Search is Iterator {
@@ -218,7 +222,7 @@ fn Search.visit_next(edit self) -> Progress {
   }
 
   @pending.append(longer)
-  if not is_listed or candidate.size < @min_size { return :not_yet }
+  if not is_listed or not @goal.is_met_by(@steps) { return :not_yet }
 
   found = fragment_of(@trees, @steps, candidate)
   proof any_cover_adds_a_node(@trees, @steps, found.shape)
@@ -386,7 +390,10 @@ fn locations_of(trees: Forest, occurrences: [Occurrence]) -> List<Location> {
   for index, occurrence in occurrences {
     if growth.repeats_root(occurrences, index) { continue }
     number = trees.nodes[occurrence.root].tree
-    locations.push(Location { tree: number, node: occurrence.root - trees.roots[number] })
+    locations.push(Location {
+      tree: trees.indexes[number],
+      node: occurrence.root - trees.roots[number],
+    })
   }
 
   locations

@@ -24,8 +24,19 @@ fn expect_agreement_with_filters(trees: [Tree], min_count: Int, edit rng: random
   // No tree has a d.
   labels: List<Text> = ["a", "b", "c", "d"]
   banned_labels = labels.filter(_ => rng.below(4) == 0)
+  required_labels = List
+    .filled_by(rng.below(3), _ => labels[rng.below(3)])
+    .filter(label => not banned_labels.has(label))
   for skip_covered in [false, true] {
-    options = Options { min_count, max_size, min_size, banned_labels, skip_covered }
+    options = Options {
+      min_count,
+      max_size,
+      min_size,
+      required_labels,
+      banned_labels,
+      skip_covered,
+    }
+
     expect in_order(mine_with(trees, options).list()) == in_order(model.listed(trees, options))
   }
 }

@@ -1,10 +1,12 @@
 // The options that choose which fragments are listed.
 
 import subtrees { BadFilter, BadOption, Options, Tree, mine_with }
-import ./samples { numbered, statements }
+import ./samples { card_and_grid, numbered, statements }
 
-fn listing(options: Options) -> List<Text> {
-  mine_with(statements(), options)
+fn listing(options: Options) -> List<Text> { listing_of(statements(), options) }
+
+fn listing_of(trees: [Tree], options: Options) -> List<Text> {
+  mine_with(trees, options)
     .map(found => {
       "{found.shape} in {found.count} at {found.locations.map(place => (place.tree, place.node))}"
     })
@@ -77,4 +79,51 @@ test "a template with a banned label all through it is found without visiting al
   list = Tree.parse("x(ul({List.filled_by(100, n => "x, i{n + 1}(x)").join(", ")}))")
   options = Options { min_count: 2, skip_covered: true, banned_labels: ["x"] }
   expect mine_with([list, list], options).map(found => found.shape) == [numbered("ul", "i", 100)]
+}
+
+test "a required label works with a minimum size, and with skipping" {
+  options = Options { min_count: 2, min_size: 2, required_labels: ["return"] }
+  larger = "block(call, return) in 2 at [(0, 2), (1, 2)]"
+  expect listing(options) == [larger, "block(return) in 2 at [(0, 2), (1, 2)]"]
+  expect listing(Options { ..options, skip_covered: true }) == [larger]
+}
+
+test "a fragment has to have every required label, however often that's given" {
+  expect listing(Options { min_count: 2, required_labels: ["call", "return", "call"] })
+    == ["block(call, return) in 2 at [(0, 2), (1, 2)]"]
+  expect listing(Options { min_count: 2, required_labels: ["cond", "call"] }).is_empty()
+  expect listing(Options { min_count: 2, required_labels: ["Return"] }).is_empty()
+  expect listing(Options { min_count: 2, required_labels: ["call", "Return"] }).is_empty()
+}
+
+test "no fragment jumps over a banned node" {
+  expect listing(Options { min_count: 1, required_labels: ["if"], banned_labels: ["block"] })
+    == ["if in 1 at [(0, 0)]", "if(cond) in 1 at [(0, 0)]"]
+}
+
+test "the first required label that's also banned is refused, after any other fault" {
+  options = Options {
+    min_count: 2,
+    required_labels: ["cond", "return", "call"],
+    banned_labels: ["call", "return"],
+  }
+
+  expect listing(options) fails BadFilter.required_and_banned("return")
+  expect listing(Options { ..options, min_count: 0 }) fails BadOption.min_count
+  expect listing(Options { ..options, min_size: 0 }) fails BadFilter.min_size_below_one
+  expect listing(Options {
+    ..options,
+    min_size: 2,
+    max_size: 1,
+  }) fails BadFilter.min_size_above_max_size
+
+  expect "{BadFilter.required_and_banned("return")}"
+    == "the label return is both required and banned"
+  expect "{BadFilter.required_and_banned("")}" == `the label "" is both required and banned`
+}
+
+test "trees that lack a required label aren't searched, and the rest keep their numbers" {
+  trees = card_and_grid(40) + List.filled(3, Tree.parse("p(b)"))
+  expect listing_of(trees, Options { min_count: 2, skip_covered: true, required_labels: ["b"] })
+    == ["p(b) in 3 at [(2, 0), (3, 0), (4, 0)]"]
 }

@@ -1,7 +1,7 @@
 // Labels are compared byte for byte.
 
 import scan
-import subtrees { Fragment, Location, Tree, mine }
+import subtrees { Fragment, Location, Options, Tree, mine, mine_with }
 
 const lookalikes: List<(Text, Text)> = [
   ("div", "DIV"),
@@ -30,6 +30,14 @@ test "each spelling is listed as it was given, with its own count and locations"
     Fragment { shape: Tree(other), count: 2, locations: roots_of([1, 3]) },
     Fragment { shape: Tree(one), count: 3, locations: roots_of([0, 2, 4]) },
   ]
+}
+
+test "one spelling can be required and the other banned" {
+  (one, other) = each(lookalikes)
+  trees = [Tree(other), Tree(one, [Tree(other)]), Tree(other), Tree(one, [Tree(other)])]
+  options = Options { min_count: 2, required_labels: [one], banned_labels: [other] }
+  expect mine_with(trees, options).list()
+    == [Fragment { shape: Tree(one), count: 2, locations: roots_of([1, 3]) }]
 }
 
 fn roots_of(trees: [Int]) -> List<Location> { trees.map(tree => Location { tree, node: 0 }) }

@@ -110,6 +110,7 @@ pub fn without_covered(all: [Fragment]) -> List<Fragment> {
 pub fn listed(trees: [Tree], options: Options) -> List<Fragment> {
   wanted = fragments(trees, options.min_count, options.max_size)
     .filter(fragment => fragment.shape.nodes.size >= options.min_size)
+    .filter(fragment => options.required_labels.all(label => has_label(fragment, label)))
     .filter(fragment => not options.banned_labels.any(label => has_label(fragment, label)))
   if options.skip_covered { without_covered(wanted) } else { wanted }
 }
