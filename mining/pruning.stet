@@ -7,6 +7,7 @@
 import ./forest { Forest }
 import ./growth { Candidate, Occurrence, Step }
 import ./insertions { Insertion }
+import ./queue { Queue }
 
 part proofs/pruning, proofs/reaching
 
@@ -84,8 +85,7 @@ pub fn grow_toward(
 // A search for any fragment of a given size that one fragment grows into. The largest that it grows
 // into can't be covered by another of them, so no shortcut loses it.
 pub data LookAhead {
-  path: List<Step>,
-  pending: List<Candidate>,
+  queue: Queue,
   // How far the visit of the top candidate has got, if it has begun.
   paused: Trials? = none,
 }
@@ -111,29 +111,20 @@ pub fn LookAhead.visit_next(
   claim growth.each_extension.calls.size <= 1 and shortcut.calls.size <= 1
   claim Insertion.applied_to.calls.size <= insertions.tries_before_pause
 
-  spec before = self
-  proof if @pending.is_empty() { nothing_is_left(trees, start, min_count, size) }
-  candidate = @pending.pop() else return :falls_short
-  proof growth.top_is_reached(trees, before.path, before.pending)
+  proof if @queue.is_empty() { nothing_is_left(trees, start, min_count, size) }
+  candidate = @queue.top() else return :falls_short
   if candidate.size == size { return :reaches }
 
-  growth.move_to(edit @path, candidate)
-  longer = match shortcut(trees, @path, candidate, @paused.take(), start.size) {
+  longer = match shortcut(trees, @queue.steps, candidate, @paused.take(), start.size) {
     :covered(remaining) => remaining
     :grow_in_full => growth.grow(trees, candidate, min_count)
     :paused(trials) => {
-      proof growth.top_can_stay(trees, before.path, before.pending)
-      @pending.push(candidate)
-      prove identical(@pending, before.pending)
       @paused = trials
       return :unknown
     }
   }
 
-  proof growth.stack_is_kept(trees, before.path, @pending, candidate, longer)
-  proof uncovered_stay_ahead(trees, start, min_count, size, @pending, candidate, longer)
-  proof growth.fewer_visits_remain(trees, @pending, candidate, longer)
-  @pending.append(longer)
+  @queue.replace_top(longer)
   :unknown
 }
 

@@ -7,6 +7,7 @@ import ./goal { Goal }
 import ./growth { Candidate, Occurrence, Step }
 import ./insertions { Insertion }
 import ./pruning { LookAhead, Trials }
+import ./queue { Queue }
 
 part promises, proofs/covering, proofs/listing, proofs/missing, proofs/order, proofs/shapes
 
@@ -58,35 +59,29 @@ pub type Search {
   pass: Pass,
   has_reached_limit: Bool = false,
   trees: Forest,
-  // The fragment that was visited last. Each pending candidate adds a step to a prefix of it.
-  steps: List<Step> = [],
-  pending: List<Candidate>,
+  queue: Queue,
   // How far the visit of the top candidate has got, if it has begun.
   paused: Pause? = none,
-  // While this is under way, it isn't known whether the candidates that grow from `steps` are worth
-  // visiting.
-  look_ahead: LookAhead? = none,
   // The shape of each fragment that has been returned. Only proofs keep this.
   pub readonly listed: ProofOnly<List<Tree>> = proof_only([]),
 }
   claim @min_count >= 1 and (@max_size else 1) >= 1
   claim if @pass is :only_size(size) { size == @max_size }
   // The pending candidates are exact, and lead to all the fragments that are still to be listed.
-  claim growth.is_stack(@trees, @steps, @pending)
-  claim repeats_nothing(@trees, @listed, @pending, @pass, @max_size)
-  claim misses_nothing(@trees, @listed, @pending, @pass, @min_count, @max_size)
+  claim growth.is_stack(@trees, @queue.steps, @queue.pending())
+  claim repeats_nothing(@trees, @listed, @queue.pending(), @pass, @max_size)
+  claim misses_nothing(@trees, @listed, @queue.pending(), @pass, @min_count, @max_size)
   // If any fragment at the size limit recurs, the first pass will meet one.
   claim if @pass is :uncovered and not @has_reached_limit and @max_size is some(limit) {
-    pruning.has_uncovered_ahead(@trees, [], @min_count, limit, @pending)
+    pruning.has_uncovered_ahead(@trees, [], @min_count, limit, @queue.pending())
   }
-  claim every candidate in @pending {
+  claim every candidate in @queue.pending() {
     qualifies(candidate.count, candidate.size, @min_count, @max_size)
   }
   claim if @paused is some(pause) {
-    @pass is :uncovered and @pending.last() is some(top) and pause.fits(@trees, top, @min_count)
-  }
-  claim if @look_ahead is some(ahead) {
-    @pass is :only_size(size) and ahead.is_under_way(@trees, @steps, @min_count, size)
+    @pass is :uncovered
+      and @queue.pending().last() is some(top)
+      and pause.fits(@trees, top, @min_count)
   }
 
 pub fn start(collection: [Tree], options: Options) -> Search fails TooManyNodes {
@@ -94,10 +89,10 @@ pub fn start(collection: [Tree], options: Options) -> Search fails TooManyNodes 
 
   Options { min_count, max_size, .. } = options
   trees = Forest(collection, options.required_labels, options.banned_labels)
-  goal = Goal(trees, options.min_size, options.required_labels)
-  pending = growth.seeds(trees, min_count)
+  goal = Goal(trees, min_count, options.min_size, max_size, options.required_labels)
+  queue = Queue.of_seeds(trees, min_count)
   pass: Pass = if options.skip_covered { :uncovered } else { :everything }
-  Search { min_count, max_size, options: proof_only(options), goal, pass, trees, pending }
+  Search { min_count, max_size, options: proof_only(options), goal, pass, trees, queue }
 }
 
 pub Search is Iterator {
@@ -178,86 +173,50 @@ fn Search.do_unit(edit self) -> Progress {
   claim never panics
   claim terminates
 
-  if @look_ahead is not none {
-    @look_further()
-    return :not_yet
-  }
-
-  if @pending.is_empty() { @finish_pass() } else { @visit_next() }
+  if @queue.is_empty() { @finish_pass() } else { @visit_next() }
 }
 
 fn Search.visit_next(edit self) -> Progress {
-  proved require @look_ahead is none and not @pending.is_empty()
+  proved require not @queue.is_empty()
   claim @keeps_promises(old self, result)
   claim is_within_budget(1)
   claim result is :finished or @work_left() < (old self).work_left()
 
-  spec before = self
-  candidate = @pending.pop() else panic("a candidate is pending")
-  growth.move_to(edit @steps, candidate)
+  candidate = @queue.top() else panic("a candidate is pending")
   if candidate.size == @max_size { @has_reached_limit = true }
 
-  outcome = visit(@trees, @steps, candidate, @paused.take(), @pass, @min_count, @max_size)
+  outcome = visit(@trees, @queue.steps, candidate, @paused.take(), @pass, @min_count, @max_size)
   (is_listed, longer) = match take outcome {
-    :listed(longer) => (true, longer)
+    :listed(longer) => (@goal.is_met_by(@queue.steps), longer)
     :left_out(longer) => (false, longer)
     :paused(pause) => {
-      @pending.push(candidate)
       @paused = pause
       return :not_yet
     }
   }
 
-  proof growth.stack_is_kept(@trees, before.steps, @pending, candidate, longer)
-  proof growth.fewer_visits_remain(@trees, @pending, candidate, longer)
-  proof visit_repeats_nothing(before, @pending, candidate, longer)
-  proof visit_misses_nothing(before, @pending, candidate, is_listed, longer)
-  proof if @pass is :uncovered and not @has_reached_limit and @max_size is some(limit) {
-    pruning.uncovered_stay_ahead(@trees, [], @min_count, limit, @pending, candidate, longer)
+  if not is_listed {
+    @queue.replace_top(longer)
+    return :not_yet
   }
 
-  // Where there's only one way to go, looking ahead would save nothing.
-  if @pass is :only_size(_) and longer.size > 1 {
-    @look_ahead = LookAhead { path: @steps, pending: [candidate] }
-  }
-
-  @pending.append(longer)
-  if not is_listed or not @goal.is_met_by(@steps) { return :not_yet }
-
-  found = fragment_of(@trees, @steps, candidate)
-  proof any_cover_adds_a_node(@trees, @steps, found.shape)
-  proof one_more_listed(@trees, @listed, @steps, found.shape)
+  found = fragment_of(@trees, @queue.steps, candidate)
+  proof any_cover_adds_a_node(@trees, @queue.steps, found.shape)
+  proof one_more_listed(@trees, @listed, @queue.steps, found.shape)
+  @queue.replace_top(longer)
   @listed = proof_only(@listed + [found.shape])
   :found(found)
 }
 
-fn Search.look_further(edit self) {
-  proved require @look_ahead is not none
-  claim @keeps_promises(old self, :not_yet) and @work_left() < (old self).work_left()
-  claim is_within_budget(1)
-
-  edit ahead = @look_ahead else panic("a look-ahead is under way")
-  size = @max_size else panic("there's a size limit to look ahead to")
-  reach = ahead.visit_next(@trees, @steps, @min_count, size)
-  if reach is :unknown { return }
-
-  @look_ahead = none
-  if reach is :falls_short {
-    // The candidates that grow from `steps` are the longest, so they're on top.
-    kept = @pending.partition_point(each => each.size <= @steps.size)
-    @pending.truncate(kept)
-  }
-}
-
 fn Search.finish_pass(edit self) -> Progress {
-  proved require @look_ahead is none and @pending.is_empty()
+  proved require @queue.is_empty()
   claim @keeps_promises(old self, result)
   claim is_within_budget(1)
   claim result is :finished or @work_left() < (old self).work_left()
 
   if @pass is :uncovered and @has_reached_limit and @max_size is some(limit) {
     @pass = :only_size(limit)
-    @pending = growth.seeds(@trees, @min_count)
+    @queue = Queue.of_seeds(@trees, @min_count)
     return :not_yet
   }
 
@@ -268,9 +227,12 @@ fn Search.finish_pass(edit self) -> Progress {
 // Whether a fragment should be listed, and which of those that it grows into should be queued.
 type Visit = listed(List<Candidate>) | left_out(List<Candidate>) | paused(Pause)
 
-// The test in which a visit paused. By the second, the fragment has been grown into these
+// The test in which a visit paused. After the first, the fragment has been grown into these
 // candidates.
-type Pause = in_shortcut(Trials) | in_cover(List<Insertion>, List<Candidate>)
+type Pause =
+  | in_shortcut(Trials)
+  | in_cover(List<Insertion>, List<Candidate>)
+  | in_look_ahead(LookAhead, List<Candidate>)
 
 fn visit(
   trees: Forest,
@@ -299,14 +261,46 @@ fn visit(
     return if pass is :uncovered { :left_out([]) } else { :listed([]) }
   }
 
-  match pass {
-    :everything => :listed(growth.grow(trees, candidate, min_count))
-    :uncovered => match take paused {
-      none => try_shortcut(trees, steps, candidate, none, min_count)
-      some(:in_shortcut(trials)) => try_shortcut(trees, steps, candidate, trials, min_count)
-      some(:in_cover(untried, longer)) => try_covers(trees, steps, candidate, untried, longer)
+  match take paused {
+    none => match pass {
+      :everything => :listed(growth.grow(trees, candidate, min_count))
+      :uncovered => try_shortcut(trees, steps, candidate, none, min_count)
+      :only_size(size) => grow_toward(trees, steps, candidate, min_count, size)
     }
-    :only_size(size) => :left_out(pruning.grow_toward(trees, steps, candidate, min_count, size))
+    some(:in_shortcut(trials)) => try_shortcut(trees, steps, candidate, trials, min_count)
+    some(:in_cover(untried, longer)) => try_covers(trees, steps, candidate, untried, longer)
+    some(:in_look_ahead(ahead, longer)) =>
+      look_further(trees, steps, ahead, longer, min_count, max_size)
+  }
+}
+
+fn grow_toward(
+  trees: Forest,
+  steps: [Step],
+  candidate: Candidate,
+  min_count: Int,
+  size: Int,
+) -> Visit {
+  longer = pruning.grow_toward(trees, steps, candidate, min_count, size)
+
+  // Where there's only one way to go, looking ahead would save nothing.
+  if longer.size <= 1 { return :left_out(longer) }
+  :paused(:in_look_ahead(LookAhead { queue: Queue.of_one(steps, candidate) }, longer))
+}
+
+fn look_further(
+  trees: Forest,
+  steps: [Step],
+  take ahead: LookAhead,
+  take longer: List<Candidate>,
+  min_count: Int,
+  max_size: Int?,
+) -> Visit {
+  size = max_size else panic("there's a size limit to look ahead to")
+  match ahead.visit_next(trees, steps, min_count, size) {
+    :reaches => :left_out(longer)
+    :falls_short => :left_out([])
+    :unknown => :paused(:in_look_ahead(ahead, longer))
   }
 }
 

@@ -38,9 +38,11 @@ proof fn visit_repeats_nothing(
   top: Candidate,
   longer: [Candidate],
 ) {
-  require identical(before.pending, rest + [top]), growth.grow_from(before.trees, top, longer)
+  require identical(before.queue.pending(), rest + [top]),
+    growth.grow_from(before.trees, top, longer)
   claim repeats_nothing(before.trees, before.listed, rest + longer, before.pass, before.max_size)
-  claim growth.is_due(before.pending, top.steps) and not growth.is_due(rest + longer, top.steps)
+  claim growth.is_due(before.queue.pending(), top.steps)
+    and not growth.is_due(rest + longer, top.steps)
 }
 
 proof fn one_more_listed(trees: Forest, listed: [Tree], steps: [Step], shape: Tree) {
@@ -54,12 +56,12 @@ proof fn one_more_listed(trees: Forest, listed: [Tree], steps: [Step], shape: Tr
 // The passes that may follow this one. Then bounds on the visits that are left in this one and in
 // any look-ahead, and on the tries that are left in the next visit.
 pub spec fn Search.work_left(self) -> (Int, Int, Int, Int) {
-  (looks, tries) = match @look_ahead {
-    some(ahead) => (1 + ahead.work_left(@steps).0, ahead.work_left(@steps).1)
-    none => (0, tries_left(@paused))
+  (looks, tries) = match @paused {
+    some(:in_look_ahead(ahead, _)) => ahead.work_left(@queue.steps)
+    else => (0, tries_left(@paused))
   }
 
-  (Int(@pass is :uncovered), growth.visits_from(@pending), looks, tries)
+  (Int(@pass is :uncovered), growth.visits_from(@queue.pending()), looks, tries)
 }
 
 // The shortcut's tries come before those for a cover, of which there are at most 2^48.
@@ -68,5 +70,6 @@ spec fn tries_left(paused: Pause?) -> Int {
     none => (2 << 48) + pruning.tries_left(none, 0)
     some(:in_shortcut(trials)) => (2 << 48) + pruning.tries_left(trials, 0)
     some(:in_cover(untried, _)) => untried.size
+    some(:in_look_ahead(_, _)) => 0
   }
 }

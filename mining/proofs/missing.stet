@@ -87,6 +87,7 @@ spec fn Pause.fits(self, trees: Forest, top: Candidate, min_count: Int) -> Bool 
     :in_shortcut(trials) => trials.fit(top.steps, 0)
     :in_cover(untried, longer) => cover.has_all_covers(trees, top.steps, untried)
       and growth.are_children(trees, top.steps, longer, min_count)
+    :in_look_ahead(_, longer) => growth.are_children(trees, top.steps, longer, min_count)
   }
 }
 
@@ -97,7 +98,7 @@ proof fn visit_misses_nothing(
   is_listed: Bool,
   longer: [Candidate],
 ) {
-  require identical(before.pending, rest + [top]), top.size == top.steps.size
+  require identical(before.queue.pending(), rest + [top]), top.size == top.steps.size
   require keeps_wanted(
     before.trees, top, before.pass, before.min_count, before.max_size, is_listed, longer,
   )
@@ -111,8 +112,7 @@ proof fn visit_misses_nothing(
 }
 
 pub spec fn Search.is_finished(self) -> Bool {
-  @pending.size == 0
-    and @look_ahead is none
+  @queue.pending().size == 0
     and not (@pass is :uncovered and @has_reached_limit and @max_size is not none)
 }
 

@@ -55,16 +55,18 @@ pub spec fn LookAhead.is_under_way(
   min_count: Int,
   size: Int,
 ) -> Bool {
-  growth.is_stack(trees, @path, @pending)
-    and (every each in @pending { start.size <= each.size <= size and each.count >= min_count })
-    and has_uncovered_ahead(trees, start, min_count, size, @pending)
+  growth.is_stack(trees, @queue.steps, @queue.pending())
+    and (every each in @queue.pending() {
+      start.size <= each.size <= size and each.count >= min_count
+    })
+    and has_uncovered_ahead(trees, start, min_count, size, @queue.pending())
     and if @paused is some(trials) {
-      @pending.last() is some(top) and trials.fit(top.steps, start.size)
+      @queue.pending().last() is some(top) and trials.fit(top.steps, start.size)
     }
 }
 
 pub spec fn LookAhead.work_left(self, start: [Step]) -> (Int, Int) {
-  (growth.visits_from(@pending), tries_left(@paused, start.size))
+  (growth.visits_from(@queue.pending()), tries_left(@paused, start.size))
 }
 
 // Each uncovered fragment that grows from `parent` is due from `longer`.
