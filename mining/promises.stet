@@ -6,7 +6,7 @@ part of search
 // The trees that `mine` was given.
 pub spec fn Search.collection(self) -> List<Tree> { @trees.sources }
 
-pub spec fn Search.skips_covered(self) -> Bool { @pass is not :everything }
+pub spec fn Search.skips_covered(self) -> Bool { @walk.pass is not :everything }
 
 pub spec fn Search.asks_for(self, shape: Tree) -> Bool { @options.ask_for(@collection(), shape) }
 

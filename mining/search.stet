@@ -9,7 +9,7 @@ import ./insertions { Insertion }
 import ./pruning { LookAhead, Trials }
 import ./queue { Queue }
 
-part promises, proofs/covering, proofs/listing, proofs/missing, proofs/order, proofs/shapes
+part promises, walk, proofs/covering, proofs/listing, proofs/missing, proofs/order, proofs/shapes
 
 // Which fragments a search lists.
 pub data Options {
@@ -44,11 +44,6 @@ pub BadBudget is Shown {
   fn text(self) -> Text { "budget must be at least 1" }
 }
 
-// What a pass over the trees lists. Nothing within the size limit covers a fragment that's at it,
-// so those have to be listed even from the branches that `uncovered` abandons. That pass leaves
-// them all out, and if it meets any, `only_size` follows it.
-type Pass = everything | uncovered | only_size(Int)
-
 // A run that's under way. Loop over it with `for`, or call `next` or `advance`. It has its own
 // copy of the trees.
 pub type Search {
@@ -56,31 +51,28 @@ pub type Search {
   pub readonly max_size: Int?,
   pub readonly options: ProofOnly<Options>,
   goal: Goal,
-  pass: Pass,
+  walk: Walk,
   has_reached_limit: Bool = false,
   trees: Forest,
-  queue: Queue,
-  // How far the visit of the top candidate has got, if it has begun.
-  paused: Pause? = none,
   // The shape of each fragment that has been returned. Only proofs keep this.
   pub readonly listed: ProofOnly<List<Tree>> = proof_only([]),
 }
   claim @min_count >= 1 and (@max_size else 1) >= 1
-  claim if @pass is :only_size(size) { size == @max_size }
+  claim if @walk.pass is :only_size(size) { size == @max_size }
   // The pending candidates are exact, and lead to all the fragments that are still to be listed.
-  claim growth.is_stack(@trees, @queue.steps, @queue.pending())
-  claim repeats_nothing(@trees, @listed, @queue.pending(), @pass, @max_size)
-  claim misses_nothing(@trees, @listed, @queue.pending(), @pass, @min_count, @max_size)
+  claim growth.is_stack(@trees, @walk.queue.steps, @walk.queue.pending())
+  claim repeats_nothing(@trees, @listed, @walk.queue.pending(), @walk.pass, @max_size)
+  claim misses_nothing(@trees, @listed, @walk.queue.pending(), @walk.pass, @min_count, @max_size)
   // If any fragment at the size limit recurs, the first pass will meet one.
-  claim if @pass is :uncovered and not @has_reached_limit and @max_size is some(limit) {
-    pruning.has_uncovered_ahead(@trees, [], @min_count, limit, @queue.pending())
+  claim if @walk.pass is :uncovered and not @has_reached_limit and @max_size is some(limit) {
+    pruning.has_uncovered_ahead(@trees, [], @min_count, limit, @walk.queue.pending())
   }
-  claim every candidate in @queue.pending() {
+  claim every candidate in @walk.queue.pending() {
     qualifies(candidate.count, candidate.size, @min_count, @max_size)
   }
-  claim if @paused is some(pause) {
-    @pass is :uncovered
-      and @queue.pending().last() is some(top)
+  claim if @walk.paused is some(pause) {
+    @walk.pass is :uncovered
+      and @walk.queue.pending().last() is some(top)
       and pause.fits(@trees, top, @min_count)
   }
 
@@ -92,7 +84,14 @@ pub fn start(collection: [Tree], options: Options) -> Search fails TooManyNodes 
   goal = Goal(trees, min_count, options.min_size, max_size, options.required_labels)
   queue = Queue.of_seeds(trees, min_count)
   pass: Pass = if options.skip_covered { :uncovered } else { :everything }
-  Search { min_count, max_size, options: proof_only(options), goal, pass, trees, queue }
+  Search {
+    min_count,
+    max_size,
+    options: proof_only(options),
+    goal,
+    walk: Walk { pass, queue },
+    trees,
+  }
 }
 
 pub Search is Iterator {
@@ -173,181 +172,34 @@ fn Search.do_unit(edit self) -> Progress {
   claim never panics
   claim terminates
 
-  if @queue.is_empty() { @finish_pass() } else { @visit_next() }
+  if @walk.queue.is_empty() { @finish_pass() } else { @visit_next() }
 }
 
 fn Search.visit_next(edit self) -> Progress {
-  proved require not @queue.is_empty()
+  proved require not @walk.queue.is_empty()
   claim @keeps_promises(old self, result)
   claim is_within_budget(1)
   claim result is :finished or @work_left() < (old self).work_left()
 
-  candidate = @queue.top() else panic("a candidate is pending")
-  if candidate.size == @max_size { @has_reached_limit = true }
-
-  outcome = visit(@trees, @queue.steps, candidate, @paused.take(), @pass, @min_count, @max_size)
-  (is_listed, longer) = match take outcome {
-    :listed(longer) => (@goal.is_met_by(@queue.steps), longer)
-    :left_out(longer) => (false, longer)
-    :paused(pause) => {
-      @paused = pause
-      return :not_yet
-    }
-  }
-
-  if not is_listed {
-    @queue.replace_top(longer)
-    return :not_yet
-  }
-
-  found = fragment_of(@trees, @queue.steps, candidate)
-  proof any_cover_adds_a_node(@trees, @queue.steps, found.shape)
-  proof one_more_listed(@trees, @listed, @queue.steps, found.shape)
-  @queue.replace_top(longer)
+  if @walk.queue.steps.size == @max_size { @has_reached_limit = true }
+  found = @walk.visit_top(@trees, @goal) else return :not_yet
   @listed = proof_only(@listed + [found.shape])
   :found(found)
 }
 
 fn Search.finish_pass(edit self) -> Progress {
-  proved require @queue.is_empty()
+  proved require @walk.queue.is_empty()
   claim @keeps_promises(old self, result)
   claim is_within_budget(1)
   claim result is :finished or @work_left() < (old self).work_left()
 
-  if @pass is :uncovered and @has_reached_limit and @max_size is some(limit) {
-    @pass = :only_size(limit)
-    @queue = Queue.of_seeds(@trees, @min_count)
+  if @walk.pass is :uncovered and @has_reached_limit and @max_size is some(limit) {
+    @walk = Walk { pass: :only_size(limit), queue: Queue.of_seeds(@trees, @min_count) }
     return :not_yet
   }
 
   proof finished_run_is_complete(self)
   :finished
-}
-
-// Whether a fragment should be listed, and which of those that it grows into should be queued.
-type Visit = listed(List<Candidate>) | left_out(List<Candidate>) | paused(Pause)
-
-// The test in which a visit paused. After the first, the fragment has been grown into these
-// candidates.
-type Pause =
-  | in_shortcut(Trials)
-  | in_cover(List<Insertion>, List<Candidate>)
-  | in_look_ahead(LookAhead, List<Candidate>)
-
-fn visit(
-  trees: Forest,
-  steps: [Step],
-  candidate: Candidate,
-  take paused: Pause?,
-  pass: Pass,
-  min_count: Int,
-  max_size: Int?,
-) -> Visit {
-  proved require growth.is_exact(trees, candidate) and steps == candidate.steps
-  proved require min_count >= 1 and qualifies(candidate.count, candidate.size, min_count, max_size)
-  proved require if pass is :only_size(size) { size == max_size }
-  proved require if paused is some(pause) { pause.fits(trees, candidate, min_count) }
-  claim match result {
-    :listed(longer) => is_sound_visit(trees, candidate, pass, min_count, max_size, true, longer)
-    :left_out(longer) => is_sound_visit(trees, candidate, pass, min_count, max_size, false, longer)
-    :paused(pause) =>
-      pass is :uncovered and pause.fits(trees, candidate, min_count) and candidate.size != max_size
-  }
-
-  claim if result is :paused(pause) { tries_left(pause) < tries_left(old paused) }
-  claim is_within_budget(1)
-
-  if candidate.size == max_size {
-    return if pass is :uncovered { :left_out([]) } else { :listed([]) }
-  }
-
-  match take paused {
-    none => match pass {
-      :everything => :listed(growth.grow(trees, candidate, min_count))
-      :uncovered => try_shortcut(trees, steps, candidate, none, min_count)
-      :only_size(size) => grow_toward(trees, steps, candidate, min_count, size)
-    }
-    some(:in_shortcut(trials)) => try_shortcut(trees, steps, candidate, trials, min_count)
-    some(:in_cover(untried, longer)) => try_covers(trees, steps, candidate, untried, longer)
-    some(:in_look_ahead(ahead, longer)) =>
-      look_further(trees, steps, ahead, longer, min_count, max_size)
-  }
-}
-
-fn grow_toward(
-  trees: Forest,
-  steps: [Step],
-  candidate: Candidate,
-  min_count: Int,
-  size: Int,
-) -> Visit {
-  longer = pruning.grow_toward(trees, steps, candidate, min_count, size)
-
-  // Where there's only one way to go, looking ahead would save nothing.
-  if longer.size <= 1 { return :left_out(longer) }
-  :paused(:in_look_ahead(LookAhead { queue: Queue.of_one(steps, candidate) }, longer))
-}
-
-fn look_further(
-  trees: Forest,
-  steps: [Step],
-  take ahead: LookAhead,
-  take longer: List<Candidate>,
-  min_count: Int,
-  max_size: Int?,
-) -> Visit {
-  size = max_size else panic("there's a size limit to look ahead to")
-  match ahead.visit_next(trees, steps, min_count, size) {
-    :reaches => :left_out(longer)
-    :falls_short => :left_out([])
-    :unknown => :paused(:in_look_ahead(ahead, longer))
-  }
-}
-
-fn try_shortcut(
-  trees: Forest,
-  steps: [Step],
-  candidate: Candidate,
-  take paused: Trials?,
-  min_count: Int,
-) -> Visit {
-  proved require growth.is_exact(trees, candidate) and steps == candidate.steps
-  proved require 1 <= min_count <= candidate.count
-  proved require if paused is some(trials) { trials.fit(steps, 0) }
-  claim result.skips_only_covered(trees, candidate, min_count)
-  claim if result is :paused(:in_shortcut(rest)) {
-    pruning.tries_left(rest, 0) < pruning.tries_left(old paused, 0)
-  }
-
-  claim is_within_budget(1)
-
-  match pruning.shortcut(trees, steps, candidate, paused) {
-    :covered(remaining) => :left_out(remaining)
-    :grow_in_full =>
-      try_covers(trees, steps, candidate, none, growth.grow(trees, candidate, min_count))
-    :paused(trials) => :paused(:in_shortcut(trials))
-  }
-}
-
-fn try_covers(
-  trees: Forest,
-  steps: [Step],
-  candidate: Candidate,
-  take paused: List<Insertion>?,
-  take longer: List<Candidate>,
-) -> Visit {
-  proved require growth.is_exact(trees, candidate)
-    and steps == candidate.steps
-    and candidate.count >= 1
-  proved require growth.grow_from(trees, candidate, longer)
-    and cover.has_equal_children(trees, candidate, longer)
-  proved require if paused is some(untried) { cover.has_all_covers(trees, steps, untried) }
-
-  match cover.decide(trees, steps, candidate, longer, paused) {
-    :covered => :left_out(longer)
-    :uncovered => :listed(longer)
-    :paused(untried) => :paused(:in_cover(untried, longer))
-  }
 }
 
 fn fragment_of(trees: Forest, steps: [Step], candidate: Candidate) -> Fragment {

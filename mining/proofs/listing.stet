@@ -38,10 +38,16 @@ proof fn visit_repeats_nothing(
   top: Candidate,
   longer: [Candidate],
 ) {
-  require identical(before.queue.pending(), rest + [top]),
+  require identical(before.walk.queue.pending(), rest + [top]),
     growth.grow_from(before.trees, top, longer)
-  claim repeats_nothing(before.trees, before.listed, rest + longer, before.pass, before.max_size)
-  claim growth.is_due(before.queue.pending(), top.steps)
+  claim repeats_nothing(
+    before.trees,
+    before.listed,
+    rest + longer,
+    before.walk.pass,
+    before.max_size,
+  )
+  claim growth.is_due(before.walk.queue.pending(), top.steps)
     and not growth.is_due(rest + longer, top.steps)
 }
 
@@ -56,12 +62,12 @@ proof fn one_more_listed(trees: Forest, listed: [Tree], steps: [Step], shape: Tr
 // The passes that may follow this one. Then bounds on the visits that are left in this one and in
 // any look-ahead, and on the tries that are left in the next visit.
 pub spec fn Search.work_left(self) -> (Int, Int, Int, Int) {
-  (looks, tries) = match @paused {
-    some(:in_look_ahead(ahead, _)) => ahead.work_left(@queue.steps)
-    else => (0, tries_left(@paused))
+  (looks, tries) = match @walk.paused {
+    some(:in_look_ahead(ahead, _)) => ahead.work_left(@walk.queue.steps)
+    else => (0, tries_left(@walk.paused))
   }
 
-  (Int(@pass is :uncovered), growth.visits_from(@queue.pending()), looks, tries)
+  (Int(@walk.pass is :uncovered), growth.visits_from(@walk.queue.pending()), looks, tries)
 }
 
 // The shortcut's tries come before those for a cover, of which there are at most 2^48.

@@ -98,22 +98,22 @@ proof fn visit_misses_nothing(
   is_listed: Bool,
   longer: [Candidate],
 ) {
-  require identical(before.queue.pending(), rest + [top]), top.size == top.steps.size
+  require identical(before.walk.queue.pending(), rest + [top]), top.size == top.steps.size
   require keeps_wanted(
-    before.trees, top, before.pass, before.min_count, before.max_size, is_listed, longer,
+    before.trees, top, before.walk.pass, before.min_count, before.max_size, is_listed, longer,
   )
   claim every steps: List<Step> {
-    if is_wanted(before.trees, steps, before.pass, before.min_count, before.max_size) {
+    if is_wanted(before.trees, steps, before.walk.pass, before.min_count, before.max_size) {
       is_among(before.trees, steps, before.listed)
         or (is_listed and steps == top.steps)
-        or is_ahead(steps, rest + longer, before.pass, before.max_size)
+        or is_ahead(steps, rest + longer, before.walk.pass, before.max_size)
     }
   }
 }
 
 pub spec fn Search.is_finished(self) -> Bool {
-  @queue.pending().size == 0
-    and not (@pass is :uncovered and @has_reached_limit and @max_size is not none)
+  @walk.queue.pending().size == 0
+    and not (@walk.pass is :uncovered and @has_reached_limit and @max_size is not none)
 }
 
 proof fn finished_run_is_complete(run: Search) {
@@ -128,11 +128,11 @@ proof fn finished_run_is_complete(run: Search) {
 }
 
 proof fn wanted_is_listed(run: Search, steps: [Step]) {
-  require run.is_finished(), is_wanted(run.trees, steps, run.pass, run.min_count, run.max_size)
+  require run.is_finished(), is_wanted(run.trees, steps, run.walk.pass, run.min_count, run.max_size)
   claim is_among(run.trees, steps, run.listed)
 
   growth.occurs_somewhere(run.trees, steps)
-  if run.pass is :uncovered and run.max_size is some(limit) {
+  if run.walk.pass is :uncovered and run.max_size is some(limit) {
     pruning.nothing_is_left(run.trees, [], run.min_count, limit)
   }
 }
@@ -148,7 +148,7 @@ proof fn is_listed_or_covered(run: Search, shape: Tree) {
   can_be_spelled(trees, shape)
   support_is_count(trees, steps, shape)
   growth.occurs_somewhere(trees, steps)
-  if is_wanted(trees, steps, run.pass, run.min_count, run.max_size) {
+  if is_wanted(trees, steps, run.walk.pass, run.min_count, run.max_size) {
     wanted_is_listed(run, steps)
   } else {
     added_node_covers(trees, steps, shape)

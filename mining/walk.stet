@@ -1,0 +1,168 @@
+// Visits fragments one at a time, and decides which of them to list and to grow.
+
+part of search
+
+// What a pass over the trees lists. Nothing within the size limit covers a fragment that's at it,
+// so those have to be listed even from the branches that `uncovered` abandons. That pass leaves
+// them all out, and if it meets any, `only_size` follows it.
+type Pass = everything | uncovered | only_size(Int)
+
+// A pass that's under way.
+data Walk {
+  pass: Pass,
+  queue: Queue,
+  // How far the visit of the top candidate has got, if it has begun.
+  paused: Pause? = none,
+}
+
+// Carries on with the visit of the top candidate, and returns its fragment if that's to be listed.
+fn Walk.visit_top(edit self, trees: Forest, goal: Goal) -> Fragment? {
+  candidate = @queue.top() else panic("a candidate is pending")
+  steps = @queue.steps
+  (is_listed, longer) = match visit(
+    trees,
+    steps,
+    candidate,
+    @paused.take(),
+    @pass,
+    goal.min_count,
+    goal.max_size,
+  ) {
+    :listed(longer) => (goal.is_met_by(steps), longer)
+    :left_out(longer) => (false, longer)
+    :paused(pause) => {
+      @paused = pause
+      return none
+    }
+  }
+
+  found: Fragment? = if is_listed { fragment_of(trees, steps, candidate) } else { none }
+  @queue.replace_top(longer)
+  found
+}
+
+// Whether a fragment should be listed, and which of those that it grows into should be queued.
+type Visit = listed(List<Candidate>) | left_out(List<Candidate>) | paused(Pause)
+
+// The test in which a visit paused. After the first, the fragment has been grown into these
+// candidates.
+type Pause =
+  | in_shortcut(Trials)
+  | in_cover(List<Insertion>, List<Candidate>)
+  | in_look_ahead(LookAhead, List<Candidate>)
+
+fn visit(
+  trees: Forest,
+  steps: [Step],
+  candidate: Candidate,
+  take paused: Pause?,
+  pass: Pass,
+  min_count: Int,
+  max_size: Int?,
+) -> Visit {
+  proved require growth.is_exact(trees, candidate) and steps == candidate.steps
+  proved require min_count >= 1 and qualifies(candidate.count, candidate.size, min_count, max_size)
+  proved require if pass is :only_size(size) { size == max_size }
+  proved require if paused is some(pause) { pause.fits(trees, candidate, min_count) }
+  claim match result {
+    :listed(longer) => is_sound_visit(trees, candidate, pass, min_count, max_size, true, longer)
+    :left_out(longer) => is_sound_visit(trees, candidate, pass, min_count, max_size, false, longer)
+    :paused(pause) =>
+      pass is :uncovered and pause.fits(trees, candidate, min_count) and candidate.size != max_size
+  }
+
+  claim if result is :paused(pause) { tries_left(pause) < tries_left(old paused) }
+  claim is_within_budget(1)
+
+  if candidate.size == max_size {
+    return if pass is :uncovered { :left_out([]) } else { :listed([]) }
+  }
+
+  match take paused {
+    none => match pass {
+      :everything => :listed(growth.grow(trees, candidate, min_count))
+      :uncovered => try_shortcut(trees, steps, candidate, none, min_count)
+      :only_size(size) => grow_toward(trees, steps, candidate, min_count, size)
+    }
+    some(:in_shortcut(trials)) => try_shortcut(trees, steps, candidate, trials, min_count)
+    some(:in_cover(untried, longer)) => try_covers(trees, steps, candidate, untried, longer)
+    some(:in_look_ahead(ahead, longer)) =>
+      look_further(trees, steps, ahead, longer, min_count, max_size)
+  }
+}
+
+fn grow_toward(
+  trees: Forest,
+  steps: [Step],
+  candidate: Candidate,
+  min_count: Int,
+  size: Int,
+) -> Visit {
+  longer = pruning.grow_toward(trees, steps, candidate, min_count, size)
+
+  // Where there's only one way to go, looking ahead would save nothing.
+  if longer.size <= 1 { return :left_out(longer) }
+  :paused(:in_look_ahead(LookAhead { queue: Queue.of_one(steps, candidate) }, longer))
+}
+
+fn look_further(
+  trees: Forest,
+  steps: [Step],
+  take ahead: LookAhead,
+  take longer: List<Candidate>,
+  min_count: Int,
+  max_size: Int?,
+) -> Visit {
+  size = max_size else panic("there's a size limit to look ahead to")
+  match ahead.visit_next(trees, steps, min_count, size) {
+    :reaches => :left_out(longer)
+    :falls_short => :left_out([])
+    :unknown => :paused(:in_look_ahead(ahead, longer))
+  }
+}
+
+fn try_shortcut(
+  trees: Forest,
+  steps: [Step],
+  candidate: Candidate,
+  take paused: Trials?,
+  min_count: Int,
+) -> Visit {
+  proved require growth.is_exact(trees, candidate) and steps == candidate.steps
+  proved require 1 <= min_count <= candidate.count
+  proved require if paused is some(trials) { trials.fit(steps, 0) }
+  claim result.skips_only_covered(trees, candidate, min_count)
+  claim if result is :paused(:in_shortcut(rest)) {
+    pruning.tries_left(rest, 0) < pruning.tries_left(old paused, 0)
+  }
+
+  claim is_within_budget(1)
+
+  match pruning.shortcut(trees, steps, candidate, paused) {
+    :covered(remaining) => :left_out(remaining)
+    :grow_in_full =>
+      try_covers(trees, steps, candidate, none, growth.grow(trees, candidate, min_count))
+    :paused(trials) => :paused(:in_shortcut(trials))
+  }
+}
+
+fn try_covers(
+  trees: Forest,
+  steps: [Step],
+  candidate: Candidate,
+  take paused: List<Insertion>?,
+  take longer: List<Candidate>,
+) -> Visit {
+  proved require growth.is_exact(trees, candidate)
+    and steps == candidate.steps
+    and candidate.count >= 1
+  proved require growth.grow_from(trees, candidate, longer)
+    and cover.has_equal_children(trees, candidate, longer)
+  proved require if paused is some(untried) { cover.has_all_covers(trees, steps, untried) }
+
+  match cover.decide(trees, steps, candidate, longer, paused) {
+    :covered => :left_out(longer)
+    :uncovered => :listed(longer)
+    :paused(untried) => :paused(:in_cover(untried, longer))
+  }
+}
