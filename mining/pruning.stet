@@ -5,6 +5,7 @@
 // last. Growing never takes that room, so the node can also be added to all that it grows into.
 
 import ./forest { Forest }
+import ./goal { Goal }
 import ./growth { Candidate, Occurrence, Step }
 import ./insertions { Insertion }
 import ./queue { Queue }
@@ -97,34 +98,35 @@ pub fn LookAhead.visit_next(
   edit self,
   trees: Forest,
   start: [Step],
-  min_count: Int,
+  goal: Goal,
   size: Int,
 ) -> Reach {
-  proved require min_count >= 1 and @is_under_way(trees, start, min_count, size)
+  proved require goal.min_count >= 1 and @is_under_way(trees, start, goal.min_count, size)
   claim if result is :unknown {
-    @is_under_way(trees, start, min_count, size) and @work_left(start) < (old self).work_left(start)
+    @is_under_way(trees, start, goal.min_count, size)
+      and @work_left(start) < (old self).work_left(start)
   }
 
   // A wrong `reaches` would only cost time, and tests/skipping.tests has cases that would show it.
-  claim if result is :falls_short { never_reaches(trees, start, min_count, size) }
+  claim if result is :falls_short { never_reaches(trees, start, goal.min_count, size) }
 
   claim growth.each_extension.calls.size <= 1 and shortcut.calls.size <= 1
   claim Insertion.applied_to.calls.size <= insertions.tries_before_pause
 
-  proof if @queue.is_empty() { nothing_is_left(trees, start, min_count, size) }
+  proof if @queue.is_empty() { nothing_is_left(trees, start, goal.min_count, size) }
   candidate = @queue.top() else return :falls_short
   if candidate.size == size { return :reaches }
 
   longer = match shortcut(trees, @queue.steps, candidate, @paused.take(), start.size) {
     :covered(remaining) => remaining
-    :grow_in_full => growth.grow(trees, candidate, min_count)
+    :grow_in_full => growth.grow(trees, candidate, goal.min_count)
     :paused(trials) => {
       @paused = trials
       return :unknown
     }
   }
 
-  @queue.replace_top(longer)
+  @queue.replace_top(trees, goal, longer)
   :unknown
 }
 

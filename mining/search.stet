@@ -82,7 +82,7 @@ pub fn start(collection: [Tree], options: Options) -> Search fails TooManyNodes 
   Options { min_count, max_size, .. } = options
   trees = Forest(collection, options.required_labels, options.banned_labels)
   goal = Goal(trees, min_count, options.min_size, max_size, options.required_labels)
-  queue = Queue.of_seeds(trees, min_count)
+  queue = Queue.of_seeds(trees, goal)
   pass: Pass = if options.skip_covered { :uncovered } else { :everything }
   Search {
     min_count,
@@ -194,7 +194,7 @@ fn Search.finish_pass(edit self) -> Progress {
   claim result is :finished or @work_left() < (old self).work_left()
 
   if @walk.pass is :uncovered and @has_reached_limit and @max_size is some(limit) {
-    @walk = Walk { pass: :only_size(limit), queue: Queue.of_seeds(@trees, @min_count) }
+    @walk = Walk { pass: :only_size(limit), queue: Queue.of_seeds(@trees, @goal) }
     return :not_yet
   }
 

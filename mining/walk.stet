@@ -19,15 +19,7 @@ data Walk {
 fn Walk.visit_top(edit self, trees: Forest, goal: Goal) -> Fragment? {
   candidate = @queue.top() else panic("a candidate is pending")
   steps = @queue.steps
-  (is_listed, longer) = match visit(
-    trees,
-    steps,
-    candidate,
-    @paused.take(),
-    @pass,
-    goal.min_count,
-    goal.max_size,
-  ) {
+  (is_listed, longer) = match visit(trees, goal, steps, candidate, @paused.take(), @pass) {
     :listed(longer) => (goal.is_met_by(steps), longer)
     :left_out(longer) => (false, longer)
     :paused(pause) => {
@@ -37,7 +29,7 @@ fn Walk.visit_top(edit self, trees: Forest, goal: Goal) -> Fragment? {
   }
 
   found: Fragment? = if is_listed { fragment_of(trees, steps, candidate) } else { none }
-  @queue.replace_top(longer)
+  @queue.replace_top(trees, goal, longer)
   found
 }
 
@@ -53,13 +45,15 @@ type Pause =
 
 fn visit(
   trees: Forest,
+  goal: Goal,
   steps: [Step],
   candidate: Candidate,
   take paused: Pause?,
   pass: Pass,
-  min_count: Int,
-  max_size: Int?,
 ) -> Visit {
+  spec min_count = goal.min_count
+  spec max_size = goal.max_size
+
   proved require growth.is_exact(trees, candidate) and steps == candidate.steps
   proved require min_count >= 1 and qualifies(candidate.count, candidate.size, min_count, max_size)
   proved require if pass is :only_size(size) { size == max_size }
@@ -74,20 +68,19 @@ fn visit(
   claim if result is :paused(pause) { tries_left(pause) < tries_left(old paused) }
   claim is_within_budget(1)
 
-  if candidate.size == max_size {
+  if candidate.size == goal.max_size {
     return if pass is :uncovered { :left_out([]) } else { :listed([]) }
   }
 
   match take paused {
     none => match pass {
-      :everything => :listed(growth.grow(trees, candidate, min_count))
-      :uncovered => try_shortcut(trees, steps, candidate, none, min_count)
-      :only_size(size) => grow_toward(trees, steps, candidate, min_count, size)
+      :everything => :listed(growth.grow(trees, candidate, goal.min_count))
+      :uncovered => try_shortcut(trees, steps, candidate, none, goal.min_count)
+      :only_size(size) => grow_toward(trees, steps, candidate, goal.min_count, size)
     }
-    some(:in_shortcut(trials)) => try_shortcut(trees, steps, candidate, trials, min_count)
+    some(:in_shortcut(trials)) => try_shortcut(trees, steps, candidate, trials, goal.min_count)
     some(:in_cover(untried, longer)) => try_covers(trees, steps, candidate, untried, longer)
-    some(:in_look_ahead(ahead, longer)) =>
-      look_further(trees, steps, ahead, longer, min_count, max_size)
+    some(:in_look_ahead(ahead, longer)) => look_further(trees, goal, steps, ahead, longer)
   }
 }
 
@@ -107,14 +100,13 @@ fn grow_toward(
 
 fn look_further(
   trees: Forest,
+  goal: Goal,
   steps: [Step],
   take ahead: LookAhead,
   take longer: List<Candidate>,
-  min_count: Int,
-  max_size: Int?,
 ) -> Visit {
-  size = max_size else panic("there's a size limit to look ahead to")
-  match ahead.visit_next(trees, steps, min_count, size) {
+  size = goal.max_size else panic("there's a size limit to look ahead to")
+  match ahead.visit_next(trees, steps, goal, size) {
     :reaches => :left_out(longer)
     :falls_short => :left_out([])
     :unknown => :paused(:in_look_ahead(ahead, longer))

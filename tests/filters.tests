@@ -127,3 +127,14 @@ test "trees that lack a required label aren't searched, and the rest keep their 
   expect listing_of(trees, Options { min_count: 2, skip_covered: true, required_labels: ["b"] })
     == ["p(b) in 3 at [(2, 0), (3, 0), (4, 0)]"]
 }
+
+test "parts that have no room to reach the minimum size aren't visited" {
+  list = numbered("ul", "i", 60)
+  expect mine_with([list, list], Options { min_count: 2, min_size: 60 }).count() == 61
+}
+
+test "parts that have passed a required label aren't visited" {
+  list = numbered("ul", "i", 60)
+  var search = mine_with([list, list], Options { min_count: 2, required_labels: ["i1", "i30"] })
+  for _ in 0..100 { expect search.next() is not none }
+}
