@@ -1,4 +1,4 @@
-// A depth-first search for recurring fragments, which can stop after each one that it considers.
+// A search for recurring fragments, which can stop after each one that it considers.
 
 import ../trees/tree { Node, Tree }
 import ./cover
@@ -11,7 +11,7 @@ import ./queue { Queue }
 
 part promises, walk, proofs/covering, proofs/listing, proofs/missing, proofs/order, proofs/shapes
 
-// Which fragments a search lists.
+// Which fragments a search lists, and in what order.
 pub data Options {
   // A fragment has to be in at least this many trees.
   min_count: Int,
@@ -24,6 +24,8 @@ pub data Options {
   banned_labels: List<Text> = [],
   // Leaves out a fragment if a larger one that's listed contains it and is in all the same trees.
   skip_covered: Bool = false,
+  // Lists fragments in order of count, highest first.
+  commonest_first: Bool = false,
 }
 
 // A node that a fragment's root sits on: the tree's index in the collection, and the node's number
@@ -44,6 +46,9 @@ pub BadBudget is Shown {
   fn text(self) -> Text { "budget must be at least 1" }
 }
 
+// How far a run with skipping is with the fragments at the size limit.
+type Limit = unreached | reached | listing
+
 // A run that's under way. Loop over it with `for`, or call `next` or `advance`. It has its own
 // copy of the trees.
 pub type Search {
@@ -51,9 +56,16 @@ pub type Search {
   pub readonly max_size: Int?,
   pub readonly options: ProofOnly<Options>,
   goal: Goal,
-  walk: Walk,
-  has_reached_limit: Bool = false,
+  commonest_first: Bool,
   trees: Forest,
+  // The first pass.
+  walk: Walk,
+  limit: Limit = :unreached,
+  // The unfinished walks of the pass that lists the fragments at the size limit.
+  limit_walks: Heap<Walk> = Heap(),
+  // While both passes are at one level, they take turns, since either may go on for very long
+  // without listing anything.
+  is_limits_turn: Bool = false,
   // The shape of each fragment that has been returned. Only proofs keep this.
   pub readonly listed: ProofOnly<List<Tree>> = proof_only([]),
 }
@@ -64,7 +76,7 @@ pub type Search {
   claim repeats_nothing(@trees, @listed, @walk.queue.pending(), @walk.pass, @max_size)
   claim misses_nothing(@trees, @listed, @walk.queue.pending(), @walk.pass, @min_count, @max_size)
   // If any fragment at the size limit recurs, the first pass will meet one.
-  claim if @walk.pass is :uncovered and not @has_reached_limit and @max_size is some(limit) {
+  claim if @walk.pass is :uncovered and @limit is :unreached and @max_size is some(limit) {
     pruning.has_uncovered_ahead(@trees, [], @min_count, limit, @walk.queue.pending())
   }
   claim every candidate in @walk.queue.pending() {
@@ -79,18 +91,19 @@ pub type Search {
 pub fn start(collection: [Tree], options: Options) -> Search fails TooManyNodes {
   proved require options.are_valid()
 
-  Options { min_count, max_size, .. } = options
+  Options { min_count, max_size, commonest_first, .. } = options
   trees = Forest(collection, options.required_labels, options.banned_labels)
   goal = Goal(trees, min_count, options.min_size, max_size, options.required_labels)
-  queue = Queue.of_seeds(trees, goal)
+  queue = Queue.of_seeds(trees, goal, commonest_first)
   pass: Pass = if options.skip_covered { :uncovered } else { :everything }
   Search {
     min_count,
     max_size,
     options: proof_only(options),
     goal,
-    walk: Walk { pass, queue },
+    commonest_first,
     trees,
+    walk: Walk { pass, queue },
   }
 }
 
@@ -172,7 +185,19 @@ fn Search.do_unit(edit self) -> Progress {
   claim never panics
   claim terminates
 
-  if @walk.queue.is_empty() { @finish_pass() } else { @visit_next() }
+  if @limit is :reached and (@commonest_first or @walk.queue.is_empty()) {
+    @start_at_limit()
+    return :not_yet
+  }
+
+  if @limit_goes_next() { return @visit_toward_limit() }
+  if @walk.queue.is_empty() { :finished } else { @visit_next() }
+}
+
+fn Search.limit_goes_next(self) -> Bool {
+  best = @limit_walks.peek() else return false
+  if @walk.queue.is_empty() { return true }
+  if best.queue.level == @walk.queue.level { @is_limits_turn } else { is_commoner(best, @walk) }
 }
 
 fn Search.visit_next(edit self) -> Progress {
@@ -181,25 +206,51 @@ fn Search.visit_next(edit self) -> Progress {
   claim is_within_budget(1)
   claim result is :finished or @work_left() < (old self).work_left()
 
-  if @walk.queue.steps.size == @max_size { @has_reached_limit = true }
+  @is_limits_turn = true
+  if @limit is :unreached and @walk.pass is :uncovered and @walk.queue.steps.size == @max_size {
+    @limit = :reached
+  }
+
   found = @walk.visit_top(@trees, @goal) else return :not_yet
   @listed = proof_only(@listed + [found.shape])
   :found(found)
 }
 
-fn Search.finish_pass(edit self) -> Progress {
-  proved require @walk.queue.is_empty()
+fn Search.start_at_limit(edit self) {
+  proved require @limit is :reached
+  claim @keeps_promises(old self, :not_yet)
+  claim is_within_budget(1)
+  claim @work_left() < (old self).work_left()
+
+  size = @max_size else panic("a size limit has been reached")
+  queue = Queue.of_seeds(@trees, @goal, @commonest_first)
+  keep_unfinished(edit @limit_walks, Walk { pass: :only_size(size), queue })
+  @limit = :listing
+}
+
+fn Search.visit_toward_limit(edit self) -> Progress {
+  proved require @limit_goes_next()
   claim @keeps_promises(old self, result)
   claim is_within_budget(1)
   claim result is :finished or @work_left() < (old self).work_left()
 
-  if @walk.pass is :uncovered and @has_reached_limit and @max_size is some(limit) {
-    @walk = Walk { pass: :only_size(limit), queue: Queue.of_seeds(@trees, @goal) }
-    return :not_yet
-  }
+  @is_limits_turn = false
+  found = visit_commonest(edit @limit_walks, @trees, @goal) else return :not_yet
+  @listed = proof_only(@listed + [found.shape])
+  :found(found)
+}
 
-  proof finished_run_is_complete(self)
-  :finished
+// Does a unit of the walk whose level is highest.
+fn visit_commonest(edit walks: Heap<Walk>, trees: Forest, goal: Goal) -> Fragment? {
+  var walk = walks.pop(is_commoner) else panic("a walk is unfinished")
+  found = walk.visit_top(trees, goal)
+  if walk.set_aside_rarer(trees, goal) is some(rarer) { walks.push(rarer, is_commoner) }
+  keep_unfinished(edit walks, walk)
+  found
+}
+
+fn keep_unfinished(edit walks: Heap<Walk>, take walk: Walk) {
+  if not walk.queue.is_empty() { walks.push(walk, is_commoner) }
 }
 
 fn fragment_of(trees: Forest, steps: [Step], candidate: Candidate) -> Fragment {

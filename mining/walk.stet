@@ -4,10 +4,10 @@ part of search
 
 // What a pass over the trees lists. Nothing within the size limit covers a fragment that's at it,
 // so those have to be listed even from the branches that `uncovered` abandons. That pass leaves
-// them all out, and if it meets any, `only_size` follows it.
+// them all out, and if it meets any, `only_size` lists them.
 type Pass = everything | uncovered | only_size(Int)
 
-// A pass that's under way.
+// A pass that's under way, or a branch of one that has been set aside.
 data Walk {
   pass: Pass,
   queue: Queue,
@@ -19,7 +19,15 @@ data Walk {
 fn Walk.visit_top(edit self, trees: Forest, goal: Goal) -> Fragment? {
   candidate = @queue.top() else panic("a candidate is pending")
   steps = @queue.steps
-  (is_listed, longer) = match visit(trees, goal, steps, candidate, @paused.take(), @pass) {
+  (is_listed, longer) = match visit(
+    trees,
+    goal,
+    steps,
+    candidate,
+    @paused.take(),
+    @pass,
+    @queue.level,
+  ) {
     :listed(longer) => (goal.is_met_by(steps), longer)
     :left_out(longer) => (false, longer)
     :paused(pause) => {
@@ -32,6 +40,21 @@ fn Walk.visit_top(edit self, trees: Forest, goal: Goal) -> Fragment? {
   @queue.replace_top(trees, goal, longer)
   found
 }
+
+// A look-ahead that has only rarer fragments left to try mustn't keep the rest of this walk
+// waiting. This moves its visit to a walk of its own, at the look-ahead's level.
+fn Walk.set_aside_rarer(edit self, trees: Forest, goal: Goal) -> Walk? {
+  some(:in_look_ahead(ahead, _)) = @paused else return none
+  level = ahead.queue.level
+  if level >= @queue.level { return none }
+
+  candidate = @queue.top() else panic("a paused visit has a candidate")
+  queue = Queue.of_one(@queue.steps, candidate, level)
+  @queue.replace_top(trees, goal, [])
+  Walk { pass: @pass, queue, paused: @paused.take() }
+}
+
+fn is_commoner(one: Walk, other: Walk) -> Bool { one.queue.level > other.queue.level }
 
 // Whether a fragment should be listed, and which of those that it grows into should be queued.
 type Visit = listed(List<Candidate>) | left_out(List<Candidate>) | paused(Pause)
@@ -50,6 +73,7 @@ fn visit(
   candidate: Candidate,
   take paused: Pause?,
   pass: Pass,
+  level: Int,
 ) -> Visit {
   spec min_count = goal.min_count
   spec max_size = goal.max_size
@@ -76,7 +100,7 @@ fn visit(
     none => match pass {
       :everything => :listed(growth.grow(trees, candidate, goal.min_count))
       :uncovered => try_shortcut(trees, steps, candidate, none, goal.min_count)
-      :only_size(size) => grow_toward(trees, steps, candidate, goal.min_count, size)
+      :only_size(size) => grow_toward(trees, steps, candidate, goal.min_count, size, level)
     }
     some(:in_shortcut(trials)) => try_shortcut(trees, steps, candidate, trials, goal.min_count)
     some(:in_cover(untried, longer)) => try_covers(trees, steps, candidate, untried, longer)
@@ -90,12 +114,13 @@ fn grow_toward(
   candidate: Candidate,
   min_count: Int,
   size: Int,
+  level: Int,
 ) -> Visit {
   longer = pruning.grow_toward(trees, steps, candidate, min_count, size)
 
   // Where there's only one way to go, looking ahead would save nothing.
   if longer.size <= 1 { return :left_out(longer) }
-  :paused(:in_look_ahead(LookAhead { queue: Queue.of_one(steps, candidate) }, longer))
+  :paused(:in_look_ahead(LookAhead { queue: Queue.of_one(steps, candidate, level) }, longer))
 }
 
 fn look_further(

@@ -12,8 +12,16 @@ fn in_order(take fragments: List<Fragment>) -> List<Text> {
 fn expect_agreement(trees: [Tree], min_count: Int, max_size: Int?) {
   expected = model.fragments(trees, min_count, max_size)
   expect in_order(mine(trees, min_count, max_size).list()) == in_order(expected)
+  uncovered = model.without_covered(expected)
   expect in_order(mine(trees, min_count, max_size, skip_covered: true).list())
-    == in_order(model.without_covered(expected))
+    == in_order(uncovered)
+  expect_commonest_first(trees, Options { min_count, max_size, skip_covered: true }, uncovered)
+}
+
+fn expect_commonest_first(trees: [Tree], options: Options, expected: [Fragment]) {
+  fragments = mine_with(trees, Options { ..options, commonest_first: true }).list()
+  expect fragments.map(found => -found.count).is_sorted()
+  expect in_order(fragments) == in_order(expected)
 }
 
 // Draws the options that only `mine_with` has, and tries them with and without skipping.
@@ -37,7 +45,9 @@ fn expect_agreement_with_filters(trees: [Tree], min_count: Int, edit rng: random
       skip_covered,
     }
 
-    expect in_order(mine_with(trees, options).list()) == in_order(model.listed(trees, options))
+    expected = model.listed(trees, options)
+    expect in_order(mine_with(trees, options).list()) == in_order(expected)
+    expect_commonest_first(trees, options, expected)
   }
 }
 

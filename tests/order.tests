@@ -1,6 +1,6 @@
 // The same trees and options always give the same fragments in the same order.
 
-import subtrees { BadBudget, Fragment, Progress, Tree, mine }
+import subtrees { BadBudget, Fragment, Options, Progress, Tree, mine, mine_with }
 import ./model { Sketch }
 
 fn listing(max_size: Int?, skip_covered: Bool) -> Text {
@@ -80,4 +80,48 @@ test "a call does just what that many calls with a budget of 1 do, up to their f
     expect search.advance(budget) == expected
     if expected is :finished { break }
   }
+}
+
+test "budgets keep their promises under any options" (
+  sketches: Sketches,
+  max_size: MaxSize?,
+  skip_covered: Bool,
+  commonest_first: Bool,
+  budget: Budget,
+) {
+  trees = sketches.map(sketch => model.tree_from(sketch))
+  plain = Options { min_count: 1, max_size, skip_covered, commonest_first }
+  options = each(
+    plain,
+    Options { ..plain, min_size: max_size else 3 },
+    Options { ..plain, required_labels: ["a"], banned_labels: ["b"] },
+  )
+
+  var search = mine_with(trees, options), twin = mine_with(trees, options)
+  var fragments = List<Fragment>()
+  loop {
+    var expected = Progress.not_yet
+    for _ in 0..budget {
+      if expected is :not_yet { expected = twin.advance(1) }
+    }
+
+    expect search.advance(0) fails BadBudget {}
+    expect search.advance(budget) == expected
+    if expected is :found(found) { fragments.push(found) }
+    if expected is :finished { break }
+  }
+
+  expect search.advance(budget) == :finished
+  expect fragments == mine_with(trees, options).list()
+}
+
+test "ties come in the same order in every process" {
+  trees = ["a(b(c), d)", "a(b(c), e, d)", "a(d, b)", "e(b(c))"].map(text => Tree.parse(text))
+  options = Options { min_count: 2, commonest_first: true }
+  expect mine_with(trees, options).map(found => "{found.shape}").join("; ")
+    == "b; a; a(d); a(b); d; b(c); c; e; a(b, d); a(b(c)); a(b(c), d)"
+  expect mine_with(trees, Options { ..options, max_size: 3, skip_covered: true })
+      .map(found => "{found.shape}")
+      .join("; ")
+    == "b; a(d); a(b); b(c); e; a(b, d); a(b(c))"
 }

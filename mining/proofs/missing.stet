@@ -112,8 +112,7 @@ proof fn visit_misses_nothing(
 }
 
 pub spec fn Search.is_finished(self) -> Bool {
-  @walk.queue.pending().size == 0
-    and not (@walk.pass is :uncovered and @has_reached_limit and @max_size is not none)
+  @walk.queue.is_empty() and @limit is not :reached and @limit_walks.size == 0
 }
 
 proof fn finished_run_is_complete(run: Search) {
