@@ -48,23 +48,81 @@ pub fn Goal.missing_from(self, steps: [Step]) -> List<Int> {
   missing
 }
 
-// The highest count that the candidate can have once it has grown to meet the goal. `missing` is
+// A limit on the count that the candidate can have once it has grown to meet the goal. `missing` is
 // what the fragment that it grew from lacks.
 pub fn Goal.ceiling(self, trees: Forest, candidate: Candidate, missing: [Int]) -> Int {
-  to_add = @min_size - candidate.size
-  if to_add <= 0 and missing.is_empty() { return candidate.count }
+  var ceiling = candidate.count
+  if candidate.size < @min_size {
+    ceiling = min(ceiling, trees_with_room(trees, candidate, @min_size))
+  }
 
-  roomy = candidate.occurrences.filter(each => @has_room(trees, each, to_add, missing))
-  growth.count_trees(trees, roomy)
+  for index in missing {
+    if ceiling < @min_count { break }
+    ceiling = min(ceiling, @required[index].ceiling(trees, candidate))
+  }
+
+  ceiling
 }
 
 // Each node that's added comes after the last, and under the root.
-fn Goal.has_room(self, trees: Forest, occurrence: Occurrence, to_add: Int, missing: [Int]) -> Bool {
-  end = trees.nodes[occurrence.root].end
-  end - occurrence.last > to_add
-    and missing.all(index => @required[index].is_between(occurrence.last, end))
+fn trees_with_room(trees: Forest, candidate: Candidate, size: Int) -> Int {
+  var roomy = List<u32>()
+  for each in candidate.occurrences {
+    root = trees.nodes[each.root]
+    if root.end - each.last > size - candidate.size { add_tree(edit roomy, root.tree) }
+  }
+
+  roomy.size
 }
 
-fn Required.is_between(self, start: u32, end: u32) -> Bool {
-  @places.get(@places.partition_point(at => at < start)) is some(first) and first < end
+// Each tree's occurrences come together, so only the last number can be a repeat.
+fn add_tree(edit numbers: List<u32>, number: u32) {
+  if numbers.last() != number { numbers.push(number) }
 }
+
+// These keep the work for each occurrence small. Past them a ceiling is just higher than it need
+// be.
+const most_routes = 16
+const most_levels = 16
+
+// To gain the label, a fragment has to reach it by the same route in each tree that it stays in.
+fn Required.ceiling(self, trees: Forest, candidate: Candidate) -> Int {
+  var by_route = Map<Int, List<u32>>(), by_any_route = List<u32>()
+  for each in candidate.occurrences {
+    root = trees.nodes[each.root]
+    places = @places_between(each.last, root.end)
+    if places.size > most_routes {
+      add_tree(edit by_any_route, root.tree)
+      continue
+    }
+
+    for place in places {
+      add_tree(edit by_route.get_or_insert(route(trees, each, place), []), root.tree)
+    }
+  }
+
+  var most = 0
+  for _, numbers in by_route { most = max(most, numbers.size) }
+  most + by_any_route.size
+}
+
+// If there are more than `most_routes`, this may leave out all but one of the extra ones.
+fn Required.places_between(self, start: u32, end: u32) -> [u32] {
+  later = @places[@places.partition_point(at => at < start)..].first_items(most_routes + 1)
+  later[..later.partition_point(at => at < end)]
+}
+
+// A hash of the steps that lead down to `place` from the occurrence's rightmost edge. Two routes
+// with one hash would only raise a ceiling.
+fn route(trees: Forest, occurrence: Occurrence, place: u32) -> Int {
+  var hash = Int(trees.nodes[place].depth) - trees.nodes[occurrence.root].depth, at = place
+  for _ in 0..most_levels {
+    if at <= occurrence.last { break }
+    hash = mix(hash, trees.nodes[at].label)
+    at = trees.nodes[at].parent
+  }
+
+  hash
+}
+
+fn mix(hash: Int, label: u32) -> Int { (hash *% 1_000_003) +% Int(label) }

@@ -184,7 +184,7 @@ fn frequent(
 }
 
 // Sorting keeps each tree's occurrences together, so a tree is counted where its run starts.
-pub fn count_trees(trees: Forest, occurrences: [Occurrence]) -> Int {
+fn count_trees(trees: Forest, occurrences: [Occurrence]) -> Int {
   proved require every each in occurrences { is_inside(trees, each) }
   claim result == runs_of_trees(trees, occurrences)
 

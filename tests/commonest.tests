@@ -87,3 +87,17 @@ test "a template under the size limit isn't taken apart because a rarer fragment
   expect summary(with_skipping(trees, max_size: 32).list())
     == ["{numbered("ul", "i", 30)} in 4", "{longer} in 2"]
 }
+
+test "a fragment doesn't wait for commoner ones that can't meet the options" {
+  (short, long) = (numbered("ul", "i", 50), numbered("ul", "i", 90))
+  trees = [short, long, long].map(list => Tree("r", [list, Tree("i90")]))
+  plain = Options { min_count: 2, commonest_first: true, banned_labels: ["r"] }
+  var search = mine_with(
+    trees,
+    each(
+      Options { ..plain, min_size: 60 },
+      Options { ..plain, min_size: 2, required_labels: ["i90"] },
+    ),
+  )
+  expect next_few(edit search, 100).all(found => found.count == 2)
+}

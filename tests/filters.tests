@@ -138,3 +138,25 @@ test "parts that have passed a required label aren't visited" {
   var search = mine_with([list, list], Options { min_count: 2, required_labels: ["i1", "i30"] })
   for _ in 0..100 { expect search.next() is not none }
 }
+
+test "parts that reach a required label by a different route in each tree aren't visited" {
+  list = numbered("ul", "i", 60)
+  trees = ["r({list}, x(z))", "r({list}, y(z))"].map(text => Tree.parse(text))
+  expect listing_of(trees, Options { min_count: 2, required_labels: ["z"] })
+    == ["z in 2 at [(0, 63), (1, 63)]"]
+}
+
+test "a required label is reached however many nodes have it, and however deep they are" {
+  count = each(1..40)
+  options = Options {
+    min_count: 2,
+    required_labels: ["z"],
+    skip_covered: true,
+    commonest_first: each(false, true),
+  }
+
+  wide = [Tree("r", List.filled(count, Tree("z"))), Tree.parse("r(z)")]
+  expect mine_with(wide, options).map(found => found.shape) == [wide[1]]
+  deep = Tree.parse("a(".repeat(count) + "z" + ")".repeat(count))
+  expect mine_with([deep, deep], options).map(found => found.shape) == [deep]
+}
