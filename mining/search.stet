@@ -62,7 +62,7 @@ pub type Search {
   walk: Walk,
   limit: Limit = :unreached,
   // The unfinished walks of the pass that lists the fragments at the size limit.
-  limit_walks: Heap<Walk> = Heap(),
+  limit_walks: Heap<Box<Walk>> = Heap(),
   // While both passes are at one level, they take turns, since either may go on for very long
   // without listing anything.
   is_limits_turn: Bool = false,
@@ -197,7 +197,8 @@ fn Search.do_unit(edit self) -> Progress {
 fn Search.limit_goes_next(self) -> Bool {
   best = @limit_walks.peek() else return false
   if @walk.queue.is_empty() { return true }
-  if best.queue.level == @walk.queue.level { @is_limits_turn } else { is_commoner(best, @walk) }
+  level = @walk.queue.level
+  if best.queue.level == level { @is_limits_turn } else { best.queue.level > level }
 }
 
 fn Search.visit_next(edit self) -> Progress {
@@ -224,7 +225,7 @@ fn Search.start_at_limit(edit self) {
 
   size = @max_size else panic("a size limit has been reached")
   queue = Queue.of_seeds(@trees, @goal, @commonest_first)
-  keep_unfinished(edit @limit_walks, Walk { pass: :only_size(size), queue })
+  keep_unfinished(edit @limit_walks, Box.of(Walk { pass: :only_size(size), queue }))
   @limit = :listing
 }
 
@@ -241,15 +242,15 @@ fn Search.visit_toward_limit(edit self) -> Progress {
 }
 
 // Does a unit of the walk whose level is highest.
-fn visit_commonest(edit walks: Heap<Walk>, trees: Forest, goal: Goal) -> Fragment? {
+fn visit_commonest(edit walks: Heap<Box<Walk>>, trees: Forest, goal: Goal) -> Fragment? {
   var walk = walks.pop(is_commoner) else panic("a walk is unfinished")
   found = walk.visit_top(trees, goal)
-  if walk.set_aside_rarer(trees, goal) is some(rarer) { walks.push(rarer, is_commoner) }
+  if walk.set_aside_rarer(trees, goal) is some(rarer) { walks.push(Box.of(rarer), is_commoner) }
   keep_unfinished(edit walks, walk)
   found
 }
 
-fn keep_unfinished(edit walks: Heap<Walk>, take walk: Walk) {
+fn keep_unfinished(edit walks: Heap<Box<Walk>>, take walk: Box<Walk>) {
   if not walk.queue.is_empty() { walks.push(walk, is_commoner) }
 }
 

@@ -54,7 +54,7 @@ fn Walk.set_aside_rarer(edit self, trees: Forest, goal: Goal) -> Walk? {
   Walk { pass: @pass, queue, paused: @paused.take() }
 }
 
-fn is_commoner(one: Walk, other: Walk) -> Bool { one.queue.level > other.queue.level }
+fn is_commoner(one: Box<Walk>, other: Box<Walk>) -> Bool { one.queue.level > other.queue.level }
 
 // Whether a fragment should be listed, and which of those that it grows into should be queued.
 type Visit = listed(List<Candidate>) | left_out(List<Candidate>) | paused(Pause)
