@@ -105,9 +105,7 @@ fn first_tree_without(
   insertion: Insertion,
   by_tree: [[Occurrence]],
 ) -> Int? {
-  proved require are_trees(trees, steps, by_tree)
-    and insertion.fits(steps)
-    and insertion.at < steps.size
+  proved require are_trees(trees, steps, by_tree) and insertion.can_be_tried(trees, steps)
   claim (result is none) == insertion.covers(trees, steps)
   claim if result is some(index) { 0 <= index < by_tree.size }
 

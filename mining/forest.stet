@@ -23,10 +23,14 @@ pub type Forest {
   // The caller's trees, and those of them that are laid out here.
   pub readonly collection: ProofOnly<List<Tree>>,
   pub readonly sources: ProofOnly<List<Tree>>,
+  pub readonly required: ProofOnly<List<Text>>,
+  pub readonly banned: ProofOnly<List<Text>>,
 }
   claim is_linked(@nodes)
   claim lays_out(@nodes, @roots, @labels, @sources)
   claim are_distinct(@labels)
+  claim is_selection(@collection, @required, @sources, @indexes)
+  claim marks_banned(@labels, @banned, @is_banned)
 
 // Positions take 32 bits, which halves the memory that a search needs.
 pub data TooManyNodes {}
@@ -38,7 +42,11 @@ pub TooManyNodes is Shown {
 pub fn Forest.new(trees: [Tree], required_labels: [Text] = [], banned_labels: [Text] = []) -> Forest
     fails TooManyNodes {
   claim succeeds == (trees.sum(each => each.nodes.size) < 1 << 32)
-  claim if succeeds { identical(result.collection, trees) }
+  claim if succeeds {
+    identical(result.collection, trees)
+      and result.required == required_labels
+      and result.banned == banned_labels
+  }
 
   total = u32.of(trees.sum(each => each.nodes.size)) else fail TooManyNodes {}
   required = Set.of(required_labels)
@@ -49,7 +57,9 @@ pub fn Forest.new(trees: [Tree], required_labels: [Text] = [], banned_labels: [T
   for index, source in trees {
     invariant roots.size <= nodes.size <= trees[..index].sum(each => each.nodes.size)
     invariant lays_out(nodes, roots, label_numbers.keys(), sources)
+    invariant is_selection(trees[..index], required_labels, sources, indexes)
 
+    proof one_more_tree(trees, index, required_labels, sources, indexes)
     if not has_all(source, required) { continue }
     root = u32(nodes.size)
     add_tree(edit nodes, source, u32(roots.size), edit label_numbers)
@@ -69,14 +79,23 @@ pub fn Forest.new(trees: [Tree], required_labels: [Text] = [], banned_labels: [T
     is_banned,
     collection: proof_only(trees),
     sources: proof_only(sources),
+    required: proof_only(required_labels),
+    banned: proof_only(banned_labels),
   }
 }
 
 fn has_all(source: Tree, labels: Set<Text>) -> Bool {
+  claim result == every label in labels { source.has_label(label) }
+
   if labels.is_empty() { return true }
 
   var found = Set<Text>()
-  for node in source.nodes {
+  for done, node in source.nodes {
+    invariant every label: Text {
+      found.has(label)
+        == (labels.has(label) and any each in source.nodes[..done] { each.label == label })
+    }
+
     if labels.has(node.label) { found.add(node.label) }
   }
 

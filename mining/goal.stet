@@ -3,6 +3,8 @@
 import ./forest { Forest }
 import ./growth { Candidate, Occurrence, Step }
 
+part proofs/goal, proofs/routes
+
 pub data Goal { min_count: Int, min_size: Int, max_size: Int?, required: List<Required> }
 
 // A required label, and the positions of all the nodes that have it, in order.
@@ -20,11 +22,22 @@ pub fn Goal.new(
 
 // This leaves out a label that no tree has. But if one of those is required, the forest is empty.
 fn find_labels(trees: Forest, labels: [Text]) -> List<Required> {
+  claim every each in result { each.is_sound(trees) }
+  claim are_numbered(trees, labels, result)
+
   if labels.is_empty() { return [] }
 
   wanted = Set.of(labels)
   var found = Map<u32, List<u32>>()
   for at, node in trees.nodes {
+    invariant every label, _ in found { trees.labels.get(label) is some(text) and labels.has(text) }
+    invariant every label: u32 {
+      if trees.labels.get(label) is some(text) and labels.has(text) {
+        are_places(trees, label, at, found.get(label) else [])
+      }
+    }
+
+    proof forest.copy_of(trees, node.tree)
     if wanted.has(trees.labels[node.label]) { found.get_or_insert(node.label, []).push(u32(at)) }
   }
 
@@ -33,6 +46,8 @@ fn find_labels(trees: Forest, labels: [Text]) -> List<Required> {
 
 // Whether a fragment has grown enough, both in size and in labels.
 pub fn Goal.is_met_by(self, steps: [Step]) -> Bool {
+  claim result == (steps.size >= @min_size and @has_required(steps))
+
   steps.size >= @min_size and @required.all(each => each.is_in(steps))
 }
 
@@ -40,6 +55,8 @@ fn Required.is_in(self, steps: [Step]) -> Bool { steps.any(step => step.label ==
 
 // The indexes in `required` of the labels that a fragment lacks.
 pub fn Goal.missing_from(self, steps: [Step]) -> List<Int> {
+  claim @lists_missing(steps, result)
+
   var missing = List<Int>()
   for index, each in @required {
     if not each.is_in(steps) { missing.push(index) }
@@ -51,12 +68,19 @@ pub fn Goal.missing_from(self, steps: [Step]) -> List<Int> {
 // A limit on the count that the candidate can have once it has grown to meet the goal. `missing` is
 // what the fragment that it grew from lacks.
 pub fn Goal.ceiling(self, trees: Forest, candidate: Candidate, missing: [Int]) -> Int {
+  proved require @is_sound(trees) and growth.is_exact(trees, candidate)
+  proved require @lists_missing(candidate.steps[..candidate.size - 1], missing)
+  claim result <= candidate.count and @is_capped(trees, candidate.steps, result)
+
+  proof count_caps(trees, self, candidate.steps)
   var ceiling = candidate.count
   if candidate.size < @min_size {
     ceiling = min(ceiling, trees_with_room(trees, candidate, @min_size))
   }
 
   for index in missing {
+    invariant ceiling <= candidate.count and @is_capped(trees, candidate.steps, ceiling)
+
     if ceiling < @min_count { break }
     ceiling = min(ceiling, @required[index].ceiling(trees, candidate))
   }
@@ -66,17 +90,32 @@ pub fn Goal.ceiling(self, trees: Forest, candidate: Candidate, missing: [Int]) -
 
 // Each node that's added comes after the last, and under the root.
 fn trees_with_room(trees: Forest, candidate: Candidate, size: Int) -> Int {
+  proved require growth.is_exact(trees, candidate) and candidate.size < size
+  claim every steps: List<Step> {
+    if candidate.steps.is_prefix_of(steps) and steps.size >= size {
+      growth.support(trees, steps) <= result
+    }
+  }
+
   var roomy = List<u32>()
-  for each in candidate.occurrences {
+  for done, each in candidate.occurrences {
+    invariant lists_roomy(trees, candidate.occurrences[..done], size - candidate.size, roomy)
+
+    prove growth.occurs(trees, candidate.steps, each)
     root = trees.nodes[each.root]
     if root.end - each.last > size - candidate.size { add_tree(edit roomy, root.tree) }
   }
 
+  proof room_caps(trees, candidate, size, roomy)
   roomy.size
 }
 
 // Each tree's occurrences come together, so only the last number can be a repeat.
 fn add_tree(edit numbers: List<u32>, number: u32) {
+  claim every each: u32 {
+    numbers.has(each) == (each == number or (old numbers).has(each))
+  }
+
   if numbers.last() != number { numbers.push(number) }
 }
 
@@ -87,27 +126,57 @@ const most_levels = 16
 
 // To gain the label, a fragment has to reach it by the same route in each tree that it stays in.
 fn Required.ceiling(self, trees: Forest, candidate: Candidate) -> Int {
+  proved require @is_sound(trees) and growth.is_exact(trees, candidate)
+  proved require not has_label(candidate.steps[..candidate.size - 1], @label)
+  claim every steps: List<Step> {
+    if candidate.steps.is_prefix_of(steps) and has_label(steps, @label) {
+      growth.support(trees, steps) <= result
+    }
+  }
+
   var by_route = Map<Int, List<u32>>(), by_any_route = List<u32>()
-  for each in candidate.occurrences {
+  for done, each in candidate.occurrences {
+    invariant lists_routes(trees, candidate.occurrences[..done], @label, by_route, by_any_route)
+
+    prove growth.occurs(trees, candidate.steps, each)
     root = trees.nodes[each.root]
     places = @places_between(each.last, root.end)
     if places.size > most_routes {
       add_tree(edit by_any_route, root.tree)
-      continue
-    }
-
-    for place in places {
-      add_tree(edit by_route.get_or_insert(route(trees, each, place), []), root.tree)
+    } else {
+      add_routes(edit by_route, trees, each, places)
     }
   }
 
   var most = 0
   for _, numbers in by_route { most = max(most, numbers.size) }
+  proof routes_cap(trees, candidate, @label, by_route, by_any_route, most)
   most + by_any_route.size
+}
+
+fn add_routes(edit by_route: Map<Int, List<u32>>, trees: Forest, from: Occurrence, places: [u32]) {
+  proved require from.root < trees.nodes.size
+    and every place in places { is_ahead(trees, from, place) }
+  claim adds_routes(trees, from, places, old by_route, by_route)
+
+  for done, place in places {
+    invariant adds_routes(trees, from, places[..done], old by_route, by_route)
+
+    add_tree(
+      edit by_route.get_or_insert(route(trees, from, place), []),
+      trees.nodes[from.root].tree,
+    )
+  }
 }
 
 // If there are more than `most_routes`, this may leave out all but one of the extra ones.
 fn Required.places_between(self, start: u32, end: u32) -> [u32] {
+  proved require is_ascending(@places)
+  claim every place in result { @places.has(place) and start <= place < end }
+  claim result.size > most_routes or every place in @places {
+    if start <= place < end { result.has(place) }
+  }
+
   later = @places[@places.partition_point(at => at < start)..].first_items(most_routes + 1)
   later[..later.partition_point(at => at < end)]
 }
@@ -115,9 +184,17 @@ fn Required.places_between(self, start: u32, end: u32) -> [u32] {
 // A hash of the steps that lead down to `place` from the occurrence's rightmost edge. Two routes
 // with one hash would only raise a ceiling.
 fn route(trees: Forest, occurrence: Occurrence, place: u32) -> Int {
+  proved require is_ahead(trees, occurrence, place)
+  claim result == route_to(trees, occurrence, place)
+
   var hash = Int(trees.nodes[place].depth) - trees.nodes[occurrence.root].depth, at = place
-  for _ in 0..most_levels {
+  for climbed in 0..most_levels {
+    invariant at <= place
+    invariant climb(trees, occurrence.last, at, hash, most_levels - climbed)
+      == route_to(trees, occurrence, place)
+
     if at <= occurrence.last { break }
+    proof forest.subtrees_nest(trees, occurrence.root, at)
     hash = mix(hash, trees.nodes[at].label)
     at = trees.nodes[at].parent
   }

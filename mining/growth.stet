@@ -148,6 +148,7 @@ fn frequent(
   min_count: Int,
 ) -> List<Candidate> {
   proved require size == parent.size + 1 and lists_children(trees, parent, found)
+  proved require are_allowed(trees, parent)
   claim are_children(trees, parent, result, min_count)
 
   spec entries = found.entry_list()
@@ -160,11 +161,12 @@ fn frequent(
     }
 
     invariant every entry in entries[..done] {
-      if support(trees, parent + [entry.key]) >= min_count {
+      if support(trees, parent + [entry.key]) >= max(min_count, 1) {
         any each in candidates { each.step == entry.key }
       }
     }
 
+    prove are_allowed(trees, parent + [step]) == trees.allows(step.label)
     if not trees.allows(step.label) { continue }
     proof support_is_counted(trees, parent + [step], occurrences)
     if occurrences.size < min_count { continue }

@@ -26,7 +26,7 @@ pub fn Insertion.applied_to(self, steps: [Step]) -> List<Step> {
 // label is banned. There may be others too, so each has to be checked.
 pub fn possible(trees: Forest, steps: [Step], occurrences: [Occurrence]) -> Set<Insertion> {
   proved require steps.size > 0 and are_some_occurrences(trees, steps, occurrences)
-  claim all_fit(result, steps)
+  claim all_fit(trees, result, steps)
   claim every insertion: Insertion {
     if leave_room(trees, steps, occurrences, insertion) { result.has(insertion) }
   }
@@ -56,7 +56,7 @@ pub fn possible_at_root(
   fixed: Int = 0,
 ) -> Set<Insertion> {
   proved require share_a_root(trees, steps, occurrences)
-  claim all_fit(result, steps) and every each in result { each.at >= fixed }
+  claim all_fit(trees, result, steps) and every each in result { each.at >= fixed }
   claim every insertion: Insertion {
     if insertion.at >= fixed and leave_room(trees, steps, occurrences, insertion) {
       result.has(insertion)
@@ -77,7 +77,13 @@ pub fn possible_at_root(
 
     gap = gap_before(trees, viable, steps[at], earliest[at - 1], steps[at - 1])
     proof one_step_back(trees, steps, at, viable, earliest[at - 1], gap)
-    for step in gap.leaves {
+    spec earlier = found
+    for done, step in gap.leaves {
+      invariant every each in earlier { found.has(each) }
+      invariant every leaf in gap.leaves[..done] {
+        if trees.allows(leaf.label) { found.has(Insertion { at, step: leaf }) }
+      }
+
       if trees.allows(step.label) { found.add(Insertion { at, step }) }
     }
 

@@ -4,9 +4,9 @@
 part of search
 
 // The trees that `mine` was given.
-pub spec fn Search.collection(self) -> List<Tree> { @trees.sources }
+pub spec fn Search.collection(self) -> List<Tree> { @trees.collection }
 
-pub spec fn Search.skips_covered(self) -> Bool { @walk.pass is not :everything }
+pub spec fn Search.skips_covered(self) -> Bool { @options.skip_covered }
 
 pub spec fn Search.asks_for(self, shape: Tree) -> Bool { @options.ask_for(@collection(), shape) }
 
@@ -14,12 +14,18 @@ pub spec fn Search.asks_for(self, shape: Tree) -> Bool { @options.ask_for(@colle
 pub spec fn Options.ask_for(self, trees: [Tree], shape: Tree) -> Bool {
   qualifies(count_in(trees, shape), shape.nodes.size, @min_count, @max_size)
     and shape.nodes.size >= @min_size
-    and (every label in @required_labels { has_label(shape, label) })
-    and every label in @banned_labels { not has_label(shape, label) }
+    and shape.has_labels(@required_labels)
+    and shape.lacks_labels(@banned_labels)
 }
 
-pub spec fn has_label(shape: Tree, label: Text) -> Bool {
-  any node in shape.nodes { node.label == label }
+// Skipping is on, and the fragment is covered by one that the options ask for.
+pub spec fn Options.skip(self, trees: [Tree], shape: Tree) -> Bool {
+  @skip_covered and any larger: Tree { @ask_for(trees, larger) and covers(trees, larger, shape) }
+}
+
+// A whole run lists the fragment. This doesn't depend on `commonest_first`.
+pub spec fn Options.list(self, trees: [Tree], shape: Tree) -> Bool {
+  @ask_for(trees, shape) and not @skip(trees, shape)
 }
 
 pub spec fn Options.are_valid(self) -> Bool {
@@ -67,12 +73,23 @@ pub spec fn Search.has_just_listed(self, found: Fragment, before: Search) -> Boo
     // Its count is the number of trees that contain it, and its locations are just where it is.
     and found.count == count_in(@collection(), found.shape)
     and are_locations(@collection(), found.shape, found.locations)
-    // With skipping, no fragment within the size limit covers it.
+    // With commonest first, all that are in more trees came before it.
+    and (if @options.commonest_first { before.has_listed_commoner(found.count) })
+    // With skipping, no fragment that the options ask for covers it.
     and if @skips_covered() {
       every larger: Tree {
         not (@asks_for(larger) and covers(@collection(), larger, found.shape))
       }
     }
+}
+
+pub spec fn Search.has_listed_commoner(self, count: Int) -> Bool {
+  opaque
+  every shape: Tree {
+    if @options.list(@collection(), shape) and count_in(@collection(), shape) > count {
+      @listed.has(shape)
+    }
+  }
 }
 
 // The run has missed nothing. If it skipped a fragment, it listed one that covers it.

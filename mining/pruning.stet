@@ -32,9 +32,9 @@ pub fn shortcut(
     and steps == candidate.steps
     and 0 <= fixed <= steps.size
     and candidate.count >= 1
-  proved require if paused is some(trials) { trials.fit(steps, fixed) }
+  proved require if paused is some(trials) { trials.fit(trees, steps, fixed) }
   claim if result is :paused(rest) {
-    rest.fit(steps, fixed) and tries_left(rest, fixed) < tries_left(old paused, fixed)
+    rest.fit(trees, steps, fixed) and tries_left(rest, fixed) < tries_left(old paused, fixed)
   }
 
   claim if result is :covered(remaining) {
@@ -97,26 +97,31 @@ pub type Reach = unknown | reaches | falls_short
 pub fn LookAhead.visit_next(
   edit self,
   trees: Forest,
-  start: [Step],
   goal: Goal,
+  start: [Step],
   size: Int,
 ) -> Reach {
-  proved require goal.min_count >= 1 and @is_under_way(trees, start, goal.min_count, size)
+  proved require goal.is_sound(trees)
+    and size == goal.max_size
+    and @is_under_way(trees, goal, start, size)
   claim if result is :unknown {
-    @is_under_way(trees, start, goal.min_count, size)
+    @is_under_way(trees, goal, start, size)
       and @work_left(start) < (old self).work_left(start)
+      and (@queue.level == old @queue.level or @queue.is_ranked(trees, goal))
   }
 
   // A wrong `reaches` would only cost time, and tests/skipping.tests has cases that would show it.
-  claim if result is :falls_short { never_reaches(trees, start, goal.min_count, size) }
+  claim if result is :falls_short { caps_large(trees, goal, start, size, 0) }
 
   claim growth.each_extension.calls.size <= 1 and shortcut.calls.size <= 1
   claim Insertion.applied_to.calls.size <= insertions.tries_before_pause
 
-  proof if @queue.is_empty() { nothing_is_left(trees, start, goal.min_count, size) }
+  proof queue.top_is_due(trees, goal, @queue)
+  proof if @queue.is_empty() { queue_caps_large(trees, goal, start, size, @queue, 0) }
   candidate = @queue.top() else return :falls_short
   if candidate.size == size { return :reaches }
 
+  prove @queue.times_due(@queue.steps) > 0
   longer = match shortcut(trees, @queue.steps, candidate, @paused.take(), start.size) {
     :covered(remaining) => remaining
     :grow_in_full => growth.grow(trees, candidate, goal.min_count)
@@ -126,7 +131,9 @@ pub fn LookAhead.visit_next(
     }
   }
 
+  spec children = longer
   @queue.replace_top(trees, goal, longer)
+  proof uncovered_stay_ahead(trees, goal, start, size, old @queue, children, @queue)
   :unknown
 }
 
@@ -184,9 +191,9 @@ fn find_common_insertion(
   fixed: Int,
 ) -> Shortcut {
   proved require growth.are_occurrences(trees, steps, occurrences) and occurrences.size > 0
-  proved require if paused is some(trials) { trials.fit(steps, fixed) }
+  proved require if paused is some(trials) { trials.fit(trees, steps, fixed) }
   claim if result is :paused(rest) {
-    rest.fit(steps, fixed) and tries_left(rest, fixed) < tries_left(old paused, fixed)
+    rest.fit(trees, steps, fixed) and tries_left(rest, fixed) < tries_left(old paused, fixed)
   }
 
   claim if result is :covered(remaining) {
@@ -205,7 +212,7 @@ fn find_common_insertion(
   // The usual answer is a node that the last step passed over, and those are quick to list.
   var trials = paused else trials_at(trees, steps, by_root[0][..1], steps.size - 1)
   for tried in 0..insertions.tries_before_pause {
-    invariant trials.fit(steps, fixed) and Insertion.applied_to.calls.size <= tried
+    invariant trials.fit(trees, steps, fixed) and Insertion.applied_to.calls.size <= tried
     invariant tries_left(trials, fixed) + tried <= tries_left(old paused, fixed)
 
     if trials.untried.is_empty() and trials.from > fixed {
@@ -226,7 +233,7 @@ fn find_common_insertion(
 
 fn trials_at(trees: Forest, steps: [Step], occurrences: [Occurrence], from: Int) -> Trials {
   proved require insertions.share_a_root(trees, steps, occurrences)
-  claim result.from == from and result.fit(steps, from)
+  claim result.from == from and result.fit(trees, steps, from)
 
   Trials { from, untried: insertions.possible_at_root(trees, steps, occurrences, from).keys() }
 }
@@ -238,9 +245,7 @@ fn first_without_room(
   insertion: Insertion,
   by_root: [[Occurrence]],
 ) -> Int? {
-  proved require are_by_root(trees, steps, by_root)
-    and insertion.fits(steps)
-    and insertion.at < steps.size
+  proved require are_by_root(trees, steps, by_root) and insertion.can_be_tried(trees, steps)
   claim if result is some(index) {
     0 <= index < by_root.size
   } else {

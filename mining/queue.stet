@@ -25,15 +25,27 @@ fn is_commoner(one: Waiting, other: Waiting) -> Bool { one.ceiling > other.ceili
 
 // A queue of the fragments of one node.
 pub fn Queue.of_seeds(trees: Forest, goal: Goal, commonest_first: Bool) -> Queue {
+  proved require goal.is_sound(trees)
+  claim result.is_sound(trees, goal) and (result.is_ranked(trees, goal) or not commonest_first)
+  claim every steps: List<Step> {
+    if goal.accepts(trees, steps) { result.times_due(steps) == 1 }
+  }
+
   level = if commonest_first { Int.max_value() } else { goal.min_count }
   var queue = Queue { steps: [], level }
   queue.add(trees, goal, growth.seeds(trees, goal.min_count))
-  queue.move_on()
+  queue.move_on(proof_only(trees), proof_only(goal))
   queue
 }
 
 // A queue of one candidate, which has these steps.
 pub fn Queue.of_one(steps: [Step], take candidate: Candidate, level: Int) -> Queue {
+  claim every other: List<Step> {
+    result.times_due(other) == Int((old candidate).steps.is_prefix_of(other))
+  }
+
+  claim result.visits_left() == growth.visits_from_size((old candidate).size)
+
   Queue { steps, level, stack: [candidate] }
 }
 
@@ -44,16 +56,45 @@ pub fn Queue.top(self) -> read Candidate? { @stack.last() }
 
 // Removes the top candidate, and queues those that it has grown into.
 pub fn Queue.replace_top(edit self, trees: Forest, goal: Goal, take longer: List<Candidate>) {
+  proved require goal.is_sound(trees) and @is_sound(trees, goal) and not @is_empty()
+  proved require growth.add_to(trees, @steps, longer)
+    and (longer.is_empty() or goal.allows_size(@steps.size + 1))
+  claim @is_sound(trees, goal) and @replaces_top(trees, goal, old self, old longer)
+  claim @level == old @level or @is_ranked(trees, goal)
+  claim @visits_left() + growth.visits_from_size(old @steps.size)
+    <= (old self).visits_left() + growth.visits_from(old longer)
+  claim @visits_left() < (old self).visits_left()
+
+  proof growth.fewer_visits_remain(trees, @stack[@stack.size - 1], longer)
   _ = @stack.pop()
+  prove every steps: List<Step> {
+    @times_due(steps) == (old self).times_due(steps) - Int(@steps.is_prefix_of(steps))
+  }
+
   @add(trees, goal, longer)
-  @move_on()
+  @move_on(proof_only(trees), proof_only(goal))
 }
 
 // Queues candidates that each add a step to `steps`, unless they have no room to meet the goal.
 fn Queue.add(edit self, trees: Forest, goal: Goal, take longer: List<Candidate>) {
+  proved require goal.is_sound(trees) and @has_sound_parts(trees, goal)
+  proved require growth.add_to(trees, @steps, longer)
+    and (longer.is_empty() or goal.allows_size(@steps.size + 1))
+  claim @has_added(trees, goal, old self, old longer)
+  claim every steps: List<Step> {
+    @keeps(trees, goal, steps, (old self).times_due(steps) + Int(growth.is_due(old longer, steps)))
+  } by {
+    growth.due_from_one_child(trees, old @steps, old longer, steps)
+  }
+
   missing = goal.missing_from(@steps)
   var shared: Frozen<List<Step>>? = none
-  for candidate in take longer {
+  for done, candidate in take longer {
+    invariant @has_added(trees, goal, old self, (old longer)[..done])
+    invariant if shared is some(parent) { parent.value == @steps }
+
+    spec before = self
+    spec added = candidate
     ceiling = goal.ceiling(trees, candidate, missing)
     if ceiling >= @level {
       @stack.push(candidate)
@@ -62,11 +103,21 @@ fn Queue.add(edit self, trees: Forest, goal: Goal, take longer: List<Candidate>)
       shared = parent
       @waiting.push(Waiting { parent, candidate, ceiling }, is_commoner)
     }
+
+    prove @has_added(trees, goal, before, [added])
+    proof one_more_added(trees, goal, old self, before, self, old longer, done)
   }
 }
 
-fn Queue.move_on(edit self) {
+// Brings the next candidate to the top.
+fn Queue.move_on(edit self, trees: ProofOnly<Forest>, goal: ProofOnly<Goal>) {
+  proved require @has_sound_parts(trees, goal)
+  claim @is_sound(trees, goal) and @visits_left() == (old self).visits_left()
+  claim every steps: List<Step> { @times_due(steps) == (old self).times_due(steps) }
+  claim @level == old @level or @is_ranked(trees, goal)
+
   if @stack.is_empty() {
+    proof if @waiting.size > 0 { first_waiting_caps(trees, goal, self) }
     next = @waiting.pop(is_commoner) else return
     @steps = next.parent.value
     @level = next.ceiling

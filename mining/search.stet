@@ -9,7 +9,9 @@ import ./insertions { Insertion }
 import ./pruning { LookAhead, Trials }
 import ./queue { Queue }
 
-part promises, walk, proofs/covering, proofs/listing, proofs/missing, proofs/order, proofs/shapes
+part promises, walk
+part proofs/covering, proofs/listing, proofs/missing, proofs/options, proofs/order
+part proofs/shapes, proofs/walk
 
 // Which fragments a search lists, and in what order.
 pub data Options {
@@ -70,26 +72,31 @@ pub type Search {
   pub readonly listed: ProofOnly<List<Tree>> = proof_only([]),
 }
   claim @min_count >= 1 and (@max_size else 1) >= 1
-  claim if @walk.pass is :only_size(size) { size == @max_size }
+  claim @min_count == @options.min_count and @max_size == @options.max_size
+  claim @commonest_first == @options.commonest_first and are_made_for(@trees, @goal, @options)
+  claim if @options.skip_covered { @walk.pass is :uncovered } else { @walk.pass is :everything }
+  claim @limit is :unreached or (@options.skip_covered and @max_size is not none)
+  claim @limit is :listing or @limit_walks.size == 0
   // The pending candidates are exact, and lead to all the fragments that are still to be listed.
-  claim growth.is_stack(@trees, @walk.queue.steps, @walk.queue.pending())
-  claim repeats_nothing(@trees, @listed, @walk.queue.pending(), @walk.pass, @max_size)
-  claim misses_nothing(@trees, @listed, @walk.queue.pending(), @walk.pass, @min_count, @max_size)
-  // If any fragment at the size limit recurs, the first pass will meet one.
+  claim @walk.is_sound(@trees, @goal) and are_limit_walks(@trees, @goal, @limit_walks.items())
+  claim lists_each_once(@trees, @goal, @listed, @walk, @limit, @limit_walks.items())
+  // If any fragment at the size limit is to be listed, the first pass will reach that size.
   claim if @walk.pass is :uncovered and @limit is :unreached and @max_size is some(limit) {
-    pruning.has_uncovered_ahead(@trees, [], @min_count, limit, @walk.queue.pending())
+    pruning.has_uncovered_ahead(@trees, @goal, [], limit, @walk.queue)
   }
-  claim every candidate in @walk.queue.pending() {
-    qualifies(candidate.count, candidate.size, @min_count, @max_size)
-  }
-  claim if @walk.paused is some(pause) {
-    @walk.pass is :uncovered
-      and @walk.queue.pending().last() is some(top)
-      and pause.fits(@trees, top, @min_count)
+  // With commonest first, no walk leads to anything that's commoner than its level.
+  claim if @commonest_first {
+    @walk.queue.is_ranked(@trees, @goal) and are_ranked(@trees, @goal, @limit_walks.items())
   }
 
 pub fn start(collection: [Tree], options: Options) -> Search fails TooManyNodes {
   proved require options.are_valid()
+  claim succeeds == (collection.sum(each => each.nodes.size) < 1 << 32)
+  claim if succeeds {
+    identical(result.options, options)
+      and identical(result.collection(), collection)
+      and result.listed.size == 0
+  }
 
   Options { min_count, max_size, commonest_first, .. } = options
   trees = Forest(collection, options.required_labels, options.banned_labels)
@@ -191,7 +198,10 @@ fn Search.do_unit(edit self) -> Progress {
   }
 
   if @limit_goes_next() { return @visit_toward_limit() }
-  if @walk.queue.is_empty() { :finished } else { @visit_next() }
+  if not @walk.queue.is_empty() { return @visit_next() }
+
+  proof finished_run_is_complete(self)
+  :finished
 }
 
 fn Search.limit_goes_next(self) -> Bool {
@@ -203,6 +213,7 @@ fn Search.limit_goes_next(self) -> Bool {
 
 fn Search.visit_next(edit self) -> Progress {
   proved require not @walk.queue.is_empty()
+  proved require if @commonest_first { @is_down_to(@walk.queue.level) }
   claim @keeps_promises(old self, result)
   claim is_within_budget(1)
   claim result is :finished or @work_left() < (old self).work_left()
@@ -213,6 +224,7 @@ fn Search.visit_next(edit self) -> Progress {
   }
 
   found = @walk.visit_top(@trees, @goal) else return :not_yet
+  proof can_be_listed(old self, old @walk.queue.steps, found)
   @listed = proof_only(@listed + [found.shape])
   :found(found)
 }
@@ -224,50 +236,92 @@ fn Search.start_at_limit(edit self) {
   claim @work_left() < (old self).work_left()
 
   size = @max_size else panic("a size limit has been reached")
-  queue = Queue.of_seeds(@trees, @goal, @commonest_first)
-  keep_unfinished(edit @limit_walks, Box.of(Walk { pass: :only_size(size), queue }))
+  walk =
+    Box.of(Walk { pass: :only_size(size), queue: Queue.of_seeds(@trees, @goal, @commonest_first) })
+  keep_unfinished(edit @limit_walks, walk, proof_only(@trees), proof_only(@goal))
   @limit = :listing
 }
 
 fn Search.visit_toward_limit(edit self) -> Progress {
-  proved require @limit_goes_next()
+  proved require @limit_walks.size > 0
+  proved require if @commonest_first { @is_down_to(@limit_walks.items()[0].queue.level) }
   claim @keeps_promises(old self, result)
   claim is_within_budget(1)
   claim result is :finished or @work_left() < (old self).work_left()
 
   @is_limits_turn = false
   found = visit_commonest(edit @limit_walks, @trees, @goal) else return :not_yet
+  proof can_be_listed(old self, (old @limit_walks).items()[0].queue.steps, found)
   @listed = proof_only(@listed + [found.shape])
   :found(found)
 }
 
 // Does a unit of the walk whose level is highest.
 fn visit_commonest(edit walks: Heap<Box<Walk>>, trees: Forest, goal: Goal) -> Fragment? {
+  proved require goal.is_sound(trees)
+    and are_limit_walks(trees, goal, walks.items())
+    and walks.size > 0
+
+  spec before = (old walks).items()
+  claim are_limit_walks(trees, goal, walks.items())
+  claim if are_ranked(trees, goal, before) { are_ranked(trees, goal, walks.items()) }
+  claim if result is some(found) {
+    before[0].has_on_top(trees, goal, found) and before[0].queue.steps.size == goal.max_size
+  }
+
+  claim every steps: List<Step> {
+    if goal.accepts(trees, steps) and steps.size == goal.max_size {
+      times_due(walks.items(), steps) + Int(result is not none and steps == before[0].queue.steps)
+        == times_due(before, steps)
+    }
+  }
+
+  claim work_left_in(walks.items()) < work_left_in(before)
+  claim is_within_budget(1)
+
   var walk = walks.pop(is_commoner) else panic("a walk is unfinished")
+  proof one_more_walk(trees, goal, walks.items(), walk, before)
   found = walk.visit_top(trees, goal)
-  if walk.set_aside_rarer(trees, goal) is some(rarer) { walks.push(Box.of(rarer), is_commoner) }
-  keep_unfinished(edit walks, walk)
+  if walk.set_aside_rarer(trees, goal) is some(rarer) {
+    keep_unfinished(edit walks, Box.of(rarer), proof_only(trees), proof_only(goal))
+  }
+
+  keep_unfinished(edit walks, walk, proof_only(trees), proof_only(goal))
   found
 }
 
-fn keep_unfinished(edit walks: Heap<Box<Walk>>, take walk: Box<Walk>) {
-  if not walk.queue.is_empty() { walks.push(walk, is_commoner) }
+fn keep_unfinished(
+  edit walks: Heap<Box<Walk>>,
+  take walk: Box<Walk>,
+  trees: ProofOnly<Forest>,
+  goal: ProofOnly<Goal>,
+) {
+  proved require are_limit_walks(trees, goal, walks.items())
+  proved require walk.is_sound(trees, goal) and walk.pass is :only_size(_)
+  claim are_limit_walks(trees, goal, walks.items())
+  claim adds_walk(trees, goal, (old walks).items(), old walk, walks.items())
+
+  proof queue.top_is_due(trees, goal, walk.queue)
+  if walk.queue.is_empty() { return }
+  walks.push(walk, is_commoner)
+  proof one_more_walk(trees, goal, (old walks).items(), old walk, walks.items())
 }
 
 fn fragment_of(trees: Forest, steps: [Step], candidate: Candidate) -> Fragment {
   proved require growth.is_exact(trees, candidate)
     and steps == candidate.steps
     and candidate.count >= 1
-  claim spells(trees, steps, result.shape) and result.shape.nodes.size == candidate.size
-  claim result.count == candidate.count and result.count == count_in(trees.sources, result.shape)
-  claim are_locations(trees.sources, result.shape, result.locations)
+  claim is_fragment(trees, steps, result)
 
   proof growth.has_occurrences(trees, candidate)
   proof occurring_steps_are_a_tree(trees, steps, candidate.occurrences[0])
   shape = shape_of(trees, steps)
   locations = locations_of(trees, candidate.occurrences)
   proof support_is_count(trees, steps, shape)
-  proof roots_are_locations(trees, steps, shape, candidate.occurrences, locations)
+  proof if shape.has_labels(trees.required) {
+    roots_are_locations(trees, steps, shape, candidate.occurrences, locations)
+  }
+
   Fragment { shape, count: candidate.count, locations }
 }
 

@@ -17,6 +17,18 @@ data Walk {
 
 // Carries on with the visit of the top candidate, and returns its fragment if that's to be listed.
 fn Walk.visit_top(edit self, trees: Forest, goal: Goal) -> Fragment? {
+  proved require goal.is_sound(trees) and @is_sound(trees, goal) and not @queue.is_empty()
+  claim @has_visited(trees, goal, old self, result)
+  claim if @pass is :uncovered
+      and goal.max_size is some(size)
+      and old @queue.steps.size != size
+      and pruning.has_uncovered_ahead(trees, goal, [], size, old @queue) {
+    pruning.has_uncovered_ahead(trees, goal, [], size, @queue)
+  }
+
+  claim is_within_budget(1)
+
+  proof queue.top_is_due(trees, goal, @queue)
   candidate = @queue.top() else panic("a candidate is pending")
   steps = @queue.steps
   (is_listed, longer) = match visit(
@@ -44,14 +56,30 @@ fn Walk.visit_top(edit self, trees: Forest, goal: Goal) -> Fragment? {
 // A look-ahead that has only rarer fragments left to try mustn't keep the rest of this walk
 // waiting. This moves its visit to a walk of its own, at the look-ahead's level.
 fn Walk.set_aside_rarer(edit self, trees: Forest, goal: Goal) -> Walk? {
+  proved require goal.is_sound(trees) and @is_sound(trees, goal)
+  claim if result is some(rarer) {
+    (old self).splits_into(trees, goal, self, rarer)
+  } else {
+    identical(self, old self)
+  }
+
   some(:in_look_ahead(ahead, _)) = @paused else return none
   level = ahead.queue.level
   if level >= @queue.level { return none }
 
   candidate = @queue.top() else panic("a paused visit has a candidate")
-  queue = Queue.of_one(@queue.steps, candidate, level)
+  proof queue.top_is_due(trees, goal, @queue)
+  proof pruning.queue_caps_large(
+    trees,
+    goal,
+    @queue.steps,
+    goal.max_size else 0,
+    ahead.queue,
+    level,
+  )
+  rarer = Queue.of_one(@queue.steps, candidate, level)
   @queue.replace_top(trees, goal, [])
-  Walk { pass: @pass, queue, paused: @paused.take() }
+  Walk { pass: @pass, queue: rarer, paused: @paused.take() }
 }
 
 fn is_commoner(one: Box<Walk>, other: Box<Walk>) -> Bool { one.queue.level > other.queue.level }
@@ -75,21 +103,22 @@ fn visit(
   pass: Pass,
   level: Int,
 ) -> Visit {
-  spec min_count = goal.min_count
-  spec max_size = goal.max_size
-
-  proved require growth.is_exact(trees, candidate) and steps == candidate.steps
-  proved require min_count >= 1 and qualifies(candidate.count, candidate.size, min_count, max_size)
-  proved require if pass is :only_size(size) { size == max_size }
-  proved require if paused is some(pause) { pause.fits(trees, candidate, min_count) }
+  proved require goal.is_sound(trees)
+    and growth.is_exact(trees, candidate)
+    and steps == candidate.steps
+  proved require goal.min_count <= level <= candidate.count and goal.allows_size(candidate.size)
+  proved require if pass is :only_size(size) { size == goal.max_size }
+  proved require if paused is some(pause) { pause.fits(trees, goal, steps, pass, level) }
   claim match result {
-    :listed(longer) => is_sound_visit(trees, candidate, pass, min_count, max_size, true, longer)
-    :left_out(longer) => is_sound_visit(trees, candidate, pass, min_count, max_size, false, longer)
-    :paused(pause) =>
-      pass is :uncovered and pause.fits(trees, candidate, min_count) and candidate.size != max_size
+    :listed(longer) => is_sound_visit(trees, goal, steps, pass, true, longer)
+    :left_out(longer) => is_sound_visit(trees, goal, steps, pass, false, longer)
+    :paused(pause) => pause.fits(trees, goal, steps, pass, level)
   }
 
-  claim if result is :paused(pause) { tries_left(pause) < tries_left(old paused) }
+  claim if result is :paused(pause) and old paused is some(earlier) {
+    pause.work_left(steps) < earlier.work_left(steps)
+  }
+
   claim is_within_budget(1)
 
   if candidate.size == goal.max_size {
@@ -116,6 +145,9 @@ fn grow_toward(
   size: Int,
   level: Int,
 ) -> Visit {
+  proved require growth.is_exact(trees, candidate) and steps == candidate.steps
+  proved require 1 <= min_count <= candidate.count and candidate.size <= size
+
   longer = pruning.grow_toward(trees, steps, candidate, min_count, size)
 
   // Where there's only one way to go, looking ahead would save nothing.
@@ -130,8 +162,12 @@ fn look_further(
   take ahead: LookAhead,
   take longer: List<Candidate>,
 ) -> Visit {
+  proved require goal.is_sound(trees)
+    and goal.max_size is some(limit)
+    and ahead.is_under_way(trees, goal, steps, limit)
+
   size = goal.max_size else panic("there's a size limit to look ahead to")
-  match ahead.visit_next(trees, steps, goal, size) {
+  match ahead.visit_next(trees, goal, steps, size) {
     :reaches => :left_out(longer)
     :falls_short => :left_out([])
     :unknown => :paused(:in_look_ahead(ahead, longer))
@@ -147,7 +183,7 @@ fn try_shortcut(
 ) -> Visit {
   proved require growth.is_exact(trees, candidate) and steps == candidate.steps
   proved require 1 <= min_count <= candidate.count
-  proved require if paused is some(trials) { trials.fit(steps, 0) }
+  proved require if paused is some(trials) { trials.fit(trees, steps, 0) }
   claim result.skips_only_covered(trees, candidate, min_count)
   claim if result is :paused(:in_shortcut(rest)) {
     pruning.tries_left(rest, 0) < pruning.tries_left(old paused, 0)

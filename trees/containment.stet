@@ -44,3 +44,17 @@ pub spec fn stays_as_deep(tree: [Node], start: Int, end: Int, depth: Int) -> Boo
     if start < at < end { node.depth >= depth }
   }
 }
+
+pub spec fn Tree.has_label(self, label: Text) -> Bool {
+  any node in @nodes { node.label == label }
+}
+
+pub spec fn Tree.has_labels(self, labels: [Text]) -> Bool {
+  opaque
+  every label in labels { @has_label(label) }
+}
+
+pub spec fn Tree.lacks_labels(self, labels: [Text]) -> Bool {
+  opaque
+  every label in labels { not @has_label(label) }
+}

@@ -11,7 +11,7 @@ pub spec fn has_cover(trees: Forest, steps: [Step], fixed: Int) -> Bool {
 }
 
 pub spec fn Insertion.covers(self, trees: Forest, steps: [Step]) -> Bool {
-  @fits(steps) and growth.comes_with(trees, steps, @into(steps))
+  @fits(steps) and trees.allows(@step.label) and growth.comes_with(trees, steps, @into(steps))
 }
 
 // In proofs, a new last node counts as an insertion too.
@@ -19,8 +19,13 @@ pub spec fn Insertion.fits(self, steps: [Step]) -> Bool {
   1 <= @at <= steps.size and (@at == steps.size or @step.depth >= steps[@at].depth)
 }
 
-pub spec fn all_fit(found: Set<Insertion>, steps: [Step]) -> Bool {
-  every each in found { each.fits(steps) and each.at < steps.size }
+// The insertion is one that the tests for covers may try.
+pub spec fn Insertion.can_be_tried(self, trees: Forest, steps: [Step]) -> Bool {
+  @fits(steps) and @at < steps.size and trees.allows(@step.label)
+}
+
+pub spec fn all_fit(trees: Forest, found: Set<Insertion>, steps: [Step]) -> Bool {
+  every each in found { each.can_be_tried(trees, steps) }
 }
 
 pub spec fn Insertion.into(self, steps: [Step]) -> List<Step> {
@@ -36,6 +41,7 @@ pub spec fn is_under(trees: Forest, occurrence: Occurrence, label: u32) -> Bool 
   trees.nodes.get(occurrence.root) is some(root)
     and root.depth > 0
     and trees.nodes.get(root.parent)?.label == label
+    and trees.allows(label)
 }
 
 pub spec fn is_under_in_tree(trees: Forest, steps: [Step], label: u32, number: Int) -> Bool {
@@ -127,12 +133,30 @@ pub proof fn cover_exists(trees: Forest, steps: [Step], fixed: Int) {
     if fixed == 0 and is_always_under(trees, steps, label) { has_larger(trees, steps, fixed) }
   } by {
     parent_can_be_added(trees, steps, label)
+    added_step_is_allowed(trees, steps, with_parent(label, steps), 0)
+  }
+
+  prove every insertion: Insertion {
+    if insertion.at >= fixed and insertion.covers(trees, steps) { has_larger(trees, steps, fixed) }
+  } by {
+    added_step_is_allowed(trees, steps, insertion.into(steps), insertion.at)
+  }
+}
+
+proof fn added_step_is_allowed(trees: Forest, steps: [Step], larger: [Step], at: Int) {
+  require adds_step(steps, larger, at), growth.are_allowed(trees, steps)
+  require 0 <= at < larger.size, trees.allows(larger[at].label)
+  claim growth.are_allowed(trees, larger)
+
+  prove every i, step in larger { trees.allows(step.label) } by {
+    if i != at { prove step.label == steps[i - Int(i > at)].label }
   }
 }
 
 pub spec fn has_larger(trees: Forest, steps: [Step], fixed: Int) -> Bool {
   any larger: List<Step> {
     growth.comes_with(trees, steps, larger)
+      and growth.are_allowed(trees, larger)
       and any at in fixed..steps.size + 1 { adds_step(steps, larger, at) }
   }
 }
@@ -197,6 +221,7 @@ proof fn parent_occurs(
 
 pub proof fn added_step_is_a_cover(trees: Forest, steps: [Step], larger: [Step], at: Int) {
   require has_one_root(steps), adds_step(steps, larger, at), growth.comes_with(trees, steps, larger)
+  require growth.are_allowed(trees, larger)
   claim has_cover(trees, steps, 0)
 
   if at == 0 {

@@ -56,7 +56,7 @@ pub spec fn has_equal_children(trees: Forest, parent: Candidate, longer: [Candid
 
 // Each leaf that can be added before the last step, in every tree, is among these.
 pub spec fn has_all_covers(trees: Forest, steps: [Step], untried: [Insertion]) -> Bool {
-  (every each in untried { each.fits(steps) and each.at < steps.size }) and every each: Insertion {
+  (every each in untried { each.can_be_tried(trees, steps) }) and every each: Insertion {
     if each.at < steps.size and each.covers(trees, steps) { untried.has(each) }
   }
 }
@@ -135,7 +135,7 @@ proof fn insertion_covers(
   insertion: Insertion,
   by_tree: [[Occurrence]],
 ) {
-  require are_trees(trees, steps, by_tree), insertion.fits(steps), insertion.at < steps.size
+  require are_trees(trees, steps, by_tree), insertion.can_be_tried(trees, steps)
 
   spec larger = insertion.into(steps)
   claim every group in by_tree { all_start(trees, larger, group) }

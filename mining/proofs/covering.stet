@@ -21,9 +21,11 @@ proof fn occurring_steps_are_a_tree(trees: Forest, steps: [Step], occurrence: Oc
   }
 }
 
-spec fn is_covered_by_one_more(trees: [Tree], shape: Tree) -> Bool {
+spec fn is_covered_by_one_more(trees: Forest, shape: Tree) -> Bool {
   any larger: Tree {
-    larger.nodes.size == shape.nodes.size + 1 and covers(trees, larger, shape)
+    larger.nodes.size == shape.nodes.size + 1
+      and covers(trees.sources, larger, shape)
+      and larger.lacks_labels(trees.banned)
   }
 }
 
@@ -31,13 +33,15 @@ proof fn added_node_covers(trees: Forest, steps: [Step], shape: Tree) {
   require spells(trees, steps, shape),
     growth.support(trees, steps) > 0,
     insertions.has_cover(trees, steps, 0)
-  claim is_covered_by_one_more(trees.sources, shape)
+  claim is_covered_by_one_more(trees, shape)
 
   insertions.cover_exists(trees, steps, 0)
   prove every longer: List<Step> {
     every at in 0..steps.size + 1 {
-      if insertions.adds_step(steps, longer, at) and growth.comes_with(trees, steps, longer) {
-        is_covered_by_one_more(trees.sources, shape)
+      if insertions.adds_step(steps, longer, at)
+          and growth.comes_with(trees, steps, longer)
+          and growth.are_allowed(trees, longer) {
+        is_covered_by_one_more(trees, shape)
       }
     }
   } by {
@@ -48,8 +52,10 @@ proof fn added_node_covers(trees: Forest, steps: [Step], shape: Tree) {
 proof fn added_step_covers(trees: Forest, steps: [Step], shape: Tree, longer: [Step], at: Int) {
   require spells(trees, steps, shape), growth.support(trees, steps) > 0
   require insertions.adds_step(steps, longer, at), growth.comes_with(trees, steps, longer)
-  claim is_covered_by_one_more(trees.sources, shape)
+  require growth.are_allowed(trees, longer)
+  claim is_covered_by_one_more(trees, shape)
 
+  growth.compare_supports(trees, steps, longer)
   growth.occurs_somewhere(trees, longer)
   nodes = nodes_of(trees, longer)
   prove every each: Occurrence {
@@ -61,6 +67,7 @@ proof fn added_step_covers(trees: Forest, steps: [Step], shape: Tree, longer: [S
   }
 
   larger = tree.with_nodes(nodes)
+  bans_agree(trees, longer, larger)
   tree.one_more_node_contains(shape, larger, at)
   prove every number, source in trees.sources {
     source.contains(larger) == source.contains(shape)
@@ -74,7 +81,9 @@ proof fn added_step_covers(trees: Forest, steps: [Step], shape: Tree, longer: [S
 proof fn any_cover_adds_a_node(trees: Forest, steps: [Step], shape: Tree) {
   require spells(trees, steps, shape), growth.support(trees, steps) > 0
   claim every larger: Tree {
-    if covers(trees.sources, larger, shape) { insertions.has_cover(trees, steps, 0) }
+    if covers(trees.sources, larger, shape) and larger.lacks_labels(trees.banned) {
+      insertions.has_cover(trees, steps, 0)
+    }
   } by {
     tree.one_more_node_is_between(larger, shape)
     prove every middle: Tree {
@@ -90,6 +99,7 @@ proof fn any_cover_adds_a_node(trees: Forest, steps: [Step], shape: Tree) {
         tree.containing_is_transitive(source, larger, middle)
       }
 
+      tree.part_lacks_labels(larger, middle, trees.banned)
       added_node_is_a_cover(trees, steps, shape, middle, at)
     }
   }
@@ -98,7 +108,8 @@ proof fn any_cover_adds_a_node(trees: Forest, steps: [Step], shape: Tree) {
 proof fn added_node_is_a_cover(trees: Forest, steps: [Step], shape: Tree, larger: Tree, at: Int) {
   require spells(trees, steps, shape),
     growth.support(trees, steps) > 0,
-    tree.adds_node(shape.nodes, larger.nodes, at)
+    tree.adds_node(shape.nodes, larger.nodes, at),
+    larger.lacks_labels(trees.banned)
   require every source in trees.sources {
     if source.contains(shape) { source.contains(larger) }
   }
@@ -107,6 +118,7 @@ proof fn added_node_is_a_cover(trees: Forest, steps: [Step], shape: Tree, larger
 
   can_be_spelled(trees, larger)
   longer = steps_of(trees, larger)
+  bans_agree(trees, longer, larger)
   prove every each: Occurrence {
     if growth.occurs(trees, steps, each) {
       growth.is_in_tree(trees, longer, growth.tree_of(trees, each))

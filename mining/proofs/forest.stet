@@ -167,3 +167,50 @@ pub proof fn parent_is_above(trees: Forest, at: Int) {
     and parent.depth + 1 == node.depth
     and parent.tree == node.tree
 }
+
+// `sources` are the trees that have all the required labels, and `indexes` says where each was.
+pub spec fn is_selection(
+  collection: [Tree],
+  required: [Text],
+  sources: [Tree],
+  indexes: [Int],
+) -> Bool {
+  opaque
+  identical(sources, collection.filter(each => each.has_labels(required)))
+    and indexes.size == sources.size
+    and (every number, index in indexes {
+      0 <= index < collection.size and identical(collection[index], sources[number])
+    })
+    and (every later in 0..indexes.size {
+      every earlier in 0..later { indexes[earlier] < indexes[later] }
+    })
+    and every index, each in collection {
+      if each.has_labels(required) { indexes.has(index) }
+    }
+}
+
+proof fn one_more_tree(
+  trees: [Tree],
+  index: Int,
+  required: [Text],
+  sources: [Tree],
+  indexes: [Int],
+) {
+  require 0 <= index < trees.size, is_selection(trees[..index], required, sources, indexes)
+  claim if trees[index].has_labels(required) {
+    is_selection(trees[..index + 1], required, sources + [trees[index]], indexes + [index])
+  } else {
+    is_selection(trees[..index + 1], required, sources, indexes)
+  }
+}
+
+spec fn marks_banned(labels: [Text], banned: [Text], is_banned: [Bool]) -> Bool {
+  opaque
+  is_banned.size == labels.size
+    and every number, label in labels { is_banned[number] == banned.has(label) }
+}
+
+pub proof fn banning_agrees(trees: Forest, label: u32) {
+  require label < trees.labels.size
+  claim trees.allows(label) == not trees.banned.has(trees.labels[label])
+}

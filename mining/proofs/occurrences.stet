@@ -30,13 +30,24 @@ pub spec fn is_in_tree(trees: Forest, steps: [Step], number: Int) -> Bool {
   }
 }
 
-// How many trees the fragment is in.
+pub spec fn are_allowed(trees: Forest, steps: [Step]) -> Bool {
+  opaque
+  every step in steps { trees.allows(step.label) }
+}
+
+// How many trees the fragment is in. One with a banned label counts as being in none, and so is
+// abandoned like any that's too rare.
 pub spec fn support(trees: Forest, steps: [Step]) -> Int {
   opaque
-  support_below(trees, steps, trees.sources.size)
+
+  claim 0 <= result <= trees.sources.size and (result == 0 or are_allowed(trees, steps))
+
+  if are_allowed(trees, steps) { support_below(trees, steps, trees.sources.size) } else { 0 }
 }
 
 pub spec fn support_below(trees: Forest, steps: [Step], end: Int) -> Int {
+  claim 0 <= result <= max(end, 0)
+
   if end <= 0 {
     0
   } else {
@@ -57,6 +68,7 @@ pub spec fn is_exact(trees: Forest, candidate: Candidate) -> Bool {
   candidate.size == candidate.steps.size
     and candidate.steps.last() == candidate.step
     and are_occurrences(trees, candidate.steps, candidate.occurrences)
+    and are_allowed(trees, candidate.steps)
     and candidate.count == support(trees, candidate.steps)
 }
 
@@ -65,10 +77,14 @@ pub spec fn is_child(trees: Forest, parent: [Step], child: Candidate, min_count:
 }
 
 // Each of these adds a different step to `parent`.
-pub spec fn grow_from(trees: Forest, parent: Candidate, children: [Candidate]) -> Bool {
+pub spec fn add_to(trees: Forest, parent: [Step], children: [Candidate]) -> Bool {
   children.all_distinct(child => child.step) and every child in children {
-    is_exact(trees, child) and child.steps == parent.steps + [child.step]
+    is_exact(trees, child) and child.steps == parent + [child.step]
   }
+}
+
+pub spec fn grow_from(trees: Forest, parent: Candidate, children: [Candidate]) -> Bool {
+  add_to(trees, parent.steps, children)
 }
 
 // These are all the fragments that add one step to `parent` and are in enough trees, each once.
@@ -164,7 +180,7 @@ spec fn runs_of_trees(trees: Forest, occurrences: [Occurrence]) -> Int {
 }
 
 proof fn support_is_counted(trees: Forest, steps: [Step], occurrences: [Occurrence]) {
-  require are_occurrences(trees, steps, occurrences)
+  require are_occurrences(trees, steps, occurrences), are_allowed(trees, steps)
   claim support(trees, steps) == runs_of_trees(trees, occurrences)
 
   runs_count_trees(trees, steps, occurrences, occurrences.size, trees.sources.size)
@@ -205,7 +221,7 @@ pub spec fn comes_with(trees: Forest, one: [Step], other: [Step]) -> Bool {
 }
 
 pub proof fn compare_supports(trees: Forest, one: [Step], other: [Step]) {
-  require comes_with(trees, one, other)
+  require comes_with(trees, one, other), are_allowed(trees, one), are_allowed(trees, other)
   claim support(trees, one) <= support(trees, other)
   claim if support(trees, one) == support(trees, other) { comes_with(trees, other, one) }
 
@@ -272,6 +288,8 @@ pub proof fn prefix_is_no_rarer(trees: Forest, prefix: [Step], steps: [Step]) {
   } by {
     prove occurs(trees, prefix, up_to(trees, steps, each, prefix.size - 1))
   }
+
+  if are_allowed(trees, steps) { compare_supports(trees, steps, prefix) }
 }
 
 pub proof fn occurs_somewhere(trees: Forest, steps: [Step]) {

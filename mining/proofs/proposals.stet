@@ -18,8 +18,7 @@ pub spec fn leave_room(
 
   claim if result { 1 <= insertion.at < steps.size }
 
-  insertion.fits(steps)
-    and insertion.at < steps.size
+  insertion.can_be_tried(trees, steps)
     and any each in occurrences { growth.occurs(trees, insertion.into(steps), each) }
 }
 
@@ -148,8 +147,7 @@ proof fn one_step_back(
   prefix = steps[..at + 1]
   prove every insertion: Insertion {
     every each in later {
-      if insertion.fits(prefix)
-          and insertion.at <= at
+      if insertion.can_be_tried(trees, prefix)
           and growth.occurs(trees, insertion.into(prefix), each) {
         if insertion.at == at {
           gap.leaves.has(insertion.step)

@@ -33,16 +33,18 @@ proof fn next_comes_with(trees: Forest, parent: Candidate, step: Step) {
 proof fn forced_growth_is_exact(trees: Forest, parent: Candidate, step: Step, found: [Occurrence]) {
   require growth.is_exact(trees, parent),
     every each in parent.occurrences { is_next(trees, each, step) }
+  require trees.allows(step.label)
   require if growth.is_level(trees, parent.occurrences) {
     growth.are_followed(trees, parent.occurrences, step, found)
   }
 
   spec longer = parent.steps + [step]
   claim growth.are_occurrences(trees, longer, found)
-  claim growth.support(trees, longer) == parent.count
+  claim growth.support(trees, longer) == parent.count and growth.are_allowed(trees, longer)
 
   next_comes_with(trees, parent, step)
   growth.prefix_is_no_rarer(trees, parent.steps, longer)
+  growth.compare_supports(trees, parent.steps, longer)
 }
 
 // Every fragment that starts with `start` is covered, unless it's due from `remaining`.
@@ -90,7 +92,8 @@ proof fn common_parent_covers(trees: Forest, start: Candidate) {
 proof fn next_node_covers(trees: Forest, start: Candidate, only: Candidate, fixed: Int) {
   require growth.is_exact(trees, start),
     only.steps == start.steps + [only.step],
-    fixed <= start.size
+    fixed <= start.size,
+    trees.allows(only.step.label)
   require every each in start.occurrences { is_next(trees, each, only.step) }
   claim drops_only_covered(trees, start.steps, [only], fixed)
 
@@ -138,8 +141,8 @@ proof fn passing_leaves_room(
   next_occurs(trees, start.steps, shorter, next)
 }
 
-pub spec fn Trials.fit(self, steps: [Step], fixed: Int) -> Bool {
-  fixed <= @from and every each in @untried { each.fits(steps) and fixed <= each.at < steps.size }
+pub spec fn Trials.fit(self, trees: Forest, steps: [Step], fixed: Int) -> Bool {
+  fixed <= @from and every each in @untried { each.can_be_tried(trees, steps) and fixed <= each.at }
 }
 
 // A bound on the insertions that a shortcut has yet to try. It makes two lists of them, and no list
@@ -152,9 +155,9 @@ pub spec fn tries_left(paused: Trials?, fixed: Int) -> Int {
 spec fn always_has_room(trees: Forest, steps: [Step], insertion: Insertion) -> Bool {
   opaque
 
-  claim if result { insertion.fits(steps) and insertion.at < steps.size }
+  claim if result { insertion.can_be_tried(trees, steps) }
 
-  insertion.fits(steps) and insertion.at < steps.size and every each: Occurrence {
+  insertion.can_be_tried(trees, steps) and every each: Occurrence {
     if growth.occurs(trees, steps, each) { growth.occurs(trees, insertion.into(steps), each) }
   }
 }
@@ -221,7 +224,7 @@ proof fn equal_counts_mean_room(
   insertion: Insertion,
   by_root: [[Occurrence]],
 ) {
-  require are_by_root(trees, steps, by_root), insertion.fits(steps), insertion.at < steps.size
+  require are_by_root(trees, steps, by_root), insertion.can_be_tried(trees, steps)
 
   spec larger = insertion.into(steps)
   claim every group in by_root { insertions.starts_at(trees, larger, group[0].root) }

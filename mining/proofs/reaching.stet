@@ -31,42 +31,49 @@ pub spec fn is_uncovered(trees: Forest, steps: [Step], min_count: Int, fixed: In
   growth.support(trees, steps) >= min_count and not insertions.has_cover(trees, steps, fixed)
 }
 
-// Each uncovered fragment that grows from `start` and has at least `size` nodes is still due.
+// The fragment grows from `start`, is accepted, and has at least `size` nodes.
+pub spec fn is_large(trees: Forest, goal: Goal, start: [Step], size: Int, steps: [Step]) -> Bool {
+  start.is_prefix_of(steps) and steps.size >= size and goal.accepts(trees, steps)
+}
+
+// Each large fragment that's uncovered is still due.
 pub spec fn has_uncovered_ahead(
   trees: Forest,
+  goal: Goal,
   start: [Step],
-  min_count: Int,
   size: Int,
-  pending: [Candidate],
+  queue: Queue,
 ) -> Bool {
   every steps: List<Step> {
-    if start.is_prefix_of(steps)
-        and steps.size >= size
-        and is_uncovered(trees, steps, min_count, start.size) {
-      growth.is_due(pending, steps)
+    if is_large(trees, goal, start, size, steps)
+        and not insertions.has_cover(trees, steps, start.size) {
+      queue.times_due(steps) > 0
     }
+  }
+}
+
+// No large fragment is in more than `count` trees.
+pub spec fn caps_large(trees: Forest, goal: Goal, start: [Step], size: Int, count: Int) -> Bool {
+  every steps: List<Step> {
+    if is_large(trees, goal, start, size, steps) { growth.support(trees, steps) <= count }
   }
 }
 
 pub spec fn LookAhead.is_under_way(
   self,
   trees: Forest,
+  goal: Goal,
   start: [Step],
-  min_count: Int,
   size: Int,
 ) -> Bool {
-  growth.is_stack(trees, @queue.steps, @queue.pending())
-    and (every each in @queue.pending() {
-      start.size <= each.size <= size and each.count >= min_count
-    })
-    and has_uncovered_ahead(trees, start, min_count, size, @queue.pending())
-    and if @paused is some(trials) {
-      @queue.pending().last() is some(top) and trials.fit(top.steps, start.size)
-    }
+  @queue.is_sound(trees, goal)
+    and (every steps: List<Step> { @queue.times_due(steps) == 0 or steps.size >= start.size })
+    and has_uncovered_ahead(trees, goal, start, size, @queue)
+    and if @paused is some(trials) { trials.fit(trees, @queue.steps, start.size) }
 }
 
 pub spec fn LookAhead.work_left(self, start: [Step]) -> (Int, Int) {
-  (growth.visits_from(@queue.pending()), tries_left(@paused, start.size))
+  (@queue.visits_left(), tries_left(@paused, start.size))
 }
 
 // Each uncovered fragment that grows from `parent` is due from `longer`.
@@ -88,46 +95,80 @@ pub spec fn keeps_uncovered(
 
 pub proof fn uncovered_stay_ahead(
   trees: Forest,
+  goal: Goal,
   start: [Step],
-  min_count: Int,
   size: Int,
-  rest: [Candidate],
-  top: Candidate,
+  before: Queue,
   longer: [Candidate],
+  after: Queue,
 ) {
-  require has_uncovered_ahead(trees, start, min_count, size, rest + [top]), top.steps.size < size
-  require keeps_uncovered(trees, top.steps, longer, min_count, start.size)
-  claim has_uncovered_ahead(trees, start, min_count, size, rest + longer)
+  require has_uncovered_ahead(trees, goal, start, size, before), before.steps.size < size
+  require keeps_uncovered(trees, before.steps, longer, goal.min_count, start.size)
+  require after.replaces_top(trees, goal, before, longer)
+  claim has_uncovered_ahead(trees, goal, start, size, after)
 }
 
-pub proof fn nothing_is_left(trees: Forest, start: [Step], min_count: Int, size: Int) {
-  require has_uncovered_ahead(trees, start, min_count, size, []), min_count >= 1
-  claim never_reaches(trees, start, min_count, size)
+// If nothing that's due is in more than `count` trees, nor is any large fragment.
+pub proof fn queue_caps_large(
+  trees: Forest,
+  goal: Goal,
+  start: [Step],
+  size: Int,
+  queue: Queue,
+  count: Int,
+) {
+  require has_uncovered_ahead(trees, goal, start, size, queue),
+    queue.is_capped(trees, goal, count),
+    goal.min_count >= 1
+  claim caps_large(trees, goal, start, size, count)
 
   prove every steps: List<Step> {
-    if start.is_prefix_of(steps) and steps.size == size { growth.support(trees, steps) < min_count }
+    if is_large(trees, goal, start, size, steps) { growth.support(trees, steps) <= count }
   } by {
-    large_is_rare(trees, start, min_count, size, steps)
+    large_is_rare(trees, goal, start, size, queue, count, steps)
   }
 }
 
-// If it recurred it would be covered, and so would its cover, until the trees ran out of nodes.
-proof fn large_is_rare(trees: Forest, start: [Step], min_count: Int, size: Int, steps: [Step]) {
-  require has_uncovered_ahead(trees, start, min_count, size, []), min_count >= 1
-  require start.is_prefix_of(steps), steps.size >= size
+// If it were commoner it would be covered, and so would its cover, until the trees ran out of
+// nodes.
+proof fn large_is_rare(
+  trees: Forest,
+  goal: Goal,
+  start: [Step],
+  size: Int,
+  queue: Queue,
+  count: Int,
+  steps: [Step],
+) {
+  require has_uncovered_ahead(trees, goal, start, size, queue),
+    queue.is_capped(trees, goal, count),
+    goal.min_count >= 1
+  require is_large(trees, goal, start, size, steps)
   decreases (1 << 32) - steps.size
-  claim growth.support(trees, steps) < min_count
+  claim growth.support(trees, steps) <= count
 
-  if growth.support(trees, steps) >= min_count {
-    growth.occurs_somewhere(trees, steps)
+  growth.occurs_somewhere(trees, steps)
+  if insertions.has_cover(trees, steps, start.size) {
     insertions.cover_exists(trees, steps, start.size)
     prove every larger: List<Step> {
       every at in start.size..steps.size + 1 {
-        if insertions.adds_step(steps, larger, at) { not growth.comes_with(trees, steps, larger) }
+        if insertions.adds_step(steps, larger, at)
+            and growth.comes_with(trees, steps, larger)
+            and growth.are_allowed(trees, larger) {
+          growth.support(trees, steps) <= count
+        }
       }
     } by {
       growth.compare_supports(trees, steps, larger)
-      large_is_rare(trees, start, min_count, size, larger)
+      added_step_keeps_labels(goal, steps, larger, at)
+      large_is_rare(trees, goal, start, size, queue, count, larger)
     }
   }
+}
+
+proof fn added_step_keeps_labels(goal: Goal, steps: [Step], larger: [Step], at: Int) {
+  require insertions.adds_step(steps, larger, at), goal.has_required(steps)
+  claim goal.has_required(larger)
+
+  prove every i, step in steps { larger[i + Int(i >= at)].label == step.label }
 }

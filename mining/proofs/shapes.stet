@@ -205,7 +205,7 @@ proof fn containing_agrees(trees: Forest, steps: [Step], shape: Tree, number: In
 }
 
 proof fn support_is_count(trees: Forest, steps: [Step], shape: Tree) {
-  require spells(trees, steps, shape)
+  require spells(trees, steps, shape), growth.are_allowed(trees, steps)
   claim growth.support(trees, steps) == count_in(trees.sources, shape)
 
   support_below_is_count(trees, steps, shape, trees.sources.size)
@@ -221,13 +221,22 @@ proof fn support_below_is_count(trees: Forest, steps: [Step], shape: Tree, end: 
   }
 }
 
+// The same place, with its tree numbered as in the caller's collection.
+spec fn in_collection(trees: Forest, location: Location) -> Location {
+  Location { ..location, tree: trees.indexes.get(location.tree) else -1 }
+}
+
+spec fn root_of(trees: Forest, occurrence: Occurrence) -> Location {
+  in_collection(trees, location_of(trees, occurrence))
+}
+
 // `locations` has the root of each occurrence, in order and once.
 spec fn are_roots(trees: Forest, occurrences: [Occurrence], locations: [Location]) -> Bool {
   opaque
   is_ascending(locations)
-    and locations.last() == occurrences.last().map(last => location_of(trees, last))
+    and locations.last() == occurrences.last().map(last => root_of(trees, last))
     and every location: Location {
-      locations.has(location) == any each in occurrences { location_of(trees, each) == location }
+      locations.has(location) == any each in occurrences { root_of(trees, each) == location }
     }
 }
 
@@ -239,17 +248,22 @@ proof fn roots_are_locations(
   locations: [Location],
 ) {
   require spells(trees, steps, shape), growth.are_occurrences(trees, steps, occurrences)
-  require are_roots(trees, occurrences, locations)
-  claim are_locations(trees.sources, shape, locations)
+  require are_roots(trees, occurrences, locations), shape.has_labels(trees.required)
+  claim are_locations(trees.collection, shape, locations)
 
+  only_selected_contain(trees, shape)
   prove every location: Location {
     locations.has(location)
-      == (trees.sources.get(location.tree) is some(source) and source.has_at(location.node, shape))
+      == (trees.collection.get(location.tree) is some(source)
+        and source.has_at(location.node, shape))
   } by {
-    if occurrences.first_where(each => location_of(trees, each) == location) is some(occurrence) {
+    if occurrences.first_where(each => root_of(trees, each) == location) is some(occurrence) {
       occurrence_is_a_match(trees, steps, shape, occurrence)
-    } else {
-      match_occurs(trees, steps, shape, location)
+    } else if trees.collection.get(location.tree) is some(source)
+        and source.has_at(location.node, shape) {
+      prove source.contains(shape)
+      number = trees.indexes.find(location.tree) else 0
+      match_occurs(trees, steps, shape, Location { ..location, tree: number })
     }
   }
 }

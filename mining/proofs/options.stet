@@ -1,0 +1,169 @@
+// Why a search of just the trees that have the required labels, with labels as numbers, answers the
+// caller's question about the whole collection.
+
+part of search
+
+// The forest and the goal were made for these options.
+spec fn are_made_for(trees: Forest, wanted: Goal, options: Options) -> Bool {
+  wanted.is_sound(trees)
+    and wanted.min_count == options.min_count
+    and wanted.min_size == options.min_size
+    and wanted.max_size == options.max_size
+    and trees.required == options.required_labels
+    and trees.banned == options.banned_labels
+    and goal.are_numbered(trees, options.required_labels, wanted.required)
+}
+
+// A tree that has a fragment with all the required labels hasn't been left out.
+proof fn only_selected_contain(trees: Forest, shape: Tree) {
+  require shape.has_labels(trees.required)
+  claim every each in trees.collection {
+    if each.contains(shape) { each.has_labels(trees.required) }
+  } by {
+    tree.containing_keeps_labels(each, shape, trees.required)
+  }
+}
+
+proof fn counts_agree(trees: [Tree], required: [Text], shape: Tree) {
+  require shape.has_labels(required)
+  claim count_in(trees.filter(each => each.has_labels(required)), shape) == count_in(trees, shape)
+
+  if trees.last() is some(last) {
+    if last.contains(shape) { tree.containing_keeps_labels(last, shape, required) }
+    counts_agree(trees[..trees.size - 1], required, shape)
+  }
+}
+
+proof fn covers_agree(trees: Forest, larger: Tree, shape: Tree) {
+  require shape.has_labels(trees.required)
+  claim covers(trees.sources, larger, shape) == covers(trees.collection, larger, shape)
+
+  if larger.contains(shape) {
+    tree.containing_keeps_labels(larger, shape, trees.required)
+    only_selected_contain(trees, shape)
+    only_selected_contain(trees, larger)
+  }
+}
+
+proof fn bans_agree(trees: Forest, steps: [Step], shape: Tree) {
+  require spells(trees, steps, shape)
+  claim growth.are_allowed(trees, steps) == shape.lacks_labels(trees.banned)
+
+  prove every i, step in steps {
+    trees.allows(step.label) == not trees.banned.has(shape.nodes[i].label)
+  } by {
+    forest.banning_agrees(trees, step.label)
+  }
+}
+
+proof fn labels_agree(trees: Forest, steps: [Step], shape: Tree, label: u32) {
+  require spells(trees, steps, shape), label < trees.labels.size
+  claim goal.has_label(steps, label) == shape.has_label(trees.labels[label])
+
+  prove every i, step in steps {
+    (step.label == label) == (shape.nodes[i].label == trees.labels[label])
+  } by {
+    forest.labels_differ(trees, step.label, label)
+  }
+}
+
+proof fn requirements_agree(trees: Forest, wanted: Goal, steps: [Step], shape: Tree) {
+  require spells(trees, steps, shape),
+    goal.are_numbered(trees, trees.required, wanted.required),
+    trees.sources.size > 0
+  claim wanted.has_required(steps) == shape.has_labels(trees.required)
+
+  prove every each in wanted.required {
+    each.label < trees.labels.size
+      and goal.has_label(steps, each.label) == shape.has_label(trees.labels[each.label])
+  } by {
+    labels_agree(trees, steps, shape, each.label)
+  }
+
+  // The first tree has every required label, so each has a number.
+  forest.copy_of(trees, 0)
+  prove trees.sources[0].has_labels(trees.required)
+  prove every at, node in trees.sources[0].nodes {
+    if wanted.has_required(steps) and trees.required.has(node.label) { shape.has_label(node.label) }
+  } by {
+    prove any each in wanted.required { each.label == trees.nodes[trees.roots[0] + at].label }
+  }
+}
+
+proof fn asked_is_accepted(trees: Forest, wanted: Goal, options: Options, shape: Tree) {
+  require are_made_for(trees, wanted, options), options.ask_for(trees.collection, shape)
+
+  spec steps = steps_of(trees, shape)
+  claim spells(trees, steps, shape) and wanted.accepts(trees, steps)
+  claim growth.support(trees, steps) == count_in(trees.collection, shape)
+
+  counts_agree(trees.collection, trees.required, shape)
+  can_be_spelled(trees, shape)
+  bans_agree(trees, steps, shape)
+  support_is_count(trees, steps, shape)
+  requirements_agree(trees, wanted, steps, shape)
+}
+
+proof fn covered_is_skipped(
+  trees: Forest,
+  wanted: Goal,
+  options: Options,
+  steps: [Step],
+  shape: Tree,
+) {
+  require are_made_for(trees, wanted, options),
+    options.ask_for(trees.collection, shape),
+    options.skip_covered
+  require spells(trees, steps, shape), growth.support(trees, steps) > 0
+  require steps.size != options.max_size, insertions.has_cover(trees, steps, 0)
+  claim options.skip(trees.collection, shape)
+
+  added_node_covers(trees, steps, shape)
+  prove every larger: Tree {
+    if larger.nodes.size == steps.size + 1
+        and covers(trees.sources, larger, shape)
+        and larger.lacks_labels(trees.banned) {
+      options.ask_for(trees.collection, larger) and covers(trees.collection, larger, shape)
+    }
+  } by {
+    covers_agree(trees, larger, shape)
+    tree.containing_keeps_labels(larger, shape, trees.required)
+    prove count_in(trees.collection, larger) == count_in(trees.collection, shape)
+  }
+}
+
+// What `fragment_of` makes of these steps.
+spec fn is_fragment(trees: Forest, steps: [Step], found: Fragment) -> Bool {
+  spells(trees, steps, found.shape)
+    and found.count == growth.support(trees, steps)
+    and found.count == count_in(trees.sources, found.shape)
+    and if found.shape.has_labels(trees.required) {
+      are_locations(trees.collection, found.shape, found.locations)
+    }
+}
+
+spec fn Search.is_right(self, found: Fragment) -> Bool {
+  @options.list(@collection(), found.shape)
+    and found.count == count_in(@collection(), found.shape)
+    and are_locations(@collection(), found.shape, found.locations)
+}
+
+proof fn wanted_is_right(run: Search, steps: [Step], found: Fragment) {
+  spec trees = run.trees
+
+  require is_fragment(trees, steps, found), is_wanted(trees, run.goal, steps, run.walk.pass)
+
+  claim run.is_right(found)
+
+  requirements_agree(trees, run.goal, steps, found.shape)
+  bans_agree(trees, steps, found.shape)
+  counts_agree(trees.collection, trees.required, found.shape)
+  any_cover_adds_a_node(trees, steps, found.shape)
+  prove every larger: Tree {
+    if run.skips_covered() and run.asks_for(larger) {
+      not covers(trees.collection, larger, found.shape)
+    }
+  } by {
+    covers_agree(trees, larger, found.shape)
+  }
+}
