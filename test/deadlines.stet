@@ -1,6 +1,6 @@
-// Times calls with a budget, by the real clock, on two runs that would take far too long to finish.
+// Times calls with a budget, by the real clock, on runs that would take far too long to finish.
 
-import subtrees { Search, Tree }
+import subtrees { Options, Search, Tree }
 
 // A root over `item` for each number from 1 to `count` but the one that's `missing`. A # in the
 // item stands for its number.
@@ -21,6 +21,21 @@ fn time_calls(take search: Search, budget: Int, calls: Int) {
   if longest > 1s { panic("a call kept its caller for over a second") }
 }
 
+// Takes this many fragments, or all that there are, and returns the first.
+fn time_fragments(trees: [Tree], options: Options, most: Int) -> Tree? {
+  start = Clock.monotonic()
+  var shapes = List<Tree>()
+  for fragment in subtrees.mine_with(trees, options) {
+    shapes.push(fragment.shape)
+    if shapes.size == most { break }
+  }
+
+  took = Clock.monotonic() - start
+  Console.print("{shapes.size} fragments took {took}")
+  if took > 1s { panic("the first fragments took over a second") }
+  shapes.first()
+}
+
 fn main() {
   cards = List.filled_by(41, missing => numbered("card", "f#", 40, missing))
   time_calls(subtrees.mine([cards[0], Tree("grid", cards)], 2, skip_covered: true), 1000, 20)
@@ -28,4 +43,22 @@ fn main() {
   // These calls go well into looking ahead to the size limit.
   lists = ["i#, x#", "i#, y#"].map(item => numbered("ul", item, 200))
   time_calls(subtrees.mine(lists, 2, max_size: 200, skip_covered: true), 10, 20_000)
+
+  commonest = Options { min_count: 2, commonest_first: true }
+  list = numbered("ul", "i#", 60)
+  _ = time_fragments([list, list, Tree.parse("ul(i7)")], commonest, 1003)
+
+  // A commoner fragment, or one with a required label, doesn't wait for the card.
+  small = Tree.parse("p(b)")
+  trees = [cards[0], Tree("grid", cards), small, small, small]
+  skipping = Options { ..commonest, skip_covered: true }
+  if time_fragments(trees, skipping, 1) != small { panic("the commonest didn't come first") }
+  time_calls(subtrees.mine_with(trees, skipping), 1000, 21)
+  for commonest_first in [false, true] {
+    _ = time_fragments(trees, Options { ..skipping, required_labels: ["b"], commonest_first }, 2)
+  }
+
+  // One of these calls puts 50,000 rarer fragments in order.
+  long = numbered("ul", "i#", 50_000)
+  time_calls(subtrees.mine_with([long, long, Tree("ul")], commonest), 1, 1000)
 }

@@ -2,7 +2,7 @@
 // the search. These trees are far too large for the model in tests/.
 
 import random
-import subtrees { Fragment, Location, Node, Tree }
+import subtrees { Fragment, Location, Node, Options, Tree }
 
 const page_count = 5000
 const min_count = 400
@@ -82,17 +82,40 @@ fn covers(larger: Fragment, smaller: Fragment) -> Bool {
   false
 }
 
-fn check_run(pages: [Tree], all: Map<List<Node>, Fragment>, max_size: Int?, skip_covered: Bool) {
-  small = all.filter((nodes, _) => nodes.size <= (max_size else nodes.size))
-  var expected =
-    small.filter((_, each) => not (skip_covered and small.any((_, other) => covers(other, each))))
+fn meets(fragment: Fragment, options: Options) -> Bool {
+  labels = fragment.shape.nodes.map(node => node.label)
+  options.min_size <= labels.size <= (options.max_size else labels.size)
+    and options.required_labels.all(label => labels.has(label))
+    and not options.banned_labels.any(label => labels.has(label))
+}
+
+// Reads a run to its end, or with commonest first, until its fragments are rarer than `min_count`.
+fn common_fragments(pages: [Tree], options: Options) -> List<Fragment> {
+  var listed = List<Fragment>()
+  for fragment in subtrees.mine_with(pages, options) {
+    if options.commonest_first and fragment.count < min_count { break }
+    listed.push(fragment)
+  }
+
+  listed
+}
+
+fn check_run(pages: [Tree], all: Map<List<Node>, Fragment>, options: Options, at_least: Int) {
+  wanted = all.filter((_, each) => meets(each, options))
+  var expected = wanted.filter((_, each) => {
+    not (options.skip_covered and wanted.any((_, other) => covers(other, each)))
+  })
 
   start = Clock.monotonic()
-  listed = subtrees.mine(pages, min_count, max_size, skip_covered).list()
-  Console.print("{listed.size} of {small.size} fragments in {Clock.monotonic() - start}")
+  listed = common_fragments(pages, options)
+  Console.print("{listed.size} of {wanted.size} fragments in {Clock.monotonic() - start}")
 
-  if listed.size < 100 {
+  if listed.size < at_least {
     panic("the pages have too little in common to test anything")
+  }
+
+  if options.commonest_first and not listed.map(each => -each.count).is_sorted() {
+    panic("a fragment came after a rarer one")
   }
 
   for fragment in listed {
@@ -112,7 +135,14 @@ fn main() {
 
   all = expected_fragments(pages)
   for skip_covered in [false, true] {
-    check_run(pages, all, none, skip_covered)
-    check_run(pages, all, 4, skip_covered)
+    limits: List<Int?> = [none, 4]
+    for max_size in limits {
+      plain = Options { min_count, max_size, skip_covered }
+      for options in [plain, Options { ..plain, min_count: 2, commonest_first: true }] {
+        check_run(pages, all, options, at_least: 100)
+        narrow = Options { ..options, min_size: 3, required_labels: ["a"], banned_labels: ["img"] }
+        check_run(pages, all, narrow, at_least: 10)
+      }
+    }
   }
 }
