@@ -79,8 +79,6 @@ pub fn Goal.ceiling(self, trees: Forest, candidate: Candidate, missing: [Int]) -
   }
 
   for index in missing {
-    invariant ceiling <= candidate.count and @is_capped(trees, candidate.steps, ceiling)
-
     if ceiling < @min_count { break }
     ceiling = min(ceiling, @required[index].ceiling(trees, candidate))
   }
@@ -98,10 +96,7 @@ fn trees_with_room(trees: Forest, candidate: Candidate, size: Int) -> Int {
   }
 
   var roomy = List<u32>()
-  for done, each in candidate.occurrences {
-    invariant lists_roomy(trees, candidate.occurrences[..done], size - candidate.size, roomy)
-
-    prove growth.occurs(trees, candidate.steps, each)
+  for each in candidate.occurrences {
     root = trees.nodes[each.root]
     if root.end - each.last > size - candidate.size { add_tree(edit roomy, root.tree) }
   }
@@ -194,7 +189,6 @@ fn route(trees: Forest, occurrence: Occurrence, place: u32) -> Int {
       == route_to(trees, occurrence, place)
 
     if at <= occurrence.last { break }
-    proof forest.subtrees_nest(trees, occurrence.root, at)
     hash = mix(hash, trees.nodes[at].label)
     at = trees.nodes[at].parent
   }

@@ -301,7 +301,6 @@ fn keep_unfinished(
   claim are_limit_walks(trees, goal, walks.items())
   claim adds_walk(trees, goal, (old walks).items(), old walk, walks.items())
 
-  proof queue.top_is_due(trees, goal, walk.queue)
   if walk.queue.is_empty() { return }
   walks.push(walk, is_commoner)
   proof one_more_walk(trees, goal, (old walks).items(), old walk, walks.items())

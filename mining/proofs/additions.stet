@@ -133,23 +133,10 @@ pub proof fn cover_exists(trees: Forest, steps: [Step], fixed: Int) {
     if fixed == 0 and is_always_under(trees, steps, label) { has_larger(trees, steps, fixed) }
   } by {
     parent_can_be_added(trees, steps, label)
-    added_step_is_allowed(trees, steps, with_parent(label, steps), 0)
   }
 
   prove every insertion: Insertion {
     if insertion.at >= fixed and insertion.covers(trees, steps) { has_larger(trees, steps, fixed) }
-  } by {
-    added_step_is_allowed(trees, steps, insertion.into(steps), insertion.at)
-  }
-}
-
-proof fn added_step_is_allowed(trees: Forest, steps: [Step], larger: [Step], at: Int) {
-  require adds_step(steps, larger, at), growth.are_allowed(trees, steps)
-  require 0 <= at < larger.size, trees.allows(larger[at].label)
-  claim growth.are_allowed(trees, larger)
-
-  prove every i, step in larger { trees.allows(step.label) } by {
-    if i != at { prove step.label == steps[i - Int(i > at)].label }
   }
 }
 

@@ -108,8 +108,6 @@ proof fn parent_covers(trees: Forest, steps: [Step], by_tree: [[Occurrence]], la
   claim insertions.is_always_under(trees, steps, label) == every group in by_tree {
     any each in group { insertions.is_under(trees, each, label) }
   }
-
-  unfold are_trees(trees, steps, by_tree)
 }
 
 spec fn all_start(trees: Forest, steps: [Step], occurrences: [Occurrence]) -> Bool {

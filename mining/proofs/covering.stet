@@ -55,7 +55,6 @@ proof fn added_step_covers(trees: Forest, steps: [Step], shape: Tree, longer: [S
   require growth.are_allowed(trees, longer)
   claim is_covered_by_one_more(trees, shape)
 
-  growth.compare_supports(trees, steps, longer)
   growth.occurs_somewhere(trees, longer)
   nodes = nodes_of(trees, longer)
   prove every each: Occurrence {
@@ -99,7 +98,6 @@ proof fn any_cover_adds_a_node(trees: Forest, steps: [Step], shape: Tree) {
         tree.containing_is_transitive(source, larger, middle)
       }
 
-      tree.part_lacks_labels(larger, middle, trees.banned)
       added_node_is_a_cover(trees, steps, shape, middle, at)
     }
   }

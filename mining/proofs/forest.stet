@@ -209,8 +209,3 @@ spec fn marks_banned(labels: [Text], banned: [Text], is_banned: [Bool]) -> Bool 
   is_banned.size == labels.size
     and every number, label in labels { is_banned[number] == banned.has(label) }
 }
-
-pub proof fn banning_agrees(trees: Forest, label: u32) {
-  require label < trees.labels.size
-  claim trees.allows(label) == not trees.banned.has(trees.labels[label])
-}

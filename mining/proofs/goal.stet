@@ -95,17 +95,7 @@ proof fn listed_trees_cap(trees: Forest, steps: [Step], numbers: [u32], end: Int
   decreases max(end, 0)
   claim growth.support_below(trees, steps, end) <= numbers.count(number => number < end)
 
-  if end > 0 {
-    listed_trees_cap(trees, steps, numbers, end - 1)
-    one_more_number(numbers, end)
-  }
-}
-
-proof fn one_more_number(numbers: [u32], end: Int) {
-  claim numbers.count(number => number < end)
-    >= numbers.count(number => number < end - 1) + Int(any number in numbers { number == end - 1 })
-
-  if numbers.size > 0 { one_more_number(numbers[..numbers.size - 1], end) }
+  if end > 0 { listed_trees_cap(trees, steps, numbers, end - 1) }
 }
 
 spec fn lists_roomy(trees: Forest, occurrences: [Occurrence], to_add: Int, roomy: [u32]) -> Bool {

@@ -25,16 +25,13 @@ proof fn wanted_is_listed(run: Search, count: Int, steps: [Step]) {
   claim is_among(trees, steps, run.listed)
 
   growth.occurs_somewhere(trees, steps)
-  queue.top_is_due(trees, run.goal, run.walk.queue)
   if run.walk.pass.lists(trees, run.goal, steps) {
+    // The first pass is below this fragment's count, so it's no longer due there.
     prove run.walk.queue.times_due(steps) == 0
   } else if run.limit is :listing {
+    // No walk of the second pass is at a higher level than the one on top.
     heap_root_is_minimum(run.limit_walks.items(), is_commoner)
-    prove every each in run.limit_walks.items() { each.queue.times_due(steps) == 0 } by {
-      prove each.pass.lists(trees, run.goal, steps) and each.queue.level <= count
-    }
-
-    prove times_due(run.limit_walks.items(), steps) == 0
+    prove every each in run.limit_walks.items() { each.queue.times_due(steps) == 0 }
   } else {
     pruning.queue_caps_large(trees, run.goal, [], steps.size, run.walk.queue, count)
   }
@@ -52,7 +49,6 @@ proof fn is_listed_or_skipped(run: Search, count: Int, shape: Tree) {
   growth.occurs_somewhere(trees, steps)
   if is_wanted(trees, run.goal, steps, run.walk.pass) {
     wanted_is_listed(run, count, steps)
-    one_more_listed(trees, run.listed, steps, shape)
   } else {
     covered_is_skipped(trees, run.goal, run.options, steps, shape)
   }

@@ -288,8 +288,6 @@ pub proof fn prefix_is_no_rarer(trees: Forest, prefix: [Step], steps: [Step]) {
   } by {
     prove occurs(trees, prefix, up_to(trees, steps, each, prefix.size - 1))
   }
-
-  if are_allowed(trees, steps) { compare_supports(trees, steps, prefix) }
 }
 
 pub proof fn occurs_somewhere(trees: Forest, steps: [Step]) {

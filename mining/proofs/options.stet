@@ -38,33 +38,12 @@ proof fn covers_agree(trees: Forest, larger: Tree, shape: Tree) {
   require shape.has_labels(trees.required)
   claim covers(trees.sources, larger, shape) == covers(trees.collection, larger, shape)
 
-  if larger.contains(shape) {
-    tree.containing_keeps_labels(larger, shape, trees.required)
-    only_selected_contain(trees, shape)
-    only_selected_contain(trees, larger)
-  }
+  if larger.contains(shape) { tree.containing_keeps_labels(larger, shape, trees.required) }
 }
 
 proof fn bans_agree(trees: Forest, steps: [Step], shape: Tree) {
   require spells(trees, steps, shape)
   claim growth.are_allowed(trees, steps) == shape.lacks_labels(trees.banned)
-
-  prove every i, step in steps {
-    trees.allows(step.label) == not trees.banned.has(shape.nodes[i].label)
-  } by {
-    forest.banning_agrees(trees, step.label)
-  }
-}
-
-proof fn labels_agree(trees: Forest, steps: [Step], shape: Tree, label: u32) {
-  require spells(trees, steps, shape), label < trees.labels.size
-  claim goal.has_label(steps, label) == shape.has_label(trees.labels[label])
-
-  prove every i, step in steps {
-    (step.label == label) == (shape.nodes[i].label == trees.labels[label])
-  } by {
-    forest.labels_differ(trees, step.label, label)
-  }
 }
 
 proof fn requirements_agree(trees: Forest, wanted: Goal, steps: [Step], shape: Tree) {
@@ -76,18 +55,11 @@ proof fn requirements_agree(trees: Forest, wanted: Goal, steps: [Step], shape: T
   prove every each in wanted.required {
     each.label < trees.labels.size
       and goal.has_label(steps, each.label) == shape.has_label(trees.labels[each.label])
-  } by {
-    labels_agree(trees, steps, shape, each.label)
   }
 
   // The first tree has every required label, so each has a number.
   forest.copy_of(trees, 0)
   prove trees.sources[0].has_labels(trees.required)
-  prove every at, node in trees.sources[0].nodes {
-    if wanted.has_required(steps) and trees.required.has(node.label) { shape.has_label(node.label) }
-  } by {
-    prove any each in wanted.required { each.label == trees.nodes[trees.roots[0] + at].label }
-  }
 }
 
 proof fn asked_is_accepted(trees: Forest, wanted: Goal, options: Options, shape: Tree) {
@@ -128,7 +100,6 @@ proof fn covered_is_skipped(
   } by {
     covers_agree(trees, larger, shape)
     tree.containing_keeps_labels(larger, shape, trees.required)
-    prove count_in(trees.collection, larger) == count_in(trees.collection, shape)
   }
 }
 
@@ -163,7 +134,5 @@ proof fn wanted_is_right(run: Search, steps: [Step], found: Fragment) {
     if run.skips_covered() and run.asks_for(larger) {
       not covers(trees.collection, larger, found.shape)
     }
-  } by {
-    covers_agree(trees, larger, found.shape)
   }
 }

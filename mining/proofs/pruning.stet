@@ -44,7 +44,6 @@ proof fn forced_growth_is_exact(trees: Forest, parent: Candidate, step: Step, fo
 
   next_comes_with(trees, parent, step)
   growth.prefix_is_no_rarer(trees, parent.steps, longer)
-  growth.compare_supports(trees, parent.steps, longer)
 }
 
 // Every fragment that starts with `start` is covered, unless it's due from `remaining`.

@@ -148,8 +148,6 @@ pub proof fn top_is_due(trees: Forest, goal: Goal, queue: Queue) {
 proof fn first_waiting_caps(trees: Forest, goal: Goal, queue: Queue) {
   require queue.has_sound_parts(trees, goal), queue.stack.size == 0, queue.waiting.size > 0
   claim queue.is_capped(trees, goal, queue.waiting.items()[0].ceiling)
-
-  heap_root_is_minimum(queue.waiting.items(), is_commoner)
 }
 
 proof fn one_more_added(

@@ -160,15 +160,7 @@ proof fn large_is_rare(
       }
     } by {
       growth.compare_supports(trees, steps, larger)
-      added_step_keeps_labels(goal, steps, larger, at)
       large_is_rare(trees, goal, start, size, queue, count, larger)
     }
   }
-}
-
-proof fn added_step_keeps_labels(goal: Goal, steps: [Step], larger: [Step], at: Int) {
-  require insertions.adds_step(steps, larger, at), goal.has_required(steps)
-  claim goal.has_required(larger)
-
-  prove every i, step in steps { larger[i + Int(i >= at)].label == step.label }
 }

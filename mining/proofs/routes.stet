@@ -105,22 +105,10 @@ spec fn is_on_edge(trees: Forest, upper: Occurrence, lower: Occurrence) -> Bool 
     and upper.last <= lower.last < trees.nodes[upper.last].end
 }
 
-proof fn edge_goes_up(trees: Forest, upper: Occurrence, lower: Occurrence) {
-  require is_on_edge(trees, upper, lower)
-  claim upper == lower
-    or (is_on_edge(trees, upper, above(trees, lower))
-      and growth.depth_of(trees, upper) < growth.depth_of(trees, lower))
-
-  if upper != lower { forest.subtrees_nest(trees, upper.last, lower.last) }
-}
-
 proof fn parent_is_on_edge(trees: Forest, shorter: Occurrence, longer: Occurrence) {
   require growth.is_inside(trees, shorter), growth.extends(trees, shorter, longer)
   claim is_on_edge(trees, above(trees, longer), shorter)
   claim growth.depth_of(trees, above(trees, longer)) == growth.depth_of(trees, longer) - 1
-
-  forest.subtrees_nest(trees, longer.root, longer.last)
-  forest.parent_is_above(trees, longer.last)
 }
 
 proof fn edges_are_alike(
@@ -138,9 +126,6 @@ proof fn edges_are_alike(
   decreases one.last
   claim are_alike(trees, one_upper, other_upper, one_start, other_start)
 
-  edge_goes_up(trees, one_upper, one)
-  edge_goes_up(trees, other_upper, other)
-  unfold are_alike(trees, one, other, one_start, other_start)
   if one_upper != one and one.last > one_start {
     edges_are_alike(
       trees,
@@ -177,15 +162,10 @@ proof fn occurrences_are_alike(
   claim are_alike(trees, one_here, other_here, one_start, other_start)
   claim one_here.last >= one_start and other_here.last >= other_start
 
-  prove growth.ends_with(trees, one_here, steps[at])
-    and growth.ends_with(trees, other_here, steps[at])
-  unfold are_alike(trees, one_here, other_here, one_start, other_start)
   if at > start {
     occurrences_are_alike(trees, steps, one, other, start, at - 1)
     one_before = growth.up_to(trees, steps, one, at - 1)
     other_before = growth.up_to(trees, steps, other, at - 1)
-    unfold growth.up_to(trees, steps, one, at - 1)
-    unfold growth.up_to(trees, steps, other, at - 1)
     parent_is_on_edge(trees, one_before, one_here)
     parent_is_on_edge(trees, other_before, other_here)
     edges_are_alike(
@@ -214,7 +194,6 @@ proof fn alike_climb_alike(
   claim climb(trees, one_start, one.last, hash, levels)
     == climb(trees, other_start, other.last, hash, levels)
 
-  unfold are_alike(trees, one, other, one_start, other_start)
   if levels > 0 and one.last > one_start {
     next = mix(hash, trees.nodes[one.last].label)
     alike_climb_alike(
@@ -297,7 +276,6 @@ proof fn routes_cap(
         }
       }
     } by {
-      prove at >= start.size - 1
       on_route = by_route.get(route_within(trees, steps, sample, start.size - 1, at)) else []
       prove every each: Occurrence {
         if growth.occurs(trees, steps, each) {
@@ -310,7 +288,5 @@ proof fn routes_cap(
 
       listed_trees_cap(trees, steps, on_route + by_any_route, trees.sources.size)
     }
-
-    if growth.support(trees, steps) > 0 { growth.occurs_somewhere(trees, steps) }
   }
 }

@@ -135,25 +135,7 @@ proof fn first_gap_is_between(larger: Tree, smaller: Tree, places: [Int]) {
   placement_is_a_match(middle, larger, 0, places[..at] + [at] + places[at..])
 }
 
-pub proof fn containing_keeps_label(larger: Tree, smaller: Tree, label: Text) {
-  require larger.contains(smaller), smaller.has_label(label)
-  claim larger.has_label(label)
-}
-
 pub proof fn containing_keeps_labels(larger: Tree, smaller: Tree, labels: [Text]) {
   require larger.contains(smaller), smaller.has_labels(labels)
   claim larger.has_labels(labels)
-
-  prove every label in labels { larger.has_label(label) } by {
-    containing_keeps_label(larger, smaller, label)
-  }
-}
-
-pub proof fn part_lacks_labels(larger: Tree, smaller: Tree, labels: [Text]) {
-  require larger.contains(smaller), larger.lacks_labels(labels)
-  claim smaller.lacks_labels(labels)
-
-  prove every label in labels { not smaller.has_label(label) } by {
-    if smaller.has_label(label) { containing_keeps_label(larger, smaller, label) }
-  }
 }
