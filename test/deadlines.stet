@@ -54,9 +54,9 @@ fn main() {
   skipping = Options { ..commonest, skip_covered: true }
   if time_fragments(trees, skipping, 1) != small { panic("the commonest didn't come first") }
   time_calls(subtrees.mine_with(trees, skipping), 1000, 21)
-  for commonest_first in [false, true] {
-    _ = time_fragments(trees, Options { ..skipping, required_labels: ["b"], commonest_first }, 2)
-  }
+  with_b = Options { ..skipping, required_labels: ["b"] }
+  _ = time_fragments(trees, with_b, 2)
+  _ = time_fragments(trees, Options { ..with_b, commonest_first: false }, 2)
 
   // One of these calls puts 50,000 rarer fragments in order.
   long = numbered("ul", "i#", 50_000)
