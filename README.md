@@ -39,12 +39,13 @@ demo/main.stet is a longer example. Build it with `stet build demo/main.stet -o 
 | `Tree.from_nodes(nodes)` | Builds one from a `Node { label, depth }` for each node, in preorder. Use this as you walk trees of your own. |
 | `Tree.parse(text)` | Reads the notation above, which is also how a tree prints. Write a label as a JSON string if it's empty or has whitespace, commas, quotes or parentheses. |
 | `mine(trees, min_count)` | Returns a `Search`. Loop over it or call `next()`. It finds each `Fragment` as you ask, so you can stop early. |
+| `mine_with(trees, options)` | The same, with more options (see Asking for the commonest). |
 | `search.advance(budget)` | Like `next()`, but gives control back after at most `budget` units of work (see Stopping at a deadline). |
 | `tree.match_at(node, shape)` | Returns all the nodes of one occurrence, the leftmost, given the node that its root is on. |
 
 A node's number is its position in `tree.nodes`, which is in preorder. A fragment's `locations` are
 all the nodes that its root can sit on. A tree that repeats it may have several, but counts once.
-Fragments aren't sorted by count or by size.
+`mine` doesn't sort fragments by count or by size.
 
 A shared fragment of n nodes can have about 2^n parts, and each of those recurs too. `mine` has two
 options that shorten the list:
@@ -56,6 +57,60 @@ With both, only a fragment within the limit can cover another. So a template tha
 is listed as all its parts of exactly n nodes, which come last. To see it whole, set no limit.
 
 `mine` fails if `min_count` or `max_size` is below 1, or if the trees have 2^32 nodes in all.
+
+## Asking for the commonest
+What are the twenty commonest arrangements of six nodes or more with `isinstance` in them? Leave
+`min_count` at 2, ask for the commonest first, and stop when you've read enough:
+
+```stet
+import local/subtrees { Options, Tree }
+
+fn main() {
+  functions = [
+    "def(if(not(call(isinstance, x, str)), raise(TypeError)), return)",
+    "def(assign, if(not(call(isinstance, x, int)), raise(TypeError)))",
+    "def(for(call(print, x)), return)",
+    "def(if(not(call(isinstance, y, str)), raise(TypeError)), return)",
+  ].map(text => Tree.parse(text))
+
+  var search = subtrees.mine_with(functions, Options {
+    min_count: 2,
+    commonest_first: true,
+    min_size: 6,
+    required_labels: ["isinstance"],
+    banned_labels: ["def"],
+    skip_covered: true,
+  })
+
+  for _ in 0..20 {
+    fragment = search.next() else break
+    Console.print("{fragment.count} trees have {fragment.shape}")
+  }
+}
+```
+```text
+3 trees have if(not(call(isinstance)), raise(TypeError))
+2 trees have if(not(call(isinstance, x)), raise(TypeError))
+2 trees have if(not(call(isinstance, str)), raise(TypeError))
+```
+
+`Options` has the three options of `mine`, and these four. They work in any combination, and with
+budgets.
+
+| Option | What it does |
+|-|-|
+| `commonest_first: true` | Lists fragments in order of count, highest first. That includes those at the size limit. Ties come in the same order on every run. No fragment waits for rarer ones to be found, or for all its ties. |
+| `min_size: n` | Lists only the fragments of at least n nodes. |
+| `required_labels: [...]` | Lists only the fragments that have every one of these labels. Trees that lack one aren't searched. |
+| `banned_labels: [...]` | Lists no fragment that has any of these labels. Such a fragment covers nothing, so with skipping, a ban can bring out smaller ones. |
+
+Counts and locations are always those of your whole collection. A tree with a banned label still
+counts, and what lies under a banned node is still searched, but no fragment jumps over that node.
+Requiring a label that no tree has gives an empty run, and banning one changes nothing.
+
+`mine_with` refuses what `mine` does. If `min_count` and `max_size` are good, it fails with the first
+`BadFilter` that applies: `:min_size_below_one`, `:min_size_above_max_size`, or
+`:required_and_banned(label)` with the first required label that's also banned.
 
 ## Stopping at a deadline
 `next()` doesn't return until it has a fragment, and with `skip_covered` that can take very long.
@@ -94,12 +149,13 @@ You get the same fragments in the same order whatever budgets you use, and can m
 `next()` and with `for fragment in take search`. A budget below 1 fails with `BadBudget`, and changes
 nothing. Once a search has said `:finished`, it always does.
 
-**A unit** is the work of considering one fragment: finding what it grows into, and testing whether
-it's covered. That counts whether the fragment is listed, skipped, or only met while looking ahead
-to the size limit. A unit tries at most 16 places and labels for a leaf that might make a cover, so
-a fragment with many of those takes several units. Starting on the fragments at the size limit takes
-a unit, and so does finding that the run has finished. Units don't depend on the clock, so the same
-trees, options and budgets give the same answers, call for call.
+**A unit** is the work of considering one fragment: finding what it grows into, putting those in
+their places by count, and testing whether it's covered. That counts whether the fragment is listed,
+left out, or only met while looking ahead to the size limit. A unit tries at most 16 places and
+labels for a leaf that might make a cover, so a fragment with many of those takes several units.
+Starting on the fragments at the size limit takes a unit, and so does finding that the run has
+finished. Units don't depend on the clock, so the same trees, options and budgets give the same
+answers, call for call.
 
 A run with budgets of 1,000 takes about as long as a plain one. A unit takes longer on larger trees
 and larger fragments. These are the longest calls that we measured with a budget of 1 and skipping,
@@ -110,13 +166,14 @@ on one core, over a whole run or its first 15 to 150 seconds. `min_count` is 2 u
 | The two lists above | 0.2 ms |
 | A card of 40 fields, where one tree also has 40 that each lack a different field | 3 ms |
 | 13,000 Python functions, with names in their labels | 2 ms |
-| The same without names, with `min_count: 50, max_size: 10` | 14 ms |
+| The same with `commonest_first: true, min_size: 10` | 9 ms |
+| Those functions without names, with `min_count: 50, max_size: 10` | 14 ms |
 | Lists of 50,000 different items that each might make a cover, with `min_count: 3` | 95 ms |
 | A list of 10,000 like items beside one of 5,000, each between two other items | 1.1 s |
 | A list of 50,000 like items beside one of 25,000, each before one other item | 34 s |
 
 In the last two, a single fragment has thousands of nodes, and each has thousands of places to sit.
-`mine` itself takes no budget. Its time grows in step with the number of nodes.
+`mine` and `mine_with` take no budget. Their time grows in step with the number of nodes.
 
 ## Speed
 The time depends mostly on how many fragments there are, so start with a high `min_count`. These
@@ -143,15 +200,51 @@ With `skip_covered`, few fragments don't always mean a short run. Each of these 
 A template of some hundreds of nodes that all have one label can be as slow. Use `advance` if you may
 need to stop such a run.
 
+### With the options of `mine_with`
+These runs used one core, on 13,000 functions of Python's standard library, with 905,000 nodes and
+with names in their labels, as in `Name:isinstance`. All have `min_count: 2`, `skip_covered` and
+`commonest_first`. The times include indexing. The memory is the whole process's peak, of which the
+caller's own trees take about 60 MB.
+
+| Other options | Fragments read | Last count | Time | Memory |
+|-|-:|-:|-:|-:|
+| `min_size: 10` | 100 | 196 | 1.6 s | 270 MB |
+| `min_size: 6`, `Name:isinstance` required, `FunctionDef` banned | 20 | 76 | 0.03 s | 65 MB |
+| None | 19,847 | 130 | 3 s | 440 MB |
+| `min_size: 10, max_size: 10` | 100 | 196 | 6 s | 650 MB |
+| `min_size: 15` | 100 | 52 | 19 s | 1.7 GB |
+
+In the first two, the counts are those at the top of the sorted list from a whole run whose
+`min_count` is that last count. For the first, that run takes 0.8 s. With `min_size: 6` and each of
+2,000 labels required in turn, the first 20 fragments typically took 4 ms, and at worst 0.9 s.
+
+Where these options are slow:
+- `commonest_first` keeps the rarer fragments that it has yet to visit, so its memory grows as it
+  runs, here by 100 MB or more a second. A higher `min_count` keeps fewer. It also takes about twice
+  as long as a plain run with just the right `min_count`.
+- With `skip_covered` too, reaching `max_size` starts a second pass, which is the cost in the fourth
+  row.
+- With `min_size`, the smaller fragments are still visited, unless their trees have too few nodes
+  left for them to reach it. If few are that large, the next one can take very long. That's worst
+  without `skip_covered`, since a shared template of n nodes can have about 2^n parts.
+- Requiring a label that's on many nodes of most trees saves nothing. Requiring `Load` made a run
+  two to three times as slow. Labels that the same trees have, but that seldom fit in one fragment
+  or within `max_size`, can mean a long search for few fragments.
+- With `skip_covered`, a template with banned nodes all through it is as slow as one among each
+  tree's own items. Banning every other item of a shared list of 2,000 takes 10 s.
+
 ## What's proved and what's tested
 Proved of a search, for any trees and options:
 - No fragment is listed twice.
 - A fragment's `count` is exactly the number of your trees that contain it. Its `locations` are
   exactly the nodes that its root can sit on, each once, sorted by tree and then by node.
-- Nothing is listed that's in fewer than `min_count` trees, or has more than `max_size` nodes.
-- Without `skip_covered`, a finished run has listed every fragment that's within those limits.
+- Nothing is listed that's in fewer than `min_count` trees, has more than `max_size` nodes or fewer
+  than `min_size`, lacks a required label or has a banned one.
+- Without `skip_covered`, a finished run has listed every fragment that meets those options.
 - With `skip_covered`, such a fragment is left out exactly if a larger one that's listed contains it
   and is in all the same trees.
+- With `commonest_first`, whenever you're given a fragment, you've been given all those of that run
+  that are in more trees. A finished run has the same fragments as without it.
 - Any mix of budgets and calls of `next` gives the same fragments as a plain run, in the same order,
   with the same counts and locations.
 - `advance` says `:finished` only when nothing is left to list, and says so from then on.
@@ -161,6 +254,7 @@ Proved of a search, for any trees and options:
 - Every run ends, even with budgets of 1, and `next` and `advance` never panic, given enough time
   and memory.
 - `mine` fails only for an option below 1, or for 2^32 nodes or more, and the failure says which.
+  `mine_with` fails for just those and the three cases of `BadFilter`, and names the first bad option.
 
 Proved of a tree:
 - Every `Tree` has one root, and a parent for each other node. `from_nodes` accepts exactly the
@@ -177,8 +271,11 @@ those are the three files to review. The lemmas are in trees/proofs/ and mining/
 Only tested:
 - Fragments come on demand, and `skip_covered` is quick on the templates in tests/skipping.tests and
   the long lists in tests/cost.tests. No proof says how much time or memory a run takes.
+- With `commonest_first`, a fragment doesn't wait for rarer ones or for all its ties, on the slow runs
+  in tests/commonest.tests. Trees that lack a required label cost little in tests/filters.tests.
 - Calls with small budgets return quickly on the slow runs in tests/budget.tests and
-  test/deadlines.stet. No proof says how long one unit takes.
+  test/deadlines.stet. No proof says how long one unit takes, or how much of that is spent putting
+  fragments in order.
 - The order is the same in every process, and the same budgets give the same answers, call for call.
 - `Tree.parse` builds the tree that you meant or refuses the text, and a printed tree reads back the
   same. The proofs of a search start from the `Tree` values that you pass to `mine`.
@@ -188,4 +285,4 @@ Tests also compare whole runs with two plain miners, which checks the definition
 small generated collections, generated runs of up to 24 like siblings and nests of up to 14 levels,
 and 5,000 pages. Others check that labels which differ only in case or Unicode form stay apart.
 
-The sum of the trees' sizes in `mine` isn't proved never to overflow, and is checked at run time.
+The sum of the trees' sizes isn't proved never to overflow, and is checked at run time.
