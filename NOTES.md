@@ -21,6 +21,7 @@ None.
     run that's in more trees. A finished run has the same fragments as without that option.
 11. A finished run lists exactly the fragments that meet all my options, less, with skipping, those
     that a listed one covers. Counts and locations are those of my whole collection.
+12. If I give root labels, every fragment that I'm given has one of them at its root.
 
 ## Other rules
 - A fragment may leave out siblings: `a(b, d)` is in `a(b, c, d)`. It may not reorder siblings or
@@ -30,6 +31,13 @@ None.
 - A fragment over the size limit covers nothing, so one that's exactly at the limit is never skipped.
 - A fragment with a banned label covers nothing either. A tree with a banned label still counts, what
   lies under a banned node is still searched, and no fragment jumps over that node's level.
+- Root labels are about a fragment's root, which may sit on any node, even under another with the same
+  label. Its other nodes may have any label that isn't banned. An empty list allows any root.
+- A fragment that doesn't begin with a root label covers nothing, by rule 6. One that does may cover
+  another from any number of levels above, so long as it's within the size limit.
+- No list of root labels is refused. If each is banned or in no tree, the run is empty. One that's also
+  required is met by the root itself.
+- A run doesn't grow fragments that begin with other labels.
 - With commonest first, no fragment waits for rarer ones to be found, or for all its ties.
 - Trees that lack a required label add little to the time, beyond indexing them. Their nodes still
   count toward the limit of 2^32.
