@@ -1,8 +1,9 @@
 // Decides whether a fragment is covered, which means that a larger fragment contains it and is in
-// all the same trees. If any is, then so is one with just one more node: a parent above the root,
-// a new last node, or a leaf somewhere before that.
+// all the same trees. If any is, then so is one that adds just a stem above the root, a new last
+// node, or a leaf somewhere before that.
 
 import ./forest { Forest }
+import ./goal { Goal }
 import ./growth { Candidate, Occurrence, Step }
 import ./insertions { Insertion }
 
@@ -14,6 +15,7 @@ pub type Verdict = covered | uncovered | paused(List<Insertion>)
 // `longer` has the fragments that this one grows into. To resume, pass what the pause held.
 pub fn decide(
   trees: Forest,
+  goal: Goal,
   steps: [Step],
   candidate: Candidate,
   longer: [Candidate],
@@ -44,7 +46,7 @@ pub fn decide(
   proof runs_are_trees(trees, candidate, by_tree)
   sample = by_tree.min_by(group => group.size) else panic("a candidate occurs somewhere")
   proof sample_shows_covers(trees, steps, by_tree, sample)
-  if has_parent_in_each_tree(trees, steps, by_tree, sample) { return :covered }
+  if has_stem_in_each_tree(trees, goal, steps, by_tree, sample) { return :covered }
 
   var untried = paused else insertions.possible(trees, steps, sample).keys()
   spec at_first = untried.size
@@ -65,9 +67,10 @@ pub fn decide(
   :paused(untried)
 }
 
-// Whether one label is above the fragment's root somewhere in each tree.
-fn has_parent_in_each_tree(
+// Whether one stem is above the fragment's root somewhere in each tree.
+fn has_stem_in_each_tree(
   trees: Forest,
+  goal: Goal,
   steps: [Step],
   by_tree: [[Occurrence]],
   sample: [Occurrence],
@@ -76,7 +79,7 @@ fn has_parent_in_each_tree(
   claim result == any label: u32 { insertions.is_always_under(trees, steps, label) }
 
   proof parents_cover(trees, steps, by_tree)
-  var common = parent_labels(trees, sample)
+  var common = stems_above(trees, goal, steps.size, sample)
   for done, group in by_tree {
     invariant every label: u32 {
       common.has(label)
@@ -85,18 +88,18 @@ fn has_parent_in_each_tree(
     }
 
     if common.is_empty() { return false }
-    common = common.intersection(parent_labels(trees, group))
+    common = common.intersection(stems_above(trees, goal, steps.size, group))
   }
 
   prove common.is_empty() or common.has(common.keys()[0])
   not common.is_empty()
 }
 
-fn parent_labels(trees: Forest, occurrences: [Occurrence]) -> Set<u32> {
+fn stems_above(trees: Forest, goal: Goal, size: Int, occurrences: [Occurrence]) -> Set<u32> {
   proved require growth.are_inside(trees, occurrences)
   claim every label: u32 { result.has(label) == has_parent(trees, occurrences, label) }
 
-  Set.of(occurrences.filter_map(each => trees.parent_label(each.root)))
+  Set.of(occurrences.filter_map(each => goal.stem_above(trees, each.root, size)))
 }
 
 fn first_tree_without(

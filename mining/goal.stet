@@ -2,10 +2,17 @@
 
 import ./forest { Forest }
 import ./growth { Candidate, Occurrence, Step }
+import ./root_labels { RootLabels }
 
 part proofs/goal, proofs/routes
 
-pub data Goal { min_count: Int, min_size: Int, max_size: Int?, required: List<Required> }
+pub data Goal {
+  min_count: Int,
+  min_size: Int,
+  max_size: Int?,
+  required: List<Required>,
+  root_labels: RootLabels,
+}
 
 // A required label, and the positions of all the nodes that have it, in order.
 pub data Required { label: u32, places: List<u32> }
@@ -16,8 +23,15 @@ pub fn Goal.new(
   min_size: Int,
   max_size: Int?,
   required_labels: [Text],
+  root_labels: [Text],
 ) -> Goal {
-  Goal { min_count, min_size, max_size, required: find_labels(trees, required_labels) }
+  Goal {
+    min_count,
+    min_size,
+    max_size,
+    required: find_labels(trees, required_labels),
+    root_labels: RootLabels(trees, root_labels),
+  }
 }
 
 // This leaves out a label that no tree has. But if one of those is required, the forest is empty.
@@ -44,14 +58,24 @@ fn find_labels(trees: Forest, labels: [Text]) -> List<Required> {
   found.map((label, places) => Required { label, places })
 }
 
-// Whether a fragment has grown enough, both in size and in labels.
+// Whether a fragment begins with a root label and has grown enough, both in size and in labels.
 pub fn Goal.is_met_by(self, steps: [Step]) -> Bool {
   claim result == (steps.size >= @min_size and @has_required(steps))
 
-  steps.size >= @min_size and @required.all(each => each.is_in(steps))
+  steps.size >= @min_size
+    and @root_labels.allow(steps[0].label)
+    and @required.all(each => each.is_in(steps))
 }
 
 fn Required.is_in(self, steps: [Step]) -> Bool { steps.any(step => step.label == @label) }
+
+// The number of the stem that a cover could add to a fragment of `size` nodes whose root is at
+// `at`. A stem of one node always counts, since the fragments at the size limit have a pass of
+// their own.
+pub inline fn Goal.stem_above(self, trees: Forest, at: u32, size: Int) -> u32? {
+  room = (@max_size else Int.max_value()) - size
+  @root_labels.stem_above(trees, at, max(room, 1))
+}
 
 // The indexes in `required` of the labels that a fragment lacks.
 pub fn Goal.missing_from(self, steps: [Step]) -> List<Int> {
@@ -71,6 +95,8 @@ pub fn Goal.ceiling(self, trees: Forest, candidate: Candidate, missing: [Int]) -
   proved require @is_sound(trees) and growth.is_exact(trees, candidate)
   proved require @lists_missing(candidate.steps[..candidate.size - 1], missing)
   claim result <= candidate.count and @is_capped(trees, candidate.steps, result)
+
+  if candidate.size == 1 and not @root_labels.allow(candidate.step.label) { return 0 }
 
   proof count_caps(trees, self, candidate.steps)
   var ceiling = candidate.count

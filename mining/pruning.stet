@@ -23,6 +23,7 @@ pub data Trials { from: Int, untried: List<Insertion> }
 // what the pause held.
 pub fn shortcut(
   trees: Forest,
+  goal: Goal,
   steps: [Step],
   candidate: Candidate,
   take paused: Trials?,
@@ -47,7 +48,7 @@ pub fn shortcut(
   claim Insertion.applied_to.calls.size <= insertions.tries_before_pause
 
   proof growth.has_occurrences(trees, candidate)
-  if fixed == 0 and has_common_parent(trees, candidate.occurrences) {
+  if fixed == 0 and has_common_parent(trees, goal, candidate.occurrences) {
     proof common_parent_covers(trees, candidate)
     return :covered([])
   }
@@ -122,7 +123,7 @@ pub fn LookAhead.visit_next(
   if candidate.size == size { return :reaches }
 
   prove @queue.times_due(@queue.steps) > 0
-  longer = match shortcut(trees, @queue.steps, candidate, @paused.take(), start.size) {
+  longer = match shortcut(trees, goal, @queue.steps, candidate, @paused.take(), start.size) {
     :covered(remaining) => remaining
     :grow_in_full => growth.grow(trees, candidate, goal.min_count)
     :paused(trials) => {
@@ -137,14 +138,14 @@ pub fn LookAhead.visit_next(
   :unknown
 }
 
-fn has_common_parent(trees: Forest, occurrences: [Occurrence]) -> Bool {
+fn has_common_parent(trees: Forest, goal: Goal, occurrences: [Occurrence]) -> Bool {
   proved require growth.are_inside(trees, occurrences)
   claim if result {
     any label: u32 { are_under(trees, occurrences, label) }
   }
 
   label = trees.parent_label(occurrences[0].root) else return false
-  occurrences.all(each => trees.parent_label(each.root) == label)
+  goal.root_labels.allow(label) and occurrences.all(each => trees.parent_label(each.root) == label)
 }
 
 // If the very next node makes the same step at every occurrence, any other step would pass over it,

@@ -24,6 +24,8 @@ pub data Options {
   required_labels: List<Text> = [],
   // It may have none of these labels. What lies under a node that has one is still searched.
   banned_labels: List<Text> = [],
+  // Its root has to have one of these labels. An empty list allows any root.
+  root_labels: List<Text> = [],
   // Leaves out a fragment if a larger one that's listed contains it and is in all the same trees.
   skip_covered: Bool = false,
   // Lists fragments in order of count, highest first.
@@ -100,7 +102,8 @@ pub fn start(collection: [Tree], options: Options) -> Search fails TooManyNodes 
 
   Options { min_count, max_size, commonest_first, .. } = options
   trees = Forest(collection, options.required_labels, options.banned_labels)
-  goal = Goal(trees, min_count, options.min_size, max_size, options.required_labels)
+  goal =
+    Goal(trees, min_count, options.min_size, max_size, options.required_labels, options.root_labels)
   queue = Queue.of_seeds(trees, goal, commonest_first)
   pass: Pass = if options.skip_covered { :uncovered } else { :everything }
   Search {

@@ -128,11 +128,11 @@ fn visit(
   match take paused {
     none => match pass {
       :everything => :listed(growth.grow(trees, candidate, goal.min_count))
-      :uncovered => try_shortcut(trees, steps, candidate, none, goal.min_count)
+      :uncovered => try_shortcut(trees, goal, steps, candidate, none)
       :only_size(size) => grow_toward(trees, steps, candidate, goal.min_count, size, level)
     }
-    some(:in_shortcut(trials)) => try_shortcut(trees, steps, candidate, trials, goal.min_count)
-    some(:in_cover(untried, longer)) => try_covers(trees, steps, candidate, untried, longer)
+    some(:in_shortcut(trials)) => try_shortcut(trees, goal, steps, candidate, trials)
+    some(:in_cover(untried, longer)) => try_covers(trees, goal, steps, candidate, untried, longer)
     some(:in_look_ahead(ahead, longer)) => look_further(trees, goal, steps, ahead, longer)
   }
 }
@@ -176,31 +176,32 @@ fn look_further(
 
 fn try_shortcut(
   trees: Forest,
+  goal: Goal,
   steps: [Step],
   candidate: Candidate,
   take paused: Trials?,
-  min_count: Int,
 ) -> Visit {
   proved require growth.is_exact(trees, candidate) and steps == candidate.steps
-  proved require 1 <= min_count <= candidate.count
+  proved require goal.is_sound(trees) and goal.min_count <= candidate.count
   proved require if paused is some(trials) { trials.fit(trees, steps, 0) }
-  claim result.skips_only_covered(trees, candidate, min_count)
+  claim result.skips_only_covered(trees, candidate, goal.min_count)
   claim if result is :paused(:in_shortcut(rest)) {
     pruning.tries_left(rest, 0) < pruning.tries_left(old paused, 0)
   }
 
   claim is_within_budget(1)
 
-  match pruning.shortcut(trees, steps, candidate, paused) {
+  match pruning.shortcut(trees, goal, steps, candidate, paused) {
     :covered(remaining) => :left_out(remaining)
     :grow_in_full =>
-      try_covers(trees, steps, candidate, none, growth.grow(trees, candidate, min_count))
+      try_covers(trees, goal, steps, candidate, none, growth.grow(trees, candidate, goal.min_count))
     :paused(trials) => :paused(:in_shortcut(trials))
   }
 }
 
 fn try_covers(
   trees: Forest,
+  goal: Goal,
   steps: [Step],
   candidate: Candidate,
   take paused: List<Insertion>?,
@@ -213,7 +214,7 @@ fn try_covers(
     and cover.has_equal_children(trees, candidate, longer)
   proved require if paused is some(untried) { cover.has_all_covers(trees, steps, untried) }
 
-  match cover.decide(trees, steps, candidate, longer, paused) {
+  match cover.decide(trees, goal, steps, candidate, longer, paused) {
     :covered => :left_out(longer)
     :uncovered => :listed(longer)
     :paused(untried) => :paused(:in_cover(untried, longer))

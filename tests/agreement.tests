@@ -24,7 +24,14 @@ fn expect_commonest_first(trees: [Tree], options: Options, expected: [Fragment])
   expect in_order(fragments) == in_order(expected)
 }
 
-// Draws the options that only `mine_with` has, and tries them with and without skipping.
+fn expect_agreement_with(trees: [Tree], options: Options) {
+  expected = model.listed(trees, options)
+  expect in_order(mine_with(trees, options).list()) == in_order(expected)
+  expect_commonest_first(trees, options, expected)
+}
+
+// Draws the options that only `mine_with` has, and tries them with and without skipping and root
+// labels.
 fn expect_agreement_with_filters(trees: [Tree], min_count: Int, edit rng: random.Rng) {
   max_size: Int? = if rng.below(2) == 0 { none } else { 1 + rng.below(8) }
   min_size = 1 + rng.below(max_size else 5)
@@ -35,6 +42,7 @@ fn expect_agreement_with_filters(trees: [Tree], min_count: Int, edit rng: random
   required_labels = List
     .filled_by(rng.below(3), _ => labels[rng.below(3)])
     .filter(label => not banned_labels.has(label))
+  root_labels = List.filled_by(1 + rng.below(3), _ => labels[rng.below(4)])
   for skip_covered in [false, true] {
     options = Options {
       min_count,
@@ -45,9 +53,8 @@ fn expect_agreement_with_filters(trees: [Tree], min_count: Int, edit rng: random
       skip_covered,
     }
 
-    expected = model.listed(trees, options)
-    expect in_order(mine_with(trees, options).list()) == in_order(expected)
-    expect_commonest_first(trees, options, expected)
+    expect_agreement_with(trees, options)
+    expect_agreement_with(trees, Options { ..options, root_labels })
   }
 }
 
@@ -164,4 +171,20 @@ test "runs inside nests give what the model does" (seed: u64) {
   }
 
   expect_agreement_near(List.filled(2 + rng.below(2), original), edit rng)
+}
+
+// In a tall tree, a cover may begin several levels above a fragment, and so be over the size limit.
+test "tall trees give what the model does under root labels, at each size limit" (seed: u64) {
+  var rng = random.new(seed)
+  nodes =
+    nest(7, edit rng).nodes.map(node => Node { ..node, label: model.Letter.all[rng.below(3)].name })
+  original = Tree.from_nodes(nodes)
+  trees = [original, with_strays(original, edit rng), variation(original, edit rng)]
+  root_labels: List<Text> = if rng.below(3) == 0 { ["a", "b"] } else { ["a"] }
+  options = Options { min_count: 1 + rng.below(2), root_labels, skip_covered: true }
+  expect_agreement_with(trees, options)
+  expect_agreement_with(trees, Options { ..options, banned_labels: ["c"] })
+  for max_size in 1..=nodes.size {
+    expect_agreement_with(trees, Options { ..options, max_size })
+  }
 }

@@ -1,17 +1,7 @@
 // The options that choose which fragments are listed.
 
 import subtrees { BadFilter, BadOption, Options, Tree, mine_with }
-import ./samples { card_and_grid, numbered, statements }
-
-fn listing(options: Options) -> List<Text> { listing_of(statements(), options) }
-
-fn listing_of(trees: [Tree], options: Options) -> List<Text> {
-  mine_with(trees, options)
-    .map(found => {
-      "{found.shape} in {found.count} at {found.locations.map(place => (place.tree, place.node))}"
-    })
-    .sorted()
-}
+import ./samples { card_and_grid, listing, listing_of, numbered, statements }
 
 test "a minimum size may equal the size limit" {
   options = Options { min_count: 2, min_size: 3, max_size: 3, skip_covered: each(false, true) }

@@ -112,9 +112,16 @@ pub fn listed(trees: [Tree], options: Options) -> List<Fragment> {
     .filter(fragment => fragment.shape.nodes.size >= options.min_size)
     .filter(fragment => options.required_labels.all(label => has_label(fragment, label)))
     .filter(fragment => not options.banned_labels.any(label => has_label(fragment, label)))
+    .filter(
+      fragment => options.root_labels.is_empty() or begins_with_any(fragment, options.root_labels)
+    )
   if options.skip_covered { without_covered(wanted) } else { wanted }
 }
 
 fn has_label(fragment: Fragment, label: Str) -> Bool {
   fragment.shape.nodes.any(node => node.label == label)
+}
+
+fn begins_with_any(fragment: Fragment, labels: [Text]) -> Bool {
+  labels.has(fragment.shape.nodes[0].label)
 }

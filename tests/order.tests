@@ -95,6 +95,7 @@ test "budgets keep their promises under any options" (
     plain,
     Options { ..plain, min_size: max_size else 3 },
     Options { ..plain, required_labels: ["a"], banned_labels: ["b"] },
+    Options { ..plain, root_labels: ["a"] },
   )
 
   var search = mine_with(trees, options), twin = mine_with(trees, options)

@@ -1,6 +1,6 @@
 // Trees and helpers that several files of tests use.
 
-import subtrees { Fragment, Search, Tree }
+import subtrees { Fragment, Options, Search, Tree, mine_with }
 
 // The fragments that are left, taken with the same budget on each call.
 pub fn finish(edit search: Search, budget: Int) -> List<Fragment> {
@@ -24,6 +24,16 @@ pub fn statements() -> List<Tree> {
     "while(cond, block(call, assign, return))",
     "block(call, call)",
   ].map(text => Tree.parse(text))
+}
+
+pub fn listing(options: Options) -> List<Text> { listing_of(statements(), options) }
+
+pub fn listing_of(trees: [Tree], options: Options) -> List<Text> {
+  mine_with(trees, options)
+    .map(found => {
+      "{found.shape} in {found.count} at {found.locations.map(place => (place.tree, place.node))}"
+    })
+    .sorted()
 }
 
 // A root over leaves that are numbered from 1 to `count`, apart from the one that's `missing`.
