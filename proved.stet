@@ -17,6 +17,11 @@ pub fn whole_run(trees: [Tree], options: Options) -> List<Fragment> {
     every found in result { is_right(trees, found, options) }
   }
 
+  // If there are root labels, it begins with one of them.
+  claim if succeeds and options.root_labels.size > 0 {
+    every found in result { options.root_labels.has(found.shape.nodes[0].label) }
+  }
+
   // None is missed, unless skipping was asked for and a listed fragment covers it.
   claim if succeeds {
     every shape: Tree {

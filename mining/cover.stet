@@ -21,15 +21,16 @@ pub fn decide(
   longer: [Candidate],
   take paused: List<Insertion>?,
 ) -> Verdict {
-  proved require growth.is_exact(trees, candidate)
+  proved require goal.is_sound(trees)
+    and growth.is_exact(trees, candidate)
     and steps == candidate.steps
     and candidate.count >= 1
   proved require growth.grow_from(trees, candidate, longer)
     and has_equal_children(trees, candidate, longer)
   proved require if paused is some(untried) { has_all_covers(trees, steps, untried) }
   claim match result {
-    :covered => insertions.has_cover(trees, steps, 0)
-    :uncovered => not insertions.has_cover(trees, steps, 0)
+    :covered => insertions.has_cover(trees, goal, steps, 0)
+    :uncovered => not insertions.has_cover(trees, goal, steps, 0)
     :paused(rest) => has_all_covers(trees, steps, rest)
   }
 
@@ -37,7 +38,7 @@ pub fn decide(
   claim Insertion.applied_to.calls.size <= insertions.tries_before_pause
 
   proof growth.has_occurrences(trees, candidate)
-  proof equal_child_covers(trees, candidate, longer)
+  proof equal_child_covers(trees, goal, candidate, longer)
   if longer.any(each => each.count == candidate.count) { return :covered }
 
   // Whatever can be added in every tree can be added in this one.
@@ -75,16 +76,17 @@ fn has_stem_in_each_tree(
   by_tree: [[Occurrence]],
   sample: [Occurrence],
 ) -> Bool {
-  proved require are_trees(trees, steps, by_tree) and by_tree.has(sample)
-  claim result == any label: u32 { insertions.is_always_under(trees, steps, label) }
+  proved require goal.is_sound(trees) and are_trees(trees, steps, by_tree) and by_tree.has(sample)
+  claim result == any stem: u32 { insertions.stem_covers(trees, goal, steps, stem) }
 
-  proof parents_cover(trees, steps, by_tree)
+  proof stems_cover(trees, goal, steps, by_tree)
   var common = stems_above(trees, goal, steps.size, sample)
   for done, group in by_tree {
-    invariant every label: u32 {
-      common.has(label)
-        == (has_parent(trees, sample, label)
-          and every each in by_tree[..done] { has_parent(trees, each, label) })
+    invariant every stem: u32 {
+      common.has(stem)
+        == (goal.has_room_for(stem, steps.size)
+          and has_stem(trees, goal, sample, stem)
+          and every each in by_tree[..done] { has_stem(trees, goal, each, stem) })
     }
 
     if common.is_empty() { return false }
@@ -96,10 +98,22 @@ fn has_stem_in_each_tree(
 }
 
 fn stems_above(trees: Forest, goal: Goal, size: Int, occurrences: [Occurrence]) -> Set<u32> {
-  proved require growth.are_inside(trees, occurrences)
-  claim every label: u32 { result.has(label) == has_parent(trees, occurrences, label) }
+  proved require goal.is_sound(trees) and size >= 0 and growth.are_inside(trees, occurrences)
+  claim every stem: u32 {
+    result.has(stem) == (goal.has_room_for(stem, size) and has_stem(trees, goal, occurrences, stem))
+  }
 
-  Set.of(occurrences.filter_map(each => goal.stem_above(trees, each.root, size)))
+  var stems = Set<u32>()
+  for done, each in occurrences {
+    invariant every stem: u32 {
+      stems.has(stem)
+        == (goal.has_room_for(stem, size) and has_stem(trees, goal, occurrences[..done], stem))
+    }
+
+    if goal.stem_above(trees, each.root, size) is some(stem) { stems.add(stem) }
+  }
+
+  stems
 }
 
 fn first_tree_without(

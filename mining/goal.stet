@@ -60,7 +60,8 @@ fn find_labels(trees: Forest, labels: [Text]) -> List<Required> {
 
 // Whether a fragment begins with a root label and has grown enough, both in size and in labels.
 pub fn Goal.is_met_by(self, steps: [Step]) -> Bool {
-  claim result == (steps.size >= @min_size and @has_required(steps))
+  proved require steps.size > 0
+  claim result == (steps.size >= @min_size and @allows_root(steps) and @has_required(steps))
 
   steps.size >= @min_size
     and @root_labels.allow(steps[0].label)
@@ -73,8 +74,13 @@ fn Required.is_in(self, steps: [Step]) -> Bool { steps.any(step => step.label ==
 // `at`. A stem of one node always counts, since the fragments at the size limit have a pass of
 // their own.
 pub inline fn Goal.stem_above(self, trees: Forest, at: u32, size: Int) -> u32? {
-  room = (@max_size else Int.max_value()) - size
-  @root_labels.stem_above(trees, at, max(room, 1))
+  proved require @is_sound(trees) and at < trees.nodes.size and size >= 0
+  claim every stem: u32 {
+    (result == stem) == (@root_labels.number_at(trees, at) == stem and @has_room_for(stem, size))
+  }
+
+  room = if @max_size is some(limit) { max(limit - size, 1) } else { Int.max_value() }
+  @root_labels.stem_above(trees, at, room)
 }
 
 // The indexes in `required` of the labels that a fragment lacks.

@@ -1,9 +1,11 @@
 // Adds a leaf to a fragment anywhere before its last node, which growing never does.
 
 import ./forest { Forest }
+import ./goal { Goal }
 import ./growth { Occurrence, Step }
+import ./root_labels
 
-part proofs/additions, proofs/counting, proofs/proposals
+part proofs/additions, proofs/counting, proofs/proposals, proofs/stems
 
 // A new leaf that goes just before the fragment's step number `at`. It's at least as deep as that
 // step, or it would become its parent.

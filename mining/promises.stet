@@ -16,6 +16,7 @@ pub spec fn Options.ask_for(self, trees: [Tree], shape: Tree) -> Bool {
     and shape.nodes.size >= @min_size
     and shape.has_labels(@required_labels)
     and shape.lacks_labels(@banned_labels)
+    and shape.has_root_among(@root_labels)
 }
 
 // Skipping is on, and the fragment is covered by one that the options ask for.

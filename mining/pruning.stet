@@ -9,6 +9,7 @@ import ./goal { Goal }
 import ./growth { Candidate, Occurrence, Step }
 import ./insertions { Insertion }
 import ./queue { Queue }
+import ./root_labels
 
 part proofs/pruning, proofs/reaching
 
@@ -29,7 +30,8 @@ pub fn shortcut(
   take paused: Trials?,
   fixed: Int = 0,
 ) -> Shortcut {
-  proved require growth.is_exact(trees, candidate)
+  proved require goal.is_sound(trees)
+    and growth.is_exact(trees, candidate)
     and steps == candidate.steps
     and 0 <= fixed <= steps.size
     and candidate.count >= 1
@@ -41,7 +43,7 @@ pub fn shortcut(
   claim if result is :covered(remaining) {
     growth.grow_from(trees, candidate, remaining)
       and (every each in remaining { each.count >= candidate.count })
-      and drops_only_covered(trees, steps, remaining, fixed)
+      and drops_only_covered(trees, goal, steps, remaining, fixed)
   }
 
   claim growth.each_extension.calls.size <= Int(result is :covered(_))
@@ -49,12 +51,12 @@ pub fn shortcut(
 
   proof growth.has_occurrences(trees, candidate)
   if fixed == 0 and has_common_parent(trees, goal, candidate.occurrences) {
-    proof common_parent_covers(trees, candidate)
+    proof common_parent_covers(trees, goal, candidate)
     return :covered([])
   }
 
   if forced_growth(trees, candidate) is some(only) {
-    proof next_node_covers(trees, candidate, only, fixed)
+    proof next_node_covers(trees, goal, candidate, only, fixed)
     return :covered([only])
   }
 
@@ -141,7 +143,9 @@ pub fn LookAhead.visit_next(
 fn has_common_parent(trees: Forest, goal: Goal, occurrences: [Occurrence]) -> Bool {
   proved require growth.are_inside(trees, occurrences)
   claim if result {
-    any label: u32 { are_under(trees, occurrences, label) }
+    any label: u32 {
+      goal.root_labels.allow(label) and are_under(trees, occurrences, label)
+    }
   }
 
   label = trees.parent_label(occurrences[0].root) else return false

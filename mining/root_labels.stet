@@ -5,6 +5,8 @@
 
 import ./forest { Forest }
 
+part proofs/root_labels
+
 // `label` is the parent's. If that isn't a root label, `rest` is the number of the parent's own
 // stem. `size` counts the nodes. No stem has a banned label.
 pub data Stem { label: u32, rest: u32? = none, size: Int = 1 }
@@ -23,12 +25,18 @@ pub type RootLabels {
 }
 
 pub fn RootLabels.new(trees: Forest, labels: [Text]) -> RootLabels {
+  claim result.is_sound(trees) and result.are_given(trees, labels)
+
   if labels.is_empty() { return RootLabels { allows_any: true } }
 
   given = Set.of(labels)
   is_given = trees.labels.map(label => given.has(label))
   var above = List<u32?>(), stems = Set<Stem>()
   for at in 0..trees.nodes.size {
+    invariant above.size == at and stems.size <= at
+    invariant are_stems(trees, is_given, stems.keys(), above)
+
+    proof forest.links_of(trees, at)
     stem = find_stem(trees, is_given, stems, above, u32(at))
     above.push(stem.map(found => number_of(found, edit stems)))
   }
@@ -58,7 +66,10 @@ pub inline fn RootLabels.allow(self, label: u32) -> Bool {
 
 // The number of the stem above a node, if it has one of at most `room` nodes.
 pub inline fn RootLabels.stem_above(self, trees: Forest, at: u32, room: Int) -> u32? {
-  proved require room >= 1
+  proved require @is_sound(trees) and at < trees.nodes.size and room >= 1
+  claim every number: u32 {
+    (result == number) == (@number_at(trees, at) == number and @stem(number).size <= room)
+  }
 
   if @allows_any { return trees.parent_label(at) }
   number = try @above[at]

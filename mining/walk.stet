@@ -184,7 +184,7 @@ fn try_shortcut(
   proved require growth.is_exact(trees, candidate) and steps == candidate.steps
   proved require goal.is_sound(trees) and goal.min_count <= candidate.count
   proved require if paused is some(trials) { trials.fit(trees, steps, 0) }
-  claim result.skips_only_covered(trees, candidate, goal.min_count)
+  claim result.skips_only_covered(trees, goal, candidate)
   claim if result is :paused(:in_shortcut(rest)) {
     pruning.tries_left(rest, 0) < pruning.tries_left(old paused, 0)
   }
@@ -207,7 +207,8 @@ fn try_covers(
   take paused: List<Insertion>?,
   take longer: List<Candidate>,
 ) -> Visit {
-  proved require growth.is_exact(trees, candidate)
+  proved require goal.is_sound(trees)
+    and growth.is_exact(trees, candidate)
     and steps == candidate.steps
     and candidate.count >= 1
   proved require growth.grow_from(trees, candidate, longer)

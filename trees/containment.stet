@@ -58,3 +58,9 @@ pub spec fn Tree.lacks_labels(self, labels: [Text]) -> Bool {
   opaque
   every label in labels { not @has_label(label) }
 }
+
+// An empty list allows any root.
+pub spec fn Tree.has_root_among(self, labels: [Text]) -> Bool {
+  opaque
+  labels.size == 0 or labels.has(@nodes[0].label)
+}

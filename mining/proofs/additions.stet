@@ -2,12 +2,16 @@
 
 part of insertions
 
-// One more node can be added in every tree that has the fragment, and it comes after the first
+// A leaf or a stem can be added in every tree that has the fragment, and it comes after the first
 // `fixed` steps.
-pub spec fn has_cover(trees: Forest, steps: [Step], fixed: Int) -> Bool {
+pub spec fn has_cover(trees: Forest, goal: Goal, steps: [Step], fixed: Int) -> Bool {
   opaque
-  (fixed == 0 and any label: u32 { is_always_under(trees, steps, label) })
+  (fixed == 0 and any stem: u32 { stem_covers(trees, goal, steps, stem) })
     or any insertion: Insertion { insertion.at >= fixed and insertion.covers(trees, steps) }
+}
+
+pub spec fn stem_covers(trees: Forest, goal: Goal, steps: [Step], stem: u32) -> Bool {
+  goal.has_room_for(stem, steps.size) and always_hangs_from(trees, goal, steps, stem)
 }
 
 pub spec fn Insertion.covers(self, trees: Forest, steps: [Step]) -> Bool {
@@ -44,7 +48,7 @@ pub spec fn is_under(trees: Forest, occurrence: Occurrence, label: u32) -> Bool 
     and trees.allows(label)
 }
 
-pub spec fn is_under_in_tree(trees: Forest, steps: [Step], label: u32, number: Int) -> Bool {
+spec fn is_under_in_tree(trees: Forest, steps: [Step], label: u32, number: Int) -> Bool {
   opaque
   any each: Occurrence {
     growth.occurs(trees, steps, each)
@@ -54,7 +58,7 @@ pub spec fn is_under_in_tree(trees: Forest, steps: [Step], label: u32, number: I
 }
 
 // Each tree that has the fragment has it just below a node with this label.
-pub spec fn is_always_under(trees: Forest, steps: [Step], label: u32) -> Bool {
+spec fn is_always_under(trees: Forest, steps: [Step], label: u32) -> Bool {
   opaque
   every each: Occurrence {
     if growth.occurs(trees, steps, each) {
@@ -123,29 +127,43 @@ spec fn with_parent(label: u32, steps: [Step]) -> List<Step> {
     + steps.map(step => Step { ..step, depth: u32.of(step.depth + 1) else 0 })
 }
 
-pub proof fn cover_exists(trees: Forest, steps: [Step], fixed: Int) {
-  require has_cover(trees, steps, fixed), growth.support(trees, steps) > 0
-  claim has_larger(trees, steps, fixed)
+pub proof fn cover_exists(trees: Forest, goal: Goal, steps: [Step], fixed: Int) {
+  require goal.is_sound(trees),
+    has_cover(trees, goal, steps, fixed),
+    growth.support(trees, steps) > 0
+  claim has_larger(trees, goal, steps, fixed)
 
   growth.occurs_somewhere(trees, steps)
 
-  prove every label: u32 {
-    if fixed == 0 and is_always_under(trees, steps, label) { has_larger(trees, steps, fixed) }
+  prove every stem: u32 {
+    if fixed == 0 and stem_covers(trees, goal, steps, stem) {
+      has_larger(trees, goal, steps, fixed)
+    }
   } by {
-    parent_can_be_added(trees, steps, label)
+    stem_can_be_added(trees, goal, steps, stem)
   }
 
   prove every insertion: Insertion {
-    if insertion.at >= fixed and insertion.covers(trees, steps) { has_larger(trees, steps, fixed) }
+    if insertion.at >= fixed and insertion.covers(trees, steps) {
+      is_cover(trees, goal, steps, insertion.into(steps), fixed)
+    }
+  } by {
+    prove adds_step(steps, insertion.into(steps), insertion.at)
   }
 }
 
-pub spec fn has_larger(trees: Forest, steps: [Step], fixed: Int) -> Bool {
-  any larger: List<Step> {
-    growth.comes_with(trees, steps, larger)
-      and growth.are_allowed(trees, larger)
-      and any at in fixed..steps.size + 1 { adds_step(steps, larger, at) }
-  }
+pub spec fn has_larger(trees: Forest, goal: Goal, steps: [Step], fixed: Int) -> Bool {
+  any larger: List<Step> { is_cover(trees, goal, steps, larger, fixed) }
+}
+
+// `larger` adds a leaf or a stem after the first `fixed` steps, and loses no tree.
+pub spec fn is_cover(trees: Forest, goal: Goal, steps: [Step], larger: [Step], fixed: Int) -> Bool {
+  adds_leaf = any at in max(fixed, 1)..steps.size + 1 { adds_step(steps, larger, at) }
+  fits = larger.size == steps.size + 1 or goal.allows_size(larger.size)
+  growth.comes_with(trees, steps, larger)
+    and growth.are_allowed(trees, larger)
+    and (adds_leaf
+      or (fixed == 0 and adds_above(steps, larger) and goal.allows_root(larger) and fits))
 }
 
 proof fn parent_can_be_added(trees: Forest, steps: [Step], label: u32) {
@@ -206,32 +224,21 @@ proof fn parent_occurs(
   }
 }
 
-pub proof fn added_step_is_a_cover(trees: Forest, steps: [Step], larger: [Step], at: Int) {
-  require has_one_root(steps), adds_step(steps, larger, at), growth.comes_with(trees, steps, larger)
+pub proof fn added_leaf_is_a_cover(
+  trees: Forest,
+  goal: Goal,
+  steps: [Step],
+  larger: [Step],
+  at: Int,
+) {
+  require at > 0, adds_step(steps, larger, at), growth.comes_with(trees, steps, larger)
   require growth.are_allowed(trees, larger)
-  claim has_cover(trees, steps, 0)
+  claim has_cover(trees, goal, steps, 0)
 
-  if at == 0 {
-    prove every each: Occurrence {
-      if growth.occurs(trees, larger, each) {
-        is_under_in_tree(trees, steps, larger[0].label, growth.tree_of(trees, each))
-      }
-    } by {
-      parent_can_go(trees, steps, larger, steps.size, each)
-      lowered = Occurrence { ..each, root: growth.up_to(trees, larger, each, 1).last }
-      unfold growth.up_to(trees, larger, each, steps.size)
-      forest.parent_is_above(trees, lowered.root)
-      occurrence_starts(trees, larger, each)
-      prove growth.occurs(trees, steps, lowered) and is_under(trees, lowered, larger[0].label)
-    }
-
-    prove is_always_under(trees, steps, larger[0].label)
-  } else {
-    unfold adds_step(steps, larger, at)
-    insertion = Insertion { at, step: larger[at] }
-    prove insertion.into(steps) == larger
-    prove insertion.covers(trees, steps)
-  }
+  unfold adds_step(steps, larger, at)
+  insertion = Insertion { at, step: larger[at] }
+  prove insertion.into(steps) == larger
+  prove insertion.covers(trees, steps)
 }
 
 pub spec fn has_one_root(steps: [Step]) -> Bool {

@@ -61,10 +61,10 @@ pub spec fn has_all_covers(trees: Forest, steps: [Step], untried: [Insertion]) -
   }
 }
 
-proof fn equal_child_covers(trees: Forest, parent: Candidate, longer: [Candidate]) {
+proof fn equal_child_covers(trees: Forest, goal: Goal, parent: Candidate, longer: [Candidate]) {
   require growth.is_exact(trees, parent), growth.grow_from(trees, parent, longer)
   claim every child in longer {
-    if child.count == parent.count { insertions.has_cover(trees, parent.steps, 0) }
+    if child.count == parent.count { insertions.has_cover(trees, goal, parent.steps, 0) }
   } by {
     growth.prefix_is_no_rarer(trees, parent.steps, child.steps)
     growth.compare_supports(trees, child.steps, parent.steps)
@@ -87,26 +87,32 @@ proof fn equal_child_covers(trees: Forest, parent: Candidate, longer: [Candidate
   }
 }
 
-spec fn has_parent(trees: Forest, occurrences: [Occurrence], label: u32) -> Bool {
+spec fn has_stem(trees: Forest, goal: Goal, occurrences: [Occurrence], stem: u32) -> Bool {
   opaque
-  any each in occurrences { insertions.is_under(trees, each, label) }
+  any each in occurrences { insertions.hangs_from(trees, goal, each, stem) }
 }
 
-proof fn parents_cover(trees: Forest, steps: [Step], by_tree: [[Occurrence]]) {
+proof fn stems_cover(trees: Forest, goal: Goal, steps: [Step], by_tree: [[Occurrence]]) {
   require are_trees(trees, steps, by_tree)
   claim every group in by_tree { growth.are_inside(trees, group) }
-  claim every label: u32 {
-    insertions.is_always_under(trees, steps, label)
-      == every group in by_tree { has_parent(trees, group, label) }
+  claim every stem: u32 {
+    insertions.always_hangs_from(trees, goal, steps, stem)
+      == every group in by_tree { has_stem(trees, goal, group, stem) }
   } by {
-    parent_covers(trees, steps, by_tree, label)
+    one_stem_covers(trees, goal, steps, by_tree, stem)
   }
 }
 
-proof fn parent_covers(trees: Forest, steps: [Step], by_tree: [[Occurrence]], label: u32) {
+proof fn one_stem_covers(
+  trees: Forest,
+  goal: Goal,
+  steps: [Step],
+  by_tree: [[Occurrence]],
+  stem: u32,
+) {
   require are_trees(trees, steps, by_tree)
-  claim insertions.is_always_under(trees, steps, label) == every group in by_tree {
-    any each in group { insertions.is_under(trees, each, label) }
+  claim insertions.always_hangs_from(trees, goal, steps, stem) == every group in by_tree {
+    any each in group { insertions.hangs_from(trees, goal, each, stem) }
   }
 }
 
@@ -172,12 +178,6 @@ proof fn sample_shows_covers(
 ) {
   require are_trees(trees, steps, by_tree), by_tree.has(sample)
   claim insertions.are_some_occurrences(trees, steps, sample)
-  claim every label: u32 {
-    if insertions.is_always_under(trees, steps, label) {
-      any each in sample { insertions.is_under(trees, each, label) }
-    }
-  }
-
   claim every insertion: Insertion {
     if insertion.at < steps.size and insertion.covers(trees, steps) {
       insertions.leave_room(trees, steps, sample, insertion)

@@ -4,7 +4,20 @@ part of goal
 
 // The fragment is one to list, unless it's too large or is covered.
 pub spec fn Goal.accepts(self, trees: Forest, steps: [Step]) -> Bool {
-  growth.support(trees, steps) >= @min_count and steps.size >= @min_size and @has_required(steps)
+  growth.support(trees, steps) >= @min_count
+    and steps.size >= @min_size
+    and @allows_root(steps)
+    and @has_required(steps)
+}
+
+pub spec fn Goal.allows_root(self, steps: [Step]) -> Bool {
+  steps.size > 0 and @root_labels.allow(steps[0].label)
+}
+
+// A cover may add this stem to a fragment of `size` nodes.
+pub spec fn Goal.has_room_for(self, stem: u32, size: Int) -> Bool {
+  added = @root_labels.stem(stem).size
+  added <= 1 or @allows_size(size + added)
 }
 
 pub spec fn Goal.allows_size(self, size: Int) -> Bool { size <= (@max_size else size) }
@@ -22,6 +35,7 @@ pub spec fn Goal.is_sound(self, trees: Forest) -> Bool {
   @min_count >= 1
     and @min_size >= 1
     and @allows_size(@min_size)
+    and @root_labels.is_sound(trees)
     and every each in @required { each.is_sound(trees) }
 }
 

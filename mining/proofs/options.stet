@@ -12,6 +12,7 @@ spec fn are_made_for(trees: Forest, wanted: Goal, options: Options) -> Bool {
     and trees.required == options.required_labels
     and trees.banned == options.banned_labels
     and goal.are_numbered(trees, options.required_labels, wanted.required)
+    and wanted.root_labels.are_given(trees, options.root_labels)
 }
 
 // A tree that has a fragment with all the required labels hasn't been left out.
@@ -46,6 +47,11 @@ proof fn bans_agree(trees: Forest, steps: [Step], shape: Tree) {
   claim growth.are_allowed(trees, steps) == shape.lacks_labels(trees.banned)
 }
 
+proof fn roots_agree(trees: Forest, wanted: Goal, options: Options, steps: [Step], shape: Tree) {
+  require are_made_for(trees, wanted, options), spells(trees, steps, shape)
+  claim wanted.allows_root(steps) == shape.has_root_among(options.root_labels)
+}
+
 proof fn requirements_agree(trees: Forest, wanted: Goal, steps: [Step], shape: Tree) {
   require spells(trees, steps, shape),
     goal.are_numbered(trees, trees.required, wanted.required),
@@ -74,6 +80,7 @@ proof fn asked_is_accepted(trees: Forest, wanted: Goal, options: Options, shape:
   bans_agree(trees, steps, shape)
   support_is_count(trees, steps, shape)
   requirements_agree(trees, wanted, steps, shape)
+  roots_agree(trees, wanted, options, steps, shape)
 }
 
 proof fn covered_is_skipped(
@@ -87,14 +94,12 @@ proof fn covered_is_skipped(
     options.ask_for(trees.collection, shape),
     options.skip_covered
   require spells(trees, steps, shape), growth.support(trees, steps) > 0
-  require steps.size != options.max_size, insertions.has_cover(trees, steps, 0)
+  require steps.size != options.max_size, insertions.has_cover(trees, wanted, steps, 0)
   claim options.skip(trees.collection, shape)
 
-  added_node_covers(trees, steps, shape)
+  added_nodes_cover(trees, wanted, options, steps, shape)
   prove every larger: Tree {
-    if larger.nodes.size == steps.size + 1
-        and covers(trees.sources, larger, shape)
-        and larger.lacks_labels(trees.banned) {
+    if is_allowed_cover(trees, options, larger, shape) {
       options.ask_for(trees.collection, larger) and covers(trees.collection, larger, shape)
     }
   } by {
@@ -129,7 +134,8 @@ proof fn wanted_is_right(run: Search, steps: [Step], found: Fragment) {
   requirements_agree(trees, run.goal, steps, found.shape)
   bans_agree(trees, steps, found.shape)
   counts_agree(trees.collection, trees.required, found.shape)
-  any_cover_adds_a_node(trees, steps, found.shape)
+  roots_agree(trees, run.goal, run.options, steps, found.shape)
+  any_cover_adds_nodes(trees, run.goal, run.options, steps, found.shape)
   prove every larger: Tree {
     if run.skips_covered() and run.asks_for(larger) {
       not covers(trees.collection, larger, found.shape)

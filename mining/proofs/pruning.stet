@@ -49,13 +49,14 @@ proof fn forced_growth_is_exact(trees: Forest, parent: Candidate, step: Step, fo
 // Every fragment that starts with `start` is covered, unless it's due from `remaining`.
 pub spec fn drops_only_covered(
   trees: Forest,
+  goal: Goal,
   start: [Step],
   remaining: [Candidate],
   fixed: Int,
 ) -> Bool {
   every steps: List<Step> {
     if is_in_branch(trees, start, steps) {
-      growth.is_due(remaining, steps) or insertions.has_cover(trees, steps, fixed)
+      growth.is_due(remaining, steps) or insertions.has_cover(trees, goal, steps, fixed)
     }
   }
 }
@@ -68,33 +69,48 @@ spec fn are_under(trees: Forest, occurrences: [Occurrence], label: u32) -> Bool 
   every each in occurrences { insertions.is_under(trees, each, label) }
 }
 
-proof fn common_parent_covers(trees: Forest, start: Candidate) {
-  require growth.is_exact(trees, start),
-    any label: u32 { are_under(trees, start.occurrences, label) }
-  claim drops_only_covered(trees, start.steps, [], 0)
+proof fn common_parent_covers(trees: Forest, goal: Goal, start: Candidate) {
+  require goal.is_sound(trees), growth.is_exact(trees, start), start.occurrences.size > 0
+  require any label: u32 {
+    goal.root_labels.allow(label) and are_under(trees, start.occurrences, label)
+  }
 
-  prove every label: u32 {
-    every steps: List<Step> {
-      if are_under(trees, start.occurrences, label) and start.steps.is_prefix_of(steps) {
-        insertions.is_always_under(trees, steps, label)
-      }
-    }
+  claim drops_only_covered(trees, goal, start.steps, [], 0)
+
+  // The parent is a whole stem.
+  first = start.occurrences[0].root
+  root_labels.stem_of(trees, goal.root_labels, first)
+  stem = goal.root_labels.number_at(trees, first) else 0
+  prove goal.root_labels.stem(stem).size == 1
+  prove every each in start.occurrences { insertions.hangs_from(trees, goal, each, stem) } by {
+    root_labels.stem_of(trees, goal.root_labels, each.root)
+    root_labels.stems_differ(trees, goal.root_labels, first, each.root)
+  }
+
+  prove every steps: List<Step> {
+    if start.steps.is_prefix_of(steps) { insertions.stem_covers(trees, goal, steps, stem) }
   } by {
     prove every each: Occurrence {
-      if growth.occurs(trees, steps, each) { insertions.is_under(trees, each, label) }
+      if growth.occurs(trees, steps, each) { insertions.hangs_from(trees, goal, each, stem) }
     } by {
       prove start.occurrences.has(growth.up_to(trees, steps, each, start.size - 1))
     }
   }
 }
 
-proof fn next_node_covers(trees: Forest, start: Candidate, only: Candidate, fixed: Int) {
+proof fn next_node_covers(
+  trees: Forest,
+  goal: Goal,
+  start: Candidate,
+  only: Candidate,
+  fixed: Int,
+) {
   require growth.is_exact(trees, start),
     only.steps == start.steps + [only.step],
     fixed <= start.size,
     trees.allows(only.step.label)
   require every each in start.occurrences { is_next(trees, each, only.step) }
-  claim drops_only_covered(trees, start.steps, [only], fixed)
+  claim drops_only_covered(trees, goal, start.steps, [only], fixed)
 
   insertion = Insertion { at: start.size, step: only.step }
   prove every steps: List<Step> {

@@ -27,8 +27,9 @@ proof fn too_few_nodes_are_left(trees: Forest, start: Candidate, min_count: Int,
   }
 }
 
-pub spec fn is_uncovered(trees: Forest, steps: [Step], min_count: Int, fixed: Int) -> Bool {
-  growth.support(trees, steps) >= min_count and not insertions.has_cover(trees, steps, fixed)
+pub spec fn is_uncovered(trees: Forest, goal: Goal, steps: [Step], fixed: Int) -> Bool {
+  growth.support(trees, steps) >= goal.min_count
+    and not insertions.has_cover(trees, goal, steps, fixed)
 }
 
 // The fragment grows from `start`, is accepted, and has at least `size` nodes.
@@ -46,7 +47,7 @@ pub spec fn has_uncovered_ahead(
 ) -> Bool {
   every steps: List<Step> {
     if is_large(trees, goal, start, size, steps)
-        and not insertions.has_cover(trees, steps, start.size) {
+        and not insertions.has_cover(trees, goal, steps, start.size) {
       queue.times_due(steps) > 0
     }
   }
@@ -79,15 +80,15 @@ pub spec fn LookAhead.work_left(self, start: [Step]) -> (Int, Int) {
 // Each uncovered fragment that grows from `parent` is due from `longer`.
 pub spec fn keeps_uncovered(
   trees: Forest,
+  goal: Goal,
   parent: [Step],
   longer: [Candidate],
-  min_count: Int,
   fixed: Int,
 ) -> Bool {
   every steps: List<Step> {
     if parent.is_prefix_of(steps)
         and steps.size > parent.size
-        and is_uncovered(trees, steps, min_count, fixed) {
+        and is_uncovered(trees, goal, steps, fixed) {
       growth.is_due(longer, steps)
     }
   }
@@ -103,7 +104,7 @@ pub proof fn uncovered_stay_ahead(
   after: Queue,
 ) {
   require has_uncovered_ahead(trees, goal, start, size, before), before.steps.size < size
-  require keeps_uncovered(trees, before.steps, longer, goal.min_count, start.size)
+  require keeps_uncovered(trees, goal, before.steps, longer, start.size)
   require after.replaces_top(trees, goal, before, longer)
   claim has_uncovered_ahead(trees, goal, start, size, after)
 }
@@ -119,7 +120,7 @@ pub proof fn queue_caps_large(
 ) {
   require has_uncovered_ahead(trees, goal, start, size, queue),
     queue.is_capped(trees, goal, count),
-    goal.min_count >= 1
+    goal.is_sound(trees)
   claim caps_large(trees, goal, start, size, count)
 
   prove every steps: List<Step> {
@@ -142,21 +143,17 @@ proof fn large_is_rare(
 ) {
   require has_uncovered_ahead(trees, goal, start, size, queue),
     queue.is_capped(trees, goal, count),
-    goal.min_count >= 1
+    goal.is_sound(trees)
   require is_large(trees, goal, start, size, steps)
   decreases (1 << 32) - steps.size
   claim growth.support(trees, steps) <= count
 
   growth.occurs_somewhere(trees, steps)
-  if insertions.has_cover(trees, steps, start.size) {
-    insertions.cover_exists(trees, steps, start.size)
+  if insertions.has_cover(trees, goal, steps, start.size) {
+    insertions.cover_exists(trees, goal, steps, start.size)
     prove every larger: List<Step> {
-      every at in start.size..steps.size + 1 {
-        if insertions.adds_step(steps, larger, at)
-            and growth.comes_with(trees, steps, larger)
-            and growth.are_allowed(trees, larger) {
-          growth.support(trees, steps) <= count
-        }
+      if insertions.is_cover(trees, goal, steps, larger, start.size) {
+        growth.support(trees, steps) <= count
       }
     } by {
       growth.compare_supports(trees, steps, larger)

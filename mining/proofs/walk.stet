@@ -8,7 +8,7 @@ spec fn is_wanted(trees: Forest, goal: Goal, steps: [Step], pass: Pass) -> Bool 
     and goal.allows_size(steps.size)
     and (pass is :everything
       or steps.size == goal.max_size
-      or not insertions.has_cover(trees, steps, 0))
+      or not insertions.has_cover(trees, goal, steps, 0))
 }
 
 // This is the pass that should list the fragment.
@@ -48,29 +48,29 @@ spec fn is_sound_visit(
   (if is_listed and goal.accepts(trees, top) { pass.lists(trees, goal, top) })
     and keeps_wanted(trees, goal, top, pass, is_listed, longer)
     and (if pass is :uncovered and top.size != goal.max_size {
-      pruning.keeps_uncovered(trees, top, longer, goal.min_count, 0)
+      pruning.keeps_uncovered(trees, goal, top, longer, 0)
     })
     and growth.add_to(trees, top, longer)
     and (longer.size == 0 or top.size != goal.max_size)
 }
 
 // With skipping, a visit lists just what's uncovered, and its branches lead to all else that is.
-spec fn Visit.skips_only_covered(self, trees: Forest, top: Candidate, min_count: Int) -> Bool {
+spec fn Visit.skips_only_covered(self, trees: Forest, goal: Goal, top: Candidate) -> Bool {
   match self {
     :listed(longer) | :left_out(longer) => (self is :left_out(_))
-        == insertions.has_cover(trees, top.steps, 0)
-      and pruning.keeps_uncovered(trees, top.steps, longer, min_count, 0)
+        == insertions.has_cover(trees, goal, top.steps, 0)
+      and pruning.keeps_uncovered(trees, goal, top.steps, longer, 0)
       and growth.grow_from(trees, top, longer)
-      and every each in longer { each.count >= min_count }
-    :paused(pause) => pause.tests_covers(trees, top.steps, min_count)
+      and every each in longer { each.count >= goal.min_count }
+    :paused(pause) => pause.tests_covers(trees, goal, top.steps)
   }
 }
 
-spec fn Pause.tests_covers(self, trees: Forest, top: [Step], min_count: Int) -> Bool {
+spec fn Pause.tests_covers(self, trees: Forest, goal: Goal, top: [Step]) -> Bool {
   match self {
     :in_shortcut(trials) => trials.fit(trees, top, 0)
     :in_cover(untried, longer) => cover.has_all_covers(trees, top, untried)
-      and growth.are_children(trees, top, longer, min_count)
+      and growth.are_children(trees, top, longer, goal.min_count)
     :in_look_ahead(_, _) => false
   }
 }
@@ -83,7 +83,7 @@ spec fn Pause.fits(self, trees: Forest, goal: Goal, top: [Step], pass: Pass, lev
         and (ahead.queue.level >= level or ahead.queue.is_ranked(trees, goal))
         and growth.are_children(trees, top, longer, goal.min_count)
     } else {
-      pass is :uncovered and @tests_covers(trees, top, goal.min_count)
+      pass is :uncovered and @tests_covers(trees, goal, top)
     }
 }
 

@@ -79,43 +79,95 @@ pub proof fn one_more_node_contains(smaller: Tree, larger: Tree, at: Int) {
   placement_is_a_match(smaller, larger, places[0], places)
 }
 
+pub proof fn more_above_contains(smaller: Tree, larger: Tree) {
+  spec added = larger.nodes.size - smaller.nodes.size
+
+  require added > 0,
+    every i, node in smaller.nodes {
+      larger.nodes[i + added].label == node.label
+        and larger.nodes[i + added].depth == node.depth + added
+    }
+
+  claim larger.contains(smaller)
+
+  placement_is_a_match(smaller, larger, added, range_list(added, larger.nodes.size))
+}
+
 pub spec fn with_nodes(nodes: [Node]) -> Tree {
   require is_outline(nodes), nodes.size <= 1 << 48
 
   Tree { nodes }
 }
 
-// `larger` contains a fragment that adds just one node to `smaller`.
+// `larger` contains a fragment that adds just one leaf to `smaller`.
 pub spec fn has_one_more(larger: Tree, smaller: Tree) -> Bool {
   any middle: Tree {
     larger.contains(middle)
-      and any at in 0..middle.nodes.size { adds_node(smaller.nodes, middle.nodes, at) }
+      and any at in 1..middle.nodes.size { adds_node(smaller.nodes, middle.nodes, at) }
   }
 }
 
-pub proof fn one_more_node_is_between(larger: Tree, smaller: Tree) {
+// `larger` has `smaller` somewhere below its root.
+pub spec fn has_lower(larger: Tree, smaller: Tree) -> Bool {
+  any root in 1..=larger.nodes.size - smaller.nodes.size { larger.has_at(root, smaller) }
+}
+
+pub proof fn shares_root_or_is_lower(larger: Tree, smaller: Tree) {
   require larger.contains(smaller), larger.nodes.size > smaller.nodes.size
-  claim has_one_more(larger, smaller)
+  claim has_one_more(larger, smaller) or has_lower(larger, smaller)
 
   has_placement(larger, smaller)
   prove every places: List<Int> {
-    if is_placement(smaller, larger, places) { has_one_more(larger, smaller) }
+    if is_placement(smaller, larger, places) {
+      has_one_more(larger, smaller) or has_lower(larger, smaller)
+    }
   } by {
     if places.first() == 0 {
       first_gap_is_between(larger, smaller, places)
     } else {
-      parent_is_between(larger, smaller, places)
+      places_spread(places, places.size - 1)
+      placement_is_a_match(smaller, larger, places[0], places)
     }
   }
 }
 
-proof fn parent_is_between(larger: Tree, smaller: Tree, places: [Int]) {
-  require is_placement(smaller, larger, places),
-    places.first() != 0,
-    larger.nodes.size > smaller.nodes.size
-  claim has_one_more(larger, smaller)
+proof fn places_spread(places: [Int], last: Int) {
+  require 0 <= last < places.size, every i in 1..places.size { places[i - 1] < places[i] }
+  claim places[0] + last <= places[last]
 
-  parent = ancestor(larger.nodes, places[0], larger.nodes[places[0]].depth - 1)
+  if last > 0 { places_spread(places, last - 1) }
+}
+
+// `larger` has a fragment that adds a parent to `smaller`, at a node before `root`.
+pub spec fn has_with_parent(larger: Tree, smaller: Tree, root: Int) -> Bool {
+  any middle: Tree {
+    adds_node(smaller.nodes, middle.nodes, 0)
+      and any parent in 0..root { larger.has_at(parent, middle) }
+  }
+}
+
+pub proof fn lower_part_has_parent(larger: Tree, smaller: Tree, root: Int) {
+  require root > 0, larger.has_at(root, smaller)
+  claim has_with_parent(larger, smaller, root)
+
+  prove every places: List<Int> {
+    if is_match(smaller.nodes, larger.nodes, root, places) {
+      has_with_parent(larger, smaller, root)
+    }
+  } by {
+    match_is_placed(smaller.nodes, larger.nodes, root, places)
+    parent_is_between(larger, smaller, root, places)
+  }
+}
+
+proof fn parent_is_between(larger: Tree, smaller: Tree, root: Int, places: [Int]) {
+  require root > 0,
+    is_placed(smaller.nodes, larger.nodes, root, places),
+    places.size == smaller.nodes.size
+  claim has_with_parent(larger, smaller, root)
+
+  places_spread(places, places.size - 1)
+  parent = ancestor(larger.nodes, root, larger.nodes[root].depth - 1)
   nodes = [Node { ..larger.nodes[parent], depth: 0 }]
     + smaller.nodes.map(node => Node { ..node, depth: node.depth + 1 })
   middle = with_nodes(nodes)
