@@ -104,12 +104,7 @@ fn stems_above(trees: Forest, goal: Goal, size: Int, occurrences: [Occurrence]) 
   }
 
   var stems = Set<u32>()
-  for done, each in occurrences {
-    invariant every stem: u32 {
-      stems.has(stem)
-        == (goal.has_room_for(stem, size) and has_stem(trees, goal, occurrences[..done], stem))
-    }
-
+  for each in occurrences {
     if goal.stem_above(trees, each.root, size) is some(stem) { stems.add(stem) }
   }
 

@@ -68,7 +68,6 @@ fn Walk.set_aside_rarer(edit self, trees: Forest, goal: Goal) -> Walk? {
   if level >= @queue.level { return none }
 
   candidate = @queue.top() else panic("a paused visit has a candidate")
-  proof queue.top_is_due(trees, goal, @queue)
   proof pruning.queue_caps_large(
     trees,
     goal,

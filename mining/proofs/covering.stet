@@ -73,7 +73,6 @@ proof fn added_steps_cover(
   require insertions.is_cover(trees, wanted, steps, longer, 0)
   claim has_allowed_cover(trees, options, shape)
 
-  growth.compare_supports(trees, steps, longer)
   growth.occurs_somewhere(trees, longer)
   nodes = nodes_of(trees, longer)
   prove every each: Occurrence {
@@ -86,8 +85,6 @@ proof fn added_steps_cover(
 
   larger = tree.with_nodes(nodes)
   bans_agree(trees, longer, larger)
-  roots_agree(trees, wanted, options, steps, shape)
-  roots_agree(trees, wanted, options, longer, larger)
   if insertions.adds_above(steps, longer) {
     tree.more_above_contains(shape, larger)
   } else {
@@ -102,11 +99,8 @@ proof fn added_steps_cover(
     source.contains(larger) == source.contains(shape)
   } by {
     containing_agrees(trees, steps, shape, number)
-    containing_agrees(trees, longer, larger, number)
     if source.contains(larger) { tree.containing_is_transitive(source, larger, shape) }
   }
-
-  prove is_allowed_cover(trees, options, larger, shape)
 }
 
 proof fn any_cover_adds_nodes(
@@ -179,7 +173,6 @@ proof fn lower_part_has_stem(
   } by {
     longer = steps_of(trees, middle)
     added_node_is_a_step(trees, steps, shape, middle, larger, 0)
-    roots_agree(trees, wanted, options, longer, middle)
     if not wanted.allows_root(longer) {
       growth.compare_supports(trees, steps, longer)
       lower_part_has_stem(trees, wanted, options, longer, middle, larger, parent)
@@ -210,7 +203,6 @@ proof fn added_node_is_a_step(
   tree.one_more_node_contains(shape, middle, at)
   prove every source in trees.sources { source.contains(shape) == source.contains(middle) } by {
     if source.contains(shape) { tree.containing_is_transitive(source, larger, middle) }
-    if source.contains(middle) { tree.containing_is_transitive(source, middle, shape) }
   }
 
   support_is_count(trees, steps, shape)

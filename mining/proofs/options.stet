@@ -47,11 +47,6 @@ proof fn bans_agree(trees: Forest, steps: [Step], shape: Tree) {
   claim growth.are_allowed(trees, steps) == shape.lacks_labels(trees.banned)
 }
 
-proof fn roots_agree(trees: Forest, wanted: Goal, options: Options, steps: [Step], shape: Tree) {
-  require are_made_for(trees, wanted, options), spells(trees, steps, shape)
-  claim wanted.allows_root(steps) == shape.has_root_among(options.root_labels)
-}
-
 proof fn requirements_agree(trees: Forest, wanted: Goal, steps: [Step], shape: Tree) {
   require spells(trees, steps, shape),
     goal.are_numbered(trees, trees.required, wanted.required),
@@ -80,7 +75,6 @@ proof fn asked_is_accepted(trees: Forest, wanted: Goal, options: Options, shape:
   bans_agree(trees, steps, shape)
   support_is_count(trees, steps, shape)
   requirements_agree(trees, wanted, steps, shape)
-  roots_agree(trees, wanted, options, steps, shape)
 }
 
 proof fn covered_is_skipped(
@@ -104,7 +98,6 @@ proof fn covered_is_skipped(
     }
   } by {
     covers_agree(trees, larger, shape)
-    tree.containing_keeps_labels(larger, shape, trees.required)
   }
 }
 
@@ -134,7 +127,6 @@ proof fn wanted_is_right(run: Search, steps: [Step], found: Fragment) {
   requirements_agree(trees, run.goal, steps, found.shape)
   bans_agree(trees, steps, found.shape)
   counts_agree(trees.collection, trees.required, found.shape)
-  roots_agree(trees, run.goal, run.options, steps, found.shape)
   any_cover_adds_nodes(trees, run.goal, run.options, steps, found.shape)
   prove every larger: Tree {
     if run.skips_covered() and run.asks_for(larger) {

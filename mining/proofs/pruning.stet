@@ -81,7 +81,6 @@ proof fn common_parent_covers(trees: Forest, goal: Goal, start: Candidate) {
   first = start.occurrences[0].root
   root_labels.stem_of(trees, goal.root_labels, first)
   stem = goal.root_labels.number_at(trees, first) else 0
-  prove goal.root_labels.stem(stem).size == 1
   prove every each in start.occurrences { insertions.hangs_from(trees, goal, each, stem) } by {
     root_labels.stem_of(trees, goal.root_labels, each.root)
     root_labels.stems_differ(trees, goal.root_labels, first, each.root)

@@ -94,10 +94,6 @@ pub proof fn stem_of(trees: Forest, roots: RootLabels, at: Int) {
           and stem.size > 1
       }
   }
-
-  if not roots.allows_any {
-    prove has_right_stem(trees, roots.is_given, roots.stems, roots.above, at)
-  }
 }
 
 pub proof fn stems_differ(trees: Forest, roots: RootLabels, one: Int, other: Int) {
@@ -105,10 +101,5 @@ pub proof fn stems_differ(trees: Forest, roots: RootLabels, one: Int, other: Int
   claim if roots.number_at(trees, one) is some(first)
       and roots.number_at(trees, other) is some(second) {
     (roots.stem(first) == roots.stem(second)) == (first == second)
-  }
-
-  if not roots.allows_any {
-    prove has_right_stem(trees, roots.is_given, roots.stems, roots.above, one)
-    prove has_right_stem(trees, roots.is_given, roots.stems, roots.above, other)
   }
 }

@@ -66,16 +66,9 @@ proof fn stem_can_be_added(trees: Forest, goal: Goal, steps: [Step], number: u32
   middle = with_parent(stem.label, steps)
   stem_loses_parent(trees, goal, steps, number)
   if stem.rest is some(rest) {
-    growth.compare_supports(trees, steps, middle)
     stem_can_be_added(trees, goal, middle, rest)
-    prove every larger: List<Step> {
-      if adds_stem(trees, goal, middle, larger, stem.size - 1) {
-        adds_stem(trees, goal, steps, larger, stem.size)
-      }
-    }
   } else {
     growth.occurs_somewhere(trees, steps)
-    prove adds_stem(trees, goal, steps, middle, stem.size)
   }
 }
 
@@ -98,11 +91,6 @@ proof fn stem_loses_parent(trees: Forest, goal: Goal, steps: [Step], number: u32
     goal.allows_root(larger) and stem.size == 1
   }
 
-  growth.occurs_somewhere(trees, steps)
-  prove any each: Occurrence {
-    growth.occurs(trees, steps, each) and hangs_from(trees, goal, each, number)
-  }
-
   prove every each: Occurrence {
     if growth.occurs(trees, steps, each) and hangs_from(trees, goal, each, number) {
       is_under(trees, each, stem.label)
@@ -123,7 +111,6 @@ proof fn stem_loses_parent(trees: Forest, goal: Goal, steps: [Step], number: u32
         hangs_in_tree(trees, goal, larger, rest, growth.tree_of(trees, each))
       }
     } by {
-      root_labels.stem_of(trees, goal.root_labels, each.root)
       forest.parent_is_above(trees, each.root)
       parent_occurs(trees, steps, larger, steps.size, each)
     }
@@ -162,7 +149,6 @@ pub proof fn stem_gains_parent(
   require goal.allows_root(larger) or has_stem_within(trees, goal, larger, size)
   claim has_stem_within(trees, goal, steps, size + 1)
 
-  growth.compare_supports(trees, steps, larger)
   growth.occurs_somewhere(trees, larger)
   occurring_steps_have_one_root(trees, steps)
   if goal.allows_root(larger) {
@@ -212,7 +198,6 @@ proof fn stem_is_shared(
   root_can_go(trees, steps, larger, sample)
   root_labels.stem_of(trees, roots, first.root)
   stem = roots.number_at(trees, first.root) else 0
-  prove hangs_from(trees, goal, first, stem) and roots.stem(stem).size <= size + 1
   prove every each: Occurrence {
     if growth.occurs(trees, larger, each)
         and (goal.allows_root(larger) or hangs_from(trees, goal, each, rest)) {
@@ -223,7 +208,6 @@ proof fn stem_is_shared(
     root_can_go(trees, steps, larger, each)
     root_labels.stem_of(trees, roots, lowered.root)
     root_labels.stems_differ(trees, roots, first.root, lowered.root)
-    prove hangs_from(trees, goal, lowered, stem)
   }
 
   prove always_hangs_from(trees, goal, steps, stem)
@@ -245,9 +229,7 @@ proof fn root_can_go(trees: Forest, steps: [Step], larger: [Step], whole: Occurr
     and growth.tree_of(trees, lowered) == growth.tree_of(trees, whole)
 
   parent_can_go(trees, steps, larger, steps.size, whole)
-  unfold growth.up_to(trees, larger, whole, steps.size)
   forest.parent_is_above(trees, lowered.root)
-  occurrence_starts(trees, larger, whole)
 }
 
 proof fn occurring_steps_have_one_root(trees: Forest, steps: [Step]) {

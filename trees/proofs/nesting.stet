@@ -166,7 +166,6 @@ proof fn parent_is_between(larger: Tree, smaller: Tree, root: Int, places: [Int]
     places.size == smaller.nodes.size
   claim has_with_parent(larger, smaller, root)
 
-  places_spread(places, places.size - 1)
   parent = ancestor(larger.nodes, root, larger.nodes[root].depth - 1)
   nodes = [Node { ..larger.nodes[parent], depth: 0 }]
     + smaller.nodes.map(node => Node { ..node, depth: node.depth + 1 })
