@@ -61,4 +61,15 @@ fn main() {
   // One of these calls puts 50,000 rarer fragments in order.
   long = numbered("ul", "i#", 50_000)
   time_calls(subtrees.mine_with([long, long, Tree("ul")], commonest), 1, 1000)
+
+  // A form doesn't wait for the lists around it.
+  page = Tree("page", [list, Tree.parse("form(input)"), numbered("ol", "j#", 60)])
+  forms = Options { ..commonest, root_labels: ["form"] }
+  _ = time_fragments([page, page], forms, 3)
+  _ = time_fragments([page, page], Options { ..forms, commonest_first: false }, 3)
+
+  // A unit doesn't climb from each of 50,000 leaves to the root label that's far above it.
+  combs =
+    ["x", "y"].map(own => Tree.parse("r(" + "{own}(a, ".repeat(50_000) + "a" + ")".repeat(50_001)))
+  _ = time_fragments(combs, Options { ..skipping, root_labels: ["r", "a"] }, 3)
 }

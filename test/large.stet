@@ -87,6 +87,7 @@ fn meets(fragment: Fragment, options: Options) -> Bool {
   options.min_size <= labels.size <= (options.max_size else labels.size)
     and options.required_labels.all(label => labels.has(label))
     and not options.banned_labels.any(label => labels.has(label))
+    and (options.root_labels.is_empty() or options.root_labels.has(labels[0]))
 }
 
 // Reads a run to its end, or with commonest first, until its fragments are rarer than `min_count`.
@@ -142,6 +143,8 @@ fn main() {
         check_run(pages, all, options, at_least: 100)
         narrow = Options { ..options, min_size: 3, required_labels: ["a"], banned_labels: ["img"] }
         check_run(pages, all, narrow, at_least: 10)
+        rooted = Options { ..options, root_labels: ["body", "div", "li", "b"] }
+        check_run(pages, all, rooted, at_least: 10)
       }
     }
   }
