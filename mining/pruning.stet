@@ -140,6 +140,8 @@ pub fn LookAhead.visit_next(
   :unknown
 }
 
+// A parent makes a cover only if it has a root label. Longer stems are left to cover.decide, since
+// they could take a grown fragment over the size limit.
 fn has_common_parent(trees: Forest, goal: Goal, occurrences: [Occurrence]) -> Bool {
   proved require growth.are_inside(trees, occurrences)
   claim if result {

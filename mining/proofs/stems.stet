@@ -106,6 +106,7 @@ proof fn stem_loses_parent(trees: Forest, goal: Goal, steps: [Step], number: u32
 
   parent_can_be_added(trees, steps, stem.label)
   if stem.rest is some(rest) {
+    // Wherever the fragment hangs from the whole stem, the larger one hangs from the rest.
     prove every each: Occurrence {
       if growth.occurs(trees, steps, each) and hangs_from(trees, goal, each, number) {
         hangs_in_tree(trees, goal, larger, rest, growth.tree_of(trees, each))
@@ -115,6 +116,7 @@ proof fn stem_loses_parent(trees: Forest, goal: Goal, steps: [Step], number: u32
       parent_occurs(trees, steps, larger, steps.size, each)
     }
 
+    // And each tree that has the larger one has such a place.
     occurring_steps_have_one_root(trees, steps)
     prove every each: Occurrence {
       if growth.occurs(trees, larger, each) {
