@@ -94,7 +94,7 @@ fn main() {
 2 trees have if(not(call(isinstance, str)), raise(TypeError))
 ```
 
-`Options` has the three options of `mine`, and these four. They work in any combination, and with
+`Options` has the three options of `mine`, and these five. They work in any combination, and with
 budgets.
 
 | Option | What it does |
@@ -103,6 +103,7 @@ budgets.
 | `min_size: n` | Lists only the fragments of at least n nodes. |
 | `required_labels: [...]` | Lists only the fragments that have every one of these labels. Trees that lack one aren't searched. |
 | `banned_labels: [...]` | Lists no fragment that has any of these labels. Such a fragment covers nothing, so with skipping, a ban can bring out smaller ones. |
+| `root_labels: [...]` | Lists only the fragments whose root has one of these labels, and grows no others. An empty list, the default, allows any root (see Saying what a fragment begins with). |
 
 Counts and locations are always those of your whole collection. A tree with a banned label still
 counts, and what lies under a banned node is still searched, but no fragment jumps over that node.
@@ -111,6 +112,39 @@ Requiring a label that no tree has gives an empty run, and banning one changes n
 `mine_with` refuses what `mine` does. If `min_count` and `max_size` are good, it fails with the first
 `BadFilter` that applies: `:min_size_below_one`, `:min_size_above_max_size`, or
 `:required_and_banned(label)` with the first required label that's also banned.
+
+## Saying what a fragment begins with
+What do our calls usually look like? A required label may be on any node, so make it a root label:
+
+```stet
+import local/subtrees { Options, Tree }
+
+fn main() {
+  functions = [
+    "def(if(call(print, star(call(sorted, x)))))",
+    "def(if(call(print, star(call(sorted, y)))), call(len, a))",
+    "def(call(len, b))",
+  ].map(text => Tree.parse(text))
+
+  options = Options { min_count: 2, root_labels: ["call"], min_size: 2, skip_covered: true }
+  for fragment in subtrees.mine_with(functions, options) {
+    Console.print("{fragment.count} trees have {fragment.shape}")
+  }
+}
+```
+```text
+2 trees have call(len)
+2 trees have call(print, star(call(sorted)))
+```
+
+The root may sit on any node of your trees, even under another with the same label, and the
+fragment's other nodes may have any label that isn't banned. A root label that's also required is met
+by the root itself. No list is refused: if each of its labels is banned or in no tree, the run is
+empty.
+
+With `skip_covered`, only a fragment that's listed can cover another. So `call(len)` is listed above,
+though `def(call(len))` would hide it if any root were allowed. `call(sorted)` is skipped, since the
+larger call covers it.
 
 ## Stopping at a deadline
 `next()` doesn't return until it has a fragment, and with `skip_covered` that can take very long.
@@ -233,13 +267,36 @@ Where these options are slow:
 - With `skip_covered`, a template with banned nodes all through it is as slow as one among each
   tree's own items. Banning every other item of a shared list of 2,000 takes 10 s.
 
+### With root labels
+These runs used one core, on another 13,000 functions of Python's standard library, with 881,000
+nodes. Again all have `min_count: 2`, `skip_covered` and `commonest_first`, and include indexing.
+
+| Root label | `min_size` | Fragments read | Time |
+|-|-:|-:|-:|
+| `Call` | 6 | 20 | 0.2 s |
+| `Call` | 1 | All 24,045 | 0.4 s |
+| `Call` | 10 | 100 | 0.2 s |
+| `FunctionDef` | 10 | 100 | 2.3 s |
+| None | 10 | 100 | 2.7 s |
+
+Where root labels are slow:
+- They save only the fragments that begin with other labels. A label that begins most of the large
+  ones, as `FunctionDef` does, saves little. Each slow case above is as slow if it lies under a root
+  label, so a shared `ul` of 60 different items still has 2^60 parts that begin with `ul`.
+- Trees are indexed even if they have no root label, and giving one adds to that. Here it added up
+  to 0.09 s and 13 MB.
+- With `skip_covered`, a root label inside a shared template is grown again from there, unless its
+  parent has a root label too. In a nest of 4,000 different labels, giving every other one took 0.4 s,
+  and giving none took 2 ms.
+
 ## What's proved and what's tested
 Proved of a search, for any trees and options:
 - No fragment is listed twice.
 - A fragment's `count` is exactly the number of your trees that contain it. Its `locations` are
   exactly the nodes that its root can sit on, each once, sorted by tree and then by node.
 - Nothing is listed that's in fewer than `min_count` trees, has more than `max_size` nodes or fewer
-  than `min_size`, lacks a required label or has a banned one.
+  than `min_size`, lacks a required label or has a banned one. If you give root labels, every
+  fragment that's listed has one of them at its root.
 - Without `skip_covered`, a finished run has listed every fragment that meets those options.
 - With `skip_covered`, such a fragment is left out exactly if a larger one that's listed contains it
   and is in all the same trees.
@@ -273,6 +330,8 @@ Only tested:
   the long lists in tests/cost.tests. No proof says how much time or memory a run takes.
 - With `commonest_first`, a fragment doesn't wait for rarer ones or for all its ties, on the slow runs
   in tests/commonest.tests. Trees that lack a required label cost little in tests/filters.tests.
+- A run spends no time growing fragments that begin with other labels than your root labels, in
+  tests/root_labels.tests and test/deadlines.stet.
 - Calls with small budgets return quickly on the slow runs in tests/budget.tests and
   test/deadlines.stet. No proof says how long one unit takes, or how much of that is spent putting
   fragments in order.
