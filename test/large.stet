@@ -31,26 +31,32 @@ fn random_page(parts: [Tree], edit rng: random.Rng) -> Tree {
   Tree.from_nodes(nodes)
 }
 
-// Adds `nodes` to `found` if it recurs, and then tries it with every label at every depth.
+// Adds `nodes` to `found` if it recurs, and then tries it at every depth, with every label that
+// recurs under the parent there.
 fn guess_and_match(
   pages: [Tree],
-  labels: [Text],
+  children: Map<Text, List<Text>>,
   nodes: [Node],
   within: [Location],
   edit found: Map<List<Node>, Fragment>,
 ) {
   shape = Tree.from_nodes(nodes)
-  locations = within.filter(place => pages[place.tree].match_at(place.node, shape) is not none)
+  locations = matches_among(pages, shape, within)
   count = trees_among(locations)
   if count < min_count { return }
 
   found[nodes] = Fragment { shape, count, locations }
   for depth in 1..=nodes[nodes.size - 1].depth + 1 {
-    for label in labels {
+    parent = nodes.last_where(node => node.depth < depth) else panic("the root's depth is 0")
+    for label in children[parent.label] {
       // allow(may-not-terminate): a fragment stops matching once it's larger than the pages.
-      guess_and_match(pages, labels, nodes + [Node { label, depth }], locations, edit found)
+      guess_and_match(pages, children, nodes + [Node { label, depth }], locations, edit found)
     }
   }
+}
+
+fn matches_among(pages: [Tree], shape: Tree, places: [Location]) -> List<Location> {
+  places.filter(place => pages[place.tree].match_at(place.node, shape) is not none)
 }
 
 fn trees_among(locations: [Location]) -> Int { Set.of(locations.map(place => place.tree)).size }
@@ -64,9 +70,16 @@ fn expected_fragments(pages: [Tree]) -> Map<List<Node>, Fragment> {
   }
 
   by_label.retain((_, locations) => trees_among(locations) >= min_count)
+  var children = Map<Text, List<Text>>()
+  for parent, locations in by_label {
+    children[parent] = by_label.keys().filter(label => {
+      trees_among(matches_among(pages, Tree(parent, [Tree(label)]), locations)) >= min_count
+    })
+  }
+
   var found = Map<List<Node>, Fragment>()
   for label, locations in by_label {
-    guess_and_match(pages, by_label.keys(), [Node { label, depth: 0 }], locations, edit found)
+    guess_and_match(pages, children, [Node { label, depth: 0 }], locations, edit found)
   }
 
   found
