@@ -298,16 +298,17 @@ Proved of a search, for any trees and options:
   than `min_size`, lacks a required label or has a banned one. If you give root labels, every
   fragment that's listed has one of them at its root.
 - Without `skip_covered`, a finished run has listed every fragment that meets those options.
-- With `skip_covered`, such a fragment is left out exactly if a larger one that's listed contains it
-  and is in all the same trees.
+- With `skip_covered`, a finished run has left out such a fragment exactly if it has listed a larger
+  one that contains it and is in all the same trees. If you stop early, you may have neither.
 - With `commonest_first`, whenever you're given a fragment, you've been given all those of that run
   that are in more trees. A finished run has the same fragments as without it.
 - Any mix of budgets and calls of `next` gives the same fragments as a plain run, in the same order,
   with the same counts and locations.
 - `advance` says `:finished` only when nothing is left to list, and says so from then on.
 - `advance` fails exactly if its budget is below 1, and then leaves the search as it was.
-- With a budget of n, a call grows at most n fragments, runs each of the two tests for covers at
-  most n times, and tries at most 16n added leaves. That includes looking ahead to the size limit.
+- With a budget of n, a call grows at most n fragments, even while it looks ahead to the size limit.
+  To decide what to skip, it makes at most 2n checks, which try at most 16n ways to add a leaf in all.
+  This limits the number of those steps, and not how long the call takes.
 - Every run ends, even with budgets of 1, and `next` and `advance` never panic, given enough time
   and memory.
 - `mine` fails only for an option below 1, or for 2^32 nodes or more, and the failure says which.
@@ -323,7 +324,8 @@ Proved of a tree:
 
 proved.stet states the promises for a whole run. They rest on the definitions of "contains" in
 trees/containment.stet, and of counts, locations, covers and budgets in mining/promises.stet, so
-those are the three files to review. The lemmas are in trees/proofs/ and mining/proofs/.
+review those three files first. The promises about a single call are claims on its function, in
+subtrees.stet, mining/search.stet and trees/. The lemmas are in trees/proofs/ and mining/proofs/.
 
 Only tested:
 - Fragments come on demand, and `skip_covered` is quick on the templates in tests/skipping.tests and
@@ -344,4 +346,5 @@ Tests also compare whole runs with two plain miners, which checks the definition
 small generated collections, generated runs of up to 24 like siblings and nests of up to 14 levels,
 and 5,000 pages. Others check that labels which differ only in case or Unicode form stay apart.
 
-The sum of the trees' sizes isn't proved never to overflow, and is checked at run time.
+`mine` and `mine_with` are proved never to panic, except in adding up the trees' sizes. That sum is
+checked at run time, and could overflow only with 2^63 nodes.
