@@ -63,3 +63,69 @@ Each rule in README.md has a claim that says as much. I reworded three things th
   fragment nor its cover.
 - The claim on budgets counts certain steps, and bounds neither their size nor a call's other work.
 - The "three files to review" left out the claims on failures, budgets and trees.
+
+## 2027-01-08, second review, at 9a35571
+No wrong answer and no panic. Two more kinds of ordinary input take minutes where seconds would do.
+The code hasn't changed since the review above, so bugs 1 and 2 are still open.
+
+### What I tried
+All through a caller that isn't committed, which got the package by `stet add`. Timed runs used
+budgets of 1, and up to four shared four cores. Pages are from Rust 1.95's documentation, with tags
+as labels, and "the book" is its 124 files `book/ch*.html`.
+- 400 collections of real Python functions, each with one function twice and two more repeated inside
+  another tree, with random mixes of all the options and size limits of 3 to 6. Fragments, counts,
+  locations and the order by count agreed with a miner of my own, and `match_at` found each location.
+- 1,355 large functions beside an exact copy, and each page of the book beside a tree that holds it
+  twice. For those pages and some of the functions, I also tried size limits at the tree's own size,
+  and banned labels. Three functions of over 1,300 nodes took more than 3 s, as in the gap above.
+- The twenty commonest fragments of 13,000 functions, for 330 pairs of a root and a required label or
+  of two required labels. Each took under 3 s. Then the same on three sets of pages, with each tag in
+  turn required, banned or a root label.
+- Copying a search in mid-run, clearing the trees after it starts, the largest and smallest Ints as
+  depths and roots, the largest as options, and printing and reading every Unicode character as a
+  label. All were right.
+
+### Bugs
+`min_count` is 2 unless it's given.
+
+**3. Without skipping, a required label that one tree has many times can stall a run, or fill memory.**
+- Input: the book, with `strong` required and `min_count: 4`. Seven pages have that tag. The
+  introduction has it 28 times, and the others at most 6.
+- Right answer: `strong` in 7 trees, and `li(strong)`, `ul(li(strong))` and `ul(li(strong), li)` in 4,
+  at once. The ticket for required labels wanted a question about a rare label to be quick. With 12 of
+  the introduction's 28 renamed, the run finishes with four fragments in under 1 ms.
+- What it did: it gave those four, and hadn't finished after 3 minutes.
+- With `min_count: 2` and commonest first, as README.md advises, it gave `strong` and then nothing in
+  10 s. Asked for twenty, it had used 4.8 GB after 21 s, when I killed it. With those 12 renamed, or
+  without that page, the first twenty take under 1 ms.
+- A small case: `r(i1, ..., i40, x(z, ..., z))` and `r(i1, ..., i40, y(z, ..., z))`, with 17 `z` in each
+  and `z` required. The answer is just `z`. It gave that, and hadn't finished after 3 minutes. With 20,
+  24 and 28 items it took 0.2 s, 3 s and 54 s. With 40 items and 16 `z`, it takes under 1 ms.
+- Unlike bug 2, nothing is banned. README.md warns only of a label that's on many nodes of most trees,
+  at two to three times the time, and of several labels that seldom fit together.
+
+**4. With skipping, a size limit that a shared template just fits can take minutes.**
+- Input: two copies of a `main` that holds `p(code, code), p(code, em), pre(code)` 300 times over
+  (2,401 nodes), with `skip_covered: true` and `max_size: 2401`.
+- Right answer: just that tree, at (0, 0) and (1, 0), within seconds. The limit rules out nothing, and
+  with `max_size: 2402` the run takes 0.1 s.
+- What it did: it took 165 s for its one fragment. With 50 and 100 repeats it took 0.9 s and 7 s.
+- Real pages do it at a much smaller size. Two copies of the book's ch20-05-macros.html (549 nodes)
+  take 0.14 s with a limit of 550, and had given nothing after 3 minutes with 549. The seven other pages
+  that I gave that long, of 578 to 921 nodes, had given nothing either. With a limit of one more, each
+  took under 3 s.
+- With a limit of 548, that page had given nothing after 2 minutes. The answer is its 186 parts of 548
+  nodes, which take 0.08 s with `min_size: 548` in place of skipping.
+- README.md's nearest slow case needs each tree to have items of its own, and a limit that's too small.
+  These are exact copies.
+
+### Gaps for the owner to decide
+README.md names each of these, at least in general.
+- **Should a few whole-site pages be able to stall a question about the rest?** On the 213 pages
+  `rust-by-example/*/*.html`, with skipping, commonest first and `blockquote` required, it gave two
+  fragments and then nothing in 2 minutes. Without the four translations' print.html, of some 5,000
+  nodes each, the run finishes in 14 ms. This may be bug 1 again.
+- **Should a run without skipping notice that nothing can meet its options?** Both of these have no
+  fragment, and were still searching when I stopped them, after 8 s and over 20 million units:
+  - `r(i1, ..., i40, a, b)` and `r(i1, ..., i40, b, a)`, with `a` and `b` required.
+  - `r(i1, ..., i40, x(p1, ..., p40))` and `r(i1, ..., i40, y(q1, ..., q40))`, with `min_size: 42`.
