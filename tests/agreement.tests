@@ -3,11 +3,7 @@
 import random
 import subtrees { Fragment, Node, Options, Tree, mine, mine_with }
 import ./model { Sketch }
-
-// Nothing is merged here, so a fragment that's listed twice is a difference.
-fn in_order(take fragments: List<Fragment>) -> List<Text> {
-  fragments.map(found => "{found.shape} in {found.count} at {found.locations}").sorted()
-}
+import ./samples { in_order }
 
 fn expect_agreement(trees: [Tree], min_count: Int, max_size: Int?) {
   expected = model.fragments(trees, min_count, max_size)

@@ -1,6 +1,6 @@
 // Trees and helpers that several files of tests use.
 
-import subtrees { Fragment, Options, Search, Tree, mine_with }
+import subtrees { Fragment, Location, Options, Search, Tree, mine_with }
 
 // The fragments that are left, taken with the same budget on each call.
 pub fn finish(edit search: Search, budget: Int) -> List<Fragment> {
@@ -11,6 +11,34 @@ pub fn finish(edit search: Search, budget: Int) -> List<Fragment> {
       :not_yet => {}
       :finished => return fragments
     }
+  }
+}
+
+// A fragment that's at these nodes, each given with its tree's index.
+pub fn found_at(shape: Tree, places: [(Int, Int)]) -> Fragment {
+  count = Set.of(places.map(place => place.0)).size
+  Fragment { shape, count, locations: places.map(((tree, node)) => Location { tree, node }) }
+}
+
+// Nothing is merged here, so a fragment that's listed twice is a difference.
+pub fn in_order(fragments: [Fragment]) -> List<Text> {
+  fragments.map(found => "{found.shape} in {found.count} at {found.locations}").sorted()
+}
+
+// The run lists just these fragments, and finishes within this many units, in either order.
+pub fn expect_answer_within(units: Int, trees: [Tree], options: Options, answer: [Fragment]) {
+  for commonest_first in [false, true] {
+    var search = mine_with(trees, Options { ..options, commonest_first }), listed = List<Fragment>()
+    for _ in 0..units {
+      match search.advance(1) {
+        :found(fragment) => listed.push(fragment)
+        :not_yet => {}
+        :finished => break
+      }
+    }
+
+    expect search.advance(1) == :finished
+    expect in_order(listed) == in_order(answer)
   }
 }
 
