@@ -1,6 +1,7 @@
 // A run spends little on the fragments that can never gain a required label.
 
-import subtrees { Options, Tree }
+import random
+import subtrees { Options, Tree, mine_with }
 import ./samples { expect_answer_within, found_at }
 
 const with_z = Options { min_count: 2, required_labels: ["z"] }
@@ -40,4 +41,33 @@ test "a required label that lies under a banned one doesn't stall a run" {
     found_at(Tree("z"), [(0, 43), (1, 43)]),
     found_at(Tree.parse("c(z)"), [(0, 42), (1, 42)]),
   ])
+}
+
+// Why no listed fragment can reach from a tree's root to the required label.
+type Obstacle = own_label | banned_label | size_limit
+
+// No listed fragment has any of the items, so it mustn't matter that the trees share them.
+test "a run's work depends on its answer, however a required label is cut off" (seed: u64) {
+  var rng = random.new(seed), shared = List<Tree>(), unshared = List<Tree>()
+  obstacle = each(Obstacle.all)
+  route = List.filled_by(1 + rng.below(30), _ => "n{rng.below(9)}")
+  level = rng.below(route.size)
+  for index in 0..2 + rng.below(3) {
+    var labels = copy route
+    labels[level] = if obstacle is :own_label { "own{index}" } else { "b" }
+    ends = List<Text>.filled(1 + rng.below(30), "z").join(", ")
+    rest = "{labels.join("(")}({ends}{")".repeat(labels.size)}"
+    shared.push(after_items(rest))
+    unshared.push(Tree.parse("r({items("own{index}_")}, {rest})"))
+  }
+
+  plain = Options { ..with_z, skip_covered: rng.below(2) == 0 }
+  options = match obstacle {
+    :own_label => plain
+    :banned_label => Options { ..plain, banned_labels: ["b"] }
+    :size_limit => Options { ..plain, max_size: 1 + rng.below(route.size + 1) }
+  }
+
+  answer = mine_with(unshared, options).list()
+  expect_answer_within(1000 + 30 * answer.size, shared, options, answer)
 }
