@@ -41,6 +41,8 @@ None.
 - With commonest first, no fragment waits for rarer ones to be found, or for all its ties.
 - Trees that lack a required label add little to the time, beyond indexing them. Their nodes still
   count toward the limit of 2^32.
+- A run doesn't go through the parts of a template from which too few trees can reach a required
+  label, whether their own labels, a ban or the size limit is in the way.
 - Giving a label twice is the same as giving it once. Requiring a label that no tree has gives an
   empty run, and banning one changes nothing.
 - Of several bad options, the first of these is refused: the minimum count, the size limit, a minimum

@@ -4,7 +4,7 @@ import ./forest { Forest }
 import ./growth { Candidate, Occurrence, Step }
 import ./root_labels { RootLabels }
 
-part proofs/goal, proofs/routes
+part routes, proofs/goal, proofs/routes
 
 pub data Goal {
   min_count: Int,
@@ -147,7 +147,7 @@ fn add_tree(edit numbers: List<u32>, number: u32) {
 }
 
 // These keep the work for each occurrence small. Past them a ceiling is just higher than it need
-// be.
+// be, until `ceiling_by_routes` lowers it.
 const most_routes = 16
 const most_levels = 16
 

@@ -33,7 +33,13 @@ pub fn Queue.of_seeds(trees: Forest, goal: Goal, commonest_first: Bool) -> Queue
 
   level = if commonest_first { Int.max_value() } else { goal.min_count }
   var queue = Queue { steps: [], level }
-  queue.add(trees, goal, growth.seeds(trees, goal.min_count))
+  queue.add(
+    trees,
+    goal,
+    growth.seeds(trees, goal.min_count),
+    goal.missing_from([]),
+    trees.roots.size,
+  )
   queue.move_on(proof_only(trees), proof_only(goal))
   queue
 }
@@ -66,17 +72,33 @@ pub fn Queue.replace_top(edit self, trees: Forest, goal: Goal, take longer: List
   claim @visits_left() < (old self).visits_left()
 
   proof growth.fewer_visits_remain(trees, @stack[@stack.size - 1], longer)
-  _ = @stack.pop()
+  top = @stack.pop() else panic("a candidate is pending")
   prove every steps: List<Step> {
     @times_due(steps) == (old self).times_due(steps) - Int(@steps.is_prefix_of(steps))
   }
 
-  @add(trees, goal, longer)
+  // Where there's only one way to go, following the routes would save nothing.
+  missing = goal.missing_from(@steps)
+  highest = if longer.size > 1 {
+    goal.ceiling_by_routes(trees, top, missing, @level)
+  } else {
+    top.count
+  }
+
+  @add(trees, goal, longer, missing, highest)
   @move_on(proof_only(trees), proof_only(goal))
 }
 
 // Queues candidates that each add a step to `steps`, unless they have no room to meet the goal.
-fn Queue.add(edit self, trees: Forest, goal: Goal, take longer: List<Candidate>) {
+// `missing` is what those steps lack, and `highest` is their ceiling.
+fn Queue.add(
+  edit self,
+  trees: Forest,
+  goal: Goal,
+  take longer: List<Candidate>,
+  missing: [Int],
+  highest: Int,
+) {
   proved require goal.is_sound(trees) and @has_sound_parts(trees, goal)
   proved require growth.add_to(trees, @steps, longer)
     and (longer.is_empty() or goal.allows_size(@steps.size + 1))
@@ -87,7 +109,6 @@ fn Queue.add(edit self, trees: Forest, goal: Goal, take longer: List<Candidate>)
     growth.due_from_one_child(trees, old @steps, old longer, steps)
   }
 
-  missing = goal.missing_from(@steps)
   var shared: Frozen<List<Step>>? = none
   for done, candidate in take longer {
     invariant @has_added(trees, goal, old self, (old longer)[..done])
@@ -95,7 +116,7 @@ fn Queue.add(edit self, trees: Forest, goal: Goal, take longer: List<Candidate>)
 
     spec before = self
     spec added = candidate
-    ceiling = goal.ceiling(trees, candidate, missing)
+    ceiling = min(highest, goal.ceiling(trees, candidate, missing))
     if ceiling >= @level {
       @stack.push(candidate)
     } else if ceiling >= goal.min_count {

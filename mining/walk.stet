@@ -126,9 +126,9 @@ fn visit(
 
   match take paused {
     none => match pass {
-      :everything => :listed(growth.grow(trees, candidate, goal.min_count))
+      :everything => grow_all(trees, goal, steps, candidate)
       :uncovered => try_shortcut(trees, goal, steps, candidate, none)
-      :only_size(size) => grow_toward(trees, steps, candidate, goal.min_count, size, level)
+      :only_size(size) => grow_toward(trees, goal, steps, candidate, size, level)
     }
     some(:in_shortcut(trials)) => try_shortcut(trees, goal, steps, candidate, trials)
     some(:in_cover(untried, longer)) => try_covers(trees, goal, steps, candidate, untried, longer)
@@ -136,21 +136,28 @@ fn visit(
   }
 }
 
+fn grow_all(trees: Forest, goal: Goal, steps: [Step], candidate: Candidate) -> Visit {
+  longer = growth.grow(trees, candidate, goal.min_count)
+  if longer.size > 1 and goal.is_out_of_reach(trees, steps, candidate) { return :listed([]) }
+  :listed(longer)
+}
+
 fn grow_toward(
   trees: Forest,
+  goal: Goal,
   steps: [Step],
   candidate: Candidate,
-  min_count: Int,
   size: Int,
   level: Int,
 ) -> Visit {
   proved require growth.is_exact(trees, candidate) and steps == candidate.steps
-  proved require 1 <= min_count <= candidate.count and candidate.size <= size
+  proved require 1 <= goal.min_count <= candidate.count and candidate.size <= size
 
-  longer = pruning.grow_toward(trees, steps, candidate, min_count, size)
+  longer = pruning.grow_toward(trees, steps, candidate, goal.min_count, size)
 
   // Where there's only one way to go, looking ahead would save nothing.
   if longer.size <= 1 { return :left_out(longer) }
+  if goal.is_out_of_reach(trees, steps, candidate) { return :left_out([]) }
   :paused(:in_look_ahead(LookAhead { queue: Queue.of_one(steps, candidate, level) }, longer))
 }
 

@@ -71,3 +71,15 @@ test "a run's work depends on its answer, however a required label is cut off" (
   answer = mine_with(unshared, options).list()
   expect_answer_within(1000 + 30 * answer.size, shared, options, answer)
 }
+
+// From each of the 20,000 levels, the way down to z passes through all the rest.
+test "calls return when a required label is at the bottom of a deep nest" {
+  trees = ["p", "q"].map(own => {
+    bottom = Tree(own, List.filled(17, Tree("z")))
+    Tree.parse("x(a, ".repeat(20_000) + "{bottom}" + ")".repeat(20_000))
+  })
+
+  var search = mine_with(trees, with_z)
+  expect search.next()?.shape == Tree("z")
+  for _ in 0..3 { expect search.advance(1) is not :found(_) }
+}
