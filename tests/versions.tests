@@ -1,0 +1,38 @@
+// With skipping, a tree that another contains is found without visiting all its parts.
+
+import subtrees { Options, Tree }
+import ./samples { expect_answer_within, found_at }
+
+const skipping = Options { min_count: 2, skip_covered: true }
+
+// A table of `count` rows, and the same without the row that's just after the middle.
+fn two_tables(count: Int) -> (Tree, Tree) {
+  rows = List.filled_by(count, n => Tree.parse(["tr(td(a), td)", "tr(td, td(a))"][n % 2]))
+  (Tree("table", rows), Tree("table", rows[..count / 2] + rows[count / 2 + 1..]))
+}
+
+test "a table beside the same less one row gives just the smaller" {
+  (larger, smaller) = two_tables(each(48, 96))
+  trees = each([larger, smaller], [smaller, larger])
+  expect_answer_within(1000, trees, skipping, [found_at(smaller, [(0, 0), (1, 0)])])
+}
+
+test "two versions of a table are found among other trees" {
+  (larger, smaller) = two_tables(48)
+  one_row = Tree.parse("table(tr(td(a), td))")
+  expect_answer_within(1000, [larger, smaller, Tree("div", [one_row])], skipping, [
+    found_at(one_row, [(0, 0), (1, 0), (2, 1)]),
+    found_at(smaller, [(0, 0), (1, 0)]),
+  ])
+}
+
+// The syntax trees of calendar.py, with names, and of tkinter/dnd.py, from Python 3.11.
+const calendar: [u8] = embed "trees/calendar.txt"
+const dnd: [u8] = embed "trees/dnd.txt"
+
+test "the same source file twice gives just its syntax tree" {
+  has_names = each(true, false)
+  tree = Tree.parse(try (if has_names { calendar } else { dnd }).utf8())
+  expect tree.nodes.size == if has_names { 3985 } else { 1401 }
+  expect_answer_within(30_000, [tree, tree], skipping, [found_at(tree, [(0, 0), (1, 0)])])
+}
