@@ -1,6 +1,7 @@
 // Trees and helpers that several files of tests use.
 
-import subtrees { Fragment, Location, Options, Search, Tree, mine_with }
+import random
+import subtrees { Fragment, Location, Node, Options, Search, Tree, mine_with }
 
 // The fragments that are left, taken with the same budget on each call.
 pub fn finish(edit search: Search, budget: Int) -> List<Fragment> {
@@ -83,4 +84,48 @@ pub fn noisy_lists(count: Int) -> List<Tree> {
     items = List.filled_by(count, index => "i{index + 1}, {own}{index + 1}")
     Tree.parse("ul({items.join(", ")})")
   })
+}
+
+// A tree of `size` nodes with few labels, so that its subtrees are alike but seldom equal.
+pub fn repetitive_tree(size: Int, edit rng: random.Rng) -> Tree {
+  (labels, levels) = (1 + rng.below(3), 2 + rng.below(4))
+  var nodes: List<Node> = [Node { label: "n0", depth: 0 }], depth = 0
+  for _ in 1..size {
+    depth = if depth < levels and rng.below(2) == 0 { depth + 1 } else { max(depth - rng.below(3), 1) }
+    nodes.push(Node { label: "n{rng.below(labels)}", depth })
+  }
+
+  Tree.from_nodes(nodes)
+}
+
+// The tree less each of its leaves in turn. It has to have more than its root.
+pub fn less_one_leaf(tree: Tree) -> List<Tree> {
+  nodes = tree.nodes
+  List.filled_by(nodes.size, at => at)
+    .filter(at => (nodes.get(at + 1)?.depth else 0) <= nodes[at].depth)
+    .map(at => Tree.from_nodes(nodes[..at] + nodes[at + 1..]))
+}
+
+// Puts an `ad(ad)` under some of the nodes.
+pub fn with_ads(tree: Tree, edit rng: random.Rng) -> Tree {
+  var nodes = List<Node>()
+  for node in tree.nodes {
+    nodes.push(node)
+    if rng.below(4) > 0 { continue }
+    for below in 1..=2 { nodes.push(Node { label: "ad", depth: node.depth + below }) }
+  }
+
+  Tree.from_nodes(nodes)
+}
+
+// Finds the fragment by `match_at`, which shares no code with the search.
+pub fn found_in(trees: [Tree], shape: Tree) -> Fragment {
+  var places = List<(Int, Int)>()
+  for index, tree in trees {
+    for node in 0..tree.nodes.size {
+      if tree.match_at(node, shape) is not none { places.push((index, node)) }
+    }
+  }
+
+  found_at(shape, places)
 }

@@ -1,7 +1,10 @@
 // With skipping, a tree that another contains is found without visiting all its parts.
 
+import random
 import subtrees { Options, Tree }
-import ./samples { expect_answer_within, found_at }
+import ./samples {
+  expect_answer_within, found_at, found_in, less_one_leaf, repetitive_tree, with_ads,
+}
 
 const skipping = Options { min_count: 2, skip_covered: true }
 
@@ -35,4 +38,38 @@ test "the same source file twice gives just its syntax tree" {
   tree = Tree.parse(try (if has_names { calendar } else { dnd }).utf8())
   expect tree.nodes.size == if has_names { 3985 } else { 1401 }
   expect_answer_within(30_000, [tree, tree], skipping, [found_at(tree, [(0, 0), (1, 0)])])
+}
+
+test "a run's work is small on any versions that each contain the next" (seed: u64) {
+  var rng = random.new(seed)
+  original = repetitive_tree(100, edit rng)
+  var versions: List<Tree> = [
+    if rng.below(2) == 0 { original } else { with_ads(original, edit rng) },
+  ]
+  for _ in 0..=rng.below(3) {
+    var next = versions[versions.size - 1]
+    for _ in 0..rng.below(4) { next = try rng.choice(less_one_leaf(next)) }
+    versions.push(next)
+  }
+
+  var trees = List.filled_by(versions.size, index => {
+    if rng.below(2) == 0 { versions[index] } else { Tree("own{index}", [versions[index]]) }
+  })
+
+  rng.shuffle(edit trees)
+
+  min_count = 2 + rng.below(trees.size - 1)
+  shapes = Set.of(versions.map(tree => tree.nodes.filter(node => node.label != "ad")))
+  answer = shapes
+    .map(nodes => found_in(trees, Tree.from_nodes(nodes)))
+    .filter(found => found.count >= min_count)
+  options = Options {
+    ..skipping,
+    min_count,
+    banned_labels: ["ad"],
+    required_labels: List.filled(rng.below(2), "n0"),
+    root_labels: List.filled(rng.below(2), "n0"),
+  }
+
+  expect_answer_within(2000, trees, options, answer)
 }
