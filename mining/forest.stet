@@ -20,6 +20,8 @@ pub type Forest {
   pub readonly labels: List<Text>,
   // Whether each label is banned, by its number.
   pub readonly is_banned: List<Bool>,
+  // How many nodes a scan from each position to the end meets, if it hops over banned subtrees.
+  pub readonly usable_from: List<u32>,
   // The caller's trees, and those of them that are laid out here.
   pub readonly collection: ProofOnly<List<Tree>>,
   pub readonly sources: ProofOnly<List<Tree>>,
@@ -71,12 +73,14 @@ pub fn Forest.new(trees: [Tree], required_labels: [Text] = [], banned_labels: [T
   labels = label_numbers.keys()
   banned = Set.of(banned_labels)
   is_banned = labels.map(label => banned.has(label))
+  usable_from = count_usable(nodes, is_banned)
   Forest {
     nodes,
     roots,
     indexes,
     labels,
     is_banned,
+    usable_from,
     collection: proof_only(trees),
     sources: proof_only(sources),
     required: proof_only(required_labels),
@@ -151,6 +155,24 @@ fn number_of(label: Text, edit numbers: Map<Text, u32>) -> u32 {
   claim numbers.keys().get(result) == label
 
   numbers.get_or_insert(label, u32(numbers.size))
+}
+
+fn count_usable(nodes: [Node], is_banned: [Bool]) -> List<u32> {
+  var counts = List.filled(nodes.size + 1, u32(0))
+  for at, node in reverse nodes {
+    counts[at] = if is_banned.get(node.label) == true {
+      counts[node.end]
+    } else {
+      counts[at + 1] + 1
+    }
+  }
+
+  counts
+}
+
+// How many nodes from `start` to just before `end` a fragment may have, if it can reach both.
+pub inline fn Forest.usable_between(self, start: u32, end: u32) -> Int {
+  Int(@usable_from[start]) - @usable_from[end]
 }
 
 // Whether a fragment may have this label.

@@ -199,7 +199,7 @@ fn hop(trees: Forest, here: Occurrence, wanted: Step) -> u32 {
   }
 }
 
-fn step_at(trees: Forest, here: Occurrence) -> Step {
+pub fn step_at(trees: Forest, here: Occurrence) -> Step {
   proved require growth.is_inside(trees, here)
   claim growth.ends_with(trees, here, result)
 

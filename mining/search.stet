@@ -8,6 +8,7 @@ import ./growth { Candidate, Occurrence, Step }
 import ./insertions { Insertion }
 import ./pruning { LookAhead, Trials }
 import ./queue { Queue }
+import ./versions
 
 part promises, walk
 part proofs/covering, proofs/listing, proofs/missing, proofs/options, proofs/order

@@ -222,8 +222,8 @@ fn try_covers(
   proved require if paused is some(untried) { cover.has_all_covers(trees, steps, untried) }
 
   match cover.decide(trees, goal, steps, candidate, longer, paused) {
-    :covered => :left_out(longer)
-    :uncovered => :listed(longer)
+    :covered => :left_out(versions.without_parts(trees, candidate, longer, goal.min_count))
+    :uncovered => :listed(versions.without_parts(trees, candidate, longer, goal.min_count))
     :paused(untried) => :paused(:in_cover(untried, longer))
   }
 }

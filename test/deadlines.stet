@@ -37,8 +37,10 @@ fn time_fragments(trees: [Tree], options: Options, most: Int) -> Tree? {
 }
 
 fn main() {
-  cards = List.filled_by(41, missing => numbered("card", "f#", 40, missing))
-  time_calls(subtrees.mine([cards[0], Tree("grid", cards)], 2, skip_covered: true), 1000, 20)
+  // The card has one more field than any in the grid, so that neither tree contains the other.
+  card = numbered("card", "f#", 41)
+  grid = Tree("grid", List.filled_by(41, missing => numbered("card", "f#", 40, missing)))
+  time_calls(subtrees.mine([card, grid], 2, skip_covered: true), 1000, 20)
 
   // These calls go well into looking ahead to the size limit.
   lists = ["i#, x#", "i#, y#"].map(item => numbered("ul", item, 200))
@@ -50,7 +52,7 @@ fn main() {
 
   // A commoner fragment, or one with a required label, doesn't wait for the card.
   small = Tree.parse("p(b)")
-  trees = [cards[0], Tree("grid", cards), small, small, small]
+  trees = [card, grid, small, small, small]
   skipping = Options { ..commonest, skip_covered: true }
   if time_fragments(trees, skipping, 1) != small { panic("the commonest didn't come first") }
   time_calls(subtrees.mine_with(trees, skipping), 1000, 21)

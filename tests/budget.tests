@@ -54,7 +54,7 @@ test "calls return while a card of 40 fields is searched" {
   for _ in 0..20 {
     progress = search.advance(1000)
     expect match progress {
-      :found(fragment) => fragment.shape == trees[0] and not has_card
+      :found(fragment) => fragment.shape == numbered("card", "f", 40) and not has_card
       :not_yet => true
       :finished => has_card
     }
@@ -68,7 +68,7 @@ test "any budget finds just the card of 12 fields" {
   var search = mine(trees, 2, skip_covered: true)
   locations = [Location { tree: 0, node: 0 }, Location { tree: 1, node: 1 }]
   expect finish(edit search, each(1, 7, Int.max_value()))
-    == [Fragment { shape: trees[0], count: 2, locations }]
+    == [Fragment { shape: numbered("card", "f", 12), count: 2, locations }]
 }
 
 test "budgets of 1 find the parts of a list that's just over the size limit" {

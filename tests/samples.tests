@@ -71,11 +71,13 @@ pub fn numbered(root: Str, leaf: Str, count: Int, missing: Int? = none) -> Tree 
   Tree(root, numbers.map(number => Tree("{leaf}{number}")))
 }
 
-// Only the whole card is listed, but skipping visits all its 2^`fields` parts.
+// Only the whole card is listed, but skipping visits all its 2^`fields` parts. Each tree has a
+// leaf of its own there, so that neither contains the other.
 pub fn card_and_grid(fields: Int) -> List<Tree> {
-  card = numbered("card", "f", fields)
+  leaves = List.filled_by(fields, index => Tree("f{index + 1}"))
+  cards = ["x", "y"].map(own => Tree("card", leaves + [Tree(own)]))
   copies = List.filled_by(fields, index => numbered("card", "f", fields, missing: index + 1))
-  [card, Tree("grid", [card] + copies)]
+  [cards[0], Tree("grid", [cards[1]] + copies)]
 }
 
 // Two lists with the same `count` items, and one of their own after each.
@@ -91,7 +93,12 @@ pub fn repetitive_tree(size: Int, edit rng: random.Rng) -> Tree {
   (labels, levels) = (1 + rng.below(3), 2 + rng.below(4))
   var nodes: List<Node> = [Node { label: "n0", depth: 0 }], depth = 0
   for _ in 1..size {
-    depth = if depth < levels and rng.below(2) == 0 { depth + 1 } else { max(depth - rng.below(3), 1) }
+    depth = if depth < levels and rng.below(2) == 0 {
+      depth + 1
+    } else {
+      max(depth - rng.below(3), 1)
+    }
+
     nodes.push(Node { label: "n{rng.below(labels)}", depth })
   }
 
@@ -101,7 +108,8 @@ pub fn repetitive_tree(size: Int, edit rng: random.Rng) -> Tree {
 // The tree less each of its leaves in turn. It has to have more than its root.
 pub fn less_one_leaf(tree: Tree) -> List<Tree> {
   nodes = tree.nodes
-  List.filled_by(nodes.size, at => at)
+  List
+    .filled_by(nodes.size, at => at)
     .filter(at => (nodes.get(at + 1)?.depth else 0) <= nodes[at].depth)
     .map(at => Tree.from_nodes(nodes[..at] + nodes[at + 1..]))
 }

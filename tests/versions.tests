@@ -1,7 +1,7 @@
 // With skipping, a tree that another contains is found without visiting all its parts.
 
 import random
-import subtrees { Options, Tree }
+import subtrees { Options, Tree, mine_with }
 import ./samples {
   expect_answer_within, found_at, found_in, less_one_leaf, repetitive_tree, with_ads,
 }
@@ -72,4 +72,12 @@ test "a run's work is small on any versions that each contain the next" (seed: u
   }
 
   expect_answer_within(2000, trees, options, answer)
+}
+
+test "a card is found in a grid that also holds each way to drop one field" {
+  fields = each(12, 40)
+  cards = List.filled_by(fields + 1, missing => samples.numbered("card", "f", fields, missing))
+  var search = mine_with([cards[0], Tree("grid", cards)], skipping)
+  expect samples.finish(edit search, each(1, 7, 1000, Int.max_value()))
+    == [found_at(cards[0], [(0, 0), (1, 1)])]
 }
