@@ -105,13 +105,15 @@ pub fn repetitive_tree(size: Int, edit rng: random.Rng) -> Tree {
   Tree.from_nodes(nodes)
 }
 
-// The tree less each of its leaves in turn. It has to have more than its root.
+// Each different tree that lacks one leaf of this one, which has to have more than its root.
 pub fn less_one_leaf(tree: Tree) -> List<Tree> {
   nodes = tree.nodes
-  List
-    .filled_by(nodes.size, at => at)
-    .filter(at => (nodes.get(at + 1)?.depth else 0) <= nodes[at].depth)
-    .map(at => Tree.from_nodes(nodes[..at] + nodes[at + 1..]))
+  var parts = Set<List<Node>>()
+  for at, node in nodes {
+    if (nodes.get(at + 1)?.depth else 0) <= node.depth { parts.add(nodes[..at] + nodes[at + 1..]) }
+  }
+
+  parts.map(rest => Tree.from_nodes(rest))
 }
 
 // Puts an `ad(ad)` under some of the nodes.
