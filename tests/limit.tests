@@ -1,7 +1,10 @@
 // With skipping, a size limit near a shared template's size costs little more than its answer.
 
+import random
 import subtrees { Options, Tree }
-import ./samples { expect_answer_within, found_at, less_one_leaf }
+import ./samples {
+  expect_answer_within, found_at, found_in, less_one_leaf, repetitive_tree, with_ads,
+}
 
 fn skipping_up_to(max_size: Int) -> Options {
   Options { min_count: 2, max_size, skip_covered: true }
@@ -26,4 +29,27 @@ test "a template that misses the size limit by one gives each way to drop a leaf
   parts = less_one_leaf(tree).map(part => found_at(part, [(0, 0), (1, 0)]))
   expect parts.size == 400
   expect_answer_within(800_000, [tree, tree], skipping_up_to(800), parts)
+}
+
+test "a run's work depends on its answer, for any template that's near the size limit" (seed: u64) {
+  var rng = random.new(seed)
+  original = repetitive_tree(50, edit rng)
+  larger = if rng.below(2) == 0 { original } else { with_ads(original, edit rng) }
+  var smaller = larger
+  for _ in 0..rng.below(3) { smaller = try rng.choice(less_one_leaf(smaller)) }
+
+  var trees = List.filled(1 + rng.below(2), smaller)
+  trees.push(if rng.below(2) == 0 { larger } else { Tree("twice", [larger, larger]) })
+  rng.shuffle(edit trees)
+
+  template = Tree.from_nodes(smaller.nodes.filter(node => node.label != "ad"))
+  shapes: List<Tree> = if each(true, false) { [template] } else { less_one_leaf(template) }
+  size = shapes[0].nodes.size
+  options = Options { ..skipping_up_to(size), banned_labels: ["ad"] }
+  expect_answer_within(
+    1000 + 10 * size * shapes.size,
+    trees,
+    options,
+    shapes.map(shape => found_in(trees, shape)),
+  )
 }
