@@ -45,6 +45,7 @@ None.
   label, whether their own labels, a ban or the size limit is in the way.
 - With skipping, a run doesn't go through the parts of a tree that are only in it and in versions of
   it that each contain the one before.
+- With skipping, a run doesn't look for fragments at the size limit where too few nodes are left.
 - Giving a label twice is the same as giving it once. Requiring a label that no tree has gives an
   empty run, and banning one changes nothing.
 - Of several bad options, the first of these is refused: the minimum count, the size limit, a minimum

@@ -126,7 +126,7 @@ fn first_tree_without(
   by_tree.find_where(group => not is_at_any_root(trees, larger, group))
 }
 
-fn is_at_any_root(trees: Forest, steps: [Step], occurrences: [Occurrence]) -> Bool {
+pub fn is_at_any_root(trees: Forest, steps: [Step], occurrences: [Occurrence]) -> Bool {
   proved require all_start(trees, steps, occurrences)
   claim result == any each in occurrences { is_at_root(trees, steps, each.root) }
 

@@ -12,6 +12,9 @@ pub data Goal {
   max_size: Int?,
   required: List<Required>,
   root_labels: RootLabels,
+  // Whether banned nodes count as room to grow. That only raises ceilings, but those decide the
+  // order of ties, which mustn't change for runs without skipping.
+  counts_banned: Bool = true,
 }
 
 // A required label, and the positions of all the nodes that have it, in order.
@@ -32,6 +35,11 @@ pub fn Goal.new(
     required: find_labels(trees, required_labels),
     root_labels: RootLabels(trees, root_labels),
   }
+}
+
+// The goal of the pass that lists the fragments at the size limit.
+pub fn Goal.at_limit(self) -> Goal {
+  Goal { ..self, min_size: @max_size else @min_size, counts_banned: false }
 }
 
 // This leaves out a label that no tree has. But if one of those is required, the forest is empty.
@@ -104,12 +112,7 @@ pub fn Goal.ceiling(self, trees: Forest, candidate: Candidate, missing: [Int]) -
 
   if candidate.size == 1 and not @root_labels.allow(candidate.step.label) { return 0 }
 
-  proof count_caps(trees, self, candidate.steps)
-  var ceiling = candidate.count
-  if candidate.size < @min_size {
-    ceiling = min(ceiling, trees_with_room(trees, candidate, @min_size))
-  }
-
+  var ceiling = @ceiling_by_size(trees, candidate)
   for index in missing {
     if ceiling < @min_count { break }
     ceiling = min(ceiling, @required[index].ceiling(trees, candidate))
@@ -118,23 +121,28 @@ pub fn Goal.ceiling(self, trees: Forest, candidate: Candidate, missing: [Int]) -
   ceiling
 }
 
-// Each node that's added comes after the last, and under the root.
-fn trees_with_room(trees: Forest, candidate: Candidate, size: Int) -> Int {
-  proved require growth.is_exact(trees, candidate) and candidate.size < size
-  claim every steps: List<Step> {
-    if candidate.steps.is_prefix_of(steps) and steps.size >= size {
-      growth.support(trees, steps) <= result
-    }
-  }
+// How many trees have enough nodes left for the candidate to reach the minimum size.
+pub fn Goal.ceiling_by_size(self, trees: Forest, candidate: Candidate) -> Int {
+  proved require growth.is_exact(trees, candidate)
+  claim result <= candidate.count and @is_capped(trees, candidate.steps, result)
+
+  proof count_caps(trees, self, candidate.steps)
+  if candidate.size >= @min_size { return candidate.count }
 
   var roomy = List<u32>()
   for each in candidate.occurrences {
     root = trees.nodes[each.root]
-    if root.end - each.last > size - candidate.size { add_tree(edit roomy, root.tree) }
+    room = if @counts_banned {
+      Int(root.end) - each.last - 1
+    } else {
+      growth.nodes_left(trees, each)
+    }
+
+    if room >= @min_size - candidate.size { add_tree(edit roomy, root.tree) }
   }
 
-  proof room_caps(trees, candidate, size, roomy)
-  roomy.size
+  proof room_caps(trees, candidate, @min_size, roomy)
+  min(candidate.count, roomy.size)
 }
 
 // Each tree's occurrences come together, so only the last number can be a repeat.

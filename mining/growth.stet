@@ -19,6 +19,22 @@ pub fn repeats_root(occurrences: [Occurrence], index: Int) -> Bool {
   index > 0 and occurrences[index - 1].root == occurrences[index].root
 }
 
+// The most nodes that an occurrence can gain. Each comes after the last, and under the root.
+pub fn nodes_left(trees: Forest, occurrence: Occurrence) -> Int {
+  trees.usable_between(occurrence.last + 1, trees.nodes[occurrence.root].end)
+}
+
+// Adds the very next node that a fragment may have.
+pub fn next_usable(trees: Forest, occurrence: Occurrence) -> Occurrence? {
+  var last = occurrence.last + 1
+  while last < trees.nodes[occurrence.root].end {
+    if trees.allows(trees.nodes[last].label) { return Occurrence { ..occurrence, last } }
+    last = trees.nodes[last].end
+  }
+
+  none
+}
+
 // A fragment that's in enough trees: its size, its last step, and how many trees it's in.
 pub data Candidate {
   size: Int,

@@ -4,6 +4,7 @@
 // Suppose that each occurrence of a fragment has room for the same extra node, somewhere before its
 // last. Growing never takes that room, so the node can also be added to all that it grows into.
 
+import ./cover
 import ./forest { Forest }
 import ./goal { Goal }
 import ./growth { Candidate, Occurrence, Step }
@@ -63,29 +64,6 @@ pub fn shortcut(
   find_common_insertion(trees, steps, candidate.occurrences, paused, fixed)
 }
 
-// Grows `start` by one step, unless too few nodes are left for it to reach `size`.
-pub fn grow_toward(
-  trees: Forest,
-  steps: [Step],
-  start: Candidate,
-  min_count: Int,
-  size: Int,
-) -> List<Candidate> {
-  proved require growth.is_exact(trees, start) and steps == start.steps
-  proved require 1 <= min_count <= start.count and start.size <= size
-  claim growth.are_children(trees, steps, result, min_count)
-    or (result.size == 0 and never_reaches(trees, steps, min_count, size))
-
-  // Each node that's added comes after the last, and under the root.
-  missing = size - start.size
-  if start.occurrences.all(each => trees.nodes[each.root].end - each.last <= missing) {
-    proof too_few_nodes_are_left(trees, start, min_count, size)
-    return []
-  }
-
-  growth.grow(trees, start, min_count)
-}
-
 // A search for any fragment of a given size that one fragment grows into. The largest that it grows
 // into can't be covered by another of them, so no shortcut loses it.
 pub data LookAhead {
@@ -123,6 +101,9 @@ pub fn LookAhead.visit_next(
   proof if @queue.is_empty() { queue_caps_large(trees, goal, start, size, @queue, 0) }
   candidate = @queue.top() else return :falls_short
   if candidate.size == size { return :reaches }
+  if @paused is none and plainly_reaches(trees, goal, @queue.steps, candidate, size, @queue.level) {
+    return :reaches
+  }
 
   prove @queue.times_due(@queue.steps) > 0
   longer = match shortcut(trees, goal, @queue.steps, candidate, @paused.take(), start.size) {
@@ -138,6 +119,38 @@ pub fn LookAhead.visit_next(
   @queue.replace_top(trees, goal, longer)
   proof uncovered_stay_ahead(trees, goal, start, size, old @queue, children, @queue)
   :unknown
+}
+
+// Tries one fragment of `size` nodes that `start` grows into, to see if it's in `count` trees. It
+// takes the very next nodes of the smallest tree that has enough, since copies and larger versions
+// of that tree have those too.
+fn plainly_reaches(
+  trees: Forest,
+  goal: Goal,
+  steps: [Step],
+  start: Candidate,
+  size: Int,
+  count: Int,
+) -> Bool {
+  var roomy = List<[Occurrence]>(), samples = List<Occurrence>()
+  for group in start.occurrences.chunks_by(each => trees.nodes[each.root].tree) {
+    if group.first_where(each => growth.nodes_left(trees, each) >= size - start.size)
+        is some(first) {
+      roomy.push(group)
+      samples.push(first)
+      if roomy.size == count { break }
+    }
+  }
+
+  if roomy.size < count { return false }
+  var here = samples.min_by(each => growth.nodes_left(trees, each)) else return false
+  var grown = copy steps
+  while grown.size < size {
+    here = growth.next_usable(trees, here) else return false
+    grown.push(insertions.step_at(trees, here))
+  }
+
+  goal.is_met_by(grown) and roomy.all(group => cover.is_at_any_root(trees, grown, group))
 }
 
 // A parent makes a cover only if it has a root label. Longer stems are left to cover.decide, since

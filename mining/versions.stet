@@ -35,16 +35,8 @@ pub fn without_parts(
 
 // If an occurrence of `size` nodes has passed over only banned ones, the step that keeps that so.
 fn next_of_whole(trees: Forest, occurrence: Occurrence, size: Int) -> Step? {
-  var at = occurrence.last + 1
-  if trees.usable_between(occurrence.root, at) != size { return none }
-
-  while at < trees.nodes[occurrence.root].end {
-    step = insertions.step_at(trees, Occurrence { ..occurrence, last: at })
-    if trees.allows(step.label) { return step }
-    at = trees.nodes[at].end
-  }
-
-  none
+  if trees.usable_between(occurrence.root, occurrence.last + 1) != size { return none }
+  insertions.step_at(trees, try growth.next_usable(trees, occurrence))
 }
 
 fn are_versions(trees: Forest, candidate: Candidate, min_count: Int) -> Bool {

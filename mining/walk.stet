@@ -128,7 +128,7 @@ fn visit(
     none => match pass {
       :everything => grow_all(trees, goal, steps, candidate)
       :uncovered => try_shortcut(trees, goal, steps, candidate, none)
-      :only_size(size) => grow_toward(trees, goal, steps, candidate, size, level)
+      :only_size(_) => grow_toward(trees, goal, steps, candidate, level)
     }
     some(:in_shortcut(trials)) => try_shortcut(trees, goal, steps, candidate, trials)
     some(:in_cover(untried, longer)) => try_covers(trees, goal, steps, candidate, untried, longer)
@@ -147,18 +147,31 @@ fn grow_toward(
   goal: Goal,
   steps: [Step],
   candidate: Candidate,
-  size: Int,
   level: Int,
 ) -> Visit {
   proved require growth.is_exact(trees, candidate) and steps == candidate.steps
-  proved require 1 <= goal.min_count <= candidate.count and candidate.size <= size
+  proved require 1 <= goal.min_count <= candidate.count
 
-  longer = pruning.grow_toward(trees, steps, candidate, goal.min_count, size)
+  longer = growth.grow(trees, candidate, goal.min_count)
 
   // Where there's only one way to go, looking ahead would save nothing.
-  if longer.size <= 1 { return :left_out(longer) }
+  if not has_two_ways(trees, goal, longer) { return :left_out(longer) }
   if goal.is_out_of_reach(trees, steps, candidate) { return :left_out([]) }
   :paused(:in_look_ahead(LookAhead { queue: Queue.of_one(steps, candidate, level) }, longer))
+}
+
+// Whether more than one of these candidates has enough nodes left to reach the goal's size.
+fn has_two_ways(trees: Forest, goal: Goal, longer: [Candidate]) -> Bool {
+  proved require every each in longer { growth.is_exact(trees, each) }
+
+  var has_one = false
+  for each in longer {
+    if goal.ceiling_by_size(trees, each) < goal.min_count { continue }
+    if has_one { return true }
+    has_one = true
+  }
+
+  false
 }
 
 fn look_further(

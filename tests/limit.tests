@@ -18,7 +18,7 @@ fn page(repeats: Int) -> Tree {
 
 test "a template that just fits the size limit is found" {
   tree = page(300)
-  expect_answer_within(50_000, [tree, tree], skipping_up_to(2401), [
+  expect_answer_within(10_000, [tree, tree], skipping_up_to(2401), [
     found_at(tree, [(0, 0), (1, 0)]),
   ])
 }
@@ -28,7 +28,7 @@ test "a template that misses the size limit by one gives each way to drop a leaf
   tree = page(100)
   parts = less_one_leaf(tree).map(part => found_at(part, [(0, 0), (1, 0)]))
   expect parts.size == 400
-  expect_answer_within(800_000, [tree, tree], skipping_up_to(800), parts)
+  expect_answer_within(250_000, [tree, tree], skipping_up_to(800), parts)
 }
 
 test "a run's work depends on its answer, for any template that's near the size limit" (seed: u64) {

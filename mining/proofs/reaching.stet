@@ -2,31 +2,6 @@
 
 part of pruning
 
-pub spec fn never_reaches(trees: Forest, start: [Step], min_count: Int, size: Int) -> Bool {
-  every steps: List<Step> {
-    if start.is_prefix_of(steps) and steps.size == size { growth.support(trees, steps) < min_count }
-  }
-}
-
-proof fn too_few_nodes_are_left(trees: Forest, start: Candidate, min_count: Int, size: Int) {
-  require growth.is_exact(trees, start), min_count >= 1
-  require every each in start.occurrences {
-    growth.is_inside(trees, each) and trees.nodes[each.root].end - each.last <= size - start.size
-  }
-
-  claim never_reaches(trees, start.steps, min_count, size)
-
-  prove every steps: List<Step> {
-    if start.steps.is_prefix_of(steps) and steps.size == size { growth.support(trees, steps) <= 0 }
-  } by {
-    prove every each: Occurrence { not growth.occurs(trees, steps, each) } by {
-      if growth.occurs(trees, steps, each) {
-        prove start.occurrences.has(growth.up_to(trees, steps, each, start.size - 1))
-      }
-    }
-  }
-}
-
 pub spec fn is_uncovered(trees: Forest, goal: Goal, steps: [Step], fixed: Int) -> Bool {
   growth.support(trees, steps) >= goal.min_count
     and not insertions.has_cover(trees, goal, steps, fixed)
