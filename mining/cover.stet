@@ -42,9 +42,7 @@ pub fn decide(
   if longer.any(each => each.count == candidate.count) { return :covered }
 
   // Whatever can be added in every tree can be added in this one.
-  by_tree = candidate.occurrences.chunks_by(each => trees.nodes[each.root].tree)
-  prove by_tree == candidate.occurrences.chunks_by(each => tree_number(trees, each))
-  proof runs_are_trees(trees, candidate, by_tree)
+  by_tree = group_by_tree(trees, candidate)
   sample = by_tree.min_by(group => group.size) else panic("a candidate occurs somewhere")
   proof sample_shows_covers(trees, steps, by_tree, sample)
   if has_stem_in_each_tree(trees, goal, steps, by_tree, sample) { return :covered }
@@ -66,6 +64,21 @@ pub fn decide(
   }
 
   :paused(untried)
+}
+
+// The candidate's occurrences in each of its trees.
+pub fn group_by_tree(trees: Forest, candidate: Candidate) -> List<[Occurrence]> {
+  proved require growth.is_exact(trees, candidate)
+  claim are_trees(trees, candidate.steps, result)
+  claim every group in result {
+    growth.are_inside(trees, group) and all_start(trees, candidate.steps, group)
+  }
+
+  by_tree = candidate.occurrences.chunks_by(each => trees.nodes[each.root].tree)
+  prove by_tree == candidate.occurrences.chunks_by(each => tree_number(trees, each))
+  proof runs_are_trees(trees, candidate, by_tree)
+  proof groups_start(trees, candidate.steps, by_tree)
+  by_tree
 }
 
 // Whether one stem is above the fragment's root somewhere in each tree.

@@ -21,7 +21,7 @@ pub type Forest {
   // Whether each label is banned, by its number.
   pub readonly is_banned: List<Bool>,
   // How many nodes a scan from each position to the end meets, if it hops over banned subtrees.
-  pub readonly usable_from: List<u32>,
+  usable_from: List<u32>,
   // The caller's trees, and those of them that are laid out here.
   pub readonly collection: ProofOnly<List<Tree>>,
   pub readonly sources: ProofOnly<List<Tree>>,
@@ -33,6 +33,7 @@ pub type Forest {
   claim are_distinct(@labels)
   claim is_selection(@collection, @required, @sources, @indexes)
   claim marks_banned(@labels, @banned, @is_banned)
+  claim @usable_from.size == @nodes.size + 1 and counts_usable(@nodes, @is_banned, @usable_from, 0)
 
 // Positions take 32 bits, which halves the memory that a search needs.
 pub data TooManyNodes {}
@@ -158,8 +159,15 @@ fn number_of(label: Text, edit numbers: Map<Text, u32>) -> u32 {
 }
 
 fn count_usable(nodes: [Node], is_banned: [Bool]) -> List<u32> {
+  proved require is_linked(nodes) and nodes.size < 1 << 32
+  claim result.size == nodes.size + 1 and counts_usable(nodes, is_banned, result, 0)
+
   var counts = List.filled(nodes.size + 1, u32(0))
   for at, node in reverse nodes {
+    invariant counts.size == nodes.size + 1 and counts_usable(nodes, is_banned, counts, at)
+    invariant every later, count in counts { count <= nodes.size - later }
+
+    prove at < node.end <= nodes.size
     counts[at] = if is_banned.get(node.label) == true {
       counts[node.end]
     } else {
@@ -172,6 +180,9 @@ fn count_usable(nodes: [Node], is_banned: [Bool]) -> List<u32> {
 
 // How many nodes from `start` to just before `end` a fragment may have, if it can reach both.
 pub inline fn Forest.usable_between(self, start: u32, end: u32) -> Int {
+  proved require start <= @nodes.size and end <= @nodes.size
+  claim result == @usable_at(start) - @usable_at(end)
+
   Int(@usable_from[start]) - @usable_from[end]
 }
 

@@ -2,9 +2,11 @@
 
 import ./forest { Forest }
 import ./growth { Candidate, Occurrence, Step }
+import ./insertions
 import ./root_labels { RootLabels }
 
-part routes, proofs/goal, proofs/routes
+part routes
+part proofs/descent, proofs/goal, proofs/routes
 
 pub data Goal {
   min_count: Int,

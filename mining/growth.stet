@@ -4,7 +4,7 @@
 
 import ./forest { Forest }
 
-part proofs/extensions, proofs/groups, proofs/occurrences, proofs/stack
+part proofs/extensions, proofs/groups, proofs/occurrences, proofs/room, proofs/stack
 
 // A node of a fragment. Its depth counts from the fragment's root.
 pub data Step { label: u32, depth: u32 }
@@ -21,13 +21,31 @@ pub fn repeats_root(occurrences: [Occurrence], index: Int) -> Bool {
 
 // The most nodes that an occurrence can gain. Each comes after the last, and under the root.
 pub fn nodes_left(trees: Forest, occurrence: Occurrence) -> Int {
+  proved require is_inside(trees, occurrence)
+  claim result == room_of(trees, occurrence)
+
   trees.usable_between(occurrence.last + 1, trees.nodes[occurrence.root].end)
 }
 
 // Adds the very next node that a fragment may have.
 pub fn next_usable(trees: Forest, occurrence: Occurrence) -> Occurrence? {
+  proved require is_inside(trees, occurrence)
+  claim if result is some(longer) { is_inside(trees, longer) }
+  claim every longer: Occurrence {
+    if adds_first(trees, occurrence, longer) { result == longer }
+  }
+
   var last = occurrence.last + 1
   while last < trees.nodes[occurrence.root].end {
+    invariant last >= trees.nodes[occurrence.root].end
+      or extends(trees, occurrence, Occurrence { ..occurrence, last })
+    invariant every longer: Occurrence {
+      if can_add(trees, occurrence, longer) { last <= longer.last }
+    }
+
+    decreases (1 << 32) - last
+
+    proof hop_passes_none(trees, occurrence, Occurrence { ..occurrence, last })
     if trees.allows(trees.nodes[last].label) { return Occurrence { ..occurrence, last } }
     last = trees.nodes[last].end
   }

@@ -143,4 +143,7 @@ spec fn is_within_budget(units: Int) -> Bool {
     and cover.decide.calls.size <= units
     // A possible cover takes a pass over the trees, so a unit tries only a few.
     and Insertion.applied_to.calls.size <= 16 * units
+    // Each of these takes at most a few passes too.
+    and pruning.plainly_reaches.calls.size <= units
+    and Goal.ceiling_by_routes.calls.size <= 2 * units
 }

@@ -95,6 +95,7 @@ pub fn LookAhead.visit_next(
   claim if result is :falls_short { caps_large(trees, goal, start, size, 0) }
 
   claim growth.each_extension.calls.size <= 1 and shortcut.calls.size <= 1
+  claim plainly_reaches.calls.size <= 1 and Goal.ceiling_by_routes.calls.size <= 1
   claim Insertion.applied_to.calls.size <= insertions.tries_before_pause
 
   proof queue.top_is_due(trees, goal, @queue)
@@ -132,8 +133,13 @@ fn plainly_reaches(
   size: Int,
   count: Int,
 ) -> Bool {
+  proved require growth.is_exact(trees, start) and steps == start.steps and size >= 2
+
   var roomy = List<[Occurrence]>(), samples = List<Occurrence>()
-  for group in start.occurrences.chunks_by(each => trees.nodes[each.root].tree) {
+  for group in cover.group_by_tree(trees, start) {
+    invariant every each in roomy { cover.all_start(trees, steps, each) }
+    invariant every each in samples { growth.is_inside(trees, each) }
+
     if group.first_where(each => growth.nodes_left(trees, each) >= size - start.size)
         is some(first) {
       roomy.push(group)
@@ -146,6 +152,8 @@ fn plainly_reaches(
   var here = samples.min_by(each => growth.nodes_left(trees, each)) else return false
   var grown = copy steps
   while grown.size < size {
+    invariant growth.is_inside(trees, here) and grown.size > 0 and grown[0] == steps[0]
+
     here = growth.next_usable(trees, here) else return false
     grown.push(insertions.step_at(trees, here))
   }

@@ -38,7 +38,7 @@ pub fn Queue.of_seeds(trees: Forest, goal: Goal, commonest_first: Bool) -> Queue
     goal,
     growth.seeds(trees, goal.min_count),
     goal.missing_from([]),
-    trees.roots.size,
+    Int.max_value(),
   )
   queue.move_on(proof_only(trees), proof_only(goal))
   queue
@@ -70,6 +70,7 @@ pub fn Queue.replace_top(edit self, trees: Forest, goal: Goal, take longer: List
   claim @visits_left() + growth.visits_from_size(old @steps.size)
     <= (old self).visits_left() + growth.visits_from(old longer)
   claim @visits_left() < (old self).visits_left()
+  claim Goal.ceiling_by_routes.calls.size <= Int(old longer.size > 1)
 
   proof growth.fewer_visits_remain(trees, @stack[@stack.size - 1], longer)
   top = @stack.pop() else panic("a candidate is pending")
@@ -82,9 +83,10 @@ pub fn Queue.replace_top(edit self, trees: Forest, goal: Goal, take longer: List
   highest = if longer.size > 1 {
     goal.ceiling_by_routes(trees, top, missing, @level)
   } else {
-    top.count
+    Int.max_value()
   }
 
+  prove goal.is_capped(trees, @steps, highest)
   @add(trees, goal, longer, missing, highest)
   @move_on(proof_only(trees), proof_only(goal))
 }
@@ -102,6 +104,7 @@ fn Queue.add(
   proved require goal.is_sound(trees) and @has_sound_parts(trees, goal)
   proved require growth.add_to(trees, @steps, longer)
     and (longer.is_empty() or goal.allows_size(@steps.size + 1))
+  proved require goal.lists_missing(@steps, missing) and goal.is_capped(trees, @steps, highest)
   claim @has_added(trees, goal, old self, old longer)
   claim every steps: List<Step> {
     @keeps(trees, goal, steps, (old self).times_due(steps) + Int(growth.is_due(old longer, steps)))
@@ -117,6 +120,8 @@ fn Queue.add(
     spec before = self
     spec added = candidate
     ceiling = min(highest, goal.ceiling(trees, candidate, missing))
+    proof goal.caps_child(trees, @steps, candidate.steps, highest)
+    prove goal.is_capped(trees, candidate.steps, ceiling) and ceiling <= candidate.count
     if ceiling >= @level {
       @stack.push(candidate)
     } else if ceiling >= goal.min_count {

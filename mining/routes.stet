@@ -9,6 +9,9 @@ part of goal
 // The trees that have a route, and a fresh root on each node where it ends.
 data Route { numbers: List<u32> = [], ends: List<Occurrence> = [] }
 
+// Routes that add one node to others, by the shorter route's index and the step from its end.
+type Branches = Map<(Int, Step), Route>
+
 // A limit on the count of what the candidate grows into, once that has the `missing` labels and at
 // most `max_size` nodes. If it's `enough` or more, it may be higher than it need be.
 pub fn Goal.ceiling_by_routes(
@@ -19,12 +22,23 @@ pub fn Goal.ceiling_by_routes(
   enough: Int,
   max_size: Int? = none,
 ) -> Int {
+  proved require @is_sound(trees)
+    and growth.is_exact(trees, candidate)
+    and @lists_missing(candidate.steps, missing)
+  proved require (max_size else 0) >= 0
+  claim @is_capped_within(trees, candidate.steps, max_size, result)
+  claim if max_size is none { @is_capped(trees, candidate.steps, result) }
+
+  proof count_caps(trees, self, candidate.steps)
   levels = (max_size else Int.max_value()) - candidate.size
   var ceiling = candidate.count
   for index in missing {
+    invariant @is_capped_within(trees, candidate.steps, max_size, ceiling)
+
     if ceiling < @min_count { break }
     if @required[index].commonest_route(trees, candidate, @min_count, enough, levels)
         is some(count) {
+      proof commonest_route_caps(trees, self, candidate.steps, index, max_size, count)
       ceiling = min(ceiling, count)
     }
   }
@@ -34,6 +48,9 @@ pub fn Goal.ceiling_by_routes(
 
 // Whether the size limit leaves the fragment too few nodes to gain one of the required labels.
 pub fn Goal.is_out_of_reach(self, trees: Forest, steps: [Step], candidate: Candidate) -> Bool {
+  proved require @is_sound(trees) and growth.is_exact(trees, candidate) and steps == candidate.steps
+  claim if result { @is_capped_within(trees, steps, @max_size, @min_count - 1) }
+
   @max_size is not none
     and @ceiling_by_routes(trees, candidate, @missing_from(steps), @min_count, @max_size)
       < @min_count
@@ -49,78 +66,144 @@ fn Required.commonest_route(
   enough: Int,
   levels: Int,
 ) -> Int? {
+  proved require @is_sound(trees) and growth.is_exact(trees, candidate) and min_count >= 1
+  claim if result is some(count) {
+    count >= 0 and caps_routes(trees, candidate.steps, @label, levels, count)
+  }
+
   // In a nest of one label, each occurrence has its own way down through the same nodes. This keeps
   // a unit short even there.
   var hops_left = (1 << 20) + 4 * trees.nodes.size
 
   // Going a level at a time finds a common label within a few.
   var best = min_count - 1, routes: List<Route> = [Route { ends: candidate.occurrences }]
-  for _ in 0..levels {
-    var longer = List<Route>()
-    for shorter in routes {
-      branches = try @branches_from(trees, shorter.ends, edit hops_left)
-      for (step, branch) in take branches.into_list() {
-        if step.label == @label {
-          best = max(best, branch.numbers.size)
-        } else {
-          longer.push(branch)
-        }
-      }
+  proof descent_starts(trees, candidate, @label, routes, best)
+  for level in 0..levels {
+    invariant best >= 0 and are_routes(trees, routes)
+    invariant has_commoner(trees, candidate.steps, @label, level, routes, best)
 
-      if best >= enough { return none }
-    }
+    branches = try @branches_from(trees, routes, edit hops_left)
+    spec (shorter, floor) = (routes, best)
+    best = @most_arrivals(branches, best)
+    if best >= enough { return none }
 
-    longer.retain(each => each.numbers.size > best)
-    if longer.is_empty() { return best }
-    routes = longer
+    routes = branches.values().filter(each => each.numbers.size > best)
+    proof descent_goes_on(
+      trees, candidate.steps, @label, level, shorter, floor, branches, routes, best,
+    )
+    if routes.is_empty() { return best }
   }
 
   best
 }
 
+// The most trees in which one of these branches has come to the label, or `floor` if that's more.
+fn Required.most_arrivals(self, branches: Branches, floor: Int) -> Int {
+  claim result >= floor and caps_arrivals(branches, @label, result)
+
+  var most = floor
+  for (_, step), branch in branches {
+    if step.label == @label { most = max(most, branch.numbers.size) }
+  }
+
+  most
+}
+
 // The ways to add a node that has the label or is above it. It's none if the hops run out.
-fn Required.branches_from(
-  self,
-  trees: Forest,
-  starts: [Occurrence],
-  edit hops_left: Int,
-) -> Map<Step, Route>? {
-  var branches = Map<Step, Route>()
-  for index, start in starts {
-    // What comes after the next occurrence at this root can be added to that one too.
-    root = trees.nodes[start.root]
-    last = if starts.get(index + 1) is some(next) and next.root == start.root {
-      next.last
-    } else {
-      root.end - 1
-    }
+fn Required.branches_from(self, trees: Forest, routes: [Route], edit hops_left: Int) -> Branches? {
+  proved require @is_sound(trees) and are_routes(trees, routes)
+  claim if result is some(branches) { are_branches(trees, @label, routes, branches) }
 
-    var at = start.last + 1, place = @first_from(at) else continue
-    while at <= last and place < root.end {
-      if hops_left <= 0 { return none }
-      hops_left -= 1
+  var branches = Branches()
+  for number, shorter in routes {
+    invariant are_branches(trees, @label, routes[..number], branches)
 
-      node = trees.nodes[at]
-      if place < node.end {
-        if trees.allows(node.label) {
-          edit branch = branches.get_or_insert(
-            Step { label: node.label, depth: node.depth - root.depth },
-            Route {},
-          )
-          add_tree(edit branch.numbers, root.tree)
-          branch.ends.push(Occurrence { root: at, last: at })
+    for index, start in shorter.ends {
+      invariant are_branches(trees, @label, routes[..number], branches)
+      invariant every longer: Occurrence {
+        if growth.extends_any(trees, shorter.ends[..index], longer) {
+          is_recorded(trees, @label, branches, number, longer)
+            or (index < shorter.ends.size and growth.extends(trees, shorter.ends[index], longer))
         }
-
-        place = @first_from(node.end) else break
       }
 
-      at = node.end
+      // What comes after the next occurrence at this root can be added to that one too.
+      last = if shorter.ends.get(index + 1) is some(next) and next.root == start.root {
+        next.last
+      } else {
+        trees.nodes[start.root].end - 1
+      }
+
+      hops_left = try @add_branches(edit branches, trees, number, start, last, hops_left)
     }
   }
 
   branches
 }
 
-fn Required.first_from(self, start: u32) -> u32? {
-  @places.get(@places.partition_point(at => at < start))
+// Adds the branches from one end of a route, as far as the node `last`. Returns the hops then left.
+fn Required.add_branches(
+  self,
+  edit branches: Branches,
+  trees: Forest,
+  number: Int,
+  start: Occurrence,
+  last: u32,
+  hops: Int,
+) -> Int? {
+  proved require @is_sound(trees)
+    and growth.is_inside(trees, start)
+    and last < trees.nodes[start.root].end
+  proved require have_fresh_ends(trees, branches)
+  claim have_fresh_ends(trees, branches) and keeps_records(trees, old branches, branches)
+  claim if result is not none {
+    records_before(trees, @label, branches, number, start, last + 1)
+  }
+
+  root = trees.nodes[start.root]
+  var hops_left = hops, at = start.last + 1, place = @first_between(at, root.end)
+  while at <= last and place < root.end {
+    invariant at == root.end or growth.extends(trees, start, Occurrence { ..start, last: at })
+    invariant lacks_label(trees, @label, at, place)
+    invariant have_fresh_ends(trees, branches) and keeps_records(trees, old branches, branches)
+    invariant records_before(trees, @label, branches, number, start, at)
+    decreases max(hops_left, 0)
+
+    if hops_left <= 0 { return none }
+    hops_left -= 1
+
+    spec before = branches
+    node = trees.nodes[at]
+    if place < node.end {
+      if trees.allows(node.label) {
+        record(edit branches, trees, number, Occurrence { ..start, last: at })
+      }
+
+      place = @first_between(node.end, root.end)
+    }
+
+    proof one_more_recorded(trees, @label, before, branches, number, start, at)
+    at = node.end
+  }
+
+  proof rest_are_recorded(trees, @label, branches, number, start, at, place)
+  hops_left
+}
+
+fn record(edit branches: Branches, trees: Forest, number: Int, longer: Occurrence) {
+  proved require growth.is_inside(trees, longer) and have_fresh_ends(trees, branches)
+  claim have_fresh_ends(trees, branches) and has_record(trees, branches, number, longer)
+  claim keeps_records(trees, old branches, branches)
+
+  edit branch = branches.get_or_insert((number, insertions.step_at(trees, longer)), Route {})
+  add_tree(edit branch.numbers, trees.nodes[longer.last].tree)
+  branch.ends.push(Occurrence { root: longer.last, last: longer.last })
+}
+
+// The label's first place from `start` on, or `end` if it has none before that.
+fn Required.first_between(self, start: u32, end: u32) -> u32 {
+  proved require is_ascending(@places)
+  claim every place in @places { place < start or place >= result }
+
+  min(@places.get(@places.partition_point(at => at < start)) else end, end)
 }

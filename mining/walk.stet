@@ -63,6 +63,8 @@ fn Walk.set_aside_rarer(edit self, trees: Forest, goal: Goal) -> Walk? {
     identical(self, old self)
   }
 
+  claim is_within_budget(0)
+
   some(:in_look_ahead(ahead, _)) = @paused else return none
   level = ahead.queue.level
   if level >= @queue.level { return none }
@@ -119,6 +121,7 @@ fn visit(
   }
 
   claim is_within_budget(1)
+  claim Goal.ceiling_by_routes.calls.size <= 1
 
   if candidate.size == goal.max_size {
     return if pass is :uncovered { :left_out([]) } else { :listed([]) }
@@ -137,6 +140,12 @@ fn visit(
 }
 
 fn grow_all(trees: Forest, goal: Goal, steps: [Step], candidate: Candidate) -> Visit {
+  proved require goal.is_sound(trees)
+    and growth.is_exact(trees, candidate)
+    and steps == candidate.steps
+  proved require candidate.count >= 1
+
+  proof growth.has_occurrences(trees, candidate)
   longer = growth.grow(trees, candidate, goal.min_count)
   if longer.size > 1 and goal.is_out_of_reach(trees, steps, candidate) { return :listed([]) }
   :listed(longer)
@@ -149,9 +158,12 @@ fn grow_toward(
   candidate: Candidate,
   level: Int,
 ) -> Visit {
-  proved require growth.is_exact(trees, candidate) and steps == candidate.steps
-  proved require 1 <= goal.min_count <= candidate.count
+  proved require goal.is_sound(trees)
+    and growth.is_exact(trees, candidate)
+    and steps == candidate.steps
+  proved require goal.min_count <= candidate.count
 
+  proof growth.has_occurrences(trees, candidate)
   longer = growth.grow(trees, candidate, goal.min_count)
 
   // Where there's only one way to go, looking ahead would save nothing.
@@ -229,7 +241,7 @@ fn try_covers(
   proved require goal.is_sound(trees)
     and growth.is_exact(trees, candidate)
     and steps == candidate.steps
-    and candidate.count >= 1
+    and candidate.count >= goal.min_count
   proved require growth.grow_from(trees, candidate, longer)
     and cover.has_equal_children(trees, candidate, longer)
   proved require if paused is some(untried) { cover.has_all_covers(trees, steps, untried) }

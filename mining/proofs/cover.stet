@@ -7,7 +7,7 @@ spec fn tree_number(trees: Forest, occurrence: Occurrence) -> u32 {
 }
 
 // There's a group for each tree that has the fragment, with all its occurrences there.
-spec fn are_trees(trees: Forest, steps: [Step], by_tree: [[Occurrence]]) -> Bool {
+pub spec fn are_trees(trees: Forest, steps: [Step], by_tree: [[Occurrence]]) -> Bool {
   opaque
   (every group in by_tree { is_one_tree(trees, steps, group) }) and every each: Occurrence {
     if growth.occurs(trees, steps, each) {
@@ -16,7 +16,7 @@ spec fn are_trees(trees: Forest, steps: [Step], by_tree: [[Occurrence]]) -> Bool
   }
 }
 
-spec fn is_one_tree(trees: Forest, steps: [Step], group: [Occurrence]) -> Bool {
+pub spec fn is_one_tree(trees: Forest, steps: [Step], group: [Occurrence]) -> Bool {
   opaque
   first = group.first() else return false
   number = growth.tree_of(trees, first)
@@ -116,16 +116,34 @@ proof fn one_stem_covers(
   }
 }
 
-spec fn all_start(trees: Forest, steps: [Step], occurrences: [Occurrence]) -> Bool {
+pub spec fn all_start(trees: Forest, steps: [Step], occurrences: [Occurrence]) -> Bool {
   every each in occurrences { insertions.starts_at(trees, steps, each.root) }
 }
 
-spec fn is_at_root(trees: Forest, steps: [Step], root: u32) -> Bool {
+proof fn groups_start(trees: Forest, steps: [Step], by_tree: [[Occurrence]]) {
+  require are_trees(trees, steps, by_tree)
+  claim every group in by_tree {
+    growth.are_inside(trees, group) and all_start(trees, steps, group)
+  } by {
+    group_starts(trees, steps, group)
+  }
+}
+
+pub proof fn group_starts(trees: Forest, steps: [Step], group: [Occurrence]) {
+  require is_one_tree(trees, steps, group)
+  claim growth.are_inside(trees, group) and all_start(trees, steps, group)
+
+  prove every each in group { insertions.starts_at(trees, steps, each.root) } by {
+    insertions.occurrence_starts(trees, steps, each)
+  }
+}
+
+pub spec fn is_at_root(trees: Forest, steps: [Step], root: u32) -> Bool {
   opaque
   any each: Occurrence { growth.occurs(trees, steps, each) and each.root == root }
 }
 
-proof fn counted_at_root(trees: Forest, steps: [Step], root: u32) {
+pub proof fn counted_at_root(trees: Forest, steps: [Step], root: u32) {
   require root < trees.nodes.size
   claim is_at_root(trees, steps, root)
     == (insertions.count_before(trees, steps, root, trees.nodes[root].end) > 0)

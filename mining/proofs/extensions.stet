@@ -15,6 +15,13 @@ pub spec fn ends_with(trees: Forest, occurrence: Occurrence, step: Step) -> Bool
     and depth_of(trees, occurrence) == step.depth
 }
 
+pub spec fn last_step(trees: Forest, occurrence: Occurrence) -> Step {
+  require is_inside(trees, occurrence)
+  claim ends_with(trees, occurrence, result)
+
+  Step { label: trees.nodes[occurrence.last].label, depth: u32(depth_of(trees, occurrence)) }
+}
+
 pub spec fn depth_of(trees: Forest, occurrence: Occurrence) -> Int {
   if not is_inside(trees, occurrence) { return -1 }
   trees.nodes[occurrence.last].depth - trees.nodes[occurrence.root].depth

@@ -153,6 +153,18 @@ pub proof fn copy_of(trees: Forest, number: Int) {
     and (end == trees.nodes.size or trees.nodes[end].depth == 0)
 }
 
+pub proof fn subtree_is_in_tree(trees: Forest, top: Int, at: Int) {
+  require 0 <= top <= at < trees.nodes.size, at < trees.nodes[top].end
+  decreases at
+  claim trees.nodes[at].tree == trees.nodes[top].tree
+
+  if top < at {
+    subtrees_nest(trees, top, at)
+    parent_is_above(trees, at)
+    subtree_is_in_tree(trees, top, trees.nodes[at].parent)
+  }
+}
+
 pub proof fn labels_differ(trees: Forest, one: Int, other: Int) {
   require 0 <= one < trees.labels.size, 0 <= other < trees.labels.size
   claim (trees.labels[one] == trees.labels[other]) == (one == other)
@@ -208,4 +220,34 @@ spec fn marks_banned(labels: [Text], banned: [Text], is_banned: [Bool]) -> Bool 
   opaque
   is_banned.size == labels.size
     and every number, label in labels { is_banned[number] == banned.has(label) }
+}
+
+// The counts are right from `start` on.
+spec fn counts_usable(nodes: [Node], is_banned: [Bool], counts: [u32], start: Int) -> Bool {
+  opaque
+  counts.size == nodes.size + 1 and every at, node in nodes {
+    if at >= start {
+      at < node.end <= nodes.size
+        and counts[at]
+          == if is_banned.get(node.label) == true {
+            Int(counts[node.end])
+          } else {
+            counts[at + 1] + 1
+          }
+    }
+  }
+}
+
+pub spec fn Forest.usable_at(self, at: Int) -> Int { @usable_from.get(at) else 0 }
+
+pub proof fn usable_of(trees: Forest, at: Int) {
+  require 0 <= at < trees.nodes.size
+
+  spec node = trees.nodes[at]
+  claim trees.usable_at(at)
+    == if trees.allows(node.label) {
+      trees.usable_at(at + 1) + 1
+    } else {
+      trees.usable_at(node.end)
+    }
 }

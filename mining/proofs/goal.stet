@@ -97,14 +97,19 @@ proof fn count_caps(trees: Forest, goal: Goal, start: [Step]) {
   }
 }
 
+pub proof fn Goal.caps_child(self, trees: Forest, parent: [Step], child: [Step], count: Int) {
+  require @is_capped(trees, parent, count), parent.is_prefix_of(child)
+  claim @is_capped(trees, child, count)
+}
+
 // Each tree that has the fragment is among these.
-spec fn lists_trees(trees: Forest, steps: [Step], numbers: [u32]) -> Bool {
+pub spec fn lists_trees(trees: Forest, steps: [Step], numbers: [u32]) -> Bool {
   every each: Occurrence {
     if growth.occurs(trees, steps, each) { numbers.has(trees.nodes[each.root].tree) }
   }
 }
 
-proof fn listed_trees_cap(trees: Forest, steps: [Step], numbers: [u32], end: Int) {
+pub proof fn listed_trees_cap(trees: Forest, steps: [Step], numbers: [u32], end: Int) {
   require lists_trees(trees, steps, numbers)
   decreases max(end, 0)
   claim growth.support_below(trees, steps, end) <= numbers.count(number => number < end)
@@ -114,7 +119,9 @@ proof fn listed_trees_cap(trees: Forest, steps: [Step], numbers: [u32], end: Int
 
 spec fn lists_roomy(trees: Forest, occurrences: [Occurrence], to_add: Int, roomy: [u32]) -> Bool {
   every each in occurrences {
-    if trees.nodes.get(each.root) is some(root) and root.end - each.last > to_add {
+    if trees.nodes.get(each.root) is some(root)
+        and root.end - each.last > to_add
+        and growth.room_of(trees, each) >= to_add {
       roomy.has(root.tree)
     }
   }
@@ -124,13 +131,14 @@ proof fn room_caps(trees: Forest, start: Candidate, size: Int, roomy: [u32]) {
   require growth.is_exact(trees, start),
     lists_roomy(trees, start.occurrences, size - start.size, roomy)
   claim every steps: List<Step> {
-    if start.steps.is_prefix_of(steps) and steps.size >= size {
+    if start.steps.is_prefix_of(steps) and steps.size >= size and growth.are_allowed(trees, steps) {
       growth.support(trees, steps) <= roomy.size
     }
   } by {
     prove every each: Occurrence {
       if growth.occurs(trees, steps, each) { roomy.has(trees.nodes[each.root].tree) }
     } by {
+      growth.later_steps_need_room(trees, steps, each, start.size - 1)
       prove start.occurrences.has(growth.up_to(trees, steps, each, start.size - 1))
     }
 

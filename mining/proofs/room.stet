@@ -1,0 +1,119 @@
+// Why the forest's counts of usable nodes say how far an occurrence can grow, and whether it has
+// passed over any.
+
+part of growth
+
+pub spec fn room_of(trees: Forest, occurrence: Occurrence) -> Int {
+  root = trees.nodes.get(occurrence.root) else return 0
+  trees.usable_at(occurrence.last + 1) - trees.usable_at(root.end)
+}
+
+// Hopping over a node that hangs from the rightmost edge passes no other that does.
+pub proof fn hop_passes_none(trees: Forest, shorter: Occurrence, here: Occurrence) {
+  require is_inside(trees, shorter), extends(trees, shorter, here)
+
+  spec end = trees.nodes[here.last].end
+  claim here.last < end <= trees.nodes[here.root].end
+  claim end == trees.nodes[here.root].end
+    or extends(trees, shorter, Occurrence { ..here, last: end })
+  claim every longer: Occurrence {
+    if extends(trees, shorter, longer) { longer.last <= here.last or longer.last >= end }
+  }
+
+  forest.subtrees_nest(trees, here.root, here.last)
+  prove every below in here.last + 1..end { trees.nodes[below].parent >= here.last }
+}
+
+// Each subtree that begins in this range ends in it too.
+spec fn are_whole(trees: Forest, start: Int, end: Int) -> Bool {
+  0 <= start <= end <= trees.nodes.size and every at in start..end { trees.nodes[at].end <= end }
+}
+
+proof fn fewer_are_usable(trees: Forest, start: Int, end: Int) {
+  require are_whole(trees, start, end)
+  decreases end - start
+  claim trees.usable_at(start) >= trees.usable_at(end)
+
+  if start < end {
+    forest.usable_of(trees, start)
+    forest.links_of(trees, start)
+    fewer_are_usable(trees, start + 1, end)
+    fewer_are_usable(trees, trees.nodes[start].end, end)
+  }
+}
+
+pub proof fn later_steps_need_room(trees: Forest, steps: [Step], whole: Occurrence, index: Int) {
+  require occurs(trees, steps, whole), are_allowed(trees, steps), 0 <= index < steps.size
+  decreases steps.size - index
+  claim room_of(trees, up_to(trees, steps, whole, index)) >= steps.size - 1 - index
+
+  here = up_to(trees, steps, whole, index)
+  if index == steps.size - 1 {
+    end = trees.nodes[here.root].end
+    forest.links_of(trees, here.root)
+    prove every at in here.last + 1..end { trees.nodes[at].end <= end } by {
+      forest.subtrees_nest(trees, here.root, at)
+    }
+
+    fewer_are_usable(trees, here.last + 1, end)
+  } else {
+    next = up_to(trees, steps, whole, index + 1)
+    steps_follow(trees, steps, whole, index)
+    later_steps_need_room(trees, steps, whole, index + 1)
+    forest.subtrees_nest(trees, next.root, next.last)
+    forest.links_of(trees, next.last)
+    prove every at in here.last + 1..next.last { trees.nodes[at].end <= next.last } by {
+      forest.links_of(trees, at)
+    }
+
+    fewer_are_usable(trees, here.last + 1, next.last)
+    prove trees.allows(steps[index + 1].label)
+    forest.usable_of(trees, next.last)
+  }
+}
+
+pub proof fn steps_follow(trees: Forest, steps: [Step], whole: Occurrence, index: Int) {
+  require occurs(trees, steps, whole), 0 <= index < steps.size - 1
+
+  spec here = up_to(trees, steps, whole, index)
+  spec next = up_to(trees, steps, whole, index + 1)
+  claim extends(trees, here, next)
+  claim ends_with(trees, here, steps[index]) and ends_with(trees, next, steps[index + 1])
+
+  unfold up_to(trees, steps, whole, index)
+}
+
+pub spec fn can_add(trees: Forest, shorter: Occurrence, longer: Occurrence) -> Bool {
+  extends(trees, shorter, longer) and trees.allows(trees.nodes[longer.last].label)
+}
+
+// `longer` adds the first node that can be added.
+pub spec fn adds_first(trees: Forest, shorter: Occurrence, longer: Occurrence) -> Bool {
+  can_add(trees, shorter, longer) and every other: Occurrence {
+    if can_add(trees, shorter, other) { longer.last <= other.last }
+  }
+}
+
+pub proof fn none_usable_is_passed(
+  trees: Forest,
+  shorter: Occurrence,
+  here: Occurrence,
+  longer: Occurrence,
+) {
+  require is_inside(trees, shorter), adds_first(trees, shorter, longer)
+  require extends(trees, shorter, here), here.last <= longer.last
+  decreases longer.last - here.last
+  claim trees.usable_at(here.last) == trees.usable_at(longer.last + 1) + 1
+
+  forest.usable_of(trees, here.last)
+  if here.last < longer.last {
+    hop_passes_none(trees, shorter, here)
+    prove not can_add(trees, shorter, here)
+    none_usable_is_passed(
+      trees,
+      shorter,
+      Occurrence { ..here, last: trees.nodes[here.last].end },
+      longer,
+    )
+  }
+}
