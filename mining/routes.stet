@@ -161,7 +161,7 @@ fn Required.add_branches(
   }
 
   root = trees.nodes[start.root]
-  var hops_left = hops, at = start.last + 1, place = @first_between(at, root.end)
+  var hops_left = hops, at = start.last + 1, place = @first_between(trees, at, root.end)
   while at <= last and place < root.end {
     invariant at == root.end or growth.extends(trees, start, Occurrence { ..start, last: at })
     invariant lacks_label(trees, @label, at, place)
@@ -179,7 +179,7 @@ fn Required.add_branches(
         record(edit branches, trees, number, Occurrence { ..start, last: at })
       }
 
-      place = @first_between(node.end, root.end)
+      place = @first_between(trees, node.end, root.end)
     }
 
     proof one_more_recorded(trees, @label, before, branches, number, start, at)
@@ -201,9 +201,17 @@ fn record(edit branches: Branches, trees: Forest, number: Int, longer: Occurrenc
 }
 
 // The label's first place from `start` on, or `end` if it has none before that.
-fn Required.first_between(self, start: u32, end: u32) -> u32 {
-  proved require is_ascending(@places)
-  claim every place in @places { place < start or place >= result }
+fn Required.first_between(self, trees: Forest, start: u32, end: u32) -> u32 {
+  proved require @is_sound(trees) and end <= trees.nodes.size
+  claim lacks_label(trees, @label, start, result)
 
-  min(@places.get(@places.partition_point(at => at < start)) else end, end)
+  // A common label has a long list of places, but is seldom more than a few nodes away.
+  for at in start..end {
+    if trees.nodes[at].label == @label { return at }
+    if at - start == 32 {
+      return min(@places.get(@places.partition_point(place => place < start)) else end, end)
+    }
+  }
+
+  end
 }
