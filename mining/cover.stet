@@ -75,7 +75,6 @@ pub fn group_by_tree(trees: Forest, candidate: Candidate) -> List<[Occurrence]> 
   }
 
   by_tree = candidate.occurrences.chunks_by(each => trees.nodes[each.root].tree)
-  prove by_tree == candidate.occurrences.chunks_by(each => tree_number(trees, each))
   proof runs_are_trees(trees, candidate, by_tree)
   proof groups_start(trees, candidate.steps, by_tree)
   by_tree

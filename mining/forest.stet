@@ -164,10 +164,6 @@ fn count_usable(nodes: [Node], is_banned: [Bool]) -> List<u32> {
 
   var counts = List.filled(nodes.size + 1, u32(0))
   for at, node in reverse nodes {
-    invariant counts.size == nodes.size + 1 and counts_usable(nodes, is_banned, counts, at)
-    invariant every later, count in counts { count <= nodes.size - later }
-
-    prove at < node.end <= nodes.size
     counts[at] = if is_banned.get(node.label) == true {
       counts[node.end]
     } else {

@@ -45,7 +45,6 @@ pub fn next_usable(trees: Forest, occurrence: Occurrence) -> Occurrence? {
 
     decreases (1 << 32) - last
 
-    proof hop_passes_none(trees, occurrence, Occurrence { ..occurrence, last })
     if trees.allows(trees.nodes[last].label) { return Occurrence { ..occurrence, last } }
     last = trees.nodes[last].end
   }

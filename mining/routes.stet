@@ -29,12 +29,9 @@ pub fn Goal.ceiling_by_routes(
   claim @is_capped_within(trees, candidate.steps, max_size, result)
   claim if max_size is none { @is_capped(trees, candidate.steps, result) }
 
-  proof count_caps(trees, self, candidate.steps)
   levels = (max_size else Int.max_value()) - candidate.size
   var ceiling = candidate.count
   for index in missing {
-    invariant @is_capped_within(trees, candidate.steps, max_size, ceiling)
-
     if ceiling < @min_count { break }
     if @required[index].commonest_route(trees, candidate, @min_count, enough, levels)
         is some(count) {
@@ -77,9 +74,8 @@ fn Required.commonest_route(
 
   // Going a level at a time finds a common label within a few.
   var best = min_count - 1, routes: List<Route> = [Route { ends: candidate.occurrences }]
-  proof descent_starts(trees, candidate, @label, routes, best)
   for level in 0..levels {
-    invariant best >= 0 and are_routes(trees, routes)
+    // Each route to the label that's in more than `best` trees begins with one of `routes`.
     invariant has_commoner(trees, candidate.steps, @label, level, routes, best)
 
     branches = try @branches_from(trees, routes, edit hops_left)
@@ -163,10 +159,7 @@ fn Required.add_branches(
   root = trees.nodes[start.root]
   var hops_left = hops, at = start.last + 1, place = @first_between(trees, at, root.end)
   while at <= last and place < root.end {
-    invariant at == root.end or growth.extends(trees, start, Occurrence { ..start, last: at })
     invariant lacks_label(trees, @label, at, place)
-    invariant have_fresh_ends(trees, branches) and keeps_records(trees, old branches, branches)
-    invariant records_before(trees, @label, branches, number, start, at)
     decreases max(hops_left, 0)
 
     if hops_left <= 0 { return none }

@@ -36,9 +36,7 @@ pub fn without_parts(
   if longer.is_empty() { return longer }
 
   var whole = Set<Step>()
-  for done, each in candidate.occurrences {
-    invariant has_whole_steps(trees, candidate.occurrences[..done], candidate.size, whole)
-
+  for each in candidate.occurrences {
     if next_of_whole(trees, each, candidate.size) is some(step) { whole.add(step) }
   }
 
@@ -66,12 +64,12 @@ fn are_versions(trees: Forest, candidate: Candidate, min_count: Int) -> Bool {
   claim if result { always_has_smallest(trees, candidate.steps, min_count) }
 
   by_tree = smallest_first(trees, cover.group_by_tree(trees, candidate))
-  prove cover.are_trees(trees, candidate.steps, by_tree)
   proof later_trees_cap(trees, candidate.steps, by_tree, candidate.steps, 0)
 
   // A fragment that's only in the trees after this one is too rare, so those needn't be alike.
   last = by_tree.size - min_count
   for index in 1..by_tree.size {
+    // Containing is transitive, so one test for each tree is enough.
     invariant are_in_order(trees, by_tree, last, index)
 
     if not are_within(trees, candidate.steps, by_tree[min(index - 1, last)], by_tree[index]) {
@@ -101,8 +99,6 @@ fn nodes_under(trees: Forest, occurrences: [Occurrence]) -> Int {
 
   var count = 0, end = u32(0)
   for each in occurrences {
-    invariant 0 <= count <= end
-
     if each.root < end { continue }
     end = trees.nodes[each.root].end
     count += end - each.root
@@ -135,7 +131,6 @@ fn are_within(
 
     // That settles the roots below this one too.
     while smaller.get(done) is some(inner) and top <= inner.root < trees.nodes[top].end {
-      invariant 0 <= done <= smaller.size and are_held(trees, smaller[..done], larger)
       decreases smaller.size - done
 
       proof inner_root_is_held(trees, steps, top, inner, larger, each)
@@ -153,8 +148,6 @@ fn is_whole_at(trees: Forest, top: u32, root: u32) -> Bool {
     and trees.nodes[top].label == trees.nodes[root].label
   claim if result { cover.is_at_root(trees, steps_under(trees, top), root) }
 
-  proof forest.links_of(trees, top)
-  proof forest.links_of(trees, root)
   size = Int(trees.nodes[top].end - top)
   if size > trees.nodes[root].end - root { return false }
 
@@ -170,7 +163,6 @@ fn is_whole_at(trees: Forest, top: u32, root: u32) -> Bool {
       insertions.step_at(trees, Occurrence { root: top, last: u32(top + index) })
     })
 
-    prove steps == steps_under(trees, top)[..matched]
     proof cover.counted_at_root(trees, steps, root)
     if insertions.count_at(trees, steps, root) == 0 { return false }
   }

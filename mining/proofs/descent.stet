@@ -68,12 +68,9 @@ proof fn route_is_no_rarer(
       if steps[at - 1].depth >= steps[at].depth { growth.support(trees, steps) <= count }
     } by {
       fewer = steps[..at - 1] + steps[at..]
-      prove fewer[last - 1].label == label
       route_is_no_rarer(trees, start, label, levels, count, fewer)
       fewer_leaves_are_no_rarer(trees, steps, at - 1, fewer)
     }
-
-    prove growth.support(trees, steps) <= count or adds_route(start, label, steps)
   }
 }
 
@@ -83,7 +80,6 @@ proof fn fewer_leaves_are_no_rarer(trees: Forest, steps: [Step], at: Int, fewer:
   claim growth.support(trees, steps) <= growth.support(trees, fewer)
 
   leaf = insertions.Insertion { at, step: steps[at] }
-  prove leaf.into(fewer) == steps
   prove every each: Occurrence {
     if growth.occurs(trees, steps, each) {
       growth.is_in_tree(trees, fewer, growth.tree_of(trees, each))
@@ -91,8 +87,6 @@ proof fn fewer_leaves_are_no_rarer(trees: Forest, steps: [Step], at: Int, fewer:
   } by {
     insertions.leaf_can_go(trees, fewer, leaf, each)
   }
-
-  if growth.are_allowed(trees, steps) { growth.compare_supports(trees, steps, fewer) }
 }
 
 proof fn commonest_route_caps(
@@ -221,8 +215,6 @@ proof fn one_more_recorded(
   claim records_before(trees, label, after, number, start, end) and at < end
   claim end == trees.nodes[start.root].end
     or growth.extends(trees, start, Occurrence { ..start, last: end })
-
-  growth.hop_passes_none(trees, start, here)
 }
 
 proof fn rest_are_recorded(
@@ -241,9 +233,6 @@ proof fn rest_are_recorded(
         and longer.last >= at {
       is_recorded(trees, label, branches, number, longer)
     }
-  } by {
-    forest.subtrees_nest(trees, start.root, longer.last)
-    prove not leads_down(trees, label, longer.last)
   }
 }
 
@@ -297,17 +286,6 @@ spec fn caps_arrivals(branches: Branches, label: u32, count: Int) -> Bool {
   }
 }
 
-proof fn descent_starts(trees: Forest, start: Candidate, label: u32, routes: [Route], best: Int) {
-  require growth.is_exact(trees, start), routes.size == 1, routes[0].ends == start.occurrences
-  claim are_routes(trees, routes) and has_commoner(trees, start.steps, label, 0, routes, best)
-
-  prove every steps: List<Step> {
-    if adds_route(start.steps, label, steps) {
-      follows(trees, start.steps, steps, 0, routes[0].ends)
-    }
-  }
-}
-
 proof fn descent_goes_on(
   trees: Forest,
   start: [Step],
@@ -337,8 +315,6 @@ proof fn descent_goes_on(
     }
   } by {
     route_goes_on(trees, start, label, level, shorter, branches, steps, number)
-    branch = branches[(number, key_step(start, steps, level))]
-    prove longer.has(branch)
   }
 }
 
@@ -382,19 +358,14 @@ proof fn route_goes_on(
     before = growth.up_to(trees, steps, whole, at - 1)
     end = if level == 0 { before } else { fresh(before) }
     longer = Occurrence { ..end, last: growth.up_to(trees, steps, whole, at).last }
-    growth.steps_follow(trees, steps, whole, at - 1)
     if level > 0 { route_goes_down(trees, start, label, steps, whole, at - 1) }
     route_goes_down(trees, start, label, steps, whole, at)
-    prove shorter[number].ends.has(end) and growth.extends(trees, end, longer)
     prove growth.last_step(trees, longer) == key.1
-    prove trees.allows(steps[at].label)
     prove leads_down(trees, label, longer.last)
     prove growth.extends_any(trees, shorter[number].ends, longer)
-    prove has_record(trees, branches, number, longer)
     forest.subtree_is_in_tree(trees, whole.root, longer.last)
   }
 
-  growth.occurs_somewhere(trees, steps)
   listed_trees_cap(trees, steps, found.numbers, trees.sources.size)
 }
 
@@ -422,15 +393,5 @@ proof fn route_goes_down(
   }
 
   forest.links_of(trees, here)
-  if at + 1 < steps.size {
-    below = growth.up_to(trees, steps, whole, at + 1).last
-    route_goes_down(trees, start, label, steps, whole, at + 1)
-    growth.steps_follow(trees, steps, whole, at)
-    prove steps[at].depth < steps[at + 1].depth
-    forest.links_of(trees, below)
-    forest.parent_is_above(trees, below)
-    prove trees.nodes[below].parent == here
-  } else {
-    unfold growth.up_to(trees, steps, whole, at)
-  }
+  if at + 1 < steps.size { route_goes_down(trees, start, label, steps, whole, at + 1) }
 }

@@ -158,11 +158,7 @@ pub proof fn subtree_is_in_tree(trees: Forest, top: Int, at: Int) {
   decreases at
   claim trees.nodes[at].tree == trees.nodes[top].tree
 
-  if top < at {
-    subtrees_nest(trees, top, at)
-    parent_is_above(trees, at)
-    subtree_is_in_tree(trees, top, trees.nodes[at].parent)
-  }
+  if top < at { subtree_is_in_tree(trees, top, trees.nodes[at].parent) }
 }
 
 pub proof fn labels_differ(trees: Forest, one: Int, other: Int) {
@@ -239,15 +235,3 @@ spec fn counts_usable(nodes: [Node], is_banned: [Bool], counts: [u32], start: In
 }
 
 pub spec fn Forest.usable_at(self, at: Int) -> Int { @usable_from.get(at) else 0 }
-
-pub proof fn usable_of(trees: Forest, at: Int) {
-  require 0 <= at < trees.nodes.size
-
-  spec node = trees.nodes[at]
-  claim trees.usable_at(at)
-    == if trees.allows(node.label) {
-      trees.usable_at(at + 1) + 1
-    } else {
-      trees.usable_at(node.end)
-    }
-}

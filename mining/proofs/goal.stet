@@ -139,7 +139,6 @@ proof fn room_caps(trees: Forest, start: Candidate, size: Int, roomy: [u32]) {
       if growth.occurs(trees, steps, each) { roomy.has(trees.nodes[each.root].tree) }
     } by {
       growth.later_steps_need_room(trees, steps, each, start.size - 1)
-      prove start.occurrences.has(growth.up_to(trees, steps, each, start.size - 1))
     }
 
     listed_trees_cap(trees, steps, roomy, trees.sources.size)

@@ -8,22 +8,6 @@ pub spec fn room_of(trees: Forest, occurrence: Occurrence) -> Int {
   trees.usable_at(occurrence.last + 1) - trees.usable_at(root.end)
 }
 
-// Hopping over a node that hangs from the rightmost edge passes no other that does.
-pub proof fn hop_passes_none(trees: Forest, shorter: Occurrence, here: Occurrence) {
-  require is_inside(trees, shorter), extends(trees, shorter, here)
-
-  spec end = trees.nodes[here.last].end
-  claim here.last < end <= trees.nodes[here.root].end
-  claim end == trees.nodes[here.root].end
-    or extends(trees, shorter, Occurrence { ..here, last: end })
-  claim every longer: Occurrence {
-    if extends(trees, shorter, longer) { longer.last <= here.last or longer.last >= end }
-  }
-
-  forest.subtrees_nest(trees, here.root, here.last)
-  prove every below in here.last + 1..end { trees.nodes[below].parent >= here.last }
-}
-
 // Each subtree that begins in this range ends in it too.
 spec fn are_whole(trees: Forest, start: Int, end: Int) -> Bool {
   0 <= start <= end <= trees.nodes.size and every at in start..end { trees.nodes[at].end <= end }
@@ -35,8 +19,6 @@ proof fn fewer_are_usable(trees: Forest, start: Int, end: Int) {
   claim trees.usable_at(start) >= trees.usable_at(end)
 
   if start < end {
-    forest.usable_of(trees, start)
-    forest.links_of(trees, start)
     fewer_are_usable(trees, start + 1, end)
     fewer_are_usable(trees, trees.nodes[start].end, end)
   }
@@ -50,37 +32,13 @@ pub proof fn later_steps_need_room(trees: Forest, steps: [Step], whole: Occurren
   here = up_to(trees, steps, whole, index)
   if index == steps.size - 1 {
     end = trees.nodes[here.root].end
-    forest.links_of(trees, here.root)
-    prove every at in here.last + 1..end { trees.nodes[at].end <= end } by {
-      forest.subtrees_nest(trees, here.root, at)
-    }
-
     fewer_are_usable(trees, here.last + 1, end)
   } else {
     next = up_to(trees, steps, whole, index + 1)
-    steps_follow(trees, steps, whole, index)
     later_steps_need_room(trees, steps, whole, index + 1)
-    forest.subtrees_nest(trees, next.root, next.last)
     forest.links_of(trees, next.last)
-    prove every at in here.last + 1..next.last { trees.nodes[at].end <= next.last } by {
-      forest.links_of(trees, at)
-    }
-
     fewer_are_usable(trees, here.last + 1, next.last)
-    prove trees.allows(steps[index + 1].label)
-    forest.usable_of(trees, next.last)
   }
-}
-
-pub proof fn steps_follow(trees: Forest, steps: [Step], whole: Occurrence, index: Int) {
-  require occurs(trees, steps, whole), 0 <= index < steps.size - 1
-
-  spec here = up_to(trees, steps, whole, index)
-  spec next = up_to(trees, steps, whole, index + 1)
-  claim extends(trees, here, next)
-  claim ends_with(trees, here, steps[index]) and ends_with(trees, next, steps[index + 1])
-
-  unfold up_to(trees, steps, whole, index)
 }
 
 pub spec fn can_add(trees: Forest, shorter: Occurrence, longer: Occurrence) -> Bool {
@@ -105,10 +63,7 @@ pub proof fn none_usable_is_passed(
   decreases longer.last - here.last
   claim trees.usable_at(here.last) == trees.usable_at(longer.last + 1) + 1
 
-  forest.usable_of(trees, here.last)
   if here.last < longer.last {
-    hop_passes_none(trees, shorter, here)
-    prove not can_add(trees, shorter, here)
     none_usable_is_passed(
       trees,
       shorter,

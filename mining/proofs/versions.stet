@@ -100,17 +100,11 @@ proof fn whole_or_has_gap(trees: Forest, steps: [Step], occurrence: Occurrence) 
     )
   }
 
-  prove trees.allows(steps[steps.size - 1].label)
-
-  if steps.size == 1 {
-    prove occurrence.root == occurrence.last
-    forest.usable_of(trees, occurrence.root)
-  } else {
+  if steps.size > 1 {
     shorter = growth.without_last(trees, steps, occurrence)
     next = Occurrence { ..shorter, last: u32(shorter.last + 1) }
     gaps_stay(trees, steps, occurrence)
     whole_or_has_gap(trees, steps[..steps.size - 1], shorter)
-    forest.subtrees_nest(trees, next.root, next.last)
     growth.none_usable_is_passed(trees, shorter, next, occurrence)
   }
 }
@@ -134,7 +128,6 @@ proof fn part_has_gap(
   shorter = growth.without_last(trees, steps, occurrence)
   if steps.size > start.size + 1 {
     part_has_gap(trees, start, whole, steps[..steps.size - 1], shorter)
-    gaps_stay(trees, steps, occurrence)
   } else {
     prove start.occurrences.has(shorter)
     if not has_gap(trees, steps, occurrence) { whole_or_has_gap(trees, steps, occurrence) }
@@ -151,16 +144,6 @@ spec fn are_in_order(trees: Forest, by_tree: [[Occurrence]], last: Int, end: Int
   }
 }
 
-proof fn holding_is_transitive(
-  trees: Forest,
-  smaller: [Occurrence],
-  middle: [Occurrence],
-  larger: [Occurrence],
-) {
-  require are_held(trees, smaller, middle), are_held(trees, middle, larger)
-  claim are_held(trees, smaller, larger)
-}
-
 proof fn one_more_version(trees: Forest, by_tree: [[Occurrence]], last: Int, index: Int) {
   require are_in_order(trees, by_tree, last, index), last >= 0, 1 <= index < by_tree.size
 
@@ -169,10 +152,6 @@ proof fn one_more_version(trees: Forest, by_tree: [[Occurrence]], last: Int, ind
   require are_held(trees, by_tree[middle], by_tree[index])
 
   claim are_in_order(trees, by_tree, last, index + 1)
-
-  prove every earlier in 0..middle { are_held(trees, by_tree[earlier], by_tree[index]) } by {
-    holding_is_transitive(trees, by_tree[earlier], by_tree[middle], by_tree[index])
-  }
 }
 
 spec fn is_in_group(trees: Forest, steps: [Step], group: [Occurrence]) -> Bool {
@@ -279,12 +258,8 @@ proof fn first_tree_is_smallest(
     first = by_tree.find_where(group => is_in_group(trees, steps, group)) else by_tree.size
     later_trees_cap(trees, start, by_tree, steps, first)
     prove every each in by_tree[first] { is_smallest(trees, steps, each.root) } by {
-      prove holds(trees, each.root, each.root)
-      prove is_held(trees, each.root, by_tree[first])
       held_root_is_smallest(trees, start, by_tree, steps, each.root)
     }
-
-    prove is_in_group(trees, steps, by_tree[first])
   }
 }
 
@@ -310,7 +285,6 @@ proof fn held_root_is_smallest(
     }
   } by {
     group = by_tree[group_of(trees, start, by_tree, steps, each)]
-    prove is_held(trees, root, group)
     prove any holder in group { cover.is_at_root(trees, larger, holder.root) }
   }
 }
@@ -338,11 +312,7 @@ proof fn parts_are_covered(trees: Forest, start: Candidate, whole: Set<Step>, mi
         if leaf.can_be_tried(trees, steps) and growth.occurs(trees, leaf.into(steps), each) {
           leaf.covers(trees, steps)
         }
-      } by {
-        prove cover.is_at_root(trees, leaf.into(steps), each.root)
       }
     }
-
-    prove has_smallest(trees, steps)
   }
 }

@@ -65,9 +65,6 @@ proof fn extending_stays_deep(trees: Forest, shorter: Occurrence, longer: Occurr
   claim growth.extends(trees, shorter, longer)
     == (depth > trees.nodes[shorter.root].depth
       and stays_deep(trees, shorter.last, longer.last, depth))
-
-  forest.links_of(trees, shorter.root)
-  forest.links_of(trees, longer.last)
 }
 
 proof fn image_stays_deep(
@@ -89,15 +86,7 @@ proof fn image_stays_deep(
 
   claim to - from >= last - start and stays_deep(trees, from, to, depth + drop(trees, top, twin))
 
-  if start < last {
-    steps = steps_under(trees, top)
-    before = growth.up_to(trees, steps, twin, last - 1 - top)
-    here = growth.up_to(trees, steps, twin, last - top)
-    prove before.last == image(trees, top, twin, last - 1) and here.last == to
-    image_stays_deep(trees, top, twin, start, last - 1, depth)
-    growth.steps_follow(trees, steps, twin, last - 1 - top)
-    extending_stays_deep(trees, before, here)
-  }
+  if start < last { image_stays_deep(trees, top, twin, start, last - 1, depth) }
 }
 
 proof fn image_occurs(trees: Forest, top: u32, twin: Occurrence, steps: [Step], inner: Occurrence) {
@@ -115,17 +104,11 @@ proof fn image_occurs(trees: Forest, top: u32, twin: Occurrence, steps: [Step], 
 
   claim growth.occurs(trees, steps, moved)
 
-  if steps.size == 1 {
-    prove inner.root == inner.last
-    forest.links_of(trees, moved.root)
-  } else {
+  if steps.size > 1 {
     shorter = growth.without_last(trees, steps, inner)
-    before = Occurrence { ..moved, last: image(trees, top, twin, shorter.last) }
     image_occurs(trees, top, twin, steps[..steps.size - 1], shorter)
     extending_stays_deep(trees, shorter, inner)
     image_stays_deep(trees, top, twin, shorter.last, inner.last, trees.nodes[inner.last].depth)
-    extending_stays_deep(trees, before, moved)
-    prove growth.extends(trees, before, moved)
   }
 }
 
@@ -161,7 +144,6 @@ proof fn inner_root_is_held(
     cover.is_at_root(trees, steps_under(trees, top), outer.root)
   claim is_held(trees, inner.root, larger)
 
-  if top < inner.root { forest.subtrees_nest(trees, top, inner.root) }
   prove every twin: Occurrence {
     if growth.occurs(trees, steps_under(trees, top), twin) and twin.root == outer.root {
       is_held(trees, inner.root, larger)
@@ -175,15 +157,6 @@ proof fn inner_root_is_held(
     image_occurs(trees, top, twin, start, inner)
     forest.subtree_is_in_tree(trees, outer.root, moved.root)
     prove larger.has(moved)
-    prove every steps: List<Step> {
-      every each: Occurrence {
-        if growth.occurs(trees, steps, each) and each.root == inner.root {
-          cover.is_at_root(trees, steps, moved.root)
-        }
-      }
-    } by {
-      image_occurs(trees, top, twin, steps, each)
-    }
 
     prove holds(trees, moved.root, inner.root)
   }
