@@ -126,3 +126,10 @@ test "ties come in the same order in every process" {
       .join("; ")
     == "b; a(d); a(b); b(c); e; a(b, d); a(b(c))"
 }
+
+// Callers were told that a run without skipping or a required label keeps its order.
+test "a ban doesn't reorder the ties of a run with a minimum size" {
+  trees = ["a(b(a, a), a)", "a(b(b), a)", "a(x(a), x(b))"].map(text => Tree.parse(text))
+  options = Options { min_count: 2, min_size: 2, banned_labels: ["x"], commonest_first: true }
+  expect mine_with(trees, options).map(found => "{found.shape}").join("; ") == "a(b); a(b, a); a(a)"
+}
