@@ -94,6 +94,11 @@ fn main() {
 2 trees have if(not(call(isinstance, str)), raise(TypeError))
 ```
 
+**On large pages, this can take minutes and gigabytes for the first fragment.** On 341 similar pages
+of Rust's documentation, with skipping, it took 156 s and 4.8 GB. So on such trees, set a `max_size`:
+with 8, the first twenty took 0.06 s. Then raise it a little at a time. A higher `min_count` saves
+memory too, and `advance` lets you give up at a deadline.
+
 `Options` has the three options of `mine`, and these five. They work in any combination, and with
 budgets.
 
@@ -186,10 +191,11 @@ nothing. Once a search has said `:finished`, it always does.
 **A unit** is the work of considering one fragment: finding what it grows into, putting those in
 their places by count, and testing whether it's covered. That counts whether the fragment is listed,
 left out, or only met while looking ahead to the size limit. A unit tries at most 16 places and
-labels for a leaf that might make a cover, so a fragment with many of those takes several units.
-Starting on the fragments at the size limit takes a unit, and so does finding that the run has
-finished. Units don't depend on the clock, so the same trees, options and budgets give the same
-answers, call for call.
+labels for a leaf that might make a cover, so a fragment with many of those takes several units. If
+the fragment lacks a required label, its unit also makes a few passes down its trees, to see whether
+enough of them can reach that label. Starting on the fragments at the size limit takes a unit, and
+so does finding that the run has finished. Units don't depend on the clock, so the same trees,
+options and budgets give the same answers, call for call.
 
 A run with budgets of 1,000 takes about as long as a plain one. A unit takes longer on larger trees
 and larger fragments. These are the longest calls that we measured with a budget of 1 and skipping,
@@ -221,20 +227,68 @@ runs used one core, on the syntax trees of 13,000 Python functions, with 890,000
 | `min_count: 10, max_size: 8` | 3,770,304 | 5 s |
 
 With `skip_covered`, few fragments don't always mean a short run. Each of these has just two trees.
+In the last four, each tree has a node of its own, so that neither contains the other.
 
 | What the trees share | Fragments | Time | Growth with n |
 |-|-:|-:|-|
 | A list of 2,000 like items | 1 | 0.06 s | n^2 |
-| A list of 500 items that differ inside, as in `div(p1), div(p2)` | 1 | 1.3 s | n^3 |
-| A list of 800 like items beside one of 400 | 1 | 4 s | n^3 |
-| A nest of 160 levels, as in `a(a(a, b), b)` | 1 | 4 s | n^5 |
+| A list of 500 items that differ inside, as in `div(p1), div(p2)` | 1 | 1.7 s | n^3 |
+| A nest of 160 levels, as in `a(a(a, b), b)` | 1 | 6 s | n^5 |
 | A list of 48 items among each tree's own, with `max_size` one too small for it | 48 | 2 s | n^6 |
-| A card of 20 fields, where one tree also has 20 that each lack a different field | 1 | 7 s | 2^n |
+| A card of 20 fields, where one tree also has 20 that each lack a different field | 1 | 12 s | 2^n |
 
 A template of some hundreds of nodes that all have one label can be as slow. Use `advance` if you may
 need to stop such a run.
 
-### With the options of `mine_with`
+### Copies and versions of a tree
+Skipping doesn't visit the parts of a tree that only it and its copies or larger versions have.
+Those may be any number of trees, among your others, so long as each contains the one before. They
+may also be subtrees of different pages. These runs have `min_count: 2` and `skip_covered`.
+
+| Trees | `max_size` | Fragments | Time |
+|-|-:|-:|-:|
+| A table of 96 rows, the same less one row, and a third tree with one of the rows | None | 2 | 6 ms |
+| Any of the Rust book's 124 pages, and the same less one leaf | None | 1 | Under 0.05 s |
+| Two copies of a syntax tree of 3,985 nodes | None, or 3,985 | 1 | 0.06 s |
+| Two copies of one of 23,189 nodes | None | 1 | 2 s |
+| Two copies of a page of 801 nodes, which repeats three items | 800 | 400 | 0.6 s |
+| The same with 2,401 nodes | 2,401 | 1 | 0.1 s |
+| The same | 2,400 | 1,200 | 20 s |
+
+What's still slow:
+- Versions of a large tree where neither of two contains the other, even if a third contains both,
+  or if they differ only in banned nodes. Those can take minutes or far longer.
+- What a pair of versions shares with other large trees, unless those are versions too. That's
+  searched in the usual way, and can have very many fragments.
+- A `max_size` below the template's size. Each fragment at the limit is grown a node at a time, so
+  missing by one costs n^2 to n^3, as in the last row. Missing by k gives about n^k fragments.
+- A `max_size` at or just below the size of a template that each tree adds nodes to. With a leaf of
+  its own in each copy, the page of 801 nodes took 0.6 s at a limit of 801. At 800 it hadn't
+  finished after 10 s, and nor had the page of 2,401 at 2,401.
+
+### With a required label
+A fragment that lacks a required label is abandoned unless `min_count` trees can reach that label
+from it by the same path, with no banned node on the way. It doesn't matter how many nodes have the
+label, or how deep they lie.
+
+| Trees and options | Fragments | Time |
+|-|-:|-:|
+| The Rust book, with `strong` required and `min_count: 4` | 4 | Under 1 ms |
+| 13,000 functions, with skipping, `Name:isinstance` required and `Call` banned | 1 | 0.03 s |
+| The same with `ExceptHandler` required and `Try` banned | 4,083 | 0.1 s |
+
+What's still slow:
+- Each label is checked by itself. Several that the same trees have, but that seldom or never fit in
+  one fragment, can mean a very long search for few fragments.
+- A path that's too long for `max_size` is ruled out too, but with skipping, only for the fragments
+  at the limit. The search for smaller ones still goes on there.
+- To keep a unit short, the check gives up after a million steps and four more for each node. It
+  takes one label nested in itself to use those up, hundreds of levels deep in a small collection or
+  fewer in a large one. A run can then stall on fragments that will never have the label.
+- Requiring a label that's on many nodes of most trees may save nothing. Requiring `Load` made a run
+  up to four times as slow.
+
+### With the other options of `mine_with`
 These runs used one core, on 13,000 functions of Python's standard library, with 905,000 nodes and
 with names in their labels, as in `Name:isinstance`. All have `min_count: 2`, `skip_covered` and
 `commonest_first`. The times include indexing. The memory is the whole process's peak, of which the
@@ -260,12 +314,7 @@ Where these options are slow:
   row.
 - With `min_size`, the smaller fragments are still visited, unless their trees have too few nodes
   left for them to reach it. If few are that large, the next one can take very long. That's worst
-  without `skip_covered`, since a shared template of n nodes can have about 2^n parts.
-- Requiring a label that's on many nodes of most trees saves nothing. Requiring `Load` made a run
-  two to three times as slow. Labels that the same trees have, but that seldom fit in one fragment
-  or within `max_size`, can mean a long search for few fragments.
-- With `skip_covered`, a template with banned nodes all through it is as slow as one among each
-  tree's own items. Banning every other item of a shared list of 2,000 takes 10 s.
+  without `skip_covered`, or if none is, since a template of n nodes can have about 2^n parts.
 
 ### With root labels
 These runs used one core, on another 13,000 functions of Python's standard library, with 881,000
@@ -307,8 +356,10 @@ Proved of a search, for any trees and options:
 - `advance` says `:finished` only when nothing is left to list, and says so from then on.
 - `advance` fails exactly if its budget is below 1, and then leaves the search as it was.
 - With a budget of n, a call grows at most n fragments, even while it looks ahead to the size limit.
-  To decide what to skip, it makes at most 2n checks, which try at most 16n ways to add a leaf in all.
-  This limits the number of those steps, and not how long the call takes.
+  To decide what to skip, it makes at most 2n checks, which try at most 16n ways to add a leaf in
+  all. It also tries at most n fragments to end a look-ahead early, and checks at most 2n times
+  whether required labels can be reached. This limits the number of those steps, and not how long
+  the call takes.
 - Every run ends, even with budgets of 1, and `next` and `advance` never panic, given enough time
   and memory.
 - `mine` fails only for an option below 1, or for 2^32 nodes or more, and the failure says which.
@@ -330,6 +381,8 @@ subtrees.stet, mining/search.stet and trees/. The lemmas are in trees/proofs/ an
 Only tested:
 - Fragments come on demand, and `skip_covered` is quick on the templates in tests/skipping.tests and
   the long lists in tests/cost.tests. No proof says how much time or memory a run takes.
+- Runs take few units on copies and versions of a tree, at a size limit near their size, and when a
+  required label is cut off. See tests/versions.tests, tests/limit.tests and tests/required.tests.
 - With `commonest_first`, a fragment doesn't wait for rarer ones or for all its ties, on the slow runs
   in tests/commonest.tests. Trees that lack a required label cost little in tests/filters.tests.
 - A run spends no time growing fragments that begin with other labels than your root labels, in
