@@ -150,3 +150,21 @@ test "a required label is reached however many nodes have it, and however deep t
   deep = Tree.parse("a(".repeat(count) + "z" + ")".repeat(count))
   expect mine_with([deep, deep], options).map(found => found.shape) == [deep]
 }
+
+test "a required label has to be reached within the size limit" {
+  trees = List.filled(2, Tree.parse("r(p, a(q, b(z)))"))
+  options = Options { min_count: 2, max_size: 3, required_labels: ["z"] }
+  largest = "a(b(z)) in 2 at [(0, 2), (1, 2)]"
+  expect listing_of(trees, options)
+    == [largest, "b(z) in 2 at [(0, 4), (1, 4)]", "z in 2 at [(0, 5), (1, 5)]"]
+  expect listing_of(trees, Options { ..options, skip_covered: true }) == [largest]
+}
+
+test "the empty label can be required" {
+  trees = [`r("", a)`, `s(r(b, "", a))`].map(text => Tree.parse(text))
+  expect listing_of(trees, Options { min_count: 2, required_labels: [""] }) == [
+    `"" in 2 at [(0, 1), (1, 3)]`,
+    `r("") in 2 at [(0, 0), (1, 1)]`,
+    `r("", a) in 2 at [(0, 0), (1, 1)]`,
+  ]
+}

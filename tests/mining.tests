@@ -1,4 +1,5 @@
-import subtrees { BadOption, Location, Tree, mine }
+import subtrees { BadOption, Location, Options, Tree, mine, mine_with }
+import ./samples { statements }
 
 fn parse_all(texts: [Str]) -> List<Tree> { texts.map(text => Tree.parse(text)) }
 
@@ -55,4 +56,11 @@ test "the first of 2^100 fragments come without the rest" {
 test "a wide tree's countless ways to place a fragment aren't tried one by one" {
   list = Tree("ul", List.filled(200, Tree("li")))
   expect mine([list, list], 2).count() == 202
+}
+
+test "a caller can read a search's minimum count and size limit" {
+  limited = mine(statements(), 2, max_size: 3)
+  expect limited.min_count == 2 and limited.max_size == 3
+  unlimited = mine_with(statements(), Options { min_count: 5 })
+  expect unlimited.min_count == 5 and unlimited.max_size is none
 }

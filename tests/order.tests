@@ -2,6 +2,7 @@
 
 import subtrees { BadBudget, Fragment, Options, Progress, Tree, mine, mine_with }
 import ./model { Sketch }
+import ./samples { found_at }
 
 fn listing(max_size: Int?, skip_covered: Bool) -> Text {
   trees = ["a(b(c), d)", "a(b(c), e, d)", "a(d, b)", "e(b(c))"].map(text => Tree.parse(text))
@@ -132,4 +133,21 @@ test "a ban doesn't reorder the ties of a run with a minimum size" {
   trees = ["a(b(a, a), a)", "a(b(b), a)", "a(x(a), x(b))"].map(text => Tree.parse(text))
   options = Options { min_count: 2, min_size: 2, banned_labels: ["x"], commonest_first: true }
   expect mine_with(trees, options).map(found => "{found.shape}").join("; ") == "a(b); a(b, a); a(a)"
+}
+
+test "the two passes of a run with a ban and a size limit keep their order" {
+  trees = ["r(a(b), x(c), d)", "r(a(b), x(c), d)", "r(a, x, d)"].map(text => Tree.parse(text))
+  options = Options {
+    min_count: 2,
+    max_size: 3,
+    banned_labels: ["x"],
+    skip_covered: true,
+    commonest_first: true,
+  }
+
+  expect mine_with(trees, options).list() == [
+    found_at(Tree.parse("r(a, d)"), [(0, 0), (1, 0), (2, 0)]),
+    found_at(Tree("c"), [(0, 4), (1, 4)]),
+    found_at(Tree.parse("r(a(b))"), [(0, 0), (1, 0)]),
+  ]
 }

@@ -118,3 +118,9 @@ test "a cover from above has to be within the size limit" {
   expect uncovered([nested, nested], Options { ..options, max_size: 4 })
     == ["for(call)", "for(if(block(for)))"]
 }
+
+test "a root label works with two required labels and skipping" {
+  trees = ["d(f(a, g(b)), f(b))", "d(f(g(b), a), f(a, g(b)))"].map(text => Tree.parse(text))
+  options = Options { ..beginning_with(["f"]), required_labels: ["a", "b"], skip_covered: true }
+  expect listing_of(trees, options) == ["f(a, g(b)) in 2 at [(0, 1), (1, 5)]"]
+}

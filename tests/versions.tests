@@ -81,3 +81,18 @@ test "a card is found in a grid that also holds each way to drop one field" {
   expect samples.finish(edit search, each(1, 7, 1000, Int.max_value()))
     == [found_at(cards[0], [(0, 0), (1, 1)])]
 }
+
+test "two versions that a third contains each keep their own fragment" {
+  trees = ["r(a, b, c)", "r(a, b)", "r(b, c)"].map(text => Tree.parse(text))
+  expect samples.listing_of(trees, skipping) == [
+    "r(a, b) in 2 at [(0, 0), (1, 0)]",
+    "r(b) in 3 at [(0, 0), (1, 0), (2, 0)]",
+    "r(b, c) in 2 at [(0, 0), (2, 0)]",
+  ]
+}
+
+test "what lies under a banned node in one version is a fragment of its own" {
+  trees = ["r(a(x), b, x(c))", "r(x, a, b(x), c)"].map(text => Tree.parse(text))
+  expect samples.listing_of(trees, Options { ..skipping, banned_labels: ["x"] })
+    == ["c in 2 at [(0, 5), (1, 5)]", "r(a, b) in 2 at [(0, 0), (1, 0)]"]
+}
