@@ -139,7 +139,7 @@ test "long runs of like siblings give what the model does" (seed: u64) {
 }
 
 // A chain of `levels` nodes with one label, some of which have a leaf before or after the next.
-fn nest(levels: Int, edit rng: random.Rng) -> Tree {
+fn random_nest(levels: Int, edit rng: random.Rng) -> Tree {
   var tree = Tree("a")
   for _ in 1..levels {
     tree = match rng.below(10) {
@@ -154,7 +154,7 @@ fn nest(levels: Int, edit rng: random.Rng) -> Tree {
 
 test "deep nests of one label give what the model does" (seed: u64) {
   var rng = random.new(seed)
-  nests = List.filled_by(2 + rng.below(2), _ => nest(8 + rng.below(7), edit rng))
+  nests = List.filled_by(2 + rng.below(2), _ => random_nest(8 + rng.below(7), edit rng))
   expect_agreement_near(nests, edit rng)
 }
 
@@ -172,8 +172,8 @@ test "runs inside nests give what the model does" (seed: u64) {
 // In a tall tree, a cover may begin several levels above a fragment, and so be over the size limit.
 test "tall trees give what the model does under root labels, at each size limit" (seed: u64) {
   var rng = random.new(seed)
-  nodes =
-    nest(7, edit rng).nodes.map(node => Node { ..node, label: model.Letter.all[rng.below(3)].name })
+  nodes = random_nest(7, edit rng).nodes
+    .map(node => Node { ..node, label: model.Letter.all[rng.below(3)].name })
   original = Tree.from_nodes(nodes)
   trees = [original, with_strays(original, edit rng), variation(original, edit rng)]
   root_labels: List<Text> = if rng.below(3) == 0 { ["a", "b"] } else { ["a"] }

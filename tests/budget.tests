@@ -3,7 +3,7 @@
 
 import subtrees { BadBudget, Fragment, Location, Tree, mine }
 import ./model
-import ./samples { card_and_grid, finish, noisy_lists, numbered, statements, summary }
+import ./samples { card_and_grid, finish, noisy_lists, numbered, page, statements, summary }
 
 const uncovered_statements: List<Text> = [
   "block(call) in 3",
@@ -54,7 +54,7 @@ test "calls return while a card of 40 fields is searched" {
   for _ in 0..20 {
     progress = search.advance(1000)
     expect match progress {
-      :found(fragment) => fragment.shape == numbered("card", "f", 40) and not has_card
+      :found(fragment) => fragment.shape == numbered("card", "f#", 40) and not has_card
       :not_yet => true
       :finished => has_card
     }
@@ -68,7 +68,7 @@ test "any budget finds just the card of 12 fields" {
   var search = mine(trees, 2, skip_covered: true)
   locations = [Location { tree: 0, node: 0 }, Location { tree: 1, node: 1 }]
   expect finish(edit search, each(1, 7, Int.max_value()))
-    == [Fragment { shape: numbered("card", "f", 12), count: 2, locations }]
+    == [Fragment { shape: numbered("card", "f#", 12), count: 2, locations }]
 }
 
 test "budgets of 1 find the parts of a list that's just over the size limit" {
@@ -79,7 +79,7 @@ test "budgets of 1 find the parts of a list that's just over the size limit" {
 
   locations = [Location { tree: 0, node: 0 }, Location { tree: 1, node: 0 }]
   for missing in 1..=12 {
-    expect fragments.has(Fragment { shape: numbered("ul", "i", 12, missing), count: 2, locations })
+    expect fragments.has(Fragment { shape: numbered("ul", "i#", 12, missing), count: 2, locations })
   }
 }
 
@@ -96,19 +96,14 @@ const with_many_covers: List<List<Text>> = [
   ["s(r(a(b, c, d)), r(a(b), a(c, @, b, c, d)))", "r(a(b, c, @, d))", "r(a(b, c, d, d))"],
 ]
 
-fn with_items(frame: Str, count: Int, item: Str = "x#") -> Tree {
-  items = List.filled_by(count, number => item.replace("#", "{number}"))
-  Tree.parse(frame.replace("@", items.join(", ")))
-}
-
 test "calls return while a fragment's 50,000 possible covers are tried" {
-  trees = each(with_many_covers).map(frame => with_items(frame, 50_000))
+  trees = each(with_many_covers).map(frame => Tree.parse(page(frame, "x#", 50_000)))
   var search = mine(trees, trees.size, skip_covered: true)
   for _ in 0..20 { expect search.advance(1) == :not_yet }
 }
 
 test "calls return when a fragment has 100,000 different parents" {
-  trees = ["x#(a)", "y#(a)"].map(item => with_items("r(@)", 100_000, item))
+  trees = ["x#(a)", "y#(a)"].map(item => numbered("r", item, 100_000))
   var search = mine(trees, 2, skip_covered: true)
   expect summary(finish(edit search, 1)) == ["a in 2", "r in 2"]
 }
@@ -130,10 +125,10 @@ test "a cover is found or ruled out wherever its test pauses" {
   )
 
   max_size: Int? = each(none, 4)
-  small = frames.map(frame => with_items(frame, 1))
+  small = frames.map(frame => Tree.parse(page(frame, "x#", 1)))
   expected = summary(model.without_covered(model.fragments(small, small.size, max_size))).sorted()
   for count in 1..=30 {
-    trees = frames.map(frame => with_items(frame, count))
+    trees = frames.map(frame => Tree.parse(page(frame, "x#", count)))
     var search = mine(trees, trees.size, max_size, skip_covered: true)
     expect summary(finish(edit search, 1)).sorted() == expected
   }

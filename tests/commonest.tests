@@ -33,7 +33,7 @@ test "fragments at the size limit take their place by count" {
 }
 
 test "the first of 2^60 ties come without the rest" {
-  list = numbered("ul", "i", 60)
+  list = numbered("ul", "i#", 60)
   var search = without_skipping([list, list, Tree.parse("ul(i7)")])
   expect summary(next_few(edit search, 3)).sorted() == ["i7 in 3", "ul in 3", "ul(i7) in 3"]
   expect next_few(edit search, 1000).all(found => found.count == 2)
@@ -60,7 +60,7 @@ test "a fragment doesn't wait for a slow search of rarer ones" {
 
 // The card's root is the commonest fragment of all, so its look-ahead is the first to start.
 test "a fragment at the size limit doesn't wait for a look-ahead among rarer ones" {
-  list = numbered("ul", "i", 45)
+  list = numbered("ul", "i#", 45)
   trees = card_and_grid(40) + List.filled(2, Tree.parse("card(f1, f2)")) + List.filled(3, list)
   var search = with_skipping(trees, max_size: 46)
   expect summary(next_few(edit search, 2)) == ["card(f1, f2) in 4", "{list} in 3"]
@@ -73,23 +73,20 @@ test "fragments at the size limit don't wait for a slow search of their smaller 
 
 // The lists share 2^40 uncovered fragments, which are all too small to end a look-ahead.
 test "smaller fragments don't wait for a slow look-ahead among their ties" {
-  lists = ["a#, b#", "b#, a#"].map(pair => {
-    Tree.parse("ul({List.filled_by(40, n => pair.replace("#", "{n}")).join(", ")})")
-  })
-
-  var search = with_skipping(lists + List.filled(3, numbered("ol", "i", 41)), max_size: 42)
+  lists = ["a#, b#", "b#, a#"].map(pair => numbered("ul", pair, 40))
+  var search = with_skipping(lists + List.filled(3, numbered("ol", "i#", 41)), max_size: 42)
   expect next_few(edit search, 21).map(found => found.count) == [3] + List.filled(20, 2)
 }
 
 test "a template under the size limit isn't taken apart because a rarer fragment reaches it" {
-  longer = numbered("ul", "i", 31)
+  longer = numbered("ul", "i#", 31)
   trees = noisy_lists(30) + [longer, longer]
   expect summary(with_skipping(trees, max_size: 32).list())
-    == ["{numbered("ul", "i", 30)} in 4", "{longer} in 2"]
+    == ["{numbered("ul", "i#", 30)} in 4", "{longer} in 2"]
 }
 
 test "a fragment doesn't wait for commoner ones that can't meet the options" {
-  (short, long) = (numbered("ul", "i", 50), numbered("ul", "i", 90))
+  (short, long) = (numbered("ul", "i#", 50), numbered("ul", "i#", 90))
   trees = [short, long, long].map(list => Tree("r", [list, Tree("i90")]))
   plain = Options { min_count: 2, commonest_first: true, banned_labels: ["r"] }
   var search = mine_with(

@@ -1,26 +1,12 @@
 // Skipping stays quick on long lists. A run that does far too much work fails here by reaching the
 // limit on a test's steps.
 
-import subtrees { Tree, mine }
-
-fn uncovered(trees: [Tree], max_size: Int? = none) -> List<Tree> {
-  mine(trees, 2, max_size, skip_covered: true).map(found => found.shape)
-}
+import subtrees { Tree }
+import ./samples { nest, page, two_pages, uncovered }
 
 test "a shared list of 2,000 like items is found" {
-  list = Tree("ul", List.filled(2000, Tree("li")))
+  list = page("ul(@)", "li", 2000)
   expect uncovered([list, list]) == [list]
-}
-
-// Repeats `item` in place of the @ in `frame`. A # stands for the item's number, and a ? for a
-// place where each tree has a leaf of its own.
-fn page(frame: Str, item: Str, count: Int, own_leaf: Str = "") -> Tree {
-  items = List.filled_by(count, number => item.replace("#", "{number}")).join(", ")
-  Tree.parse(frame.replace("@", items).replace("?", own_leaf))
-}
-
-fn two_pages(frame: Str, item: Str, count: Int) -> List<Tree> {
-  ["x, ", "y, "].map(own_leaf => page(frame, item, count, own_leaf))
 }
 
 test "a long shared list is found, whatever is in it or around it" {
@@ -51,17 +37,15 @@ test "a limit that cuts a long run or a deep nest short gives its one part" {
   expect uncovered([nest(4000), nest(4000)], count) == [nest(count)]
 }
 
-fn nest(levels: Int) -> Tree { Tree.parse("a(".repeat(levels) + ")".repeat(levels)) }
-
 test "a long list that's exactly at the limit is found" {
   (item, count) = each(("p#", 600), ("dt, dd", 300), ("s#(h, p)", 200), ("tr(td, td, td)", 120))
   list = page("ul(@)", item, count)
-  expect uncovered([list, list], list.nodes.size) == [list]
+  expect uncovered([list, list], Tree.parse(list).nodes.size) == [list]
 }
 
 test "long lists that share only a few items are quickly told apart" {
   (frame, common) =
     each(("ul(@, z)", "ul(z)"), ("ul(a, @, z)", "ul(a, z)"), ("r(ul(@), z)", "r(ul, z)"))
   trees = ["x#", "y#"].map(item => page(frame, item, 50_000))
-  expect uncovered(trees) == [Tree.parse(common)]
+  expect uncovered(trees) == [common]
 }

@@ -1,24 +1,25 @@
 // The options that choose which fragments are listed.
 
 import subtrees { BadFilter, BadOption, Options, Tree, mine_with }
-import ./samples { card_and_grid, listing, listing_of, numbered, statements }
+import ./samples { card_and_grid, listing, nest, numbered, parse_all, statements }
 
 test "a minimum size may equal the size limit" {
   options = Options { min_count: 2, min_size: 3, max_size: 3, skip_covered: each(false, true) }
-  expect listing(options) == ["block(call, return) in 2 at [(0, 2), (1, 2)]"]
+  expect listing(statements(), options) == ["block(call, return) in 2 at [(0, 2), (1, 2)]"]
 }
 
 test "a minimum size that no fragment has gives an empty run" {
-  expect listing(Options { min_count: 2, min_size: each(4, Int.max_value()) }).is_empty()
+  expect listing(statements(), Options { min_count: 2, min_size: each(4, Int.max_value()) })
+    .is_empty()
 }
 
 test "a minimum size below 1 or above the size limit is refused" {
-  expect listing(Options {
+  expect listing(statements(), Options {
     min_count: 2,
     min_size: each(0, -1, Int.min_value()),
   }) fails BadFilter.min_size_below_one
 
-  expect listing(Options {
+  expect listing(statements(), Options {
     min_count: 2,
     min_size: 3,
     max_size: 2,
@@ -29,13 +30,13 @@ test "a minimum size below 1 or above the size limit is refused" {
 }
 
 test "a bad count or size limit is refused first" {
-  expect listing(Options {
+  expect listing(statements(), Options {
     min_count: 0,
     min_size: 0,
     max_size: each(none, 0),
   }) fails BadOption.min_count
 
-  expect listing(Options {
+  expect listing(statements(), Options {
     min_count: 2,
     min_size: each(0, 1),
     max_size: 0,
@@ -43,7 +44,8 @@ test "a bad count or size limit is refused first" {
 }
 
 test "banning a label brings out what a fragment with that label covered" {
-  expect listing(Options { min_count: 2, skip_covered: true, banned_labels: ["call"] }) == [
+  options = Options { min_count: 2, skip_covered: true, banned_labels: ["call"] }
+  expect listing(statements(), options) == [
     "block in 3 at [(0, 2), (1, 2), (2, 0)]",
     "block(return) in 2 at [(0, 2), (1, 2)]",
     "cond in 2 at [(0, 1), (1, 1)]",
@@ -52,7 +54,7 @@ test "banning a label brings out what a fragment with that label covered" {
 
 test "what lies under a banned node is still searched" {
   banned_labels = List<Text>.filled(each(1, 2), "block")
-  expect listing(Options { min_count: 2, skip_covered: true, banned_labels }) == [
+  expect listing(statements(), Options { min_count: 2, skip_covered: true, banned_labels }) == [
     "call in 3 at [(0, 3), (1, 3), (2, 1), (2, 2)]",
     "cond in 2 at [(0, 1), (1, 1)]",
     "return in 2 at [(0, 4), (1, 5)]",
@@ -66,29 +68,34 @@ test "banning a label that no tree has changes nothing" {
 }
 
 test "a template with a banned label all through it is found without visiting all its parts" {
-  list = Tree.parse("x(ul({List.filled_by(100, n => "x, i{n + 1}(x)").join(", ")}))")
+  list = Tree("x", [numbered("ul", "x, i#(x)", 100)])
   options = Options { min_count: 2, skip_covered: true, banned_labels: ["x"] }
-  expect mine_with([list, list], options).map(found => found.shape) == [numbered("ul", "i", 100)]
+  expect mine_with([list, list], options).map(found => found.shape) == [numbered("ul", "i#", 100)]
 }
 
 test "a required label works with a minimum size, and with skipping" {
   options = Options { min_count: 2, min_size: 2, required_labels: ["return"] }
   larger = "block(call, return) in 2 at [(0, 2), (1, 2)]"
-  expect listing(options) == [larger, "block(return) in 2 at [(0, 2), (1, 2)]"]
-  expect listing(Options { ..options, skip_covered: true }) == [larger]
+  expect listing(statements(), options) == [larger, "block(return) in 2 at [(0, 2), (1, 2)]"]
+  expect listing(statements(), Options { ..options, skip_covered: true }) == [larger]
 }
 
 test "a fragment has to have every required label, however often that's given" {
-  expect listing(Options { min_count: 2, required_labels: ["call", "return", "call"] })
-    == ["block(call, return) in 2 at [(0, 2), (1, 2)]"]
-  expect listing(Options { min_count: 2, required_labels: ["cond", "call"] }).is_empty()
-  expect listing(Options { min_count: 2, required_labels: ["Return"] }).is_empty()
-  expect listing(Options { min_count: 2, required_labels: ["call", "Return"] }).is_empty()
+  expect listing(statements(), Options {
+    min_count: 2,
+    required_labels: ["call", "return", "call"],
+  }) == ["block(call, return) in 2 at [(0, 2), (1, 2)]"]
+
+  expect listing(statements(), Options { min_count: 2, required_labels: ["cond", "call"] })
+    .is_empty()
+  expect listing(statements(), Options { min_count: 2, required_labels: ["Return"] }).is_empty()
+  expect listing(statements(), Options { min_count: 2, required_labels: ["call", "Return"] })
+    .is_empty()
 }
 
 test "no fragment jumps over a banned node" {
-  expect listing(Options { min_count: 1, required_labels: ["if"], banned_labels: ["block"] })
-    == ["if in 1 at [(0, 0)]", "if(cond) in 1 at [(0, 0)]"]
+  options = Options { min_count: 1, required_labels: ["if"], banned_labels: ["block"] }
+  expect listing(statements(), options) == ["if in 1 at [(0, 0)]", "if(cond) in 1 at [(0, 0)]"]
 }
 
 test "the first required label that's also banned is refused, after any other fault" {
@@ -98,10 +105,14 @@ test "the first required label that's also banned is refused, after any other fa
     banned_labels: ["call", "return"],
   }
 
-  expect listing(options) fails BadFilter.required_and_banned("return")
-  expect listing(Options { ..options, min_count: 0 }) fails BadOption.min_count
-  expect listing(Options { ..options, min_size: 0 }) fails BadFilter.min_size_below_one
-  expect listing(Options {
+  expect listing(statements(), options) fails BadFilter.required_and_banned("return")
+  expect listing(statements(), Options { ..options, min_count: 0 }) fails BadOption.min_count
+  expect listing(statements(), Options {
+    ..options,
+    min_size: 0,
+  }) fails BadFilter.min_size_below_one
+
+  expect listing(statements(), Options {
     ..options,
     min_size: 2,
     max_size: 1,
@@ -114,25 +125,25 @@ test "the first required label that's also banned is refused, after any other fa
 
 test "trees that lack a required label aren't searched, and the rest keep their numbers" {
   trees = card_and_grid(40) + List.filled(3, Tree.parse("p(b)"))
-  expect listing_of(trees, Options { min_count: 2, skip_covered: true, required_labels: ["b"] })
+  expect listing(trees, Options { min_count: 2, skip_covered: true, required_labels: ["b"] })
     == ["p(b) in 3 at [(2, 0), (3, 0), (4, 0)]"]
 }
 
 test "parts that have no room to reach the minimum size aren't visited" {
-  list = numbered("ul", "i", 60)
+  list = numbered("ul", "i#", 60)
   expect mine_with([list, list], Options { min_count: 2, min_size: 60 }).count() == 61
 }
 
 test "parts that have passed a required label aren't visited" {
-  list = numbered("ul", "i", 60)
+  list = numbered("ul", "i#", 60)
   var search = mine_with([list, list], Options { min_count: 2, required_labels: ["i1", "i30"] })
   for _ in 0..100 { expect search.next() is not none }
 }
 
 test "parts that reach a required label by a different route in each tree aren't visited" {
-  list = numbered("ul", "i", 60)
-  trees = ["r({list}, x(z))", "r({list}, y(z))"].map(text => Tree.parse(text))
-  expect listing_of(trees, Options { min_count: 2, required_labels: ["z"] })
+  list = numbered("ul", "i#", 60)
+  trees = parse_all(["r({list}, x(z))", "r({list}, y(z))"])
+  expect listing(trees, Options { min_count: 2, required_labels: ["z"] })
     == ["z in 2 at [(0, 63), (1, 63)]"]
 }
 
@@ -147,7 +158,7 @@ test "a required label is reached however many nodes have it, and however deep t
 
   wide = [Tree("r", List.filled(count, Tree("z"))), Tree.parse("r(z)")]
   expect mine_with(wide, options).map(found => found.shape) == [wide[1]]
-  deep = Tree.parse("a(".repeat(count) + "z" + ")".repeat(count))
+  deep = Tree.parse(nest(count + 1, "z"))
   expect mine_with([deep, deep], options).map(found => found.shape) == [deep]
 }
 
@@ -155,14 +166,14 @@ test "a required label has to be reached within the size limit" {
   trees = List.filled(2, Tree.parse("r(p, a(q, b(z)))"))
   options = Options { min_count: 2, max_size: 3, required_labels: ["z"] }
   largest = "a(b(z)) in 2 at [(0, 2), (1, 2)]"
-  expect listing_of(trees, options)
+  expect listing(trees, options)
     == [largest, "b(z) in 2 at [(0, 4), (1, 4)]", "z in 2 at [(0, 5), (1, 5)]"]
-  expect listing_of(trees, Options { ..options, skip_covered: true }) == [largest]
+  expect listing(trees, Options { ..options, skip_covered: true }) == [largest]
 }
 
 test "the empty label can be required" {
-  trees = [`r("", a)`, `s(r(b, "", a))`].map(text => Tree.parse(text))
-  expect listing_of(trees, Options { min_count: 2, required_labels: [""] }) == [
+  trees = parse_all([`r("", a)`, `s(r(b, "", a))`])
+  expect listing(trees, Options { min_count: 2, required_labels: [""] }) == [
     `"" in 2 at [(0, 1), (1, 3)]`,
     `r("") in 2 at [(0, 0), (1, 1)]`,
     `r("", a) in 2 at [(0, 0), (1, 1)]`,

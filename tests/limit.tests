@@ -3,21 +3,17 @@
 import random
 import subtrees { Options, Tree }
 import ./samples {
-  expect_answer_within, found_at, found_in, less_one_leaf, repetitive_tree, with_ads,
+  expect_answer_within, found_at, found_in, less_one_leaf, numbered, repetitive_tree, with_ads,
 }
+
+const paragraphs = "p(code, code), p(code, em), pre(code)"
 
 fn skipping_up_to(max_size: Int) -> Options {
   Options { min_count: 2, max_size, skip_covered: true }
 }
 
-fn page(repeats: Int) -> Tree {
-  Tree.parse(
-    "main({List<Text>.filled(repeats, "p(code, code), p(code, em), pre(code)").join(", ")})"
-  )
-}
-
 test "a template that just fits the size limit is found" {
-  tree = page(300)
+  tree = numbered("main", paragraphs, 300)
   expect_answer_within(10_000, [tree, tree], skipping_up_to(2401), [
     found_at(tree, [(0, 0), (1, 0)]),
   ])
@@ -25,7 +21,7 @@ test "a template that just fits the size limit is found" {
 
 test "a template that misses the size limit by one gives each way to drop a leaf" {
   set_time_limit(120s)
-  tree = page(100)
+  tree = numbered("main", paragraphs, 100)
   parts = less_one_leaf(tree).map(part => found_at(part, [(0, 0), (1, 0)]))
   expect parts.size == 400
   expect_answer_within(250_000, [tree, tree], skipping_up_to(800), parts)

@@ -1,15 +1,9 @@
 import subtrees { BadOption, Location, Options, Tree, mine, mine_with }
-import ./samples { statements }
-
-fn parse_all(texts: [Str]) -> List<Tree> { texts.map(text => Tree.parse(text)) }
-
-fn listing(take search: subtrees.Search) -> List<Text> {
-  (take search).map(found => "{found.shape} in {found.count}").sorted()
-}
+import ./samples { numbered, parse_all, statements, summary }
 
 test "a fragment may leave out siblings, but not reorder them or jump a level" {
   trees = parse_all(["a(b, c, d)", "a(b, d)", "a(d, b)", "a(x(b, d))"])
-  expect listing(mine(trees, 2))
+  expect summary(mine(trees, 2).list()).sorted()
     == ["a in 4", "a(b) in 3", "a(b, d) in 2", "a(d) in 3", "b in 4", "d in 4"]
 }
 
@@ -25,7 +19,7 @@ test "a tree counts once, however often it repeats a fragment" {
 
 test "a fragment at the size limit is listed, and a larger one isn't" {
   trees = parse_all(["a(b(c))"])
-  expect listing(mine(trees, 1, max_size: 2))
+  expect summary(mine(trees, 1, max_size: 2).list()).sorted()
     == ["a in 1", "a(b) in 1", "b in 1", "b(c) in 1", "c in 1"]
 }
 
@@ -49,7 +43,7 @@ test "a count or a size below 1 is refused" {
 }
 
 test "the first of 2^100 fragments come without the rest" {
-  var search = mine([Tree("r", List.filled_by(100, n => Tree("{n}")))], 1)
+  var search = mine([numbered("r", "#", 100)], 1)
   for _ in 0..500 { expect search.next() is not none }
 }
 

@@ -1,21 +1,24 @@
 // The same trees and options always give the same fragments in the same order.
 
-import subtrees { BadBudget, Fragment, Options, Progress, Tree, mine, mine_with }
+import subtrees { BadBudget, Fragment, Options, Progress, Search, Tree, mine, mine_with }
 import ./model { Sketch }
-import ./samples { found_at }
+import ./samples { found_at, parse_all }
 
-fn listing(max_size: Int?, skip_covered: Bool) -> Text {
-  trees = ["a(b(c), d)", "a(b(c), e, d)", "a(d, b)", "e(b(c))"].map(text => Tree.parse(text))
-  mine(trees, 2, max_size, skip_covered).map(found => "{found.shape}").join("; ")
+fn four_trees() -> List<Tree> {
+  parse_all(["a(b(c), d)", "a(b(c), e, d)", "a(d, b)", "e(b(c))"])
 }
+
+fn order_of(take search: Search) -> Text { (take search).map(found => "{found.shape}").join("; ") }
 
 // No particular order is promised. These are written out so that one which varies with the process
 // or the machine, as a hash's order may, can't pass.
 test "the order is the same in every process" {
-  expect listing(none, false) == "e; d; c; b; b(c); a; a(d); a(b); a(b, d); a(b(c)); a(b(c), d)"
-  expect listing(none, true) == "e; b; b(c); a(d); a(b); a(b(c), d)"
-  expect listing(2, false) == "e; d; c; b; b(c); a; a(d); a(b)"
-  expect listing(3, true) == "e; b; b(c); a(d); a(b); a(b, d); a(b(c))"
+  trees = four_trees()
+  expect order_of(mine(trees, 2)) == "e; d; c; b; b(c); a; a(d); a(b); a(b, d); a(b(c)); a(b(c), d)"
+  expect order_of(mine(trees, 2, skip_covered: true)) == "e; b; b(c); a(d); a(b); a(b(c), d)"
+  expect order_of(mine(trees, 2, max_size: 2)) == "e; d; c; b; b(c); a; a(d); a(b)"
+  expect order_of(mine(trees, 2, max_size: 3, skip_covered: true))
+    == "e; b; b(c); a(d); a(b); a(b, d); a(b(c))"
 }
 
 type Sketches = List<Sketch> where it.size <= 4
@@ -118,25 +121,23 @@ test "budgets keep their promises under any options" (
 }
 
 test "ties come in the same order in every process" {
-  trees = ["a(b(c), d)", "a(b(c), e, d)", "a(d, b)", "e(b(c))"].map(text => Tree.parse(text))
+  trees = four_trees()
   options = Options { min_count: 2, commonest_first: true }
-  expect mine_with(trees, options).map(found => "{found.shape}").join("; ")
+  expect order_of(mine_with(trees, options))
     == "b; a; a(d); a(b); d; b(c); c; e; a(b, d); a(b(c)); a(b(c), d)"
-  expect mine_with(trees, Options { ..options, max_size: 3, skip_covered: true })
-      .map(found => "{found.shape}")
-      .join("; ")
+  expect order_of(mine_with(trees, Options { ..options, max_size: 3, skip_covered: true }))
     == "b; a(d); a(b); b(c); e; a(b, d); a(b(c))"
 }
 
 // Callers were told that a run without skipping or a required label keeps its order.
 test "a ban doesn't reorder the ties of a run with a minimum size" {
-  trees = ["a(b(a, a), a)", "a(b(b), a)", "a(x(a), x(b))"].map(text => Tree.parse(text))
+  trees = parse_all(["a(b(a, a), a)", "a(b(b), a)", "a(x(a), x(b))"])
   options = Options { min_count: 2, min_size: 2, banned_labels: ["x"], commonest_first: true }
-  expect mine_with(trees, options).map(found => "{found.shape}").join("; ") == "a(b); a(b, a); a(a)"
+  expect order_of(mine_with(trees, options)) == "a(b); a(b, a); a(a)"
 }
 
 test "the two passes of a run with a ban and a size limit keep their order" {
-  trees = ["r(a(b), x(c), d)", "r(a(b), x(c), d)", "r(a, x, d)"].map(text => Tree.parse(text))
+  trees = parse_all(["r(a(b), x(c), d)", "r(a(b), x(c), d)", "r(a, x, d)"])
   options = Options {
     min_count: 2,
     max_size: 3,

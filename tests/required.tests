@@ -2,14 +2,12 @@
 
 import random
 import subtrees { Options, Tree, mine_with }
-import ./samples { expect_answer_within, found_at }
+import ./samples { expect_answer_within, found_at, row }
 
 const with_z = Options { min_count: 2, required_labels: ["z"] }
 
-// Forty leaves, which have 2^40 parts.
-fn items(name: Str) -> Text { List.filled_by(40, index => "{name}{index + 1}").join(", ") }
-
-fn after_items(rest: Str) -> Tree { Tree.parse("r({items("i")}, {rest})") }
+// The rest comes after forty leaves, which have 2^40 parts.
+fn after_items(rest: Str) -> Tree { Tree.parse("r({row("i#", 40)}, {rest})") }
 
 // A z under the nodes that are numbered from `first` to 20.
 fn chain_from(first: Int) -> Tree {
@@ -55,10 +53,10 @@ test "a run's work depends on its answer, however a required label is cut off" (
   for index in 0..2 + rng.below(3) {
     var labels = copy route
     labels[level] = if obstacle is :own_label { "own{index}" } else { "b" }
-    ends = List<Text>.filled(1 + rng.below(30), "z").join(", ")
+    ends = row("z", 1 + rng.below(30))
     rest = "{labels.join("(")}({ends}{")".repeat(labels.size)}"
     shared.push(after_items(rest))
-    unshared.push(Tree.parse("r({items("own{index}_")}, {rest})"))
+    unshared.push(Tree.parse("r({row("own{index}_#", 40)}, {rest})"))
   }
 
   plain = Options { ..with_z, skip_covered: rng.below(2) == 0 }

@@ -1,7 +1,7 @@
 // The option that says what a fragment begins with.
 
 import subtrees { Options, Tree, mine, mine_with }
-import ./samples { finish, listing, listing_of, numbered, statements }
+import ./samples { finish, listing, numbered, parse_all, statements, uncovered }
 
 fn beginning_with(root_labels: [Text]) -> Options { Options { min_count: 2, root_labels } }
 
@@ -14,7 +14,7 @@ const blocks: List<Text> = [
 
 test "only the fragments that begin with a root label are listed, with any budgets" {
   options = Options { ..beginning_with(["block"]), commonest_first: each(false, true) }
-  expect listing(options) == blocks
+  expect listing(statements(), options) == blocks
 
   var search = mine_with(statements(), options)
   fragments = finish(edit search, 1)
@@ -23,7 +23,7 @@ test "only the fragments that begin with a root label are listed, with any budge
 }
 
 test "a fragment may begin with any root label, however often that's given" {
-  expect listing(beginning_with(["cond", "return", "cond"]))
+  expect listing(statements(), beginning_with(["cond", "return", "cond"]))
     == ["cond in 2 at [(0, 1), (1, 1)]", "return in 2 at [(0, 4), (1, 5)]"]
 }
 
@@ -35,48 +35,51 @@ test "an empty list allows any root" {
 }
 
 test "a root label that's in too few trees gives an empty run" {
-  expect listing(beginning_with([each("Block", "if", "")])).is_empty()
-  expect listing(Options { min_count: 1, max_size: 2, root_labels: ["if"] })
+  expect listing(statements(), beginning_with([each("Block", "if", "")])).is_empty()
+  expect listing(statements(), Options { min_count: 1, max_size: 2, root_labels: ["if"] })
     == ["if in 1 at [(0, 0)]", "if(block) in 1 at [(0, 0)]", "if(cond) in 1 at [(0, 0)]"]
 }
 
 test "root labels work with the other filters" {
   options = beginning_with(["block"])
-  expect listing(Options { ..options, required_labels: ["return"], banned_labels: ["call"] })
-    == ["block(return) in 2 at [(0, 2), (1, 2)]"]
-  expect listing(Options { ..options, required_labels: ["block"] }) == blocks
-  expect listing(Options { ..options, required_labels: ["cond"] }).is_empty()
-  expect listing(Options { ..options, min_size: 3 })
+  expect listing(statements(), Options {
+    ..options,
+    required_labels: ["return"],
+    banned_labels: ["call"],
+  }) == ["block(return) in 2 at [(0, 2), (1, 2)]"]
+
+  expect listing(statements(), Options { ..options, required_labels: ["block"] }) == blocks
+  expect listing(statements(), Options { ..options, required_labels: ["cond"] }).is_empty()
+  expect listing(statements(), Options { ..options, min_size: 3 })
     == ["block(call, return) in 2 at [(0, 2), (1, 2)]"]
 }
 
 test "a banned root label begins nothing, and isn't refused" {
   options = Options { min_count: 2, banned_labels: ["block"] }
-  expect listing(Options { ..options, root_labels: ["block", "cond"] })
+  expect listing(statements(), Options { ..options, root_labels: ["block", "cond"] })
     == ["cond in 2 at [(0, 1), (1, 1)]"]
-  expect listing(Options { ..options, root_labels: ["block"] }).is_empty()
+  expect listing(statements(), Options { ..options, root_labels: ["block"] }).is_empty()
 }
 
-fn loops() -> List<Tree> {
-  ["def(for(if(for(call))))", "for(if(for), call)"].map(text => Tree.parse(text))
-}
+fn loops() -> List<Tree> { parse_all(["def(for(if(for(call))))", "for(if(for), call)"]) }
 
 test "a root may sit under a node with the same label" {
-  expect listing_of(loops(), beginning_with(["for"])) == [
+  expect listing(loops(), beginning_with(["for"])) == [
     "for in 2 at [(0, 1), (0, 3), (1, 0), (1, 2)]",
     "for(call) in 2 at [(0, 3), (1, 0)]",
     "for(if(for)) in 2 at [(0, 1), (1, 0)]",
     "for(if) in 2 at [(0, 1), (1, 0)]",
   ]
 
-  expect listing_of(loops(), Options { ..beginning_with(["for"]), skip_covered: true })
+  expect listing(loops(), Options { ..beginning_with(["for"]), skip_covered: true })
     == ["for(call) in 2 at [(0, 3), (1, 0)]", "for(if(for)) in 2 at [(0, 1), (1, 0)]"]
 }
 
 test "fragments that begin with other labels aren't grown" {
-  page = Tree("page", [numbered("ul", "i", 60), Tree.parse("form(input)"), numbered("ol", "j", 60)])
+  page =
+    Tree("page", [numbered("ul", "i#", 60), Tree.parse("form(input)"), numbered("ol", "j#", 60)])
   options = Options { ..beginning_with(["form"]), commonest_first: each(false, true) }
-  expect listing_of([page, page], options)
+  expect listing([page, page], options)
     == ["form in 2 at [(0, 62), (1, 62)]", "form(input) in 2 at [(0, 62), (1, 62)]"]
 
   // No unit is spent on anything else.
@@ -85,42 +88,35 @@ test "fragments that begin with other labels aren't grown" {
   expect search.advance(1) == :finished
 }
 
-fn uncovered(texts: [Str], options: Options) -> List<Text> {
-  trees = texts.map(text => Tree.parse(text))
-  mine_with(trees, Options { ..options, skip_covered: true }).map(found => "{found.shape}").sorted()
-}
-
 test "a fragment that begins with another label covers nothing" {
-  expect uncovered(["def(for(call))", "def(for(call))"], beginning_with(["for"])) == ["for(call)"]
+  expect uncovered(["def(for(call))", "def(for(call))"], root_labels: ["for"]) == ["for(call)"]
 }
 
 const nested = "for(if(block(for(call))))"
 
 test "a cover may begin several levels above" {
-  expect uncovered([nested, nested], beginning_with(["for"])) == [nested]
-  expect uncovered([nested, nested], beginning_with(["if", "call"])) == ["if(block(for(call)))"]
+  expect uncovered([nested, nested], root_labels: ["for"]) == [nested]
+  expect uncovered([nested, nested], root_labels: ["if", "call"]) == ["if(block(for(call)))"]
 }
 
 test "a cover from above has to come by the same labels in each tree" {
-  options = beginning_with(["r", "a"])
-  expect uncovered(["r(x(p(a)))", "r(y(p(a)))"], options) == ["a", "r"]
-  expect uncovered(["r(x(p(a)), y(p(a)))", "r(y(p(a)), z(p(a)))"], options) == ["r(y(p(a)))"]
+  expect uncovered(["r(x(p(a)))", "r(y(p(a)))"], root_labels: ["r", "a"]) == ["a", "r"]
+  expect uncovered(["r(x(p(a)), y(p(a)))", "r(y(p(a)), z(p(a)))"], root_labels: ["r", "a"])
+    == ["r(y(p(a)))"]
 }
 
 test "a cover from above can't pass through a banned node" {
-  expect uncovered([nested, nested], Options { ..beginning_with(["for"]), banned_labels: ["if"] })
-    == ["for(call)"]
+  expect uncovered([nested, nested], root_labels: ["for"], banned_labels: ["if"]) == ["for(call)"]
 }
 
 test "a cover from above has to be within the size limit" {
-  options = beginning_with(["for"])
-  expect uncovered([nested, nested], Options { ..options, max_size: 5 }) == [nested]
-  expect uncovered([nested, nested], Options { ..options, max_size: 4 })
+  expect uncovered([nested, nested], max_size: 5, root_labels: ["for"]) == [nested]
+  expect uncovered([nested, nested], max_size: 4, root_labels: ["for"])
     == ["for(call)", "for(if(block(for)))"]
 }
 
 test "a root label works with two required labels and skipping" {
-  trees = ["d(f(a, g(b)), f(b))", "d(f(g(b), a), f(a, g(b)))"].map(text => Tree.parse(text))
+  trees = parse_all(["d(f(a, g(b)), f(b))", "d(f(g(b), a), f(a, g(b)))"])
   options = Options { ..beginning_with(["f"]), required_labels: ["a", "b"], skip_covered: true }
-  expect listing_of(trees, options) == ["f(a, g(b)) in 2 at [(0, 1), (1, 5)]"]
+  expect listing(trees, options) == ["f(a, g(b)) in 2 at [(0, 1), (1, 5)]"]
 }

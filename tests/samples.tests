@@ -23,7 +23,27 @@ pub fn found_at(shape: Tree, places: [(Int, Int)]) -> Fragment {
 
 // Nothing is merged here, so a fragment that's listed twice is a difference.
 pub fn in_order(fragments: [Fragment]) -> List<Text> {
-  fragments.map(found => "{found.shape} in {found.count} at {found.locations}").sorted()
+  fragments
+    .map(found => {
+      "{found.shape} in {found.count} at {found.locations.map(place => (place.tree, place.node))}"
+    })
+    .sorted()
+}
+
+// All that a run lists, with counts and locations.
+pub fn listing(trees: [Tree], options: Options) -> List<Text> {
+  in_order(mine_with(trees, options).list())
+}
+
+// What skipping leaves of the fragments that are in at least two of these trees.
+pub fn uncovered(
+  texts: [Text],
+  max_size: Int? = none,
+  root_labels: [Text] = [],
+  banned_labels: [Text] = [],
+) -> List<Text> {
+  options = Options { min_count: 2, max_size, root_labels, banned_labels, skip_covered: true }
+  mine_with(parse_all(texts), options).map(found => "{found.shape}").sorted()
 }
 
 // The run lists just these fragments, and finishes within this many units, in either order.
@@ -47,45 +67,54 @@ pub fn summary(fragments: [Fragment]) -> List<Text> {
   fragments.map(found => "{found.shape} in {found.count}")
 }
 
+pub fn parse_all(texts: [Text]) -> List<Tree> { texts.map(text => Tree.parse(text)) }
+
 pub fn statements() -> List<Tree> {
-  [
+  parse_all([
     "if(cond, block(call, return))",
     "while(cond, block(call, assign, return))",
     "block(call, call)",
-  ].map(text => Tree.parse(text))
+  ])
 }
 
-pub fn listing(options: Options) -> List<Text> { listing_of(statements(), options) }
-
-pub fn listing_of(trees: [Tree], options: Options) -> List<Text> {
-  mine_with(trees, options)
-    .map(found => {
-      "{found.shape} in {found.count} at {found.locations.map(place => (place.tree, place.node))}"
-    })
-    .sorted()
-}
-
-// A root over leaves that are numbered from 1 to `count`, apart from the one that's `missing`.
-pub fn numbered(root: Str, leaf: Str, count: Int, missing: Int? = none) -> Tree {
+// `item` for each number from 1 to `count` but the one that's `missing`, with commas between. A #
+// in the item stands for its number.
+pub fn row(item: Str, count: Int, missing: Int? = none) -> Text {
   numbers = List.filled_by(count, index => index + 1).filter(number => number != missing)
-  Tree(root, numbers.map(number => Tree("{leaf}{number}")))
+  numbers.map(number => item.replace("#", "{number}")).join(", ")
+}
+
+// A root over a row.
+pub fn numbered(root: Str, item: Str, count: Int, missing: Int? = none) -> Tree {
+  Tree.parse("{root}({row(item, count, missing)})")
+}
+
+// Puts a row in place of the @ in `frame`, and `own_leaf` in place of each ?.
+pub fn page(frame: Str, item: Str, count: Int, own_leaf: Str = "") -> Text {
+  frame.replace("@", row(item, count)).replace("?", own_leaf)
+}
+
+// The same page twice, but with different leaves in place of each ?.
+pub fn two_pages(frame: Str, item: Str, count: Int) -> List<Text> {
+  ["x, ", "y, "].map(own_leaf => page(frame, item, count, own_leaf))
+}
+
+// A chain of `levels` nodes, which are all `a` but for the last.
+pub fn nest(levels: Int, bottom: Str = "a") -> Text {
+  "a(".repeat(levels - 1) + bottom + ")".repeat(levels - 1)
+}
+
+// Two lists with the same `count` items, and one of their own after each.
+pub fn noisy_lists(count: Int) -> List<Tree> {
+  ["x", "y"].map(own => numbered("ul", "i#, {own}#", count))
 }
 
 // Only the whole card is listed, but skipping visits all its 2^`fields` parts. Each tree has a
 // leaf of its own there, so that neither contains the other.
 pub fn card_and_grid(fields: Int) -> List<Tree> {
-  leaves = List.filled_by(fields, index => Tree("f{index + 1}"))
-  cards = ["x", "y"].map(own => Tree("card", leaves + [Tree(own)]))
-  copies = List.filled_by(fields, index => numbered("card", "f", fields, missing: index + 1))
+  cards = ["x", "y"].map(own => Tree.parse("card({row("f#", fields)}, {own})"))
+  copies = List.filled_by(fields, index => numbered("card", "f#", fields, missing: index + 1))
   [cards[0], Tree("grid", [cards[1]] + copies)]
-}
-
-// Two lists with the same `count` items, and one of their own after each.
-pub fn noisy_lists(count: Int) -> List<Tree> {
-  ["x", "y"].map(own => {
-    items = List.filled_by(count, index => "i{index + 1}, {own}{index + 1}")
-    Tree.parse("ul({items.join(", ")})")
-  })
 }
 
 // A tree of `size` nodes with few labels, so that its subtrees are alike but seldom equal.

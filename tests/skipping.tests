@@ -1,10 +1,5 @@
-import subtrees { Tree, mine }
-
-// What's left of the fragments that are in at least two of these trees.
-fn uncovered(texts: [Str], max_size: Int? = none) -> List<Text> {
-  trees = texts.map(text => Tree.parse(text))
-  mine(trees, 2, max_size, skip_covered: true).map(found => "{found.shape}").sorted()
-}
+import subtrees { mine }
+import ./samples { parse_all, row, uncovered }
 
 test "a fragment is covered by one that adds a node above, before, between, below or after" {
   expect uncovered(["r(a(b, c(d), e))", "s(a(b, c(d), e))"]) == ["a(b, c(d), e)"]
@@ -39,7 +34,7 @@ test "a fragment that's over the size limit covers nothing" {
 // A tree of 3 * `sections` + 1 nodes, which has more than 4^`sections` fragments. `noise` is put
 // among them.
 fn template(sections: Int, noise: Str = "") -> Text {
-  "page({List.filled_by(sections, n => "{noise}s{n}({noise}h, p{n})").join(", ")})"
+  "page({row("{noise}s#({noise}h, p#)", sections)})"
 }
 
 test "a large shared template is found without visiting all its parts" {
@@ -55,7 +50,7 @@ test "room for a node in each tree, but not at each occurrence, doesn't end a br
 
 test "a size limit near or above a template's size doesn't mean visiting all its parts" {
   pages = [template(20, "x, "), template(20, "y, ")]
-  expect uncovered([pages[0], pages[1]], max_size: each(61, 62, 1000)) == [template(20)]
+  expect uncovered(pages, max_size: each(61, 62, 1000)) == [template(20)]
 }
 
 test "a template that's just over the size limit gives each way to drop one leaf" {
@@ -63,18 +58,18 @@ test "a template that's just over the size limit gives each way to drop one leaf
 }
 
 test "the fragments at the size limit come last" {
-  trees = ["a(b(c), d)", "a(b(c), d)", "b", "d"].map(text => Tree.parse(text))
+  trees = parse_all(["a(b(c), d)", "a(b(c), d)", "b", "d"])
   expect mine(trees, 2, max_size: 3, skip_covered: true).map(found => found.shape.nodes.size)
     == [1, 1, 3, 3]
 }
 
 test "a long shared list is found among each tree's own items" {
-  lists = ["x, ", "y, ", ""].map(noise => "ul({List.filled_by(100, n => "{noise}{n}").join(", ")})")
+  lists = ["x, ", "y, ", ""].map(noise => "ul({row("{noise}#", 100)})")
   expect uncovered([lists[0], lists[1]]) == [lists[2]]
 }
 
 // All three trees contain `r(a(x), a(y))`, which is larger but doesn't contain `r(a(x, y))`.
 test "a node that would separate two siblings doesn't cover a fragment" {
-  trees = ["r(a(x, y), a(x, y))", "r(a(x, y, y), a(y))", "r(a(x), a(x, y, y))"]
+  trees: List<Text> = ["r(a(x, y), a(x, y))", "r(a(x, y, y), a(y))", "r(a(x), a(x, y, y))"]
   expect uncovered(trees).has("r(a(x, y))")
 }

@@ -3,7 +3,8 @@
 import random
 import subtrees { Options, Tree, mine_with }
 import ./samples {
-  expect_answer_within, found_at, found_in, less_one_leaf, repetitive_tree, with_ads,
+  expect_answer_within, finish, found_at, found_in, less_one_leaf, listing, numbered, parse_all,
+  repetitive_tree, with_ads,
 }
 
 const skipping = Options { min_count: 2, skip_covered: true }
@@ -76,15 +77,15 @@ test "a run's work is small on any versions that each contain the next" (seed: u
 
 test "a card is found in a grid that also holds each way to drop one field" {
   fields = each(12, 40)
-  cards = List.filled_by(fields + 1, missing => samples.numbered("card", "f", fields, missing))
+  cards = List.filled_by(fields + 1, missing => numbered("card", "f#", fields, missing))
   var search = mine_with([cards[0], Tree("grid", cards)], skipping)
-  expect samples.finish(edit search, each(1, 7, 1000, Int.max_value()))
+  expect finish(edit search, each(1, 7, 1000, Int.max_value()))
     == [found_at(cards[0], [(0, 0), (1, 1)])]
 }
 
 test "two versions that a third contains each keep their own fragment" {
-  trees = ["r(a, b, c)", "r(a, b)", "r(b, c)"].map(text => Tree.parse(text))
-  expect samples.listing_of(trees, skipping) == [
+  trees = parse_all(["r(a, b, c)", "r(a, b)", "r(b, c)"])
+  expect listing(trees, skipping) == [
     "r(a, b) in 2 at [(0, 0), (1, 0)]",
     "r(b) in 3 at [(0, 0), (1, 0), (2, 0)]",
     "r(b, c) in 2 at [(0, 0), (2, 0)]",
@@ -92,7 +93,7 @@ test "two versions that a third contains each keep their own fragment" {
 }
 
 test "what lies under a banned node in one version is a fragment of its own" {
-  trees = ["r(a(x), b, x(c))", "r(x, a, b(x), c)"].map(text => Tree.parse(text))
-  expect samples.listing_of(trees, Options { ..skipping, banned_labels: ["x"] })
+  trees = parse_all(["r(a(x), b, x(c))", "r(x, a, b(x), c)"])
+  expect listing(trees, Options { ..skipping, banned_labels: ["x"] })
     == ["c in 2 at [(0, 5), (1, 5)]", "r(a, b) in 2 at [(0, 0), (1, 0)]"]
 }
