@@ -1,8 +1,8 @@
-// A call with a budget gives control back. One that keeps it fails here by reaching the limit on a
-// test's steps.
+// Budgets don't change a run's answer, and a call with one gives control back. A call that keeps
+// control fails here by reaching the limit on a test's steps.
 
-import subtrees { BadBudget, Fragment, Location, Tree, mine }
-import ./model
+import subtrees { BadBudget, Fragment, Location, Options, Progress, Tree, mine, mine_with }
+import ./model { Sketch }
 import ./samples { card_and_grid, finish, noisy_lists, numbered, page, statements, summary }
 
 const uncovered_statements: List<Text> = [
@@ -132,4 +132,81 @@ test "a cover is found or ruled out wherever its test pauses" {
     var search = mine(trees, trees.size, max_size, skip_covered: true)
     expect summary(finish(edit search, 1)).sorted() == expected
   }
+}
+
+type Sketches = List<Sketch> where it.size <= 4
+type MaxSize = Int where 1 <= it <= 6
+
+type Budget = Int where 1 <= it <= 9
+type Call = plain | with_budget(Budget) | refused
+
+test "any mix of budgets, plain calls and a loop gives what a plain run does" (
+  sketches: Sketches,
+  max_size: MaxSize?,
+  skip_covered: Bool,
+  calls: List<Call>,
+) {
+  trees = sketches.map(sketch => model.tree_from(sketch))
+  min_count = each(1, 2)
+  var search = mine(trees, min_count, max_size, skip_covered), fragments = List<Fragment>()
+  for call in calls {
+    match call {
+      :plain => if search.next() is some(found) { fragments.push(found) }
+      :with_budget(budget) => if search.advance(budget) is :found(found) { fragments.push(found) }
+      :refused => { expect search.advance(0) fails BadBudget {} }
+    }
+  }
+
+  for found in take search { fragments.push(found) }
+  expect fragments == mine(trees, min_count, max_size, skip_covered).list()
+}
+
+// Each call does just what that many calls with a budget of 1 do in a twin search, up to their
+// first answer. A budget that's refused changes nothing.
+fn expect_same_as_single_units(trees: [Tree], options: Options, budget: Int) {
+  var search = mine_with(trees, options), twin = mine_with(trees, options)
+  var fragments = List<Fragment>()
+  loop {
+    var expected = Progress.not_yet
+    for _ in 0..budget {
+      if expected is :not_yet { expected = twin.advance(1) }
+    }
+
+    expect search.advance(0) fails BadBudget {}
+    expect search.advance(budget) == expected
+    if expected is :found(found) { fragments.push(found) }
+    if expected is :finished { break }
+  }
+
+  expect search.advance(budget) == :finished
+  expect fragments == mine_with(trees, options).list()
+}
+
+test "a call does just what that many calls with a budget of 1 do, up to their first answer" (
+  sketches: Sketches,
+  max_size: MaxSize?,
+  budget: Budget,
+) {
+  trees = sketches.map(sketch => model.tree_from(sketch))
+  options = Options { min_count: each(1, 2), max_size, skip_covered: true }
+  expect_same_as_single_units(trees, options, budget)
+}
+
+test "budgets keep their promises under any options" (
+  sketches: Sketches,
+  max_size: MaxSize?,
+  skip_covered: Bool,
+  commonest_first: Bool,
+  budget: Budget,
+) {
+  trees = sketches.map(sketch => model.tree_from(sketch))
+  plain = Options { min_count: 1, max_size, skip_covered, commonest_first }
+  options = each(
+    plain,
+    Options { ..plain, min_size: max_size else 3 },
+    Options { ..plain, required_labels: ["a"], banned_labels: ["b"] },
+    Options { ..plain, root_labels: ["a"] },
+  )
+
+  expect_same_as_single_units(trees, options, budget)
 }

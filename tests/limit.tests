@@ -1,9 +1,11 @@
-// With skipping, a size limit near a shared template's size costs little more than its answer.
+// With skipping, a size limit that a shared template or list comes near, or goes over, costs little
+// more than its answer.
 
 import random
 import subtrees { Options, Tree }
 import ./samples {
-  expect_answer_within, found_at, found_in, less_one_leaf, numbered, repetitive_tree, with_ads,
+  expect_answer_within, found_at, found_in, less_one_leaf, nest, numbered, page, repetitive_tree,
+  template, two_pages, uncovered, with_ads,
 }
 
 const paragraphs = "p(code, code), p(code, em), pre(code)"
@@ -38,8 +40,8 @@ test "a run's work depends on its answer, for any template that's near the size 
   trees.push(if rng.below(2) == 0 { larger } else { Tree("twice", [larger, larger]) })
   rng.shuffle(edit trees)
 
-  template = Tree.from_nodes(smaller.nodes.filter(node => node.label != "ad"))
-  shapes: List<Tree> = if each(true, false) { [template] } else { less_one_leaf(template) }
+  shared = Tree.from_nodes(smaller.nodes.filter(node => node.label != "ad"))
+  shapes: List<Tree> = if each(true, false) { [shared] } else { less_one_leaf(shared) }
   size = shapes[0].nodes.size
   options = Options { ..skipping_up_to(size), banned_labels: ["ad"] }
   expect_answer_within(
@@ -48,4 +50,33 @@ test "a run's work depends on its answer, for any template that's near the size 
     options,
     shapes.map(shape => found_in(trees, shape)),
   )
+}
+
+test "a list of 2,000 like items gives one fragment at a limit of 1,001" {
+  list = page("ul(@)", "li", 2000)
+  expect uncovered([list, list], max_size: 1001) == [page("ul(@)", "li", 1000)]
+}
+
+test "a limit that cuts a long run or a deep nest short gives its one part" {
+  count = each(1000, 1999)
+  for item in ["li", "?li"] {
+    expect uncovered(two_pages("ul(@)", item, 2000), count + 1) == [page("ul(@)", item, count)]
+  }
+
+  expect uncovered([nest(4000), nest(4000)], count) == [nest(count)]
+}
+
+test "a long list that's exactly at the limit is found" {
+  (item, count) = each(("p#", 600), ("dt, dd", 300), ("s#(h, p)", 200), ("tr(td, td, td)", 120))
+  list = page("ul(@)", item, count)
+  expect uncovered([list, list], Tree.parse(list).nodes.size) == [list]
+}
+
+test "a size limit near or above a template's size doesn't mean visiting all its parts" {
+  pages = [template(20, "x, "), template(20, "y, ")]
+  expect uncovered(pages, max_size: each(61, 62, 1000)) == [template(20)]
+}
+
+test "a template that's just over the size limit gives each way to drop one leaf" {
+  expect uncovered([template(12), template(12)], max_size: 36).size == 24
 }

@@ -1,6 +1,6 @@
 // The same trees and options always give the same fragments in the same order.
 
-import subtrees { BadBudget, Fragment, Options, Progress, Search, Tree, mine, mine_with }
+import subtrees { Options, Search, Tree, mine, mine_with }
 import ./model { Sketch }
 import ./samples { found_at, parse_all }
 
@@ -40,84 +40,6 @@ test "a search keeps its order when it's repeated, copied or run beside another"
   }
 
   expect search.next() is none
-}
-
-type Budget = Int where 1 <= it <= 9
-type Call = plain | with_budget(Budget) | refused
-
-test "any mix of budgets, plain calls and a loop gives what a plain run does" (
-  sketches: Sketches,
-  max_size: MaxSize?,
-  skip_covered: Bool,
-  calls: List<Call>,
-) {
-  trees = sketches.map(sketch => model.tree_from(sketch))
-  min_count = each(1, 2)
-  var search = mine(trees, min_count, max_size, skip_covered), fragments = List<Fragment>()
-  for call in calls {
-    match call {
-      :plain => if search.next() is some(found) { fragments.push(found) }
-      :with_budget(budget) => if search.advance(budget) is :found(found) { fragments.push(found) }
-      :refused => { expect search.advance(0) fails BadBudget {} }
-    }
-  }
-
-  for found in take search { fragments.push(found) }
-  expect fragments == mine(trees, min_count, max_size, skip_covered).list()
-}
-
-test "a call does just what that many calls with a budget of 1 do, up to their first answer" (
-  sketches: Sketches,
-  max_size: MaxSize?,
-  budget: Budget,
-) {
-  trees = sketches.map(sketch => model.tree_from(sketch))
-  min_count = each(1, 2)
-  var search = mine(trees, min_count, max_size, skip_covered: true)
-  var twin = mine(trees, min_count, max_size, skip_covered: true)
-  loop {
-    var expected = Progress.not_yet
-    for _ in 0..budget {
-      if expected is :not_yet { expected = twin.advance(1) }
-    }
-
-    expect search.advance(budget) == expected
-    if expected is :finished { break }
-  }
-}
-
-test "budgets keep their promises under any options" (
-  sketches: Sketches,
-  max_size: MaxSize?,
-  skip_covered: Bool,
-  commonest_first: Bool,
-  budget: Budget,
-) {
-  trees = sketches.map(sketch => model.tree_from(sketch))
-  plain = Options { min_count: 1, max_size, skip_covered, commonest_first }
-  options = each(
-    plain,
-    Options { ..plain, min_size: max_size else 3 },
-    Options { ..plain, required_labels: ["a"], banned_labels: ["b"] },
-    Options { ..plain, root_labels: ["a"] },
-  )
-
-  var search = mine_with(trees, options), twin = mine_with(trees, options)
-  var fragments = List<Fragment>()
-  loop {
-    var expected = Progress.not_yet
-    for _ in 0..budget {
-      if expected is :not_yet { expected = twin.advance(1) }
-    }
-
-    expect search.advance(0) fails BadBudget {}
-    expect search.advance(budget) == expected
-    if expected is :found(found) { fragments.push(found) }
-    if expected is :finished { break }
-  }
-
-  expect search.advance(budget) == :finished
-  expect fragments == mine_with(trees, options).list()
 }
 
 test "ties come in the same order in every process" {

@@ -2,7 +2,9 @@
 
 import random
 import subtrees { Options, Tree, mine_with }
-import ./samples { expect_answer_within, found_at, row }
+import ./samples {
+  card_and_grid, expect_answer_within, found_at, listing, nest, numbered, parse_all, row,
+}
 
 const with_z = Options { min_count: 2, required_labels: ["z"] }
 
@@ -80,4 +82,38 @@ test "calls return when a required label is at the bottom of a deep nest" {
   var search = mine_with(trees, with_z)
   expect search.next()?.shape == Tree("z")
   for _ in 0..3 { expect search.advance(1) is not :found(_) }
+}
+
+test "trees that lack a required label aren't searched, and the rest keep their numbers" {
+  trees = card_and_grid(40) + List.filled(3, Tree.parse("p(b)"))
+  expect listing(trees, Options { min_count: 2, skip_covered: true, required_labels: ["b"] })
+    == ["p(b) in 3 at [(2, 0), (3, 0), (4, 0)]"]
+}
+
+test "parts that have passed a required label aren't visited" {
+  list = numbered("ul", "i#", 60)
+  var search = mine_with([list, list], Options { min_count: 2, required_labels: ["i1", "i30"] })
+  for _ in 0..100 { expect search.next() is not none }
+}
+
+test "parts that reach a required label by a different route in each tree aren't visited" {
+  list = numbered("ul", "i#", 60)
+  trees = parse_all(["r({list}, x(z))", "r({list}, y(z))"])
+  expect listing(trees, Options { min_count: 2, required_labels: ["z"] })
+    == ["z in 2 at [(0, 63), (1, 63)]"]
+}
+
+test "a required label is reached however many nodes have it, and however deep they are" {
+  count = each(1..40)
+  options = Options {
+    min_count: 2,
+    required_labels: ["z"],
+    skip_covered: true,
+    commonest_first: each(false, true),
+  }
+
+  wide = [Tree("r", List.filled(count, Tree("z"))), Tree.parse("r(z)")]
+  expect mine_with(wide, options).map(found => found.shape) == [wide[1]]
+  deep = Tree.parse(nest(count + 1, "z"))
+  expect mine_with([deep, deep], options).map(found => found.shape) == [deep]
 }

@@ -99,6 +99,12 @@ pub fn two_pages(frame: Str, item: Str, count: Int) -> List<Text> {
   ["x, ", "y, "].map(own_leaf => page(frame, item, count, own_leaf))
 }
 
+// A tree of 3 * `sections` + 1 nodes, which has more than 4^`sections` fragments. `noise` is put
+// among them.
+pub fn template(sections: Int, noise: Str = "") -> Text {
+  "page({row("{noise}s#({noise}h, p#)", sections)})"
+}
+
 // A chain of `levels` nodes, which are all `a` but for the last.
 pub fn nest(levels: Int, bottom: Str = "a") -> Text {
   "a(".repeat(levels - 1) + bottom + ")".repeat(levels - 1)

@@ -1,5 +1,5 @@
 import subtrees { mine }
-import ./samples { parse_all, row, uncovered }
+import ./samples { parse_all, row, template, uncovered }
 
 test "a fragment is covered by one that adds a node above, before, between, below or after" {
   expect uncovered(["r(a(b, c(d), e))", "s(a(b, c(d), e))"]) == ["a(b, c(d), e)"]
@@ -31,12 +31,6 @@ test "a fragment that's over the size limit covers nothing" {
   expect uncovered(["a(b, c)", "a(b, c)"], max_size: 3) == ["a(b, c)"]
 }
 
-// A tree of 3 * `sections` + 1 nodes, which has more than 4^`sections` fragments. `noise` is put
-// among them.
-fn template(sections: Int, noise: Str = "") -> Text {
-  "page({row("{noise}s#({noise}h, p#)", sections)})"
-}
-
 test "a large shared template is found without visiting all its parts" {
   expect uncovered([template(40), template(40)]) == [template(40)]
   expect uncovered([template(40, "x, "), template(40, "y, ")]) == [template(40)]
@@ -46,15 +40,6 @@ test "room for a node in each tree, but not at each occurrence, doesn't end a br
   expect uncovered(["r(a(x, b), a(b, c))", "s(a(x, b), a(b, c))"]) == ["a(b, c)", "a(x, b)"]
   expect uncovered(["r(a(x, b), a(b(c)))", "r(a(b(c)), a(x, b))"])
     == ["r(a(b(c)))", "r(a(b), a(b))", "r(a(x, b))"]
-}
-
-test "a size limit near or above a template's size doesn't mean visiting all its parts" {
-  pages = [template(20, "x, "), template(20, "y, ")]
-  expect uncovered(pages, max_size: each(61, 62, 1000)) == [template(20)]
-}
-
-test "a template that's just over the size limit gives each way to drop one leaf" {
-  expect uncovered([template(12), template(12)], max_size: 36).size == 24
 }
 
 test "the fragments at the size limit come last" {
