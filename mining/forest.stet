@@ -65,7 +65,7 @@ pub fn Forest.new(trees: [Tree], required_labels: [Text] = [], banned_labels: [T
     proof one_more_tree(trees, index, required_labels, sources, indexes)
     if not has_all(source, required) { continue }
     root = u32(nodes.size)
-    add_tree(edit nodes, source, u32(roots.size), edit label_numbers)
+    lay_out(edit nodes, source, u32(roots.size), edit label_numbers)
     roots.push(root)
     indexes.push(index)
     spec sources = sources + [source]
@@ -107,7 +107,7 @@ fn has_all(source: Tree, labels: Set<Text>) -> Bool {
   labels.all(label => found.has(label))
 }
 
-fn add_tree(edit nodes: List<Node>, source: Tree, number: u32, edit label_numbers: Map<Text, u32>) {
+fn lay_out(edit nodes: List<Node>, source: Tree, number: u32, edit label_numbers: Map<Text, u32>) {
   proved require nodes.size + source.nodes.size < 1 << 32
   proved require is_linked(nodes) and is_numbering(label_numbers)
   claim is_linked(nodes) and is_numbering(label_numbers)
@@ -132,7 +132,7 @@ fn add_tree(edit nodes: List<Node>, source: Tree, number: u32, edit label_number
     end_subtrees(edit nodes, ancestors[node.depth..], at)
     ancestors.truncate(node.depth)
 
-    label = number_of(node.label, edit label_numbers)
+    label = label_number(node.label, edit label_numbers)
     parent = ancestors.last() else root
     nodes.push(Node { label, depth: u32(node.depth), parent, end, tree: number })
     ancestors.push(at)
@@ -150,7 +150,7 @@ fn end_subtrees(edit nodes: List<Node>, finished: [u32], end: u32) {
 }
 
 // A label that's new gets the next number.
-fn number_of(label: Text, edit numbers: Map<Text, u32>) -> u32 {
+fn label_number(label: Text, edit numbers: Map<Text, u32>) -> u32 {
   proved require is_numbering(numbers)
   claim is_numbering(numbers) and (old numbers).keys().is_prefix_of(numbers.keys())
   claim numbers.keys().get(result) == label

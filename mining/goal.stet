@@ -140,7 +140,7 @@ pub fn Goal.ceiling_by_size(self, trees: Forest, candidate: Candidate) -> Int {
       growth.nodes_left(trees, each)
     }
 
-    if room >= @min_size - candidate.size { add_tree(edit roomy, root.tree) }
+    if room >= @min_size - candidate.size { note_tree(edit roomy, root.tree) }
   }
 
   proof room_caps(trees, candidate, @min_size, roomy)
@@ -148,7 +148,7 @@ pub fn Goal.ceiling_by_size(self, trees: Forest, candidate: Candidate) -> Int {
 }
 
 // Each tree's occurrences come together, so only the last number can be a repeat.
-fn add_tree(edit numbers: List<u32>, number: u32) {
+fn note_tree(edit numbers: List<u32>, number: u32) {
   claim every each: u32 {
     numbers.has(each) == (each == number or (old numbers).has(each))
   }
@@ -179,7 +179,7 @@ fn Required.ceiling(self, trees: Forest, candidate: Candidate) -> Int {
     root = trees.nodes[each.root]
     places = @places_between(each.last, root.end)
     if places.size > most_routes {
-      add_tree(edit by_any_route, root.tree)
+      note_tree(edit by_any_route, root.tree)
     } else {
       add_routes(edit by_route, trees, each, places)
     }
@@ -199,7 +199,7 @@ fn add_routes(edit by_route: Map<Int, List<u32>>, trees: Forest, from: Occurrenc
   for done, place in places {
     invariant adds_routes(trees, from, places[..done], old by_route, by_route)
 
-    add_tree(
+    note_tree(
       edit by_route.get_or_insert(route(trees, from, place), []),
       trees.nodes[from.root].tree,
     )

@@ -21,7 +21,7 @@ pub type Queue {
 // `parent` has the steps of the fragment that the candidate grew from.
 data Waiting { parent: Frozen<List<Step>>, candidate: Candidate, ceiling: Int }
 
-fn is_commoner(one: Waiting, other: Waiting) -> Bool { one.ceiling > other.ceiling }
+fn has_higher_ceiling(one: Waiting, other: Waiting) -> Bool { one.ceiling > other.ceiling }
 
 // A queue of the fragments of one node.
 pub fn Queue.of_seeds(trees: Forest, goal: Goal, commonest_first: Bool) -> Queue {
@@ -127,7 +127,7 @@ fn Queue.add(
     } else if ceiling >= goal.min_count {
       parent = shared else Frozen.of(@steps)
       shared = parent
-      @waiting.push(Waiting { parent, candidate, ceiling }, is_commoner)
+      @waiting.push(Waiting { parent, candidate, ceiling }, has_higher_ceiling)
     }
 
     prove @has_added(trees, goal, before, [added])
@@ -144,7 +144,7 @@ fn Queue.move_on(edit self, trees: ProofOnly<Forest>, goal: ProofOnly<Goal>) {
 
   if @stack.is_empty() {
     proof if @waiting.size > 0 { first_waiting_caps(trees, goal, self) }
-    next = @waiting.pop(is_commoner) else return
+    next = @waiting.pop(has_higher_ceiling) else return
     @steps = next.parent.value
     @level = next.ceiling
     @stack.push(next.candidate)

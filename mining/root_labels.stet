@@ -38,7 +38,7 @@ pub fn RootLabels.new(trees: Forest, labels: [Text]) -> RootLabels {
 
     proof forest.links_of(trees, at)
     stem = find_stem(trees, is_given, stems, above, u32(at))
-    above.push(stem.map(found => number_of(found, edit stems)))
+    above.push(stem.map(found => stem_number(found, edit stems)))
   }
 
   RootLabels { allows_any: false, is_given, stems: stems.keys(), above }
@@ -53,7 +53,7 @@ fn find_stem(trees: Forest, is_given: [Bool], stems: Set<Stem>, above: [u32?], a
 }
 
 // A stem that's new gets the next number.
-fn number_of(stem: Stem, edit stems: Set<Stem>) -> u32 {
+fn stem_number(stem: Stem, edit stems: Set<Stem>) -> u32 {
   if stems.position(stem) is some(number) { return u32(number) }
   stems.add(stem)
   u32(stems.size - 1)

@@ -189,7 +189,7 @@ fn record(edit branches: Branches, trees: Forest, number: Int, longer: Occurrenc
   claim keeps_records(trees, old branches, branches)
 
   edit branch = branches.get_or_insert((number, insertions.step_at(trees, longer)), Route {})
-  add_tree(edit branch.numbers, trees.nodes[longer.last].tree)
+  note_tree(edit branch.numbers, trees.nodes[longer.last].tree)
   branch.ends.push(Occurrence { root: longer.last, last: longer.last })
 }
 

@@ -289,7 +289,7 @@ fn visit_commonest(edit walks: Heap<Box<Walk>>, trees: Forest, goal: Goal) -> Fr
   claim work_left_in(walks.items()) < work_left_in(before)
   claim is_within_budget(1)
 
-  var walk = walks.pop(is_commoner) else panic("a walk is unfinished")
+  var walk = walks.pop(has_higher_level) else panic("a walk is unfinished")
   proof one_more_walk(trees, goal, walks.items(), walk, before)
   found = walk.visit_top(trees, goal)
   if walk.set_aside_rarer(trees, goal) is some(rarer) {
@@ -312,7 +312,7 @@ fn keep_unfinished(
   claim adds_walk(trees, goal, (old walks).items(), old walk, walks.items())
 
   if walk.queue.is_empty() { return }
-  walks.push(walk, is_commoner)
+  walks.push(walk, has_higher_level)
   proof one_more_walk(trees, goal, (old walks).items(), old walk, walks.items())
 }
 

@@ -83,7 +83,9 @@ fn Walk.set_aside_rarer(edit self, trees: Forest, goal: Goal) -> Walk? {
   Walk { pass: @pass, queue: rarer, paused: @paused.take() }
 }
 
-fn is_commoner(one: Box<Walk>, other: Box<Walk>) -> Bool { one.queue.level > other.queue.level }
+fn has_higher_level(one: Box<Walk>, other: Box<Walk>) -> Bool {
+  one.queue.level > other.queue.level
+}
 
 // Whether a fragment should be listed, and which of those that it grows into should be queued.
 type Visit = listed(List<Candidate>) | left_out(List<Candidate>) | paused(Pause)

@@ -2,10 +2,6 @@
 
 part of cover
 
-spec fn tree_number(trees: Forest, occurrence: Occurrence) -> u32 {
-  trees.nodes.get(occurrence.root)?.tree else 0
-}
-
 // There's a group for each tree that has the fragment, with all its occurrences there.
 pub spec fn are_trees(trees: Forest, steps: [Step], by_tree: [[Occurrence]]) -> Bool {
   opaque
@@ -35,13 +31,13 @@ proof fn runs_are_trees(trees: Forest, candidate: Candidate, by_tree: [[Occurren
   spec all = candidate.occurrences
 
   require growth.is_exact(trees, candidate),
-    by_tree == all.chunks_by(each => tree_number(trees, each))
+    by_tree == all.chunks_by(each => growth.tree_of(trees, each))
 
   claim are_trees(trees, candidate.steps, by_tree)
 
   unfold growth.are_occurrences(trees, candidate.steps, all)
 
-  growth.runs_are_groups(all, each => tree_number(trees, each))
+  growth.runs_are_groups(all, each => growth.tree_of(trees, each))
   prove every group in by_tree { is_one_tree(trees, candidate.steps, group) }
 }
 

@@ -39,7 +39,8 @@ spec fn times_due(walks: [Box<Walk>], steps: [Step]) -> Int {
 }
 
 spec fn are_limit_walks(trees: Forest, goal: Goal, walks: [Box<Walk>]) -> Bool {
-  is_heap(walks, is_commoner) and every each in walks { is_limit_walk(trees, goal, each.value) }
+  is_heap(walks, has_higher_level)
+    and every each in walks { is_limit_walk(trees, goal, each.value) }
 }
 
 spec fn is_limit_walk(trees: Forest, goal: Goal, walk: Walk) -> Bool {

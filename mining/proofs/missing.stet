@@ -30,7 +30,7 @@ proof fn wanted_is_listed(run: Search, count: Int, steps: [Step]) {
     prove run.walk.queue.times_due(steps) == 0
   } else if run.limit is :listing {
     // No walk of the second pass is at a higher level than the one on top.
-    heap_root_is_minimum(run.limit_walks.items(), is_commoner)
+    heap_root_is_minimum(run.limit_walks.items(), has_higher_level)
     prove every each in run.limit_walks.items() { each.queue.times_due(steps) == 0 }
   } else {
     pruning.queue_caps_large(trees, run.goal, [], steps.size, run.walk.queue, count)

@@ -19,8 +19,9 @@ pub spec fn occurs(trees: Forest, steps: [Step], occurrence: Occurrence) -> Bool
   }
 }
 
-pub spec fn tree_of(trees: Forest, occurrence: Occurrence) -> Int {
-  if occurrence.root < trees.nodes.size { Int(trees.nodes[occurrence.root].tree) } else { -1 }
+// The number of the tree that an occurrence is in.
+pub spec fn tree_of(trees: Forest, occurrence: Occurrence) -> u32 {
+  trees.nodes.get(occurrence.root)?.tree else 0
 }
 
 pub spec fn is_in_tree(trees: Forest, steps: [Step], number: Int) -> Bool {
@@ -168,7 +169,7 @@ proof fn seeds_are_listed(
 }
 
 spec fn last_tree(trees: Forest, occurrences: [Occurrence]) -> Int {
-  if occurrences.last() is some(last) { tree_of(trees, last) } else { -1 }
+  if occurrences.last() is some(last) { Int(tree_of(trees, last)) } else { -1 }
 }
 
 spec fn runs_of_trees(trees: Forest, occurrences: [Occurrence]) -> Int {

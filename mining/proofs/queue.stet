@@ -41,7 +41,7 @@ spec fn is_stack(trees: Forest, steps: [Step], stack: [Candidate]) -> Bool {
 }
 
 spec fn are_waiting(trees: Forest, goal: Goal, waiting: [Waiting]) -> Bool {
-  is_heap(waiting, is_commoner) and every each in waiting { each.is_sound(trees, goal) }
+  is_heap(waiting, has_higher_ceiling) and every each in waiting { each.is_sound(trees, goal) }
 }
 
 spec fn Waiting.is_sound(self, trees: Forest, goal: Goal) -> Bool {

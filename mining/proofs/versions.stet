@@ -159,11 +159,6 @@ spec fn is_in_group(trees: Forest, steps: [Step], group: [Occurrence]) -> Bool {
   any each in group { cover.is_at_root(trees, steps, each.root) }
 }
 
-spec fn number_of(trees: Forest, group: [Occurrence]) -> u32 {
-  first = group.first() else return 0
-  trees.nodes.get(first.root)?.tree else 0
-}
-
 // The group of the tree that an occurrence is in.
 spec fn group_of(
   trees: Forest,
@@ -179,7 +174,6 @@ spec fn group_of(
     start.is_prefix_of(steps),
     growth.occurs(trees, steps, whole)
   claim 0 <= result < by_tree.size and is_in_group(trees, steps, by_tree[result])
-  claim number_of(trees, by_tree[result]) == growth.tree_of(trees, whole)
   claim every each in by_tree[result] {
     growth.tree_of(trees, each) == growth.tree_of(trees, whole)
   }
@@ -206,7 +200,9 @@ proof fn later_trees_cap(
   require every index in 0..first { not is_in_group(trees, steps, by_tree[index]) }
   claim growth.support(trees, steps) <= by_tree.size - first
 
-  numbers = by_tree[first..].map(group => number_of(trees, group))
+  prove every group in by_tree { group.size > 0 }
+
+  numbers = by_tree[first..].map(group => growth.tree_of(trees, group[0]))
   prove every each: Occurrence {
     if growth.occurs(trees, steps, each) { numbers.has(trees.nodes[each.root].tree) }
   } by {
