@@ -42,7 +42,7 @@ pub fn decide(
   if longer.any(each => each.count == candidate.count) { return :covered }
 
   // Whatever can be added in every tree can be added in this one.
-  by_tree = group_by_tree(trees, candidate)
+  by_tree = growth.group_by_tree(trees, candidate)
   sample = by_tree.min_by(group => group.size) else panic("a candidate occurs somewhere")
   proof sample_shows_covers(trees, steps, by_tree, sample)
   if has_stem_in_each_tree(trees, goal, steps, by_tree, sample) { return :covered }
@@ -66,20 +66,6 @@ pub fn decide(
   :paused(untried)
 }
 
-// The candidate's occurrences in each of its trees.
-pub fn group_by_tree(trees: Forest, candidate: Candidate) -> List<[Occurrence]> {
-  proved require growth.is_exact(trees, candidate)
-  claim are_trees(trees, candidate.steps, result)
-  claim every group in result {
-    growth.are_inside(trees, group) and all_start(trees, candidate.steps, group)
-  }
-
-  by_tree = candidate.occurrences.chunks_by(each => trees.nodes[each.root].tree)
-  proof runs_are_trees(trees, candidate, by_tree)
-  proof groups_start(trees, candidate.steps, by_tree)
-  by_tree
-}
-
 // Whether one stem is above the fragment's root somewhere in each tree.
 fn has_stem_in_each_tree(
   trees: Forest,
@@ -88,7 +74,9 @@ fn has_stem_in_each_tree(
   by_tree: [[Occurrence]],
   sample: [Occurrence],
 ) -> Bool {
-  proved require goal.is_sound(trees) and are_trees(trees, steps, by_tree) and by_tree.has(sample)
+  proved require goal.is_sound(trees)
+    and growth.are_trees(trees, steps, by_tree)
+    and by_tree.has(sample)
   claim result == any stem: u32 { insertions.stem_covers(trees, goal, steps, stem) }
 
   proof stems_cover(trees, goal, steps, by_tree)
@@ -129,24 +117,11 @@ fn first_tree_without(
   insertion: Insertion,
   by_tree: [[Occurrence]],
 ) -> Int? {
-  proved require are_trees(trees, steps, by_tree) and insertion.can_be_tried(trees, steps)
+  proved require growth.are_trees(trees, steps, by_tree) and insertion.can_be_tried(trees, steps)
   claim (result is none) == insertion.covers(trees, steps)
   claim if result is some(index) { 0 <= index < by_tree.size }
 
   larger = insertion.applied_to(steps)
   proof insertion_covers(trees, steps, insertion, by_tree)
-  by_tree.find_where(group => not is_at_any_root(trees, larger, group))
-}
-
-pub fn is_at_any_root(trees: Forest, steps: [Step], occurrences: [Occurrence]) -> Bool {
-  proved require all_start(trees, steps, occurrences)
-  claim result == any each in occurrences { is_at_root(trees, steps, each.root) }
-
-  for index, occurrence in occurrences {
-    proof counted_at_root(trees, steps, occurrence.root)
-    if growth.repeats_root(occurrences, index) { continue }
-    if insertions.count_at(trees, steps, occurrence.root) > 0 { return true }
-  }
-
-  false
+  by_tree.find_where(group => not growth.is_at_any_root(trees, larger, group))
 }

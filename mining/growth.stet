@@ -4,53 +4,9 @@
 
 import ./forest { Forest }
 
-part proofs/extensions, proofs/groups, proofs/occurrences, proofs/room, proofs/stack
-
-// A node of a fragment. Its depth counts from the fragment's root.
-pub data Step { label: u32, depth: u32 }
-
-// The positions of a fragment's first and last nodes in the forest. They fix its rightmost edge,
-// and so all the ways that it can grow, however the other nodes are placed.
-//
-// A list of these is always sorted by `root` and then by `last`, and has no repeats.
-pub data Occurrence { root: u32, last: u32 }
-
-pub fn repeats_root(occurrences: [Occurrence], index: Int) -> Bool {
-  index > 0 and occurrences[index - 1].root == occurrences[index].root
-}
-
-// The most nodes that an occurrence can gain. Each comes after the last, and under the root.
-pub fn nodes_left(trees: Forest, occurrence: Occurrence) -> Int {
-  proved require is_inside(trees, occurrence)
-  claim result == room_of(trees, occurrence)
-
-  trees.usable_between(occurrence.last + 1, trees.nodes[occurrence.root].end)
-}
-
-// Adds the very next node that a fragment may have.
-pub fn next_usable(trees: Forest, occurrence: Occurrence) -> Occurrence? {
-  proved require is_inside(trees, occurrence)
-  claim if result is some(longer) { is_inside(trees, longer) }
-  claim every longer: Occurrence {
-    if adds_first(trees, occurrence, longer) { result == longer }
-  }
-
-  var last = occurrence.last + 1
-  while last < trees.nodes[occurrence.root].end {
-    invariant last >= trees.nodes[occurrence.root].end
-      or extends(trees, occurrence, Occurrence { ..occurrence, last })
-    invariant every longer: Occurrence {
-      if can_add(trees, occurrence, longer) { last <= longer.last }
-    }
-
-    decreases (1 << 32) - last
-
-    if trees.allows(trees.nodes[last].label) { return Occurrence { ..occurrence, last } }
-    last = trees.nodes[last].end
-  }
-
-  none
-}
+part occurrences
+part proofs/counting, proofs/extensions, proofs/groups
+part proofs/occurrences, proofs/room, proofs/stack
 
 // A fragment that's in enough trees: its size, its last step, and how many trees it's in.
 pub data Candidate {

@@ -5,7 +5,7 @@ import ./goal { Goal }
 import ./growth { Occurrence, Step }
 import ./root_labels
 
-part proofs/additions, proofs/counting, proofs/proposals, proofs/stems
+part proofs/additions, proofs/proposals, proofs/stems
 
 // A new leaf that goes just before the fragment's step number `at`. It's at least as deep as that
 // step, or it would become its parent.
@@ -121,7 +121,7 @@ fn gap_before(
     invariant fills_gap(trees, targets, next, earliest, previous, gap, here.last)
     decreases trees.nodes.size - here.last
 
-    step = step_at(trees, here)
+    step = growth.step_at(trees, here)
     is_leaf = step.depth >= next.depth
       and gap.starts.last() is some(start)
       and trees.nodes[here.last].parent <= start.last
@@ -171,7 +171,7 @@ fn next_place(trees: Forest, start: Occurrence, wanted: Step) -> Occurrence {
   }
 
   var here = Occurrence { ..start, last: start.last + 1 }
-  while step_at(trees, here) != wanted {
+  while growth.step_at(trees, here) != wanted {
     invariant every each: Occurrence {
       if is_place(trees, start.root, wanted, each) and each.last > start.last {
         each.last >= here.last
@@ -191,20 +191,12 @@ fn hop(trees: Forest, here: Occurrence, wanted: Step) -> u32 {
   proved require growth.is_inside(trees, here)
   claim here.last < result <= trees.nodes.size and passes_nothing(trees, here, wanted, result)
 
-  step = step_at(trees, here)
+  step = growth.step_at(trees, here)
   if step == wanted or step.depth < wanted.depth {
     here.last + 1
   } else {
     trees.nodes[here.last].end
   }
-}
-
-pub fn step_at(trees: Forest, here: Occurrence) -> Step {
-  proved require growth.is_inside(trees, here)
-  claim growth.ends_with(trees, here, result)
-
-  node = trees.nodes[here.last]
-  Step { label: node.label, depth: node.depth - trees.nodes[here.root].depth }
 }
 
 // Whether one step from `start` reaches one of the targets. Those under one root are all at the
@@ -216,45 +208,4 @@ fn leads_to(trees: Forest, start: Occurrence, targets: [Occurrence]) -> Bool {
   first_after = targets.partition_point(each => (each.root, each.last) <= (start.root, start.last))
   target = targets.get(first_after) else return false
   target.root == start.root and trees.nodes[target.last].parent <= start.last
-}
-
-// How many occurrences a fragment has at `root`, which must have the right label. Nodes off the
-// rightmost edge are placed as far left as they'll go, since that leaves the most room for the
-// rest.
-pub fn count_at(trees: Forest, steps: [Step], root: u32) -> Int {
-  proved require starts_at(trees, steps, root)
-  require steps.size >= 2
-  claim result == count_before(trees, steps, root, trees.nodes[root].end)
-
-  top = trees.nodes[root]
-  var count = 0, placed = 1, at = root + 1
-  proof scan_starts(trees, steps, root)
-  while at < top.end {
-    // The first `placed` steps fit before `at`, and the scan has overlooked no occurrence.
-    invariant is_scanned(trees, steps, root, placed, at)
-      and at <= top.end
-      and count == count_before(trees, steps, root, at)
-
-    proof forest.subtrees_nest(trees, root, at)
-    node = trees.nodes[at]
-    step = Step { label: node.label, depth: node.depth - top.depth }
-    while steps[placed].depth > step.depth {
-      proof scan_backs_up(trees, steps, placed, Occurrence { root, last: at })
-
-      placed -= 1
-    }
-
-    proof scan_moves_on(trees, steps, placed, Occurrence { root, last: at })
-
-    fits = steps[placed] == step
-    if fits and placed < steps.size - 1 {
-      placed += 1
-      at += 1
-    } else {
-      count += Int(fits)
-      at = node.end
-    }
-  }
-
-  count
 }

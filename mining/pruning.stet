@@ -4,7 +4,6 @@
 // Suppose that each occurrence of a fragment has room for the same extra node, somewhere before its
 // last. Growing never takes that room, so the node can also be added to all that it grows into.
 
-import ./cover
 import ./forest { Forest }
 import ./goal { Goal }
 import ./growth { Candidate, Occurrence, Step }
@@ -136,8 +135,8 @@ fn plainly_reaches(
   proved require growth.is_exact(trees, start) and steps == start.steps and size >= 2
 
   var roomy = List<[Occurrence]>(), samples = List<Occurrence>()
-  for group in cover.group_by_tree(trees, start) {
-    invariant every each in roomy { cover.all_start(trees, steps, each) }
+  for group in growth.group_by_tree(trees, start) {
+    invariant every each in roomy { growth.all_start(trees, steps, each) }
     invariant every each in samples { growth.is_inside(trees, each) }
 
     if group.first_where(each => growth.nodes_left(trees, each) >= size - start.size)
@@ -155,10 +154,10 @@ fn plainly_reaches(
     invariant growth.is_inside(trees, here) and grown.size > 0 and grown[0] == steps[0]
 
     here = growth.next_usable(trees, here) else return false
-    grown.push(insertions.step_at(trees, here))
+    grown.push(growth.step_at(trees, here))
   }
 
-  goal.is_met_by(grown) and roomy.all(group => cover.is_at_any_root(trees, grown, group))
+  goal.is_met_by(grown) and roomy.all(group => growth.is_at_any_root(trees, grown, group))
 }
 
 // A parent makes a cover only if it has a root label. Longer stems are left to cover.decide, since
@@ -204,10 +203,9 @@ fn next_step(trees: Forest, occurrence: Occurrence) -> Step? {
   proved require growth.is_inside(trees, occurrence)
   claim if result is some(step) { is_next(trees, occurrence, step) }
 
-  root = trees.nodes[occurrence.root]
-  if occurrence.last + 1 == root.end { return none }
-  node = trees.nodes[occurrence.last + 1]
-  Step { label: node.label, depth: node.depth - root.depth }
+  last = occurrence.last + 1
+  if last == trees.nodes[occurrence.root].end { return none }
+  growth.step_at(trees, Occurrence { ..occurrence, last })
 }
 
 // Looks for a leaf that all these occurrences have room for, after the first `fixed` steps.
@@ -282,5 +280,5 @@ fn first_without_room(
 
   larger = insertion.applied_to(steps)
   proof equal_counts_mean_room(trees, steps, insertion, by_root)
-  by_root.find_where(group => insertions.count_at(trees, larger, group[0].root) != group.size)
+  by_root.find_where(group => growth.count_at(trees, larger, group[0].root) != group.size)
 }

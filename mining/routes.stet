@@ -188,7 +188,7 @@ fn record(edit branches: Branches, trees: Forest, number: Int, longer: Occurrenc
   claim have_fresh_ends(trees, branches) and has_record(trees, branches, number, longer)
   claim keeps_records(trees, old branches, branches)
 
-  edit branch = branches.get_or_insert((number, insertions.step_at(trees, longer)), Route {})
+  edit branch = branches.get_or_insert((number, growth.step_at(trees, longer)), Route {})
   note_tree(edit branch.numbers, trees.nodes[longer.last].tree)
   branch.ends.push(Occurrence { root: longer.last, last: longer.last })
 }

@@ -7,7 +7,6 @@
 // The shortcuts in pruning.stet miss this where siblings are alike but not equal, since each
 // occurrence then has room for a different node.
 
-import ./cover
 import ./forest { Forest }
 import ./goal
 import ./growth { Candidate, Occurrence, Step }
@@ -56,14 +55,14 @@ fn next_of_whole(trees: Forest, occurrence: Occurrence, size: Int) -> Step? {
   }
 
   if trees.usable_between(occurrence.root, occurrence.last + 1) != size { return none }
-  insertions.step_at(trees, try growth.next_usable(trees, occurrence))
+  growth.step_at(trees, try growth.next_usable(trees, occurrence))
 }
 
 fn are_versions(trees: Forest, candidate: Candidate, min_count: Int) -> Bool {
   proved require growth.is_exact(trees, candidate) and 1 <= min_count <= candidate.count
   claim if result { always_has_smallest(trees, candidate.steps, min_count) }
 
-  by_tree = smallest_first(trees, cover.group_by_tree(trees, candidate))
+  by_tree = smallest_first(trees, growth.group_by_tree(trees, candidate))
   proof later_trees_cap(trees, candidate.steps, by_tree, candidate.steps, 0)
 
   // A fragment that's only in the trees after this one is too rare, so those needn't be alike.
@@ -115,12 +114,12 @@ fn are_within(
   smaller: [Occurrence],
   larger: [Occurrence],
 ) -> Bool {
-  proved require cover.is_one_tree(trees, steps, smaller)
-    and cover.is_one_tree(trees, steps, larger)
+  proved require growth.is_one_tree(trees, steps, smaller)
+    and growth.is_one_tree(trees, steps, larger)
   claim if result { are_held(trees, smaller, larger) }
 
-  proof cover.group_starts(trees, steps, smaller)
-  proof cover.group_starts(trees, steps, larger)
+  proof growth.group_starts(trees, steps, smaller)
+  proof growth.group_starts(trees, steps, larger)
   var done = 0
   for index, each in larger {
     invariant 0 <= done <= smaller.size and are_held(trees, smaller[..done], larger)
@@ -146,7 +145,7 @@ fn is_whole_at(trees: Forest, top: u32, root: u32) -> Bool {
   proved require top < trees.nodes.size
     and root < trees.nodes.size
     and trees.nodes[top].label == trees.nodes[root].label
-  claim if result { cover.is_at_root(trees, steps_under(trees, top), root) }
+  claim if result { growth.is_at_root(trees, steps_under(trees, top), root) }
 
   size = Int(trees.nodes[top].end - top)
   if size > trees.nodes[root].end - root { return false }
@@ -156,15 +155,15 @@ fn is_whole_at(trees: Forest, top: u32, root: u32) -> Bool {
   prove growth.occurs(trees, steps_under(trees, top)[..1], Occurrence { root, last: root })
   while matched < size {
     invariant 1 <= matched <= size
-      and cover.is_at_root(trees, steps_under(trees, top)[..matched], root)
+      and growth.is_at_root(trees, steps_under(trees, top)[..matched], root)
 
     matched = min(8 * matched, size)
     steps = List.filled_by(matched, index => {
-      insertions.step_at(trees, Occurrence { root: top, last: u32(top + index) })
+      growth.step_at(trees, Occurrence { root: top, last: u32(top + index) })
     })
 
-    proof cover.counted_at_root(trees, steps, root)
-    if insertions.count_at(trees, steps, root) == 0 { return false }
+    proof growth.counted_at_root(trees, steps, root)
+    if growth.count_at(trees, steps, root) == 0 { return false }
   }
 
   true

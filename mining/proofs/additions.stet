@@ -92,13 +92,6 @@ pub proof fn ends_stay(steps: [Step], insertion: Insertion) {
   claim larger[steps.size] == steps[steps.size - 1] and larger[0] == steps[0]
 }
 
-pub proof fn occurrence_starts(trees: Forest, steps: [Step], occurrence: Occurrence) {
-  require growth.occurs(trees, steps, occurrence)
-  claim starts_at(trees, steps, occurrence.root)
-
-  unfold growth.occurs(trees, steps[..1], growth.up_to(trees, steps, occurrence, 0))
-}
-
 // `larger` has one more step, at `at`. That's a leaf, or at 0 a parent above the old root.
 pub spec fn adds_step(steps: [Step], larger: [Step], at: Int) -> Bool {
   opaque

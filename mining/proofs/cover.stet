@@ -2,45 +2,6 @@
 
 part of cover
 
-// There's a group for each tree that has the fragment, with all its occurrences there.
-pub spec fn are_trees(trees: Forest, steps: [Step], by_tree: [[Occurrence]]) -> Bool {
-  opaque
-  (every group in by_tree { is_one_tree(trees, steps, group) }) and every each: Occurrence {
-    if growth.occurs(trees, steps, each) {
-      any group in by_tree { group.has(each) }
-    }
-  }
-}
-
-pub spec fn is_one_tree(trees: Forest, steps: [Step], group: [Occurrence]) -> Bool {
-  opaque
-  first = group.first() else return false
-  number = growth.tree_of(trees, first)
-  growth.is_sorted(group)
-    and (every each in group {
-      growth.occurs(trees, steps, each) and growth.tree_of(trees, each) == number
-    })
-    and every each: Occurrence {
-      if growth.occurs(trees, steps, each) and growth.tree_of(trees, each) == number {
-        group.has(each)
-      }
-    }
-}
-
-proof fn runs_are_trees(trees: Forest, candidate: Candidate, by_tree: [[Occurrence]]) {
-  spec all = candidate.occurrences
-
-  require growth.is_exact(trees, candidate),
-    by_tree == all.chunks_by(each => growth.tree_of(trees, each))
-
-  claim are_trees(trees, candidate.steps, by_tree)
-
-  unfold growth.are_occurrences(trees, candidate.steps, all)
-
-  growth.runs_are_groups(all, each => growth.tree_of(trees, each))
-  prove every group in by_tree { is_one_tree(trees, candidate.steps, group) }
-}
-
 // `longer` has each fragment that adds a last step to `parent` and is in just as many trees.
 pub spec fn has_equal_children(trees: Forest, parent: Candidate, longer: [Candidate]) -> Bool {
   every step: Step {
@@ -89,7 +50,7 @@ spec fn has_stem(trees: Forest, goal: Goal, occurrences: [Occurrence], stem: u32
 }
 
 proof fn stems_cover(trees: Forest, goal: Goal, steps: [Step], by_tree: [[Occurrence]]) {
-  require are_trees(trees, steps, by_tree)
+  require growth.are_trees(trees, steps, by_tree)
   claim every group in by_tree { growth.are_inside(trees, group) }
   claim every stem: u32 {
     insertions.always_hangs_from(trees, goal, steps, stem)
@@ -106,45 +67,10 @@ proof fn one_stem_covers(
   by_tree: [[Occurrence]],
   stem: u32,
 ) {
-  require are_trees(trees, steps, by_tree)
+  require growth.are_trees(trees, steps, by_tree)
   claim insertions.always_hangs_from(trees, goal, steps, stem) == every group in by_tree {
     any each in group { insertions.hangs_from(trees, goal, each, stem) }
   }
-}
-
-pub spec fn all_start(trees: Forest, steps: [Step], occurrences: [Occurrence]) -> Bool {
-  every each in occurrences { insertions.starts_at(trees, steps, each.root) }
-}
-
-proof fn groups_start(trees: Forest, steps: [Step], by_tree: [[Occurrence]]) {
-  require are_trees(trees, steps, by_tree)
-  claim every group in by_tree {
-    growth.are_inside(trees, group) and all_start(trees, steps, group)
-  } by {
-    group_starts(trees, steps, group)
-  }
-}
-
-pub proof fn group_starts(trees: Forest, steps: [Step], group: [Occurrence]) {
-  require is_one_tree(trees, steps, group)
-  claim growth.are_inside(trees, group) and all_start(trees, steps, group)
-
-  prove every each in group { insertions.starts_at(trees, steps, each.root) } by {
-    insertions.occurrence_starts(trees, steps, each)
-  }
-}
-
-pub spec fn is_at_root(trees: Forest, steps: [Step], root: u32) -> Bool {
-  opaque
-  any each: Occurrence { growth.occurs(trees, steps, each) and each.root == root }
-}
-
-pub proof fn counted_at_root(trees: Forest, steps: [Step], root: u32) {
-  require root < trees.nodes.size
-  claim is_at_root(trees, steps, root)
-    == (insertions.count_before(trees, steps, root, trees.nodes[root].end) > 0)
-
-  insertions.count_grows_at_occurrences(trees, steps, root, 0, trees.nodes[root].end)
 }
 
 proof fn insertion_covers(
@@ -153,19 +79,19 @@ proof fn insertion_covers(
   insertion: Insertion,
   by_tree: [[Occurrence]],
 ) {
-  require are_trees(trees, steps, by_tree), insertion.can_be_tried(trees, steps)
+  require growth.are_trees(trees, steps, by_tree), insertion.can_be_tried(trees, steps)
 
   spec larger = insertion.into(steps)
-  claim every group in by_tree { all_start(trees, larger, group) }
+  claim every group in by_tree { growth.all_start(trees, larger, group) }
   claim insertion.covers(trees, steps) == every group in by_tree {
-    any each in group { is_at_root(trees, larger, each.root) }
+    any each in group { growth.is_at_root(trees, larger, each.root) }
   }
 
   insertions.ends_stay(steps, insertion)
   prove every each: Occurrence {
-    if growth.occurs(trees, steps, each) { insertions.starts_at(trees, larger, each.root) }
+    if growth.occurs(trees, steps, each) { growth.starts_at(trees, larger, each.root) }
   } by {
-    insertions.occurrence_starts(trees, steps, each)
+    growth.occurrence_starts(trees, steps, each)
   }
 
   prove every each: Occurrence {
@@ -178,9 +104,9 @@ proof fn insertion_covers(
     group.size > 0
       and growth.occurs(trees, steps, group[0])
       and growth.is_in_tree(trees, larger, growth.tree_of(trees, group[0]))
-        == any each in group { is_at_root(trees, larger, each.root) }
+        == any each in group { growth.is_at_root(trees, larger, each.root) }
   } by {
-    unfold is_one_tree(trees, steps, group)
+    unfold growth.is_one_tree(trees, steps, group)
   }
 }
 
@@ -190,14 +116,14 @@ proof fn sample_shows_covers(
   by_tree: [[Occurrence]],
   sample: [Occurrence],
 ) {
-  require are_trees(trees, steps, by_tree), by_tree.has(sample)
+  require growth.are_trees(trees, steps, by_tree), by_tree.has(sample)
   claim insertions.are_some_occurrences(trees, steps, sample)
   claim every insertion: Insertion {
     if insertion.at < steps.size and insertion.covers(trees, steps) {
       insertions.leave_room(trees, steps, sample, insertion)
     }
   } by {
-    prove is_one_tree(trees, steps, sample)
+    prove growth.is_one_tree(trees, steps, sample)
     prove growth.is_in_tree(trees, insertion.into(steps), growth.tree_of(trees, sample[0]))
     prove every each: Occurrence {
       if growth.occurs(trees, insertion.into(steps), each) { growth.occurs(trees, steps, each) }

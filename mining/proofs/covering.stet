@@ -13,7 +13,7 @@ proof fn occurring_steps_are_a_tree(trees: Forest, steps: [Step], occurrence: Oc
   spec nodes = nodes_of(trees, steps)
   claim tree.is_outline(nodes) and spells(trees, steps, tree.with_nodes(nodes))
 
-  insertions.occurrence_starts(trees, steps, occurrence)
+  growth.occurrence_starts(trees, steps, occurrence)
   prove every i, step in steps {
     step.label < trees.labels.size and (i == 0 or 1 <= step.depth <= steps[i - 1].depth + 1)
   } by {

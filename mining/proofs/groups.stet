@@ -48,3 +48,55 @@ pub proof fn runs_are_groups(occurrences: [Occurrence], key: fn(Occurrence) -> u
     prove every group in rest.chunks_by(key) { is_group(occurrences, group, key) }
   }
 }
+
+// There's a group for each tree that has the fragment, with all its occurrences there.
+pub spec fn are_trees(trees: Forest, steps: [Step], by_tree: [[Occurrence]]) -> Bool {
+  opaque
+  (every group in by_tree { is_one_tree(trees, steps, group) }) and every each: Occurrence {
+    if occurs(trees, steps, each) {
+      any group in by_tree { group.has(each) }
+    }
+  }
+}
+
+pub spec fn is_one_tree(trees: Forest, steps: [Step], group: [Occurrence]) -> Bool {
+  opaque
+  first = group.first() else return false
+  number = tree_of(trees, first)
+  is_sorted(group)
+    and (every each in group {
+      occurs(trees, steps, each) and tree_of(trees, each) == number
+    })
+    and every each: Occurrence {
+      if occurs(trees, steps, each) and tree_of(trees, each) == number { group.has(each) }
+    }
+}
+
+proof fn runs_are_trees(trees: Forest, candidate: Candidate, by_tree: [[Occurrence]]) {
+  spec all = candidate.occurrences
+
+  require is_exact(trees, candidate), by_tree == all.chunks_by(each => tree_of(trees, each))
+
+  claim are_trees(trees, candidate.steps, by_tree)
+
+  unfold are_occurrences(trees, candidate.steps, all)
+
+  runs_are_groups(all, each => tree_of(trees, each))
+  prove every group in by_tree { is_one_tree(trees, candidate.steps, group) }
+}
+
+proof fn groups_start(trees: Forest, steps: [Step], by_tree: [[Occurrence]]) {
+  require are_trees(trees, steps, by_tree)
+  claim every group in by_tree { are_inside(trees, group) and all_start(trees, steps, group) } by {
+    group_starts(trees, steps, group)
+  }
+}
+
+pub proof fn group_starts(trees: Forest, steps: [Step], group: [Occurrence]) {
+  require is_one_tree(trees, steps, group)
+  claim are_inside(trees, group) and all_start(trees, steps, group)
+
+  prove every each in group { starts_at(trees, steps, each.root) } by {
+    occurrence_starts(trees, steps, each)
+  }
+}

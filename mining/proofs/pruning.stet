@@ -241,14 +241,13 @@ proof fn equal_counts_mean_room(
   require are_by_root(trees, steps, by_root), insertion.can_be_tried(trees, steps)
 
   spec larger = insertion.into(steps)
-  claim every group in by_root { insertions.starts_at(trees, larger, group[0].root) }
+  claim every group in by_root { growth.starts_at(trees, larger, group[0].root) }
   claim always_has_room(trees, steps, insertion) or any group in by_root {
-    insertions.count_before(trees, larger, group[0].root, trees.nodes[group[0].root].end)
-      < group.size
+    growth.count_before(trees, larger, group[0].root, trees.nodes[group[0].root].end) < group.size
   }
 
-  prove every group in by_root { insertions.starts_at(trees, larger, group[0].root) } by {
-    insertions.occurrence_starts(trees, steps, group[0])
+  prove every group in by_root { growth.starts_at(trees, larger, group[0].root) } by {
+    growth.occurrence_starts(trees, steps, group[0])
   }
 
   prove every each: Occurrence {
@@ -261,11 +260,11 @@ proof fn equal_counts_mean_room(
   prove every group in by_root {
     every index, each in group {
       if each.root == group[0].root and not growth.occurs(trees, larger, each) {
-        insertions.count_before(trees, larger, each.root, trees.nodes[each.root].end) < group.size
+        growth.count_before(trees, larger, each.root, trees.nodes[each.root].end) < group.size
       }
     }
   } by {
-    insertions.count_is_at_most(
+    growth.count_is_at_most(
       trees,
       larger,
       each.root,

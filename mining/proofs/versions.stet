@@ -156,7 +156,7 @@ proof fn one_more_version(trees: Forest, by_tree: [[Occurrence]], last: Int, ind
 
 spec fn is_in_group(trees: Forest, steps: [Step], group: [Occurrence]) -> Bool {
   opaque
-  any each in group { cover.is_at_root(trees, steps, each.root) }
+  any each in group { growth.is_at_root(trees, steps, each.root) }
 }
 
 // The group of the tree that an occurrence is in.
@@ -169,7 +169,7 @@ spec fn group_of(
 ) -> Int {
   opaque
 
-  require cover.are_trees(trees, start, by_tree),
+  require growth.are_trees(trees, start, by_tree),
     start.size > 0,
     start.is_prefix_of(steps),
     growth.occurs(trees, steps, whole)
@@ -179,10 +179,10 @@ spec fn group_of(
   }
 
   first = growth.up_to(trees, steps, whole, start.size - 1)
-  prove growth.occurs(trees, start, first) and cover.is_at_root(trees, steps, first.root)
+  prove growth.occurs(trees, start, first) and growth.is_at_root(trees, steps, first.root)
   index = by_tree.find_where(group => group.has(first)) else 0
   prove 0 <= index < by_tree.size and by_tree[index].has(first)
-  prove cover.is_one_tree(trees, start, by_tree[index])
+  prove growth.is_one_tree(trees, start, by_tree[index])
   index
 }
 
@@ -193,7 +193,7 @@ proof fn later_trees_cap(
   steps: [Step],
   first: Int,
 ) {
-  require cover.are_trees(trees, start, by_tree),
+  require growth.are_trees(trees, start, by_tree),
     start.size > 0,
     start.is_prefix_of(steps),
     0 <= first <= by_tree.size
@@ -217,7 +217,7 @@ proof fn later_trees_cap(
 spec fn is_smallest(trees: Forest, steps: [Step], root: u32) -> Bool {
   opaque
   every larger: List<Step> {
-    if cover.is_at_root(trees, larger, root) { growth.comes_with(trees, steps, larger) }
+    if growth.is_at_root(trees, larger, root) { growth.comes_with(trees, steps, larger) }
   }
 }
 
@@ -242,7 +242,7 @@ proof fn first_tree_is_smallest(
   by_tree: [[Occurrence]],
   min_count: Int,
 ) {
-  require cover.are_trees(trees, start, by_tree), start.size > 0, min_count >= 1
+  require growth.are_trees(trees, start, by_tree), start.size > 0, min_count >= 1
   require are_in_order(trees, by_tree, by_tree.size - min_count, by_tree.size)
   claim always_has_smallest(trees, start, min_count)
 
@@ -266,7 +266,7 @@ proof fn held_root_is_smallest(
   steps: [Step],
   root: u32,
 ) {
-  require cover.are_trees(trees, start, by_tree), start.size > 0, start.is_prefix_of(steps)
+  require growth.are_trees(trees, start, by_tree), start.size > 0, start.is_prefix_of(steps)
   require every group in by_tree {
     if is_in_group(trees, steps, group) { is_held(trees, root, group) }
   }
@@ -275,13 +275,13 @@ proof fn held_root_is_smallest(
 
   prove every larger: List<Step> {
     every each: Occurrence {
-      if cover.is_at_root(trees, larger, root) and growth.occurs(trees, steps, each) {
+      if growth.is_at_root(trees, larger, root) and growth.occurs(trees, steps, each) {
         growth.is_in_tree(trees, larger, growth.tree_of(trees, each))
       }
     }
   } by {
     group = by_tree[group_of(trees, start, by_tree, steps, each)]
-    prove any holder in group { cover.is_at_root(trees, larger, holder.root) }
+    prove any holder in group { growth.is_at_root(trees, larger, holder.root) }
   }
 }
 

@@ -116,7 +116,7 @@ proof fn image_occurs(trees: Forest, top: u32, twin: Occurrence, steps: [Step], 
 spec fn holds(trees: Forest, holder: u32, root: u32) -> Bool {
   opaque
   every steps: List<Step> {
-    if cover.is_at_root(trees, steps, root) { cover.is_at_root(trees, steps, holder) }
+    if growth.is_at_root(trees, steps, root) { growth.is_at_root(trees, steps, holder) }
   }
 }
 
@@ -137,11 +137,11 @@ proof fn inner_root_is_held(
   larger: [Occurrence],
   outer: Occurrence,
 ) {
-  require cover.is_one_tree(trees, start, larger),
+  require growth.is_one_tree(trees, start, larger),
     larger.has(outer),
     growth.occurs(trees, start, inner)
   require top <= inner.root < trees.nodes[top].end,
-    cover.is_at_root(trees, steps_under(trees, top), outer.root)
+    growth.is_at_root(trees, steps_under(trees, top), outer.root)
   claim is_held(trees, inner.root, larger)
 
   prove every twin: Occurrence {
