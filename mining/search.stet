@@ -6,11 +6,12 @@ import ./forest { Forest, TooManyNodes }
 import ./goal { Goal }
 import ./growth { Candidate, Occurrence, Step }
 import ./insertions { Insertion }
-import ./pruning { LookAhead, Trials }
+import ./look_ahead { LookAhead }
+import ./pruning { Trials }
 import ./queue { Queue }
 import ./versions
 
-part promises, walk
+part promises, units, walk
 part proofs/covering, proofs/listing, proofs/missing, proofs/options, proofs/order
 part proofs/shapes, proofs/walk
 

@@ -35,23 +35,6 @@ pub spec fn caps_large(trees: Forest, goal: Goal, start: [Step], size: Int, coun
   }
 }
 
-pub spec fn LookAhead.is_under_way(
-  self,
-  trees: Forest,
-  goal: Goal,
-  start: [Step],
-  size: Int,
-) -> Bool {
-  @queue.is_sound(trees, goal)
-    and (every steps: List<Step> { @queue.times_due(steps) == 0 or steps.size >= start.size })
-    and has_uncovered_ahead(trees, goal, start, size, @queue)
-    and if @paused is some(trials) { trials.fit(trees, @queue.steps, start.size) }
-}
-
-pub spec fn LookAhead.work_left(self, start: [Step]) -> (Int, Int) {
-  (@queue.visits_left(), tries_left(@paused, start.size))
-}
-
 // Each uncovered fragment that grows from `parent` is due from `longer`.
 pub spec fn keeps_uncovered(
   trees: Forest,
