@@ -1,8 +1,8 @@
 // Finds how many trees can reach a required label by one route. A route is a path that hangs from a
 // fragment's rightmost edge, and has no banned label.
 //
-// `Goal.ceiling` only estimates this, since it's asked about each candidate that's queued. This is
-// asked about the one that they grew from, so an estimate that's too high costs just one visit.
+// Each candidate that's queued gets only the estimate in route_hashes.stet. This exact count is for
+// the one that they grew from, so an estimate that's too high costs just one visit.
 
 part of goal
 

@@ -144,3 +144,6 @@ proof fn room_caps(trees: Forest, start: Candidate, size: Int, roomy: [u32]) {
     listed_trees_cap(trees, steps, roomy, trees.sources.size)
   }
 }
+
+// A proof's numbers have no limit, but those in a Map's keys do.
+spec fn fits_in_int(number: Int) -> Bool { Int.min_value() <= number <= Int.max_value() }
