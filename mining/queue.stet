@@ -78,15 +78,8 @@ pub fn Queue.replace_top(edit self, trees: Forest, goal: Goal, take longer: List
     @times_due(steps) == (old self).times_due(steps) - Int(@steps.is_prefix_of(steps))
   }
 
-  // Where there's only one way to go, following the routes would save nothing.
   missing = goal.missing_from(@steps)
-  highest = if longer.size > 1 {
-    goal.ceiling_by_routes(trees, top, missing, @level)
-  } else {
-    Int.max_value()
-  }
-
-  prove goal.is_capped(trees, @steps, highest)
+  highest = goal.ceiling_of_children(trees, top, longer.size, missing, @level)
   @add(trees, goal, longer, missing, highest)
   @move_on(proof_only(trees), proof_only(goal))
 }

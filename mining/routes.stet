@@ -12,6 +12,47 @@ data Route { numbers: List<u32> = [], ends: List<Occurrence> = [] }
 // Routes that add one node to others, by the shorter route's index and the step from its end.
 type Branches = Map<(Int, Step), Route>
 
+// Following routes takes passes over the trees. That would save nothing unless a fragment has more
+// than one way to go on.
+fn is_worth_following(ways: Int) -> Bool { ways > 1 }
+
+// A ceiling for all the `ways` in which `parent` goes on. `missing` is what it lacks. If the
+// ceiling is `enough` or more, it may be higher than it need be.
+pub fn Goal.ceiling_of_children(
+  self,
+  trees: Forest,
+  parent: Candidate,
+  ways: Int,
+  missing: [Int],
+  enough: Int,
+) -> Int {
+  proved require @is_sound(trees)
+    and growth.is_exact(trees, parent)
+    and @lists_missing(parent.steps, missing)
+  claim @is_capped(trees, parent.steps, result)
+  claim Goal.ceiling_by_routes.calls.size <= Int(ways > 1)
+
+  proof count_caps(trees, self, parent.steps)
+  if not is_worth_following(ways) { return parent.count }
+  @ceiling_by_routes(trees, parent, missing, enough)
+}
+
+// Whether the size limit leaves the fragment too few nodes to gain one of the required labels, so
+// that none of the `ways` in which it goes on need be visited.
+pub fn Goal.is_out_of_reach(
+  self,
+  trees: Forest,
+  steps: [Step],
+  candidate: Candidate,
+  ways: Int,
+) -> Bool {
+  proved require @is_sound(trees) and growth.is_exact(trees, candidate) and steps == candidate.steps
+  claim if result { @is_capped_within(trees, steps, @max_size, @min_count - 1) }
+
+  if @max_size is none or not is_worth_following(ways) { return false }
+  @ceiling_by_routes(trees, candidate, @missing_from(steps), @min_count, @max_size) < @min_count
+}
+
 // A limit on the count of what the candidate grows into, once that has the `missing` labels and at
 // most `max_size` nodes. If it's `enough` or more, it may be higher than it need be.
 pub fn Goal.ceiling_by_routes(
@@ -41,16 +82,6 @@ pub fn Goal.ceiling_by_routes(
   }
 
   ceiling
-}
-
-// Whether the size limit leaves the fragment too few nodes to gain one of the required labels.
-pub fn Goal.is_out_of_reach(self, trees: Forest, steps: [Step], candidate: Candidate) -> Bool {
-  proved require @is_sound(trees) and growth.is_exact(trees, candidate) and steps == candidate.steps
-  claim if result { @is_capped_within(trees, steps, @max_size, @min_count - 1) }
-
-  @max_size is not none
-    and @ceiling_by_routes(trees, candidate, @missing_from(steps), @min_count, @max_size)
-      < @min_count
 }
 
 // The most trees that share a route of at most `levels` nodes to the label, or just under
@@ -130,14 +161,17 @@ fn Required.branches_from(self, trees: Forest, routes: [Route], edit hops_left: 
         trees.nodes[start.root].end - 1
       }
 
-      hops_left = try @add_branches(edit branches, trees, number, start, last, hops_left)
+      if not @add_branches(edit branches, trees, number, start, last, edit hops_left) {
+        return none
+      }
     }
   }
 
   branches
 }
 
-// Adds the branches from one end of a route, as far as the node `last`. Returns the hops then left.
+// Adds the branches from one end of a route, as far as the node `last`. It's false if the hops run
+// out.
 fn Required.add_branches(
   self,
   edit branches: Branches,
@@ -145,24 +179,24 @@ fn Required.add_branches(
   number: Int,
   start: Occurrence,
   last: u32,
-  hops: Int,
-) -> Int? {
+  edit hops_left: Int,
+) -> Bool {
   proved require @is_sound(trees)
     and growth.is_inside(trees, start)
     and last < trees.nodes[start.root].end
   proved require have_fresh_ends(trees, branches)
   claim have_fresh_ends(trees, branches) and keeps_records(trees, old branches, branches)
-  claim if result is not none {
+  claim if result {
     records_before(trees, @label, branches, number, start, last + 1)
   }
 
   root = trees.nodes[start.root]
-  var hops_left = hops, at = start.last + 1, place = @first_between(trees, at, root.end)
+  var at = start.last + 1, place = @first_between(trees, at, root.end)
   while at <= last and place < root.end {
     invariant lacks_label(trees, @label, at, place)
     decreases max(hops_left, 0)
 
-    if hops_left <= 0 { return none }
+    if hops_left <= 0 { return false }
     hops_left -= 1
 
     spec before = branches
@@ -180,7 +214,7 @@ fn Required.add_branches(
   }
 
   proof rest_are_recorded(trees, @label, branches, number, start, at, place)
-  hops_left
+  true
 }
 
 fn record(edit branches: Branches, trees: Forest, number: Int, longer: Occurrence) {

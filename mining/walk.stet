@@ -149,7 +149,7 @@ fn grow_all(trees: Forest, goal: Goal, steps: [Step], candidate: Candidate) -> V
 
   proof growth.has_occurrences(trees, candidate)
   longer = growth.grow(trees, candidate, goal.min_count)
-  if longer.size > 1 and goal.is_out_of_reach(trees, steps, candidate) { return :listed([]) }
+  if goal.is_out_of_reach(trees, steps, candidate, longer.size) { return :listed([]) }
   :listed(longer)
 }
 
@@ -167,25 +167,25 @@ fn grow_toward(
 
   proof growth.has_occurrences(trees, candidate)
   longer = growth.grow(trees, candidate, goal.min_count)
+  ways = ways_with_room(trees, goal, longer)
+  if goal.is_out_of_reach(trees, steps, candidate, ways) { return :left_out([]) }
 
   // Where there's only one way to go, looking ahead would save nothing.
-  if not has_two_ways(trees, goal, longer) { return :left_out(longer) }
-  if goal.is_out_of_reach(trees, steps, candidate) { return :left_out([]) }
+  if ways < 2 { return :left_out(longer) }
   :paused(:in_look_ahead(LookAhead { queue: Queue.of_one(steps, candidate, level) }, longer))
 }
 
-// Whether more than one of these candidates has enough nodes left to reach the goal's size.
-fn has_two_ways(trees: Forest, goal: Goal, longer: [Candidate]) -> Bool {
+// How many of these candidates have enough nodes left to reach the goal's size, counting up to two.
+fn ways_with_room(trees: Forest, goal: Goal, longer: [Candidate]) -> Int {
   proved require every each in longer { growth.is_exact(trees, each) }
 
-  var has_one = false
+  var ways = 0
   for each in longer {
-    if goal.ceiling_by_size(trees, each) < goal.min_count { continue }
-    if has_one { return true }
-    has_one = true
+    if goal.ceiling_by_size(trees, each) >= goal.min_count { ways += 1 }
+    if ways == 2 { break }
   }
 
-  false
+  ways
 }
 
 fn look_further(
