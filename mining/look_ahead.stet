@@ -17,38 +17,28 @@ pub data LookAhead {
 
 pub type Reach = unknown | reaches | falls_short
 
-// Considers one more fragment, to learn whether `start` grows into any of `size` nodes.
-pub fn LookAhead.visit_next(
-  edit self,
-  trees: Forest,
-  goal: Goal,
-  start: [Step],
-  size: Int,
-) -> Reach {
-  proved require goal.is_sound(trees)
-    and size == goal.max_size
-    and @is_under_way(trees, goal, start, size)
+// Considers one more fragment, to learn whether `start` grows into any at the size limit.
+pub fn LookAhead.visit_next(edit self, trees: Forest, goal: Goal, start: [Step]) -> Reach {
+  proved require goal.is_sound(trees) and @is_under_way(trees, goal, start)
   claim if result is :unknown {
-    @is_under_way(trees, goal, start, size)
+    @is_under_way(trees, goal, start)
       and @work_left(start) < (old self).work_left(start)
       and (@queue.level == old @queue.level or @queue.is_ranked(trees, goal))
   }
 
   // A wrong `reaches` would only cost time, and tests/limit.tests has cases that would show it.
-  claim if result is :falls_short { pruning.caps_large(trees, goal, start, size, 0) }
+  claim if result is :falls_short { pruning.caps_large(trees, goal, start, 0) }
 
   claim growth.each_extension.calls.size <= 1 and pruning.shortcut.calls.size <= 1
   claim plainly_reaches.calls.size <= 1 and Goal.ceiling_by_routes.calls.size <= 1
   claim Insertion.applied_to.calls.size <= insertions.tries_before_pause
 
   proof queue.top_is_due(trees, goal, @queue)
-  proof if @queue.is_empty() {
-    pruning.queue_caps_large(trees, goal, start, size, @queue, 0)
-  }
+  proof if @queue.is_empty() { pruning.queue_caps_large(trees, goal, start, @queue, 0) }
 
   candidate = @queue.top() else return :falls_short
-  if candidate.size == size { return :reaches }
-  if @paused is none and plainly_reaches(trees, goal, @queue.steps, candidate, size, @queue.level) {
+  if candidate.size == goal.max_size { return :reaches }
+  if @paused is none and plainly_reaches(trees, goal, @queue.steps, candidate, @queue.level) {
     return :reaches
   }
 
@@ -71,23 +61,19 @@ pub fn LookAhead.visit_next(
 
   spec children = longer
   @queue.replace_top(trees, goal, longer)
-  proof pruning.uncovered_stay_ahead(trees, goal, start, size, old @queue, children, @queue)
+  proof pruning.uncovered_stay_ahead(trees, goal, start, old @queue, children, @queue)
   :unknown
 }
 
-// Tries one fragment of `size` nodes that `start` grows into, to see if it's in `count` trees. It
+// Tries one fragment at the size limit that `start` grows into, to see if it's in `count` trees. It
 // takes the very next nodes of the smallest tree that has enough, since copies and larger versions
 // of that tree have those too.
-fn plainly_reaches(
-  trees: Forest,
-  goal: Goal,
-  steps: [Step],
-  start: Candidate,
-  size: Int,
-  count: Int,
-) -> Bool {
-  proved require growth.is_exact(trees, start) and steps == start.steps and size >= 2
+fn plainly_reaches(trees: Forest, goal: Goal, steps: [Step], start: Candidate, count: Int) -> Bool {
+  proved require growth.is_exact(trees, start)
+    and steps == start.steps
+    and (goal.max_size else 0) >= 2
 
+  size = goal.max_size else panic("there's a size limit to look ahead to")
   var roomy = List<[Occurrence]>(), samples = List<Occurrence>()
   for group in growth.group_by_tree(trees, start) {
     invariant every each in roomy { growth.all_start(trees, steps, each) }
@@ -114,16 +100,11 @@ fn plainly_reaches(
   goal.is_met_by(grown) and roomy.all(group => growth.is_at_any_root(trees, grown, group))
 }
 
-pub spec fn LookAhead.is_under_way(
-  self,
-  trees: Forest,
-  goal: Goal,
-  start: [Step],
-  size: Int,
-) -> Bool {
-  @queue.is_sound(trees, goal)
+pub spec fn LookAhead.is_under_way(self, trees: Forest, goal: Goal, start: [Step]) -> Bool {
+  goal.max_size is not none
+    and @queue.is_sound(trees, goal)
     and (every steps: List<Step> { @queue.times_due(steps) == 0 or steps.size >= start.size })
-    and pruning.has_uncovered_ahead(trees, goal, start, size, @queue)
+    and pruning.has_uncovered_ahead(trees, goal, start, @queue)
     and if @paused is some(trials) { trials.fit(trees, @queue.steps, start.size) }
 }
 

@@ -12,8 +12,8 @@ pub spec fn Search.asks_for(self, shape: Tree) -> Bool { @options.ask_for(@colle
 
 // The fragment is in enough trees, is of the right size, and has the right labels.
 pub spec fn Options.ask_for(self, trees: [Tree], shape: Tree) -> Bool {
-  qualifies(count_in(trees, shape), shape.nodes.size, @min_count, @max_size)
-    and shape.nodes.size >= @min_size
+  count_in(trees, shape) >= @min_count
+    and @min_size <= shape.nodes.size <= (@max_size else shape.nodes.size)
     and shape.has_labels(@required_labels)
     and shape.lacks_labels(@banned_labels)
     and shape.has_root_among(@root_labels)
@@ -58,16 +58,11 @@ pub spec fn Search.keeps_order(self, before: Search, answer: Progress) -> Bool {
 }
 
 pub spec fn Search.has_same_task(self, other: Search) -> Bool {
-  identical(@collection(), other.collection())
-    and identical(@options, other.options)
-    and @min_count == other.min_count
-    and @max_size == other.max_size
-    and @skips_covered() == other.skips_covered()
+  identical(@collection(), other.collection()) and identical(@options, other.options)
 }
 
 pub spec fn Search.has_just_listed(self, found: Fragment, before: Search) -> Bool {
-  qualifies(found.count, found.shape.nodes.size, @min_count, @max_size)
-    and @asks_for(found.shape)
+  @asks_for(found.shape)
     // No fragment is listed twice.
     and not before.listed.has(found.shape)
     and @listed == before.listed + [found.shape]
@@ -100,10 +95,6 @@ pub spec fn Search.has_listed_all(self) -> Bool {
       @listed.has(shape) or (@skips_covered() and @has_listed_cover(shape))
     }
   }
-}
-
-pub spec fn qualifies(count: Int, size: Int, min_count: Int, max_size: Int?) -> Bool {
-  count >= min_count and size <= (max_size else size)
 }
 
 pub spec fn count_in(trees: [Tree], shape: Tree) -> Int {

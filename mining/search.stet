@@ -87,8 +87,8 @@ pub type Search {
   claim @walk.is_sound(@trees, @goal) and are_limit_walks(@trees, @limit_goal, @limit_walks.items())
   claim lists_each_once(@trees, @goal, @listed, @walk, @limit, @limit_walks.items())
   // If any fragment at the size limit is to be listed, the first pass will reach that size.
-  claim if @walk.pass is :uncovered and @limit is :unreached and @max_size is some(limit) {
-    pruning.has_uncovered_ahead(@trees, @goal, [], limit, @walk.queue)
+  claim if @walk.pass is :uncovered and @limit is :unreached {
+    pruning.has_uncovered_ahead(@trees, @goal, [], @walk.queue)
   }
   // With commonest first, no walk leads to anything that's commoner than its level.
   claim if @commonest_first {
@@ -243,11 +243,8 @@ fn Search.start_at_limit(edit self) {
   claim is_within_budget(1)
   claim @work_left() < (old self).work_left()
 
-  size = @max_size else panic("a size limit has been reached")
-  walk = Box.of(Walk {
-    pass: :only_size(size),
-    queue: Queue.of_seeds(@trees, @limit_goal, @commonest_first),
-  })
+  walk =
+    Box.of(Walk { pass: :at_limit, queue: Queue.of_seeds(@trees, @limit_goal, @commonest_first) })
 
   keep_unfinished(edit @limit_walks, walk, proof_only(@trees), proof_only(@limit_goal))
   @limit = :listing
@@ -308,7 +305,7 @@ fn keep_unfinished(
   goal: ProofOnly<Goal>,
 ) {
   proved require are_limit_walks(trees, goal, walks.items())
-  proved require walk.is_sound(trees, goal) and walk.pass is :only_size(_)
+  proved require walk.is_sound(trees, goal) and walk.pass is :at_limit
   claim are_limit_walks(trees, goal, walks.items())
   claim adds_walk(trees, goal, (old walks).items(), old walk, walks.items())
 

@@ -4,8 +4,8 @@ part of search
 
 // What a pass over the trees lists. Nothing within the size limit covers a fragment that's at it,
 // so those have to be listed even from the branches that `uncovered` abandons. That pass leaves
-// them all out, and if it meets any, `only_size` lists them.
-type Pass = everything | uncovered | only_size(Int)
+// them all out, and if it meets any, `at_limit` lists them.
+type Pass = everything | uncovered | at_limit
 
 // A pass that's under way, or a branch of one that has been set aside.
 data Walk {
@@ -20,10 +20,9 @@ fn Walk.visit_top(edit self, trees: Forest, goal: Goal) -> Fragment? {
   proved require goal.is_sound(trees) and @is_sound(trees, goal) and not @queue.is_empty()
   claim @has_visited(trees, goal, old self, result)
   claim if @pass is :uncovered
-      and goal.max_size is some(size)
-      and old @queue.steps.size != size
-      and pruning.has_uncovered_ahead(trees, goal, [], size, old @queue) {
-    pruning.has_uncovered_ahead(trees, goal, [], size, @queue)
+      and old @queue.steps.size != goal.max_size
+      and pruning.has_uncovered_ahead(trees, goal, [], old @queue) {
+    pruning.has_uncovered_ahead(trees, goal, [], @queue)
   }
 
   claim is_within_budget(1)
@@ -70,14 +69,7 @@ fn Walk.set_aside_rarer(edit self, trees: Forest, goal: Goal) -> Walk? {
   if level >= @queue.level { return none }
 
   candidate = @queue.top() else panic("a paused visit has a candidate")
-  proof pruning.queue_caps_large(
-    trees,
-    goal,
-    @queue.steps,
-    goal.max_size else 0,
-    ahead.queue,
-    level,
-  )
+  proof pruning.queue_caps_large(trees, goal, @queue.steps, ahead.queue, level)
   rarer = Queue.of_one(@queue.steps, candidate, level)
   @queue.replace_top(trees, goal, [])
   Walk { pass: @pass, queue: rarer, paused: @paused.take() }
@@ -110,7 +102,7 @@ fn visit(
     and growth.is_exact(trees, candidate)
     and steps == candidate.steps
   proved require goal.min_count <= level <= candidate.count and goal.allows_size(candidate.size)
-  proved require if pass is :only_size(size) { size == goal.max_size }
+  proved require if pass is :at_limit { goal.max_size is not none }
   proved require if paused is some(pause) { pause.fits(trees, goal, steps, pass, level) }
   claim match result {
     :listed(longer) => is_sound_visit(trees, goal, steps, pass, true, longer)
@@ -133,7 +125,7 @@ fn visit(
     none => match pass {
       :everything => grow_all(trees, goal, steps, candidate)
       :uncovered => try_shortcut(trees, goal, steps, candidate, none)
-      :only_size(_) => grow_toward(trees, goal, steps, candidate, level)
+      :at_limit => grow_toward(trees, goal, steps, candidate, level)
     }
     some(:in_shortcut(trials)) => try_shortcut(trees, goal, steps, candidate, trials)
     some(:in_cover(untried, longer)) => try_covers(trees, goal, steps, candidate, untried, longer)
@@ -195,12 +187,9 @@ fn look_further(
   take ahead: LookAhead,
   take longer: List<Candidate>,
 ) -> Visit {
-  proved require goal.is_sound(trees)
-    and goal.max_size is some(limit)
-    and ahead.is_under_way(trees, goal, steps, limit)
+  proved require goal.is_sound(trees) and ahead.is_under_way(trees, goal, steps)
 
-  size = goal.max_size else panic("there's a size limit to look ahead to")
-  match ahead.visit_next(trees, goal, steps, size) {
+  match ahead.visit_next(trees, goal, steps) {
     :reaches => :left_out(longer)
     :falls_short => :left_out([])
     :unknown => :paused(:in_look_ahead(ahead, longer))

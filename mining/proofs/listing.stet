@@ -45,7 +45,7 @@ spec fn are_limit_walks(trees: Forest, goal: Goal, walks: [Box<Walk>]) -> Bool {
 
 spec fn is_limit_walk(trees: Forest, goal: Goal, walk: Walk) -> Bool {
   opaque
-  walk.is_sound(trees, goal) and walk.pass is :only_size(_) and not walk.queue.is_empty()
+  walk.is_sound(trees, goal) and walk.pass is :at_limit and not walk.queue.is_empty()
 }
 
 spec fn are_ranked(trees: Forest, goal: Goal, walks: [Box<Walk>]) -> Bool {

@@ -33,7 +33,7 @@ proof fn wanted_is_listed(run: Search, count: Int, steps: [Step]) {
     heap_root_is_minimum(run.limit_walks.items(), has_higher_level)
     prove every each in run.limit_walks.items() { each.queue.times_due(steps) == 0 }
   } else {
-    pruning.queue_caps_large(trees, run.goal, [], steps.size, run.walk.queue, count)
+    pruning.queue_caps_large(trees, run.goal, [], run.walk.queue, count)
   }
 }
 

@@ -1,4 +1,5 @@
-// Why a search that takes shortcuts still reaches a size, if any fragment of that size recurs.
+// Why a search that takes shortcuts still reaches the size limit, if any fragment of that size
+// recurs.
 
 part of pruning
 
@@ -7,21 +8,18 @@ pub spec fn is_uncovered(trees: Forest, goal: Goal, steps: [Step], fixed: Int) -
     and not insertions.has_cover(trees, goal, steps, fixed)
 }
 
-// The fragment grows from `start`, is accepted, and has at least `size` nodes.
-pub spec fn is_large(trees: Forest, goal: Goal, start: [Step], size: Int, steps: [Step]) -> Bool {
-  start.is_prefix_of(steps) and steps.size >= size and goal.accepts(trees, steps)
+// The fragment grows from `start`, is accepted, and is at the size limit or over it.
+pub spec fn is_large(trees: Forest, goal: Goal, start: [Step], steps: [Step]) -> Bool {
+  start.is_prefix_of(steps)
+    and goal.max_size is some(limit)
+    and steps.size >= limit
+    and goal.accepts(trees, steps)
 }
 
 // Each large fragment that's uncovered is still due.
-pub spec fn has_uncovered_ahead(
-  trees: Forest,
-  goal: Goal,
-  start: [Step],
-  size: Int,
-  queue: Queue,
-) -> Bool {
+pub spec fn has_uncovered_ahead(trees: Forest, goal: Goal, start: [Step], queue: Queue) -> Bool {
   every steps: List<Step> {
-    if is_large(trees, goal, start, size, steps)
+    if is_large(trees, goal, start, steps)
         and not insertions.has_cover(trees, goal, steps, start.size) {
       queue.times_due(steps) > 0
     }
@@ -29,9 +27,9 @@ pub spec fn has_uncovered_ahead(
 }
 
 // No large fragment is in more than `count` trees.
-pub spec fn caps_large(trees: Forest, goal: Goal, start: [Step], size: Int, count: Int) -> Bool {
+pub spec fn caps_large(trees: Forest, goal: Goal, start: [Step], count: Int) -> Bool {
   every steps: List<Step> {
-    if is_large(trees, goal, start, size, steps) { growth.support(trees, steps) <= count }
+    if is_large(trees, goal, start, steps) { growth.support(trees, steps) <= count }
   }
 }
 
@@ -56,35 +54,27 @@ pub proof fn uncovered_stay_ahead(
   trees: Forest,
   goal: Goal,
   start: [Step],
-  size: Int,
   before: Queue,
   longer: [Candidate],
   after: Queue,
 ) {
-  require has_uncovered_ahead(trees, goal, start, size, before), before.steps.size < size
+  require has_uncovered_ahead(trees, goal, start, before), goal.allows_size(before.steps.size + 1)
   require keeps_uncovered(trees, goal, before.steps, longer, start.size)
   require after.replaces_top(trees, goal, before, longer)
-  claim has_uncovered_ahead(trees, goal, start, size, after)
+  claim has_uncovered_ahead(trees, goal, start, after)
 }
 
 // If nothing that's due is in more than `count` trees, nor is any large fragment.
-pub proof fn queue_caps_large(
-  trees: Forest,
-  goal: Goal,
-  start: [Step],
-  size: Int,
-  queue: Queue,
-  count: Int,
-) {
-  require has_uncovered_ahead(trees, goal, start, size, queue),
+pub proof fn queue_caps_large(trees: Forest, goal: Goal, start: [Step], queue: Queue, count: Int) {
+  require has_uncovered_ahead(trees, goal, start, queue),
     queue.is_capped(trees, goal, count),
     goal.is_sound(trees)
-  claim caps_large(trees, goal, start, size, count)
+  claim caps_large(trees, goal, start, count)
 
   prove every steps: List<Step> {
-    if is_large(trees, goal, start, size, steps) { growth.support(trees, steps) <= count }
+    if is_large(trees, goal, start, steps) { growth.support(trees, steps) <= count }
   } by {
-    large_is_rare(trees, goal, start, size, queue, count, steps)
+    large_is_rare(trees, goal, start, queue, count, steps)
   }
 }
 
@@ -94,15 +84,14 @@ proof fn large_is_rare(
   trees: Forest,
   goal: Goal,
   start: [Step],
-  size: Int,
   queue: Queue,
   count: Int,
   steps: [Step],
 ) {
-  require has_uncovered_ahead(trees, goal, start, size, queue),
+  require has_uncovered_ahead(trees, goal, start, queue),
     queue.is_capped(trees, goal, count),
     goal.is_sound(trees)
-  require is_large(trees, goal, start, size, steps)
+  require is_large(trees, goal, start, steps)
   decreases (1 << 32) - steps.size
   claim growth.support(trees, steps) <= count
 
@@ -115,7 +104,7 @@ proof fn large_is_rare(
       }
     } by {
       growth.compare_supports(trees, steps, larger)
-      large_is_rare(trees, goal, start, size, queue, count, larger)
+      large_is_rare(trees, goal, start, queue, count, larger)
     }
   }
 }

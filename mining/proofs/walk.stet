@@ -16,7 +16,7 @@ spec fn Pass.lists(self, trees: Forest, goal: Goal, steps: [Step]) -> Bool {
   is_wanted(trees, goal, steps, self) and match self {
     :everything => true
     :uncovered => steps.size != goal.max_size
-    :only_size(_) => steps.size == goal.max_size
+    :at_limit => steps.size == goal.max_size
   }
 }
 
@@ -78,8 +78,8 @@ spec fn Pause.tests_covers(self, trees: Forest, goal: Goal, top: [Step]) -> Bool
 spec fn Pause.fits(self, trees: Forest, goal: Goal, top: [Step], pass: Pass, level: Int) -> Bool {
   top.size != goal.max_size
     and if self is :in_look_ahead(ahead, longer) {
-      pass is :only_size(size)
-        and ahead.is_under_way(trees, goal, top, size)
+      pass is :at_limit
+        and ahead.is_under_way(trees, goal, top)
         and (ahead.queue.level >= level or ahead.queue.is_ranked(trees, goal))
         and growth.are_children(trees, top, longer, goal.min_count)
     } else {
@@ -89,7 +89,7 @@ spec fn Pause.fits(self, trees: Forest, goal: Goal, top: [Step], pass: Pass, lev
 
 spec fn Walk.is_sound(self, trees: Forest, goal: Goal) -> Bool {
   @queue.is_sound(trees, goal)
-    and (if @pass is :only_size(size) { size == goal.max_size })
+    and (if @pass is :at_limit { goal.max_size is not none })
     and if @paused is some(pause) {
       not @queue.is_empty() and pause.fits(trees, goal, @queue.steps, @pass, @queue.level)
     }
