@@ -4,15 +4,19 @@
 
 part of goal
 
+// The size that candidates have to reach: the goal's minimum in the first pass, or its limit in the
+// pass that lists only the fragments of that size.
+pub type Aim = min_size | size_limit
+
 // `missing` is what the fragment that the candidate grew from lacks.
-pub fn Goal.ceiling(self, trees: Forest, candidate: Candidate, missing: [Int]) -> Int {
+pub fn Goal.ceiling(self, trees: Forest, aim: Aim, candidate: Candidate, missing: [Int]) -> Int {
   proved require @is_sound(trees) and growth.is_exact(trees, candidate)
   proved require @lists_missing(candidate.steps[..candidate.size - 1], missing)
-  claim result <= candidate.count and @is_capped(trees, candidate.steps, result)
+  claim result <= candidate.count and @is_capped(trees, aim, candidate.steps, result)
 
   if candidate.size == 1 and not @root_labels.allow(candidate.step.label) { return 0 }
 
-  var ceiling = @ceiling_by_size(trees, candidate)
+  var ceiling = @ceiling_by_size(trees, aim, candidate)
   for index in missing {
     if ceiling < @min_count { break }
     ceiling = min(ceiling, @required[index].ceiling_by_hashes(trees, candidate))
@@ -21,35 +25,42 @@ pub fn Goal.ceiling(self, trees: Forest, candidate: Candidate, missing: [Int]) -
   ceiling
 }
 
-// How many trees have enough nodes left for the candidate to reach the minimum size.
-pub fn Goal.ceiling_by_size(self, trees: Forest, candidate: Candidate) -> Int {
+// How many trees have enough nodes left for the candidate to reach the size that it aims at.
+pub fn Goal.ceiling_by_size(self, trees: Forest, aim: Aim, candidate: Candidate) -> Int {
   proved require growth.is_exact(trees, candidate)
-  claim result <= candidate.count and @is_capped(trees, candidate.steps, result)
+  claim result <= candidate.count and @is_capped(trees, aim, candidate.steps, result)
 
-  proof count_caps(trees, self, candidate.steps)
-  if candidate.size >= @min_size { return candidate.count }
+  proof count_caps(trees, self, aim, candidate.steps)
+  size = if aim is :size_limit and @max_size is some(limit) { limit } else { @min_size }
+  if candidate.size >= size { return candidate.count }
 
-  var roomy = List<u32>()
-  for each in candidate.occurrences {
+  var count = 0, last_tree = -1
+  spec var roomy = List<u32>()
+  for done, each in candidate.occurrences {
+    invariant count == roomy.size
+      and count <= done
+      and (last_tree == -1 or roomy.last() == last_tree)
+    invariant lists_roomy(trees, candidate.occurrences[..done], size - candidate.size, roomy)
+
     root = trees.nodes[each.root]
-    room = if @counts_banned {
-      Int(root.end) - each.last - 1
-    } else {
-      growth.nodes_left(trees, each)
+
+    // Either measure gives a true ceiling, and they differ only if a label is banned.
+    room = match aim {
+      // This leaves out banned subtrees. Otherwise a template that has them all through it would
+      // seem to have room to spare, and all its parts would be visited.
+      :size_limit => growth.nodes_left(trees, each)
+      // This counts them. Leaving them out would find the same fragments, but ceilings also decide
+      // the order of ties, so callers would get those in another order (see tests/order.tests).
+      :min_size => Int(root.end) - each.last - 1
     }
 
-    if room >= @min_size - candidate.size { note_tree(edit roomy, root.tree) }
+    if room >= size - candidate.size and root.tree != last_tree {
+      count += 1
+      last_tree = root.tree
+      spec roomy = roomy + [root.tree]
+    }
   }
 
-  proof room_caps(trees, candidate, @min_size, roomy)
-  min(candidate.count, roomy.size)
-}
-
-// Each tree's occurrences come together, so only the last number can be a repeat.
-fn note_tree(edit numbers: List<u32>, number: u32) {
-  claim every each: u32 {
-    numbers.has(each) == (each == number or (old numbers).has(each))
-  }
-
-  if numbers.last() != number { numbers.push(number) }
+  proof room_caps(trees, candidate, size, roomy)
+  min(candidate.count, count)
 }

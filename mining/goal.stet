@@ -14,9 +14,6 @@ pub data Goal {
   max_size: Int?,
   required: List<Required>,
   root_labels: RootLabels,
-  // Whether banned nodes count as room to grow. That only raises ceilings, but those decide the
-  // order of ties, which mustn't change for runs without skipping.
-  counts_banned: Bool = true,
 }
 
 // A required label, and the positions of all the nodes that have it, in order.
@@ -37,11 +34,6 @@ pub fn Goal.new(
     required: find_labels(trees, required_labels),
     root_labels: RootLabels(trees, root_labels),
   }
-}
-
-// The goal of the pass that lists the fragments at the size limit.
-pub fn Goal.at_limit(self) -> Goal {
-  Goal { ..self, min_size: @max_size else @min_size, counts_banned: false }
 }
 
 // This leaves out a label that no tree has. But if one of those is required, the forest is empty.

@@ -5,7 +5,7 @@
 // starts at the minimum count is just a stack, and one that starts high goes commonest first.
 
 import ./forest { Forest }
-import ./goal { Goal }
+import ./goal { Aim, Goal }
 import ./growth { Candidate, Step }
 
 part proofs/queue
@@ -14,6 +14,7 @@ pub type Queue {
   // The steps of the top candidate. Each other one on the stack adds a step to a prefix of them.
   pub readonly steps: List<Step>,
   pub readonly level: Int,
+  pub readonly aim: Aim,
   stack: List<Candidate> = [],
   waiting: Heap<Waiting> = Heap(),
 }
@@ -24,15 +25,16 @@ data Waiting { parent: Frozen<List<Step>>, candidate: Candidate, ceiling: Int }
 fn has_higher_ceiling(one: Waiting, other: Waiting) -> Bool { one.ceiling > other.ceiling }
 
 // A queue of the fragments of one node.
-pub fn Queue.of_seeds(trees: Forest, goal: Goal, commonest_first: Bool) -> Queue {
+pub fn Queue.of_seeds(trees: Forest, goal: Goal, aim: Aim, commonest_first: Bool) -> Queue {
   proved require goal.is_sound(trees)
   claim result.is_sound(trees, goal) and (result.is_ranked(trees, goal) or not commonest_first)
+  claim result.aim == aim
   claim every steps: List<Step> {
-    if goal.accepts(trees, steps) { result.times_due(steps) == 1 }
+    if goal.wants(trees, aim, steps) { result.times_due(steps) == 1 }
   }
 
   level = if commonest_first { Int.max_value() } else { goal.min_count }
-  var queue = Queue { steps: [], level }
+  var queue = Queue { steps: [], level, aim }
   queue.add(
     trees,
     goal,
@@ -44,7 +46,7 @@ pub fn Queue.of_seeds(trees: Forest, goal: Goal, commonest_first: Bool) -> Queue
   queue
 }
 
-// A queue of one candidate, which has these steps.
+// A queue of one candidate, which has these steps, and is to be grown to the size limit.
 pub fn Queue.of_one(steps: [Step], take candidate: Candidate, level: Int) -> Queue {
   claim every other: List<Step> {
     result.times_due(other) == Int((old candidate).steps.is_prefix_of(other))
@@ -52,7 +54,7 @@ pub fn Queue.of_one(steps: [Step], take candidate: Candidate, level: Int) -> Que
 
   claim result.visits_left() == growth.visits_from_size((old candidate).size)
 
-  Queue { steps, level, stack: [candidate] }
+  Queue { steps, level, aim: :size_limit, stack: [candidate] }
 }
 
 pub fn Queue.is_empty(self) -> Bool { @stack.is_empty() }
@@ -97,7 +99,8 @@ fn Queue.add(
   proved require goal.is_sound(trees) and @has_sound_parts(trees, goal)
   proved require growth.add_to(trees, @steps, longer)
     and (longer.is_empty() or goal.allows_size(@steps.size + 1))
-  proved require goal.lists_missing(@steps, missing) and goal.is_capped(trees, @steps, highest)
+  proved require goal.lists_missing(@steps, missing)
+    and goal.is_capped(trees, @aim, @steps, highest)
   claim @has_added(trees, goal, old self, old longer)
   claim every steps: List<Step> {
     @keeps(trees, goal, steps, (old self).times_due(steps) + Int(growth.is_due(old longer, steps)))
@@ -112,9 +115,9 @@ fn Queue.add(
 
     spec before = self
     spec added = candidate
-    ceiling = min(highest, goal.ceiling(trees, candidate, missing))
-    proof goal.caps_child(trees, @steps, candidate.steps, highest)
-    prove goal.is_capped(trees, candidate.steps, ceiling) and ceiling <= candidate.count
+    ceiling = min(highest, goal.ceiling(trees, @aim, candidate, missing))
+    proof goal.caps_child(trees, @aim, @steps, candidate.steps, highest)
+    prove goal.is_capped(trees, @aim, candidate.steps, ceiling) and ceiling <= candidate.count
     if ceiling >= @level {
       @stack.push(candidate)
     } else if ceiling >= goal.min_count {

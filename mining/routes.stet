@@ -9,6 +9,16 @@ part of goal
 // The trees that have a route, and a fresh root on each node where it ends.
 data Route { numbers: List<u32> = [], ends: List<Occurrence> = [] }
 
+// Adds a tree's number to those that have a route, or its hash. Each tree's occurrences come
+// together, so only the last number can be a repeat.
+fn note_tree(edit numbers: List<u32>, number: u32) {
+  claim every each: u32 {
+    numbers.has(each) == (each == number or (old numbers).has(each))
+  }
+
+  if numbers.last() != number { numbers.push(number) }
+}
+
 // Routes that add one node to others, by the shorter route's index and the step from its end.
 type Branches = Map<(Int, Step), Route>
 
@@ -29,10 +39,10 @@ pub fn Goal.ceiling_of_children(
   proved require @is_sound(trees)
     and growth.is_exact(trees, parent)
     and @lists_missing(parent.steps, missing)
-  claim @is_capped(trees, parent.steps, result)
+  claim @is_capped(trees, :min_size, parent.steps, result)
   claim Goal.ceiling_by_routes.calls.size <= Int(ways > 1)
 
-  proof count_caps(trees, self, parent.steps)
+  proof count_caps(trees, self, :min_size, parent.steps)
   if not is_worth_following(ways) { return parent.count }
   @ceiling_by_routes(trees, parent, missing, enough)
 }
@@ -68,7 +78,7 @@ pub fn Goal.ceiling_by_routes(
     and @lists_missing(candidate.steps, missing)
   proved require (max_size else 0) >= 0
   claim @is_capped_within(trees, candidate.steps, max_size, result)
-  claim if max_size is none { @is_capped(trees, candidate.steps, result) }
+  claim if max_size is none { @is_capped(trees, :min_size, candidate.steps, result) }
 
   levels = (max_size else Int.max_value()) - candidate.size
   var ceiling = candidate.count

@@ -58,17 +58,18 @@ type Limit = unreached | reached | listing
 // A run that's under way. Loop over it with `for`, or call `next` or `advance`. It has its own
 // copy of the trees.
 pub type Search {
+  // What the caller asked for. Only callers and claims read these three.
   pub readonly min_count: Int,
   pub readonly max_size: Int?,
   pub readonly options: ProofOnly<Options>,
+  // What both passes go by.
   goal: Goal,
   commonest_first: Bool,
   trees: Forest,
   // The first pass.
   walk: Walk,
   limit: Limit = :unreached,
-  // The goal and the unfinished walks of the pass that lists the fragments at the size limit.
-  limit_goal: Goal,
+  // The unfinished walks of the pass that lists the fragments at the size limit.
   limit_walks: Heap<Box<Walk>> = Heap(),
   // While both passes are at one level, they take turns, since either may go on for very long
   // without listing anything.
@@ -79,12 +80,11 @@ pub type Search {
   claim @min_count >= 1 and (@max_size else 1) >= 1
   claim @min_count == @options.min_count and @max_size == @options.max_size
   claim @commonest_first == @options.commonest_first and are_made_for(@trees, @goal, @options)
-  claim identical(@limit_goal, @goal.at_limit())
   claim if @options.skip_covered { @walk.pass is :uncovered } else { @walk.pass is :everything }
-  claim @limit is :unreached or (@options.skip_covered and @max_size is not none)
+  claim @limit is :unreached or (@options.skip_covered and @goal.max_size is not none)
   claim @limit is :listing or @limit_walks.size == 0
   // The pending candidates are exact, and lead to all the fragments that are still to be listed.
-  claim @walk.is_sound(@trees, @goal) and are_limit_walks(@trees, @limit_goal, @limit_walks.items())
+  claim @walk.is_sound(@trees, @goal) and are_limit_walks(@trees, @goal, @limit_walks.items())
   claim lists_each_once(@trees, @goal, @listed, @walk, @limit, @limit_walks.items())
   // If any fragment at the size limit is to be listed, the first pass will reach that size.
   claim if @walk.pass is :uncovered and @limit is :unreached {
@@ -92,7 +92,7 @@ pub type Search {
   }
   // With commonest first, no walk leads to anything that's commoner than its level.
   claim if @commonest_first {
-    @walk.queue.is_ranked(@trees, @goal) and are_ranked(@trees, @limit_goal, @limit_walks.items())
+    @walk.queue.is_ranked(@trees, @goal) and are_ranked(@trees, @goal, @limit_walks.items())
   }
 
 pub fn start(collection: [Tree], options: Options) -> Search fails TooManyNodes {
@@ -108,13 +108,12 @@ pub fn start(collection: [Tree], options: Options) -> Search fails TooManyNodes 
   trees = Forest(collection, options.required_labels, options.banned_labels)
   goal =
     Goal(trees, min_count, options.min_size, max_size, options.required_labels, options.root_labels)
-  queue = Queue.of_seeds(trees, goal, commonest_first)
+  queue = Queue.of_seeds(trees, goal, :min_size, commonest_first)
   pass: Pass = if options.skip_covered { :uncovered } else { :everything }
   Search {
     min_count,
     max_size,
     options: proof_only(options),
-    limit_goal: goal.at_limit(),
     goal,
     commonest_first,
     trees,
@@ -227,7 +226,9 @@ fn Search.visit_next(edit self) -> Progress {
   claim result is :finished or @work_left() < (old self).work_left()
 
   @is_limits_turn = true
-  if @limit is :unreached and @walk.pass is :uncovered and @walk.queue.steps.size == @max_size {
+  if @limit is :unreached
+      and @walk.pass is :uncovered
+      and @walk.queue.steps.size == @goal.max_size {
     @limit = :reached
   }
 
@@ -243,10 +244,12 @@ fn Search.start_at_limit(edit self) {
   claim is_within_budget(1)
   claim @work_left() < (old self).work_left()
 
-  walk =
-    Box.of(Walk { pass: :at_limit, queue: Queue.of_seeds(@trees, @limit_goal, @commonest_first) })
+  walk = Box.of(Walk {
+    pass: :at_limit,
+    queue: Queue.of_seeds(@trees, @goal, :size_limit, @commonest_first),
+  })
 
-  keep_unfinished(edit @limit_walks, walk, proof_only(@trees), proof_only(@limit_goal))
+  keep_unfinished(edit @limit_walks, walk, proof_only(@trees), proof_only(@goal))
   @limit = :listing
 }
 
@@ -258,7 +261,7 @@ fn Search.visit_toward_limit(edit self) -> Progress {
   claim result is :finished or @work_left() < (old self).work_left()
 
   @is_limits_turn = false
-  found = visit_commonest(edit @limit_walks, @trees, @limit_goal) else return :not_yet
+  found = visit_commonest(edit @limit_walks, @trees, @goal) else return :not_yet
   proof can_be_listed(old self, (old @limit_walks).items()[0].queue.steps, found)
   @listed = proof_only(@listed + [found.shape])
   :found(found)

@@ -167,13 +167,13 @@ fn grow_toward(
   :paused(:in_look_ahead(LookAhead { queue: Queue.of_one(steps, candidate, level) }, longer))
 }
 
-// How many of these candidates have enough nodes left to reach the goal's size, counting up to two.
+// How many of these candidates have enough nodes left to reach the size limit, counting up to two.
 fn ways_with_room(trees: Forest, goal: Goal, longer: [Candidate]) -> Int {
   proved require every each in longer { growth.is_exact(trees, each) }
 
   var ways = 0
   for each in longer {
-    if goal.ceiling_by_size(trees, each) >= goal.min_count { ways += 1 }
+    if goal.ceiling_by_size(trees, :size_limit, each) >= goal.min_count { ways += 1 }
     if ways == 2 { break }
   }
 

@@ -51,7 +51,8 @@ test "ties come in the same order in every process" {
     == "b; a(d); a(b); b(c); e; a(b, d); a(b(c))"
 }
 
-// Callers were told that a run without skipping or a required label keeps its order.
+// These would come in another order if `Goal.ceiling_by_size` left banned nodes out of the room
+// that there is to reach the minimum size.
 test "a ban doesn't reorder the ties of a run with a minimum size" {
   trees = parse_all(["a(b(a, a), a)", "a(b(b), a)", "a(x(a), x(b))"])
   options = Options { min_count: 2, min_size: 2, banned_labels: ["x"], commonest_first: true }

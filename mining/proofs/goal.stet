@@ -10,6 +10,11 @@ pub spec fn Goal.accepts(self, trees: Forest, steps: [Step]) -> Bool {
     and @has_required(steps)
 }
 
+// The fragment is accepted, and is as large as the aim.
+pub spec fn Goal.wants(self, trees: Forest, aim: Aim, steps: [Step]) -> Bool {
+  @accepts(trees, steps) and (aim is :min_size or steps.size >= (@max_size else 0))
+}
+
 pub spec fn Goal.allows_root(self, steps: [Step]) -> Bool {
   steps.size > 0 and @root_labels.allow(steps[0].label)
 }
@@ -76,19 +81,19 @@ pub spec fn Goal.lists_missing(self, steps: [Step], missing: [Int]) -> Bool {
   }
 }
 
-// Nothing that begins with `start` and is accepted is in more than `count` trees.
-pub spec fn Goal.is_capped(self, trees: Forest, start: [Step], count: Int) -> Bool {
+// Nothing that begins with `start` and is wanted is in more than `count` trees.
+pub spec fn Goal.is_capped(self, trees: Forest, aim: Aim, start: [Step], count: Int) -> Bool {
   opaque
   every steps: List<Step> {
-    if start.is_prefix_of(steps) and @accepts(trees, steps) {
+    if start.is_prefix_of(steps) and @wants(trees, aim, steps) {
       growth.support(trees, steps) <= count
     }
   }
 }
 
-proof fn count_caps(trees: Forest, goal: Goal, start: [Step]) {
+proof fn count_caps(trees: Forest, goal: Goal, aim: Aim, start: [Step]) {
   require start.size > 0
-  claim goal.is_capped(trees, start, growth.support(trees, start))
+  claim goal.is_capped(trees, aim, start, growth.support(trees, start))
 
   prove every steps: List<Step> {
     if start.is_prefix_of(steps) { growth.support(trees, steps) <= growth.support(trees, start) }
@@ -97,9 +102,16 @@ proof fn count_caps(trees: Forest, goal: Goal, start: [Step]) {
   }
 }
 
-pub proof fn Goal.caps_child(self, trees: Forest, parent: [Step], child: [Step], count: Int) {
-  require @is_capped(trees, parent, count), parent.is_prefix_of(child)
-  claim @is_capped(trees, child, count)
+pub proof fn Goal.caps_child(
+  self,
+  trees: Forest,
+  aim: Aim,
+  parent: [Step],
+  child: [Step],
+  count: Int,
+) {
+  require @is_capped(trees, aim, parent, count), parent.is_prefix_of(child)
+  claim @is_capped(trees, aim, child, count)
 }
 
 // Each tree that has the fragment is among these.

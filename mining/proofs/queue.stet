@@ -26,7 +26,7 @@ spec fn Queue.has_sound_parts(self, trees: Forest, goal: Goal) -> Bool {
   @level >= goal.min_count
     and is_stack(trees, @steps, @stack)
     and (every each in @stack { each.count >= @level and goal.allows_size(each.size) })
-    and are_waiting(trees, goal, @waiting.items())
+    and are_waiting(trees, goal, @aim, @waiting.items())
 }
 
 // Each candidate adds a step to a prefix of `steps`, and the longest are on top.
@@ -40,16 +40,16 @@ spec fn is_stack(trees: Forest, steps: [Step], stack: [Candidate]) -> Bool {
     }
 }
 
-spec fn are_waiting(trees: Forest, goal: Goal, waiting: [Waiting]) -> Bool {
-  is_heap(waiting, has_higher_ceiling) and every each in waiting { each.is_sound(trees, goal) }
+spec fn are_waiting(trees: Forest, goal: Goal, aim: Aim, waiting: [Waiting]) -> Bool {
+  is_heap(waiting, has_higher_ceiling) and every each in waiting { each.is_sound(trees, goal, aim) }
 }
 
-spec fn Waiting.is_sound(self, trees: Forest, goal: Goal) -> Bool {
+spec fn Waiting.is_sound(self, trees: Forest, goal: Goal, aim: Aim) -> Bool {
   opaque
   growth.is_child(trees, @parent.value, @candidate, @ceiling)
     and @ceiling >= goal.min_count
     and goal.allows_size(@candidate.size)
-    and goal.is_capped(trees, @candidate.steps, @ceiling)
+    and goal.is_capped(trees, aim, @candidate.steps, @ceiling)
 }
 
 // How many of the candidates are this fragment, or may grow into it.
@@ -62,14 +62,14 @@ pub spec fn Queue.times_due(self, steps: [Step]) -> Int {
     + @waiting.items().count(each => each.candidate.steps.is_prefix_of(steps))
 }
 
-// Nothing that's due and is accepted is in more trees than the level.
+// Nothing that's due and is wanted is in more trees than the level.
 pub spec fn Queue.is_ranked(self, trees: Forest, goal: Goal) -> Bool {
   @is_capped(trees, goal, @level)
 }
 
 pub spec fn Queue.is_capped(self, trees: Forest, goal: Goal, count: Int) -> Bool {
   every steps: List<Step> {
-    if @times_due(steps) > 0 and goal.accepts(trees, steps) {
+    if @times_due(steps) > 0 and goal.wants(trees, @aim, steps) {
       growth.support(trees, steps) <= count
     }
   }
@@ -85,9 +85,9 @@ pub spec fn Queue.visits_left(self) -> Int {
     + @waiting.items().sum(each => growth.visits_from_size(each.candidate.size))
 }
 
-// The fragment is due `times` times. If it's not accepted, it may have been dropped.
+// The fragment is due `times` times. If it's not wanted, it may have been dropped.
 pub spec fn Queue.keeps(self, trees: Forest, goal: Goal, steps: [Step], times: Int) -> Bool {
-  @times_due(steps) <= times and (@times_due(steps) == times or not goal.accepts(trees, steps))
+  @times_due(steps) <= times and (@times_due(steps) == times or not goal.wants(trees, @aim, steps))
 }
 
 spec fn Queue.has_added(
@@ -100,6 +100,7 @@ spec fn Queue.has_added(
   @has_sound_parts(trees, goal)
     and @steps == before.steps
     and @level == before.level
+    and @aim == before.aim
     and @visits_left() <= before.visits_left() + growth.visits_from(added)
     and every steps: List<Step> {
       @keeps(

@@ -89,7 +89,7 @@ spec fn Pause.fits(self, trees: Forest, goal: Goal, top: [Step], pass: Pass, lev
 
 spec fn Walk.is_sound(self, trees: Forest, goal: Goal) -> Bool {
   @queue.is_sound(trees, goal)
-    and (if @pass is :at_limit { goal.max_size is not none })
+    and (if @pass is :at_limit { goal.max_size is not none } else { @queue.aim is :min_size })
     and if @paused is some(pause) {
       not @queue.is_empty() and pause.fits(trees, goal, @queue.steps, @pass, @queue.level)
     }
@@ -138,7 +138,7 @@ spec fn Walk.splits_into(self, trees: Forest, goal: Goal, rest: Walk, rarer: Wal
     and rest.work_left().1 + rarer.work_left().1 <= @work_left().1
     and rest.work_left().2 + rarer.work_left().2 <= @work_left().2
     and every steps: List<Step> {
-      if goal.accepts(trees, steps) {
+      if @pass.lists(trees, goal, steps) {
         rest.queue.times_due(steps) + rarer.queue.times_due(steps) == @queue.times_due(steps)
       }
     }
