@@ -224,7 +224,7 @@ pub proof fn added_leaf_is_a_cover(
   larger: [Step],
   at: Int,
 ) {
-  require at > 0, adds_step(steps, larger, at), growth.comes_with(trees, steps, larger)
+  require 0 < at <= 1 << 48, adds_step(steps, larger, at), growth.comes_with(trees, steps, larger)
   require growth.are_allowed(trees, larger)
   claim has_cover(trees, goal, steps, 0)
 
