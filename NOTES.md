@@ -5,16 +5,16 @@ None.
 
 ## Rules that must always hold
 1. A finished run has listed exactly the fragments that meet all the options, and no run lists any
-   other. With skipping, it leaves one out exactly if a larger one that it lists contains it and is in
-   the same trees.
+   other. With skipping, it leaves one out exactly if a larger one that it lists contains it and is
+   in the same trees.
 2. No fragment is listed twice.
-3. A fragment's count is exactly the number of trees in the whole collection that contain it, however
-   often each repeats it. It's at each of its locations, and nowhere else.
+3. A fragment's count is exactly the number of trees in the whole collection that contain it,
+   however often each repeats it. It's at each of its locations, and nowhere else.
 4. With commonest first, no fragment comes before one of the same run that's in more trees.
 5. Any budgets give the same fragments as a plain run, in the same order, with the same counts and
    locations.
-6. No call does more work than its budget allows. A unit of work never hides a search of its own, even
-   to look ahead to the size limit or to put fragments in order.
+6. No call does more work than its budget allows. A unit of work never hides a search of its own,
+   even to look ahead to the size limit or to put fragments in order.
 7. A search says "finished" only when nothing is left to list, and from then on says nothing else.
 
 ## Other rules

@@ -1,13 +1,15 @@
 # subtrees
 
-A Stet package that lists the ordered tree fragments that recur across a collection of trees, such
-as syntax trees or page structures. Each comes with the number of trees that contain it, and where.
+This Stet package finds the arrangements that keep coming up in a collection of trees, such as
+syntax trees or page structures. You give it your trees and a minimum count. It lists each fragment
+that's in at least that many of them, with its count and the places where it is.
 
 A tree contains a fragment if it has a connected set of nodes with the same labels, parents and
 sibling order. So `a(b, c(x), d)` contains `a(b, d)` and `c(x)`, but not `a(d, b)` or `a(x)`.
 
 ## Using it
-Add this folder to your project with `stet add PATH local/subtrees`. Then:
+Add this folder to your project with `stet add PATH local/subtrees`. Then put this in src/main.stet,
+and run it with `stet run src/main.stet`:
 
 ```stet
 import local/subtrees { Tree }
@@ -31,36 +33,36 @@ block(call, return) is in 2 trees, at [(0, 2), (1, 2)]
 cond is in 2 trees, at [(0, 1), (1, 1)]
 ```
 
-demo/main.stet is a longer example. Build it with `stet build demo/main.stet -o tmp/demo`.
+`mine` returns a `Search`. Loop over it or call `next()`. It finds each fragment as you ask, so you
+can stop early. A fragment's `locations` are all the nodes that its root can sit on, and a node's
+number is its position in `tree.nodes`, which is in preorder. A tree that repeats a fragment may
+have several locations, but counts once. `tree.match_at(node, shape)` gives all the nodes of the
+leftmost occurrence at a location, as demo/main.stet shows.
 
-| Call | What it does |
+There are three ways to make a tree:
+- `Tree(label, children)` builds one from its subtrees.
+- `Tree.from_nodes(nodes)` takes a `Node { label, depth }` for each node, in preorder. Use this as
+  you walk trees of your own.
+- `Tree.parse(text)` reads the notation above, which is also how a tree prints. Write a label as a
+  JSON string if it's empty or has whitespace, commas, quotes or parentheses.
+
+## Choosing what's listed
+A shared fragment of n nodes can have about 2^n parts, and each of those recurs too, so you'll
+usually want a shorter list. `mine` takes the first three of these options, and `mine_with` takes
+them all, in any combination.
+
+| Option | What it does |
 |-|-|
-| `Tree(label, children)` | Builds a tree from its subtrees. |
-| `Tree.from_nodes(nodes)` | Builds one from a `Node { label, depth }` for each node, in preorder. Use this as you walk trees of your own. |
-| `Tree.parse(text)` | Reads the notation above, which is also how a tree prints. Write a label as a JSON string if it's empty or has whitespace, commas, quotes or parentheses. |
-| `mine(trees, min_count)` | Returns a `Search`. Loop over it or call `next()`. It finds each `Fragment` as you ask, so you can stop early. |
-| `mine_with(trees, options)` | The same, with more options (see Asking for the commonest). |
-| `search.advance(budget)` | Like `next()`, but gives control back after at most `budget` units of work (see Stopping at a deadline). |
-| `tree.match_at(node, shape)` | Returns all the nodes of one occurrence, the leftmost, given the node that its root is on. |
+| `min_count: n` | Lists only the fragments that are in at least n trees. |
+| `max_size: n` | Lists only the fragments of at most n nodes. |
+| `skip_covered: true` | Leaves out a fragment if it has a cover, which is a larger fragment that's listed, contains it and is in all the same trees. |
+| `commonest_first: true` | Lists fragments in order of count, highest first. Otherwise they aren't sorted by count or by size. |
+| `min_size: n` | Lists only the fragments of at least n nodes. |
+| `required_labels: [...]` | Lists only the fragments that have every one of these labels, on any of their nodes. |
+| `banned_labels: [...]` | Lists no fragment that has any of these labels. |
+| `root_labels: [...]` | Lists only the fragments whose root has one of these labels. An empty list, the default, allows any root. |
 
-A node's number is its position in `tree.nodes`, which is in preorder. A fragment's `locations` are
-all the nodes that its root can sit on. A tree that repeats it may have several, but counts once.
-`mine` doesn't sort fragments by count or by size.
-
-A shared fragment of n nodes can have about 2^n parts, and each of those recurs too. `mine` has two
-options that shorten the list:
-- `max_size: n` lists only the fragments of at most n nodes.
-- `skip_covered: true` leaves out a fragment if a larger one contains it and is in all the same
-  trees. This usually finds a large shared template without visiting all its parts (see Speed).
-
-With both, only a fragment within the limit can cover another. So a template that's over the limit
-is listed as all its parts of exactly n nodes, which come last. To see it whole, set no limit.
-
-`mine` fails if `min_count` or `max_size` is below 1, or if the trees have 2^32 nodes in all.
-
-## Asking for the commonest
-What are the twenty commonest arrangements of six nodes or more with `isinstance` in them? Leave
-`min_count` at 2, ask for the commonest first, and stop when you've read enough:
+This asks for the twenty commonest arrangements of six nodes or more with `isinstance` in them:
 
 ```stet
 import local/subtrees { Options, Tree }
@@ -94,68 +96,30 @@ fn main() {
 2 trees have if(not(call(isinstance, str)), raise(TypeError))
 ```
 
-**On large pages, this can take minutes and gigabytes for the first fragment.** On 341 similar pages
-of Rust's documentation, with skipping, it took 156 s and 4.8 GB. So on such trees, set a `max_size`:
-with 8, the first twenty took 0.06 s. Then raise it a little at a time. A higher `min_count` saves
-memory too, and `advance` lets you give up at a deadline.
+**On large pages, commonest first can take minutes and gigabytes for the first fragment.** With
+skipping, on the 341 pages `std/*/struct.*.html` of Rust's documentation, an earlier version took
+156 s and 4.8 GB. So on such trees, set a `max_size`: with 8, the first twenty took 0.06 s. Then
+raise it a little at a time.
 
-`Options` has the three options of `mine`, and these five. They work in any combination, and with
-budgets.
+- Only a fragment that meets your options can be a cover. So a ban or a root label can bring out
+  smaller fragments, and a template that's over `max_size` is listed as all its parts of exactly
+  that size. Those come last, unless you ask for the commonest first. To see it whole, set no limit.
+- Counts and locations are always those of your whole collection. A tree with a banned label still
+  counts, and what lies under a banned node is still searched, but no fragment jumps over that node.
+- A root may sit on any node, even under another with the same label, and the fragment's other nodes
+  may have any label that isn't banned. A root label that's also required is met by the root itself.
+- The run is empty if a required label is in no tree, or if each root label is banned or in no tree.
+  Banning a label that no tree has changes nothing.
 
-| Option | What it does |
-|-|-|
-| `commonest_first: true` | Lists fragments in order of count, highest first. That includes those at the size limit. Ties come in the same order on every run. No fragment waits for rarer ones to be found, or for all its ties. |
-| `min_size: n` | Lists only the fragments of at least n nodes. |
-| `required_labels: [...]` | Lists only the fragments that have every one of these labels. Trees that lack one aren't searched. |
-| `banned_labels: [...]` | Lists no fragment that has any of these labels. Such a fragment covers nothing, so with skipping, a ban can bring out smaller ones. |
-| `root_labels: [...]` | Lists only the fragments whose root has one of these labels, and grows no others. An empty list, the default, allows any root (see Saying what a fragment begins with). |
-
-Counts and locations are always those of your whole collection. A tree with a banned label still
-counts, and what lies under a banned node is still searched, but no fragment jumps over that node.
-Requiring a label that no tree has gives an empty run, and banning one changes nothing.
-
-`mine_with` refuses what `mine` does. If `min_count` and `max_size` are good, it fails with the first
-`BadFilter` that applies: `:min_size_below_one`, `:min_size_above_max_size`, or
-`:required_and_banned(label)` with the first required label that's also banned.
-
-## Saying what a fragment begins with
-What do our calls usually look like? A required label may be on any node, so make it a root label:
-
-```stet
-import local/subtrees { Options, Tree }
-
-fn main() {
-  functions = [
-    "def(if(call(print, star(call(sorted, x)))))",
-    "def(if(call(print, star(call(sorted, y)))), call(len, a))",
-    "def(call(len, b))",
-  ].map(text => Tree.parse(text))
-
-  options = Options { min_count: 2, root_labels: ["call"], min_size: 2, skip_covered: true }
-  for fragment in subtrees.mine_with(functions, options) {
-    Console.print("{fragment.count} trees have {fragment.shape}")
-  }
-}
-```
-```text
-2 trees have call(len)
-2 trees have call(print, star(call(sorted)))
-```
-
-The root may sit on any node of your trees, even under another with the same label, and the
-fragment's other nodes may have any label that isn't banned. A root label that's also required is met
-by the root itself. No list is refused: if each of its labels is banned or in no tree, the run is
-empty.
-
-With `skip_covered`, only a fragment that's listed can cover another. So `call(len)` is listed above,
-though `def(call(len))` would hide it if any root were allowed. `call(sorted)` is skipped, since the
-larger call covers it.
+A bad option is refused with the first of these that applies. `BadOption` is `:min_count` or
+`:max_size`, for one that's below 1. `BadFilter` is `:min_size_below_one`,
+`:min_size_above_max_size`, or `:required_and_banned(label)` with the first required label that's
+also banned. Trees that have 2^32 nodes or more in all are refused with `TooManyNodes`.
 
 ## Stopping at a deadline
-`next()` doesn't return until it has a fragment, and with `skip_covered` that can take very long.
-`advance(budget)` does at most `budget` units of work, and returns `:found(fragment)`, `:not_yet` or
-`:finished`. After `:not_yet`, the next call carries on from there. So between calls you can look at
-the clock, show progress or cancel:
+`next()` doesn't return until it has a fragment, which can take very long. `advance(budget)` does at
+most `budget` units of work, and returns `:found(fragment)`, `:not_yet` or `:finished`. The next
+call carries on from there, so between calls you can look at the clock, show progress or cancel:
 
 ```stet
 import local/subtrees { Tree }
@@ -184,159 +148,72 @@ fn main() {
 Out of time, so there may be more fragments.
 ```
 
-You get the same fragments in the same order whatever budgets you use, and can mix `advance` with
-`next()` and with `for fragment in take search`. A budget below 1 fails with `BadBudget`, and changes
-nothing. Once a search has said `:finished`, it always does.
+You can mix `advance` with `next()` and with `for fragment in take search`. A budget below 1 fails
+with `BadBudget`, and changes nothing. `mine` and `mine_with` take no budget, since they only index
+the trees, which takes time in step with the number of nodes.
 
-**A unit** is the work of considering one fragment: finding what it grows into, putting those in
-their places by count, and testing whether it's covered. That counts whether the fragment is listed,
-left out, or only met while looking ahead to the size limit. A unit tries at most 16 places and
-labels for a leaf that might make a cover, so a fragment with many of those takes several units. If
-the fragment lacks a required label, its unit also makes a few passes down its trees, to see whether
-enough of them can reach that label. Starting on the fragments at the size limit takes a unit, and
-so does finding that the run has finished. Units don't depend on the clock, so the same trees,
-options and budgets give the same answers, call for call.
-
-A run with budgets of 1,000 takes about as long as a plain one. A unit takes longer on larger trees
-and larger fragments. These are the longest calls that we measured with a budget of 1 and skipping,
-on one core, over a whole run or its first 15 to 150 seconds. `min_count` is 2 unless it's given.
-
-| Trees and options | Longest call |
-|-|-:|
-| The two lists above | 0.2 ms |
-| A card of 40 fields, where one tree also has 40 that each lack a different field | 3 ms |
-| 13,000 Python functions, with names in their labels | 2 ms |
-| The same with `commonest_first: true, min_size: 10` | 9 ms |
-| Those functions without names, with `min_count: 50, max_size: 10` | 14 ms |
-| Lists of 50,000 different items that each might make a cover, with `min_count: 3` | 95 ms |
-| A list of 10,000 like items beside one of 5,000, each between two other items | 1.1 s |
-| A list of 50,000 like items beside one of 25,000, each before one other item | 34 s |
-
-In the last two, a single fragment has thousands of nodes, and each has thousands of places to sit.
-`mine` and `mine_with` take no budget. Their time grows in step with the number of nodes.
+A unit is the work of considering one fragment, whether it's listed, left out, or only met while
+looking ahead to the size limit. A fragment with many possible covers takes several units. Starting
+on the fragments at the size limit takes one too, and so does finding that the run has finished.
+Units don't depend on the clock, so the same trees, options and budgets give the same answers, call
+for call.
 
 ## Speed
-The time depends mostly on how many fragments there are, so start with a high `min_count`. These
-runs used one core, on the syntax trees of 13,000 Python functions, with 890,000 nodes.
+These runs used one core, on the syntax trees of 13,000 functions from Python 3.11's standard
+library. Those have 905,000 nodes, with names in their labels, as in `Name:isinstance`. The times
+include indexing, and the memory is the whole process's peak, of which the caller's own trees take
+about 60 MB.
 
-| Options | Fragments | Time |
-|-|-:|-:|
-| `min_count: 500` | 6,850 | 0.7 s |
-| `min_count: 130` | 520,932 | 13 s |
-| `min_count: 130, skip_covered: true` | 254,873 | 22 s |
-| `min_count: 10, max_size: 8` | 3,770,304 | 5 s |
-
-With `skip_covered`, few fragments don't always mean a short run. Each of these has just two trees.
-In the last four, each tree has a node of its own, so that neither contains the other.
-
-| What the trees share | Fragments | Time | Growth with n |
-|-|-:|-:|-|
-| A list of 2,000 like items | 1 | 0.06 s | n^2 |
-| A list of 500 items that differ inside, as in `div(p1), div(p2)` | 1 | 1.7 s | n^3 |
-| A nest of 160 levels, as in `a(a(a, b), b)` | 1 | 6 s | n^5 |
-| A list of 48 items among each tree's own, with `max_size` one too small for it | 48 | 2 s | n^6 |
-| A card of 20 fields, where one tree also has 20 that each lack a different field | 1 | 12 s | 2^n |
-
-A template of some hundreds of nodes that all have one label can be as slow. Use `advance` if you may
-need to stop such a run.
-
-### Copies and versions of a tree
-Skipping doesn't visit the parts of a tree that only it and its copies or larger versions have.
-Those may be any number of trees, among your others, so long as each contains the one before. They
-may also be subtrees of different pages. These runs have `min_count: 2` and `skip_covered`.
-
-| Trees | `max_size` | Fragments | Time |
+| Options | Fragments read | Time | Memory |
 |-|-:|-:|-:|
-| A table of 96 rows, the same less one row, and a third tree with one of the rows | None | 2 | 6 ms |
-| Any of the Rust book's 124 pages, and the same less one leaf | None | 1 | Under 0.05 s |
-| Two copies of a syntax tree of 3,985 nodes | None, or 3,985 | 1 | 0.06 s |
-| Two copies of one of 23,189 nodes | None | 1 | 2 s |
-| Two copies of a page of 801 nodes, which repeats three items | 800 | 400 | 0.6 s |
-| The same with 2,401 nodes | 2,401 | 1 | 0.1 s |
-| The same | 2,400 | 1,200 | 20 s |
+| `min_count: 500` | All 2,151 | 0.4 s | 90 MB |
+| `min_count: 130` | All 56,289 | 2 s | 90 MB |
+| `min_count: 2, min_size: 10`, skipping, commonest first | The first 100 | 1 s | 250 MB |
+| The same with `min_size: 15` | The first 100 | 8 s | 1.4 GB |
 
-What's still slow:
-- Versions of a large tree where neither of two contains the other, even if a third contains both,
-  or if they differ only in banned nodes. Those can take minutes or far longer.
-- What a pair of versions shares with other large trees, unless those are versions too. That's
-  searched in the usual way, and can have very many fragments.
-- A `max_size` below the template's size. Each fragment at the limit is grown a node at a time, so
-  missing by one costs n^2 to n^3, as in the last row. Missing by k gives about n^k fragments.
-- A `max_size` at or just below the size of a template that each tree adds nodes to. With a leaf of
-  its own in each copy, the page of 801 nodes took 0.6 s at a limit of 801. At 800 it hadn't
-  finished after 10 s, and nor had the page of 2,401 at 2,401.
+### If your run is slow
+The time depends mostly on how many fragments the search has to visit, which can be far more than it
+lists. So first try a higher `min_count` or a small `max_size`, and use `advance` if you may need to
+give up. Then look for the cause below. A template is a large fragment that several trees share.
 
-### With a required label
-A fragment that lacks a required label is abandoned unless `min_count` trees can reach that label
-from it by the same path, with no banned node on the way. It doesn't matter how many nodes have the
-label, or how deep they lie.
-
-| Trees and options | Fragments | Time |
-|-|-:|-:|
-| The Rust book, with `strong` required and `min_count: 4` | 4 | Under 1 ms |
-| 13,000 functions, with skipping, `Name:isinstance` required and `Call` banned | 1 | 0.03 s |
-| The same with `ExceptHandler` required and `Try` banned | 4,083 | 0.1 s |
-
-What's still slow:
-- Each label is checked by itself. Several that the same trees have, but that seldom or never fit in
-  one fragment, can mean a very long search for few fragments.
-- A path that's too long for `max_size` is ruled out too, but with skipping, only for the fragments
-  at the limit. The search for smaller ones still goes on there.
-- To keep a unit short, the check gives up after a million steps and four more for each node. It
-  takes one label nested in itself to use those up, hundreds of levels deep in a small collection or
-  fewer in a large one. A run can then stall on fragments that will never have the label.
-- Requiring a label that's on many nodes of most trees may save nothing. Requiring `Load` made a run
-  up to four times as slow.
-
-### With the other options of `mine_with`
-These runs used one core, on 13,000 functions of Python's standard library, with 905,000 nodes and
-with names in their labels, as in `Name:isinstance`. All have `min_count: 2`, `skip_covered` and
-`commonest_first`. The times include indexing. The memory is the whole process's peak, of which the
-caller's own trees take about 60 MB.
-
-| Other options | Fragments read | Last count | Time | Memory |
-|-|-:|-:|-:|-:|
-| `min_size: 10` | 100 | 196 | 1.6 s | 270 MB |
-| `min_size: 6`, `Name:isinstance` required, `FunctionDef` banned | 20 | 76 | 0.03 s | 65 MB |
-| None | 19,847 | 130 | 3 s | 440 MB |
-| `min_size: 10, max_size: 10` | 100 | 196 | 6 s | 650 MB |
-| `min_size: 15` | 100 | 52 | 19 s | 1.7 GB |
-
-In the first two, the counts are those at the top of the sorted list from a whole run whose
-`min_count` is that last count. For the first, that run takes 0.8 s. With `min_size: 6` and each of
-2,000 labels required in turn, the first 20 fragments typically took 4 ms, and at worst 0.9 s.
-
-Where these options are slow:
-- `commonest_first` keeps the rarer fragments that it has yet to visit, so its memory grows as it
-  runs, here by 100 MB or more a second. A higher `min_count` keeps fewer. It also takes about twice
-  as long as a plain run with just the right `min_count`.
-- With `skip_covered` too, reaching `max_size` starts a second pass, which is the cost in the fourth
-  row.
-- With `min_size`, the smaller fragments are still visited, unless their trees have too few nodes
-  left for them to reach it. If few are that large, the next one can take very long. That's worst
-  without `skip_covered`, or if none is, since a template of n nodes can have about 2^n parts.
-
-### With root labels
-These runs used one core, on another 13,000 functions of Python's standard library, with 881,000
-nodes. Again all have `min_count: 2`, `skip_covered` and `commonest_first`, and include indexing.
-
-| Root label | `min_size` | Fragments read | Time |
-|-|-:|-:|-:|
-| `Call` | 6 | 20 | 0.2 s |
-| `Call` | 1 | All 24,045 | 0.4 s |
-| `Call` | 10 | 100 | 0.2 s |
-| `FunctionDef` | 10 | 100 | 2.3 s |
-| None | 10 | 100 | 2.7 s |
-
-Where root labels are slow:
-- They save only the fragments that begin with other labels. A label that begins most of the large
-  ones, as `FunctionDef` does, saves little. Each slow case above is as slow if it lies under a root
-  label, so a shared `ul` of 60 different items still has 2^60 parts that begin with `ul`.
-- Trees are indexed even if they have no root label, and giving one adds to that. Here it added up
-  to 0.09 s and 13 MB.
-- With `skip_covered`, a root label inside a shared template is grown again from there, unless its
-  parent has a root label too. In a nest of 4,000 different labels, giving every other one took 0.4 s,
-  and giving none took 2 ms.
+- **Skipping is off.** A template of n nodes then has up to 2^n parts to list. Turn skipping on, or
+  set a `max_size`.
+- **With skipping, the trees share something repetitive.** The time grows as n^2 for a list of like
+  items, n^3 for items that differ inside, as in `div(p1), div(p2)`, and n^5 for a nest such as
+  `a(a(a, b), b)`. A template of some hundreds of nodes with one label can be as slow. Cut long
+  lists and nests short, or give their nodes more telling labels.
+- **With skipping, large trees are nearly alike.** Versions of a tree are quick if each contains the
+  one before. If neither of two contains the other, even if a third contains both, or if they differ
+  only in banned nodes, a run can take minutes or far longer. So can searching what a pair of
+  versions shares with other large trees. Keep one of each such pair, or raise `min_count`.
+- **With skipping, a tree has many near copies of a template.** A card of n fields, with n more that
+  each lack a different field, costs 2^n. Leave that tree out, or ban the card's label.
+- **With skipping, a template reaches `max_size`.** Reaching the limit starts a second pass, which
+  grows each fragment at the limit a node at a time. Missing by one costs n^2 to n^3, and missing by
+  k gives about n^k fragments. If each tree adds nodes of its own to the template, even a limit of
+  exactly its size is slow, and a list that misses by one costs n^6. Set a small limit, or none.
+- **Commonest first is on.** It keeps the rarer fragments that it has yet to visit. On the Python
+  functions, that adds 100 MB or more a second, and it takes about twice as long as a plain run with
+  just the right `min_count`. Raise `min_count`, and on large pages, set a `max_size` of about 8.
+- **Few fragments reach `min_size`.** The smaller ones are still visited, unless their trees have
+  too few nodes left. That's worst without skipping, or if none is that large. Lower `min_size`.
+- **Several required labels seldom or never fit in one fragment.** Each is checked by itself, so the
+  search can be very long for few fragments. Require the rarest, and filter what's listed.
+- **A required label is on many nodes of most trees.** Requiring it may save nothing. On Python
+  functions, requiring `Load` made a run up to four times as slow. Filter what's listed instead.
+- **A required label is far down.** If it's too far for `max_size`, skipping still searches for
+  smaller fragments above it. If it's under one label that's nested in itself, hundreds of levels
+  deep in a small collection or fewer in a large one, the check that it can be reached gives up.
+  Give root labels that are close above it, or ban the nested label.
+- **Root labels rule out little.** They save only the fragments that begin with other labels, and
+  each case above is as slow under a root label. Trees that have none are still indexed, and giving
+  root labels adds a little to that. Choose labels that are lower down, and leave those trees out.
+- **With skipping, root labels lie inside a template.** It's grown again from each of them, unless
+  the parent there has a root label too. Give only the outermost.
+- **A call of `advance` is late.** A unit takes longer on larger trees and fragments, and longest if
+  a fragment has thousands of nodes that each have thousands of places to sit. With skipping, on a
+  list of 50,000 like items beside one of 25,000, each before one other item, one unit took 29 s.
+  Use a smaller budget, and cut such lists short.
 
 ## What's proved and what's tested
 Proved of a search, for any trees and options:
@@ -363,7 +240,9 @@ Proved of a search, for any trees and options:
 - Every run ends, even with budgets of 1, and `next` and `advance` never panic, given enough time
   and memory.
 - `mine` fails only for an option below 1, or for 2^32 nodes or more, and the failure says which.
-  `mine_with` fails for just those and the three cases of `BadFilter`, and names the first bad option.
+  `mine_with` fails for just those and the three cases of `BadFilter`, and names the first bad
+  option. They never panic, except in adding up the trees' sizes, which could overflow only with
+  2^63 nodes.
 
 Proved of a tree:
 - Every `Tree` has one root, and a parent for each other node. `from_nodes` accepts exactly the
@@ -374,30 +253,29 @@ Proved of a tree:
   order and parents, and no other match there has any node further left. It ends, and never panics.
 
 proved.stet states the promises for a whole run. They rest on the definitions of "contains" in
-trees/containment.stet, and of counts, locations, covers and budgets in mining/promises.stet, so
-review those three files first. The promises about a single call are claims on its function, in
-subtrees.stet, mining/search.stet and trees/. The lemmas are in trees/proofs/ and mining/proofs/.
+trees/containment.stet, of counts, locations and covers in mining/promises.stet, and of a unit in
+mining/units.stet, so review those four files first. The promises about a single call are claims on
+its function, in subtrees.stet, mining/search.stet and trees/. The lemmas are in trees/proofs/ and
+mining/proofs/.
 
-Only tested:
-- Fragments come on demand, and `skip_covered` is quick on the templates in tests/skipping.tests and
-  the long lists in tests/cost.tests. No proof says how much time or memory a run takes.
-- Runs take few units on copies and versions of a tree, at a size limit near their size, and when a
-  required label is cut off. See tests/versions.tests, tests/limit.tests and tests/required.tests.
-- With `commonest_first`, a fragment doesn't wait for rarer ones or for all its ties, on the slow runs
-  in tests/commonest.tests. Trees that lack a required label cost little in tests/filters.tests.
-- A run spends no time growing fragments that begin with other labels than your root labels, in
-  tests/root_labels.tests and test/deadlines.stet.
-- Calls with small budgets return quickly on the slow runs in tests/budget.tests and
-  test/deadlines.stet. No proof says how long one unit takes, or how much of that is spent putting
-  fragments in order.
-- The order is the same in every process, and the same budgets give the same answers, call for call.
+No proof says how much time or memory a run or a unit takes. These are only tested:
+- Fragments come on demand, and calls with small budgets return quickly even in slow runs.
+- Skipping usually finds a template without visiting all its parts. It doesn't go through the parts
+  of a tree that are only in it and in copies or versions of it that each contain the one before. It
+  doesn't look for fragments at the size limit where too few nodes are left.
+- With `commonest_first`, a fragment doesn't wait for rarer ones or for all its ties.
+- Trees that lack a required label add little to the time. A run doesn't go through the parts of a
+  template from which too few trees can reach that label, whether their own labels, a ban or the
+  size limit is in the way.
+- A run doesn't grow fragments that begin with other labels than your root labels.
+- The order is the same in every process, even for ties, and the same budgets give the same answers,
+  call for call.
 - `Tree.parse` builds the tree that you meant or refuses the text, and a printed tree reads back the
   same. The proofs of a search start from the `Tree` values that you pass to `mine`.
-- The wording of each failure.
+- Each failure has the right wording, and labels that differ only in case or Unicode form stay
+  apart.
 
 Tests also compare whole runs with two plain miners, which checks the definitions too. They use
-small generated collections, generated runs of up to 24 like siblings and nests of up to 14 levels,
-and 5,000 pages. Others check that labels which differ only in case or Unicode form stay apart.
-
-`mine` and `mine_with` are proved never to panic, except in adding up the trees' sizes. That sum is
-checked at run time, and could overflow only with 2^63 nodes.
+small generated collections, generated lists and nests, and 5,000 pages. To check everything,
+including the examples on this page, run `stet prove --thorough` and then
+`stet test --thorough --scripts`.

@@ -1,7 +1,7 @@
 // The option that says what a fragment begins with.
 
 import subtrees { Options, Tree, mine, mine_with }
-import ./samples { finish, listing, numbered, parse_all, statements, uncovered }
+import ./samples { finish, listing, numbered, parse_all, statements, summary, uncovered }
 
 fn beginning_with(root_labels: [Text]) -> Options { Options { min_count: 2, root_labels } }
 
@@ -119,4 +119,16 @@ test "a root label works with two required labels and skipping" {
   trees = parse_all(["d(f(a, g(b)), f(b))", "d(f(g(b), a), f(a, g(b)))"])
   options = Options { ..beginning_with(["f"]), required_labels: ["a", "b"], skip_covered: true }
   expect listing(trees, options) == ["f(a, g(b)) in 2 at [(0, 1), (1, 5)]"]
+}
+
+test "a call is skipped only if a larger call covers it" {
+  functions = parse_all([
+    "def(if(call(print, star(call(sorted, x)))))",
+    "def(if(call(print, star(call(sorted, y)))), call(len, a))",
+    "def(call(len, b))",
+  ])
+
+  options = Options { ..beginning_with(["call"]), min_size: 2, skip_covered: true }
+  expect summary(mine_with(functions, options).list())
+    == ["call(len) in 2", "call(print, star(call(sorted))) in 2"]
 }
