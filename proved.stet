@@ -52,6 +52,7 @@ pub fn whole_run(trees: [Tree], options: Options) -> List<Fragment> {
   var run = subtrees.mine_with(trees, options), fragments = List<Fragment>()
   spec all = run.remaining()
   loop {
+    // Each call moves one fragment from those that remain to those that have been listed.
     invariant fragments + run.remaining() == all
     invariant identical(run.collection(), trees) and identical(run.options, options)
     invariant run.listed == fragments.map(found => found.shape)

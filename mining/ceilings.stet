@@ -34,12 +34,15 @@ pub fn Goal.ceiling_by_size(self, trees: Forest, aim: Aim, candidate: Candidate)
   size = if aim is :size_limit and @max_size is some(limit) { limit } else { @min_size }
   if candidate.size >= size { return candidate.count }
 
+  // Each tree's occurrences come together, so only the last tree counted can come again.
   var count = 0, last_tree = -1
   spec var roomy = List<u32>()
   for done, each in candidate.occurrences {
     invariant count == roomy.size
       and count <= done
       and (last_tree == -1 or roomy.last() == last_tree)
+
+    // Each tree that has an occurrence with enough room has been counted.
     invariant lists_roomy(trees, candidate.occurrences[..done], size - candidate.size, roomy)
 
     root = trees.nodes[each.root]

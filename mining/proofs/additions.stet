@@ -140,8 +140,6 @@ pub proof fn cover_exists(trees: Forest, goal: Goal, steps: [Step], fixed: Int) 
     if insertion.at >= fixed and insertion.covers(trees, steps) {
       is_cover(trees, goal, steps, insertion.into(steps), fixed)
     }
-  } by {
-    prove adds_step(steps, insertion.into(steps), insertion.at)
   }
 }
 

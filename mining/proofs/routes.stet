@@ -362,7 +362,6 @@ proof fn route_goes_on(
     route_goes_down(trees, start, label, steps, whole, at)
     prove growth.last_step(trees, longer) == key.1
     prove leads_down(trees, label, longer.last)
-    prove growth.extends_any(trees, shorter[number].ends, longer)
     forest.subtree_is_in_tree(trees, whole.root, longer.last)
   }
 
